@@ -1,0 +1,58 @@
+# Notes
+
+## Open questions about the spec
+1. **A player has two suspensions, and only one is under appeal. Does a game count?** The brief says that a game never counts if it was "played during their appeal". We take that to mean the appeal of that suspension. The other one still keeps the player off the floor, so the game counts toward it. Otherwise a player would either sit out for nothing, or get back on the floor by appealing the lesser of two rulings.
+2. **Which clubs does a case involve?** We take the wider reading: the player's club, both clubs in the game where it happened, the club that appealed, and any club that the player now plays for.
+3. **May a commissioner mark their own club's game as played?** We allow it, since a game isn't a case, and a small league may have nobody else at the arena. The log says who marked it, and any commissioner can take the mark back.
+4. **What if no commissioner can hear an appeal?** It stays open, and the player may play. The case says so, and asks the admin to appoint someone. Nobody can override the rule.
+5. **Is there a deadline to appeal?** The brief gives none, so a suspension can be appealed for as long as it has games left.
+
+## Rules that must always hold
+
+### Who may see and do what
+| Person | May |
+|-|-|
+| A stranger | See nothing. People join by the admin's invitation |
+| A member, such as a player, a referee or a timekeeper | See the schedule, the rosters, each suspension with its offence and its count, and the log |
+| A coach | Also appeal for a player of the club that they coach, withdraw that appeal, and read the file on that player's cases |
+| A commissioner | Also keep the clubs, the rosters and the schedule, suspend players and hear appeals, and read the file on any case that doesn't involve their own club |
+| An admin | Invite people, give roles, say who belongs to or coaches which club, and keep the clubs and the rosters. An admin decides no cases, since they say who has a conflict |
+
+A case's *file* is what people wrote: the commissioner's report, the grounds of appeal and the reasons for a decision.
+
+### Counting games
+- A game serves at most one of a player's suspensions.
+- A game never counts if it was postponed, or hasn't been marked as played.
+- A game never counts toward a suspension that was under appeal when the game began.
+- A game never counts toward a suspension that was handed down after the game began.
+- Every played game that a player had to sit out counts, and nobody sits out more games than they were given.
+- A player may play just when none of their suspensions is in force. An appeal pauses one until it's decided or withdrawn.
+
+### Deciding cases
+- Only a commissioner suspends a player, rescinds a suspension or decides an appeal, and does so in their own name.
+- No commissioner decides a case that involves their own club.
+- No commissioner hears an appeal of their own ruling.
+- Only a coach of the player's club can appeal, or withdraw the appeal.
+- A suspension is appealed at most once, and a decision is final.
+- An appeal never makes a suspension longer.
+- A ruling is never erased, reworded or backdated. Nor is a case's file, or the log.
+
+### Keeping the league
+- Only a commissioner changes the schedule.
+- No game is marked as played before it begins.
+- No club has two games at the same time, so a game that's entered twice can't count twice.
+- Only an admin says who belongs to which club.
+
+## Other rules that a user would notice
+- Every date and time is Eastern Time, wherever the reader is.
+- A game goes by the time that it was set to begin, and not by when it was marked. Whatever was ruled, appealed or decided at or before that time applies to it.
+- A player's suspensions are served one after another, oldest first.
+- A suspension is for 1 to 99 games.
+- Games that were served before a suspension was reduced, overturned or rescinded stay with it, and aren't credited to another.
+- A withdrawn appeal uses up the suspension's one appeal.
+- The commissioner who made a ruling can rescind it, as for a mistake, unless it has been appealed.
+- A suspension follows a player to a new club, whose games count from the moment of the move. No games count while the player has no club.
+- A postponed game stays in the schedule as postponed. Its make-up is a new game, which counts when it's played.
+- A mark can be taken back, and the counts follow. A postponement can't once its make-up is scheduled.
+- Only an unmarked game can be moved or removed, and not if a case arose from it.
+- No two clubs share a name, and no two players on a roster share a number.

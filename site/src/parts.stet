@@ -1,0 +1,34 @@
+// Small views that several screens share.
+import widgets/dialog
+import ../../src/clubs { ShownClub }
+
+// A club's initials, in its color.
+pub view Crest(club: ShownClub) {
+  <span class="crest" aria-hidden="true" style.background-color={club.color.css}>
+    {initials(club.name)}
+  </span>
+}
+
+// Takes the first word and the last, so the Grand River Herons are GH.
+fn initials(name: Str) -> Text {
+  letters = name.words().list().filter_map(word => word.chars.list().first())
+  match letters {
+    [] => ""
+    [only] => "{only}"
+    else => "{letters[0]}{letters[letters.size - 1]}"
+  }
+}
+
+pub view FormDialog(title: Str, on.close, children: view()) {
+  <dialog.AlertDialog class="form-dialog" aria-label={title} on.close={on.close()}>
+    <h2>{title}</h2>
+    children()
+  </dialog.AlertDialog>
+}
+
+pub view FormButtons(label: Str, on.cancel) {
+  <footer>
+    <button type="button" on.click={on.cancel()}>"Cancel"</button>
+    <button class="primary">{label}</button>
+  </footer>
+}

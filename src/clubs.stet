@@ -1,0 +1,56 @@
+// The league's clubs.
+import calls { Edit }
+import unicode
+import server/backend { Tx, User }
+import ../share/colors { Color }
+import ./access
+import ./league { Club, Name }
+import ./state { State }
+
+pub data ClubDetails { name: Name, arena: Name, color: Color = :purple }
+
+// A club as every screen shows it.
+pub data ShownClub { key id: Text, name: Text, arena: Text, color: Color }
+
+fn ShownClub.new(id: Str, club: Club) -> ShownClub {
+  ShownClub { id, name: club.name, arena: club.arena, color: club.color }
+}
+
+fn saved(db: State, id: Str) -> Club {
+  db.clubs.get(id) else fail calls.not_found("There's no such club.")
+}
+
+pub fn shown(db: State, id: Str) -> ShownClub { ShownClub(id, saved(db, id)) }
+
+export query list(_user: User, db: State) -> List<ShownClub> {
+  db.clubs.all_by(it => it.name).map(row => ShownClub(row.key(), row.value()))
+}
+
+export mutation add(edit db: State, edit tx: Tx, details: ClubDetails) -> Text {
+  access.permit(tx.role, :keep_rosters)
+  id = tx.new_id()
+  save(edit db, id, details)
+  id
+}
+
+export mutation update(
+  edit db: State,
+  edit tx: Tx,
+  id: Text,
+  change: Edit<ClubDetails>,
+) -> ClubDetails {
+  access.permit(tx.role, :keep_rosters)
+  Club { name, arena, color } = saved(db, id)
+  details = change.over(ClubDetails { name, arena, color })
+  save(edit db, id, details)
+  details
+}
+
+fn save(edit db: State, id: Str, details: ClubDetails) {
+  ClubDetails { name, arena, color } = details
+  if db.clubs.find(it => it.name, unicode.name_key(name)) is some((other, _)) and other != id {
+    fail calls.invalid("Another club has that name.", field: "name")
+  }
+
+  db.clubs.put(id, Club { name, arena, color })
+}

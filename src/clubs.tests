@@ -1,0 +1,40 @@
+import test_tabs { css }
+import server/scenarios { TestClient, anonymous }
+import ./account { joined, signed_in }
+import ./main { play }
+
+pub fn add_club(officer: TestClient, name: Str) -> Text {
+  officer.send(Server.clubs.add(ClubDetails { name, arena: "{name} Arena" }))
+}
+
+test "an admin adds clubs, which are listed by name, and edits one" with scenarios, test_tabs {
+  play(() => {
+    admin = signed_in("admin")
+    tab = admin.open_tab("/")
+    expect tab.is_visible("The league has no clubs yet.")
+    _ = add_club(admin, "Otters")
+    tab.click("Add club")
+    tab.type("Name", " otters")
+    tab.type("Home arena", "Riverside")
+    tab.click("Save club")
+    expect tab.is_visible("Another club has that name.")
+    tab.type("Name", "Herons")
+    tab.click("Save club")
+    expect tab.texts(css(".tiles h2")) == ["Herons", "Otters"]
+
+    tab.click("Edit Herons")
+    tab.type("Home arena", "Lakeside")
+    tab.click("Save club")
+    expect tab.is_visible("Lakeside")
+  })
+}
+
+test "a member sees the clubs but can't add one, and a stranger sees none" with scenarios {
+  play(() => {
+    _ = add_club(signed_in("admin"), "Otters")
+    ann = joined("ann")
+    expect ann.send(Server.clubs.list()).size == 1
+    expect add_club(ann, "Herons") fails e and e.message.starts_with("Only a commissioner")
+    expect anonymous().send(Server.clubs.list()) fails e and e.kind is :signed_out
+  })
+}

@@ -1,0 +1,15 @@
+// What's saved about the league itself. A form shows the message that follows each `where`.
+import unicode
+import server/store
+import ../share/colors { Color }
+
+pub type Name = Text
+  where not it.is_blank() and it.char_count() <= 80, "Enter a name of up to 80 characters."
+
+pub data Club { name: Name, arena: Name, color: Color }
+
+pub data ClubIndexes { name: store.Index<Text> }
+
+pub ClubIndexes is store.Indexes<Text, Club> {
+  fn add_keys(edit self, _id: Text, club: Club) { @name.add_unique(unicode.name_key(club.name)) }
+}

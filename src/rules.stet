@@ -1,0 +1,18 @@
+// The rules that every change has to keep, whichever mutation makes it. state.stet names each one.
+// They share no code with access.stet, so that one slip can't change both.
+import server/saved_state { Tx }
+import ./roles { Role }
+import ./state { State }
+
+fn is_commissioner(tx: Tx) -> Bool { tx.role == Role.commissioner.rank() }
+fn is_admin(tx: Tx) -> Bool { tx.role == Role.admin.rank() }
+
+pub fn admins_name_others(before: State, after: State, tx: Tx) -> Bool {
+  after.names.all_changes(before.names, (id, _, _) => id == tx.user_id or is_admin(tx))
+}
+
+pub fn officers_keep_clubs(before: State, after: State, tx: Tx) -> Bool {
+  after.clubs.all_changes(before.clubs, (_, _, club) => {
+    club is not none and (is_commissioner(tx) or is_admin(tx))
+  })
+}

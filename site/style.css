@@ -40,6 +40,10 @@ fieldset[name=code] { display: contents }
 .tiles { display: grid; grid-template-columns: repeat(auto-fill, minmax(min(100%, 19rem), 1fr)); gap: 1rem; padding: 0; list-style: none }
 .crest { display: inline-grid; flex: none; place-items: center; width: 2.5em; height: 2.75em; border-radius: 0.3em 0.3em 50% 50%; color: white; font-size: var(--crest-size, 0.9rem); font-weight: 700; print-color-adjust: exact }
 
+/* The log */
+.log > li { justify-content: space-between }
+.log p { flex: 1 1 20rem }
+
 @media (max-width: 48rem) {
   .doorway { grid-template: auto 1fr / 1fr }
   .doorway > main { align-self: start }

@@ -33,7 +33,7 @@ const open_to_all = """
   /_calls/account/join /_calls/account/sign_in /_calls/reset/* /_calls/session /_calls/sign_out
   """
 
-const open_to_members = "{open_to_all} /_calls/account/* /_calls/clubs/list"
+const open_to_members = "{open_to_all} /_calls/account/* /_calls/clubs/list /_calls/log/newest"
 
 // This is called twice, on one server.
 fn set_up_users(name: Str) -> Customer {

@@ -5,6 +5,7 @@ import server/backend { Tx, User }
 import ../share/colors { Color }
 import ./access
 import ./league { Club, Name }
+import ./log
 import ./state { State }
 
 pub data ClubDetails { name: Name, arena: Name, color: Color = :purple }
@@ -30,6 +31,7 @@ export mutation add(edit db: State, edit tx: Tx, details: ClubDetails) -> Text {
   access.permit(tx.role, :keep_rosters)
   id = tx.new_id()
   save(edit db, id, details)
+  log.record(edit db, edit tx, "added the club {details.name}")
   id
 }
 
@@ -43,6 +45,10 @@ export mutation update(
   Club { name, arena, color } = saved(db, id)
   details = change.over(ClubDetails { name, arena, color })
   save(edit db, id, details)
+  if details.name != name {
+    log.record(edit db, edit tx, "renamed {name} to {details.name}")
+  }
+
   details
 }
 

@@ -1,5 +1,6 @@
 // What's saved about the league itself. A form shows the message that follows each `where`.
 import unicode
+import server/saved_state { Tx }
 import server/store
 import ../share/colors { Color }
 
@@ -13,3 +14,11 @@ pub data ClubIndexes { name: store.Index<Text> }
 pub ClubIndexes is store.Indexes<Text, Club> {
   fn add_keys(edit self, _id: Text, club: Club) { @name.add_unique(unicode.name_key(club.name)) }
 }
+
+// Who did something, by their account's id, and when.
+pub data Stamp { by: Text, at: Moment }
+
+pub fn Stamp.of(tx: Tx) -> Stamp { Stamp { by: tx.user_id, at: tx.now } }
+
+// A line in the log.
+pub data Entry { made: Stamp, text: Text }

@@ -1,11 +1,15 @@
 // The rules that every change has to keep, whichever mutation makes it. state.stet names each one.
 // They share no code with access.stet, so that one slip can't change both.
 import server/saved_state { Tx }
+import ./league { Stamp }
 import ./roles { Role }
 import ./state { State }
 
 fn is_commissioner(tx: Tx) -> Bool { tx.role == Role.commissioner.rank() }
 fn is_admin(tx: Tx) -> Bool { tx.role == Role.admin.rank() }
+
+// Nobody can act in another's name, or at another time.
+fn is_true_stamp(stamp: Stamp, tx: Tx) -> Bool { stamp.by == tx.user_id and stamp.at == tx.now }
 
 pub fn admins_name_others(before: State, after: State, tx: Tx) -> Bool {
   after.names.all_changes(before.names, (id, _, _) => id == tx.user_id or is_admin(tx))
@@ -14,5 +18,11 @@ pub fn admins_name_others(before: State, after: State, tx: Tx) -> Bool {
 pub fn officers_keep_clubs(before: State, after: State, tx: Tx) -> Bool {
   after.clubs.all_changes(before.clubs, (_, _, club) => {
     club is not none and (is_commissioner(tx) or is_admin(tx))
+  })
+}
+
+pub fn log_only_grows(before: State, after: State, tx: Tx) -> Bool {
+  after.log.all_changes(before.log, (_, old_entry, new_entry) => {
+    old_entry is none and new_entry is some(entry) and is_true_stamp(entry.made, tx)
   })
 }

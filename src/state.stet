@@ -3,7 +3,7 @@
 import server/members
 import server/saved_state
 import server/store
-import ./league { Club, ClubIndexes }
+import ./league { Club, ClubIndexes, Entry }
 import ./roles { Role }
 import ./rules
 
@@ -15,6 +15,7 @@ pub type State {
   // By user id. Show these to others, and not email addresses.
   pub names: store.Table<Text, UserName> = store.Table(),
   pub clubs: store.Table<Text, Club, store.InMemory, ClubIndexes> = store.Table(),
+  pub log: store.Table<Text, Entry> = store.Table(),
 }
 
 pub State is store.Tables
@@ -39,7 +40,8 @@ pub State is saved_state.Stored {
   // This runs after every change, whichever mutation, job or sign-up made it. If a rule is broken,
   // nothing is saved. state.tests breaks each one on purpose.
   fn rules(before: State, after: State, edit tx: saved_state.Tx) {
-    State { names: _, clubs: _ } = after  // A new table won't compile until it's listed here.
+    // A new table won't compile until it's listed here.
+    State { names: _, clubs: _, log: _ } = after
 
     tx.guard_rule(
       "only an admin can set someone else's name",
@@ -51,5 +53,8 @@ pub State is saved_state.Stored {
       rules.officers_keep_clubs(before, after, tx),
     )
     proved require kept_clubs
+
+    kept_log = tx.keeps_rule("the log is only added to", rules.log_only_grows(before, after, tx))
+    proved require kept_log
   }
 }

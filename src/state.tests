@@ -1,18 +1,25 @@
 // These tests break each rule in `State.rules` on purpose. The mutations never do, so nothing else
 // would notice if a rule were weakened or removed.
+import ./league { Stamp }
 
 // Returns whether the rules let someone make this edit to a small league.
 fn is_allowed(user_id: Str, role: Role, make_edit: fn(edit State)) -> Bool {
   before = small_league()
-  var after = copy before, tx = saved_state.fake_tx(user_id, Moment.epoch(), role.rank())
+  var after = copy before, tx = saved_state.fake_tx(user_id, now, role.rank())
   make_edit(edit after)
   saved_state.run_rules(before, after, edit tx)
   tx.broken_rule is none
 }
 
+const earlier = Moment.epoch()
+const now = Moment.epoch() + 240h
+
+fn stamp(by: Str, at: Moment = now) -> Stamp { Stamp { by, at } }
+
 fn small_league() -> State {
   var db = State {}
   for id in ["herons", "otters", "snipes"] { db.clubs.insert(id, club_named(id)) }
+  db.log.insert("1", Entry { made: stamp("ann", at: earlier), text: "did this" })
   db
 }
 
@@ -29,4 +36,12 @@ test "only a commissioner or an admin keeps the clubs, and none is erased" {
   expect is_allowed("ann", officer, db => db.clubs.put("eels", club_named("Eels")))
   expect not is_allowed("ann", :member, db => db.clubs.put("herons", club_named("Eels")))
   expect not is_allowed("ann", officer, db => db.clubs.remove("snipes"))
+}
+
+test "the log is only added to" {
+  entry = Entry { made: stamp("ann"), text: "did that" }
+  expect is_allowed("ann", :admin, db => db.log.put("2", entry))
+  expect not is_allowed("bo", :admin, db => db.log.put("2", entry))
+  expect not is_allowed("ann", :admin, db => db.log.put("1", entry))
+  expect not is_allowed("ann", :admin, db => db.log.remove("1"))
 }

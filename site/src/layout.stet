@@ -45,6 +45,7 @@ pub view Shell(children: view()) in Layout {
       <a class="brand" href="/"><Icon name={icons.book_marked}/>"Discipline Book"</a>
       <nav>
         <a href="/" aria-current={current_in("")}><Icon name={icons.shield}/>"Clubs"</a>
+        <a href="/log" aria-current={current_in("log")}><Icon name={icons.scroll_text}/>"Log"</a>
         if @me.duties.has(:appoint) {
           <a href="/people" aria-current={current_in("people")}>
             <Icon name={icons.users}/>

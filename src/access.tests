@@ -3,7 +3,7 @@ import server/scenarios { anonymous }
 import server/two_worlds
 import ./account { joined, signed_in }
 import ./main { play }
-import ./people { invited }
+import ./people { Invitation, invited }
 
 // The whole league shares one book, so this is about roles. It finds each export by itself, and
 // fails if someone can use one that isn't listed for them below.
@@ -21,8 +21,14 @@ test "only an admin can tell what a member's email address is" with scenarios {
     _ = worlds.secretly_either(
       owner: admin,
       outsiders: [bo, anonymous()],
-      () => admin.post_call(Server.people.invite("Ann", "ann@example.com", :member)),
-      () => admin.post_call(Server.people.invite("Ann", "amy@example.com", :member)),
+      () => admin.post_call(Server.people.invite(Invitation {
+        name: "Ann",
+        email: "ann@example.com",
+      })),
+      () => admin.post_call(Server.people.invite(Invitation {
+        name: "Ann",
+        email: "amy@example.com",
+      })),
     )
   })
 }

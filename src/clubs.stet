@@ -23,6 +23,8 @@ fn saved(db: State, id: Str) -> Club {
 
 pub fn shown(db: State, id: Str) -> ShownClub { ShownClub(id, saved(db, id)) }
 
+pub fn name_of(db: State, id: Str) -> Text { saved(db, id).name }
+
 export query list(_user: User, db: State) -> List<ShownClub> {
   db.clubs.all_by(it => it.name).map(row => ShownClub(row.key(), row.value()))
 }

@@ -15,6 +15,9 @@ pub ClubIndexes is store.Indexes<Text, Club> {
   fn add_keys(edit self, _id: Text, club: Club) { @name.add_unique(unicode.name_key(club.name)) }
 }
 
+// A person's own clubs, by id. A coach's club is their own even if `belongs_to` leaves it out.
+pub data Ties { coaches: Text? = none, belongs_to: List<Text> = [] }
+
 // Who did something, by their account's id, and when.
 pub data Stamp { by: Text, at: Moment }
 

@@ -1,15 +1,21 @@
-import test_tabs { open_tab }
+import test_tabs { css }
 import server/scenarios { TestClient, anonymous, checkpoint }
 import ./account { mailed_code, signed_in }
+import ./clubs { add_club }
+import ./log { latest }
 import ./main { play }
 import ./people
 import ./reset
 import ./roles { Role }
 
 // Returns someone whom the admin has invited, and their account's id.
-pub fn invited(name: Str, role: Role = :member) -> (TestClient, Text) {
+pub fn invited(
+  name: Str,
+  role: Role = :member,
+  ties: TiesDetails = TiesDetails {},
+) -> (TestClient, Text) {
   (admin, since) = (signed_in("admin"), checkpoint())
-  admin.send(Server.people.invite(name, "{name}@example.com", role))
+  admin.send(Server.people.invite(Invitation { name, email: "{name}@example.com", role, ties }))
   anonymous().send(Server.reset.set_password(mailed_code(name, since), "a-password"))
   (signed_in(name), id_of(admin, name))
 }
@@ -23,6 +29,7 @@ test "an admin invites a commissioner, demotes them, and disables them" with sce
   play(() => {
     (office, since) = (signed_in("admin").open_tab("/"), checkpoint())
     office.click("People")
+    office.click("Invite someone")
     office.type("Their name", "ann")
     office.type("Their email", "ann@example.com")
     office.type("Their role", "commissioner")
@@ -31,9 +38,11 @@ test "an admin invites a commissioner, demotes them, and disables them" with sce
 
     ann = signed_in("ann")
     expect ann.send(Server.account.me()).role is :commissioner
-    office.click("Make ann@example.com member")
+    office.click("Change ann@example.com")
+    office.click("Make member")
     expect ann.send(Server.account.me()).role is :member
-    office.click("Disable ann@example.com")
+    office.click("Change ann@example.com")
+    office.click("Disable")
     expect ann.send(Server.people.list()) fails e and e.kind is :signed_out
   })
 }
@@ -42,7 +51,7 @@ test "an admin invites a commissioner, demotes them, and disables them" with sce
 test "a commissioner can't invite, promote or disable anyone" with scenarios {
   play(() => {
     ((ann, _), (_, bo_id)) = (invited("ann", :commissioner), invited("bo"))
-    inviting = Server.people.invite("cy", "cy@example.com", :member)
+    inviting = Server.people.invite(Invitation { name: "cy", email: "cy@example.com" })
     expect ann.send(inviting) fails e and e.kind is :forbidden
     expect ann.send(Server.people.set_role(bo_id, :commissioner)) fails e and e.kind is :forbidden
     expect ann.send(Server.people.set_disabled(bo_id, true)) fails e and e.kind is :forbidden
@@ -55,5 +64,37 @@ test "an admin can disable another, even the first, but not themselves" with sce
     ann.send(Server.people.set_disabled(id_of(ann, "admin"), true))
     expect first.send(Server.people.list()) fails e and e.kind is :signed_out
     expect ann.send(Server.people.set_disabled(ann_id, true)) fails e and e.kind is :forbidden
+  })
+}
+
+test "an admin says which clubs are someone's, and the log shows it" with scenarios, test_tabs {
+  play(() => {
+    admin = signed_in("admin")
+    (herons, _) = (add_club(admin, "Herons"), add_club(admin, "Otters"))
+    _ = invited("ann", :commissioner, ties: TiesDetails { belongs_to: [herons] })
+    office = admin.open_tab("/people")
+    office.click("Change ann@example.com")
+    office.click("Set clubs")
+    office.type("Coaches", "Otters")
+    office.click("Save")
+    expect office.count(css("td", text: "Otters (coach), Herons")) == 1
+    expect latest(admin, 3) == [
+      "Admin set ann's clubs to Otters (coach), Herons",
+      "Admin set ann's clubs to Herons",
+      "Admin invited ann as a commissioner",
+    ]
+  })
+}
+
+test "a commissioner can't drop their own ties, and a tie needs a real club" with scenarios {
+  play(() => {
+    admin = signed_in("admin")
+    ties = TiesDetails { belongs_to: [add_club(admin, "Herons")] }
+    (ann, id) = invited("ann", :commissioner, ties: ties)
+    expect ann.send(Server.people.set_ties(id, Edit.of(ties, TiesDetails {}))) fails e
+      and e.kind is :forbidden
+    unknown = Edit.of(ties, TiesDetails { coaches: "eels" })
+    expect admin.send(Server.people.set_ties(id, unknown)) fails e
+      and e.message == "There's no such club."
   })
 }

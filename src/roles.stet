@@ -15,3 +15,9 @@ pub table with_rank(rank: Int) -> Role {
   1    => :commissioner
   else => :member
 }
+
+pub table Role.with_article(self) -> Str {
+  :member       => "a member"
+  :commissioner => "a commissioner"
+  :admin        => "an admin"
+}

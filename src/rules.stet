@@ -21,6 +21,10 @@ pub fn officers_keep_clubs(before: State, after: State, tx: Tx) -> Bool {
   })
 }
 
+pub fn admins_keep_ties(before: State, after: State, tx: Tx) -> Bool {
+  after.ties.all_changes(before.ties, (_, _, _) => is_admin(tx))
+}
+
 pub fn log_only_grows(before: State, after: State, tx: Tx) -> Bool {
   after.log.all_changes(before.log, (_, old_entry, new_entry) => {
     old_entry is none and new_entry is some(entry) and is_true_stamp(entry.made, tx)

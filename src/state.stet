@@ -3,7 +3,7 @@
 import server/members
 import server/saved_state
 import server/store
-import ./league { Club, ClubIndexes, Entry }
+import ./league { Club, ClubIndexes, Entry, Ties }
 import ./roles { Role }
 import ./rules
 
@@ -15,6 +15,7 @@ pub type State {
   // By user id. Show these to others, and not email addresses.
   pub names: store.Table<Text, UserName> = store.Table(),
   pub clubs: store.Table<Text, Club, store.InMemory, ClubIndexes> = store.Table(),
+  pub ties: store.Table<Text, Ties> = store.Table(),  // by user id
   pub log: store.Table<Text, Entry> = store.Table(),
 }
 
@@ -41,7 +42,7 @@ pub State is saved_state.Stored {
   // nothing is saved. state.tests breaks each one on purpose.
   fn rules(before: State, after: State, edit tx: saved_state.Tx) {
     // A new table won't compile until it's listed here.
-    State { names: _, clubs: _, log: _ } = after
+    State { names: _, clubs: _, ties: _, log: _ } = after
 
     tx.guard_rule(
       "only an admin can set someone else's name",
@@ -53,6 +54,12 @@ pub State is saved_state.Stored {
       rules.officers_keep_clubs(before, after, tx),
     )
     proved require kept_clubs
+
+    kept_ties = tx.keeps_rule(
+      "only an admin says who belongs to which club",
+      rules.admins_keep_ties(before, after, tx),
+    )
+    proved require kept_ties
 
     kept_log = tx.keeps_rule("the log is only added to", rules.log_only_grows(before, after, tx))
     proved require kept_log

@@ -19,6 +19,7 @@ fn stamp(by: Str, at: Moment = now) -> Stamp { Stamp { by, at } }
 fn small_league() -> State {
   var db = State {}
   for id in ["herons", "otters", "snipes"] { db.clubs.insert(id, club_named(id)) }
+  db.ties.insert("otter", Ties { belongs_to: ["otters"] })
   db.log.insert("1", Entry { made: stamp("ann", at: earlier), text: "did this" })
   db
 }
@@ -36,6 +37,13 @@ test "only a commissioner or an admin keeps the clubs, and none is erased" {
   expect is_allowed("ann", officer, db => db.clubs.put("eels", club_named("Eels")))
   expect not is_allowed("ann", :member, db => db.clubs.put("herons", club_named("Eels")))
   expect not is_allowed("ann", officer, db => db.clubs.remove("snipes"))
+}
+
+test "only an admin says who belongs to which club" {
+  coach = Ties { coaches: "otters" }
+  expect is_allowed("ann", :admin, db => db.ties.put("bo", coach))
+  expect not is_allowed("bo", each(Role.member, :commissioner), db => db.ties.put("bo", coach))
+  expect not is_allowed("otter", :commissioner, db => db.ties.remove("otter"))
 }
 
 test "the log is only added to" {

@@ -1,5 +1,7 @@
 // Small views that several screens share.
+import icons { Icon }
 import widgets/dialog
+import widgets/menus
 import ../../src/clubs { ShownClub }
 
 // A club's initials, in its color.
@@ -31,4 +33,12 @@ pub view FormButtons(label: Str, on.cancel) {
     <button type="button" on.click={on.cancel()}>"Cancel"</button>
     <button class="primary">{label}</button>
   </footer>
+}
+
+// A row's less usual actions. `name` is for screen readers.
+pub view MoreMenu(name: Str, children: view()) {
+  <menus.Menu class="ghost icon" aria-label={name}>
+    view label() { <Icon name={icons.ellipsis}/> }
+    children()
+  </menus.Menu>
 }

@@ -1,72 +1,86 @@
 // The admin's list of accounts. For anyone else the query is refused, and they get the error page.
+import icons { Icon }
+import extra/data_table
+import widgets/menus
+import ../../src/clubs { ShownClub }
 import ../../src/people { Person }
 import ../../src/roles { Role }
-import ./layout { Field, Shell }
+import ./layout { Shell }
+import ./people_forms { InviteDialog, TiesDialog }
+import ./parts { MoreMenu }
 
 view PeopleScreen() at "/people" in Shell {
   live everyone = await Server.people.list()
+  live all_clubs = await Server.clubs.list()
+  live columns = [
+    data_table.column("name", "Name", also_shows: ["email"]),
+    data_table.column("role", "Role", filter: true),
+    data_table.column("ties_in_words", "Clubs", cell_class: "wrap"),
+    data_table.actions_column("Actions"),
+  ]
+  live table = data_table.table(@everyone, person => person.id, @columns, default_sort: "name")
+  var is_inviting = false
 
   <title>"People"</title>
-  <h1>"People"</h1>
-  <ul class="list">
-    for person in @everyone { <PersonRow person={person}/> }
-  </ul>
-  <h2>"Invite someone"</h2>
-  <form
-    class="card"
-    on.submit={
-      await Server.people.invite(form)
-      form.reset()
+  <header>
+    <hgroup>
+      <h1>"People"</h1>
+      <p>"Name every club that a commissioner belongs to, and they'll be kept off its cases."</p>
+    </hgroup>
+    <button class="primary" on.click={@is_inviting = true}>
+      <Icon name={icons.plus}/>
+      "Invite someone"
+    </button>
+  </header>
+  <data_table.DataTable table={@table} label="People">
+    view cell(person, field) {
+      match field {
+        "name" => <PersonName person={person}/>
+        "actions" => <PersonMenu person={person} all_clubs={@all_clubs}/>
+        else => "{@table.cell_text(person, field)}"
+      }
     }
-  >
-    <Field label="Their name" name="name" required autocomplete="off"/>
-    <Field label="Their email" name="email" type="email" required autocomplete="off"/>
-    <label>
-      "Their role"
-      <select name="role">
-        for role in Role.all key role {
-          <option value={role}>{role.name}</option>
-        }
-      </select>
-    </label>
-    <p class="muted">"An admin can demote or disable any other admin, including you."</p>
-    <button class="primary">"Invite"</button>
-  </form>
+  </data_table.DataTable>
+  if @is_inviting {
+    <InviteDialog all_clubs={@all_clubs} on.close={@is_inviting = false}/>
+  }
 }
 
-view PersonRow(person: Person) {
-  <li tabindex="-1">
-    <div>
-      "{person.name} ({person.email})"
-      <small>
-        {person.role.name}
-        if person.is_invited { ", invited" }
-      </small>
-    </div>
+view PersonName(person: Person) {
+  <div class="two-lines">
+    <span>
+      "{person.name} "
+      if person.is_invited { <span class="badge">"Invited"</span> }
+      if person.is_disabled { <span class="badge danger">"Disabled"</span> }
+    </span>
+    <small class="muted">{person.email}</small>
+  </div>
+}
+
+view PersonMenu(person: Person, all_clubs: List<ShownClub>) {
+  var is_editing = false
+
+  <MoreMenu name="Change {person.email}">
+    <menus.MenuItem on.click={@is_editing = true}>"Set clubs"</menus.MenuItem>
     if person.may_change {
       for role in Role.all.filter(it => it != person.role) key role {
-        <button
-          aria-label="Make {person.email} {role.name}"
-          on.click={await Server.people.set_role(person.id, role)}
-        >
+        <menus.MenuItem on.click={await Server.people.set_role(person.id, role)}>
           "Make {role.name}"
-        </button>
+        </menus.MenuItem>
       }
-      verb = if person.is_disabled { "Enable" } else { "Disable" }
-      <button
-        aria-label="{verb} {person.email}"
+      <menus.MenuItem
         on.click={await Server.people.set_disabled(person.id, not person.is_disabled)}
       >
-        {verb}
-      </button>
+        if person.is_disabled { "Enable" } else { "Disable" }
+      </menus.MenuItem>
       if person.is_invited {
-        <button
-          aria-label="Delete {person.email}"
-          on.click={await Server.people.withdraw(person.id)}
-        >
-          "Delete"
-        </button>
+        <menus.MenuItem on.click={await Server.people.withdraw(person.id)}>
+          "Withdraw invitation"
+        </menus.MenuItem>
       }
     }
-  </li>
+  </MoreMenu>
+  if @is_editing {
+    <TiesDialog person={person} all_clubs={all_clubs} on.close={@is_editing = false}/>
+  }
 }

@@ -51,7 +51,7 @@ A case's *file* is what people wrote: the commissioner's report, the grounds of 
 - Games that were served before a suspension was reduced, overturned or rescinded stay with it, and aren't credited to another.
 - A withdrawn appeal uses up the suspension's one appeal.
 - The commissioner who made a ruling can rescind it, as for a mistake, unless it has been appealed.
-- A suspension follows a player to a new club, whose games count from the moment of the move. No games count while the player has no club.
+- A suspension follows a player to a new club, whose games count from the moment of the move. No games count while a player is released, and their last club still handles their cases.
 - A postponed game stays in the schedule as postponed. Its make-up is a new game, which counts when it's played.
 - A mark can be taken back, and the counts follow. A postponement can't once its make-up is scheduled.
 - Only an unmarked game can be moved or removed, and not if a case arose from it.

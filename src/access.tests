@@ -1,9 +1,11 @@
+import calls { Edit }
 import server/access_test { Customer }
 import server/scenarios { anonymous }
 import server/two_worlds
 import ./account { joined, signed_in }
+import ./clubs { add_club }
 import ./main { play }
-import ./people { Invitation, invited }
+import ./people { Invitation, TiesDetails, invited }
 
 // The whole league shares one book, so this is about roles. It finds each export by itself, and
 // fails if someone can use one that isn't listed for them below.
@@ -39,7 +41,9 @@ const open_to_all = """
   /_calls/account/join /_calls/account/sign_in /_calls/reset/* /_calls/session /_calls/sign_out
   """
 
-const open_to_members = "{open_to_all} /_calls/account/* /_calls/clubs/list /_calls/log/newest"
+const open_to_members = """
+  {open_to_all} /_calls/account/* /_calls/clubs/list /_calls/players/list /_calls/log/newest
+  """
 
 // This is called twice, on one server.
 fn set_up_users(name: Str) -> Customer {
@@ -47,6 +51,10 @@ fn set_up_users(name: Str) -> Customer {
   (commissioner, _) = invited("commissioner-{name}", :commissioner)
   (leaver, leaver_id) = invited("left-{name}", :commissioner)
   admin.send(Server.people.set_disabled(leaver_id, true))
+  (home, away) = (add_club(admin, "{name} home"), add_club(admin, "{name} away"))
+  both = TiesDetails { belongs_to: [home, away] }
+  (_, fan_id) = invited("fan-{name}", ties: both)
+  _ = admin.send(Server.people.set_ties(fan_id, Edit.of(both, TiesDetails { belongs_to: [away] })))
   Customer {
     people: [copy commissioner, copy member],
     staff: [admin],

@@ -15,6 +15,41 @@ pub ClubIndexes is store.Indexes<Text, Club> {
   fn add_keys(edit self, _id: Text, club: Club) { @name.add_unique(unicode.name_key(club.name)) }
 }
 
+pub type JerseyNumber = Int where 0 <= it <= 99, "Choose a number from 0 to 99."
+
+// A time that a player spent on one roster, or on none. It began when the one before it ended.
+pub data Spell { club: Text?, until: Moment }
+
+// A released player keeps their last club, which still handles their cases.
+pub data Player {
+  name: Name,
+  number: JerseyNumber,
+  club: Text,
+  is_released: Bool = false,
+  earlier: List<Spell> = [],
+}
+
+// The club that they're playing for now.
+pub fn Player.roster(self) -> Text? {
+  if @is_released { none } else { @club }
+}
+
+pub fn Player.roster_at(self, at: Moment) -> Text? {
+  if @earlier.first_where(spell => at < spell.until) is some(spell) {
+    spell.club
+  } else {
+    @roster()
+  }
+}
+
+pub data PlayerIndexes { jersey: store.Index<(Text, Int)> }
+
+pub PlayerIndexes is store.Indexes<Text, Player> {
+  fn add_keys(edit self, _id: Text, player: Player) {
+    if not player.is_released { @jersey.add_unique((player.club, player.number)) }
+  }
+}
+
 // A person's own clubs, by id. A coach's club is their own even if `belongs_to` leaves it out.
 pub data Ties { coaches: Text? = none, belongs_to: List<Text> = [] }
 

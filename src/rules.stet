@@ -1,7 +1,7 @@
 // The rules that every change has to keep, whichever mutation makes it. state.stet names each one.
 // They share no code with access.stet, so that one slip can't change both.
 import server/saved_state { Tx }
-import ./league { Stamp }
+import ./league { Player, Spell, Stamp }
 import ./roles { Role }
 import ./state { State }
 
@@ -19,6 +19,20 @@ pub fn officers_keep_clubs(before: State, after: State, tx: Tx) -> Bool {
   after.clubs.all_changes(before.clubs, (_, _, club) => {
     club is not none and (is_commissioner(tx) or is_admin(tx))
   })
+}
+
+pub fn officers_keep_rosters(before: State, after: State, tx: Tx) -> Bool {
+  after.players.all_changes(before.players, (_, old_player, new_player) => {
+    player = new_player else return false
+    (is_commissioner(tx) or is_admin(tx)) and keeps_past(old_player, player, tx.now)
+  })
+}
+
+// Which games counted depends on where a player was, so a move can't change that.
+fn keeps_past(old_player: Player?, player: Player, now: Moment) -> Bool {
+  was = old_player else return true
+  if player.roster() == was.roster() { return player.earlier == was.earlier }
+  player.earlier == was.earlier + [Spell { club: was.roster(), until: now }]
 }
 
 pub fn admins_keep_ties(before: State, after: State, tx: Tx) -> Bool {

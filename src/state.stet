@@ -3,7 +3,7 @@
 import server/members
 import server/saved_state
 import server/store
-import ./league { Club, ClubIndexes, Entry, Ties }
+import ./league { Club, ClubIndexes, Entry, Player, PlayerIndexes, Ties }
 import ./roles { Role }
 import ./rules
 
@@ -15,6 +15,7 @@ pub type State {
   // By user id. Show these to others, and not email addresses.
   pub names: store.Table<Text, UserName> = store.Table(),
   pub clubs: store.Table<Text, Club, store.InMemory, ClubIndexes> = store.Table(),
+  pub players: store.Table<Text, Player, store.InMemory, PlayerIndexes> = store.Table(),
   pub ties: store.Table<Text, Ties> = store.Table(),  // by user id
   pub log: store.Table<Text, Entry> = store.Table(),
 }
@@ -42,7 +43,7 @@ pub State is saved_state.Stored {
   // nothing is saved. state.tests breaks each one on purpose.
   fn rules(before: State, after: State, edit tx: saved_state.Tx) {
     // A new table won't compile until it's listed here.
-    State { names: _, clubs: _, ties: _, log: _ } = after
+    State { names: _, clubs: _, players: _, ties: _, log: _ } = after
 
     tx.guard_rule(
       "only an admin can set someone else's name",
@@ -54,6 +55,12 @@ pub State is saved_state.Stored {
       rules.officers_keep_clubs(before, after, tx),
     )
     proved require kept_clubs
+
+    kept_rosters = tx.keeps_rule(
+      "only a commissioner or an admin keeps the rosters, and no move is backdated",
+      rules.officers_keep_rosters(before, after, tx),
+    )
+    proved require kept_rosters
 
     kept_ties = tx.keeps_rule(
       "only an admin says who belongs to which club",

@@ -1,6 +1,6 @@
 // These tests break each rule in `State.rules` on purpose. The mutations never do, so nothing else
 // would notice if a rule were weakened or removed.
-import ./league { Stamp }
+import ./league { Spell, Stamp }
 
 // Returns whether the rules let someone make this edit to a small league.
 fn is_allowed(user_id: Str, role: Role, make_edit: fn(edit State)) -> Bool {
@@ -13,12 +13,14 @@ fn is_allowed(user_id: Str, role: Role, make_edit: fn(edit State)) -> Bool {
 
 const earlier = Moment.epoch()
 const now = Moment.epoch() + 240h
+const eli = Player { name: "Eli", number: 9, club: "herons" }
 
 fn stamp(by: Str, at: Moment = now) -> Stamp { Stamp { by, at } }
 
 fn small_league() -> State {
   var db = State {}
   for id in ["herons", "otters", "snipes"] { db.clubs.insert(id, club_named(id)) }
+  db.players.insert("eli", eli)
   db.ties.insert("otter", Ties { belongs_to: ["otters"] })
   db.log.insert("1", Entry { made: stamp("ann", at: earlier), text: "did this" })
   db
@@ -37,6 +39,20 @@ test "only a commissioner or an admin keeps the clubs, and none is erased" {
   expect is_allowed("ann", officer, db => db.clubs.put("eels", club_named("Eels")))
   expect not is_allowed("ann", :member, db => db.clubs.put("herons", club_named("Eels")))
   expect not is_allowed("ann", officer, db => db.clubs.remove("snipes"))
+}
+
+test "only a commissioner or an admin keeps the rosters, and no move is backdated" {
+  moved = Player { ..eli, club: "otters", earlier: [Spell { club: "herons", until: now }] }
+  backdated = Player { ..moved, earlier: [Spell { club: "herons", until: earlier }] }
+  expect is_allowed("ann", each(Role.commissioner, :admin), db => db.players.put("eli", moved))
+  expect not is_allowed("ann", :member, db => db.players.put("eli", moved))
+  expect not is_allowed("ann", :admin, db => db.players.put("eli", backdated))
+  expect not is_allowed("ann", :admin, db => db.players.put("eli", Player {
+    ..eli,
+    club: "otters",
+  }))
+
+  expect not is_allowed("ann", :admin, db => db.players.remove("eli"))
 }
 
 test "only an admin says who belongs to which club" {

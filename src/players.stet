@@ -1,0 +1,104 @@
+// The clubs' rosters.
+import calls { Edit, Seen }
+import server/backend { Tx, User }
+import ./access
+import ./clubs
+import ./clubs { ShownClub }
+import ./league { JerseyNumber, Name, Player, Spell }
+import ./log
+import ./state { State }
+
+pub data PlayerDetails { name: Name, number: JerseyNumber }
+
+// A player as every screen shows them.
+pub data ShownPlayer { key id: Text, name: Text, number: Int, club: ShownClub, is_released: Bool }
+
+pub fn saved(db: State, id: Str) -> Player {
+  db.players.get(id) else fail calls.not_found("There's no such player.")
+}
+
+pub fn shown(db: State, id: Str) -> ShownPlayer {
+  Player { name, number, club, is_released, .. } = saved(db, id)
+  ShownPlayer { id, name, number, club: clubs.shown(db, club), is_released }
+}
+
+// The ids of a club's players, by number.
+pub fn roster(db: State, club_id: Str) -> List<Text> {
+  db.players.all_by(it => it.jersey).under(club_id).keys()
+}
+
+// Everyone in the book, including those who have been released.
+export query list(_user: User, db: State) -> List<ShownPlayer> {
+  db.players.all().keys().map(id => shown(db, id))
+}
+
+export mutation add(edit db: State, edit tx: Tx, club_id: Text, details: PlayerDetails) -> Text {
+  access.permit(tx.role, :keep_rosters)
+  club_name = clubs.name_of(db, club_id)
+  id = tx.new_id()
+  check_number(db, id, club_id, details.number)
+  db.players.insert(id, Player { name: details.name, number: details.number, club: club_id })
+  log.record(edit db, edit tx, "added {details.name} to {club_name}")
+  id
+}
+
+export mutation update(
+  edit db: State,
+  edit tx: Tx,
+  id: Text,
+  change: Edit<PlayerDetails>,
+) -> PlayerDetails {
+  access.permit(tx.role, :keep_rosters)
+  player = saved(db, id)
+  details = change.over(PlayerDetails { name: player.name, number: player.number })
+  if not player.is_released { check_number(db, id, player.club, details.number) }
+  db.players.put(id, Player { ..player, name: details.name, number: details.number })
+  if details.name != player.name {
+    log.record(edit db, edit tx, "renamed {player.name} to {details.name}")
+  }
+
+  details
+}
+
+// This also brings back a player who was released.
+export mutation move(
+  edit db: State,
+  edit tx: Tx,
+  seen: Seen<ShownPlayer>,
+  club_id: Text,
+  number: JerseyNumber,
+) {
+  access.permit(tx.role, :keep_rosters)
+  (id, club_name) = (seen.value.id, clubs.name_of(db, club_id))
+  seen.check_unchanged(shown(db, id))
+  player = saved(db, id)
+  if player.roster() == club_id { fail calls.invalid("{player.name} already plays for them.") }
+  earlier = spells_until(player, tx.now)
+  check_number(db, id, club_id, number)
+  db.players.put(id, Player { name: player.name, number, club: club_id, earlier })
+  log.record(edit db, edit tx, "moved {player.name} to {club_name}")
+}
+
+// Takes a player off their roster. Their record stays, and so does any suspension.
+export mutation release(edit db: State, edit tx: Tx, seen: Seen<ShownPlayer>) {
+  access.permit(tx.role, :keep_rosters)
+  id = seen.value.id
+  seen.check_unchanged(shown(db, id))
+  player = saved(db, id)
+  if player.is_released {
+    fail calls.invalid("{player.name} has already been released.")
+  }
+
+  db.players.put(id, Player { ..player, is_released: true, earlier: spells_until(player, tx.now) })
+  log.record(edit db, edit tx, "released {player.name} from {clubs.name_of(db, player.club)}")
+}
+
+fn spells_until(player: Player, now: Moment) -> List<Spell> {
+  player.earlier + [Spell { club: player.roster(), until: now }]
+}
+
+fn check_number(db: State, player_id: Str, club_id: Str, number: Int) {
+  if db.players.find(it => it.jersey, (club_id, number)) is some((id, wearer)) and id != player_id {
+    fail calls.invalid("{wearer.name} wears that number.", field: "number")
+  }
+}

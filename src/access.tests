@@ -1,11 +1,14 @@
-import calls { Edit }
+import calls { Edit, Seen }
 import server/access_test { Customer }
-import server/scenarios { anonymous }
+import server/scenarios { TestClient, anonymous }
 import server/two_worlds
 import ./account { joined, signed_in }
 import ./clubs { add_club }
+import ./fixture { march }
+import ./games { GameVersion }
 import ./main { play }
 import ./people { Invitation, TiesDetails, invited }
+import ./scheduling
 
 // The whole league shares one book, so this is about roles. It finds each export by itself, and
 // fails if someone can use one that isn't listed for them below.
@@ -43,6 +46,7 @@ const open_to_all = """
 
 const open_to_members = """
   {open_to_all} /_calls/account/* /_calls/clubs/list /_calls/players/list /_calls/log/newest
+  /_calls/games/*
   """
 
 // This is called twice, on one server.
@@ -55,6 +59,7 @@ fn set_up_users(name: Str) -> Customer {
   both = TiesDetails { belongs_to: [home, away] }
   (_, fan_id) = invited("fan-{name}", ties: both)
   _ = admin.send(Server.people.set_ties(fan_id, Edit.of(both, TiesDetails { belongs_to: [away] })))
+  use_schedule(commissioner, home, away)
   Customer {
     people: [copy commissioner, copy member],
     staff: [admin],
@@ -64,4 +69,12 @@ fn set_up_users(name: Str) -> Customer {
       (member, "/_calls/* except {open_to_members}"),
     ],
   }
+}
+
+// The test can't make up a time of day, so it copies these calls.
+fn use_schedule(commissioner: TestClient, home: Str, away: Str) {
+  id = commissioner.send(Server.scheduling.add(home, away, march(2)))
+  _ = commissioner.send(Server.scheduling.move(id, Edit.of(march(2), march(3))))
+  commissioner.send(Server.scheduling.mark(Seen.of(GameVersion { id, revision: 2 }), :postponed))
+  _ = commissioner.send(Server.scheduling.add_make_up(id, march(4)))
 }

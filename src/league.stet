@@ -50,6 +50,40 @@ pub PlayerIndexes is store.Indexes<Text, Player> {
   }
 }
 
+pub type GameStatus = scheduled | played | postponed
+
+// `makes_up` is the postponed game that this one replaces, and `revision` goes up with each change.
+pub data Game {
+  home: Text,
+  away: Text,
+  starts: Moment,
+  arena: Name,
+  status: GameStatus = :scheduled,
+  makes_up: Text? = none,
+  revision: Int = 1,
+} where home != away
+
+pub data GameIndexes {
+  starts: store.Index<Moment>,
+  unmarked: store.Index<Moment>,
+  booking: store.Index<(Text, Moment)>,
+  make_up: store.Index<Text>,
+}
+
+pub GameIndexes is store.Indexes<Text, Game> {
+  fn add_keys(edit self, _id: Text, game: Game) {
+    @starts.add(game.starts)
+    if game.status is :scheduled { @unmarked.add(game.starts) }
+    if game.makes_up is some(postponed) { @make_up.add_unique(postponed) }
+
+    // A game that's entered twice would otherwise count twice.
+    if game.status is not :postponed {
+      @booking.add_unique((game.home, game.starts))
+      @booking.add_unique((game.away, game.starts))
+    }
+  }
+}
+
 // A person's own clubs, by id. A coach's club is their own even if `belongs_to` leaves it out.
 pub data Ties { coaches: Text? = none, belongs_to: List<Text> = [] }
 

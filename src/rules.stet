@@ -35,6 +35,18 @@ fn keeps_past(old_player: Player?, player: Player, now: Moment) -> Bool {
   player.earlier == was.earlier + [Spell { club: was.roster(), until: now }]
 }
 
+pub fn commissioners_keep_schedule(before: State, after: State, tx: Tx) -> Bool {
+  after.games.all_changes(before.games, (_, _, _) => is_commissioner(tx))
+}
+
+pub fn played_games_have_begun(before: State, after: State, tx: Tx) -> Bool {
+  after.games.all_new_values(
+    before.games,
+    game => (game.status, game.starts),
+    ((status, starts)) => status is not :played or starts <= tx.now,
+  )
+}
+
 pub fn admins_keep_ties(before: State, after: State, tx: Tx) -> Bool {
   after.ties.all_changes(before.ties, (_, _, _) => is_admin(tx))
 }

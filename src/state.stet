@@ -3,7 +3,7 @@
 import server/members
 import server/saved_state
 import server/store
-import ./league { Club, ClubIndexes, Entry, Player, PlayerIndexes, Ties }
+import ./league { Club, ClubIndexes, Entry, Game, GameIndexes, Player, PlayerIndexes, Ties }
 import ./roles { Role }
 import ./rules
 
@@ -16,6 +16,7 @@ pub type State {
   pub names: store.Table<Text, UserName> = store.Table(),
   pub clubs: store.Table<Text, Club, store.InMemory, ClubIndexes> = store.Table(),
   pub players: store.Table<Text, Player, store.InMemory, PlayerIndexes> = store.Table(),
+  pub games: store.Table<Text, Game, store.InMemory, GameIndexes> = store.Table(),
   pub ties: store.Table<Text, Ties> = store.Table(),  // by user id
   pub log: store.Table<Text, Entry> = store.Table(),
 }
@@ -43,7 +44,7 @@ pub State is saved_state.Stored {
   // nothing is saved. state.tests breaks each one on purpose.
   fn rules(before: State, after: State, edit tx: saved_state.Tx) {
     // A new table won't compile until it's listed here.
-    State { names: _, clubs: _, players: _, ties: _, log: _ } = after
+    State { names: _, clubs: _, players: _, games: _, ties: _, log: _ } = after
 
     tx.guard_rule(
       "only an admin can set someone else's name",
@@ -61,6 +62,18 @@ pub State is saved_state.Stored {
       rules.officers_keep_rosters(before, after, tx),
     )
     proved require kept_rosters
+
+    kept_schedule = tx.keeps_rule(
+      "only a commissioner changes the schedule",
+      rules.commissioners_keep_schedule(before, after, tx),
+    )
+    proved require kept_schedule
+
+    kept_marks = tx.keeps_rule(
+      "no game is marked as played before it begins",
+      rules.played_games_have_begun(before, after, tx),
+    )
+    proved require kept_marks
 
     kept_ties = tx.keeps_rule(
       "only an admin says who belongs to which club",

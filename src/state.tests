@@ -14,6 +14,7 @@ fn is_allowed(user_id: Str, role: Role, make_edit: fn(edit State)) -> Bool {
 const earlier = Moment.epoch()
 const now = Moment.epoch() + 240h
 const eli = Player { name: "Eli", number: 9, club: "herons" }
+const opener = Game { home: "herons", away: "otters", starts: earlier, arena: "The rink" }
 
 fn stamp(by: Str, at: Moment = now) -> Stamp { Stamp { by, at } }
 
@@ -21,6 +22,7 @@ fn small_league() -> State {
   var db = State {}
   for id in ["herons", "otters", "snipes"] { db.clubs.insert(id, club_named(id)) }
   db.players.insert("eli", eli)
+  db.games.insert("opener", opener)
   db.ties.insert("otter", Ties { belongs_to: ["otters"] })
   db.log.insert("1", Entry { made: stamp("ann", at: earlier), text: "did this" })
   db
@@ -53,6 +55,21 @@ test "only a commissioner or an admin keeps the rosters, and no move is backdate
   }))
 
   expect not is_allowed("ann", :admin, db => db.players.remove("eli"))
+}
+
+test "only a commissioner changes the schedule" {
+  played = Game { ..opener, status: :played }
+  expect is_allowed("ann", :commissioner, db => db.games.put("opener", played))
+  expect not is_allowed("ann", each(Role.member, :admin), db => db.games.put("opener", played))
+}
+
+test "no game is marked as played before it begins" {
+  game = Game { ..opener, status: :played, starts: now }
+  expect is_allowed("ann", :commissioner, db => db.games.put("2", game))
+  expect not is_allowed("ann", :commissioner, db => db.games.put("2", Game {
+    ..game,
+    starts: now + 1ms,
+  }))
 }
 
 test "only an admin says who belongs to which club" {

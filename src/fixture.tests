@@ -1,0 +1,69 @@
+// A small league for scenes to start from. They begin at 4 AM on Monday, March 1, 2027.
+import calls { Seen }
+import time
+import server/scenarios { TestClient, wait }
+import ./account { signed_in }
+import ./clubs { add_club }
+import ./games { Period, ShownGame, Slot }
+import ./league { GameStatus }
+import ./league_clock
+import ./people { TiesDetails, invited }
+import ./players { add_player }
+import ./scheduling
+
+// Rita and Noah are commissioners with no club, and Hank is one who belongs to the Herons. Cora
+// coaches the Herons, for whom Eli plays.
+pub data League {
+  admin: TestClient,
+  rita: TestClient,
+  noah: TestClient,
+  hank: TestClient,
+  cora: TestClient,
+  herons: Text,
+  otters: Text,
+  snipes: Text,
+  eli: Text,
+}
+
+pub fn new_league() -> League {
+  admin = signed_in("admin")
+  herons = add_club(admin, "Herons")
+  League {
+    rita: invited("rita", :commissioner).0,
+    noah: invited("noah", :commissioner).0,
+    hank: invited("hank", :commissioner, ties: TiesDetails { belongs_to: [herons] }).0,
+    cora: invited("cora", ties: TiesDetails { coaches: herons }).0,
+    otters: add_club(admin, "Otters"),
+    snipes: add_club(admin, "Snipes"),
+    eli: add_player(admin, herons, "Eli", 9),
+    herons,
+    admin,
+  }
+}
+
+// A time on a day in March.
+pub fn march(day: Int, hour: Int = 19) -> Slot {
+  Slot {
+    date: time.Date.of(2027, 3, day) else panic("not a day in March"),
+    time: time.TimeOfDay.of(hour, 0, 0) else panic("not an hour"),
+    arena: "Riverside",
+  }
+}
+
+pub fn wait_until(slot: Slot) {
+  wait(league_clock.moment(slot.date, slot.time) - Clock.now())
+}
+
+// Schedules the Otters at the Herons.
+pub fn League.schedule(self, slot: Slot) -> Text {
+  @rita.send(Server.scheduling.add(@herons, @otters, slot))
+}
+
+pub fn League.game(self, id: Str) -> ShownGame {
+  all_games = Period.all.flat_map(period => @rita.send(Server.games.list(period)))
+  all_games.first_where(game => game.id == id) else panic("not listed")
+}
+
+pub fn League.mark(self, id: Str, status: GameStatus) {
+  @rita.send(Server.scheduling.mark(Seen.of(@game(id).version), status))
+}

@@ -1,0 +1,71 @@
+// The schedule, as people read it. scheduling.stet changes it.
+import calls
+import time
+import server/backend { Now, User }
+import ./clubs
+import ./clubs { ShownClub }
+import ./league { Game, GameStatus, Name }
+import ./league_clock
+import ./state { State }
+
+// When and where a game is, by the league's clock.
+pub data Slot { date: time.Date, time: time.TimeOfDay, arena: Name }
+
+// What a commissioner saw when they chose to mark or remove a game.
+pub data GameVersion { key id: Text, revision: Int }
+
+pub data ShownGame {
+  key id: Text,
+  version: GameVersion,
+  home: ShownClub,
+  away: ShownClub,
+  slot: Slot,
+  status: GameStatus,
+  has_begun: Bool,
+  is_make_up: Bool,
+  make_up_id: Text?,
+}
+
+pub fn saved(db: State, id: Str) -> Game {
+  db.games.get(id) else fail calls.not_found("That game isn't in the schedule.")
+}
+
+pub fn slot_of(game: Game) -> Slot {
+  start = league_clock.local(game.starts)
+  Slot { date: start.date, time: start.time, arena: game.arena }
+}
+
+pub fn make_up_of(db: State, id: Str) -> Text? { db.games.find(it => it.make_up, id)?.0 }
+
+pub fn shown(db: State, id: Str, now: Moment) -> ShownGame {
+  game = saved(db, id)
+  ShownGame {
+    id,
+    version: GameVersion { id, revision: game.revision },
+    home: clubs.shown(db, game.home),
+    away: clubs.shown(db, game.away),
+    slot: slot_of(game),
+    status: game.status,
+    has_begun: game.starts <= now,
+    is_make_up: game.makes_up is not none,
+    make_up_id: make_up_of(db, id),
+  }
+}
+
+// A game that has begun holds up the counts until someone marks it.
+pub fn unmarked(db: State, now: Moment) -> List<Text> {
+  db.games.all_by(it => it.unmarked).through(now).keys()
+}
+
+pub type Period = upcoming | unmarked | past
+
+// Past games come newest first, and the rest oldest first.
+export query list(_user: User, db: State, now: Now, period: Period) -> List<ShownGame> {
+  ids = match period {
+    :upcoming => db.games.all_by(it => it.starts).after(now).keys()
+    :unmarked => unmarked(db, now)
+    :past => db.games.all_by(it => it.starts).through(now).reversed().keys()
+  }
+
+  ids.map(id => shown(db, id, now))
+}

@@ -36,11 +36,17 @@ fieldset[name=code] { display: contents }
 .form-dialog > h2 { margin-bottom: 1rem; font-size: 1.35rem }
 .short-form { max-width: 28rem }
 .choices { display: grid; grid-template-columns: repeat(auto-fill, minmax(12rem, 1fr)); gap: 0.5rem }
+.pair { display: grid; grid-template-columns: repeat(auto-fit, minmax(10rem, 1fr)); gap: 1rem }
 .two-lines { display: grid }
 
 /* Clubs */
 .tiles { display: grid; grid-template-columns: repeat(auto-fill, minmax(min(100%, 19rem), 1fr)); gap: 1rem; padding: 0; list-style: none }
 .crest { display: inline-grid; flex: none; place-items: center; width: 2.5em; height: 2.75em; border-radius: 0.3em 0.3em 50% 50%; color: white; font-size: var(--crest-size, 0.9rem); font-weight: 700; print-color-adjust: exact }
+
+/* Games */
+.matchup { --crest-size: 0.7rem; display: flex; align-items: center; gap: 0.25rem }
+.matchup > div { margin-inline-start: 0.5rem }
+.game-buttons { display: flex; align-items: center; justify-content: end; gap: 0.25rem }
 
 /* The log */
 .log > li { justify-content: space-between }

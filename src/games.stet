@@ -1,5 +1,6 @@
 // The schedule, as people read it. scheduling.stet changes it.
 import calls
+import fields
 import time
 import server/backend { Now, User }
 import ./clubs
@@ -25,6 +26,8 @@ pub data ShownGame {
   is_make_up: Bool,
   make_up_id: Text?,
 }
+
+pub ShownGame is fields.Fields
 
 pub fn saved(db: State, id: Str) -> Game {
   db.games.get(id) else fail calls.not_found("That game isn't in the schedule.")

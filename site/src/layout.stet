@@ -40,11 +40,22 @@ pub view Shell(children: view()) in Layout {
   // A board that's left open at the arena has to follow each ruling.
   task live { await Server.follow_changes() }
 
+  // Games begin and days end without anything being saved.
+  task follow_clock {
+    loop {
+      await sleep(1m)
+      Server.refresh()
+    }
+  }
+
   <div class="shell side">
     <header>
       <a class="brand" href="/"><Icon name={icons.book_marked}/>"Discipline Book"</a>
       <nav>
         <a href="/" aria-current={current_in("")}><Icon name={icons.shield}/>"Clubs"</a>
+        <a href="/schedule" aria-current={current_in("schedule")}>
+          <Icon name={icons.calendar_days}/>"Schedule"
+        </a>
         <a href="/log" aria-current={current_in("log")}><Icon name={icons.scroll_text}/>"Log"</a>
         if @me.duties.has(:appoint) {
           <a href="/people" aria-current={current_in("people")}>

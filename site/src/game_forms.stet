@@ -58,6 +58,7 @@ view SlotFields(arena: Str) {
 
 pub view MakeUpDialog(game: ShownGame, on.close) {
   <FormDialog title="Schedule the make-up" on.close={on.close()}>
+    // allow(unchecked-edit): This adds a game, and the old arena is only a suggestion.
     <form
       on.submit={
         _ = await Server.scheduling.add_make_up(game.id, form)

@@ -1,0 +1,96 @@
+import ./discipline { Appeal, Ending, Length, Outcome, Ruling }
+import ./league { GameStatus, Stamp }
+
+fn day(number: Int) -> Moment { Moment.epoch() + 24h * number }
+fn on(number: Int) -> Stamp { Stamp { by: "someone", at: day(number) } }
+
+fn ruled(when: Int, length: Length) -> Case {
+  Case {
+    ruling: Ruling { made: on(when), player: "eli", club: "herons", offence: "Slash", length },
+  }
+}
+
+fn appealed(case: Case, when: Int, ending: Ending? = none) -> Case {
+  Case { ..case, review: :appealed(Appeal { filed: on(when), club: "herons", ending }) }
+}
+
+fn ended(when: Int, outcome: Outcome) -> Ending { Ending { made: on(when), outcome } }
+
+fn game(when: Int, status: GameStatus = :played) -> Game {
+  Game { home: "herons", away: "otters", starts: day(when), arena: "The rink", status }
+}
+
+// Plays a game on each of days 1 to 6, and gives the case that each served, or "-".
+fn six_games(cases: [Case]) -> Text {
+  counted = tally(cases, [1, 2, 3, 4, 5, 6].map(when => game(when)))
+  counted.map(served => served.map(case => "{case}") else "-").join("")
+}
+
+expect six_games([]) == "------"
+expect six_games([ruled(2, 3)]) == "-000--"
+expect six_games([ruled(0, 2), ruled(0, 2)]) == "0011--"
+expect six_games([ruled(9_000, 2)]) == "------"
+expect six_games([appealed(ruled(0, 3), 2)]) == "0-----"
+expect six_games([appealed(ruled(0, 3), 2, ending: ended(4, :upheld))]) == "0--00-"
+expect six_games([appealed(ruled(0, 3), 2, ending: ended(2, :withdrawn))]) == "000---"
+expect six_games([appealed(ruled(0, 3), 2, ending: ended(4, :reduced(2)))]) == "0--0--"
+expect six_games([appealed(ruled(0, 3), 2, ending: ended(4, :overturned))]) == "0-----"
+expect six_games([Case { ..ruled(0, 5), review: :rescinded(on(3)) }]) == "00----"
+
+// The second case is served while the first is paused.
+expect six_games([appealed(ruled(0, 3), 2, ending: ended(3, :upheld)), ruled(0, 2)]) == "01001-"
+
+// Games that were served stay with their case, even if it's cut to fewer.
+expect six_games([appealed(ruled(0, 4), 3, ending: ended(3, :reduced(1))), ruled(0, 1)]) == "001---"
+
+test "a game that's postponed or unmarked doesn't count" {
+  games = [game(1, status: :postponed), game(2, status: :scheduled), game(3)]
+  expect tally([ruled(0, 2)], games) == [none, none, some(0)]
+}
+
+// ## Against a clerk who keeps the book by hand, one event at a time
+
+type Pick = Int where 0 <= it <= 2
+type Short = Int where 1 <= it <= 4
+type Event = rule(Short) | play(GameStatus) | appeal(Pick) | end(Pick, Bool) | cut_to_one(Pick)
+data Card { served: Int = 0, left: Int, is_paused: Bool = false }
+
+test "the tally agrees with a clerk who counts down as the season goes" (events: List<Event>) {
+  var cases = List<Case>(), games = List<Game>(), cards = List<Card>(), expected = Tally()
+  for when, event in events {
+    match event {
+      :rule(length) => {
+        cases.push(ruled(when, length))
+        cards.push(Card { left: length })
+      }
+      :play(status) => {
+        games.push(game(when, status: status))
+        due = cards.find_where(card => status is :played and card.left > 0 and not card.is_paused)
+        expected.push(due)
+        if due is some(c) {
+          cards[c] = Card { served: cards[c].served + 1, left: cards[c].left - 1 }
+        }
+      }
+      :appeal(c) if cases.get(c)?.review is some(:unchallenged) => {
+        cases[c] = appealed(cases[c], when)
+        cards[c].is_paused = true
+      }
+      :end(c, is_upheld) if cards.get(c)?.is_paused == true => {
+        end(edit cases[c], ended(when, if is_upheld { :upheld } else { :overturned }))
+        cards[c] = Card { served: cards[c].served, left: if is_upheld { cards[c].left } else { 0 } }
+      }
+      :cut_to_one(c) if cards.get(c)?.is_paused == true and cases[c].ruling.length > 1 => {
+        end(edit cases[c], ended(when, :reduced(1)))
+        cards[c] = Card { served: cards[c].served, left: 1 - cards[c].served }
+      }
+      else => {}
+    }
+  }
+
+  expect tally(cases, games) == expected
+}
+
+fn end(edit case: Case, ending: Ending) {
+  :appealed(appeal) = copy case.review else panic("only an appeal ends")
+  case = Case { ..case, review: :appealed(Appeal { ..appeal, ending }) }
+}

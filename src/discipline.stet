@@ -1,0 +1,36 @@
+// What's saved about a case. No count of games is saved: counting.stet works it out from these
+// times and the schedule, so it can't drift when a game is marked late or a mark is taken back.
+import ./league { Stamp }
+
+pub type Length = Int where 1 <= it <= 99, "Choose from 1 to 99 games."
+
+pub type Offence = Text
+  where not it.is_blank() and it.char_count() <= 120, "Name the offence in up to 120 characters."
+
+// `game` is where it happened, unless that was away from a game. `club` is the player's at the
+// time, and `game_clubs` are the two that played.
+pub data Ruling {
+  made: Stamp,
+  player: Text,
+  club: Text,
+  game: Text? = none,
+  game_clubs: List<Text> = [],
+  offence: Offence,
+  length: Length,
+}
+
+pub type Outcome = withdrawn | upheld | reduced(Length) | overturned
+
+pub data Ending { made: Stamp, outcome: Outcome }
+pub data Appeal { filed: Stamp, club: Text, ending: Ending? = none }
+
+pub type Review = unchallenged | rescinded(Stamp) | appealed(Appeal)
+
+pub data Case { ruling: Ruling, review: Review = :unchallenged }
+  where is_no_longer(review, ruling.length)
+
+// An appeal never makes a suspension longer.
+fn is_no_longer(review: Review, length: Length) -> Bool {
+  :appealed(appeal) = review else return true
+  if appeal.ending?.outcome is some(:reduced(shorter)) { shorter < length } else { true }
+}

@@ -1,8 +1,12 @@
 // Who may see and do what. Queries and mutations ask these functions, and don't test the user
 // themselves.
 import calls
+import server/backend { Tx, User }
+import ./discipline { Case, Stage }
+import ./league { Ties }
 import ./roles
 import ./roles { Role }
+import ./state { State }
 
 pub type Duty = keep_rosters | keep_schedule | decide_cases | appoint
 
@@ -27,4 +31,52 @@ pub fn duties(rank: Int) -> List<Duty> {
 
 pub fn permit(rank: Int, duty: Duty) {
   if not has_duty(roles.with_rank(rank), duty) { fail calls.forbidden(duty.refusal()) }
+}
+
+// ## Cases
+
+// Whoever is asking. Only this module can make one, so nothing can ask as someone else.
+pub type Actor { id: Text, rank: Int }
+
+pub fn reader(user: User) -> Actor { Actor { id: user.id, rank: user.role } }
+pub fn author(tx: Tx) -> Actor { Actor { id: tx.user_id, rank: tx.role } }
+
+pub type CaseAction = rule | rescind
+
+pub fn check(db: State, actor: Actor, case: Case, action: CaseAction) {
+  if refusal(db, actor, case, action) is some(reason) { fail calls.forbidden(reason) }
+}
+
+// Returns why they may not do this, or none if they may. The case's screen asks this too.
+pub fn refusal(db: State, actor: Actor, case: Case, action: CaseAction) -> Text? {
+  if not has_duty(roles.with_rank(actor.rank), :decide_cases) { return Duty.decide_cases.refusal() }
+  if conflict(db, actor.id, clubs_involved(db, case)) is some(reason) { return reason }
+  if action is :rescind and case.ruling.made.by != actor.id {
+    return "Only the commissioner who made a ruling can rescind it."
+  }
+
+  try stage_refusal(action, case.stage())
+}
+
+table stage_refusal(action: CaseAction, stage: Stage) -> Str? {
+  _ | :unchallenged => none
+  _ | :rescinded    => "This suspension was rescinded."
+  _ | _             => "This suspension has been appealed."
+}
+
+// A club may come more than once.
+pub fn clubs_involved(db: State, case: Case) -> List<Text> {
+  var involved = copy case.ruling.game_clubs
+  involved.push(case.ruling.club)
+  if db.players.get(case.ruling.player) is some(player) { involved.push(player.club) }
+  if case.review is :appealed(appeal) { involved.push(appeal.club) }
+  involved
+}
+
+// Says so if one of these clubs is the commissioner's own.
+pub fn conflict(db: State, user_id: Str, involved: [Text]) -> Text? {
+  ties = db.ties.get(user_id) else Ties {}
+  own = try involved.first_where(club => ties.coaches == club or ties.belongs_to.has(club))
+  name = db.clubs.get(own)?.name else panic("a club is never erased")
+  "This case involves your own club, {name}, so another commissioner has to decide it."
 }

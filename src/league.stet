@@ -63,6 +63,12 @@ pub data Game {
   revision: Int = 1,
 } where home != away
 
+// Whether this is a game of the club that the player was with at the time.
+pub fn Player.is_due_at(self, game: Game) -> Bool {
+  club = @roster_at(game.starts)
+  club == game.home or club == game.away
+}
+
 pub data GameIndexes {
   starts: store.Index<Moment>,
   unmarked: store.Index<Moment>,

@@ -9,6 +9,7 @@ import ./log
 import ./people
 import ./players
 import ./reset
+import ./rulings
 import ./scheduling
 import ./state { database }
 
@@ -28,6 +29,7 @@ pub fn add(edit router: backend.Router) {
   people.add_routes(edit router)
   players.add_routes(edit router)
   reset.add_routes(edit router)
+  rulings.add_routes(edit router)
   scheduling.add_routes(edit router)
   backend.add_sign_out(edit router, database)
   router.background(() => account_mail.send_codes(database))

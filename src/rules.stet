@@ -5,11 +5,11 @@ import ./league { Player, Spell, Stamp }
 import ./roles { Role }
 import ./state { State }
 
-fn is_commissioner(tx: Tx) -> Bool { tx.role == Role.commissioner.rank() }
+pub fn is_commissioner(tx: Tx) -> Bool { tx.role == Role.commissioner.rank() }
 fn is_admin(tx: Tx) -> Bool { tx.role == Role.admin.rank() }
 
 // Nobody can act in another's name, or at another time.
-fn is_true_stamp(stamp: Stamp, tx: Tx) -> Bool { stamp.by == tx.user_id and stamp.at == tx.now }
+pub fn is_true_stamp(stamp: Stamp, tx: Tx) -> Bool { stamp.by == tx.user_id and stamp.at == tx.now }
 
 pub fn admins_name_others(before: State, after: State, tx: Tx) -> Bool {
   after.names.all_changes(before.names, (id, _, _) => id == tx.user_id or is_admin(tx))

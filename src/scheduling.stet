@@ -44,7 +44,7 @@ export mutation move(edit db: State, edit tx: Tx, id: Text, change: Edit<Slot>) 
   access.permit(tx.role, :keep_schedule)
   game = games.saved(db, id)
   slot = change.over(games.slot_of(game))
-  check_can_alter(game)
+  check_can_alter(db, id, game)
   moved = Game { ..game, starts: start_of(slot), arena: slot.arena, revision: game.revision + 1 }
   check_clubs_are_free(db, id, moved)
   db.games.put(id, moved)
@@ -78,7 +78,7 @@ export mutation mark(edit db: State, edit tx: Tx, seen: Seen<GameVersion>, statu
 export mutation remove(edit db: State, edit tx: Tx, seen: Seen<GameVersion>) {
   access.permit(tx.role, :keep_schedule)
   game = unchanged(db, seen)
-  check_can_alter(game)
+  check_can_alter(db, seen.value.id, game)
   db.games.remove(seen.value.id)
   log.record(edit db, edit tx, "removed {describe(db, game)}")
 }
@@ -93,9 +93,13 @@ fn unchanged(db: State, seen: Seen<GameVersion>) -> Game {
   game
 }
 
-fn check_can_alter(game: Game) {
+fn check_can_alter(db: State, id: Str, game: Game) {
   if game.status is not :scheduled {
     fail calls.invalid("That game is marked as {game.status.name}. Take back the mark first.")
+  }
+
+  if db.cases.count_by(it => it.game, id) > 0 {
+    fail calls.invalid("A case arose from that game, so it can't be moved or removed.")
   }
 }
 

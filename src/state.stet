@@ -1,8 +1,11 @@
 // What the server saves, and the rules that it follows. Rows are held in memory, and each change is
 // synced to a log on disk before the reply is sent.
 import server/members
+import server/private_rows { Private }
 import server/saved_state
 import server/store
+import ./case_rules
+import ./discipline { Case, CaseIndexes }
 import ./league { Club, ClubIndexes, Entry, Game, GameIndexes, Player, PlayerIndexes, Ties }
 import ./roles { Role }
 import ./rules
@@ -18,6 +21,8 @@ pub type State {
   pub players: store.Table<Text, Player, store.InMemory, PlayerIndexes> = store.Table(),
   pub games: store.Table<Text, Game, store.InMemory, GameIndexes> = store.Table(),
   pub ties: store.Table<Text, Ties> = store.Table(),  // by user id
+  pub cases: store.Table<Int, Case, store.InMemory, CaseIndexes> = store.Table(),  // by number
+  pub papers: store.Table<(Int, Text), Private<Text>> = store.Table(),  // by case and kind of paper
   pub log: store.Table<Text, Entry> = store.Table(),
 }
 
@@ -44,7 +49,7 @@ pub State is saved_state.Stored {
   // nothing is saved. state.tests breaks each one on purpose.
   fn rules(before: State, after: State, edit tx: saved_state.Tx) {
     // A new table won't compile until it's listed here.
-    State { names: _, clubs: _, players: _, games: _, ties: _, log: _ } = after
+    State { names: _, clubs: _, players: _, games: _, ties: _, cases: _, papers: _, log: _ } = after
 
     tx.guard_rule(
       "only an admin can set someone else's name",
@@ -80,6 +85,34 @@ pub State is saved_state.Stored {
       rules.admins_keep_ties(before, after, tx),
     )
     proved require kept_ties
+
+    kept_rulings = tx.keeps_rule(
+      "a ruling is never erased, reworded or backdated",
+      case_rules.rulings_are_permanent(before, after, tx),
+    )
+    proved require kept_rulings
+
+    kept_cited_games = tx.keeps_rule(
+      "a game that a case arose from isn't moved or removed",
+      case_rules.cited_games_stay(before, after),
+    )
+    proved require kept_cited_games
+
+    kept_reviews = tx.keeps_rule(
+      "a case only moves forward, and each step is signed",
+      case_rules.reviews_go_forward(before, after, tx),
+    )
+    proved require kept_reviews
+
+    kept_impartial = tx.keeps_rule(
+      "only a commissioner decides a case, and never one that involves their own club",
+      case_rules.deciders_are_impartial(before, after, tx),
+    )
+    proved require kept_impartial
+
+    kept_files =
+      tx.keeps_rule("a case's file is only added to", case_rules.files_only_grow(before, after))
+    proved require kept_files
 
     kept_log = tx.keeps_rule("the log is only added to", rules.log_only_grows(before, after, tx))
     proved require kept_log

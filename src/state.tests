@@ -1,5 +1,6 @@
 // These tests break each rule in `State.rules` on purpose. The mutations never do, so nothing else
 // would notice if a rule were weakened or removed.
+import ./discipline { Review, Ruling }
 import ./league { Spell, Stamp }
 
 // Returns whether the rules let someone make this edit to a small league.
@@ -24,8 +25,26 @@ fn small_league() -> State {
   db.players.insert("eli", eli)
   db.games.insert("opener", opener)
   db.ties.insert("otter", Ties { belongs_to: ["otters"] })
+  db.cases.insert(1, Case { ruling: ruling_by("rita", earlier + 3h) })
+  db.papers.insert((1, "report"), Private("1", "He swung twice."))
   db.log.insert("1", Entry { made: stamp("ann", at: earlier), text: "did this" })
   db
+}
+
+fn ruling_by(commissioner: Str, at: Moment) -> Ruling {
+  Ruling {
+    made: stamp(commissioner, at: at),
+    player: "eli",
+    club: "herons",
+    game: "opener",
+    game_clubs: ["herons", "otters"],
+    offence: "Slashing",
+    length: 3,
+  }
+}
+
+fn review(edit db: State, next: Review) {
+  _ = db.cases.update(1, case => { case.review = next })
 }
 
 fn club_named(name: Str) -> Club { Club { name, arena: "The rink", color: :purple } }
@@ -85,4 +104,48 @@ test "the log is only added to" {
   expect not is_allowed("bo", :admin, db => db.log.put("2", entry))
   expect not is_allowed("ann", :admin, db => db.log.put("1", entry))
   expect not is_allowed("ann", :admin, db => db.log.remove("1"))
+}
+
+fn may_rule(user_id: Str, role: Role, ruling: Ruling) -> Bool {
+  is_allowed(user_id, role, db => db.cases.put(2, Case { ruling }))
+}
+
+test "a ruling is never erased, reworded or backdated" {
+  ruling = ruling_by("rita", now)
+  expect may_rule("rita", :commissioner, ruling)
+  expect not may_rule(
+    "rita",
+    :commissioner,
+    each(
+      ruling_by("noah", now),
+      ruling_by("rita", now - 1h),
+      Ruling { ..ruling, club: "snipes" },
+      Ruling { ..ruling, game_clubs: ["herons"] },
+    ),
+  )
+  expect not is_allowed("rita", :commissioner, db => db.cases.put(1, Case { ruling }))
+  expect not is_allowed("rita", :commissioner, db => db.cases.remove(1))
+}
+
+test "a game that a case arose from isn't moved or removed" {
+  moved = Game { ..opener, starts: now }
+  expect not is_allowed("rita", :commissioner, db => db.games.put("opener", moved))
+  expect not is_allowed("rita", :commissioner, db => db.games.remove("opener"))
+}
+
+test "only a commissioner rules, and never on their own club's case" {
+  expect not may_rule("ann", each(Role.member, :admin), ruling_by("ann", now))
+  expect not may_rule("otter", :commissioner, ruling_by("otter", now))
+  off_the_floor = Ruling { ..ruling_by("otter", now), game: none, game_clubs: [] }
+  expect may_rule("otter", :commissioner, off_the_floor)
+}
+
+test "only whoever made a ruling rescinds it" {
+  expect is_allowed("rita", :commissioner, db => review(edit db, :rescinded(stamp("rita"))))
+  signer = each("rita", "noah")
+  expect not is_allowed("noah", :commissioner, db => review(edit db, :rescinded(stamp(signer))))
+}
+
+test "a case's file is only added to" {
+  expect not is_allowed("rita", :commissioner, db => db.papers.remove((1, "report")))
 }

@@ -1,0 +1,78 @@
+// The rules that every change to a case has to keep. Like those in rules.stet, they share no code
+// with access.stet.
+import server/saved_state { Tx }
+import ./discipline { Case, Review, Ruling }
+import ./rules { is_commissioner, is_true_stamp }
+import ./state { State }
+
+// A new ruling tells the truth about who made it, when, and which clubs it's about.
+pub fn rulings_are_permanent(before: State, after: State, tx: Tx) -> Bool {
+  after.cases.all_changes(before.cases, (_, old_case, new_case) => {
+    case = new_case else return false
+    if old_case is some(was) { return case.ruling == was.ruling }
+    case.review is :unchallenged and is_truthful(before, case.ruling, tx)
+  })
+}
+
+fn is_truthful(db: State, ruling: Ruling, tx: Tx) -> Bool {
+  player = db.players.get(ruling.player) else return false
+  if not is_true_stamp(ruling.made, tx) or ruling.club != player.club { return false }
+  game_id = ruling.game else return true
+  game = db.games.get(game_id) else return false
+  game.starts < tx.now and ruling.game_clubs.has(game.home) and ruling.game_clubs.has(game.away)
+}
+
+// If such a game could be moved past the ruling, it would count toward it.
+pub fn cited_games_stay(before: State, after: State) -> Bool {
+  after.games.all_changes(before.games, (id, old_game, new_game) => {
+    old_game is none
+      or old_game?.starts == new_game?.starts
+      or before.cases.count_by(it => it.game, id) == 0
+  })
+}
+
+pub fn reviews_go_forward(before: State, after: State, tx: Tx) -> Bool {
+  after.cases.all_changes(before.cases, (_, old_case, new_case) => {
+    (some(was), some(case)) = (old_case, new_case) else return true
+    was.review == case.review or is_next_step(was, case.review, tx)
+  })
+}
+
+fn is_next_step(was: Case, review: Review, tx: Tx) -> Bool {
+  match (was.review, review) {
+    (:unchallenged, :rescinded(stamp)) =>
+      is_true_stamp(stamp, tx) and stamp.by == was.ruling.made.by
+    else => false
+  }
+}
+
+pub fn deciders_are_impartial(before: State, after: State, tx: Tx) -> Bool {
+  after.cases.all_changes(before.cases, (_, old_case, new_case) => {
+    case = new_case else return true
+    if old_case == case or not is_decided(case) { return true }
+    is_commissioner(tx) and not has_stake(before, tx.user_id, case)
+  })
+}
+
+// Whether the latest thing to happen to this case was a commissioner's to do.
+fn is_decided(case: Case) -> Bool {
+  :appealed(appeal) = case.review else return true
+  appeal.ending is some(ending) and ending.outcome is not :withdrawn
+}
+
+fn has_stake(db: State, user_id: Str, case: Case) -> Bool {
+  ties = db.ties.get(user_id) else return false
+  (ties.coaches is some(coached) and involves(db, case, coached))
+    or ties.belongs_to.any(club => involves(db, case, club))
+}
+
+fn involves(db: State, case: Case, club: Text) -> Bool {
+  case.ruling.club == club
+    or case.ruling.game_clubs.has(club)
+    or db.players.get(case.ruling.player)?.club == club
+    or (case.review is :appealed(appeal) and appeal.club == club)
+}
+
+pub fn files_only_grow(before: State, after: State) -> Bool {
+  after.papers.all_old_rows(before.papers, _ => false)
+}

@@ -1,0 +1,102 @@
+// Suspending a player, and taking that back.
+import calls { Seen }
+import server/backend { Now, Tx, User }
+import ./access
+import ./case_file
+import ./cases
+import ./cases { CaseVersion }
+import ./discipline { Case, Length, Offence, Remarks, Ruling, Statement }
+import ./games
+import ./games { ShownGame }
+import ./league { Stamp }
+import ./log
+import ./players
+import ./state { State }
+
+// What a commissioner saw when they chose to rule. With the count of cases, two of them can't both
+// suspend a player for one incident without knowing.
+pub data Accused { key id: Text, club: Text, case_count: Int }
+
+fn accused(db: State, id: Str) -> Accused {
+  Accused {
+    id,
+    club: players.saved(db, id).club,
+    case_count: db.cases.count_by(it => it.player, id),
+  }
+}
+
+// `refusal` says why this commissioner can't rule on the player at all.
+pub data Charge { accused: Accused, refusal: Text?, recent_games: List<ShownGame> }
+
+const games_offered = 12
+
+export query prepare(user: User, db: State, now: Now, player_id: Text) -> Charge {
+  access.permit(user.role, :decide_cases)
+  player = players.saved(db, player_id)
+  begun = db.games.all_by(it => it.starts).before(now).reversed().to_list()
+  theirs = begun.filter(((_, game)) => player.is_due_at(game))
+  Charge {
+    accused: accused(db, player_id),
+    refusal: access.conflict(db, user.id, [player.club]),
+    recent_games: theirs[..min(theirs.size, games_offered)].map(
+      ((id, _)) => games.shown(db, id, now)
+    ),
+  }
+}
+
+pub data RulingDetails { game: Text?, offence: Offence, length: Length, report: Remarks = "" }
+
+// Returns the new case's number.
+export mutation suspend(
+  edit db: State,
+  edit tx: Tx,
+  seen: Seen<Accused>,
+  details: RulingDetails,
+) -> Int {
+  access.permit(tx.role, :decide_cases)
+  (id, RulingDetails { game, offence, length, report }) = (seen.value.id, details)
+  seen.check_unchanged(
+    accused(db, id),
+    message: "This player's record has just changed. Look at it before you rule.",
+  )
+
+  player = players.saved(db, id)
+  game_clubs = if game is some(game_id) { clubs_in(db, game_id, id, tx.now) } else { [] }
+  ruling = Ruling {
+    made: Stamp.of(tx),
+    player: id,
+    club: player.club,
+    game,
+    game_clubs,
+    offence,
+    length,
+  }
+
+  case = Case { ruling }
+  access.check(db, access.author(tx), case, :rule)
+
+  number = db.cases.size() + 1
+  db.cases.insert(number, case)
+  case_file.add(edit db, number, :report, report)
+  games_given = length.with_noun("game", "games")
+  log.record(edit db, edit tx, "suspended {player.name} for {games_given} (case {number})")
+  number
+}
+
+// A case can only arise from a game that's under way or over, so that game never counts toward it.
+fn clubs_in(db: State, game_id: Str, player_id: Str, now: Moment) -> List<Text> {
+  (game, player) = (games.saved(db, game_id), players.saved(db, player_id))
+  if game.starts >= now { fail calls.invalid("That game hasn't begun.", field: "game") }
+  if not player.is_due_at(game) {
+    fail calls.invalid("{player.name} wasn't with either club for that game.", field: "game")
+  }
+
+  [game.home, game.away]
+}
+
+export mutation rescind(edit db: State, edit tx: Tx, seen: Seen<CaseVersion>, reasons: Statement) {
+  (number, case) = (seen.value.number, cases.to_act_on(db, tx, seen, :rescind))
+  db.cases.put(number, Case { ..case, review: :rescinded(Stamp.of(tx)) })
+  case_file.add(edit db, number, :reasons, reasons)
+  log.record(edit db, edit tx, "rescinded {cases.describe(db, number)}")
+}

@@ -2,7 +2,8 @@
 // themselves.
 import calls
 import server/backend { Tx, User }
-import ./discipline { Case, Stage }
+import server/private_rows
+import ./discipline { Case, Paper, Stage }
 import ./league { Ties }
 import ./roles
 import ./roles { Role }
@@ -79,4 +80,28 @@ pub fn conflict(db: State, user_id: Str, involved: [Text]) -> Text? {
   own = try involved.first_where(club => ties.coaches == club or ties.belongs_to.has(club))
   name = db.clubs.get(own)?.name else panic("a club is never erased")
   "This case involves your own club, {name}, so another commissioner has to decide it."
+}
+
+// ## A case's file
+
+fn coaches_player(db: State, user_id: Str, case: Case) -> Bool {
+  db.players.get(case.ruling.player) is some(player)
+    and db.ties.get(user_id)?.coaches == player.club
+}
+
+pub fn may_read_file(db: State, actor: Actor, case: Case) -> Bool {
+  is_impartial = has_duty(roles.with_rank(actor.rank), :decide_cases)
+    and conflict(db, actor.id, clubs_involved(db, case)) is none
+  is_impartial or coaches_player(db, actor.id, case)
+}
+
+// This is the only way into a paper, as main.stet claims.
+pub fn read_paper(db: State, actor: Actor, number: Int, paper: Paper) -> Text? {
+  claim if result is not none {
+    db.cases.row(number) is some(case) and may_read_file(db, actor, case)
+  }
+
+  if not may_read_file(db, actor, try db.cases.get(number)) { return none }
+  stored = try db.papers.get((number, paper.name))
+  copy try stored.read(private_rows.read_as("{number}"))
 }

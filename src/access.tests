@@ -8,6 +8,8 @@ import ./fixture { march }
 import ./games { GameVersion }
 import ./main { play }
 import ./people { Invitation, TiesDetails, invited }
+import ./players { add_player }
+import ./rulings { hand_down, slashing }
 import ./scheduling
 
 // The whole league shares one book, so this is about roles. It finds each export by itself, and
@@ -46,7 +48,7 @@ const open_to_all = """
 
 const open_to_members = """
   {open_to_all} /_calls/account/* /_calls/clubs/list /_calls/players/list /_calls/log/newest
-  /_calls/games/*
+  /_calls/games/* /_calls/cases/*
   """
 
 // This is called twice, on one server.
@@ -60,6 +62,7 @@ fn set_up_users(name: Str) -> Customer {
   (_, fan_id) = invited("fan-{name}", ties: both)
   _ = admin.send(Server.people.set_ties(fan_id, Edit.of(both, TiesDetails { belongs_to: [away] })))
   use_schedule(commissioner, home, away)
+  use_cases(commissioner, home, away)
   Customer {
     people: [copy commissioner, copy member],
     staff: [admin],
@@ -77,4 +80,9 @@ fn use_schedule(commissioner: TestClient, home: Str, away: Str) {
   _ = commissioner.send(Server.scheduling.move(id, Edit.of(march(2), march(3))))
   commissioner.send(Server.scheduling.mark(Seen.of(GameVersion { id, revision: 2 }), :postponed))
   _ = commissioner.send(Server.scheduling.add_make_up(id, march(4)))
+}
+
+fn use_cases(commissioner: TestClient, home: Str, away: Str) {
+  game = commissioner.send(Server.scheduling.add(home, away, march(1, hour: 1)))
+  _ = hand_down(commissioner, add_player(commissioner, home, "Eli", 9), slashing(2, game: game))
 }

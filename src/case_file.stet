@@ -1,10 +1,45 @@
-// What people write in a case. Each paper is private, and its owner is the case.
+// What has happened in a case, and what people wrote at each step. The writing is private, and only
+// access.read_paper can look inside it.
 import server/private_rows { Private }
-import ./discipline { Paper }
+import ./access
+import ./access { Actor }
+import ./account
+import ./discipline { Case, Outcome, Paper }
+import ./league { Stamp }
 import ./state { State }
 
 pub fn add(edit db: State, number: Int, paper: Paper, text: Str) {
-  if not text.is_blank() {
-    db.papers.insert((number, paper.name), Private("{number}", Text(text)))
+  if text.is_blank() { return }
+  db.papers.insert((number, paper.name), Private("{number}", Text(text)))
+}
+
+pub type Step = ruled(Int) | rescinded | appealed | ended(Outcome)
+
+// `writing` is none if there isn't any, or if it's not for this reader.
+pub data Event { step: Step, name: Text, at: Moment, writing: Text? }
+
+// Oldest first.
+pub fn events(db: State, reader: Actor, number: Int, case: Case) -> List<Event> {
+  steps(case).map(((step, stamp, paper)) => Event {
+    step,
+    name: account.name_of(db, stamp.by),
+    at: stamp.at,
+    writing: access.read_paper(db, reader, number, paper),
+  })
+}
+
+fn steps(case: Case) -> List<(Step, Stamp, Paper)> {
+  var found: List<(Step, Stamp, Paper)> = [(:ruled(case.ruling.length), case.ruling.made, :report)]
+  match case.review {
+    :unchallenged => {}
+    :rescinded(stamp) => found.push((:rescinded, stamp, :reasons))
+    :appealed(appeal) => {
+      found.push((:appealed, appeal.filed, :grounds))
+      if appeal.ending is some(ending) {
+        found.push((:ended(ending.outcome), ending.made, :reasons))
+      }
+    }
   }
+
+  found
 }

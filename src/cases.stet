@@ -1,17 +1,97 @@
 // Cases, as people read them. rulings.stet and appeals.stet change them.
 import calls { Seen }
-import server/backend { Tx }
+import fields
+import time
+import server/backend { Now, Tx, User }
 import ./access
 import ./access { CaseAction }
+import ./case_file
+import ./case_file { Event }
+import ./clubs
 import ./discipline { Case, Stage }
+import ./games
+import ./games { ShownGame }
+import ./league_clock
 import ./players
+import ./players { ShownPlayer }
+import ./record
+import ./record { Progress, Record, Verdict }
 import ./state { State }
+
+pub data CaseSummary {
+  key number: Int,
+  player: ShownPlayer,
+  offence: Text,
+  ruled_on: time.Date,
+  games_given: Int,
+  progress: Progress,
+}
+
+pub CaseSummary is fields.Fields
+
+pub data LedgerLine { game: ShownGame, verdict: Verdict }
+
+// A case, with exactly which games have counted toward it and which haven't.
+pub data Ledger { case: CaseSummary, lines: List<LedgerLine> }
 
 // What someone saw when they chose to act on a case. A case never goes back to an earlier stage.
 pub data CaseVersion { key number: Int, stage: Stage }
 
+pub data CaseDetails {
+  ledger: Ledger,
+  version: CaseVersion,
+  incident: ShownGame?,
+  clubs_involved: List<Text>,
+  events: List<Event>,
+  may_read_file: Bool,
+  allowed: List<CaseAction>,
+}
+
 pub fn saved(db: State, number: Int) -> Case {
   db.cases.get(number) else fail calls.not_found("There's no such case.")
+}
+
+fn summary(db: State, history: Record, number: Int) -> CaseSummary {
+  ruling = saved(db, number).ruling
+  CaseSummary {
+    number,
+    player: players.shown(db, ruling.player),
+    offence: ruling.offence,
+    ruled_on: league_clock.local(ruling.made.at).date,
+    games_given: ruling.length,
+    progress: history.progress(number),
+  }
+}
+
+pub fn ledger(db: State, history: Record, number: Int, now: Moment) -> Ledger {
+  lines = history.verdicts(number, now)
+    .map(((id, verdict)) => LedgerLine { game: games.shown(db, id, now), verdict })
+
+  Ledger { case: summary(db, history, number), lines }
+}
+
+// Newest first.
+export query list(_user: User, db: State) -> List<CaseSummary> {
+  summaries = db.players.all().keys().flat_map(player_id => {
+    history = record.of(db, player_id)
+    history.numbers.map(number => summary(db, history, number))
+  })
+
+  summaries.sorted_by(case => -case.number)
+}
+
+export query one(user: User, db: State, now: Now, number: Int) -> CaseDetails {
+  (case, reader) = (saved(db, number), access.reader(user))
+  involved = Set.of(access.clubs_involved(db, case)).into_list()
+  CaseDetails {
+    ledger: ledger(db, record.of(db, case.ruling.player), number, now),
+    version: CaseVersion { number, stage: case.stage() },
+    incident: case.ruling.game.map(id => games.shown(db, id, now)),
+    clubs_involved: involved.map(club => clubs.name_of(db, club)),
+    events: case_file.events(db, reader, number, case),
+    may_read_file: access.may_read_file(db, reader, case),
+    allowed: CaseAction.all.filter(action => access.refusal(db, reader, case, action) is none),
+  }
 }
 
 // Returns the case if it's as its reader saw it, and they may do this to it.

@@ -3,12 +3,14 @@ import calls { Seen }
 import time
 import server/scenarios { TestClient, wait }
 import ./account { signed_in }
+import ./cases
 import ./clubs { add_club }
 import ./games { Period, ShownGame, Slot }
 import ./league { GameStatus }
 import ./league_clock
 import ./people { TiesDetails, invited }
 import ./players { add_player }
+import ./record { Progress, Verdict }
 import ./scheduling
 
 // Rita and Noah are commissioners with no club, and Hank is one who belongs to the Herons. Cora
@@ -66,4 +68,21 @@ pub fn League.game(self, id: Str) -> ShownGame {
 
 pub fn League.mark(self, id: Str, status: GameStatus) {
   @rita.send(Server.scheduling.mark(Seen.of(@game(id).version), status))
+}
+
+// Each line of a case's ledger, as the day in March and its verdict.
+pub fn League.verdicts(self, number: Int) -> List<(Int, Verdict)> {
+  lines = @cora.send(Server.cases.one(number)).ledger.lines
+  lines.map(line => (Int(line.game.slot.date.day), line.verdict))
+}
+
+pub fn League.progress(self, number: Int) -> Progress {
+  copy @cora.send(Server.cases.one(number)).ledger.case.progress
+}
+
+// Schedules a game, waits until it's over and marks it as played.
+pub fn League.play_on(self, day: Int) {
+  game = @schedule(march(day))
+  wait_until(march(day, hour: 22))
+  @mark(game, :played)
 }

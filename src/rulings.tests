@@ -1,7 +1,7 @@
 import calls { Edit }
 import tasks
 import server/scenarios { TestClient }
-import ./fixture { League, march, new_league, wait_until }
+import ./fixture { march, new_league, wait_until }
 import ./main { play }
 import ./people { TiesDetails, invited }
 import ./players { add_player, seen_player }

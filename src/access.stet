@@ -3,6 +3,7 @@
 import calls
 import server/backend { Tx, User }
 import server/private_rows
+import ./case_rules { has_stake }
 import ./discipline { Case, Paper, Stage }
 import ./league { Ties }
 import ./roles
@@ -42,7 +43,7 @@ pub type Actor { id: Text, rank: Int }
 pub fn reader(user: User) -> Actor { Actor { id: user.id, rank: user.role } }
 pub fn author(tx: Tx) -> Actor { Actor { id: tx.user_id, rank: tx.role } }
 
-pub type CaseAction = rule | rescind
+pub type CaseAction = rule | rescind | appeal | withdraw | decide
 
 pub fn check(db: State, actor: Actor, case: Case, action: CaseAction) {
   if refusal(db, actor, case, action) is some(reason) { fail calls.forbidden(reason) }
@@ -50,19 +51,56 @@ pub fn check(db: State, actor: Actor, case: Case, action: CaseAction) {
 
 // Returns why they may not do this, or none if they may. The case's screen asks this too.
 pub fn refusal(db: State, actor: Actor, case: Case, action: CaseAction) -> Text? {
-  if not has_duty(roles.with_rank(actor.rank), :decide_cases) { return Duty.decide_cases.refusal() }
-  if conflict(db, actor.id, clubs_involved(db, case)) is some(reason) { return reason }
-  if action is :rescind and case.ruling.made.by != actor.id {
-    return "Only the commissioner who made a ruling can rescind it."
+  // The rules on saved data would hold if everyone were refused, so these say who is let through.
+  claim if action is :decide {
+    (result is none)
+      == (case.stage() is :under_appeal
+        and actor.rank == Role.commissioner.rank()
+        and actor.id != case.ruling.made.by
+        and not has_stake(db, actor.id, case))
   }
 
+  claim if action is :appeal {
+    (result is none) == (case.review is :unchallenged and coaches_player(db, actor.id, case))
+  }
+
+  if who_refusal(db, actor, case, action) is some(reason) { return reason }
   try stage_refusal(action, case.stage())
 }
 
+fn who_refusal(db: State, actor: Actor, case: Case, action: CaseAction) -> Text? {
+  if action is :appeal | :withdraw {
+    if coaches_player(db, actor.id, case) { return none }
+    return "Only a coach of the player's club can appeal, or withdraw an appeal."
+  }
+
+  if not has_duty(roles.with_rank(actor.rank), :decide_cases) { return Duty.decide_cases.refusal() }
+  if conflict(db, actor.id, clubs_involved(db, case)) is some(reason) { return reason }
+  try authorship_refusal(action, is_own_ruling: case.ruling.made.by == actor.id)
+}
+
+table authorship_refusal(action: CaseAction, is_own_ruling: Bool) -> Str? {
+  :rescind | false => "Only the commissioner who made a ruling can rescind it."
+  :decide  | true  => "This is your own ruling, so another commissioner has to hear the appeal."
+  _        | _     => none
+}
+
 table stage_refusal(action: CaseAction, stage: Stage) -> Str? {
-  _ | :unchallenged => none
-  _ | :rescinded    => "This suspension was rescinded."
-  _ | _             => "This suspension has been appealed."
+  :rule or :rescind or :appeal | :unchallenged => none
+  :withdraw or :decide         | :under_appeal => none
+  _                            | :unchallenged => "This suspension hasn't been appealed."
+  _                            | :under_appeal => "This suspension is under appeal."
+  _                            | :rescinded    => "This suspension was rescinded."
+  _                            | :appeal_ended => "This suspension's one appeal has already ended."
+}
+
+pub fn could_hear(db: State, user_id: Str, rank: Int, case: Case) -> Bool {
+  refusal(db, Actor { id: user_id, rank }, case, :decide) is none
+}
+
+fn coaches_player(db: State, user_id: Str, case: Case) -> Bool {
+  db.players.get(case.ruling.player) is some(player)
+    and db.ties.get(user_id)?.coaches == player.club
 }
 
 // A club may come more than once.
@@ -83,11 +121,6 @@ pub fn conflict(db: State, user_id: Str, involved: [Text]) -> Text? {
 }
 
 // ## A case's file
-
-fn coaches_player(db: State, user_id: Str, case: Case) -> Bool {
-  db.players.get(case.ruling.player) is some(player)
-    and db.ties.get(user_id)?.coaches == player.club
-}
 
 pub fn may_read_file(db: State, actor: Actor, case: Case) -> Bool {
   is_impartial = has_duty(roles.with_rank(actor.rank), :decide_cases)

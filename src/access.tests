@@ -3,13 +3,14 @@ import server/access_test { Customer }
 import server/scenarios { TestClient, anonymous }
 import server/two_worlds
 import ./account { joined, signed_in }
+import ./appeals { appeal_as, decide_as }
 import ./clubs { add_club }
 import ./fixture { march }
 import ./games { GameVersion }
 import ./main { play }
 import ./people { Invitation, TiesDetails, invited }
 import ./players { add_player }
-import ./rulings { hand_down, slashing }
+import ./rulings { at_stage, hand_down, slashing }
 import ./scheduling
 
 // The whole league shares one book, so this is about roles. It finds each export by itself, and
@@ -48,7 +49,7 @@ const open_to_all = """
 
 const open_to_members = """
   {open_to_all} /_calls/account/* /_calls/clubs/list /_calls/players/list /_calls/log/newest
-  /_calls/games/* /_calls/cases/*
+  /_calls/games/* /_calls/cases/* /_calls/appeals/panel
   """
 
 // This is called twice, on one server.
@@ -62,14 +63,20 @@ fn set_up_users(name: Str) -> Customer {
   (_, fan_id) = invited("fan-{name}", ties: both)
   _ = admin.send(Server.people.set_ties(fan_id, Edit.of(both, TiesDetails { belongs_to: [away] })))
   use_schedule(commissioner, home, away)
-  use_cases(commissioner, home, away)
+  (coach, _) = invited("coach-{name}", ties: TiesDetails { coaches: home })
+  use_cases(name, commissioner, coach, home, away)
   Customer {
-    people: [copy commissioner, copy member],
-    staff: [admin],
+    people: [copy commissioner, copy coach, copy member],
+    staff: [copy admin],
     staff_only: ["/_calls/people/*"],
     refused: [
       (leaver, "/_calls/* except {open_to_all}"),
       (member, "/_calls/* except {open_to_members}"),
+      (
+        admin,
+        "/_calls/scheduling/* /_calls/rulings/* /_calls/appeals/* except /_calls/appeals/panel",
+      ),
+      (coach, "/_calls/* except {open_to_members} /_calls/appeals/file /_calls/appeals/withdraw"),
     ],
   }
 }
@@ -82,7 +89,12 @@ fn use_schedule(commissioner: TestClient, home: Str, away: Str) {
   _ = commissioner.send(Server.scheduling.add_make_up(id, march(4)))
 }
 
-fn use_cases(commissioner: TestClient, home: Str, away: Str) {
+// Leaves one case at each stage that something can be done to.
+fn use_cases(name: Str, commissioner: TestClient, coach: TestClient, home: Str, away: Str) {
   game = commissioner.send(Server.scheduling.add(home, away, march(1, hour: 1)))
-  _ = hand_down(commissioner, add_player(commissioner, home, "Eli", 9), slashing(2, game: game))
+  eli = add_player(commissioner, home, "Eli", 9)
+  numbers = [1, 2, 3, 4].map(length => hand_down(commissioner, eli, slashing(length, game: game)))
+  for number in numbers[1..] { appeal_as(coach, number) }
+  coach.send(Server.appeals.withdraw(at_stage(numbers[2], :under_appeal)))
+  decide_as(invited("judge-{name}", :commissioner).0, numbers[3], :reduce(1))
 }

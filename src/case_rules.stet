@@ -42,8 +42,30 @@ fn is_next_step(was: Case, review: Review, tx: Tx) -> Bool {
   match (was.review, review) {
     (:unchallenged, :rescinded(stamp)) =>
       is_true_stamp(stamp, tx) and stamp.by == was.ruling.made.by
+    (:unchallenged, :appealed(appeal)) => is_true_stamp(appeal.filed, tx) and appeal.ending is none
+    (:appealed(open), :appealed(ended)) => open.ending is none
+      and (open.filed, open.club) == (ended.filed, ended.club)
+      and ended.ending is some(ending)
+      and is_true_stamp(ending.made, tx)
     else => false
   }
+}
+
+pub fn nobody_hears_own_ruling(before: State, after: State, tx: Tx) -> Bool {
+  after.cases.all_changes(before.cases, (_, old_case, new_case) => {
+    case = new_case else return true
+    is_hearing = old_case != case and case.review is :appealed(_) and is_decided(case)
+    not is_hearing or tx.user_id != case.ruling.made.by
+  })
+}
+
+pub fn only_coaches_appeal(before: State, after: State, tx: Tx) -> Bool {
+  after.cases.all_changes(before.cases, (_, old_case, new_case) => {
+    case = new_case else return true
+    if old_case == case or is_decided(case) { return true }
+    player = before.players.get(case.ruling.player) else return false
+    before.ties.get(tx.user_id)?.coaches == player.club
+  })
 }
 
 pub fn deciders_are_impartial(before: State, after: State, tx: Tx) -> Bool {
@@ -54,13 +76,13 @@ pub fn deciders_are_impartial(before: State, after: State, tx: Tx) -> Bool {
   })
 }
 
-// Whether the latest thing to happen to this case was a commissioner's to do.
+// Whether the latest thing to happen to this case was a commissioner's to do, and not a coach's.
 fn is_decided(case: Case) -> Bool {
   :appealed(appeal) = case.review else return true
   appeal.ending is some(ending) and ending.outcome is not :withdrawn
 }
 
-fn has_stake(db: State, user_id: Str, case: Case) -> Bool {
+pub fn has_stake(db: State, user_id: Str, case: Case) -> Bool {
   ties = db.ties.get(user_id) else return false
   (ties.coaches is some(coached) and involves(db, case, coached))
     or ties.belongs_to.any(club => involves(db, case, club))

@@ -110,6 +110,18 @@ pub State is saved_state.Stored {
     )
     proved require kept_impartial
 
+    kept_hearings = tx.keeps_rule(
+      "no commissioner hears an appeal of their own ruling",
+      case_rules.nobody_hears_own_ruling(before, after, tx),
+    )
+    proved require kept_hearings
+
+    kept_appeals = tx.keeps_rule(
+      "only a coach of the player's club appeals, or withdraws the appeal",
+      case_rules.only_coaches_appeal(before, after, tx),
+    )
+    proved require kept_appeals
+
     kept_files =
       tx.keeps_rule("a case's file is only added to", case_rules.files_only_grow(before, after))
     proved require kept_files

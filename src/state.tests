@@ -1,6 +1,6 @@
 // These tests break each rule in `State.rules` on purpose. The mutations never do, so nothing else
 // would notice if a rule were weakened or removed.
-import ./discipline { Review, Ruling }
+import ./discipline { Appeal, Ending, Outcome, Review, Ruling }
 import ./league { Spell, Stamp }
 
 // Returns whether the rules let someone make this edit to a small league.
@@ -16,9 +16,11 @@ const earlier = Moment.epoch()
 const now = Moment.epoch() + 240h
 const eli = Player { name: "Eli", number: 9, club: "herons" }
 const opener = Game { home: "herons", away: "otters", starts: earlier, arena: "The rink" }
+const coras_appeal = Appeal { filed: Stamp { by: "cora", at: earlier + 4h }, club: "herons" }
 
 fn stamp(by: Str, at: Moment = now) -> Stamp { Stamp { by, at } }
 
+// Rita made both rulings, and Cora has appealed the second. "otter" belongs to the opposing club.
 fn small_league() -> State {
   var db = State {}
   for id in ["herons", "otters", "snipes"] { db.clubs.insert(id, club_named(id)) }
@@ -26,6 +28,12 @@ fn small_league() -> State {
   db.games.insert("opener", opener)
   db.ties.insert("otter", Ties { belongs_to: ["otters"] })
   db.cases.insert(1, Case { ruling: ruling_by("rita", earlier + 3h) })
+  db.cases.insert(2, Case {
+    ruling: ruling_by("rita", earlier + 3h),
+    review: :appealed(coras_appeal),
+  })
+
+  db.ties.insert("cora", Ties { coaches: "herons" })
   db.papers.insert((1, "report"), Private("1", "He swung twice."))
   db.log.insert("1", Entry { made: stamp("ann", at: earlier), text: "did this" })
   db
@@ -107,7 +115,7 @@ test "the log is only added to" {
 }
 
 fn may_rule(user_id: Str, role: Role, ruling: Ruling) -> Bool {
-  is_allowed(user_id, role, db => db.cases.put(2, Case { ruling }))
+  is_allowed(user_id, role, db => db.cases.put(3, Case { ruling }))
 }
 
 test "a ruling is never erased, reworded or backdated" {
@@ -148,4 +156,35 @@ test "only whoever made a ruling rescinds it" {
 
 test "a case's file is only added to" {
   expect not is_allowed("rita", :commissioner, db => db.papers.remove((1, "report")))
+}
+
+fn may_appeal(user_id: Str, at: Moment) -> Bool {
+  appeal = Appeal { filed: stamp(user_id, at: at), club: "herons" }
+  is_allowed(user_id, :member, db => review(edit db, :appealed(appeal)))
+}
+
+fn may_end_appeal(user_id: Str, role: Role, outcome: Outcome) -> Bool {
+  ended = Appeal { ..coras_appeal, ending: Ending { made: stamp(user_id), outcome } }
+  is_allowed(user_id, role, db => {
+    _ = db.cases.update(2, case => { case.review = :appealed(ended) })
+  })
+}
+
+test "only a coach of the player's club appeals, or withdraws the appeal" {
+  expect may_appeal("cora", now) and may_end_appeal("cora", :member, :withdrawn)
+  expect not may_appeal(each("otter", "ann"), now)
+  expect not may_end_appeal("noah", :commissioner, :withdrawn)
+}
+
+test "an appeal isn't backdated or erased" {
+  expect not may_appeal("cora", now - 1h)
+  erased = Case { ruling: ruling_by("rita", earlier + 3h) }
+  expect not is_allowed("noah", :commissioner, db => db.cases.put(2, erased))
+}
+
+test "an appeal is heard by another commissioner, who has no stake in it" {
+  outcome = each(Outcome.upheld, :reduced(1), :overturned)
+  expect may_end_appeal("noah", :commissioner, outcome)
+  expect not may_end_appeal(each("rita", "otter", "cora"), :commissioner, outcome)
+  expect not may_end_appeal("noah", each(Role.member, :admin), outcome)
 }

@@ -1,0 +1,158 @@
+import tasks
+import server/scenarios { TestClient }
+import ./fixture { League, march, new_league, wait_until }
+import ./main { play }
+import ./people { TiesDetails, invited }
+import ./players { seen_player }
+import ./record { Progress }
+import ./rulings { at_stage, hand_down, slashing }
+
+with scenarios
+
+pub fn appeal_as(coach: TestClient, number: Int) {
+  coach.send(Server.appeals.file(at_stage(number, :unchallenged), "He was playing the ball."))
+}
+
+pub fn decide_as(commissioner: TestClient, number: Int, decision: Decision) {
+  commissioner.send(deciding(number, decision))
+}
+
+fn deciding(number: Int, decision: Decision) -> calls.ExportCall<()> {
+  Server.appeals.decide(at_stage(number, :under_appeal), decision, "I watched the video.")
+}
+
+// Rita suspends Eli for three games, and Cora appeals.
+fn open_appeal(league: League) -> Int {
+  number = hand_down(league.rita, league.eli, slashing(3))
+  appeal_as(league.cora, number)
+  number
+}
+
+test "a game during an appeal doesn't count, and the decision says how many are left" {
+  play(() => {
+    league = new_league()
+    number = hand_down(league.rita, league.eli, slashing(4))
+    league.play_on(1)
+    appeal_as(league.cora, number)
+    league.play_on(2)
+    expect league.progress(number).status is :under_appeal
+
+    (decision, expected) = each(
+      (Decision.uphold, Progress { status: :serving, length: 4, served: 2, left: 2 }),
+      (Decision.reduce(2), Progress { status: :served, length: 2, served: 2, left: 0 }),
+      (Decision.overturn, Progress { status: :overturned, length: 0, served: 1, left: 0 }),
+    )
+    decide_as(league.noah, number, decision)
+    league.play_on(3)
+    expect league.progress(number) == expected
+    expect league.verdicts(number)[..2] == [(1, :counted(1)), (2, :during_appeal)]
+  })
+}
+
+test "a game goes by when it began, however late it's marked" {
+  play(() => {
+    league = new_league()
+    number = hand_down(league.rita, league.eli, slashing(3))
+    (before_appeal, during_appeal) = (league.schedule(march(1)), league.schedule(march(2)))
+    wait_until(march(2, hour: 12))
+    appeal_as(league.cora, number)
+    league.mark(before_appeal, :played)
+    wait_until(march(3))
+    decide_as(league.noah, number, :uphold)
+    league.mark(during_appeal, :played)
+    expect league.verdicts(number) == [(1, :counted(1)), (2, :during_appeal)]
+  })
+}
+
+test "only the coach of the player's club can appeal or withdraw" {
+  play(() => {
+    league = new_league()
+    number = hand_down(league.rita, league.eli, slashing(3))
+    rival = invited("rival", ties: TiesDetails { coaches: league.otters }).0
+    others = [rival, copy league.hank, copy league.rita, copy league.admin]
+    for other in others {
+      expect appeal_as(other, number) fails e and e.kind is :forbidden
+    }
+
+    appeal_as(league.cora, number)
+    for other in others {
+      expect other.send(Server.appeals.withdraw(at_stage(number, :under_appeal))) fails e
+        and e.message == "Only a coach of the player's club can appeal, or withdraw an appeal."
+    }
+  })
+}
+
+test "a withdrawn appeal resumes the suspension, and can't be made again" {
+  play(() => {
+    league = new_league()
+    number = open_appeal(league)
+    league.cora.send(Server.appeals.withdraw(at_stage(number, :under_appeal)))
+    expect league.progress(number).status is :serving
+    expect appeal_as(league.cora, number) fails e and e.message.contains("already ended")
+    expect decide_as(league.noah, number, :overturn) fails e and e.message.contains("already ended")
+  })
+}
+
+test "a suspension that has been served can't be appealed" {
+  play(() => {
+    league = new_league()
+    number = hand_down(league.rita, league.eli, slashing(1))
+    league.play_on(1)
+    expect appeal_as(league.cora, number) fails e and e.message.contains("has been served")
+  })
+}
+
+test "nobody hears an appeal of their own ruling, or for their own club" {
+  play(() => {
+    league = new_league()
+    number = open_appeal(league)
+    expect decide_as(league.rita, number, :uphold) fails e and e.message.contains("your own ruling")
+    expect league.rita.send(
+      Server.rulings.rescind(at_stage(number, :under_appeal), "Oops.")
+    ) fails e and e.message == "This suspension is under appeal."
+    expect decide_as(league.hank, number, :overturn) fails e and e.message.contains("your own club")
+    expect decide_as(league.cora, number, :overturn) fails e and e.kind is :forbidden
+    expect decide_as(league.admin, number, :overturn) fails e and e.kind is :forbidden
+    expect league.cora.send(Server.appeals.panel(number)) == ["noah"]
+  })
+}
+
+test "after a trade, neither the player's old club nor their new one hears the appeal" {
+  play(() => {
+    league = new_league()
+    number = open_appeal(league)
+    snipe = invited("snipe", :commissioner, ties: TiesDetails { belongs_to: [league.snipes] }).0
+    expect league.cora.send(Server.appeals.panel(number)) == ["noah", "snipe"]
+    league.hank.send(Server.players.move(seen_player(league.hank, league.eli), league.snipes, 9))
+    for commissioner in [copy league.hank, snipe] {
+      expect decide_as(commissioner, number, :overturn) fails e and e.message.contains("own club")
+    }
+  })
+}
+
+test "a decision can't lengthen a suspension" {
+  play(() => {
+    league = new_league()
+    expect decide_as(league.noah, open_appeal(league), :reduce(each(3, 4))) fails e
+      and e.message == "A reduced suspension has to be shorter than the 3 given."
+  })
+}
+
+test "if two commissioners decide while the coach withdraws, just one of them ends the appeal" {
+  play(() => {
+    league = new_league()
+    number = open_appeal(league)
+    people = [copy league.noah, invited("june", :commissioner).0, copy league.cora]
+    acts = [
+      deciding(number, :overturn),
+      deciding(number, :reduce(1)),
+      Server.appeals.withdraw(at_stage(number, :under_appeal)),
+    ]
+    simulate(only: [], () => {
+      replies = tasks.map_index(3, i => people[i].post_call(acts[i]))
+      expect replies.count(reply => reply.contains("already ended")) == 2
+      winner = replies.find_where(reply => reply.status() == 200) else panic("nobody ended it")
+      expect league.progress(number).length == [0, 1, 3][winner]
+    })
+  })
+}

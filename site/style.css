@@ -48,6 +48,32 @@ fieldset[name=code] { display: contents }
 .matchup > div { margin-inline-start: 0.5rem }
 .game-buttons { display: flex; align-items: center; justify-content: end; gap: 0.25rem }
 
+/* Players */
+.jersey { display: inline-grid; flex: none; place-items: center; width: 2.4em; height: 2.4em; border-radius: 0.5em; color: white; font-size: var(--crest-size, 0.9rem); font-weight: 700; font-variant-numeric: tabular-nums; print-color-adjust: exact }
+.player-label { display: flex; align-items: center; gap: 0.75rem; min-width: 0 }
+
+/* Cases */
+.eyebrow { display: flex; align-items: center; gap: 0.6rem; color: var(--muted-foreground); font-size: 0.875rem; font-weight: 600 }
+.fine-print { font-size: 0.85rem }
+.stats > div > dd { display: flex; flex-wrap: wrap; align-items: center; gap: 0.25rem 0.75rem }
+.stats .plain-size { font-size: 1rem; font-weight: 400 }
+td.case-cell, td.case-cell * { text-align: start }
+.beads { display: inline-flex; flex-wrap: wrap; gap: 3px; max-width: 16rem }
+.bead { width: 0.65rem; height: 1.05rem; border: 1.5px solid var(--primary-text); border-radius: 3px; print-color-adjust: exact }
+.bead.filled { background: var(--primary-text) }
+.ledger, .history { display: grid; gap: 0; margin: 0; padding: 0; list-style: none }
+.ledger > li { display: flex; align-items: center; gap: 0.75rem; margin: 0; padding-block: 0.55rem }
+.ledger > li + li { border-top: 1px solid var(--border) }
+.ledger .mark { display: grid; flex: none; place-items: center; width: 1.75rem; height: 1.75rem; border: 1.5px dashed var(--input); border-radius: 50%; color: var(--muted-foreground); font-size: 0.8rem }
+.ledger .counted .mark { border: 0; background: var(--primary); color: var(--primary-foreground); font-weight: 700 }
+.ledger .two-lines { flex: 1 1 60% }
+.ledger .verdict { flex: 0 1 40%; color: var(--muted-foreground); font-size: 0.85rem; text-align: end }
+.ledger .counted .verdict { color: var(--primary-text); font-weight: 600 }
+.history > li { position: relative; display: grid; margin: 0 0 0 0.3rem; padding: 0 0 1.1rem 1.25rem; border-inline-start: 2px solid var(--border) }
+.history > li:last-child { border-color: transparent }
+.history > li::before { content: ""; position: absolute; inset: 0.3rem auto auto calc(-0.35rem - 1px); width: 0.7rem; height: 0.7rem; border-radius: 50%; background: var(--primary-text) }
+.history blockquote { margin: 0.5rem 0 0; padding: 0.6rem 0.8rem; border: 0; border-radius: var(--radius); background: var(--muted); color: inherit; white-space: pre-wrap; overflow-wrap: anywhere }
+
 /* The log */
 .log > li { justify-content: space-between }
 .log p { flex: 1 1 20rem }

@@ -122,7 +122,7 @@ pub fn conflict(db: State, user_id: Str, involved: [Text]) -> Text? {
 
 // ## A case's file
 
-pub fn may_read_file(db: State, actor: Actor, case: Case) -> Bool {
+fn may_read_file(db: State, actor: Actor, case: Case) -> Bool {
   is_impartial = has_duty(roles.with_rank(actor.rank), :decide_cases)
     and conflict(db, actor.id, clubs_involved(db, case)) is none
   is_impartial or coaches_player(db, actor.id, case)

@@ -43,7 +43,6 @@ pub data CaseDetails {
   incident: ShownGame?,
   clubs_involved: List<Text>,
   events: List<Event>,
-  may_read_file: Bool,
   allowed: List<CaseAction>,
 }
 
@@ -89,7 +88,6 @@ export query one(user: User, db: State, now: Now, number: Int) -> CaseDetails {
     incident: case.ruling.game.map(id => games.shown(db, id, now)),
     clubs_involved: involved.map(club => clubs.name_of(db, club)),
     events: case_file.events(db, reader, number, case),
-    may_read_file: access.may_read_file(db, reader, case),
     allowed: CaseAction.all.filter(action => access.refusal(db, reader, case, action) is none),
   }
 }

@@ -4,6 +4,8 @@ import calls { CallError }
 import site
 import ./layout { Doorway }
 import ./account_screen
+import ./case_screen
+import ./cases_screen
 import ./clubs_screen
 import ./log_screen
 import ./people_screen

@@ -56,6 +56,7 @@ pub view Shell(children: view()) in Layout {
         <a href="/schedule" aria-current={current_in("schedule")}>
           <Icon name={icons.calendar_days}/>"Schedule"
         </a>
+        <a href="/cases" aria-current={current_in("cases")}><Icon name={icons.scale}/>"Cases"</a>
         <a href="/log" aria-current={current_in("log")}><Icon name={icons.scroll_text}/>"Log"</a>
         if @me.duties.has(:appoint) {
           <a href="/people" aria-current={current_in("people")}>

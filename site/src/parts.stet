@@ -3,6 +3,7 @@ import icons { Icon }
 import widgets/dialog
 import widgets/menus
 import ../../src/clubs { ShownClub }
+import ../../src/players { ShownPlayer }
 
 // A club's initials, in its color.
 pub view Crest(club: ShownClub) {
@@ -19,6 +20,25 @@ fn initials(name: Str) -> Text {
     [only] => "{only}"
     else => "{letters[0]}{letters[letters.size - 1]}"
   }
+}
+
+// A player's number, in their club's color.
+pub view Jersey(player: ShownPlayer) {
+  <span class="jersey" style.background-color={player.club.color.css}>"{player.number}"</span>
+}
+
+pub view PlayerLabel(player: ShownPlayer) {
+  <div class="player-label">
+    <Jersey player={player}/>
+    <div class="two-lines">
+      <a href="/players/{player.id}">{player.name}</a>
+      <small class="muted">{club_text(player)}</small>
+    </div>
+  </div>
+}
+
+pub fn club_text(player: ShownPlayer) -> Text {
+  if player.is_released { "Released by {player.club.name}" } else { copy player.club.name }
 }
 
 pub view FormDialog(title: Str, on.close, children: view()) {

@@ -1,0 +1,80 @@
+// One case: its count, game by game, and its history.
+import icons { Icon }
+import locale
+import ../../src/case_file { Event, Step }
+import ../../src/cases { CaseDetails }
+import ./case_parts { Beads, LedgerList, StatusBadge, games_text, length_text }
+import ./dates
+import ./game_parts { matchup }
+import ./layout { Shell }
+import ./parts { PlayerLabel }
+
+view CaseScreen(number: Int) at "/cases/{number}" in Shell {
+  live details = await Server.cases.one(number)
+  live case = @details.ledger.case
+
+  <title>"Case {number}"</title>
+  <header>
+    <hgroup>
+      <p class="eyebrow">"Case {number}" <StatusBadge status={@case.progress.status}/></p>
+      <h1>{@case.offence}</h1>
+    </hgroup>
+  </header>
+  <dl class="stats">
+    <div><dt>"Player"</dt><dd class="plain-size"><PlayerLabel player={@case.player}/></dd></div>
+    <div><dt>"Suspension"</dt><dd>{length_text(@case)}</dd></div>
+    <div><dt>"Served"</dt><dd>"{@case.progress.served}"<Beads progress={@case.progress}/></dd></div>
+    <div><dt>"Left"</dt><dd>"{@case.progress.left}"</dd></div>
+  </dl>
+  <div class="columns">
+    <section>
+      <h2>"Game by game"</h2>
+      <LedgerList lines={@details.ledger.lines}/>
+    </section>
+    <section>
+      <h2>"History"</h2>
+      <History details={@details}/>
+    </section>
+  </div>
+}
+
+view History(details: CaseDetails) {
+  <ol class="history">
+    <li>
+      if details.incident is some(game) {
+        <a href="/games/{game.id}">{matchup(game)}</a>
+        <small class="muted">{dates.day_and_time(game.slot)}</small>
+      } else {
+        "It happened away from a game."
+      }
+    </li>
+    for i, event in details.events key i { <EventItem event={event}/> }
+  </ol>
+  <p class="muted fine-print">
+    "Commissioners who belong to {locale.list(details.clubs_involved, :disjunction)} can't decide this case."
+  </p>
+  <p class="muted fine-print">
+    <Icon name={icons.lock}/>
+    " What's written in the case is only for the player's coach and the commissioners who have no conflict."
+  </p>
+}
+
+view EventItem(event: Event) {
+  <li>
+    <p><strong>{event.name}</strong>" {deed(event.step)}"</p>
+    <small class="muted">{dates.date_and_time(event.at)}</small>
+    if event.writing is some(writing) { <blockquote>{writing}</blockquote> }
+  </li>
+}
+
+fn deed(step: Step) -> Text {
+  match step {
+    :ruled(length) => "gave a suspension of {games_text(length)}"
+    :rescinded => "rescinded the suspension"
+    :appealed => "appealed, which paused the suspension"
+    :ended(:withdrawn) => "withdrew the appeal"
+    :ended(:upheld) => "upheld the suspension"
+    :ended(:reduced(length)) => "reduced the suspension to {games_text(length)}"
+    :ended(:overturned) => "overturned the suspension"
+  }
+}

@@ -1,0 +1,44 @@
+// Every case in the book.
+import locale
+import extra/data_table
+import ../../src/cases { CaseSummary }
+import ./case_parts { Beads, StatusBadge, count_text }
+import ./layout { Shell }
+import ./parts { PlayerLabel }
+
+view CasesScreen() at "/cases" in Shell {
+  live all_cases = await Server.cases.list()
+
+  <title>"Cases"</title>
+  <header>
+    <hgroup><h1>"Cases"</h1><p>"Every suspension, and how much of it has been served."</p></hgroup>
+  </header>
+  <CaseTable listed={@all_cases}/>
+}
+
+view CaseTable(listed: List<CaseSummary>) {
+  live columns = [
+    data_table.column("player.name", "Player", also_shows: ["player.club.name"]),
+    data_table.column("number", "Case", cell_class: "case-cell", also_shows: ["offence"]),
+    data_table.column("progress.status", "Status", filter: true),
+    data_table.column("progress.left", "Games", cell_class: "case-cell"),
+  ]
+  live table = data_table.table(listed, case => "{case.number}", @columns, default_sort: "-number")
+
+  <data_table.DataTable table={@table} label="Cases" empty="Nobody has been suspended.">
+    view cell(case, field) {
+      match field {
+        "player.name" => <PlayerLabel player={case.player}/>
+        "number" => <div class="two-lines">
+          <a href="/cases/{case.number}">{case.offence}</a>
+          <small class="muted">"Case {case.number} · {locale.date(case.ruled_on)}"</small>
+        </div>
+        "progress.status" => <StatusBadge status={case.progress.status}/>
+        else => <div class="two-lines">
+          <Beads progress={case.progress}/>
+          <small class="muted">{count_text(case.progress)}</small>
+        </div>
+      }
+    }
+  </data_table.DataTable>
+}

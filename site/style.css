@@ -54,6 +54,7 @@ fieldset[name=code] { display: contents }
 
 /* Cases */
 .eyebrow { display: flex; align-items: center; gap: 0.6rem; color: var(--muted-foreground); font-size: 0.875rem; font-weight: 600 }
+.notice { display: grid; gap: 0.15rem }
 .fine-print { font-size: 0.85rem }
 .stats > div > dd { display: flex; flex-wrap: wrap; align-items: center; gap: 0.25rem 0.75rem }
 .stats .plain-size { font-size: 1rem; font-weight: 400 }

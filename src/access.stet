@@ -43,6 +43,8 @@ pub type Actor { id: Text, rank: Int }
 pub fn reader(user: User) -> Actor { Actor { id: user.id, rank: user.role } }
 pub fn author(tx: Tx) -> Actor { Actor { id: tx.user_id, rank: tx.role } }
 
+fn Actor.decides_cases(self) -> Bool { has_duty(roles.with_rank(@rank), :decide_cases) }
+
 pub type CaseAction = rule | rescind | appeal | withdraw | decide
 
 pub fn check(db: State, actor: Actor, case: Case, action: CaseAction) {
@@ -74,7 +76,7 @@ fn who_refusal(db: State, actor: Actor, case: Case, action: CaseAction) -> Text?
     return "Only a coach of the player's club can appeal, or withdraw an appeal."
   }
 
-  if not has_duty(roles.with_rank(actor.rank), :decide_cases) { return Duty.decide_cases.refusal() }
+  if not actor.decides_cases() { return Duty.decide_cases.refusal() }
   if conflict(db, actor.id, clubs_involved(db, case)) is some(reason) { return reason }
   try authorship_refusal(action, is_own_ruling: case.ruling.made.by == actor.id)
 }
@@ -92,6 +94,12 @@ table stage_refusal(action: CaseAction, stage: Stage) -> Str? {
   _                            | :under_appeal => "This suspension is under appeal."
   _                            | :rescinded    => "This suspension was rescinded."
   _                            | :appeal_ended => "This suspension's one appeal has already ended."
+}
+
+// Tells a commissioner why they have to leave an open appeal to another.
+pub fn recusal(db: State, actor: Actor, case: Case) -> Text? {
+  if not actor.decides_cases() or case.stage() is not :under_appeal { return none }
+  refusal(db, actor, case, :decide)
 }
 
 pub fn could_hear(db: State, user_id: Str, rank: Int, case: Case) -> Bool {
@@ -123,8 +131,7 @@ pub fn conflict(db: State, user_id: Str, involved: [Text]) -> Text? {
 // ## A case's file
 
 fn may_read_file(db: State, actor: Actor, case: Case) -> Bool {
-  is_impartial = has_duty(roles.with_rank(actor.rank), :decide_cases)
-    and conflict(db, actor.id, clubs_involved(db, case)) is none
+  is_impartial = actor.decides_cases() and conflict(db, actor.id, clubs_involved(db, case)) is none
   is_impartial or coaches_player(db, actor.id, case)
 }
 

@@ -1,10 +1,12 @@
 import test_tabs { css }
-import server/scenarios
+import server/scenarios { becomes_true, wait }
 import ./account { joined }
 import ./appeals { appeal_as, decide_as }
 import ./fixture { march, new_league, wait_until }
 import ./main { play }
+import ./people { id_of }
 import ./rulings { hand_down, slashing }
+import ./cases
 
 with scenarios, test_tabs
 
@@ -52,5 +54,85 @@ test "an empty book and a wrong case number are explained" {
     expect tab.is_visible("Nobody has been suspended.")
     tab.visit("/cases/7")
     expect tab.is_visible("There's no such case.")
+  })
+}
+
+test "a commissioner suspends, the coach appeals, and another commissioner reduces it" {
+  play(() => {
+    league = new_league()
+    league.play_on(1)
+    rita = league.rita.open_tab("/cases")
+    rita.click("Suspend a player")
+    rita.type("Name, number or club", "herons 9")
+    rita.press("enter")
+    rita.type("Offence", "High stick")
+    rita.type("Games", "3")
+    rita.click("Suspend")
+    expect rita.address() == "/cases/1"
+    expect rita.is_visible("Commissioners who belong to Herons or Otters can't decide this case.")
+
+    cora = league.cora.open_tab("/cases/1")
+    cora.click("Appeal")
+    cora.type("Grounds", "It was an accident.")
+    cora.click("File appeal")
+    expect cora.is_visible("It can be heard by noah.")
+    expect becomes_true(15s, () => rita.has_text(css(".notice"), "This is your own ruling"))
+    expect not rita.is_visible("Decide appeal") and not rita.is_visible("Rescind")
+
+    noah = league.noah.open_tab("/cases/1")
+    noah.click("Decide appeal")
+    noah.click("Reduce it")
+    noah.type("New total, counting games already served", "2")
+    noah.type("Reasons", "It was careless, but not meant.")
+    noah.click("Record decision")
+    expect noah.texts(css(".stats dd"))[1..] == ["3 games, reduced to 2", "0", "2"]
+  })
+}
+
+test "a commissioner is told if the appeal is withdrawn while they write their decision" {
+  play(() => {
+    league = new_league()
+    appeal_as(league.cora, hand_down(league.rita, league.eli, slashing(3)))
+    (noah, cora) = (league.noah.open_tab("/cases/1"), league.cora.open_tab("/cases/1"))
+    noah.click("Decide appeal")
+    noah.click("Overturn it")
+    noah.type("Reasons", "Wrong player.")
+    cora.click("Withdraw appeal")
+    cora.click("Withdraw")
+    wait(15s)
+    for _ in 0..2 { noah.click("Record decision") }
+    expect noah.is_visible("This suspension's one appeal has already ended.")
+    expect noah.value("Reasons") == "Wrong player." and league.progress(1).left == 3
+  })
+}
+
+test "a player is suspended once, whatever the network does, and the ruling can be rescinded" {
+  play(() => {
+    league = new_league()
+    tab = league.rita.open_tab("/players/{league.eli}/suspend")
+    tab.type("Offence", "Abuse of an official")
+    tab.set_network(each(:lost_request(1), :lost_reply(1), :repeat(5s)))
+    tab.click("Suspend")
+    wait(45s)
+    expect league.rita.send(Server.cases.list()).size == 1
+
+    tab.set_network(:ok)
+    tab.click("Rescind")
+    tab.type("Reasons", "Wrong player.")
+    tab.click("Rescind ruling")
+    expect tab.is_visible("Rescinded")
+  })
+}
+
+test "a commissioner with a conflict gets no form, and an appeal that nobody can hear says so" {
+  play(() => {
+    league = new_league()
+    tab = league.hank.open_tab("/players/{league.eli}/suspend")
+    expect tab.has_text(css(".alert"), "your own club, Herons") and tab.count(css("form")) == 0
+
+    appeal_as(league.cora, hand_down(league.rita, league.eli, slashing(3)))
+    league.admin.send(Server.people.set_disabled(id_of(league.admin, "noah"), true))
+    tab.visit("/cases/1")
+    expect tab.has_text(css(".notice"), "No commissioner is free to hear it.")
   })
 }

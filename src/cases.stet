@@ -44,6 +44,7 @@ pub data CaseDetails {
   clubs_involved: List<Text>,
   events: List<Event>,
   allowed: List<CaseAction>,
+  recusal: Text?,
 }
 
 pub fn saved(db: State, number: Int) -> Case {
@@ -69,14 +70,14 @@ pub fn ledger(db: State, history: Record, number: Int, now: Moment) -> Ledger {
   Ledger { case: summary(db, history, number), lines }
 }
 
-// Newest first.
-export query list(_user: User, db: State) -> List<CaseSummary> {
-  summaries = db.players.all().keys().flat_map(player_id => {
-    history = record.of(db, player_id)
-    history.numbers.map(number => summary(db, history, number))
-  })
+// Oldest first.
+pub fn of_player(db: State, player_id: Str) -> List<CaseSummary> {
+  history = record.of(db, player_id)
+  history.numbers.map(number => summary(db, history, number))
+}
 
-  summaries.sorted_by(case => -case.number)
+export query list(_user: User, db: State) -> List<CaseSummary> {
+  db.players.all().keys().flat_map(id => of_player(db, id)).sorted_by(case => -case.number)
 }
 
 export query one(user: User, db: State, now: Now, number: Int) -> CaseDetails {
@@ -89,6 +90,7 @@ export query one(user: User, db: State, now: Now, number: Int) -> CaseDetails {
     clubs_involved: involved.map(club => clubs.name_of(db, club)),
     events: case_file.events(db, reader, number, case),
     allowed: CaseAction.all.filter(action => access.refusal(db, reader, case, action) is none),
+    recusal: access.recusal(db, reader, case),
   }
 }
 

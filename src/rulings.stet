@@ -4,13 +4,14 @@ import server/backend { Now, Tx, User }
 import ./access
 import ./case_file
 import ./cases
-import ./cases { CaseVersion }
+import ./cases { CaseSummary, CaseVersion }
 import ./discipline { Case, Length, Offence, Remarks, Ruling, Statement }
 import ./games
 import ./games { ShownGame }
 import ./league { Stamp }
 import ./log
 import ./players
+import ./players { ShownPlayer }
 import ./state { State }
 
 // What a commissioner saw when they chose to rule. With the count of cases, two of them can't both
@@ -26,7 +27,13 @@ fn accused(db: State, id: Str) -> Accused {
 }
 
 // `refusal` says why this commissioner can't rule on the player at all.
-pub data Charge { accused: Accused, refusal: Text?, recent_games: List<ShownGame> }
+pub data Charge {
+  accused: Accused,
+  player: ShownPlayer,
+  refusal: Text?,
+  recent_games: List<ShownGame>,
+  earlier_cases: List<CaseSummary>,
+}
 
 const games_offered = 12
 
@@ -37,6 +44,8 @@ export query prepare(user: User, db: State, now: Now, player_id: Text) -> Charge
   theirs = begun.filter(((_, game)) => player.is_due_at(game))
   Charge {
     accused: accused(db, player_id),
+    player: players.shown(db, player_id),
+    earlier_cases: cases.of_player(db, player_id).reversed(),
     refusal: access.conflict(db, user.id, [player.club]),
     recent_games: theirs[..min(theirs.size, games_offered)].map(
       ((id, _)) => games.shown(db, id, now)

@@ -1,8 +1,10 @@
 // One case: its count, game by game, and its history.
 import icons { Icon }
 import locale
+import ../../src/appeals
 import ../../src/case_file { Event, Step }
 import ../../src/cases { CaseDetails }
+import ./case_actions { CaseButtons }
 import ./case_parts { Beads, LedgerList, StatusBadge, games_text, length_text }
 import ./dates
 import ./game_parts { matchup }
@@ -19,7 +21,11 @@ view CaseScreen(number: Int) at "/cases/{number}" in Shell {
       <p class="eyebrow">"Case {number}" <StatusBadge status={@case.progress.status}/></p>
       <h1>{@case.offence}</h1>
     </hgroup>
+    <CaseButtons details={@details}/>
   </header>
+  if @details.version.stage is :under_appeal {
+    <AppealNotice number={number} recusal={@details.recusal}/>
+  }
   <dl class="stats">
     <div><dt>"Player"</dt><dd class="plain-size"><PlayerLabel player={@case.player}/></dd></div>
     <div><dt>"Suspension"</dt><dd>{length_text(@case)}</dd></div>
@@ -35,6 +41,22 @@ view CaseScreen(number: Int) at "/cases/{number}" in Shell {
       <h2>"History"</h2>
       <History details={@details}/>
     </section>
+  </div>
+}
+
+view AppealNotice(number: Int, recusal: Text?) {
+  live panel = Server.appeals.panel(number)
+
+  <div class="alert warning notice">
+    <p><strong>"This suspension is paused until the appeal is decided."</strong></p>
+    if recusal is some(reason) { <p>{reason}</p> }
+    if @panel is some(names) {
+      if names.is_empty() {
+        <p>"No commissioner is free to hear it. Ask the league's admin to appoint one."</p>
+      } else {
+        <p>"It can be heard by {locale.list(names, :disjunction)}."</p>
+      }
+    }
   </div>
 }
 

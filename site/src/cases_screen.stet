@@ -1,19 +1,38 @@
 // Every case in the book.
 import locale
+import router
 import extra/data_table
+import ../../src/account
 import ../../src/cases { CaseSummary }
 import ./case_parts { Beads, StatusBadge, count_text }
 import ./layout { Shell }
-import ./parts { PlayerLabel }
+import ./parts { FormDialog, PlayerLabel }
+import ./player_search { PlayerSearch }
 
 view CasesScreen() at "/cases" in Shell {
+  live me = await Server.account.me()
   live all_cases = await Server.cases.list()
+  var is_choosing = false
 
   <title>"Cases"</title>
   <header>
     <hgroup><h1>"Cases"</h1><p>"Every suspension, and how much of it has been served."</p></hgroup>
+    if @me.duties.has(:decide_cases) {
+      <button class="primary" on.click={@is_choosing = true}>"Suspend a player"</button>
+    }
   </header>
   <CaseTable listed={@all_cases}/>
+  if @is_choosing {
+    <FormDialog title="Who is being suspended?" on.close={@is_choosing = false}>
+      <div class="stack">
+        <PlayerSearch
+          label="Name, number or club"
+          on.pick={router.push("/players/{value.id}/suspend")}
+        />
+        <button class="end" on.click={@is_choosing = false}>"Cancel"</button>
+      </div>
+    </FormDialog>
+  }
 }
 
 view CaseTable(listed: List<CaseSummary>) {

@@ -1,0 +1,79 @@
+// Where a commissioner rules on a player.
+import calls
+import router
+import ../../src/rulings { Charge }
+import ./case_actions { Writing }
+import ./case_parts { StatusBadge, length_text }
+import ./dates
+import ./game_parts { matchup }
+import ./layout { Field, Shell }
+import ./parts { FormButtons, PlayerLabel }
+
+view SuspendScreen(id: Text) at "/players/{id}/suspend" in Shell {
+  live charge = await Server.rulings.prepare(id)
+
+  <title>"Suspend {@charge.player.name}"</title>
+  <header><h1>"Suspend a player"</h1></header>
+  <div class="columns">
+    <div class="card stack wide">
+      <PlayerLabel player={@charge.player}/>
+      if @charge.refusal is some(refusal) {
+        <p class="alert warning">{refusal}</p>
+      } else {
+        <RulingForm charge={@charge}/>
+      }
+    </div>
+    <section>
+      <h2>"Earlier cases"</h2>
+      if @charge.earlier_cases.is_empty() { <p class="muted">"This would be their first."</p> }
+      <ul class="list">
+        for case in @charge.earlier_cases {
+          <li>
+            <div>
+              <a href="/cases/{case.number}">{case.offence}</a>
+              <small>"{dates.short_day(case.ruled_on)} · {length_text(case)}"</small>
+            </div>
+            <StatusBadge status={case.progress.status}/>
+          </li>
+        }
+      </ul>
+    </section>
+  </div>
+}
+
+view RulingForm(charge: Charge) {
+  live decision = calls.deciding_on(charge.accused)
+
+  // The latest game is the likeliest, and a ruling that names none would miss a conflict.
+  live likeliest =
+    charge.recent_games.first_where(game => game.status is not :postponed)?.id else ""
+
+  // allow(unchecked-edit): This adds a case, and the game is only a suggestion.
+  <form
+    on.submit={
+      number = await Server.rulings.suspend(@decision.seen, form)
+      router.replace("/cases/{number}")
+    }
+  >
+    <div>
+      <label>
+        "Where it happened"
+        <select name="game" value={@likeliest}>
+          for game in charge.recent_games {
+            <option value={game.id}>"{dates.short_day(game.slot.date)}: {matchup(game)}"</option>
+          }
+          <option value="">"Away from a game"</option>
+        </select>
+      </label>
+    </div>
+    <div class="pair">
+      <Field label="Offence" name="offence" placeholder="Checking from behind" required/>
+      <Field label="Games" name="length" type="number" value="1" min="1" max="99" required/>
+    </div>
+    <Writing label="Report (optional)" name="report"/>
+    <p class="muted">
+      "It starts with their club's next game, or after any suspension that they're already serving."
+    </p>
+    <FormButtons label="Suspend" on.cancel={router.push("/cases")}/>
+  </form>
+}

@@ -19,5 +19,11 @@ pub fn moment(date: time.Date, time_of_day: time.TimeOfDay) -> Moment {
   }
 }
 
+// When a day begins, and when the next one does. It may be 23 or 25 hours long.
+pub fn day_of(date: time.Date) -> (Moment, Moment) {
+  start = eastern().start_of_day(date)
+  (start, date.plus_days(1).map(next => eastern().start_of_day(next)) else (start + 24h))
+}
+
 // As in "Mar 4, 2027 at 7:30 PM".
 pub fn in_words(at: Moment) -> Text { eastern().format("%b %-d, %Y at %-I:%M %p", at) }

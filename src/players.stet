@@ -27,6 +27,12 @@ pub fn roster(db: State, club_id: Str) -> List<Text> {
   db.players.all_by(it => it.jersey).under(club_id).keys()
 }
 
+// The same, as it was or will be at some time.
+pub fn roster_at(db: State, club_id: Str, at: Moment) -> List<Text> {
+  listed = db.players.all().to_list().filter(((_, player)) => player.roster_at(at) == club_id)
+  listed.sorted_by(((_, player)) => player.number).map(((id, _)) => copy id)
+}
+
 // Everyone in the book, including those who have been released.
 export query list(_user: User, db: State) -> List<ShownPlayer> {
   db.players.all().keys().map(id => shown(db, id))

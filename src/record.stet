@@ -16,6 +16,7 @@ pub type Record {
   counted: Tally,
   forecast: Tally,
 }
+  claim @counted == counting.tally(@cases, @games)
 
 pub fn of(db: State, player_id: Str) -> Record {
   numbers = db.cases.all_with_key(it => it.player, player_id).keys()
@@ -111,4 +112,47 @@ fn Record.verdict(self, c: Size, i: Size, now: Moment) -> Verdict? {
 // What's said of a played game rests only on other played games.
 fn Record.tally_for(self, i: Size) -> [Size?] {
   if @games[i].status is :played { @counted } else { @forecast }
+}
+
+// ## Who may play a game
+
+// With `awaits_marks`, they may play as soon as the earlier games are marked as played.
+pub type Clearance = sits_out | awaits_marks | plays_on_appeal
+
+// Why a player stands out on a game's sheet. If they sit out, it's game `place` of `length`.
+pub data Flag { clearance: Clearance, number: Int, place: Int, length: Int }
+
+// Returns none if nothing is in their way.
+pub fn Record.flag_for(self, game_id: Text) -> Flag? {
+  // A player is kept off the floor just when a suspension is in force, going only by games that
+  // were really played.
+  claim if @game_ids.find(game_id) is some(i) {
+    (result is some(flag) and flag.clearance is not :plays_on_appeal)
+      == (counting.barring(@cases, @counted[..i], @games[i].starts) is not none)
+  }
+
+  i = try @game_ids.find(game_id)
+  (earlier, starts) = (@counted[..i], @games[i].starts)
+  if counting.barring(@cases, earlier, starts) is some(c) {
+    if @tally_for(i)[i] is some(served) { return @flag(:sits_out, served, i) }
+    return @flag(:awaits_marks, c, i)
+  }
+
+  // No case bars them, so any that has games left is paused.
+  for c, case in @cases {
+    if counting.served(earlier, c) < counting.length_at(case, starts) {
+      return @flag(:plays_on_appeal, c, i)
+    }
+  }
+
+  none
+}
+
+fn Record.flag(self, clearance: Clearance, c: Size, i: Size) -> Flag {
+  Flag {
+    clearance,
+    number: @numbers[c],
+    place: counting.served(@tally_for(i)[..i], c) + 1,
+    length: counting.length_at(@cases[c], @games[i].starts),
+  }
 }

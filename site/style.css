@@ -48,6 +48,35 @@ fieldset[name=code] { display: contents }
 .matchup > div { margin-inline-start: 0.5rem }
 .game-buttons { display: flex; align-items: center; justify-content: end; gap: 0.25rem }
 
+/* Tonight, and a game's sheet */
+.board { display: grid; grid-template-columns: minmax(0, 1fr) 20rem; align-items: start; gap: 2rem }
+.board > aside { --gap: 1.5rem }
+.game-card { display: grid; gap: 1rem }
+.game-card > header { display: flex; flex-wrap: wrap; align-items: start; justify-content: space-between; gap: 0.5rem }
+.game-card h2 { font-size: 1.25rem }
+:is(h2, h3) > a, .player-label a, .matchup a, .ledger a, .cleared a { color: inherit; text-decoration: none }
+:is(h2, h3) > a:hover, :is(.player-label, .matchup, .ledger, .cleared) a:hover { text-decoration: underline }
+.player-label a, .matchup a { font-weight: 600 }
+.sides { display: grid; grid-template-columns: repeat(auto-fit, minmax(min(100%, 16rem), 1fr)); align-items: start; gap: 1.25rem }
+.sides:empty, .flags:empty { display: none }
+.side-heading { display: flex; align-items: center; gap: 0.75rem }
+.side-heading h3 { font-size: 1.05rem }
+.tally { display: flex; align-items: center; gap: 0.3rem; font-size: 0.9rem; font-weight: 600 }
+.flags { display: grid; gap: 0.5rem; margin: 0.75rem 0 0; padding: 0; list-style: none }
+.flags > li { --tone: light-dark(#b3261e, #ff9d94); margin: 0; border-radius: var(--radius); background: color-mix(in srgb, var(--tone) 9%, transparent) }
+.flags > .may-play { --tone: light-dark(#875400, #f2c265) }
+.flags a { display: flex; align-items: center; gap: 0.75rem; padding: 0.6rem 0.75rem; color: inherit; line-height: 1.35; text-decoration: none }
+.flags .reason { color: var(--tone); font-size: 0.9rem; font-weight: 600 }
+.flags small { color: var(--muted-foreground) }
+.sides h4 { margin-block: 1.25rem 0.5rem; color: var(--muted-foreground); font: 600 0.85rem var(--font-sans) }
+.cleared { columns: 12rem; margin: 0; padding: 0; list-style: none }
+.cleared > li { display: flex; gap: 0.75rem; margin: 0; padding-block: 0.25rem; break-inside: avoid }
+.cleared span { flex: none; width: 1.5rem; color: var(--muted-foreground); font-variant-numeric: tabular-nums; text-align: end }
+.open-cases h2 { margin-bottom: 0.5rem; font-size: 1.1rem }
+.open-cases ul { --crest-size: 0.8rem; display: grid; gap: 0.75rem; margin: 0; padding: 0; list-style: none }
+.open-cases .count { flex: none; justify-items: end; max-width: 6.5rem; margin-inline-start: auto }
+.open-cases .beads { justify-content: end }
+
 /* Players */
 .jersey { display: inline-grid; flex: none; place-items: center; width: 2.4em; height: 2.4em; border-radius: 0.5em; color: white; font-size: var(--crest-size, 0.9rem); font-weight: 700; font-variant-numeric: tabular-nums; print-color-adjust: exact }
 .player-label { display: flex; align-items: center; gap: 0.75rem; min-width: 0 }
@@ -78,6 +107,14 @@ td.case-cell, td.case-cell * { text-align: start }
 /* The log */
 .log > li { justify-content: space-between }
 .log p { flex: 1 1 20rem }
+
+@media (max-width: 72rem) {
+  .board { grid-template-columns: minmax(0, 1fr) }
+}
+
+@media print {
+  .not-on-paper { display: none }
+}
 
 @media (max-width: 48rem) {
   .doorway { grid-template: auto 1fr / 1fr }

@@ -49,7 +49,7 @@ const open_to_all = """
 
 const open_to_members = """
   {open_to_all} /_calls/account/* /_calls/clubs/list /_calls/players/list /_calls/log/newest
-  /_calls/games/* /_calls/cases/* /_calls/sheets/* /_calls/appeals/panel
+  /_calls/games/* /_calls/cases/* /_calls/sheets/* /_calls/appeals/panel /_calls/appeals/mine_to_hear
   """
 
 // This is called twice, on one server.
@@ -60,13 +60,14 @@ fn set_up_users(name: Str) -> Customer {
   admin.send(Server.people.set_disabled(leaver_id, true))
   (home, away) = (add_club(admin, "{name} home"), add_club(admin, "{name} away"))
   both = TiesDetails { belongs_to: [home, away] }
-  (_, fan_id) = invited("fan-{name}", ties: both)
-  _ = admin.send(Server.people.set_ties(fan_id, Edit.of(both, TiesDetails { belongs_to: [away] })))
+  (_, (_, fan_id)) = (invited("parent-{name}", ties: both), invited("fan-{name}"))
+  _ = admin.send(Server.people.set_ties(fan_id, Edit.of(TiesDetails {}, both)))
   use_schedule(commissioner, home, away)
   (coach, _) = invited("coach-{name}", ties: TiesDetails { coaches: home })
-  use_cases(name, commissioner, coach, home, away)
+  (judge, _) = invited("judge-{name}", :commissioner)
+  use_cases(commissioner, judge, coach, home, away)
   Customer {
-    people: [copy commissioner, copy coach, copy member],
+    people: [copy commissioner, judge, copy coach, copy member],
     staff: [copy admin],
     staff_only: ["/_calls/people/*"],
     refused: [
@@ -74,7 +75,7 @@ fn set_up_users(name: Str) -> Customer {
       (member, "/_calls/* except {open_to_members}"),
       (
         admin,
-        "/_calls/scheduling/* /_calls/rulings/* /_calls/appeals/* except /_calls/appeals/panel",
+        "/_calls/scheduling/* /_calls/rulings/* /_calls/appeals/* except /_calls/appeals/panel /_calls/appeals/mine_to_hear",
       ),
       (coach, "/_calls/* except {open_to_members} /_calls/appeals/file /_calls/appeals/withdraw"),
     ],
@@ -90,11 +91,13 @@ fn use_schedule(commissioner: TestClient, home: Str, away: Str) {
 }
 
 // Leaves one case at each stage that something can be done to.
-fn use_cases(name: Str, commissioner: TestClient, coach: TestClient, home: Str, away: Str) {
+fn use_cases(commissioner: TestClient, judge: TestClient, coach: TestClient, home: Str, away: Str) {
   game = commissioner.send(Server.scheduling.add(home, away, march(1, hour: 1)))
   eli = add_player(commissioner, home, "Eli", 9)
-  numbers = [1, 2, 3, 4].map(length => hand_down(commissioner, eli, slashing(length, game: game)))
+  numbers =
+    [1, 2, 3, 4, 5].map(length => hand_down(commissioner, eli, slashing(length, game: game)))
   for number in numbers[1..] { appeal_as(coach, number) }
   coach.send(Server.appeals.withdraw(at_stage(numbers[2], :under_appeal)))
-  decide_as(invited("judge-{name}", :commissioner).0, numbers[3], :reduce(1))
+  decide_as(judge, numbers[3], :reduce(1))
+  decide_as(judge, numbers[4], :overturn)
 }

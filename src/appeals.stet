@@ -74,3 +74,9 @@ export query panel(_user: User, number: Int) -> List<Text> {
     .map(member => account.name_of(db, member.id))
     .sorted()
 }
+
+// The numbers of the cases whose appeals this user could decide.
+export query mine_to_hear(user: User, db: State) -> List<Int> {
+  waiting = db.cases.all().to_list()
+  waiting.filter(((_, case)) => access.could_hear(db, user.id, user.role, case)).map(it => it.0)
+}

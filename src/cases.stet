@@ -80,6 +80,11 @@ export query list(_user: User, db: State) -> List<CaseSummary> {
   db.players.all().keys().flat_map(id => of_player(db, id)).sorted_by(case => -case.number)
 }
 
+// The cases that still have games to serve, or an appeal to decide.
+export query open(user: User, db: State) -> List<CaseSummary> {
+  list(user, db).filter(case => case.progress.status is :serving | :waiting | :under_appeal)
+}
+
 export query one(user: User, db: State, now: Now, number: Int) -> CaseDetails {
   (case, reader) = (saved(db, number), access.reader(user))
   involved = Set.of(access.clubs_involved(db, case)).into_list()

@@ -10,7 +10,7 @@ pub fn add_club(officer: TestClient, name: Str) -> Text {
 test "an admin adds clubs, which are listed by name, and edits one" with scenarios, test_tabs {
   play(() => {
     admin = signed_in("admin")
-    tab = admin.open_tab("/")
+    tab = admin.open_tab("/clubs")
     expect tab.is_visible("The league has no clubs yet.")
     _ = add_club(admin, "Otters")
     tab.click("Add club")

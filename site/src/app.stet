@@ -7,12 +7,14 @@ import ./account_screen
 import ./case_screen
 import ./cases_screen
 import ./clubs_screen
+import ./game_screen
 import ./log_screen
 import ./people_screen
 import ./reset_screens
 import ./schedule_screen
 import ./sign_in { SignInForm }
 import ./suspend_screen
+import ./tonight_screen
 
 // The page's settings, which an ordinary app leaves as they are.
 const config = site.Config {}

@@ -6,7 +6,7 @@ import ./club_forms { EditClubDialog, NewClubDialog }
 import ./layout { Shell }
 import ./parts { Crest }
 
-view ClubsScreen() at "/" in Shell {
+view ClubsScreen() at "/clubs" in Shell {
   live me = await Server.account.me()
   live all_clubs = await Server.clubs.list()
   var is_adding = false

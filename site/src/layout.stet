@@ -52,17 +52,18 @@ pub view Shell(children: view()) in Layout {
     <header>
       <a class="brand" href="/"><Icon name={icons.book_marked}/>"Discipline Book"</a>
       <nav>
-        <a href="/" aria-current={current_in("")}><Icon name={icons.shield}/>"Clubs"</a>
-        <a href="/schedule" aria-current={current_in("schedule")}>
-          <Icon name={icons.calendar_days}/>"Schedule"
-        </a>
-        <a href="/cases" aria-current={current_in("cases")}><Icon name={icons.scale}/>"Cases"</a>
-        <a href="/log" aria-current={current_in("log")}><Icon name={icons.scroll_text}/>"Log"</a>
+        <SectionLink href="/" section="" icon={icons.lamp_ceiling} label="Tonight"/>
+        <SectionLink href="/clubs" section="clubs" icon={icons.shield} label="Clubs"/>
+        <SectionLink
+          href="/schedule"
+          section="schedule"
+          icon={icons.calendar_days}
+          label="Schedule"
+        />
+        <SectionLink href="/cases" section="cases" icon={icons.scale} label="Cases"/>
+        <SectionLink href="/log" section="log" icon={icons.scroll_text} label="Log"/>
         if @me.duties.has(:appoint) {
-          <a href="/people" aria-current={current_in("people")}>
-            <Icon name={icons.users}/>
-            "People"
-          </a>
+          <SectionLink href="/people" section="people" icon={icons.users} label="People"/>
         }
       </nav>
       <div class="row account">
@@ -79,8 +80,12 @@ pub view Shell(children: view()) in Layout {
   </div>
 }
 
-fn current_in(section: Str) -> Literal? {
-  if (router.segments().first() else "") == section { "page" } else { none }
+view SectionLink(section: Str, icon: icons.Drawing, label: Str, ...a) {
+  live is_current = (router.segments().first() else "") == section
+
+  <a aria-current={if @is_current { "page" }} ...>
+    <Icon name={icon}/>{label}
+  </a>
 }
 
 // An input and its label. If what's typed is refused, Stet puts the reason after the label, inside

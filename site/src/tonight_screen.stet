@@ -1,0 +1,151 @@
+// The first screen: tonight's games, and who is out of each.
+import icons { Icon }
+import locale
+import router
+import time
+import ../../src/account
+import ../../src/appeals
+import ../../src/cases { CaseSummary }
+import ../../src/games
+import ../../src/sheets { Night, Sheet }
+import ./case_parts { Beads, games_text }
+import ./dates
+import ./game_parts { GameBadge, GameButtons, matchup }
+import ./layout { Shell }
+import ./parts { Jersey, club_text }
+import ./player_search { PlayerSearch }
+import ./sheet_parts { PostponedNotice, SideSummary }
+
+view TonightScreen(date: time.Date? = none) at "/" in Shell {
+  live me = await Server.account.me()
+  live night = await Server.sheets.night(date)
+  live open_cases = await Server.cases.open()
+  live to_hear = await Server.appeals.mine_to_hear()
+  live unmarked = await Server.games.list(:unmarked)
+  live heading = title_of(@night, is_chosen: date is not none)
+
+  <title>{@heading}</title>
+  <header>
+    <hgroup><h1>{@heading}</h1><p>{locale.date(@night.date, :full)}</p></hgroup>
+    <NightLinks night={@night} is_chosen={date is not none}/>
+  </header>
+  <Reminders overdue={@unmarked.count(game => game.slot.date < @night.today)} to_hear={@to_hear}/>
+  <div class="board">
+    <div class="stack">
+      if @night.sheets.is_empty() {
+        <p class="empty">
+          <span>"No games are scheduled. " <FirstStep me={@me}/></span>
+        </p>
+      }
+      for sheet in @night.sheets key sheet.game.id {
+        <GameCard sheet={sheet} may_mark={@me.duties.has(:keep_schedule)}/>
+      }
+    </div>
+    <aside class="stack">
+      <PlayerSearch label="Check a player" on.pick={router.push("/players/{value.id}")}/>
+      <OpenCases
+        title="Suspended now"
+        listed={@open_cases.filter(it => it.progress.status is not :under_appeal)}
+      />
+      <OpenCases
+        title="Under appeal"
+        listed={@open_cases.filter(it => it.progress.status is :under_appeal)}
+      />
+    </aside>
+  </div>
+}
+
+fn title_of(night: Night, is_chosen: Bool) -> Str {
+  if night.date == night.today { return "Tonight" }
+  if is_chosen { "Game night" } else { "No games tonight. Next up:" }
+}
+
+view NightLinks(night: Night, is_chosen: Bool) {
+  <nav class="row" aria-label="Game nights">
+    if night.earlier is some(day) {
+      <a class="button" href="/?date={day}">
+        <Icon name={icons.chevron_left}/>{dates.short_day(day)}
+      </a>
+    }
+    if is_chosen and night.date != night.today { <a class="button" href="/">"Now"</a> }
+    if night.later is some(day) {
+      <a class="button" href="/?date={day}">
+        {dates.short_day(day)}<Icon name={icons.chevron_right}/>
+      </a>
+    }
+  </nav>
+}
+
+view FirstStep(me: account.Me) {
+  if me.duties.has(:keep_schedule) { <a href="/schedule">"Add some to the schedule."</a> }
+  if me.duties.has(:appoint) {
+    "To begin, " <a href="/clubs">"add the clubs"</a> " and then "
+    <a href="/people">"invite the commissioners and coaches"</a> "."
+  }
+}
+
+view Reminders(overdue: Int, to_hear: List<Int>) {
+  if overdue > 0 {
+    <p class="alert warning">
+      <span>
+        "{overdue.with_noun("earlier game isn't", "earlier games aren't")} marked yet, so the counts may be behind. "
+        <a href="/schedule?period=unmarked">"See which"</a>
+      </span>
+    </p>
+  }
+  if not to_hear.is_empty() {
+    <p class="alert primary to-hear">
+      <span>
+        "You can hear {to_hear.size.with_noun("open appeal", "open appeals")}: "
+        for i, number in to_hear key number {
+          if i > 0 { ", " }
+          <a href="/cases/{number}">"case {number}"</a>
+        }
+      </span>
+    </p>
+  }
+}
+
+view GameCard(sheet: Sheet, may_mark: Bool) {
+  live game = sheet.game
+
+  <article class="card game-card">
+    <header>
+      <div class="two-lines">
+        <h2><a href="/games/{@game.id}">{matchup(@game)}</a></h2>
+        <span class="eyebrow">
+          "{locale.time(@game.slot.time)} · {@game.slot.arena}" <GameBadge game={@game}/>
+        </span>
+      </div>
+      if may_mark { <GameButtons game={@game}/> }
+    </header>
+    if @game.status is :postponed { <PostponedNotice game={@game}/> }
+    <div class="sides">
+      for side in sheet.sides key side.club.id {
+        <div><SideSummary side={side} game={@game}/></div>
+      }
+    </div>
+  </article>
+}
+
+view OpenCases(title: Str, listed: List<CaseSummary>) {
+  <div class="open-cases">
+    <h2>{title}</h2>
+    if listed.is_empty() { <p class="muted">"Nobody."</p> }
+    <ul>
+      for case in listed {
+        <li class="player-label">
+          <Jersey player={case.player}/>
+          <div class="two-lines">
+            <a href="/cases/{case.number}">{case.player.name}</a>
+            <small class="muted">{club_text(case.player)}</small>
+          </div>
+          <div class="two-lines count">
+            <Beads progress={case.progress}/>
+            <small class="muted">"{games_text(case.progress.left)} left"</small>
+          </div>
+        </li>
+      }
+    </ul>
+  </div>
+}

@@ -41,6 +41,16 @@ fieldset[name=code] { display: contents }
 
 /* Clubs */
 .tiles { display: grid; grid-template-columns: repeat(auto-fill, minmax(min(100%, 19rem), 1fr)); gap: 1rem; padding: 0; list-style: none }
+.tiles > li { position: relative; margin: 0; border-top-width: 4px }
+.tiles h2 { font-size: 1.15rem }
+.tiles h2 a::after { content: ""; position: absolute; inset: 0 }
+.masthead { display: flex; align-items: center; gap: 1rem }
+header > .masthead { --crest-size: 1.3rem }
+.suspended > header > .two-lines { flex: 1 }
+.suspended h3 { font-size: 1.15rem }
+.suspended .case-ledger { padding-top: 1rem; border-top: 1px solid var(--border) }
+.case-ledger > header { display: flex; flex-wrap: wrap; align-items: center; justify-content: space-between; gap: 0.5rem 1rem; margin-bottom: 0.5rem }
+.case-ledger > header a { font-weight: 600 }
 .crest { display: inline-grid; flex: none; place-items: center; width: 2.5em; height: 2.75em; border-radius: 0.3em 0.3em 50% 50%; color: white; font-size: var(--crest-size, 0.9rem); font-weight: 700; print-color-adjust: exact }
 
 /* Games */

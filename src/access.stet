@@ -5,7 +5,6 @@ import server/backend { Tx, User }
 import server/private_rows
 import ./case_rules { has_stake }
 import ./discipline { Case, Paper, Stage }
-import ./league { Ties }
 import ./roles
 import ./roles { Role }
 import ./state { State }
@@ -120,10 +119,18 @@ pub fn clubs_involved(db: State, case: Case) -> List<Text> {
   involved
 }
 
+pub fn is_own_club(db: State, user_id: Str, club: Text) -> Bool {
+  db.ties.get(user_id) is some(ties) and (ties.coaches == club or ties.belongs_to.has(club))
+}
+
+// Whether to offer a ruling on one of this club's players. The game in question may still bar it.
+pub fn may_rule_on(db: State, user: User, club: Text) -> Bool {
+  reader(user).decides_cases() and not is_own_club(db, user.id, club)
+}
+
 // Says so if one of these clubs is the commissioner's own.
 pub fn conflict(db: State, user_id: Str, involved: [Text]) -> Text? {
-  ties = db.ties.get(user_id) else Ties {}
-  own = try involved.first_where(club => ties.coaches == club or ties.belongs_to.has(club))
+  own = try involved.first_where(club => is_own_club(db, user_id, club))
   name = db.clubs.get(own)?.name else panic("a club is never erased")
   "This case involves your own club, {name}, so another commissioner has to decide it."
 }

@@ -49,7 +49,7 @@ const open_to_all = """
 
 const open_to_members = """
   {open_to_all} /_calls/account/* /_calls/clubs/list /_calls/players/list /_calls/log/newest
-  /_calls/games/* /_calls/cases/* /_calls/sheets/* /_calls/appeals/panel /_calls/appeals/mine_to_hear
+  /_calls/games/* /_calls/cases/* /_calls/sheets/* /_calls/standings/* /_calls/appeals/panel /_calls/appeals/mine_to_hear
   """
 
 // This is called twice, on one server.

@@ -22,10 +22,12 @@ test "an admin adds clubs, which are listed by name, and edits one" with scenari
     tab.click("Save club")
     expect tab.texts(css(".tiles h2")) == ["Herons", "Otters"]
 
-    tab.click("Edit Herons")
+    tab.click("Herons")
+    tab.click("Edit club")
     tab.type("Home arena", "Lakeside")
     tab.click("Save club")
-    expect tab.is_visible("Lakeside")
+    tab.click("Clubs")
+    expect tab.is_visible("Lakeside · 0 players")
   })
 }
 

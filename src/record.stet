@@ -77,6 +77,31 @@ pub fn Record.progress(self, number: Int) -> Progress {
   Progress { status, length, served, left }
 }
 
+pub type Availability = sitting_out | on_appeal | may_play
+
+pub fn Record.availability(self) -> Availability {
+  if counting.barring(@cases, @counted, present) is not none { return :sitting_out }
+  if @numbers.any(number => @progress(number).left > 0) { :on_appeal } else { :may_play }
+}
+
+pub fn Record.games_to_sit(self) -> Int {
+  @numbers
+    .map(number => @progress(number))
+    .filter(it => it.status is not :under_appeal)
+    .sum(it => it.left)
+}
+
+// The next game that they'll be free for, if every scheduled game before it is played.
+pub fn Record.first_game_back(self, now: Moment) -> Text? {
+  for i, game in @games {
+    if game.status is :scheduled and game.starts > now and @forecast[i] is none {
+      return @game_ids[i]
+    }
+  }
+
+  none
+}
+
 // ## Game by game
 
 // Why a game did or didn't count toward a case. `counted` holds its place, as in game 2 of 3.

@@ -14,6 +14,7 @@ import ./reset
 import ./rulings
 import ./scheduling
 import ./sheets
+import ./standings
 import ./state { database }
 
 // To keep one user from filling the server, add `calls_per_tenant` (`stet doc OVERLOAD`).
@@ -37,6 +38,7 @@ pub fn add(edit router: backend.Router) {
   rulings.add_routes(edit router)
   scheduling.add_routes(edit router)
   sheets.add_routes(edit router)
+  standings.add_routes(edit router)
   backend.add_sign_out(edit router, database)
   router.background(() => account_mail.send_codes(database))
   router.background(() => account_mail.send_links(database))

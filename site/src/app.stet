@@ -6,6 +6,7 @@ import ./layout { Doorway }
 import ./account_screen
 import ./case_screen
 import ./cases_screen
+import ./club_screen
 import ./clubs_screen
 import ./game_screen
 import ./log_screen

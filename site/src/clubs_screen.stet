@@ -1,14 +1,14 @@
 // Every club in the league.
 import icons { Icon }
 import ../../src/account
-import ../../src/clubs { ShownClub }
-import ./club_forms { EditClubDialog, NewClubDialog }
+import ../../src/standings { ClubSummary }
+import ./club_forms { NewClubDialog }
 import ./layout { Shell }
 import ./parts { Crest }
 
 view ClubsScreen() at "/clubs" in Shell {
   live me = await Server.account.me()
-  live all_clubs = await Server.clubs.list()
+  live all_clubs = await Server.standings.league()
   var is_adding = false
 
   <title>"Clubs"</title>
@@ -22,24 +22,34 @@ view ClubsScreen() at "/clubs" in Shell {
   </header>
   if @all_clubs.is_empty() { <p class="empty">"The league has no clubs yet."</p> }
   <ul class="tiles">
-    for club in @all_clubs {
-      <ClubTile club={club} may_edit={@me.duties.has(:keep_rosters)}/>
-    }
+    for summary in @all_clubs key summary.club.id { <ClubTile summary={summary}/> }
   </ul>
   if @is_adding { <NewClubDialog on.close={@is_adding = false}/> }
 }
 
-view ClubTile(club: ShownClub, may_edit: Bool) {
-  var is_editing = false
+view ClubTile(summary: ClubSummary) {
+  live club = summary.club
 
-  <li class="card row">
-    <Crest club={club}/>
-    <hgroup><h2>{club.name}</h2><p>{club.arena}</p></hgroup>
-    if may_edit {
-      <button aria-label="Edit {club.name}" on.click={@is_editing = true}>"Edit"</button>
-    }
-    if @is_editing {
-      <EditClubDialog club={club} on.close={@is_editing = false}/>
-    }
+  <li class="card stack" style.border-top-color={@club.color.css}>
+    <div class="masthead">
+      <Crest club={@club}/>
+      <div class="two-lines">
+        <h2><a href="/clubs/{@club.id}">{@club.name}</a></h2>
+        <small class="muted">
+          "{@club.arena} · {summary.players.with_noun("player", "players")}"
+        </small>
+      </div>
+    </div>
+    <div class="row">
+      if summary.is_mine { <span class="badge primary">"Your club"</span> }
+      if summary.sitting_out > 0 {
+        <span class="badge danger">"{summary.sitting_out} sitting out"</span>
+      } else {
+        <span class="status success">"Nobody out"</span>
+      }
+      if summary.on_appeal > 0 {
+        <span class="badge warning">"{summary.on_appeal} on appeal"</span>
+      }
+    </div>
   </li>
 }

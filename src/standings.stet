@@ -1,0 +1,80 @@
+// Where each club and each player stands right now.
+import fields
+import server/backend { Now, User }
+import ./access
+import ./cases
+import ./cases { Ledger }
+import ./clubs
+import ./clubs { ShownClub }
+import ./games
+import ./games { ShownGame }
+import ./players
+import ./players { ShownPlayer }
+import ./record
+import ./record { Availability }
+import ./state { State }
+
+// `games_to_sit` leaves out any suspension that's paused. `back_for` is the game that they'll
+// return for if the schedule holds, and `ledgers` has all their cases, oldest first.
+pub data Standing {
+  player: ShownPlayer,
+  availability: Availability,
+  games_to_sit: Int,
+  back_for: ShownGame?,
+  ledgers: List<Ledger>,
+}
+
+pub Standing is fields.Fields
+
+fn standing(db: State, id: Str, now: Moment) -> Standing {
+  history = record.of(db, id)
+  Standing {
+    player: players.shown(db, id),
+    availability: history.availability(),
+    games_to_sit: history.games_to_sit(),
+    back_for: history.first_game_back(now).map(game => games.shown(db, game, now)),
+    ledgers: history.numbers.map(number => cases.ledger(db, history, number, now)),
+  }
+}
+
+pub data PlayerPage { standing: Standing, may_suspend: Bool }
+
+export query player(user: User, db: State, now: Now, id: Text) -> PlayerPage {
+  club_id = players.saved(db, id).club
+  PlayerPage { standing: standing(db, id, now), may_suspend: access.may_rule_on(db, user, club_id) }
+}
+
+pub data ClubPage { club: ShownClub, roster: List<Standing>, next_game: ShownGame? }
+
+export query club(_user: User, db: State, now: Now, id: Text) -> ClubPage {
+  upcoming = db.games.all_by(it => it.booking).under(id).after((id, now)).limit(1).keys()
+  ClubPage {
+    club: clubs.shown(db, id),
+    roster: players.roster(db, id).map(player_id => standing(db, player_id, now)),
+    next_game: upcoming.first().map(game => games.shown(db, game, now)),
+  }
+}
+
+pub data ClubSummary {
+  club: ShownClub,
+  is_mine: Bool,
+  players: Int,
+  sitting_out: Int,
+  on_appeal: Int,
+}
+
+// The user's own clubs come first.
+export query league(user: User, db: State) -> List<ClubSummary> {
+  summaries = clubs.list(user, db).map(shown => {
+    roster = players.roster(db, shown.id).map(id => record.of(db, id).availability())
+    ClubSummary {
+      club: shown,
+      is_mine: access.is_own_club(db, user.id, shown.id),
+      players: roster.size,
+      sitting_out: roster.count(it => it is :sitting_out),
+      on_appeal: roster.count(it => it is :on_appeal),
+    }
+  })
+
+  summaries.sorted_by(summary => not summary.is_mine)
+}

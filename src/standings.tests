@@ -1,0 +1,44 @@
+import test_tabs { css }
+import server/scenarios
+import ./appeals { appeal_as }
+import ./fixture { march, new_league }
+import ./main { play }
+import ./players { add_player }
+import ./rulings { hand_down, slashing }
+
+with scenarios, test_tabs
+
+test "a club sees who is out, how many games are left, which have counted and when they're back" {
+  play(() => {
+    league = new_league()
+    abe = add_player(league.rita, league.herons, "Abe", 2)
+    joe = add_player(league.rita, league.herons, "Joe", 30)
+    _ = add_player(league.rita, league.herons, "Ned", 11)
+    for length in [1, 2, 2] { _ = hand_down(league.rita, league.eli, slashing(length)) }
+    _ = hand_down(league.rita, joe, slashing(9))
+    appeal_as(league.cora, hand_down(league.rita, abe, slashing(2)))
+    for day in [1, 2] { league.play_on(day) }
+    league.mark(league.schedule(march(3)), :postponed)
+    for day in [4, 5, 6, 8] { _ = league.schedule(march(day)) }
+
+    tab = league.cora.open_tab("/clubs")
+    expect tab.texts(css(".tiles .badge")) == ["Your club", "2 sitting out", "1 on appeal"]
+    tab.click("Herons")
+    expect tab.is_visible("Otters at Herons, Thu, Mar 4, 7:00 PM")
+    expect tab.texts(css(".suspended h3")) == ["Eli", "Joe", "Abe"]
+    expect tab.texts(css(".outlook")) == [
+      "3 games left to sit out. Back on Mon, Mar 8, if the schedule holds.",
+      "7 games left to sit out. Their first game back isn't scheduled yet.",
+      "Free to play until the appeal is decided.",
+    ]
+    expect tab.texts(css(".case-ledger .count"))
+      == ["1 served, 1 left", "0 served, 2 left", "2 served, 7 left", "0 served, 2 left"]
+    expect tab.texts(css(".counted small"))
+      == ["Tue, Mar 2, 7:00 PM", "Mon, Mar 1, 7:00 PM", "Tue, Mar 2, 7:00 PM"]
+    expect tab.texts(css("tbody td:last-child"))
+      == ["May play on appeal", "Sitting out", "May play", "Sitting out"]
+
+    tab.visit("/clubs/{league.snipes}")
+    expect tab.is_visible("Nobody is sitting out.") and tab.is_visible("No games are coming up.")
+  })
+}

@@ -90,6 +90,7 @@ header > .masthead { --crest-size: 1.3rem }
 /* Players */
 .jersey { display: inline-grid; flex: none; place-items: center; width: 2.4em; height: 2.4em; border-radius: 0.5em; color: white; font-size: var(--crest-size, 0.9rem); font-weight: 700; font-variant-numeric: tabular-nums; print-color-adjust: exact }
 .player-label { display: flex; align-items: center; gap: 0.75rem; min-width: 0 }
+.answer > strong { font-size: 1.35rem }
 
 /* Cases */
 .eyebrow { display: flex; align-items: center; gap: 0.6rem; color: var(--muted-foreground); font-size: 0.875rem; font-weight: 600 }

@@ -1,5 +1,6 @@
 import test_tabs { css }
 import server/scenarios
+import ./account { joined }
 import ./appeals { appeal_as }
 import ./fixture { march, new_league }
 import ./main { play }
@@ -40,5 +41,52 @@ test "a club sees who is out, how many games are left, which have counted and wh
 
     tab.visit("/clubs/{league.snipes}")
     expect tab.is_visible("Nobody is sitting out.") and tab.is_visible("No games are coming up.")
+  })
+}
+
+test "a referee looks a player up, and gets an answer and their record" {
+  play(() => {
+    league = new_league()
+    for length in [1, 2] { _ = hand_down(league.rita, league.eli, slashing(length)) }
+    league.play_on(1)
+    tab = joined("referee").open_tab("/")
+    tab.type("Check a player", "eli")
+    tab.press("enter")
+    expect tab.texts(css(".answer strong")) == ["Sitting out"]
+    expect tab.texts(css(".case-ledger .count")) == ["0 served, 2 left", "1 served"]
+    expect not tab.is_visible("Suspend") and not tab.is_visible("Change Eli")
+    expect league.noah.open_tab(tab.address()).is_visible("Suspend")
+    expect not league.hank.open_tab(tab.address()).is_visible("Suspend")
+  })
+}
+
+test "an admin adds players, corrects one, moves them and releases them" {
+  play(() => {
+    league = new_league()
+    tab = league.admin.open_tab("/clubs/{league.herons}")
+    tab.click("Add players")
+    tab.type("Name", "Abe")
+    tab.type("Number", "9")
+    tab.click("Add to roster")
+    expect tab.is_visible("Eli wears that number.")
+    tab.type("Number", "2")
+    tab.click("Add to roster")
+    tab.click("Done")
+    expect tab.texts(css("tbody a")) == ["Abe", "Eli"]
+
+    tab.click("Abe")
+    tab.click("Change Abe")
+    tab.click("Edit name or number")
+    tab.type("Name", "Abel")
+    tab.click("Save")
+    tab.click("Change Abel")
+    tab.click("Move to a club")
+    tab.type("New club", "Otters")
+    tab.type("New number", "9")
+    tab.click("Move")
+    tab.click("Change Abel")
+    tab.click("Release from roster")
+    tab.click("Release")
+    expect tab.is_visible("Released by Otters") and tab.is_visible("Not on a roster")
   })
 }

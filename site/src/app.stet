@@ -11,6 +11,7 @@ import ./clubs_screen
 import ./game_screen
 import ./log_screen
 import ./people_screen
+import ./player_screen
 import ./reset_screens
 import ./schedule_screen
 import ./sign_in { SignInForm }

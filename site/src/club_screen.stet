@@ -7,6 +7,7 @@ import ./dates
 import ./game_parts { matchup }
 import ./layout { Shell }
 import ./parts { Crest, Jersey }
+import ./player_forms { NewPlayerDialog }
 import ./standing_parts { AvailabilityBadge, CaseLedger, outlook }
 
 view ClubScreen(id: Text) at "/clubs/{id}" in Shell {
@@ -15,6 +16,7 @@ view ClubScreen(id: Text) at "/clubs/{id}" in Shell {
   live club = @page.club
   live suspended = @page.roster.filter(it => it.availability is not :may_play)
   var is_editing = false
+  var is_adding = false
 
   <title>{@club.name}</title>
   <header>
@@ -44,9 +46,17 @@ view ClubScreen(id: Text) at "/clubs/{id}" in Shell {
     }
   </section>
   <section>
-    <header><h2>"Roster"</h2></header>
+    <header>
+      <h2>"Roster"</h2>
+      if @me.duties.has(:keep_rosters) {
+        <button on.click={@is_adding = true}>"Add players"</button>
+      }
+    </header>
     <Roster roster={@page.roster}/>
   </section>
+  if @is_adding {
+    <NewPlayerDialog club_id={id} on.close={@is_adding = false}/>
+  }
   if @is_editing {
     <EditClubDialog club={@club} on.close={@is_editing = false}/>
   }
@@ -77,7 +87,8 @@ view Roster(roster: List<Standing>) {
 
   // There are only a hundred jersey numbers, so a roster fits on one page.
   var query = data_table.Query { page_size: 100 }
-  live table = data_table.table(roster, it => it.player.id, @columns, @query, on.query: @query = value)
+  live table =
+    data_table.table(roster, it => it.player.id, @columns, @query, on.query: @query = value)
 
   <data_table.Table
     table={@table}

@@ -15,9 +15,10 @@ pub fn invited(
   ties: TiesDetails = TiesDetails {},
 ) -> (TestClient, Text) {
   (admin, since) = (signed_in("admin"), checkpoint())
-  admin.send(Server.people.invite(Invitation { name, email: "{name}@example.com", role, ties }))
-  anonymous().send(Server.reset.set_password(mailed_code(name, since), "a-password"))
-  (signed_in(name), id_of(admin, name))
+  login = name.lower_ascii().replace(" ", ".")
+  admin.send(Server.people.invite(Invitation { name, email: "{login}@example.com", role, ties }))
+  anonymous().send(Server.reset.set_password(mailed_code(login, since), "a-password"))
+  (signed_in(login), id_of(admin, login))
 }
 
 pub fn id_of(staff: TestClient, name: Str) -> Text {

@@ -14,6 +14,7 @@ h1 { font-size: 2rem }
 /* Signing in */
 .doorway { display: grid; grid-template-columns: 1fr 1fr; min-height: 100dvh }
 .doorway > aside { display: grid; align-content: center; gap: 1rem; padding: clamp(1.5rem, 6vw, 5rem); background: var(--deep-purple); color: #e9def5 }
+.doorway > aside > p { margin: 0 }
 .doorway .brand { display: flex; align-items: center; gap: 0.5rem; color: inherit; font-weight: 600 }
 .doorway .motto { color: white; font: 700 clamp(1.75rem, 4vw, 3.25rem) / 1.1 var(--font-heading) }
 .doorway > main { place-self: center; width: min(100%, 28rem); padding: 1.5rem }
@@ -27,6 +28,15 @@ h1 { font-size: 2rem }
 fieldset[name=code] { display: contents }
 
 /* The frame */
+@media screen {
+  .shell > header { --muted-foreground: #cbb8e0; background: var(--deep-purple); color: white }
+  .shell > header > nav { background: var(--deep-purple) }
+  .shell > header nav a:is([aria-current], :hover) { background: #ffffff1f; color: white }
+  .shell > header nav svg { color: inherit }
+}
+.problem { padding: 3rem 1.5rem; text-align: center }
+.columns { --column-width: 21rem }
+main .alert { max-width: none }
 .account { flex-wrap: nowrap; justify-content: space-between }
 .account > a { display: flex; align-items: center; gap: 0.6rem; min-width: 0; color: inherit; line-height: 1.25; text-decoration: none }
 .account small { display: block; color: var(--muted-foreground); text-transform: capitalize }
@@ -37,15 +47,18 @@ fieldset[name=code] { display: contents }
 .short-form { max-width: 28rem }
 .choices { display: grid; grid-template-columns: repeat(auto-fill, minmax(12rem, 1fr)); gap: 0.5rem }
 .pair { display: grid; grid-template-columns: repeat(auto-fit, minmax(10rem, 1fr)); gap: 1rem }
-.two-lines { display: grid }
+.two-lines { display: grid; gap: 0.1rem }
+.two-lines > *, .history p, .log p, .card > header { margin: 0 }
+td:has(.two-lines) { padding-block: 0.6rem }
 
 /* Clubs */
 .tiles { display: grid; grid-template-columns: repeat(auto-fill, minmax(min(100%, 19rem), 1fr)); gap: 1rem; padding: 0; list-style: none }
-.tiles > li { position: relative; margin: 0; border-top-width: 4px }
+.tiles > li { position: relative; justify-content: space-between; margin: 0 }
+.tiles > li:hover { border-color: var(--primary-text) }
 .tiles h2 { font-size: 1.15rem }
 .tiles h2 a::after { content: ""; position: absolute; inset: 0 }
 .masthead { display: flex; align-items: center; gap: 1rem }
-header > .masthead { --crest-size: 1.3rem }
+header > .masthead { --crest-size: 1.3rem; flex: 1 1 18rem }
 .suspended > header > .two-lines { flex: 1 }
 .suspended h3 { font-size: 1.15rem }
 .suspended .case-ledger { padding-top: 1rem; border-top: 1px solid var(--border) }
@@ -61,6 +74,9 @@ header > .masthead { --crest-size: 1.3rem }
 /* Tonight, and a game's sheet */
 .board { display: grid; grid-template-columns: minmax(0, 1fr) 20rem; align-items: start; gap: 2rem }
 .board > aside { --gap: 1.5rem }
+.board > .stack { --gap: 1rem }
+.board input { width: 100% }
+.board .alert { margin: 0 }
 .game-card { display: grid; gap: 1rem }
 .game-card > header { display: flex; flex-wrap: wrap; align-items: start; justify-content: space-between; gap: 0.5rem }
 .game-card h2 { font-size: 1.25rem }
@@ -90,25 +106,24 @@ header > .masthead { --crest-size: 1.3rem }
 /* Players */
 .jersey { display: inline-grid; flex: none; place-items: center; width: 2.4em; height: 2.4em; border-radius: 0.5em; color: white; font-size: var(--crest-size, 0.9rem); font-weight: 700; font-variant-numeric: tabular-nums; print-color-adjust: exact }
 .player-label { display: flex; align-items: center; gap: 0.75rem; min-width: 0 }
+[role=option] .player-label { padding-block: 0.3rem }
 .answer > strong { font-size: 1.35rem }
 
 /* Cases */
-.eyebrow { display: flex; align-items: center; gap: 0.6rem; color: var(--muted-foreground); font-size: 0.875rem; font-weight: 600 }
+.eyebrow { display: flex; flex-wrap: wrap; align-items: center; gap: 0.25rem 0.6rem; color: var(--muted-foreground); font-size: 0.9rem }
 .notice { display: grid; gap: 0.15rem }
 .fine-print { font-size: 0.85rem }
 .stats > div > dd { display: flex; flex-wrap: wrap; align-items: center; gap: 0.25rem 0.75rem }
-.stats .plain-size { font-size: 1rem; font-weight: 400 }
-td.case-cell, td.case-cell * { text-align: start }
-.beads { display: inline-flex; flex-wrap: wrap; gap: 3px; max-width: 16rem }
-.bead { width: 0.65rem; height: 1.05rem; border: 1.5px solid var(--primary-text); border-radius: 3px; print-color-adjust: exact }
+.beads { display: inline-flex; flex-wrap: wrap; gap: 3px; max-width: 16rem; padding-block: 0.2rem }
+.bead { width: 0.8rem; height: 0.8rem; border: 1px solid var(--primary-text); border-radius: 50%; background: color-mix(in srgb, var(--primary-text) 10%, transparent); print-color-adjust: exact }
 .bead.filled { background: var(--primary-text) }
 .ledger, .history { display: grid; gap: 0; margin: 0; padding: 0; list-style: none }
 .ledger > li { display: flex; align-items: center; gap: 0.75rem; margin: 0; padding-block: 0.55rem }
 .ledger > li + li { border-top: 1px solid var(--border) }
 .ledger .mark { display: grid; flex: none; place-items: center; width: 1.75rem; height: 1.75rem; border: 1.5px dashed var(--input); border-radius: 50%; color: var(--muted-foreground); font-size: 0.8rem }
 .ledger .counted .mark { border: 0; background: var(--primary); color: var(--primary-foreground); font-weight: 700 }
-.ledger .two-lines { flex: 1 1 60% }
-.ledger .verdict { flex: 0 1 40%; color: var(--muted-foreground); font-size: 0.85rem; text-align: end }
+.ledger .two-lines { flex: 1 }
+.ledger .verdict { max-width: 35%; color: var(--muted-foreground); font-size: 0.85rem; text-align: end }
 .ledger .counted .verdict { color: var(--primary-text); font-weight: 600 }
 .history > li { position: relative; display: grid; margin: 0 0 0 0.3rem; padding: 0 0 1.1rem 1.25rem; border-inline-start: 2px solid var(--border) }
 .history > li:last-child { border-color: transparent }
@@ -130,4 +145,11 @@ td.case-cell, td.case-cell * { text-align: start }
 @media (max-width: 48rem) {
   .doorway { grid-template: auto 1fr / 1fr }
   .doorway > main { align-self: start }
+  h1 { font-size: 1.65rem }
+  .matchup .crest { display: none }
+  .matchup > div { margin: 0 }
+  .stats { grid-template-columns: repeat(3, 1fr) }
+  .stats > div > dd { font-size: 1.25rem }
+  .suspended > header { flex-wrap: wrap }
+  .suspended > header > .two-lines { flex-basis: 70% }
 }

@@ -13,12 +13,13 @@ pub type UserName = state.UserName
 
 pub fn name_of(db: State, user_id: Str) -> Text { db.names.get(user_id) else "" }
 
-pub data Me { name: Text, role: Role, duties: List<Duty> }
+pub data Me { name: Text, role: Role, is_coach: Bool, duties: List<Duty> }
 
 export query me(user: User, db: State) -> Me {
   Me {
     name: name_of(db, user.id),
     role: roles.with_rank(user.role),
+    is_coach: db.ties.get(user.id)?.coaches is not none,
     duties: access.duties(user.role),
   }
 }

@@ -26,7 +26,7 @@ test "a case shows its count, each game's part in it, and its history" {
     tab = league.cora.open_tab("/cases")
     expect tab.is_visible("2 served, 2 left") and tab.is_visible("Serving")
     tab.click("Slashing")
-    expect tab.texts(css(".stats dd"))[1..] == ["5 games, reduced to 4", "2", "2"]
+    expect tab.texts(css(".stats dd")) == ["5 games, reduced to 4", "2", "2"]
     expect tab.count(css(".bead")) == 4 and tab.count(css(".bead.filled")) == 2
     expect tab.texts(css(".counted small")) == ["Mon, Mar 1, 7:00 PM", "Thu, Mar 4, 7:00 PM"]
     expect tab.texts(css(".verdict")) == [
@@ -85,7 +85,7 @@ test "a commissioner suspends, the coach appeals, and another commissioner reduc
     noah.type("New total, counting games already served", "2")
     noah.type("Reasons", "It was careless, but not meant.")
     noah.click("Record decision")
-    expect noah.texts(css(".stats dd"))[1..] == ["3 games, reduced to 2", "0", "2"]
+    expect noah.texts(css(".stats dd")) == ["3 games, reduced to 2", "0", "2"]
   })
 }
 

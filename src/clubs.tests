@@ -27,7 +27,7 @@ test "an admin adds clubs, which are listed by name, and edits one" with scenari
     tab.type("Home arena", "Lakeside")
     tab.click("Save club")
     tab.click("Clubs")
-    expect tab.is_visible("Lakeside · 0 players")
+    expect tab.is_visible("Lakeside")
   })
 }
 

@@ -144,8 +144,15 @@ fn Record.tally_for(self, i: Size) -> [Size?] {
 // With `awaits_marks`, they may play as soon as the earlier games are marked as played.
 pub type Clearance = sits_out | awaits_marks | plays_on_appeal
 
-// Why a player stands out on a game's sheet. If they sit out, it's game `place` of `length`.
-pub data Flag { clearance: Clearance, number: Int, place: Int, length: Int }
+// Why a player stands out on a game's sheet. If they sit out, it's game `place` of `length`,
+// which `is_forecast` if it relies on earlier games that aren't marked yet.
+pub data Flag {
+  clearance: Clearance,
+  number: Int,
+  place: Int,
+  length: Int,
+  is_forecast: Bool = false,
+}
 
 // Returns none if nothing is in their way.
 pub fn Record.flag_for(self, game_id: Text) -> Flag? {
@@ -174,10 +181,12 @@ pub fn Record.flag_for(self, game_id: Text) -> Flag? {
 }
 
 fn Record.flag(self, clearance: Clearance, c: Size, i: Size) -> Flag {
+  served_before = counting.served(@tally_for(i)[..i], c)
   Flag {
     clearance,
     number: @numbers[c],
-    place: counting.served(@tally_for(i)[..i], c) + 1,
+    place: served_before + 1,
+    is_forecast: served_before != counting.served(@counted[..i], c),
     length: counting.length_at(@cases[c], @games[i].starts),
   }
 }

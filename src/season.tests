@@ -106,7 +106,7 @@ test "a busy season adds up the same way on every screen" with scenarios, test_t
   play(() => {
     tab = busy_season().cora.open_tab("/")
     expect tab.texts(css(".reason"))
-      == ["Sits out: game 2 of 4", "Sits out: game 3 of 4", "May play: under appeal"]
+      == ["Sits out: likely game 2 of 4", "Sits out: game 3 of 4", "May play: under appeal"]
     expect tab.texts(css(".open-cases .count small"))
       == ["4 games left", "2 games left", "2 games left"]
     tab.click("Cases")

@@ -22,7 +22,8 @@ test "a player isn't cleared until the games that they sat out are marked as pla
     league = new_league()
     number = hand_down(league.rita, league.eli, slashing(2))
     [first, second, third] = [1, 2, 3].map(day => league.schedule(march(day))) else never
-    expect elis_flag(league, second) == Flag { clearance: :sits_out, number, place: 2, length: 2 }
+    expect elis_flag(league, second)
+      == Flag { clearance: :sits_out, number, place: 2, length: 2, is_forecast: true }
     wait_until(march(3, hour: 12))
     league.mark(first, :played)
     expect clearance(league, third) is some(:awaits_marks)

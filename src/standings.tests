@@ -24,6 +24,7 @@ test "a club sees who is out, how many games are left, which have counted and wh
 
     tab = league.cora.open_tab("/clubs")
     expect tab.texts(css(".tiles .badge")) == ["Your club", "2 sitting out", "1 on appeal"]
+    expect tab.texts(css(".tiles .end")) == ["4 players", "0 players", "0 players"]
     tab.click("Herons")
     expect tab.is_visible("Otters at Herons, Thu, Mar 4, 7:00 PM")
     expect tab.texts(css(".suspended h3")) == ["Eli", "Joe", "Abe"]

@@ -9,7 +9,7 @@ import ./case_parts { Beads, LedgerList, StatusBadge, games_text, length_text }
 import ./dates
 import ./game_parts { matchup }
 import ./layout { Shell }
-import ./parts { PlayerLabel }
+import ./parts { Jersey, club_text }
 
 view CaseScreen(number: Int) at "/cases/{number}" in Shell {
   live details = await Server.cases.one(number)
@@ -17,23 +17,29 @@ view CaseScreen(number: Int) at "/cases/{number}" in Shell {
 
   <title>"Case {number}"</title>
   <header>
-    <hgroup>
-      <p class="eyebrow">"Case {number}" <StatusBadge status={@case.progress.status}/></p>
-      <h1>{@case.offence}</h1>
-    </hgroup>
+    <div class="masthead">
+      <Jersey player={@case.player}/>
+      <hgroup>
+        <h1>{@case.offence}</h1>
+        <p class="eyebrow">
+          <a href="/players/{@case.player.id}">{@case.player.name}</a>
+          "{club_text(@case.player)} · Case {number}"
+          <StatusBadge status={@case.progress.status}/>
+        </p>
+      </hgroup>
+    </div>
     <CaseButtons details={@details}/>
   </header>
   if @details.version.stage is :under_appeal {
     <AppealNotice number={number} recusal={@details.recusal}/>
   }
   <dl class="stats">
-    <div><dt>"Player"</dt><dd class="plain-size"><PlayerLabel player={@case.player}/></dd></div>
     <div><dt>"Suspension"</dt><dd>{length_text(@case)}</dd></div>
     <div><dt>"Served"</dt><dd>"{@case.progress.served}"<Beads progress={@case.progress}/></dd></div>
     <div><dt>"Left"</dt><dd>"{@case.progress.left}"</dd></div>
   </dl>
   <div class="columns">
-    <section>
+    <section class="wide">
       <h2>"Game by game"</h2>
       <LedgerList lines={@details.ledger.lines}/>
     </section>
@@ -64,7 +70,7 @@ view History(details: CaseDetails) {
   <ol class="history">
     <li>
       if details.incident is some(game) {
-        <a href="/games/{game.id}">{matchup(game)}</a>
+        <span>"It happened in " <a href="/games/{game.id}">{matchup(game)}</a></span>
         <small class="muted">{dates.day_and_time(game.slot)}</small>
       } else {
         "It happened away from a game."

@@ -38,17 +38,17 @@ view CasesScreen() at "/cases" in Shell {
 view CaseTable(listed: List<CaseSummary>) {
   live columns = [
     data_table.column("player.name", "Player", also_shows: ["player.club.name"]),
-    data_table.column("number", "Case", cell_class: "case-cell", also_shows: ["offence"]),
+    data_table.column("offence", "Case", also_shows: ["number"]),
     data_table.column("progress.status", "Status", filter: true),
-    data_table.column("progress.left", "Games", cell_class: "case-cell"),
+    data_table.column("games", "Games", has_data: false),
   ]
-  live table = data_table.table(listed, case => "{case.number}", @columns, default_sort: "-number")
+  live table = data_table.table(listed, case => "{case.number}", @columns)
 
   <data_table.DataTable table={@table} label="Cases" empty="Nobody has been suspended.">
     view cell(case, field) {
       match field {
         "player.name" => <PlayerLabel player={case.player}/>
-        "number" => <div class="two-lines">
+        "offence" => <div class="two-lines">
           <a href="/cases/{case.number}">{case.offence}</a>
           <small class="muted">"Case {case.number} · {locale.date(case.ruled_on)}"</small>
         </div>

@@ -35,7 +35,7 @@ view ClubScreen(id: Text) at "/clubs/{id}" in Shell {
       </hgroup>
     </div>
     if @me.duties.has(:keep_rosters) {
-      <button class="ghost" on.click={@is_editing = true}>"Edit club"</button>
+      <button on.click={@is_editing = true}>"Edit club"</button>
     }
   </header>
   <section>

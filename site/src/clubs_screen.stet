@@ -30,14 +30,12 @@ view ClubsScreen() at "/clubs" in Shell {
 view ClubTile(summary: ClubSummary) {
   live club = summary.club
 
-  <li class="card stack" style.border-top-color={@club.color.css}>
+  <li class="card stack">
     <div class="masthead">
       <Crest club={@club}/>
       <div class="two-lines">
         <h2><a href="/clubs/{@club.id}">{@club.name}</a></h2>
-        <small class="muted">
-          "{@club.arena} · {summary.players.with_noun("player", "players")}"
-        </small>
+        <small class="muted">{@club.arena}</small>
       </div>
     </div>
     <div class="row">
@@ -50,6 +48,7 @@ view ClubTile(summary: ClubSummary) {
       if summary.on_appeal > 0 {
         <span class="badge warning">"{summary.on_appeal} on appeal"</span>
       }
+      <small class="muted end">{summary.players.with_noun("player", "players")}</small>
     </div>
   </li>
 }

@@ -31,7 +31,13 @@ view GameScreen(id: Text) at "/games/{id}" in Shell {
     for side in @sheet.sides key side.club.id {
       <div class="card">
         <SideSummary side={side} game={@game}/>
-        <h4>"Cleared to play ({side.cleared.size})"</h4>
+        <h4>
+          if side.flagged.is_empty() {
+            "Cleared to play"
+          } else {
+            "Everyone else is cleared to play"
+          }
+        </h4>
         <ul class="cleared">
           for player in side.cleared {
             <li><span>"{player.number}"</span><a href="/players/{player.id}">{player.name}</a></li>

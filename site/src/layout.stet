@@ -22,7 +22,7 @@ pub view Layout(children: view()) {
 }
 
 // Goes around the screens that need no account.
-pub view Doorway(children: view()) in Layout {
+pub view Doorway(children: view()) {
   <div class="doorway">
     <aside>
       <p class="brand"><Icon name={icons.book_marked}/>"The Discipline Book"</p>
@@ -49,7 +49,7 @@ pub view Shell(children: view()) in Layout {
   }
 
   <div class="shell side">
-    <header>
+    <header class="dark">
       <a class="brand" href="/"><Icon name={icons.book_marked}/>"Discipline Book"</a>
       <nav>
         <SectionLink href="/" section="" icon={icons.lamp_ceiling} label="Tonight"/>
@@ -69,7 +69,7 @@ pub view Shell(children: view()) in Layout {
       <div class="row account">
         <a href="/account" aria-label="Your account">
           <Avatar name={@me.name}/>
-          <span class="wide-only">{@me.name} <small>{@me.role.name}</small></span>
+          <span class="wide-only">{@me.name} <small>{title_of(@me)}</small></span>
         </a>
         <button class="ghost icon" aria-label="Sign out" on.click={Server.sign_out("/")}>
           <Icon name={icons.log_out}/>
@@ -78,6 +78,10 @@ pub view Shell(children: view()) in Layout {
     </header>
     <main class="flow">children()</main>
   </div>
+}
+
+fn title_of(me: account.Me) -> Str {
+  if me.role is :member and me.is_coach { "coach" } else { me.role.name }
 }
 
 view SectionLink(section: Str, icon: icons.Drawing, label: Str, ...a) {

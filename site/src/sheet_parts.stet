@@ -38,6 +38,7 @@ pub view SideSummary(side: Side, game: ShownGame) {
 fn reason(flag: Flag, is_played: Bool) -> Text {
   match flag.clearance {
     :sits_out if is_played => "Sat out: game {flag.place} of {flag.length}"
+    :sits_out if flag.is_forecast => "Sits out: likely game {flag.place} of {flag.length}"
     :sits_out => "Sits out: game {flag.place} of {flag.length}"
     :awaits_marks => "Out until earlier games are marked as played"
     :plays_on_appeal if is_played => "Was free to play: under appeal"

@@ -1,5 +1,6 @@
 // Where a commissioner rules on a player.
 import calls
+import locale
 import router
 import ../../src/rulings { Charge }
 import ./case_actions { Writing }
@@ -31,7 +32,7 @@ view SuspendScreen(id: Text) at "/players/{id}/suspend" in Shell {
           <li>
             <div>
               <a href="/cases/{case.number}">{case.offence}</a>
-              <small>"{dates.short_day(case.ruled_on)} · {length_text(case)}"</small>
+              <small>"{locale.date(case.ruled_on)} · {length_text(case)}"</small>
             </div>
             <StatusBadge status={case.progress.status}/>
           </li>
@@ -67,7 +68,7 @@ view RulingForm(charge: Charge) {
       </label>
     </div>
     <div class="pair">
-      <Field label="Offence" name="offence" placeholder="Checking from behind" required/>
+      <Field label="Offence" name="offence" required/>
       <Field label="Games" name="length" type="number" value="1" min="1" max="99" required/>
     </div>
     <Writing label="Report (optional)" name="report"/>

@@ -29,9 +29,12 @@ view TonightScreen(date: time.Date? = none) at "/" in Shell {
     <hgroup><h1>{@heading}</h1><p>{locale.date(@night.date, :full)}</p></hgroup>
     <NightLinks night={@night} is_chosen={date is not none}/>
   </header>
-  <Reminders overdue={@unmarked.count(game => game.slot.date < @night.today)} to_hear={@to_hear}/>
   <div class="board">
     <div class="stack">
+      <Reminders
+        overdue={@unmarked.count(game => game.slot.date < @night.today)}
+        to_hear={@to_hear}
+      />
       if @night.sheets.is_empty() {
         <p class="empty">
           <span>"No games are scheduled. " <FirstStep me={@me}/></span>
@@ -42,7 +45,7 @@ view TonightScreen(date: time.Date? = none) at "/" in Shell {
       }
     </div>
     <aside class="stack">
-      <PlayerSearch label="Check a player" on.pick={router.push("/players/{value.id}")}/>
+      <div><PlayerSearch label="Check a player" on.pick={router.push("/players/{value.id}")}/></div>
       <OpenCases
         title="Suspended now"
         listed={@open_cases.filter(it => it.progress.status is not :under_appeal)}

@@ -41,6 +41,7 @@ A case's *file* is what people wrote: the commissioner's report, the grounds of 
 - Only a commissioner changes the schedule.
 - No game is marked as played before it begins.
 - No club has two games at the same time, so a game that's entered twice can't count twice.
+- No commissioner moves a player to or from their own club.
 - Only an admin says who belongs to which club.
 
 ## Other rules that a user would notice

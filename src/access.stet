@@ -44,6 +44,15 @@ pub fn author(tx: Tx) -> Actor { Actor { id: tx.user_id, rank: tx.role } }
 
 fn Actor.decides_cases(self) -> Bool { has_duty(roles.with_rank(@rank), :decide_cases) }
 
+// Otherwise a commissioner could lend out their own player to decide the case, or to use up games.
+pub fn permit_move(db: State, actor: Actor, from_club: Text, to_club: Text) {
+  permit(actor.rank, :keep_rosters)
+  has_interest = is_own_club(db, actor.id, from_club) or is_own_club(db, actor.id, to_club)
+  if actor.decides_cases() and has_interest {
+    fail calls.forbidden("Someone else has to move a player to or from your own club.")
+  }
+}
+
 pub type CaseAction = rule | rescind | appeal | withdraw | decide
 
 pub fn check(db: State, actor: Actor, case: Case, action: CaseAction) {

@@ -123,7 +123,7 @@ test "after a trade, neither the player's old club nor their new one hears the a
     number = open_appeal(league)
     snipe = invited("snipe", :commissioner, ties: TiesDetails { belongs_to: [league.snipes] }).0
     expect league.cora.send(Server.appeals.panel(number)) == ["noah", "snipe"]
-    league.hank.send(Server.players.move(seen_player(league.hank, league.eli), league.snipes, 9))
+    league.rita.send(Server.players.move(seen_player(league.rita, league.eli), league.snipes, 9))
     for commissioner in [copy league.hank, snipe] {
       expect decide_as(commissioner, number, :overturn) fails e and e.message.contains("own club")
     }

@@ -63,6 +63,10 @@ export mutation update(
     log.record(edit db, edit tx, "renamed {player.name} to {details.name}")
   }
 
+  if details.number != player.number {
+    log.record(edit db, edit tx, "gave {details.name} number {details.number}")
+  }
+
   details
 }
 
@@ -74,15 +78,14 @@ export mutation move(
   club_id: Text,
   number: JerseyNumber,
 ) {
-  access.permit(tx.role, :keep_rosters)
-  (id, club_name) = (seen.value.id, clubs.name_of(db, club_id))
+  (id, player) = (seen.value.id, saved(db, seen.value.id))
+  access.permit_move(db, access.author(tx), player.club, club_id)
   seen.check_unchanged(shown(db, id))
-  player = saved(db, id)
   if player.roster() == club_id { fail calls.invalid("{player.name} already plays for them.") }
   earlier = spells_until(player, tx.now)
   check_number(db, id, club_id, number)
   db.players.put(id, Player { name: player.name, number, club: club_id, earlier })
-  log.record(edit db, edit tx, "moved {player.name} to {club_name}")
+  log.record(edit db, edit tx, "moved {player.name} to {clubs.name_of(db, club_id)}")
 }
 
 // Takes a player off their roster. Their record stays, and so does any suspension.

@@ -1,7 +1,7 @@
 // The rules that every change has to keep, whichever mutation makes it. state.stet names each one.
 // They share no code with access.stet, so that one slip can't change both.
 import server/saved_state { Tx }
-import ./league { Player, Spell, Stamp }
+import ./league { Player, Spell, Stamp, Ties }
 import ./roles { Role }
 import ./state { State }
 
@@ -34,6 +34,18 @@ fn keeps_past(old_player: Player?, player: Player, now: Moment) -> Bool {
   if player.roster() == was.roster() { return player.earlier == was.earlier }
   player.earlier == was.earlier + [Spell { club: was.roster(), until: now }]
 }
+
+pub fn trades_are_impartial(before: State, after: State, tx: Tx) -> Bool {
+  after.players.all_changes(before.players, (_, old_player, new_player) => {
+    (some(was), some(player)) = (old_player, new_player) else return true
+    ties = before.ties.get(tx.user_id) else return true
+    was.club == player.club
+      or not is_commissioner(tx)
+      or not (is_tied_to(ties, was.club) or is_tied_to(ties, player.club))
+  })
+}
+
+fn is_tied_to(ties: Ties, club: Text) -> Bool { ties.coaches == club or ties.belongs_to.has(club) }
 
 pub fn commissioners_keep_schedule(before: State, after: State, tx: Tx) -> Bool {
   after.games.all_changes(before.games, (_, _, _) => is_commissioner(tx))

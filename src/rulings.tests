@@ -44,6 +44,15 @@ test "a club is a commissioner's own if they coach it, and even once it releases
   })
 }
 
+test "a commissioner can't get around a conflict by moving the player" {
+  play(() => {
+    league = new_league()
+    lending = Server.players.move(seen_player(league.hank, league.eli), league.snipes, 9)
+    expect league.hank.send(lending) fails e
+      and e.message == "Someone else has to move a player to or from your own club."
+  })
+}
+
 test "neither a coach nor an admin can suspend anyone" {
   play(() => {
     league = new_league()

@@ -68,6 +68,12 @@ pub State is saved_state.Stored {
     )
     proved require kept_rosters
 
+    kept_trades = tx.keeps_rule(
+      "no commissioner moves a player to or from their own club",
+      rules.trades_are_impartial(before, after, tx),
+    )
+    proved require kept_trades
+
     kept_schedule = tx.keeps_rule(
       "only a commissioner changes the schedule",
       rules.commissioners_keep_schedule(before, after, tx),

@@ -84,6 +84,11 @@ test "only a commissioner or an admin keeps the rosters, and no move is backdate
   expect not is_allowed("ann", :admin, db => db.players.remove("eli"))
 }
 
+test "no commissioner moves a player to or from their own club" {
+  moved = Player { ..eli, club: "otters", earlier: [Spell { club: "herons", until: now }] }
+  expect not is_allowed(each("cora", "otter"), :commissioner, db => db.players.put("eli", moved))
+}
+
 test "only a commissioner changes the schedule" {
   played = Game { ..opener, status: :played }
   expect is_allowed("ann", :commissioner, db => db.games.put("opener", played))

@@ -1,11 +1,11 @@
-import calls { Edit, Seen }
+import calls { Edit, ExportCall, Seen }
 import server/access_test { Customer }
 import server/scenarios { TestClient, anonymous }
 import server/two_worlds
 import ./account { joined, signed_in }
 import ./appeals { appeal_as, decide_as }
 import ./clubs { add_club }
-import ./fixture { march }
+import ./fixture { march, new_league }
 import ./games { GameVersion }
 import ./main { play }
 import ./people { Invitation, TiesDetails, invited }
@@ -29,16 +29,43 @@ test "only an admin can tell what a member's email address is" with scenarios {
     _ = worlds.secretly_either(
       owner: admin,
       outsiders: [bo, anonymous()],
-      () => admin.post_call(Server.people.invite(Invitation {
-        name: "Ann",
-        email: "ann@example.com",
-      })),
-      () => admin.post_call(Server.people.invite(Invitation {
-        name: "Ann",
-        email: "amy@example.com",
-      })),
+      () => admin.post_call(inviting("ann@example.com")),
+      () => admin.post_call(inviting("amy@example.com")),
     )
+    try_scheduling([bo, anonymous()], "herons", "otters", "game")
   })
+}
+
+fn inviting(email: Str) -> ExportCall<()> {
+  Server.people.invite(Invitation { name: "Ann", email })
+}
+
+test "no rival, admin or commissioner with a conflict can tell what's in a case's file"
+    with scenarios {
+  set_time_limit(5m)
+  two_worlds.run(play, worlds => {
+    league = new_league()
+    rival = invited("rival", ties: TiesDetails { coaches: league.otters }).0
+    (game, number) = (league.schedule(march(9)), hand_down(league.rita, league.eli, slashing(2)))
+    seen = at_stage(number, :unchallenged)
+    outsiders = [rival, copy league.hank, copy league.admin, anonymous()]
+    _ = worlds.secretly_either(
+      owner: league.cora,
+      outsiders: outsiders,
+      () => league.cora.post_call(Server.appeals.file(seen, "He was concussed.")),
+      () => league.cora.post_call(Server.appeals.file(seen, "He was provoked.")),
+    )
+    try_scheduling(outsiders, league.herons, league.otters, game)
+  })
+}
+
+// two_worlds can't make up a time of day, so the outsiders send these calls in the scene.
+fn try_scheduling(outsiders: [TestClient], home: Str, away: Str, game: Str) {
+  for outsider in outsiders {
+    _ = outsider.post_call(Server.scheduling.add(home, away, march(2)))
+    _ = outsider.post_call(Server.scheduling.move(game, Edit.of(march(9), march(3))))
+    _ = outsider.post_call(Server.scheduling.add_make_up(game, march(4)))
+  }
 }
 
 // These list what someone may use after `except`, so that a route that's added later is refused
@@ -47,9 +74,11 @@ const open_to_all = """
   /_calls/account/join /_calls/account/sign_in /_calls/reset/* /_calls/session /_calls/sign_out
   """
 
+const appeal_queries = "/_calls/appeals/panel /_calls/appeals/mine_to_hear"
+
 const open_to_members = """
   {open_to_all} /_calls/account/* /_calls/clubs/list /_calls/players/list /_calls/log/newest
-  /_calls/games/* /_calls/cases/* /_calls/sheets/* /_calls/standings/* /_calls/appeals/panel /_calls/appeals/mine_to_hear
+  /_calls/games/* /_calls/cases/* /_calls/sheets/* /_calls/standings/* {appeal_queries}
   """
 
 // This is called twice, on one server.
@@ -73,10 +102,7 @@ fn set_up_users(name: Str) -> Customer {
     refused: [
       (leaver, "/_calls/* except {open_to_all}"),
       (member, "/_calls/* except {open_to_members}"),
-      (
-        admin,
-        "/_calls/scheduling/* /_calls/rulings/* /_calls/appeals/* except /_calls/appeals/panel /_calls/appeals/mine_to_hear",
-      ),
+      (admin, "/_calls/scheduling/* /_calls/rulings/* /_calls/appeals/* except {appeal_queries}"),
       (coach, "/_calls/* except {open_to_members} /_calls/appeals/file /_calls/appeals/withdraw"),
     ],
   }

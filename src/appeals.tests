@@ -2,7 +2,7 @@ import tasks
 import server/scenarios { TestClient }
 import ./fixture { League, march, new_league, wait_until }
 import ./main { play }
-import ./people { TiesDetails, invited }
+import ./people { Invitation, TiesDetails, invited }
 import ./players { seen_player }
 import ./record { Progress }
 import ./rulings { at_stage, hand_down, slashing }
@@ -113,6 +113,10 @@ test "nobody hears an appeal of their own ruling, or for their own club" {
     expect decide_as(league.hank, number, :overturn) fails e and e.message.contains("your own club")
     expect decide_as(league.cora, number, :overturn) fails e and e.kind is :forbidden
     expect decide_as(league.admin, number, :overturn) fails e and e.kind is :forbidden
+
+    // Someone who hasn't accepted their invitation can't hear it yet.
+    invitation = Invitation { name: "june", email: "june@example.com", role: :commissioner }
+    league.admin.send(Server.people.invite(invitation))
     expect league.cora.send(Server.appeals.panel(number)) == ["noah"]
   })
 }

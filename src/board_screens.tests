@@ -70,6 +70,7 @@ test "a board that's left open offers Mark played once the game begins" {
     tab = league.rita.open_tab("/")
     expect not tab.is_visible("Mark played")
     wait(3m)
+    expect tab.count(css(".alert")) == 0  // Tonight's game isn't overdue.
     tab.click("Mark played: Otters at Herons, Mon, Mar 1, 7:00 PM")
     expect tab.is_visible("Played")
   })

@@ -136,3 +136,13 @@ test "a commissioner with a conflict gets no form, and an appeal that nobody can
     expect tab.has_text(css(".notice"), "No commissioner is free to hear it.")
   })
 }
+
+test "a commissioner who is about to rule sees the player's earlier cases, newest first" {
+  play(() => {
+    league = new_league()
+    for length in [1, 3] { _ = hand_down(league.rita, league.eli, slashing(length)) }
+    tab = league.noah.open_tab("/players/{league.eli}/suspend")
+    expect tab.texts(css(".list small")) == ["Mar 1, 2027 · 3 games", "Mar 1, 2027 · 1 game"]
+    expect tab.texts(css(".list .badge")) == ["Next to serve", "Serving"]
+  })
+}

@@ -91,3 +91,16 @@ test "an admin adds players, corrects one, moves them and releases them" {
     expect tab.is_visible("Released by Otters") and tab.is_visible("Not on a roster")
   })
 }
+
+test "a paused suspension isn't among the games left to sit, and no future game is promised to it" {
+  play(() => {
+    league = new_league()
+    appeal_as(league.cora, hand_down(league.rita, league.eli, slashing(4)))
+    _ = hand_down(league.rita, league.eli, slashing(1))
+    for day in [1, 2] { _ = league.schedule(march(day)) }
+    tab = league.cora.open_tab("/clubs/{league.herons}")
+    expect tab.texts(css(".outlook"))
+      == ["1 game left to sit out. Back on Tue, Mar 2, if the schedule holds."]
+    expect tab.texts(css(".verdict")) == ["Will count if it's played"]
+  })
+}

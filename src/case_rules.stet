@@ -1,5 +1,5 @@
-// The rules that every change to a case has to keep. Like those in rules.stet, they share no code
-// with access.stet.
+// The rules that every change to a case has to keep. access.stet has its own code for the same
+// questions, so that one slip can't change both, and only its claims use these functions.
 import server/saved_state { Tx }
 import ./discipline { Case, Review, Ruling }
 import ./rules { is_commissioner, is_true_stamp }
@@ -62,10 +62,14 @@ pub fn nobody_hears_own_ruling(before: State, after: State, tx: Tx) -> Bool {
 pub fn only_coaches_appeal(before: State, after: State, tx: Tx) -> Bool {
   after.cases.all_changes(before.cases, (_, old_case, new_case) => {
     case = new_case else return true
-    if old_case == case or is_decided(case) { return true }
-    player = before.players.get(case.ruling.player) else return false
-    before.ties.get(tx.user_id)?.coaches == player.club
+    old_case == case or is_decided(case) or is_players_coach(before, tx.user_id, case)
   })
+}
+
+pub fn is_players_coach(db: State, user_id: Str, case: Case) -> Bool {
+  player = db.players.get(case.ruling.player) else return false
+  ties = db.ties.get(user_id) else return false
+  ties.coaches == player.club
 }
 
 pub fn deciders_are_impartial(before: State, after: State, tx: Tx) -> Bool {

@@ -25,7 +25,7 @@ A case's *file* is what people wrote: the commissioner's report, the grounds of 
 - A game never counts if it was postponed, or hasn't been marked as played.
 - A game never counts toward a suspension that was under appeal when the game began.
 - A game never counts toward a suspension that was handed down after the game began.
-- Every played game that a player had to sit out counts, and nobody sits out more games than they were given.
+- A played game counts whenever a suspension was in force for it, and no more games count than were given.
 - A player may play just when none of their suspensions is in force. An appeal pauses one until it's decided or withdrawn.
 
 ### Deciding cases
@@ -47,6 +47,7 @@ A case's *file* is what people wrote: the commissioner's report, the grounds of 
 ## Other rules that a user would notice
 - Every date and time is Eastern Time, wherever the reader is.
 - A game goes by the time that it was set to begin, and not by when it was marked. Whatever was ruled, appealed or decided at or before that time applies to it.
+- A player stays out until the games that they sat out are marked as played. The board says when that's all that holds them.
 - A player's suspensions are served one after another, oldest first.
 - A suspension is for 1 to 99 games.
 - Games that were served before a suspension was reduced, overturned or rescinded stay with it, and aren't credited to another.

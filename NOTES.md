@@ -33,6 +33,7 @@ A case's *file* is what people wrote: the commissioner's report, the grounds of 
 - No commissioner decides a case that involves their own club.
 - No commissioner hears an appeal of their own ruling.
 - Only a coach of the player's club can appeal, or withdraw the appeal.
+- An appeal names the club whose coach made it, and the case involves that club from then on.
 - A suspension is appealed at most once, and a decision is final.
 - An appeal never makes a suspension longer.
 - A ruling is never erased, reworded or backdated. Nor is a case's file, or the log.

@@ -134,6 +134,24 @@ test "after a trade, neither the player's old club nor their new one hears the a
   })
 }
 
+test "the club that appealed neither hears the appeal nor reads the file, once the player leaves" {
+  play(() => {
+    league = new_league()
+    coach = invited("sue", ties: TiesDetails { coaches: league.snipes }).0
+    snipe = invited("snipe", :commissioner, ties: TiesDetails { belongs_to: [league.snipes] }).0
+    number = hand_down(league.rita, league.eli, slashing(3))
+    league.rita.send(Server.players.move(seen_player(league.rita, league.eli), league.snipes, 9))
+    appeal_as(coach, number)
+    league.rita.send(Server.players.move(seen_player(league.rita, league.eli), league.otters, 9))
+
+    details = snipe.send(Server.cases.one(number))
+    expect details.clubs_involved.sorted() == ["Herons", "Otters", "Snipes"]
+    expect details.events.map(event => event.writing is none) == [true, true]
+    expect decide_as(snipe, number, :overturn) fails e and e.message.contains("own club, Snipes")
+    expect coach.send(Server.appeals.panel(number)) == ["noah"]
+  })
+}
+
 test "a decision can't lengthen a suspension" {
   play(() => {
     league = new_league()

@@ -66,6 +66,16 @@ pub fn only_coaches_appeal(before: State, after: State, tx: Tx) -> Bool {
   })
 }
 
+// The club that appealed keeps its stake in the case, wherever the player goes next. Once it's
+// saved, `reviews_go_forward` keeps it from changing.
+pub fn appeals_name_their_club(before: State, after: State, tx: Tx) -> Bool {
+  after.cases.all_changes(before.cases, (_, old_case, new_case) => {
+    if old_case?.review is some(:appealed(_)) { return true }
+    some(:appealed(appeal)) = new_case?.review else return true
+    before.ties.get(tx.user_id)?.coaches == appeal.club
+  })
+}
+
 pub fn is_players_coach(db: State, user_id: Str, case: Case) -> Bool {
   player = db.players.get(case.ruling.player) else return false
   ties = db.ties.get(user_id) else return false

@@ -128,6 +128,12 @@ pub State is saved_state.Stored {
     )
     proved require kept_appeals
 
+    kept_appellants = tx.keeps_rule(
+      "an appeal names the club whose coach made it",
+      case_rules.appeals_name_their_club(before, after, tx),
+    )
+    proved require kept_appellants
+
     kept_files =
       tx.keeps_rule("a case's file is only added to", case_rules.files_only_grow(before, after))
     proved require kept_files

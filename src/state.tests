@@ -5,7 +5,10 @@ import ./league { Spell, Stamp }
 
 // Returns whether the rules let someone make this edit to a small league.
 fn is_allowed(user_id: Str, role: Role, make_edit: fn(edit State)) -> Bool {
-  before = small_league()
+  is_allowed_in(small_league(), user_id, role, make_edit)
+}
+
+fn is_allowed_in(before: State, user_id: Str, role: Role, make_edit: fn(edit State)) -> Bool {
   var after = copy before, tx = saved_state.fake_tx(user_id, now, role.rank())
   make_edit(edit after)
   saved_state.run_rules(before, after, edit tx)
@@ -179,6 +182,23 @@ test "only a coach of the player's club appeals, or withdraws the appeal" {
   expect may_appeal("cora", now) and may_end_appeal("cora", :member, :withdrawn)
   expect not may_appeal(each("otter", "ann"), now)
   expect not may_end_appeal("noah", :commissioner, :withdrawn)
+}
+
+test "an appeal names the club whose coach made it, and goes on naming it" {
+  var traded = small_league()
+  traded.players.put("eli", Player { ..eli, club: "snipes" })
+  traded.ties.put("sue", Ties { coaches: "snipes", belongs_to: ["otters"] })
+  club = each("snipes", "herons", "otters")
+  appeal = Appeal { filed: stamp("sue"), club }
+  expect is_allowed_in(traded, "sue", :member, db => review(edit db, :appealed(appeal)))
+    == (club == "snipes")
+
+  ending = Ending { made: stamp("noah"), outcome: :upheld }
+  expect (club == "herons") == is_allowed("noah", :commissioner, db => {
+    _ = db.cases.update(2, case => {
+      case.review = :appealed(Appeal { ..coras_appeal, club, ending })
+    })
+  })
 }
 
 test "an appeal isn't backdated or erased" {

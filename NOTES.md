@@ -6,6 +6,7 @@
 3. **May a commissioner mark their own club's game as played?** We allow it, since a game isn't a case, and a small league may have nobody else at the arena. The log says who marked it, and any commissioner can take the mark back.
 4. **What if no commissioner can hear an appeal?** It stays open, and the player may play. The case says so, and asks the admin to appoint someone. Nobody can override the rule.
 5. **Is there a deadline to appeal?** The brief gives none, so a suspension can be appealed for as long as it has games left.
+6. **May a commissioner release their own club's player?** We allow it, and don't call it a move, since it uses up no games and the player's cases still involve that club. Someone else has to bring the player back, or move them on.
 
 ## Rules that must always hold
 
@@ -42,7 +43,7 @@ A case's *file* is what people wrote: the commissioner's report, the grounds of 
 - Only a commissioner changes the schedule.
 - No game is marked as played before it begins.
 - No club has two games at the same time, so a game that's entered twice can't count twice.
-- No commissioner moves a player to or from their own club.
+- No commissioner moves a player to or from their own club. That includes bringing back a player whom it released.
 - Only an admin says who belongs to which club.
 
 ## Other rules that a user would notice

@@ -35,11 +35,13 @@ fn keeps_past(old_player: Player?, player: Player, now: Moment) -> Bool {
   player.earlier == was.earlier + [Spell { club: was.roster(), until: now }]
 }
 
+// Bringing back a released player is a move, even to their last club. Releasing one isn't.
 pub fn trades_are_impartial(before: State, after: State, tx: Tx) -> Bool {
   after.players.all_changes(before.players, (_, old_player, new_player) => {
     (some(was), some(player)) = (old_player, new_player) else return true
     ties = before.ties.get(tx.user_id) else return true
-    was.club == player.club
+    is_moved = was.club != player.club or (was.is_released and not player.is_released)
+    not is_moved
       or not is_commissioner(tx)
       or not (is_tied_to(ties, was.club) or is_tied_to(ties, player.club))
   })

@@ -53,6 +53,18 @@ test "a commissioner can't get around a conflict by moving the player" {
   })
 }
 
+test "someone else has to bring a released player back to a commissioner's club" {
+  play(() => {
+    league = new_league()
+    league.hank.send(Server.players.release(seen_player(league.hank, league.eli)))
+    returning = Server.players.move(seen_player(league.hank, league.eli), league.herons, 9)
+    expect league.hank.send(returning) fails e
+      and e.message == "Someone else has to move a player to or from your own club."
+    league.rita.send(returning)
+    expect not seen_player(league.hank, league.eli).value.is_released
+  })
+}
+
 test "neither a coach nor an admin can suspend anyone" {
   play(() => {
     league = new_league()

@@ -92,6 +92,26 @@ test "no commissioner moves a player to or from their own club" {
   expect not is_allowed(each("cora", "otter"), :commissioner, db => db.players.put("eli", moved))
 }
 
+test "no commissioner brings a released player back to their own club" {
+  var before = small_league()
+  released = Player {
+    ..eli,
+    is_released: true,
+    earlier: [Spell { club: "herons", until: earlier }],
+  }
+
+  back = Player { ..eli, earlier: released.earlier + [Spell { club: none, until: now }] }
+  before.players.put("eli", released)
+  before.ties.put("hank", Ties { belongs_to: ["herons"] })
+  user_id = each("cora", "hank", "otter", "rita")
+  expect is_allowed_in(before, user_id, :commissioner, db => db.players.put("eli", back))
+    == (user_id == "otter" or user_id == "rita")
+  expect is_allowed_in(before, user_id, :admin, db => db.players.put("eli", back))
+
+  renamed = Player { ..released, name: "Elijah" }
+  expect is_allowed_in(before, user_id, :commissioner, db => db.players.put("eli", renamed))
+}
+
 test "only a commissioner changes the schedule" {
   played = Game { ..opener, status: :played }
   expect is_allowed("ann", :commissioner, db => db.games.put("opener", played))

@@ -35,10 +35,20 @@ pub fn Player.roster(self) -> Text? {
 }
 
 pub fn Player.roster_at(self, at: Moment) -> Text? {
+  claim every club: Text { (result == club) == @was_with(club, at) }
+
   if @earlier.first_where(spell => at < spell.until) is some(spell) {
     spell.club
   } else {
     @roster()
+  }
+}
+
+// What the claims go by. A spell covers the moment that it began, and not the one that it ended.
+pub spec fn Player.was_with(self, club: Text, at: Moment) -> Bool {
+  if every spell in @earlier { spell.until <= at } { return not @is_released and @club == club }
+  any i, spell in @earlier {
+    spell.club == club and at < spell.until and every j in 0..i { @earlier[j].until <= at }
   }
 }
 
@@ -65,8 +75,14 @@ pub data Game {
 
 // Whether this is a game of the club that the player was with at the time.
 pub fn Player.is_due_at(self, game: Game) -> Bool {
+  claim result == @had_game(game)
+
   club = @roster_at(game.starts)
   club == game.home or club == game.away
+}
+
+pub spec fn Player.had_game(self, game: Game) -> Bool {
+  @was_with(game.home, game.starts) or @was_with(game.away, game.starts)
 }
 
 pub data GameIndexes {

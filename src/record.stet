@@ -17,30 +17,78 @@ pub type Record {
   forecast: Tally,
 }
   claim @counted == counting.tally(@cases, @games)
+  claim @numbers.size == @cases.size and @game_ids.size == @games.size
 
 pub fn of(db: State, player_id: Str) -> Record {
-  numbers = db.cases.all_with_key(it => it.player, player_id).keys()
-  cases = db.cases.all_with_key(it => it.player, player_id).values()
-  listed = games_since(db, player_id, cases.map(case => case.ruling.made.at).min())
-  games = listed.map(((_, game)) => copy game)
+  claim result.is_of(db, player_id)
+
+  (numbers, cases) = cases_of(db, player_id)
+  (game_ids, games) = games_since(db, player_id, first_ruling(cases))
   Record {
     counted: counting.tally(cases, games),
     forecast: counting.tally(cases, games.map(as_if_played)),
-    game_ids: listed.map(((id, _)) => copy id),
     numbers,
     cases,
+    game_ids,
     games,
   }
 }
 
-fn games_since(db: State, player_id: Str, first_ruling: Moment?) -> List<(Text, Game)> {
-  since = first_ruling else return []
+fn cases_of(db: State, player_id: Str) -> (List<Int>, List<Case>) {
+  claim are_cases_of(db, player_id, result.0, result.1)
+
+  listed = db.cases.all_with_key(it => it.player, player_id).to_list()
+  (listed.map(it => it.0), listed.map(it => copy it.1))
+}
+
+fn first_ruling(cases: [Case]) -> Moment? {
+  claim every case in cases { result is some(first) and first <= case.ruling.made.at }
+  claim if result is some(first) {
+    any case in cases { case.ruling.made.at == first }
+  }
+
+  cases.map(case => case.ruling.made.at).min()
+}
+
+fn games_since(db: State, player_id: Str, first: Moment?) -> (List<Text>, List<Game>) {
+  claim are_games_of(db, player_id, first, result.0, result.1)
+
+  since = first else return ([], [])
   player = db.players.get(player_id) else panic("a player is never erased")
-  db.games
-    .all_by(it => it.starts)
-    .from(since)
-    .to_list()
-    .filter(((_, game)) => player.is_due_at(game))
+  listed = schedule_from(db, since)
+  theirs = listed.filter(((_, game)) => player.is_due_at(game))
+  (ids, games) = (theirs.map(it => copy it.0), theirs.map(it => copy it.1))
+
+  // The store doesn't promise a proof that an index gives each row only once.
+  if Set.of(ids).size < ids.size { panic("a game has only one start") }
+  prove every i in 0..ids.size {
+    every j in 0..i { ids[j] != ids[i] }
+  }
+
+  prove every i in 0..ids.size {
+    every j in 0..i { games[j].starts <= games[i].starts }
+  }
+
+  prove every row in listed {
+    if player.had_game(row.1) { theirs.has(row) and ids.has(row.0) }
+  }
+
+  (ids, games)
+}
+
+fn schedule_from(db: State, since: Moment) -> List<(Text, Game)> {
+  claim every (id, game) in result { db.games.row(id) == game and since <= game.starts }
+  claim every i in 0..result.size {
+    every j in 0..i { result[j].1.starts <= result[i].1.starts }
+  }
+
+  claim every id: Text {
+    if db.games.row(id) is some(game) and since <= game.starts {
+      any row in result { row.0 == id }
+    }
+  }
+
+  db.games.all_by(it => it.starts).from(since).to_list()
 }
 
 fn as_if_played(game: Game) -> Game {
@@ -189,4 +237,52 @@ fn Record.flag(self, clearance: Clearance, c: Size, i: Size) -> Flag {
     is_forecast: served_before != counting.served(@counted[..i], c),
     length: counting.length_at(@cases[c], @games[i].starts),
   }
+}
+
+// ## The record in the league's words
+// The claims above are stated with these, and so are those of the queries that send a record on.
+
+// Whether this is the player's whole record, as it's saved.
+pub spec fn Record.is_of(self, db: State, player_id: Str) -> Bool {
+  are_cases_of(db, player_id, @numbers, @cases)
+    and are_games_of(db, player_id, first_ruling(@cases), @game_ids, @games)
+}
+
+// Every case of this player's and no other, once each, in the order of their numbers.
+spec fn are_cases_of(db: State, player_id: Str, numbers: [Int], cases: [Case]) -> Bool {
+  numbers.size == cases.size
+    and (every c, number in numbers { db.cases.row(number) == cases[c] })
+    and (every c in 0..numbers.size {
+      every earlier in 0..c { numbers[earlier] < numbers[c] }
+    })
+    and every number: Int {
+      numbers.has(number)
+        == (db.cases.row(number) is some(case) and case.ruling.player == player_id)
+    }
+}
+
+// Every game that the player had from that moment on, whichever club they were with by then, and
+// no other. Each comes once, in the order that they began.
+spec fn are_games_of(
+  db: State,
+  player_id: Str,
+  since: Moment?,
+  ids: [Text],
+  games: [Game],
+) -> Bool {
+  ids.size == games.size
+    and (every i, id in ids { db.games.row(id) == games[i] })
+    and (every i in 0..ids.size {
+      every earlier in 0..i {
+        games[earlier].starts <= games[i].starts and ids[earlier] != ids[i]
+      }
+    })
+    and every id: Text {
+      ids.has(id)
+        == (db.games.row(id) is some(game)
+          and db.players.row(player_id) is some(player)
+          and player.had_game(game)
+          and since is some(first)
+          and first <= game.starts)
+    }
 }

@@ -1,7 +1,7 @@
 // The rules that every change has to keep, whichever mutation makes it. state.stet names each one.
 // They share no code with access.stet, so that one slip can't change both.
 import server/saved_state { Tx }
-import ./league { Player, Spell, Stamp, Ties }
+import ./league { Game, Player, Spell, Stamp, Ties }
 import ./roles { Role }
 import ./state { State }
 
@@ -33,6 +33,13 @@ fn keeps_past(old_player: Player?, player: Player, now: Moment) -> Bool {
   was = old_player else return true
   if player.roster() == was.roster() { return player.earlier == was.earlier }
   player.earlier == was.earlier + [Spell { club: was.roster(), until: now }]
+}
+
+// Whatever that rule lets through, a player's earlier games are still theirs, and no others.
+pub proof fn moves_leave_earlier_games(was: Player, player: Player, now: Moment, game: Game) {
+  claim if keeps_past(was, player, now) and game.starts < now {
+    player.had_game(game) == was.had_game(game)
+  }
 }
 
 // Bringing back a released player is a move, even to their last club. Releasing one isn't.

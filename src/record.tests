@@ -1,0 +1,67 @@
+// These fill the store directly, to reach moments that a scene can't hit exactly.
+import ./discipline { Length, Ruling }
+import ./league { GameStatus, Player, Spell, Stamp }
+
+fn day(number: Int) -> Moment { Moment.epoch() + 24h * number }
+
+// Eli plays for the Herons, and has one case.
+fn suspended(at: Moment, length: Length) -> State {
+  var db = State {}
+  db.players.put("eli", Player { name: "Eli", number: 9, club: "herons" })
+  made = Stamp { by: "rita", at }
+  db.cases.put(1, Case {
+    ruling: Ruling { made, player: "eli", club: "herons", offence: "Slashing", length },
+  })
+
+  db
+}
+
+fn add_game(edit db: State, id: Str, home: Str, starts: Moment, status: GameStatus = :played) {
+  db.games.put(id, Game { home, away: "otters", starts, arena: "The rink", status })
+}
+
+fn counted_games(db: State) -> List<Text> {
+  verdicts = of(db, "eli").verdicts(1, day(0))
+  verdicts.filter(it => it.1 is :counted(_)).map(it => copy it.0)
+}
+
+test "a ruling applies to a game that begins at that very moment, and to none before it" {
+  var db = suspended(day(1), 2)
+  add_game(edit db, "just before", "herons", day(1) - 1ms)
+  add_game(edit db, "at the ruling", "herons", day(1))
+  expect counted_games(db) == ["at the ruling"]
+  expect of(db, "eli").flag_for("just before") is none
+  expect of(db, "eli").flag_for("at the ruling")?.clearance is some(:sits_out)
+}
+
+test "a suspension is still served however long the next game takes to come" {
+  var db = suspended(day(1), 2)
+  later = day(each(62, 400, 40_000))
+  add_game(edit db, "played", "herons", later)
+  add_game(edit db, "next", "herons", later + 24h, status: :scheduled)
+  expect counted_games(db) == ["played"]
+  expect of(db, "eli").flag_for("next")
+    == Flag { clearance: :sits_out, number: 1, place: 2, length: 2 }
+}
+
+test "games count in the order that they began, across a trade, a release and a return" {
+  var db = suspended(day(0), 9)
+  earlier: List<Spell> = [
+    Spell { club: "herons", until: day(2) },
+    Spell { club: "snipes", until: day(4) },
+    Spell { club: none, until: day(6) },
+  ]
+  db.players.put("eli", Player { name: "Eli", number: 9, club: "herons", earlier })
+  for when in 1..=6 {
+    add_game(edit db, "herons {when}", "herons", day(when))
+    db.games.put("snipes {when}", Game {
+      home: "eels",
+      away: "snipes",
+      starts: day(when),
+      arena: "The rink",
+      status: :played,
+    })
+  }
+
+  expect counted_games(db) == ["herons 1", "snipes 2", "snipes 3", "herons 6"]
+}

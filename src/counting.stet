@@ -84,13 +84,13 @@ pub fn length_at(case: Case, at: Moment) -> Int {
 // ## The rules in the league's words
 // The claims above are stated with these, which share nothing with the code that they judge.
 
-spec fn is_during_appeal(case: Case, at: Moment) -> Bool {
+pub spec fn is_during_appeal(case: Case, at: Moment) -> Bool {
   case.review is :appealed(appeal)
     and appeal.filed.at <= at
     and (if appeal.ending is some(ending) { at < ending.made.at })
 }
 
-spec fn is_in_force(case: Case, games_served: Int, at: Moment) -> Bool {
+pub spec fn is_in_force(case: Case, games_served: Int, at: Moment) -> Bool {
   is_rescinded = case.review is :rescinded(stamp) and stamp.at <= at
   is_lifted = case.review is :appealed(appeal)
     and appeal.ending is some(ending)

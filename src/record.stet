@@ -18,6 +18,9 @@ pub type Record {
 }
   claim @counted == counting.tally(@cases, @games)
   claim @numbers.size == @cases.size and @game_ids.size == @games.size
+  claim every c in 0..@numbers.size {
+    every earlier in 0..c { @numbers[earlier] < @numbers[c] }
+  }
 
 pub fn of(db: State, player_id: Str) -> Record {
   claim result.is_of(db, player_id)
@@ -101,8 +104,9 @@ fn Record.place_of(self, number: Int) -> Size {
 
 // ## As things stand
 
-// Asking about this moment takes in everything that's saved, even if the clock has been set back.
-const present = Moment.from_seconds(500_000_000_000)
+// This is the last moment that there is, so asking about it takes in everything that's saved, even
+// if the clock has been set back.
+const present = Moment.checked_from_micros(1 << 59) else never
 
 // A suspension is `waiting` while an older one is being served.
 pub type Status = serving | waiting | under_appeal | served | overturned | rescinded
@@ -111,6 +115,16 @@ pub type Status = serving | waiting | under_appeal | served | overturned | resci
 pub data Progress { status: Status, length: Int, served: Int, left: Int }
 
 pub fn Record.progress(self, number: Int) -> Progress {
+  claim @numbers.find(number) is some(c)
+    and result.length == standing_length(@cases[c])
+    and result.served == @games_served(c)
+    and result.left == @games_left(c)
+    and @has_status(c, result.status)
+
+  // Nobody is credited with more games than were really played while the suspension ran.
+  claim @numbers.find(number) is some(c)
+    and result.served <= @games.count(game => could_serve(game, @cases[c]))
+
   c = @place_of(number)
   (length, served) = (counting.length_at(@cases[c], present), counting.served(@counted, c))
   left = max(0, length - served)
@@ -128,11 +142,17 @@ pub fn Record.progress(self, number: Int) -> Progress {
 pub type Availability = sitting_out | on_appeal | may_play
 
 pub fn Record.availability(self) -> Availability {
+  claim (result is :sitting_out) == any c in 0..@cases.size { @keeps_out(c) }
+  claim (result is :may_play) == every c in 0..@cases.size { @games_left(c) == 0 }
+
   if counting.barring(@cases, @counted, present) is not none { return :sitting_out }
   if @numbers.any(number => @progress(number).left > 0) { :on_appeal } else { :may_play }
 }
 
 pub fn Record.games_to_sit(self) -> Int {
+  claim result
+    == range_list(0, @cases.size).sum(c => if @keeps_out(c) { @games_left(c) } else { 0 })
+
   @numbers
     .map(number => @progress(number))
     .filter(it => it.status is not :under_appeal)
@@ -285,4 +305,51 @@ spec fn are_games_of(
           and since is some(first)
           and first <= game.starts)
     }
+}
+
+// How many games a suspension is for, after all that has been decided.
+spec fn standing_length(case: Case) -> Int {
+  if case.review is :rescinded(_) { return 0 }
+  :appealed(appeal) = case.review else return case.ruling.length
+  match appeal.ending?.outcome {
+    some(:overturned) => 0
+    some(:reduced(shorter)) => shorter
+    else => case.ruling.length
+  }
+}
+
+spec fn has_open_appeal(case: Case) -> Bool {
+  case.review is :appealed(appeal) and appeal.ending is none
+}
+
+spec fn could_serve(game: Game, case: Case) -> Bool {
+  game.status is :played
+    and case.ruling.made.at <= game.starts
+    and not counting.is_during_appeal(case, game.starts)
+}
+
+spec fn Record.games_served(self, c: Int) -> Int { @counted.count(it => it == c) }
+
+spec fn Record.games_left(self, c: Int) -> Int {
+  require 0 <= c < @cases.size
+
+  max(0, standing_length(@cases[c]) - @games_served(c))
+}
+
+spec fn Record.keeps_out(self, c: Int) -> Bool {
+  0 <= c < @cases.size and @games_left(c) > 0 and not has_open_appeal(@cases[c])
+}
+
+spec fn Record.has_status(self, c: Int, status: Status) -> Bool {
+  require 0 <= c < @cases.size
+
+  (case, is_behind) = (@cases[c], any older in 0..c { @keeps_out(older) })
+  match status {
+    :serving => @keeps_out(c) and not is_behind
+    :waiting => @keeps_out(c) and is_behind
+    :under_appeal => has_open_appeal(case)
+    :served => 0 < standing_length(case) <= @games_served(c) and not has_open_appeal(case)
+    :overturned => case.review is :appealed(appeal) and appeal.ending?.outcome is some(:overturned)
+    :rescinded => case.review is :rescinded(_)
+  }
 }

@@ -17,6 +17,7 @@ pub type Record {
   forecast: Tally,
 }
   claim @counted == counting.tally(@cases, @games)
+  claim @forecast == counting.tally(@cases, @games.map(as_if_played))
   claim @numbers.size == @cases.size and @game_ids.size == @games.size
   claim every c in 0..@numbers.size {
     every earlier in 0..c { @numbers[earlier] < @numbers[c] }
@@ -95,6 +96,9 @@ fn schedule_from(db: State, since: Moment) -> List<(Text, Game)> {
 }
 
 fn as_if_played(game: Game) -> Game {
+  claim result.starts == game.starts
+  claim (result.status is :played) == (game.status is not :postponed)
+
   if game.status is :scheduled { Game { ..game, status: :played } } else { game }
 }
 
@@ -161,6 +165,9 @@ pub fn Record.games_to_sit(self) -> Int {
 
 // The next game that they'll be free for, if every scheduled game before it is played.
 pub fn Record.first_game_back(self, now: Moment) -> Text? {
+  claim result
+    == range_list(0, @games.size).first_where(i => @is_free_for(i, now)).map(i => @game_ids[i])
+
   for i, game in @games {
     if game.status is :scheduled and game.starts > now and @forecast[i] is none {
       return @game_ids[i]
@@ -177,6 +184,27 @@ pub type Verdict = counted(Int) | will_count | postponed | during_appeal | other
 
 // Each game that fell while this case had games left, by id, and those that it's expected to take.
 pub fn Record.verdicts(self, number: Int, now: Moment) -> List<(Text, Verdict)> {
+  // Every game that the tally counts toward this case is shown as counted, and only once.
+  claim @numbers.find(number) is some(c)
+    and result.count(line => line.1 is :counted(_)) == @games_served(c)
+    and every i, id in @game_ids {
+      if @counted[i] == c {
+        any line in result { line.0 == id and line.1 is :counted(_) }
+      }
+    }
+
+  // No game that they might have expected to count goes unexplained.
+  claim @numbers.find(number) is some(c) and every i, id in @game_ids {
+    if @needs_verdict(c, i, now) {
+      any line in result { line.0 == id }
+    }
+  }
+
+  // What's said of each game is true.
+  claim @numbers.find(number) is some(c) and every (id, verdict) in result {
+    any i in 0..@games.size { @game_ids[i] == id and @has_verdict(c, i, verdict) }
+  }
+
   c = @place_of(number)
   var verdicts = List<(Text, Verdict)>()
   for i, id in @game_ids {
@@ -187,6 +215,11 @@ pub fn Record.verdicts(self, number: Int, now: Moment) -> List<(Text, Verdict)> 
 }
 
 fn Record.verdict(self, c: Size, i: Size, now: Moment) -> Verdict? {
+  proved require c < @cases.size and i < @games.size
+  claim (result is some(:counted(_))) == (@counted[i] == c)
+  claim (result is not none) == @needs_verdict(c, i, now)
+  claim if result is some(verdict) { @has_verdict(c, i, verdict) }
+
   (case, game) = (@cases[c], @games[i])
   tally = @tally_for(i)
   served_before = counting.served(tally[..i], c)
@@ -352,4 +385,45 @@ spec fn Record.has_status(self, c: Int, status: Status) -> Bool {
     :overturned => case.review is :appealed(appeal) and appeal.ending?.outcome is some(:overturned)
     :rescinded => case.review is :rescinded(_)
   }
+}
+
+// Whether the case was in force for this game, or would have been but for its appeal.
+spec fn Record.needs_verdict(self, c: Int, i: Int, now: Moment) -> Bool {
+  require 0 <= c < @cases.size and 0 <= i < @games.size
+
+  (case, game) = (@cases[c], @games[i])
+  tally = if game.status is :played { @counted[..i] } else { @forecast[..i] }
+  served = tally.count(it => it == c)
+  if counting.is_during_appeal(case, game.starts) {
+    return case.ruling.made.at <= game.starts <= now and served < case.ruling.length
+  }
+
+  counting.is_in_force(case, served, game.starts)
+}
+
+spec fn Record.has_verdict(self, c: Int, i: Int, verdict: Verdict) -> Bool {
+  require 0 <= c < @cases.size and 0 <= i < @games.size
+
+  game = @games[i]
+  match verdict {
+    :counted(place) => @counted[i] == c and place == @counted[..i].count(it => it == c) + 1
+    :will_count => game.status is :scheduled and @forecast[i] == c
+    :postponed => game.status is :postponed
+    :during_appeal => counting.is_during_appeal(@cases[c], game.starts)
+    :other_case(number) => (if game.status is :played { @counted[i] } else { @forecast[i] })
+        is some(other)
+      and other != c
+      and @numbers.get(other) == number
+  }
+}
+
+// Whether this game is still to come, and no suspension will be in force for it if the schedule
+// holds.
+spec fn Record.is_free_for(self, i: Int, now: Moment) -> Bool {
+  0 <= i < @games.size
+    and @games[i].status is :scheduled
+    and now < @games[i].starts
+    and every c, case in @cases {
+      not counting.is_in_force(case, @forecast[..i].count(it => it == c), @games[i].starts)
+    }
 }

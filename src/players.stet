@@ -24,13 +24,36 @@ pub fn shown(db: State, id: Str) -> ShownPlayer {
 
 // The ids of a club's players, by number.
 pub fn roster(db: State, club_id: Str) -> List<Text> {
+  claim every id: Text {
+    result.has(id)
+      == (db.players.row(id) is some(player) and player.club == club_id and not player.is_released)
+  }
+
   db.players.all_by(it => it.jersey).under(club_id).keys()
 }
 
 // The same, as it was or will be at some time.
-pub fn roster_at(db: State, club_id: Str, at: Moment) -> List<Text> {
+pub fn roster_at(db: State, club_id: Text, at: Moment) -> List<Text> {
+  claim every id: Text {
+    result.has(id) == (db.players.row(id) is some(player) and player.was_with(club_id, at))
+  }
+
   listed = db.players.all().to_list().filter(((_, player)) => player.roster_at(at) == club_id)
-  listed.sorted_by(((_, player)) => player.number).map(((id, _)) => copy id)
+  prove every (id, player) in listed {
+    db.players.row(id) is some(saved) and identical(saved, player) and player.was_with(club_id, at)
+  }
+
+  prove every row in db.players.entries() {
+    if row.1.was_with(club_id, at) { listed.has(row) }
+  }
+
+  sorted = listed.sorted_by(((_, player)) => player.number)
+  ids = sorted.map(((id, _)) => copy id)
+  prove every row in db.players.entries() {
+    if row.1.was_with(club_id, at) { ids.has(row.0) }
+  }
+
+  ids
 }
 
 // Everyone in the book, including those who have been released.

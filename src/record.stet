@@ -65,16 +65,9 @@ fn games_since(db: State, player_id: Str, first: Moment?) -> (List<Text>, List<G
 
   // The store doesn't promise a proof that an index gives each row only once.
   if Set.of(ids).size < ids.size { panic("a game has only one start") }
-  prove every i in 0..ids.size {
-    every j in 0..i { ids[j] != ids[i] }
-  }
 
   prove every i in 0..ids.size {
     every j in 0..i { games[j].starts <= games[i].starts }
-  }
-
-  prove every row in listed {
-    if player.had_game(row.1) { theirs.has(row) and ids.has(row.0) }
   }
 
   (ids, games)
@@ -264,6 +257,9 @@ pub fn Record.flag_for(self, game_id: Text) -> Flag? {
       == (counting.barring(@cases, @counted[..i], @games[i].starts) is not none)
   }
 
+  // The sheet names a case that's really behind the flag, and the game's place in it.
+  claim if result is some(flag) { @has_flag(game_id, flag) }
+
   i = try @game_ids.find(game_id)
   (earlier, starts) = (@counted[..i], @games[i].starts)
   if counting.barring(@cases, earlier, starts) is some(c) {
@@ -426,4 +422,30 @@ spec fn Record.is_free_for(self, i: Int, now: Moment) -> Bool {
     and every c, case in @cases {
       not counting.is_in_force(case, @forecast[..i].count(it => it == c), @games[i].starts)
     }
+}
+
+spec fn Record.has_flag(self, game_id: Text, flag: Flag) -> Bool {
+  (some(i), some(c)) = (@game_ids.find(game_id), @numbers.find(flag.number)) else return false
+  (case, game) = (@cases[c], @games[i])
+  is_whole_length = counting.is_in_force(case, flag.length - 1, game.starts)
+    and not counting.is_in_force(case, flag.length, game.starts)
+  match flag.clearance {
+    :sits_out if not is_whole_length => false
+    :sits_out if game.status is :played => @has_verdict(c, i, :counted(flag.place))
+    :sits_out => @forecast[i] == c and flag.place == @forecast[..i].count(it => it == c) + 1
+    :awaits_marks => game.status is not :played and @forecast[i] is none
+    :plays_on_appeal => counting.is_during_appeal(case, game.starts)
+  }
+}
+
+// Whether a sheet may show this for a game. It keeps the player out just when a suspension is in
+// force. If the record lacks the game, nothing counts as served, so that can't clear a player.
+pub spec fn Record.bears_out(self, game_id: Text, starts: Moment, flag: Flag?) -> Bool {
+  earlier = @counted[..(@game_ids.find(game_id) else 0)]
+  is_suspended = any c, case in @cases {
+    counting.is_in_force(case, earlier.count(it => it == c), starts)
+  }
+
+  is_kept_out = flag is some(shown) and shown.clearance is not :plays_on_appeal
+  is_kept_out == is_suspended and if flag is some(shown) { @has_flag(game_id, shown) }
 }

@@ -10,7 +10,7 @@ import ./league_clock
 import ./players
 import ./players { ShownPlayer }
 import ./record
-import ./record { Flag }
+import ./record { Flag, Record }
 import ./state { State }
 
 pub data Flagged { player: ShownPlayer, flag: Flag, offence: Text }
@@ -21,23 +21,40 @@ pub data Side { club: ShownClub, flagged: List<Flagged> = [], cleared: List<Show
 // A postponed game has no sides, since nobody plays it or sits it out.
 pub data Sheet { game: ShownGame, sides: List<Side> }
 
-export query one(_user: User, db: State, now: Now, id: Text) -> Sheet { sheet(db, id, now) }
+export query one(_user: User, db: State, now: Now, id: Text) -> Sheet {
+  claim if succeeds { result.game.id == id and is_true_sheet(db, result) }
+
+  sheet(db, id, now)
+}
 
 fn sheet(db: State, id: Text, now: Moment) -> Sheet {
+  claim if succeeds { result.game.id == id and is_true_sheet(db, result) }
+
   game = games.saved(db, id)
-  clubs_playing: List<Text> = if game.status is :postponed { [] } else { [game.away, game.home] }
-  Sheet {
-    game: games.shown(db, id, now),
-    sides: clubs_playing.map(club => side(db, club, id, game.starts)),
-  }
+  shown = games.shown(db, id, now)
+  if game.status is :postponed { return Sheet { game: shown, sides: [] } }
+  (away, home) = (side(db, game.away, id, game.starts), side(db, game.home, id, game.starts))
+  Sheet { game: shown, sides: [away, home] }
 }
 
 fn side(db: State, club_id: Text, game_id: Text, starts: Moment) -> Side {
+  proved require db.games.row(game_id) is some(game)
+    and game.starts == starts
+    and (club_id == game.home or club_id == game.away)
+  claim if succeeds {
+    result.club.id == club_id and is_true_side(db, result, game_id, starts)
+  }
+
   var found = Side { club: clubs.shown(db, club_id) }
-  for id in players.roster_at(db, club_id, starts) {
+  roster = players.roster_at(db, club_id, starts)
+  for done, id in roster {
+    invariant every player in found.cleared { is_true_flag(db, player.id, game_id, starts, none) }
+    invariant every it in found.flagged { is_true_flag(db, it.player.id, game_id, starts, it.flag) }
+    invariant every other: Text { names(found, other) == roster[..done].has(other) }
+
     // They wore this club's colors that night, wherever they've gone since.
     player = ShownPlayer { ..players.shown(db, id), club: found.club }
-    if record.of(db, id).flag_for(game_id) is some(flag) {
+    if flag_of(db, id, game_id, starts) is some(flag) {
       found.flagged.push(Flagged {
         player,
         flag,
@@ -51,6 +68,19 @@ fn side(db: State, club_id: Text, game_id: Text, starts: Moment) -> Side {
   found
 }
 
+fn flag_of(db: State, player_id: Text, game_id: Text, starts: Moment) -> Flag? {
+  proved require db.games.row(game_id) is some(game)
+    and game.starts == starts
+    and db.players.row(player_id) is some(player)
+    and player.had_game(game)
+  claim is_true_flag(db, player_id, game_id, starts, result)
+
+  history = record.of(db, player_id)
+  flag = history.flag_for(game_id)
+  prove history.is_of(db, player_id) and history.bears_out(game_id, starts, flag)
+  flag
+}
+
 // `earlier` and `later` are the nearest other days that have games.
 pub data Night {
   date: time.Date,
@@ -62,21 +92,96 @@ pub data Night {
 
 // With no date, this gives the first day from today on that has games, or else today.
 export query night(_user: User, db: State, now: Now, date: time.Date?) -> Night {
+  claim if succeeds {
+    every shown in result.sheets { is_true_sheet(db, shown) }
+  }
+
+  claim if succeeds {
+    (start, end) = league_clock.day_of(result.date)
+    has_every_game(db, result.sheets, start, end)
+  }
+
   today = league_clock.local(now).date
   chosen = date else game_day_from(db, league_clock.day_of(today).0) else today
   (start, end) = league_clock.day_of(chosen)
-  ids = db.games.all_by(it => it.starts).from(start).before(end).keys()
   previous = db.games.all_by(it => it.starts).before(start).reversed().limit(1).values()
   Night {
     date: chosen,
     today,
-    sheets: ids.map(id => sheet(db, id, now)),
+    sheets: sheets_between(db, start, end, now),
     earlier: previous.first().map(game => games.slot_of(game).date),
     later: game_day_from(db, end),
   }
 }
 
+fn sheets_between(db: State, start: Moment, end: Moment, now: Moment) -> List<Sheet> {
+  claim if succeeds {
+    every shown in result { is_true_sheet(db, shown) }
+  }
+
+  claim if succeeds { has_every_game(db, result, start, end) }
+
+  ids = db.games.all_by(it => it.starts).from(start).before(end).keys()
+  prove every id: Text {
+    if db.games.row(id) is some(game) and start <= game.starts < end { ids.has(id) }
+  }
+
+  ids.map(id => sheet(db, id, now))
+}
+
 fn game_day_from(db: State, start: Moment) -> time.Date? {
   next = db.games.all_by(it => it.starts).from(start).limit(1).values()
   next.first().map(game => games.slot_of(game).date)
+}
+
+// ## What a sheet promises
+
+spec fn has_every_game(db: State, sheets: [Sheet], start: Moment, end: Moment) -> Bool {
+  every id: Text {
+    if db.games.row(id) is some(game) and start <= game.starts < end {
+      any shown in sheets { shown.game.id == id }
+    }
+  }
+}
+
+spec fn is_true_sheet(db: State, shown: Sheet) -> Bool {
+  opaque
+
+  game = db.games.row(shown.game.id) else return false
+  if game.status is :postponed { return shown.sides.is_empty() }
+  shown.sides.size == 2
+    and shown.sides[0].club.id == game.away
+    and shown.sides[1].club.id == game.home
+    and every listed in shown.sides { is_true_side(db, listed, shown.game.id, game.starts) }
+}
+
+// It lists just those who were with the club then, each with the right flag or with none.
+spec fn is_true_side(db: State, listed: Side, game_id: Text, starts: Moment) -> Bool {
+  opaque
+
+  (every player in listed.cleared { is_true_flag(db, player.id, game_id, starts, none) })
+    and (every it in listed.flagged { is_true_flag(db, it.player.id, game_id, starts, it.flag) })
+    and every id: Text {
+      names(listed, id)
+        == (db.players.row(id) is some(player) and player.was_with(listed.club.id, starts))
+    }
+}
+
+spec fn names(listed: Side, id: Text) -> Bool {
+  (any player in listed.cleared { player.id == id })
+    or any it in listed.flagged { it.player.id == id }
+}
+
+spec fn is_true_flag(
+  db: State,
+  player_id: Text,
+  game_id: Text,
+  starts: Moment,
+  flag: Flag?,
+) -> Bool {
+  opaque
+
+  any history: Record {
+    history.is_of(db, player_id) and history.bears_out(game_id, starts, flag)
+  }
 }

@@ -64,28 +64,75 @@ fn summary(db: State, history: Record, number: Int) -> CaseSummary {
 }
 
 pub fn ledger(db: State, history: Record, number: Int, now: Moment) -> Ledger {
-  lines = history.verdicts(number, now)
-    .map(((id, verdict)) => LedgerLine { game: games.shown(db, id, now), verdict })
+  claim if succeeds {
+    result.case.number == number and is_ledger_of(history, result, now)
+  }
 
+  verdicts = history.verdicts(number, now)
+  var lines = List<LedgerLine>()
+  for done, (id, verdict) in verdicts {
+    invariant lines.size == done
+    invariant every i in 0..done { identical((lines[i].game.id, lines[i].verdict), verdicts[i]) }
+
+    lines.push(LedgerLine { game: games.shown(db, id, now), verdict })
+  }
+
+  prove identical(lines.map(line => (line.game.id, line.verdict)), verdicts)
   Ledger { case: summary(db, history, number), lines }
+}
+
+pub spec fn is_ledger_of(history: Record, shown: Ledger, now: Moment) -> Bool {
+  opaque
+
+  lines = shown.lines.map(line => (line.game.id, line.verdict))
+  history.has_progress(shown.case.number, shown.case.progress)
+    and history.has_verdicts(shown.case.number, now, lines)
+}
+
+spec fn is_true_summary(db: State, shown: CaseSummary) -> Bool {
+  opaque
+
+  any history: Record {
+    history.is_of(db, shown.player.id) and history.has_progress(shown.number, shown.progress)
+  }
 }
 
 // Oldest first.
 pub fn of_player(db: State, player_id: Str) -> List<CaseSummary> {
+  claim if succeeds {
+    every shown in result { is_true_summary(db, shown) }
+  }
+
   history = record.of(db, player_id)
   history.numbers.map(number => summary(db, history, number))
 }
 
 export query list(_user: User, db: State) -> List<CaseSummary> {
+  claim if succeeds {
+    every shown in result { is_true_summary(db, shown) }
+  }
+
   db.players.all().keys().flat_map(id => of_player(db, id)).sorted_by(case => -case.number)
 }
 
 // The cases that still have games to serve, or an appeal to decide.
 export query open(user: User, db: State) -> List<CaseSummary> {
+  claim if succeeds {
+    every shown in result { is_true_summary(db, shown) }
+  }
+
   list(user, db).filter(case => case.progress.status is :serving | :waiting | :under_appeal)
 }
 
 export query one(user: User, db: State, now: Now, number: Int) -> CaseDetails {
+  claim if succeeds {
+    db.cases.row(number) is some(case)
+      and result.ledger.case.number == number
+      and any history: Record {
+        history.is_of(db, case.ruling.player) and is_ledger_of(history, result.ledger, now)
+      }
+  }
+
   (case, reader) = (saved(db, number), access.reader(user))
   involved = Set.of(access.clubs_involved(db, case)).into_list()
   CaseDetails {

@@ -112,11 +112,7 @@ pub type Status = serving | waiting | under_appeal | served | overturned | resci
 pub data Progress { status: Status, length: Int, served: Int, left: Int }
 
 pub fn Record.progress(self, number: Int) -> Progress {
-  claim @numbers.find(number) is some(c)
-    and result.length == standing_length(@cases[c])
-    and result.served == @games_served(c)
-    and result.left == @games_left(c)
-    and @has_status(c, result.status)
+  claim @has_progress(number, result)
 
   // Nobody is credited with more games than were really played while the suspension ran.
   claim @numbers.find(number) is some(c)
@@ -139,16 +135,14 @@ pub fn Record.progress(self, number: Int) -> Progress {
 pub type Availability = sitting_out | on_appeal | may_play
 
 pub fn Record.availability(self) -> Availability {
-  claim (result is :sitting_out) == any c in 0..@cases.size { @keeps_out(c) }
-  claim (result is :may_play) == every c in 0..@cases.size { @games_left(c) == 0 }
+  claim @has_availability(result)
 
   if counting.barring(@cases, @counted, present) is not none { return :sitting_out }
   if @numbers.any(number => @progress(number).left > 0) { :on_appeal } else { :may_play }
 }
 
 pub fn Record.games_to_sit(self) -> Int {
-  claim result
-    == range_list(0, @cases.size).sum(c => if @keeps_out(c) { @games_left(c) } else { 0 })
+  claim result == @games_owed()
 
   @numbers
     .map(number => @progress(number))
@@ -158,8 +152,7 @@ pub fn Record.games_to_sit(self) -> Int {
 
 // The next game that they'll be free for, if every scheduled game before it is played.
 pub fn Record.first_game_back(self, now: Moment) -> Text? {
-  claim result
-    == range_list(0, @games.size).first_where(i => @is_free_for(i, now)).map(i => @game_ids[i])
+  claim result == @first_free_game(now)
 
   for i, game in @games {
     if game.status is :scheduled and game.starts > now and @forecast[i] is none {
@@ -177,26 +170,7 @@ pub type Verdict = counted(Int) | will_count | postponed | during_appeal | other
 
 // Each game that fell while this case had games left, by id, and those that it's expected to take.
 pub fn Record.verdicts(self, number: Int, now: Moment) -> List<(Text, Verdict)> {
-  // Every game that the tally counts toward this case is shown as counted, and only once.
-  claim @numbers.find(number) is some(c)
-    and result.count(line => line.1 is :counted(_)) == @games_served(c)
-    and every i, id in @game_ids {
-      if @counted[i] == c {
-        any line in result { line.0 == id and line.1 is :counted(_) }
-      }
-    }
-
-  // No game that they might have expected to count goes unexplained.
-  claim @numbers.find(number) is some(c) and every i, id in @game_ids {
-    if @needs_verdict(c, i, now) {
-      any line in result { line.0 == id }
-    }
-  }
-
-  // What's said of each game is true.
-  claim @numbers.find(number) is some(c) and every (id, verdict) in result {
-    any i in 0..@games.size { @game_ids[i] == id and @has_verdict(c, i, verdict) }
-  }
+  claim @has_verdicts(number, now, result)
 
   c = @place_of(number)
   var verdicts = List<(Text, Verdict)>()
@@ -369,6 +343,25 @@ spec fn Record.keeps_out(self, c: Int) -> Bool {
   0 <= c < @cases.size and @games_left(c) > 0 and not has_open_appeal(@cases[c])
 }
 
+pub spec fn Record.has_availability(self, availability: Availability) -> Bool {
+  (availability is :sitting_out) == (any c in 0..@cases.size { @keeps_out(c) })
+    and (availability is :may_play) == every c in 0..@cases.size { @games_left(c) == 0 }
+}
+
+pub spec fn Record.games_owed(self) -> Int {
+  range_list(0, @cases.size).sum(c => if @keeps_out(c) { @games_left(c) } else { 0 })
+}
+
+pub spec fn Record.has_progress(self, number: Int, progress: Progress) -> Bool {
+  opaque
+
+  @numbers.find(number) is some(c)
+    and progress.length == standing_length(@cases[c])
+    and progress.served == @games_served(c)
+    and progress.left == @games_left(c)
+    and @has_status(c, progress.status)
+}
+
 spec fn Record.has_status(self, c: Int, status: Status) -> Bool {
   require 0 <= c < @cases.size
 
@@ -381,6 +374,28 @@ spec fn Record.has_status(self, c: Int, status: Status) -> Bool {
     :overturned => case.review is :appealed(appeal) and appeal.ending?.outcome is some(:overturned)
     :rescinded => case.review is :rescinded(_)
   }
+}
+
+// As many games are shown as counted as were served, each game that needs a verdict has one, and
+// every verdict is true.
+pub spec fn Record.has_verdicts(self, number: Int, now: Moment, lines: [(Text, Verdict)]) -> Bool {
+  opaque
+
+  c = @numbers.find(number) else return false
+  lines.count(line => line.1 is :counted(_)) == @games_served(c)
+    and (every i, id in @game_ids {
+      if @counted[i] == c {
+        any line in lines { line.0 == id and line.1 is :counted(_) }
+      }
+    })
+    and (every i, id in @game_ids {
+      if @needs_verdict(c, i, now) {
+        any line in lines { line.0 == id }
+      }
+    })
+    and every (id, verdict) in lines {
+      any i in 0..@games.size { @game_ids[i] == id and @has_verdict(c, i, verdict) }
+    }
 }
 
 // Whether the case was in force for this game, or would have been but for its appeal.
@@ -411,6 +426,10 @@ spec fn Record.has_verdict(self, c: Int, i: Int, verdict: Verdict) -> Bool {
       and other != c
       and @numbers.get(other) == number
   }
+}
+
+pub spec fn Record.first_free_game(self, now: Moment) -> Text? {
+  range_list(0, @games.size).first_where(i => @is_free_for(i, now)).map(i => @game_ids[i])
 }
 
 // Whether this game is still to come, and no suspension will be in force for it if the schedule

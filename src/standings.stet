@@ -11,7 +11,7 @@ import ./games { ShownGame }
 import ./players
 import ./players { ShownPlayer }
 import ./record
-import ./record { Availability }
+import ./record { Availability, Record }
 import ./state { State }
 
 // `games_to_sit` leaves out any suspension that's paused. `back_for` is the game that they'll
@@ -26,7 +26,9 @@ pub data Standing {
 
 pub Standing is fields.Fields
 
-fn standing(db: State, id: Str, now: Moment) -> Standing {
+fn standing(db: State, id: Text, now: Moment) -> Standing {
+  claim if succeeds { result.player.id == id and is_true_standing(db, result, now) }
+
   history = record.of(db, id)
   Standing {
     player: players.shown(db, id),
@@ -37,9 +39,30 @@ fn standing(db: State, id: Str, now: Moment) -> Standing {
   }
 }
 
+// Every figure and every ledger follows from the player's whole record.
+spec fn is_true_standing(db: State, shown: Standing, now: Moment) -> Bool {
+  opaque
+
+  any history: Record {
+    history.is_of(db, shown.player.id) and follows_from(history, shown, now)
+  }
+}
+
+spec fn follows_from(history: Record, shown: Standing, now: Moment) -> Bool {
+  history.has_availability(shown.availability)
+    and shown.games_to_sit == history.games_owed()
+    and shown.back_for?.id == history.first_free_game(now)
+    and shown.ledgers.map(it => it.case.number) == history.numbers
+    and every ledger in shown.ledgers { cases.is_ledger_of(history, ledger, now) }
+}
+
 pub data PlayerPage { standing: Standing, may_suspend: Bool }
 
 export query player(user: User, db: State, now: Now, id: Text) -> PlayerPage {
+  claim if succeeds {
+    result.standing.player.id == id and is_true_standing(db, result.standing, now)
+  }
+
   club_id = players.saved(db, id).club
   PlayerPage { standing: standing(db, id, now), may_suspend: access.may_rule_on(db, user, club_id) }
 }
@@ -47,6 +70,20 @@ export query player(user: User, db: State, now: Now, id: Text) -> PlayerPage {
 pub data ClubPage { club: ShownClub, roster: List<Standing>, next_game: ShownGame? }
 
 export query club(_user: User, db: State, now: Now, id: Text) -> ClubPage {
+  claim if succeeds {
+    every shown in result.roster { is_true_standing(db, shown, now) }
+  }
+
+  // It has the club's whole roster, and nobody else.
+  claim if succeeds {
+    every player_id: Text {
+      (any shown in result.roster { shown.player.id == player_id })
+        == (db.players.row(player_id) is some(player)
+          and player.club == id
+          and not player.is_released)
+    }
+  }
+
   upcoming = db.games.all_by(it => it.booking).under(id).after((id, now)).limit(1).keys()
   ClubPage {
     club: clubs.shown(db, id),

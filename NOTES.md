@@ -43,6 +43,8 @@ A case's *file* is what people wrote: the commissioner's report, the grounds of 
 - Only a commissioner changes the schedule.
 - No game is marked as played before it begins.
 - No club has two games at the same time, so a game that's entered twice can't count twice.
+- A marked game keeps its time and its clubs, and isn't removed. The same goes for a game that a case arose from.
+- Only a postponed game has a make-up, and it stays postponed while it has one, so the two can't both count.
 - No commissioner moves a player to or from their own club. That includes bringing back a player whom it released.
 - Only an admin says who belongs to which club.
 
@@ -58,5 +60,4 @@ A case's *file* is what people wrote: the commissioner's report, the grounds of 
 - A suspension follows a player to a new club, whose games count from the moment of the move. No games count while a player is released, and their last club still handles their cases.
 - A postponed game stays in the schedule as postponed. Its make-up is a new game, which counts when it's played.
 - A mark can be taken back, and the counts follow. A postponement can't once its make-up is scheduled.
-- Only an unmarked game can be moved or removed, and not if a case arose from it.
 - No two clubs share a name, and no two players on a roster share a number.

@@ -2,7 +2,7 @@
 // questions, so that one slip can't change both, and only its claims use these functions.
 import server/saved_state { Tx }
 import ./discipline { Case, Review, Ruling }
-import ./rules { is_commissioner, is_true_stamp }
+import ./rules { is_commissioner, is_same_fixture, is_true_stamp }
 import ./state { State }
 
 // A new ruling tells the truth about who made it, when, and which clubs it's about.
@@ -22,12 +22,12 @@ fn is_truthful(db: State, ruling: Ruling, tx: Tx) -> Bool {
   game.starts < tx.now and ruling.game_clubs.has(game.home) and ruling.game_clubs.has(game.away)
 }
 
-// If such a game could be moved past the ruling, it would count toward it.
+// If such a game could be moved past the ruling, it would count toward it. If its clubs could
+// change, the case would no longer say who has a conflict.
 pub fn cited_games_stay(before: State, after: State) -> Bool {
   after.games.all_changes(before.games, (id, old_game, new_game) => {
-    old_game is none
-      or old_game?.starts == new_game?.starts
-      or before.cases.count_by(it => it.game, id) == 0
+    was = old_game else return true
+    is_same_fixture(was, new_game) or before.cases.count_by(it => it.game, id) == 0
   })
 }
 

@@ -68,6 +68,58 @@ pub fn played_games_have_begun(before: State, after: State, tx: Tx) -> Bool {
   )
 }
 
+// Otherwise a game that has counted could be slid out of an appeal, or given to another club.
+pub fn marked_games_stay(before: State, after: State) -> Bool {
+  after.games.all_changes(before.games, (_, old_game, new_game) => {
+    was = old_game else return true
+    was.status is :scheduled or is_same_fixture(was, new_game)
+  })
+}
+
+pub fn is_same_fixture(was: Game, game: Game?) -> Bool {
+  game is some(kept)
+    and kept.starts == was.starts
+    and kept.home == was.home
+    and kept.away == was.away
+}
+
+// Otherwise a postponed game and its make-up could both count.
+pub fn made_up_games_stay_postponed(before: State, after: State) -> Bool {
+  replaces_postponed = after.games.all_new_values(
+    before.games,
+    game => game.makes_up,
+    replaced => {
+      id = replaced else return true
+      after.games.get(id)?.status is some(:postponed)
+    },
+  )
+
+  replaces_postponed and after.games.all_changes(before.games, (id, old_game, new_game) => {
+    old_game?.status is not some(:postponed)
+      or new_game?.status is some(:postponed)
+      or before.games.count_by(it => it.make_up, id) == 0
+  })
+}
+
+// This doesn't use the index of bookings, which is what scheduling.stet and the store go by.
+pub fn clubs_play_one_at_a_time(before: State, after: State) -> Bool {
+  after.games.all_changes(before.games, (id, old_game, new_game) => {
+    game = new_game else return true
+    if old_game is some(was) and was.status is not :postponed and is_same_fixture(was, game) {
+      return true
+    }
+
+    at_once = after.games.all_with_key(it => it.starts, game.starts).to_list()
+    at_once.all(((other_id, other)) => other_id == id or not clash(game, other))
+  })
+}
+
+fn clash(a: Game, b: Game) -> Bool {
+  a.status is not :postponed
+    and b.status is not :postponed
+    and (a.home == b.home or a.home == b.away or a.away == b.home or a.away == b.away)
+}
+
 pub fn admins_keep_ties(before: State, after: State, tx: Tx) -> Bool {
   after.ties.all_changes(before.ties, (_, _, _) => is_admin(tx))
 }

@@ -86,6 +86,24 @@ pub State is saved_state.Stored {
     )
     proved require kept_marks
 
+    kept_marked_games = tx.keeps_rule(
+      "a marked game keeps its time and its clubs, and isn't removed",
+      rules.marked_games_stay(before, after),
+    )
+    proved require kept_marked_games
+
+    kept_make_ups = tx.keeps_rule(
+      "only a postponed game has a make-up",
+      rules.made_up_games_stay_postponed(before, after),
+    )
+    proved require kept_make_ups
+
+    kept_bookings = tx.keeps_rule(
+      "no club has two games at the same time",
+      rules.clubs_play_one_at_a_time(before, after),
+    )
+    proved require kept_bookings
+
     kept_ties = tx.keeps_rule(
       "only an admin says who belongs to which club",
       rules.admins_keep_ties(before, after, tx),

@@ -1,7 +1,7 @@
 // These tests break each rule in `State.rules` on purpose. The mutations never do, so nothing else
 // would notice if a rule were weakened or removed.
 import ./discipline { Appeal, Ending, Outcome, Review, Ruling }
-import ./league { Spell, Stamp }
+import ./league { GameStatus, Spell, Stamp }
 
 // Returns whether the rules let someone make this edit to a small league.
 fn is_allowed(user_id: Str, role: Role, make_edit: fn(edit State)) -> Bool {
@@ -127,6 +127,47 @@ test "no game is marked as played before it begins" {
   }))
 }
 
+fn may_save(before: State, id: Str, game: Game) -> Bool {
+  is_allowed_in(before, "rita", :commissioner, db => db.games.put(id, game))
+}
+
+const friendly = Game { home: "snipes", away: "eels", starts: earlier + 24h, arena: "The rink" }
+
+test "a marked game keeps its time and its clubs, and isn't removed" {
+  var before = small_league()
+  game = Game { ..friendly, status: each(GameStatus.scheduled, :played, :postponed) }
+  before.games.put("2", game)
+  altered = each(
+    Game { ..game, starts: now },
+    Game { ..game, home: "herons" },
+    Game { ..game, away: "herons" },
+  )
+  is_unmarked = game.status is :scheduled
+  expect may_save(before, "2", altered) == is_unmarked
+  expect is_allowed_in(before, "rita", :commissioner, db => db.games.remove("2")) == is_unmarked
+  expect may_save(before, "2", Game { ..game, status: :scheduled, revision: 2 })
+}
+
+test "only a postponed game has a make-up" {
+  var before = small_league()
+  before.games.put("2", Game { ..friendly, status: :postponed })
+  make_up = Game { ..friendly, starts: now, makes_up: "2" }
+  unpostponed = Game { ..friendly, status: each(GameStatus.scheduled, :played) }
+  expect may_save(before, "3", make_up) and may_save(before, "2", unpostponed)
+  expect not may_save(before, "3", Game { ..make_up, makes_up: each("opener", "nothing") })
+
+  before.games.put("3", make_up)
+  expect not may_save(before, "2", unpostponed)
+}
+
+test "no club has two games at the same time" {
+  (before, at_once) = (small_league(), Game { ..friendly, starts: opener.starts })
+  club = each("herons", "otters")
+  clashing = each(Game { ..at_once, home: club }, Game { ..at_once, away: club })
+  expect may_save(before, "2", at_once) and not may_save(before, "2", clashing)
+  expect may_save(before, "2", Game { ..clashing, status: :postponed })
+}
+
 test "only an admin says who belongs to which club" {
   coach = Ties { coaches: "otters" }
   expect is_allowed("ann", :admin, db => db.ties.put("bo", coach))
@@ -164,7 +205,7 @@ test "a ruling is never erased, reworded or backdated" {
 }
 
 test "a game that a case arose from isn't moved or removed" {
-  moved = Game { ..opener, starts: now }
+  moved = each(Game { ..opener, starts: now }, Game { ..opener, away: "snipes" })
   expect not is_allowed("rita", :commissioner, db => db.games.put("opener", moved))
   expect not is_allowed("rita", :commissioner, db => db.games.remove("opener"))
 }

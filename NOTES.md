@@ -38,6 +38,7 @@ A case's *file* is what people wrote: the commissioner's report, the grounds of 
 - A suspension is appealed at most once, and a decision is final.
 - An appeal never makes a suspension longer.
 - A ruling is never erased, reworded or backdated. Nor is a case's file, or the log.
+- Cases are numbered in the order that they're handed down. One that names a game names one of the player's.
 
 ### Keeping the league
 - Only a commissioner changes the schedule.
@@ -47,6 +48,7 @@ A case's *file* is what people wrote: the commissioner's report, the grounds of 
 - Only a postponed game has a make-up, and it stays postponed while it has one, so the two can't both count.
 - No commissioner moves a player to or from their own club. That includes bringing back a player whom it released.
 - Only an admin says who belongs to which club.
+- Every change to a case, a game, a player or someone's clubs is logged.
 
 ## Other rules that a user would notice
 - Every date and time is Eastern Time, wherever the reader is.

@@ -1,7 +1,7 @@
 // The rules that every change to a case has to keep. access.stet has its own code for the same
 // questions, so that one slip can't change both, and only its claims use these functions.
 import server/saved_state { Tx }
-import ./discipline { Case, Review, Ruling }
+import ./discipline { Case, Paper, Review, Ruling }
 import ./rules { is_commissioner, is_same_fixture, is_true_stamp }
 import ./state { State }
 
@@ -19,7 +19,17 @@ fn is_truthful(db: State, ruling: Ruling, tx: Tx) -> Bool {
   if not is_true_stamp(ruling.made, tx) or ruling.club != player.club { return false }
   game_id = ruling.game else return true
   game = db.games.get(game_id) else return false
-  game.starts < tx.now and ruling.game_clubs.has(game.home) and ruling.game_clubs.has(game.away)
+  game.starts < tx.now
+    and player.is_due_at(game)
+    and ruling.game_clubs.has(game.home)
+    and ruling.game_clubs.has(game.away)
+}
+
+// Suspensions are served in the order of their numbers, so a new one can't jump the queue.
+pub fn cases_are_numbered_in_turn(before: State, after: State) -> Bool {
+  after.cases.all_changes(before.cases, (number, old_case, _) => {
+    old_case is not none or before.cases.size() < number <= after.cases.size()
+  })
 }
 
 // If such a game could be moved past the ruling, it would count toward it. If its clubs could
@@ -111,4 +121,15 @@ fn involves(db: State, case: Case, club: Text) -> Bool {
 
 pub fn files_only_grow(before: State, after: State) -> Bool {
   after.papers.all_old_rows(before.papers, _ => false)
+}
+
+// A paper is shown under the name and date of its step, so one that came later would be backdated.
+pub fn papers_come_with_their_step(before: State, after: State) -> Bool {
+  after.papers.all_changes(before.papers, ((number, paper), _, _) => {
+    case = after.cases.get(number) else return false
+    was = before.cases.get(number) else return paper == Paper.report.name
+    if was.review == case.review { return false }
+    if is_decided(case) { return paper == Paper.reasons.name }
+    was.review is :unchallenged and paper == Paper.grounds.name
+  })
 }

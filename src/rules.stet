@@ -129,3 +129,13 @@ pub fn log_only_grows(before: State, after: State, tx: Tx) -> Bool {
     old_entry is none and new_entry is some(entry) and is_true_stamp(entry.made, tx)
   })
 }
+
+// These are what the counts and the conflicts rest on, so the log has to show who changed them.
+pub fn changes_are_logged(before: State, after: State) -> Bool {
+  is_unchanged = after.cases.all_changes(before.cases, (_, was, case) => was == case)
+    and after.games.all_changes(before.games, (_, was, game) => was == game)
+    and after.players.all_changes(before.players, (_, was, player) => was == player)
+    and after.ties.all_changes(before.ties, (_, was, ties) => was == ties)
+
+  is_unchanged or after.log.size() > before.log.size()
+}

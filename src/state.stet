@@ -116,6 +116,12 @@ pub State is saved_state.Stored {
     )
     proved require kept_rulings
 
+    kept_numbers = tx.keeps_rule(
+      "a new case takes the next number",
+      case_rules.cases_are_numbered_in_turn(before, after),
+    )
+    proved require kept_numbers
+
     kept_cited_games = tx.keeps_rule(
       "a game that a case arose from isn't moved or removed",
       case_rules.cited_games_stay(before, after),
@@ -155,6 +161,18 @@ pub State is saved_state.Stored {
     kept_files =
       tx.keeps_rule("a case's file is only added to", case_rules.files_only_grow(before, after))
     proved require kept_files
+
+    kept_papers = tx.keeps_rule(
+      "a paper is only filed with the step that it explains",
+      case_rules.papers_come_with_their_step(before, after),
+    )
+    proved require kept_papers
+
+    kept_logging = tx.keeps_rule(
+      "every change to a case, a game, a player or someone's clubs is logged",
+      rules.changes_are_logged(before, after),
+    )
+    proved require kept_logging
 
     kept_log = tx.keeps_rule("the log is only added to", rules.log_only_grows(before, after, tx))
     proved require kept_log

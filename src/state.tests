@@ -1,14 +1,21 @@
 // These tests break each rule in `State.rules` on purpose. The mutations never do, so nothing else
 // would notice if a rule were weakened or removed.
-import ./discipline { Appeal, Ending, Outcome, Review, Ruling }
+import ./discipline { Appeal, Ending, Outcome, Paper, Review, Ruling }
 import ./league { GameStatus, Spell, Stamp }
 
-// Returns whether the rules let someone make this edit to a small league.
+// Returns whether the rules let someone make this edit to a small league, if they log it.
 fn is_allowed(user_id: Str, role: Role, make_edit: fn(edit State)) -> Bool {
   is_allowed_in(small_league(), user_id, role, make_edit)
 }
 
 fn is_allowed_in(before: State, user_id: Str, role: Role, make_edit: fn(edit State)) -> Bool {
+  keeps_rules(before, user_id, role, db => {
+    make_edit(edit db)
+    db.log.insert("new", Entry { made: stamp(user_id), text: "made this edit" })
+  })
+}
+
+fn keeps_rules(before: State, user_id: Str, role: Role, make_edit: fn(edit State)) -> Bool {
   var after = copy before, tx = saved_state.fake_tx(user_id, now, role.rank())
   make_edit(edit after)
   saved_state.run_rules(before, after, edit tx)
@@ -183,6 +190,24 @@ test "the log is only added to" {
   expect not is_allowed("ann", :admin, db => db.log.remove("1"))
 }
 
+type Changed = case | game | player | ties
+
+test "every change to a case, a game, a player or someone's clubs is logged" {
+  changed = each(Changed.case, :game, :player, :ties)
+  role: Role = if changed is :ties { :admin } else { :commissioner }
+  expect is_allowed("rita", role, db => change(edit db, changed))
+  expect not keeps_rules(small_league(), "rita", role, db => change(edit db, changed))
+}
+
+fn change(edit db: State, changed: Changed) {
+  match changed {
+    :case => review(edit db, :rescinded(stamp("rita")))
+    :game => db.games.put("opener", Game { ..opener, status: :played })
+    :player => db.players.put("eli", Player { ..eli, name: "Elijah" })
+    :ties => db.ties.remove("otter")
+  }
+}
+
 fn may_rule(user_id: Str, role: Role, ruling: Ruling) -> Bool {
   is_allowed(user_id, role, db => db.cases.put(3, Case { ruling }))
 }
@@ -202,6 +227,18 @@ test "a ruling is never erased, reworded or backdated" {
   )
   expect not is_allowed("rita", :commissioner, db => db.cases.put(1, Case { ruling }))
   expect not is_allowed("rita", :commissioner, db => db.cases.remove(1))
+}
+
+test "a case arises from a game that the player's club was in" {
+  var before = small_league()
+  before.games.put("2", friendly)
+  ruling = Ruling { ..ruling_by("rita", now), game: "2", game_clubs: ["snipes", "eels"] }
+  expect not is_allowed_in(before, "rita", :commissioner, db => db.cases.put(3, Case { ruling }))
+}
+
+test "a new case takes the next number" {
+  (number, case) = (each(0, 3, 4), Case { ruling: ruling_by("rita", now) })
+  expect is_allowed("rita", :commissioner, db => db.cases.put(number, case)) == (number == 3)
 }
 
 test "a game that a case arose from isn't moved or removed" {
@@ -225,6 +262,29 @@ test "only whoever made a ruling rescinds it" {
 
 test "a case's file is only added to" {
   expect not is_allowed("rita", :commissioner, db => db.papers.remove((1, "report")))
+}
+
+fn file(edit db: State, number: Int, paper: Paper) {
+  db.papers.put((number, paper.name), Private("{number}", "It was seen."))
+}
+
+test "a paper is only filed with the step that it explains" {
+  paper = each(Paper.report, :grounds, :reasons)
+  expect not is_allowed("rita", :commissioner, db => file(edit db, each(2, 3), paper))
+  expect (paper is :report) == is_allowed("rita", :commissioner, db => {
+    db.cases.put(3, Case { ruling: ruling_by("rita", now) })
+    file(edit db, 3, paper)
+  })
+
+  expect (paper is :grounds) == is_allowed("cora", :member, db => {
+    review(edit db, :appealed(Appeal { filed: stamp("cora"), club: "herons" }))
+    file(edit db, 1, paper)
+  })
+
+  expect (paper is :reasons) == is_allowed("rita", :commissioner, db => {
+    review(edit db, :rescinded(stamp("rita")))
+    file(edit db, 1, paper)
+  })
 }
 
 fn may_appeal(user_id: Str, at: Moment) -> Bool {

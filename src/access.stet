@@ -74,6 +74,18 @@ pub fn refusal(db: State, actor: Actor, case: Case, action: CaseAction) -> Text?
     (result is none) == (case.review is :unchallenged and is_players_coach(db, actor.id, case))
   }
 
+  claim if action is :withdraw {
+    (result is none) == (case.stage() is :under_appeal and is_players_coach(db, actor.id, case))
+  }
+
+  claim if action is :rule | :rescind {
+    (result is none)
+      == (case.review is :unchallenged
+        and actor.rank == Role.commissioner.rank()
+        and (action is :rule or actor.id == case.ruling.made.by)
+        and not has_stake(db, actor.id, case))
+  }
+
   if who_refusal(db, actor, case, action) is some(reason) { return reason }
   try stage_refusal(action, case.stage())
 }

@@ -14,6 +14,10 @@ import ./record
 import ./state { State, database }
 
 export mutation file(edit db: State, edit tx: Tx, seen: Seen<CaseVersion>, grounds: Statement) {
+  claim if succeeds {
+    db.cases.row(seen.value.number)?.stage() is some(:under_appeal)
+  }
+
   (number, case) = (seen.value.number, cases.to_act_on(db, tx, seen, :appeal))
   if record.of(db, case.ruling.player).progress(number).left == 0 {
     fail calls.invalid("This suspension has been served, so there's nothing left to appeal.")
@@ -26,6 +30,8 @@ export mutation file(edit db: State, edit tx: Tx, seen: Seen<CaseVersion>, groun
 }
 
 export mutation withdraw(edit db: State, edit tx: Tx, seen: Seen<CaseVersion>) {
+  claim if succeeds { outcome_of(db, seen.value.number) is some(:withdrawn) }
+
   (number, case) = (seen.value.number, cases.to_act_on(db, tx, seen, :withdraw))
   db.cases.put(number, ended(case, Stamp.of(tx), :withdrawn))
   log.record(edit db, edit tx, "withdrew the appeal of {cases.describe(db, number)}")
@@ -40,6 +46,14 @@ export mutation decide(
   decision: Decision,
   reasons: Statement,
 ) {
+  claim if succeeds {
+    match (decision, outcome_of(db, seen.value.number)) {
+      (:uphold, some(:upheld)) | (:overturn, some(:overturned)) => true
+      (:reduce(asked), some(:reduced(saved))) => saved == asked
+      else => false
+    }
+  }
+
   (number, case) = (seen.value.number, cases.to_act_on(db, tx, seen, :decide))
   if decision is :reduce(length) and length >= case.ruling.length {
     fail calls.invalid(
@@ -61,6 +75,11 @@ export mutation decide(
 fn ended(case: Case, made: Stamp, outcome: Outcome) -> Case {
   :appealed(appeal) = case.review else panic("access only lets an open appeal end")
   Case { ..case, review: :appealed(Appeal { ..appeal, ending: Ending { made, outcome } }) }
+}
+
+spec fn outcome_of(db: State, number: Int) -> Outcome? {
+  some(:appealed(appeal)) = db.cases.row(number)?.review else return none
+  appeal.ending?.outcome
 }
 
 // The names of the commissioners who could hear this case's open appeal.

@@ -62,6 +62,13 @@ export mutation suspend(
   seen: Seen<Accused>,
   details: RulingDetails,
 ) -> Int {
+  claim if succeeds {
+    db.cases.row(result) is some(case)
+      and case.ruling.player == seen.value.id
+      and case.ruling.game == details.game
+      and case.ruling.length == details.length
+  }
+
   access.permit(tx.role, :decide_cases)
   (id, RulingDetails { game, offence, length, report }) = (seen.value.id, details)
   seen.check_unchanged(
@@ -104,6 +111,10 @@ fn clubs_in(db: State, game_id: Str, player_id: Str, now: Moment) -> List<Text> 
 }
 
 export mutation rescind(edit db: State, edit tx: Tx, seen: Seen<CaseVersion>, reasons: Statement) {
+  claim if succeeds {
+    db.cases.row(seen.value.number)?.review is some(:rescinded(_))
+  }
+
   (number, case) = (seen.value.number, cases.to_act_on(db, tx, seen, :rescind))
   db.cases.put(number, Case { ..case, review: :rescinded(Stamp.of(tx)) })
   case_file.add(edit db, number, :reasons, reasons)

@@ -55,6 +55,8 @@ export mutation move(edit db: State, edit tx: Tx, id: Text, change: Edit<Slot>) 
 
 // Marking a game as scheduled takes back an earlier mark.
 export mutation mark(edit db: State, edit tx: Tx, seen: Seen<GameVersion>, status: GameStatus) {
+  claim if succeeds { db.games.row(seen.value.id)?.status == status }
+
   access.permit(tx.role, :keep_schedule)
   (id, game) = (seen.value.id, unchanged(db, seen))
   if status == game.status { return }

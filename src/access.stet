@@ -3,7 +3,7 @@
 import calls
 import server/backend { Tx, User }
 import server/private_rows
-import ./case_rules { has_stake, is_players_coach }
+import ./case_rules { has_stake, is_players_coach, is_privy }
 import ./discipline { Case, Paper, Stage }
 import ./roles
 import ./roles { Role }
@@ -166,9 +166,7 @@ fn may_read_file(db: State, actor: Actor, case: Case) -> Bool {
 // This is the only way into a paper, as main.stet claims.
 pub fn read_paper(db: State, actor: Actor, number: Int, paper: Paper) -> Text? {
   claim if result is not none {
-    db.cases.row(number) is some(case)
-      and (is_players_coach(db, actor.id, case)
-        or (actor.rank == Role.commissioner.rank() and not has_stake(db, actor.id, case)))
+    db.cases.row(number) is some(case) and is_privy(db, actor.id, actor.rank, case)
   }
 
   if not may_read_file(db, actor, try db.cases.get(number)) { return none }

@@ -10,7 +10,7 @@ import ./games { GameVersion }
 import ./main { play }
 import ./people { Invitation, TiesDetails, invited }
 import ./players { add_player }
-import ./rulings { at_stage, hand_down, slashing }
+import ./rulings { RulingDetails, at_stage, hand_down, slashing }
 import ./scheduling
 
 // The whole league shares one book, so this is about roles. It finds each export by itself, and
@@ -46,14 +46,34 @@ test "no rival, admin or commissioner with a conflict can tell what's in a case'
   two_worlds.run(play, worlds => {
     league = new_league()
     rival = invited("rival", ties: TiesDetails { coaches: league.otters }).0
-    (game, number) = (league.schedule(march(9)), hand_down(league.rita, league.eli, slashing(2)))
-    seen = at_stage(number, :unchallenged)
+    game = league.schedule(march(9))
     outsiders = [rival, copy league.hank, copy league.admin, anonymous()]
+    accused = Seen.of(league.rita.send(Server.rulings.prepare(league.eli)).accused)
+    (unchallenged, under_appeal) = (at_stage(1, :unchallenged), at_stage(1, :under_appeal))
+
+    // One world has a report, and the other has none.
+    _ = worlds.secretly_either(
+      owner: league.rita,
+      outsiders: outsiders,
+      () => league.rita.post_call(Server.rulings.suspend(accused, slashing(2))),
+      () => league.rita.post_call(Server.rulings.suspend(accused, RulingDetails {
+        ..slashing(2),
+        report: "",
+      })),
+    )
     _ = worlds.secretly_either(
       owner: league.cora,
       outsiders: outsiders,
-      () => league.cora.post_call(Server.appeals.file(seen, "He was concussed.")),
-      () => league.cora.post_call(Server.appeals.file(seen, "He was provoked.")),
+      () => league.cora.post_call(Server.appeals.file(unchallenged, "He was concussed.")),
+      () => league.cora.post_call(Server.appeals.file(unchallenged, "He was provoked.")),
+    )
+    _ = worlds.secretly_either(
+      owner: league.noah,
+      outsiders: outsiders,
+      () => league.noah.post_call(Server.appeals.decide(under_appeal, :uphold, "He meant it.")),
+      () => league.noah.post_call(
+        Server.appeals.decide(under_appeal, :uphold, "The video is unclear.")
+      ),
     )
     try_scheduling(outsiders, league.herons, league.otters, game)
   })

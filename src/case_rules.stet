@@ -1,7 +1,8 @@
 // The rules that every change to a case has to keep. access.stet has its own code for the same
-// questions, so that one slip can't change both, and only its claims use these functions.
+// questions, so that one slip can't change both, and only claims use these functions.
 import server/saved_state { Tx }
 import ./discipline { Case, Paper, Review, Ruling }
+import ./roles { Role }
 import ./rules { is_commissioner, is_same_fixture, is_true_stamp }
 import ./state { State }
 
@@ -117,6 +118,12 @@ fn involves(db: State, case: Case, club: Text) -> Bool {
     or case.ruling.game_clubs.has(club)
     or db.players.get(case.ruling.player)?.club == club
     or (case.review is :appealed(appeal) and appeal.club == club)
+}
+
+// Who may read a case's file.
+pub spec fn is_privy(db: State, user_id: Str, rank: Int, case: Case) -> Bool {
+  is_players_coach(db, user_id, case)
+    or (rank == Role.commissioner.rank() and not has_stake(db, user_id, case))
 }
 
 pub fn files_only_grow(before: State, after: State) -> Bool {

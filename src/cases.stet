@@ -7,6 +7,7 @@ import ./access
 import ./access { CaseAction }
 import ./case_file
 import ./case_file { Event }
+import ./case_rules { is_privy }
 import ./clubs
 import ./discipline { Case, Stage }
 import ./games
@@ -131,6 +132,11 @@ export query one(user: User, db: State, now: Now, number: Int) -> CaseDetails {
       and any history: Record {
         history.is_of(db, case.ruling.player) and is_ledger_of(history, result.ledger, now)
       }
+  }
+
+  // The file only goes to the player's coach, or to a commissioner with no conflict.
+  claim if succeeds and result.events.any(event => event.writing is not none) {
+    db.cases.row(number) is some(case) and is_privy(db, user.id, user.role, case)
   }
 
   (case, reader) = (saved(db, number), access.reader(user))

@@ -1,0 +1,339 @@
+// Plays generated seasons through the real mutations and queries, beside a clerk who keeps the book
+// by hand from NOTES.md. The clerk counts down as things happen, and never looks at a date.
+import calls { Seen }
+import time
+import server/backend { Tx }
+import server/saved_state
+import ./appeals
+import ./appeals { Decision }
+import ./cases
+import ./discipline { Stage }
+import ./games { GameVersion, Slot }
+import ./league { Club, GameStatus, Player, Ties }
+import ./league_clock
+import ./players
+import ./record { Availability }
+import ./roles { Role }
+import ./rulings
+import ./rulings { Accused, RulingDetails, at_stage }
+import ./scheduling
+import ./sheets
+import ./standings
+import ./state { State }
+
+type Team = herons | otters | snipes
+type Who = eli | sam
+type Short = Int where 1 <= it <= 3
+type Pick = Int where 0 <= it <= 3
+
+table Commissioner | club: Team? {
+  rita             | none
+  noah             | none
+  hank             | :herons
+  sue              | :snipes
+}
+
+// A game is named by the club that has the night off. A Pick counts back from the newest case.
+type Step =
+  | suspend(Commissioner, Who, Short)
+  | rescind(Commissioner, Pick)
+  | appeal(Pick)
+  | withdraw(Pick)
+  | decide(Commissioner, Pick, Ruled)
+  | move(Commissioner, Who, Team)
+  | release(Who)
+  | play(Team)
+  | skip(Team, Unplayed)
+  | off_season
+
+type Steps = List<Step> where it.size <= 24
+type Ruled = uphold | cut_to_one | overturn
+type Unplayed = postponed | unmarked
+
+// ## The clerk
+
+data Seat { club: Team, is_released: Bool = false }
+
+data Card {
+  who: Who,
+  by: Commissioner,
+  given: Int,
+  left: Int,
+  clubs: List<Team>,
+  stage: Stage = :unchallenged,
+  counted: List<Text> = [],
+}
+
+// Who was on a roster for a game, and which of them were kept out.
+data Night { game: Text, listed: List<Text> = [], out: List<Text> = [] }
+
+data Clerk { seats: List<Seat>, cards: List<Card> = [], nights: List<Night> = [] }
+
+fn Card.is_in_force(self) -> Bool { @left > 0 and @stage is not :under_appeal }
+
+fn Clerk.is_impartial(self, judge: Commissioner, card: Card) -> Bool {
+  club = judge.club else return true
+  not card.clubs.has(club) and @seats[Int(card.who)].club != club
+}
+
+fn Clerk.availability(self, who: Who) -> Availability {
+  if @cards.any(card => card.who == who and card.is_in_force()) { return :sitting_out }
+  if @cards.any(card => card.who == who and card.left > 0) { :on_appeal } else { :may_play }
+}
+
+fn Clerk.roster(self, team: Team) -> List<Who> {
+  Who.all.filter(who => @seats[Int(who)] == Seat { club: team })
+}
+
+fn Clerk.hold(edit self, game: Text, idle: Team, is_played: Bool) {
+  var night = Night { game }
+  for who in Who.all {
+    if @seats[Int(who)].is_released or @seats[Int(who)].club == idle { continue }
+    night.listed.push(who.name)
+    c = @cards.find_where(card => card.who == who and card.is_in_force()) else continue
+    night.out.push(who.name)
+    if is_played {
+      @cards[c].left -= 1
+      @cards[c].counted.push(game)
+    }
+  }
+
+  @nights.push(night)
+}
+
+// ## The season
+
+type Trial { db: State, clerk: Clerk, today: time.Date }
+
+fn Trial.new() -> Trial {
+  var db = State {}
+  for team in Team.all {
+    db.clubs.put(team.name, Club { name: team.name, arena: "The rink", color: :purple })
+    db.ties.put("{team.name} coach", Ties { coaches: team.name })
+  }
+
+  for judge in Commissioner.all {
+    if judge.club is some(club) { db.ties.put(judge.name, Ties { belongs_to: [club.name] }) }
+  }
+
+  for who in Who.all {
+    db.players.put(who.name, Player { name: who.name, number: Int(who), club: "herons" })
+  }
+
+  clerk = Clerk { seats: Who.all.map(_ => Seat { club: :herons }) }
+  Trial { db, clerk, today: time.Date.of(2027, 3, 1) else never }
+}
+
+fn Trial.slot(self) -> Slot {
+  Slot { date: @today, time: time.TimeOfDay.of(19, 0, 0) else never, arena: "The rink" }
+}
+
+fn Trial.now(self) -> Moment { league_clock.moment(@today, @slot().time) + 3h }
+
+// Makes a change as the server would, and returns whether it was accepted.
+fn Trial.send<E>(
+  edit self,
+  user: Str,
+  role: Role,
+  change: fn(edit State, edit Tx) fails E,
+) -> Bool {
+  var after = copy @db, tx = saved_state.fake_tx(user, @now(), role.rank())
+  change(edit after, edit tx) catch _ { return false }
+  saved_state.run_rules(@db, after, edit tx)
+  expect tx.broken_rule is none
+  @db = take after
+  true
+}
+
+fn Trial.take_step(edit self, step: Step) {
+  @today = @today.plus_days(if step is :off_season { 200 } else { 1 }) else never
+  match step {
+    :suspend(by, who, length) => @suspend(by, who, length)
+    :rescind(by, pick) => if @picked(pick) is some(c) { @rescind(by, c) }
+    :appeal(pick) => if @picked(pick) is some(c) { @appeal(c) }
+    :withdraw(pick) => if @picked(pick) is some(c) { @withdraw(c) }
+    :decide(by, pick, ruled) => if @picked(pick) is some(c) { @decide(by, c, ruled) }
+    :move(by, who, team) => @move(by, who, team)
+    :release(who) => @release(who)
+    :play(idle) => @hold(idle, :played)
+    :skip(idle, :postponed) => @hold(idle, :postponed)
+    :skip(idle, :unmarked) => @hold(idle, :scheduled)
+    :off_season => {}
+  }
+}
+
+fn Trial.picked(self, pick: Pick) -> Int? {
+  count = @clerk.cards.size
+  if count == 0 { none } else { count - 1 - pick % count }
+}
+
+fn Trial.coach_of(self, card: Card) -> Text { "{@clerk.seats[Int(card.who)].club.name} coach" }
+
+fn Trial.suspend(edit self, by: Commissioner, who: Who, length: Short) {
+  club = @clerk.seats[Int(who)].club
+  case_count = @clerk.cards.count(card => card.who == who)
+  seen = Seen.of(Accused { id: who.name, club: club.name, case_count })
+  details = RulingDetails { game: none, offence: "Slashing", length }
+  is_saved = @send(by.name, :commissioner, (db, tx) => {
+    _ = rulings.suspend(edit db, edit tx, seen, details)
+  })
+
+  expect is_saved == (by.club != club)
+  if is_saved {
+    @clerk.cards.push(Card { who, by, given: length, left: length, clubs: [club] })
+  }
+}
+
+fn Trial.rescind(edit self, by: Commissioner, c: Int) {
+  card = copy @clerk.cards[c]
+  seen = at_stage(c + 1, card.stage)
+  is_saved =
+    @send(by.name, :commissioner, (db, tx) => rulings.rescind(edit db, edit tx, seen, "Oops."))
+  expect is_saved
+    == (card.stage is :unchallenged and by == card.by and @clerk.is_impartial(by, card))
+  if is_saved {
+    @clerk.cards[c] = Card { ..card, stage: :rescinded, left: 0 }
+  }
+}
+
+fn Trial.appeal(edit self, c: Int) {
+  card = copy @clerk.cards[c]
+  (seen, coach) = (at_stage(c + 1, card.stage), @coach_of(card))
+  is_saved = @send(coach, :member, (db, tx) => appeals.file(edit db, edit tx, seen, "Unfair."))
+  expect is_saved == (card.stage is :unchallenged and card.left > 0)
+  if not is_saved { return }
+  @clerk.cards[c].stage = :under_appeal
+  @clerk.cards[c].clubs.push(@clerk.seats[Int(card.who)].club)
+}
+
+fn Trial.withdraw(edit self, c: Int) {
+  card = copy @clerk.cards[c]
+  (seen, coach) = (at_stage(c + 1, card.stage), @coach_of(card))
+  is_saved = @send(coach, :member, (db, tx) => appeals.withdraw(edit db, edit tx, seen))
+  expect is_saved == (card.stage is :under_appeal)
+  if is_saved { @clerk.cards[c].stage = :appeal_ended }
+}
+
+fn Trial.decide(edit self, by: Commissioner, c: Int, ruled: Ruled) {
+  card = copy @clerk.cards[c]
+  (decision, left): (Decision, Int) = match ruled {
+    :uphold => (:uphold, card.left)
+    :cut_to_one => (:reduce(1), if card.counted.is_empty() { 1 } else { 0 })
+    :overturn => (:overturn, 0)
+  }
+
+  seen = at_stage(c + 1, card.stage)
+  is_saved = @send(
+    by.name,
+    :commissioner,
+    (db, tx) => appeals.decide(edit db, edit tx, seen, decision, "Seen."),
+  )
+  may_hear = card.stage is :under_appeal and by != card.by and @clerk.is_impartial(by, card)
+  expect is_saved == (may_hear and (ruled is not :cut_to_one or card.given > 1))
+  if is_saved {
+    @clerk.cards[c] = Card { ..card, stage: :appeal_ended, left }
+  }
+}
+
+fn Trial.move(edit self, by: Commissioner, who: Who, team: Team) {
+  (seat, seen) = (@clerk.seats[Int(who)], Seen.of(players.shown(@db, who.name)))
+  is_saved = @send(
+    by.name,
+    :commissioner,
+    (db, tx) => players.move(edit db, edit tx, seen, team.name, Int(who)),
+  )
+  expect is_saved == (seat != Seat { club: team } and by.club != team and by.club != seat.club)
+  if is_saved { @clerk.seats[Int(who)] = Seat { club: team } }
+}
+
+fn Trial.release(edit self, who: Who) {
+  seen = Seen.of(players.shown(@db, who.name))
+  is_saved = @send("admin", :admin, (db, tx) => players.release(edit db, edit tx, seen))
+  expect is_saved != @clerk.seats[Int(who)].is_released
+  @clerk.seats[Int(who)].is_released = true
+}
+
+fn Trial.hold(edit self, idle: Team, status: GameStatus) {
+  [home, away] = Team.all.filter(team => team != idle) else never
+  slot = @slot()
+  var id = ""
+  is_saved = @send("rita", :commissioner, (db, tx) => {
+    id = scheduling.add(edit db, edit tx, home.name, away.name, slot)
+    scheduling.mark(edit db, edit tx, Seen.of(GameVersion { id, revision: 1 }), status)
+  })
+
+  expect is_saved
+  if status is not :postponed { @clerk.hold(id, idle, is_played: status is :played) }
+}
+
+// ## What people read
+
+fn Trial.check_clubs(self) {
+  (user, now) = (backend.fake_user("referee"), @now())
+  for team, summary in standings.league(user, @db) {
+    roster = @clerk.roster(Team.all[team])
+    expect summary.players == roster.size
+    expect summary.sitting_out == roster.count(who => @clerk.availability(who) is :sitting_out)
+    expect summary.on_appeal == roster.count(who => @clerk.availability(who) is :on_appeal)
+    expect standings.club(user, @db, now, summary.club.id).roster
+      == roster.map(who => copy standings.player(user, @db, now, who.name).standing)
+  }
+}
+
+fn Trial.check_player(self, who: Who) {
+  standing = standings.player(backend.fake_user("referee"), @db, @now(), who.name).standing
+  cards = @clerk.cards.filter(card => card.who == who)
+  expect standing.availability == @clerk.availability(who)
+  expect standing.games_to_sit == cards.filter(card => card.is_in_force()).sum(card => card.left)
+  expect standing.ledgers.size == cards.size
+  for c, ledger in standing.ledgers {
+    counted =
+      ledger.lines.filter(line => line.verdict is :counted(_)).map(line => copy line.game.id)
+    expect counted == cards[c].counted and ledger.case.progress.served == counted.size
+    expect ledger.case.progress.left == cards[c].left
+  }
+}
+
+fn Trial.check_cases(self) {
+  user = backend.fake_user("referee")
+  numbers = List.filled_by(@clerk.cards.size, c => c + 1).reversed()
+  expect cases.list(user, @db).map(case => case.number) == numbers
+  expect cases.open(user, @db).map(case => case.number)
+    == numbers.filter(number => @clerk.cards[number - 1].left > 0)
+}
+
+// Nothing that has happened since changes a night's sheet.
+fn Trial.check_sheet(self, night: Night) {
+  sides = sheets.one(backend.fake_user("referee"), @db, @now(), night.game).sides
+  flagged = sides.flat_map(side => copy side.flagged)
+  listed = sides.flat_map(side => copy side.cleared) + flagged.map(it => copy it.player)
+  out = flagged.filter(it => it.flag.clearance is not :plays_on_appeal)
+  expect listed.map(player => copy player.id).sorted() == night.listed
+  expect out.map(it => copy it.player.id).sorted() == night.out
+}
+
+fn play_season(steps: [Step]) {
+  var trial = Trial()
+  for step in steps {
+    trial.take_step(step)
+    trial.check_clubs()
+    trial.check_cases()
+    for who in Who.all { trial.check_player(who) }
+  }
+
+  for night in trial.clerk.nights { trial.check_sheet(night) }
+}
+
+test "every count, sheet and refusal agrees with the clerk's" (steps: Steps) {
+  set_time_limit(2m)
+  play_season(steps)
+}
+
+// Few generated seasons get this far by themselves.
+test "and they agree once a traded player's new club has appealed" (steps: Steps) {
+  set_time_limit(2m)
+  start: List<Step> = [
+    :suspend(:rita, :eli, 3), :play(:snipes), :move(:rita, :eli, :snipes), :appeal(0),
+  ]
+  play_season(start + [:move(:rita, :eli, :otters)] + steps)
+}

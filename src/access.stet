@@ -42,6 +42,8 @@ pub type Actor { id: Text, rank: Int }
 pub fn reader(user: User) -> Actor { Actor { id: user.id, rank: user.role } }
 pub fn author(tx: Tx) -> Actor { Actor { id: tx.user_id, rank: tx.role } }
 
+pub spec fn Actor.is_user(self, user: User) -> Bool { @id == user.id and @rank == user.role }
+
 fn Actor.decides_cases(self) -> Bool { has_duty(roles.with_rank(@rank), :decide_cases) }
 
 // Otherwise a commissioner could lend out their own player to decide the case, or to use up games.

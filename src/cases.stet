@@ -139,6 +139,9 @@ export query one(user: User, db: State, now: Now, number: Int) -> CaseDetails {
     db.cases.row(number) is some(case) and is_privy(db, user.id, user.role, case)
   }
 
+  // It isn't opened in anyone else's name either, so a refusal can't quote it.
+  claim before access.read_paper(_, actor, _, _) { actor.is_user(user) }
+
   (case, reader) = (saved(db, number), access.reader(user))
   involved = Set.of(access.clubs_involved(db, case)).into_list()
   CaseDetails {

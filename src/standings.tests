@@ -1,8 +1,8 @@
 import test_tabs { css }
-import server/scenarios
+import server/scenarios { wait }
 import ./account { joined }
 import ./appeals { appeal_as }
-import ./fixture { march, new_league }
+import ./fixture { march, new_league, wait_until }
 import ./main { play }
 import ./players { add_player }
 import ./rulings { hand_down, slashing }
@@ -102,5 +102,32 @@ test "a paused suspension isn't among the games left to sit, and no future game 
     expect tab.texts(css(".outlook"))
       == ["1 game left to sit out. Back on Tue, Mar 2, if the schedule holds."]
     expect tab.texts(css(".verdict")) == ["Will count if it's played"]
+  })
+}
+
+test "an appeal after the face-off doesn't clear a player for the game that they're sitting out" {
+  play(() => {
+    league = new_league()
+    number = hand_down(league.rita, league.eli, slashing(2))
+    game = league.schedule(march(1))
+    wait_until(march(1))
+    wait(1m)
+    appeal_as(league.cora, number)
+
+    tab = joined("referee").open_tab("/")
+    expect tab.texts(css(".reason")) == ["Sits out: game 1 of 2"]
+    tab.visit("/players/{league.eli}")
+    expect tab.texts(css(".answer strong")) == ["Sitting out"]
+    tab.visit("/clubs/{league.herons}")
+    expect tab.texts(css(".outlook"))
+      == ["Out for the rest of this game, which began while they were suspended."]
+    tab.visit("/clubs")
+    expect tab.texts(css(".tiles .badge")) == ["1 sitting out"]
+
+    wait(2h)
+    league.mark(game, :played)
+    tab.visit("/players/{league.eli}")
+    expect tab.texts(css(".answer strong")) == ["May play on appeal"]
+    expect league.verdicts(number) == [(1, :counted(1))]
   })
 }

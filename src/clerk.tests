@@ -270,7 +270,7 @@ fn Trial.hold(edit self, idle: Team, status: GameStatus) {
 
 fn Trial.check_clubs(self) {
   (user, now) = (backend.fake_user("referee"), @now())
-  for team, summary in standings.league(user, @db) {
+  for team, summary in standings.league(user, @db, now) {
     roster = @clerk.roster(Team.all[team])
     expect summary.players == roster.size
     expect summary.sitting_out == roster.count(who => @clerk.availability(who) is :sitting_out)

@@ -134,8 +134,16 @@ pub fn Record.progress(self, number: Int) -> Progress {
 
 pub type Availability = sitting_out | on_appeal | may_play
 
-pub fn Record.availability(self) -> Availability {
-  claim @has_availability(result)
+pub fn Record.availability(self, now: Moment) -> Availability {
+  claim @has_availability(now, result)
+
+  // Nobody is told that they may play while a game whose sheet keeps them out is under way.
+  claim every i, game in @games {
+    if is_under_way(game, now)
+        and counting.barring(@cases, @counted[..i], game.starts) is not none {
+      result is :sitting_out
+    }
+  }
 
   if counting.barring(@cases, @counted, present) is not none { return :sitting_out }
   if @numbers.any(number => @progress(number).left > 0) { :on_appeal } else { :may_play }
@@ -343,9 +351,21 @@ spec fn Record.keeps_out(self, c: Int) -> Bool {
   0 <= c < @cases.size and @games_left(c) > 0 and not has_open_appeal(@cases[c])
 }
 
-pub spec fn Record.has_availability(self, availability: Availability) -> Bool {
-  (availability is :sitting_out) == (any c in 0..@cases.size { @keeps_out(c) })
-    and (availability is :may_play) == every c in 0..@cases.size { @games_left(c) == 0 }
+spec fn is_under_way(game: Game, now: Moment) -> Bool {
+  game.status is :scheduled and game.starts <= now and now < game.starts + 3h
+}
+
+pub spec fn Record.has_availability(self, now: Moment, availability: Availability) -> Bool {
+  is_on_the_bench = any i, game in @games {
+    is_under_way(game, now) and any c, case in @cases {
+      counting.is_in_force(case, @counted[..i].count(it => it == c), game.starts)
+    }
+  }
+
+  is_out = is_on_the_bench or any c in 0..@cases.size { @keeps_out(c) }
+  (availability is :sitting_out) == is_out
+    and (availability is :may_play)
+      == (not is_out and every c in 0..@cases.size { @games_left(c) == 0 })
 }
 
 pub spec fn Record.games_owed(self) -> Int {

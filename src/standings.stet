@@ -32,7 +32,7 @@ fn standing(db: State, id: Text, now: Moment) -> Standing {
   history = record.of(db, id)
   Standing {
     player: players.shown(db, id),
-    availability: history.availability(),
+    availability: history.availability(now),
     games_to_sit: history.games_to_sit(),
     back_for: history.first_game_back(now).map(game => games.shown(db, game, now)),
     ledgers: history.numbers.map(number => cases.ledger(db, history, number, now)),
@@ -49,7 +49,7 @@ spec fn is_true_standing(db: State, shown: Standing, now: Moment) -> Bool {
 }
 
 spec fn follows_from(history: Record, shown: Standing, now: Moment) -> Bool {
-  history.has_availability(shown.availability)
+  history.has_availability(now, shown.availability)
     and shown.games_to_sit == history.games_owed()
     and shown.back_for?.id == history.first_free_game(now)
     and shown.ledgers.map(it => it.case.number) == history.numbers
@@ -101,9 +101,9 @@ pub data ClubSummary {
 }
 
 // The user's own clubs come first.
-export query league(user: User, db: State) -> List<ClubSummary> {
+export query league(user: User, db: State, now: Now) -> List<ClubSummary> {
   summaries = clubs.list(user, db).map(shown => {
-    roster = players.roster(db, shown.id).map(id => record.of(db, id).availability())
+    roster = players.roster(db, shown.id).map(id => record.of(db, id).availability(now))
     ClubSummary {
       club: shown,
       is_mine: access.is_own_club(db, user.id, shown.id),

@@ -28,6 +28,7 @@ A case's *file* is what people wrote: the commissioner's report, the grounds of 
 - A game never counts toward a suspension that was handed down after the game began.
 - A played game counts whenever a suspension was in force for it, and no more games count than were given.
 - A player may play just when none of their suspensions is in force. An appeal pauses one until it's decided or withdrawn.
+- A player who is out at a game's face-off is shown as out for as long as that game is under way, whatever is appealed or decided meanwhile.
 
 ### Deciding cases
 - Only a commissioner suspends a player, rescinds a suspension or decides an appeal, and does so in their own name.
@@ -53,6 +54,7 @@ A case's *file* is what people wrote: the commissioner's report, the grounds of 
 ## Other rules that a user would notice
 - Every date and time is Eastern Time, wherever the reader is.
 - A game goes by the time that it was set to begin, and not by when it was marked. Whatever was ruled, appealed or decided at or before that time applies to it.
+- A game is under way from its set time until it's marked, or for three hours at most.
 - A player stays out until the games that they sat out are marked as played. The board says when that's all that holds them.
 - A player's suspensions are served one after another, oldest first.
 - A suspension is for 1 to 99 games.

@@ -146,7 +146,21 @@ pub fn Record.availability(self, now: Moment) -> Availability {
   }
 
   if counting.barring(@cases, @counted, present) is not none { return :sitting_out }
+  if @is_missing_a_game(now) { return :sitting_out }
   if @numbers.any(number => @progress(number).left > 0) { :on_appeal } else { :may_play }
+}
+
+// A game is taken to be over after this long, even if nobody has marked it.
+const longest_game = 3h
+
+// A game goes by its face-off, so an appeal or a decision during it doesn't let them back on.
+fn Record.is_missing_a_game(self, now: Moment) -> Bool {
+  for i, game in @games {
+    is_on = game.status is :scheduled and game.starts <= now < game.starts + longest_game
+    if is_on and counting.barring(@cases, @counted[..i], game.starts) is not none { return true }
+  }
+
+  false
 }
 
 pub fn Record.games_to_sit(self) -> Int {

@@ -65,3 +65,15 @@ test "games count in the order that they began, across a trade, a release and a 
 
   expect counted_games(db) == ["herons 1", "snipes 2", "snipes 3", "herons 6"]
 }
+
+test "a player sits out the whole of a game that began while they were suspended" {
+  var db = suspended(day(0), 2)
+  add_game(edit db, "tonight", "herons", day(1), status: :scheduled)
+  rescinded = Stamp { by: "rita", at: day(1) + 1ms }
+  _ = db.cases.update(1, case => { case.review = :rescinded(rescinded) })
+  expect of(db, "eli").availability(day(1) + each(1ms, 3h - 1ms)) is :sitting_out
+  expect of(db, "eli").availability(day(1) + 3h) is :may_play
+
+  add_game(edit db, "tonight", "herons", day(1), status: each(GameStatus.played, :postponed))
+  expect of(db, "eli").availability(day(1) + 1h) is :may_play
+}

@@ -19,6 +19,8 @@ pub fn outlook(standing: Standing) -> Text {
   match (standing.availability, standing.back_for) {
     (:may_play, _) => "No suspension is in force."
     (:on_appeal, _) => "Free to play until the appeal is decided."
+    (:sitting_out, _) if standing.games_to_sit == 0 =>
+      "Out for the rest of this game, which began while they were suspended."
     (:sitting_out, none) => "{to_sit} Their first game back isn't scheduled yet."
     (:sitting_out, some(game)) =>
       "{to_sit} Back on {dates.short_day(game.slot.date)}, if the schedule holds."

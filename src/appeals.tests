@@ -1,8 +1,9 @@
+import calls { Edit }
 import tasks
 import server/scenarios { TestClient }
 import ./fixture { League, march, new_league, wait_until }
 import ./main { play }
-import ./people { Invitation, TiesDetails, invited }
+import ./people { Invitation, TiesDetails, id_of, invited }
 import ./players { seen_player }
 import ./record { Progress }
 import ./rulings { at_stage, hand_down, slashing }
@@ -118,6 +119,32 @@ test "nobody hears an appeal of their own ruling, or for their own club" {
     invitation = Invitation { name: "june", email: "june@example.com", role: :commissioner }
     league.admin.send(Server.people.invite(invitation))
     expect league.cora.send(Server.appeals.panel(number)) == ["noah"]
+  })
+}
+
+test "a coach who steps down to be a commissioner doesn't hear the appeal that they made" {
+  play(() => {
+    league = new_league()
+    (number, id) = (open_appeal(league), id_of(league.admin, "cora"))
+    stepping_down = Edit.of(TiesDetails { coaches: league.herons }, TiesDetails {})
+    _ = league.admin.send(Server.people.set_ties(id, stepping_down))
+    league.admin.send(Server.people.set_role(id, :commissioner))
+    expect decide_as(league.cora, number, :overturn) fails e
+      and e.message == "You made this appeal, so another commissioner has to hear it."
+    expect league.cora.send(Server.appeals.panel(number)) == ["noah"]
+  })
+}
+
+test "a commissioner who comes to coach the player can't withdraw the appeal of their own ruling" {
+  play(() => {
+    league = new_league()
+    tom = invited("tom", :commissioner, ties: TiesDetails { coaches: league.snipes }).0
+    number = hand_down(tom, league.eli, slashing(3))
+    appeal_as(league.cora, number)
+    league.rita.send(Server.players.move(seen_player(league.rita, league.eli), league.snipes, 9))
+    expect tom.send(Server.appeals.withdraw(at_stage(number, :under_appeal))) fails e
+      and e.message == "This is your own ruling, so another commissioner has to hear the appeal."
+    decide_as(league.noah, number, :overturn)
   })
 }
 

@@ -62,11 +62,20 @@ fn is_next_step(was: Case, review: Review, tx: Tx) -> Bool {
   }
 }
 
+// People's clubs and roles change, so these two go by the part that they had in the case.
 pub fn nobody_hears_own_ruling(before: State, after: State, tx: Tx) -> Bool {
   after.cases.all_changes(before.cases, (_, old_case, new_case) => {
     case = new_case else return true
-    is_hearing = old_case != case and case.review is :appealed(_) and is_decided(case)
-    not is_hearing or tx.user_id != case.ruling.made.by
+    is_ending = old_case != case and case.review is :appealed(appeal) and appeal.ending is not none
+    not is_ending or tx.user_id != case.ruling.made.by
+  })
+}
+
+pub fn nobody_hears_own_appeal(before: State, after: State, tx: Tx) -> Bool {
+  after.cases.all_changes(before.cases, (_, old_case, new_case) => {
+    case = new_case else return true
+    :appealed(appeal) = case.review else return true
+    old_case == case or not is_decided(case) or tx.user_id != appeal.filed.by
   })
 }
 

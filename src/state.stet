@@ -141,10 +141,16 @@ pub State is saved_state.Stored {
     proved require kept_impartial
 
     kept_hearings = tx.keeps_rule(
-      "no commissioner hears an appeal of their own ruling",
+      "no commissioner hears or withdraws an appeal of their own ruling",
       case_rules.nobody_hears_own_ruling(before, after, tx),
     )
     proved require kept_hearings
+
+    kept_judges = tx.keeps_rule(
+      "nobody decides an appeal that they made",
+      case_rules.nobody_hears_own_appeal(before, after, tx),
+    )
+    proved require kept_judges
 
     kept_appeals = tx.keeps_rule(
       "only a coach of the player's club appeals, or withdraws the appeal",

@@ -293,8 +293,12 @@ fn may_appeal(user_id: Str, at: Moment) -> Bool {
 }
 
 fn may_end_appeal(user_id: Str, role: Role, outcome: Outcome) -> Bool {
+  may_end_appeal_in(small_league(), user_id, role, outcome)
+}
+
+fn may_end_appeal_in(before: State, user_id: Str, role: Role, outcome: Outcome) -> Bool {
   ended = Appeal { ..coras_appeal, ending: Ending { made: stamp(user_id), outcome } }
-  is_allowed(user_id, role, db => {
+  is_allowed_in(before, user_id, role, db => {
     _ = db.cases.update(2, case => { case.review = :appealed(ended) })
   })
 }
@@ -333,4 +337,18 @@ test "an appeal is heard by another commissioner, who has no stake in it" {
   expect may_end_appeal("noah", :commissioner, outcome)
   expect not may_end_appeal(each("rita", "otter", "cora"), :commissioner, outcome)
   expect not may_end_appeal("noah", each(Role.member, :admin), outcome)
+}
+
+test "nobody decides an appeal that they made, even once they've left the club" {
+  var before = small_league()
+  before.ties.remove("cora")
+  (user_id, outcome) = (each("cora", "noah"), each(Outcome.upheld, :reduced(1), :overturned))
+  expect may_end_appeal_in(before, user_id, :commissioner, outcome) == (user_id == "noah")
+}
+
+test "nobody withdraws an appeal of their own ruling, even as the player's coach" {
+  var before = small_league()
+  (user_id, role) = (each("rita", "noah"), each(Role.member, :commissioner))
+  before.ties.put(user_id, Ties { coaches: "herons" })
+  expect may_end_appeal_in(before, user_id, role, :withdrawn) == (user_id == "noah")
 }

@@ -33,7 +33,8 @@ A case's *file* is what people wrote: the commissioner's report, the grounds of 
 ### Deciding cases
 - Only a commissioner suspends a player, rescinds a suspension or decides an appeal, and does so in their own name.
 - No commissioner decides a case that involves their own club.
-- No commissioner hears an appeal of their own ruling.
+- No commissioner hears an appeal of their own ruling, or withdraws it as the player's coach.
+- Nobody decides an appeal that they made, even once they've left the club.
 - Only a coach of the player's club can appeal, or withdraw the appeal.
 - An appeal names the club whose coach made it, and the case involves that club from then on.
 - A suspension is appealed at most once, and a decision is final.

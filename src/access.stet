@@ -69,6 +69,7 @@ pub fn refusal(db: State, actor: Actor, case: Case, action: CaseAction) -> Text?
       == (case.stage() is :under_appeal
         and actor.rank == Role.commissioner.rank()
         and actor.id != case.ruling.made.by
+        and (case.review is :appealed(appeal) and actor.id != appeal.filed.by)
         and not has_stake(db, actor.id, case))
   }
 
@@ -77,7 +78,10 @@ pub fn refusal(db: State, actor: Actor, case: Case, action: CaseAction) -> Text?
   }
 
   claim if action is :withdraw {
-    (result is none) == (case.stage() is :under_appeal and is_players_coach(db, actor.id, case))
+    (result is none)
+      == (case.stage() is :under_appeal
+        and is_players_coach(db, actor.id, case)
+        and actor.id != case.ruling.made.by)
   }
 
   claim if action is :rule | :rescind {
@@ -94,19 +98,25 @@ pub fn refusal(db: State, actor: Actor, case: Case, action: CaseAction) -> Text?
 
 fn who_refusal(db: State, actor: Actor, case: Case, action: CaseAction) -> Text? {
   if action is :appeal | :withdraw {
-    if coaches_player(db, actor.id, case) { return none }
-    return "Only a coach of the player's club can appeal, or withdraw an appeal."
+    if not coaches_player(db, actor.id, case) {
+      return "Only a coach of the player's club can appeal, or withdraw an appeal."
+    }
+  } else {
+    if not actor.decides_cases() { return Duty.decide_cases.refusal() }
+    if conflict(db, actor.id, clubs_involved(db, case)) is some(reason) { return reason }
   }
 
-  if not actor.decides_cases() { return Duty.decide_cases.refusal() }
-  if conflict(db, actor.id, clubs_involved(db, case)) is some(reason) { return reason }
+  if action is :decide and case.review is :appealed(appeal) and appeal.filed.by == actor.id {
+    return "You made this appeal, so another commissioner has to hear it."
+  }
+
   try authorship_refusal(action, is_own_ruling: case.ruling.made.by == actor.id)
 }
 
 table authorship_refusal(action: CaseAction, is_own_ruling: Bool) -> Str? {
-  :rescind | false => "Only the commissioner who made a ruling can rescind it."
-  :decide  | true  => "This is your own ruling, so another commissioner has to hear the appeal."
-  _        | _     => none
+  :rescind             | false => "Only the commissioner who made a ruling can rescind it."
+  :decide or :withdraw | true  => "This is your own ruling, so another commissioner has to hear the appeal."
+  _                    | _     => none
 }
 
 table stage_refusal(action: CaseAction, stage: Stage) -> Str? {

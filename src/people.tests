@@ -99,3 +99,20 @@ test "a commissioner can't drop their own ties, and a tie needs a real club" wit
       and e.message == "There's no such club."
   })
 }
+
+test "inviting someone again doesn't drop the clubs that they were given" with scenarios {
+  play(() => {
+    admin = signed_in("admin")
+    (herons, otters) = (add_club(admin, "Herons"), add_club(admin, "Otters"))
+    blank = Invitation { name: "June", email: "june@example.com", role: :commissioner }
+    ties = each(TiesDetails { belongs_to: [herons] }, TiesDetails { coaches: herons })
+    admin.send(Server.people.invite(Invitation { ..blank, ties }))
+    expect admin.send(Server.people.invite(blank)) fails e
+      and e.message.starts_with("They were already invited, with Herons")
+    expect admin.send(Server.people.list()).last()?.ties == ties
+
+    more = TiesDetails { ..ties, belongs_to: ties.belongs_to + [otters] }
+    admin.send(Server.people.invite(Invitation { ..blank, ties: more }))
+    expect admin.send(Server.people.list()).last()?.ties == more
+  })
+}

@@ -120,6 +120,13 @@ pub data Invitation {
 
 pub Invitation is backend.Change {
   fn save(self, staff: Staff, edit db: State, edit tx: Tx) {
+    // The form doesn't show what's saved, so it can't be how anyone loses a conflict.
+    claim if succeeds {
+      every id: Text, club: Text {
+        if access.is_own_club(old db, id, club) { access.is_own_club(db, id, club) }
+      }
+    }
+
     member = password_reset.invite(edit tx, @email, members.as_staff(staff), database)
     members.set_role(edit tx, member.id, @role.rank(), members.as_staff(staff), database)
     db.names.put(member.id, @name)

@@ -65,4 +65,5 @@ A case's *file* is what people wrote: the commissioner's report, the grounds of 
 - A suspension follows a player to a new club, whose games count from the moment of the move. No games count while a player is released, and their last club still handles their cases.
 - A postponed game stays in the schedule as postponed. Its make-up is a new game, which counts when it's played.
 - A mark can be taken back, and the counts follow. A postponement can't once its make-up is scheduled.
+- Inviting someone again sends a new link. It's refused if it leaves out a club that's already theirs.
 - No two clubs share a name, and no two players on a roster share a number.

@@ -128,10 +128,23 @@ pub Invitation is backend.Change {
     }
 
     member = password_reset.invite(edit tx, @email, members.as_staff(staff), database)
+    check_keeps_clubs(db, member.id, @ties)
     members.set_role(edit tx, member.id, @role.rank(), members.as_staff(staff), database)
     db.names.put(member.id, @name)
     log.record(edit db, edit tx, "invited {@name} as {@role.with_article()}")
     save_ties(edit db, edit tx, member.id, @ties)
+  }
+}
+
+fn TiesDetails.names(self, club: Text) -> Bool { @coaches == club or @belongs_to.has(club) }
+
+fn check_keeps_clubs(db: State, id: Str, ties: TiesDetails) {
+  saved = ties_of(db, id)
+  drops_coached = saved.coaches is some(coached) and not ties.names(coached)
+  if drops_coached or saved.belongs_to.any(club => not ties.names(club)) {
+    fail calls.invalid(
+      "They were already invited, with {describe(db, saved)}. Choose those clubs again, or change them with Set clubs."
+    )
   }
 }
 

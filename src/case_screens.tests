@@ -1,3 +1,4 @@
+import calls { Seen }
 import test_tabs { css }
 import server/scenarios { becomes_true, wait }
 import ./account { joined }
@@ -7,6 +8,7 @@ import ./main { play }
 import ./people { id_of }
 import ./rulings { hand_down, slashing }
 import ./cases
+import ./scheduling
 
 with scenarios, test_tabs
 
@@ -144,5 +146,35 @@ test "a commissioner who is about to rule sees the player's earlier cases, newes
     tab = league.noah.open_tab("/players/{league.eli}/suspend")
     expect tab.texts(css(".list small")) == ["Mar 1, 2027 · 3 games", "Mar 1, 2027 · 1 game"]
     expect tab.texts(css(".list .badge")) == ["Next to serve", "Serving"]
+  })
+}
+
+test "a ruling names the game that its form showed, even if another begins while it's written" {
+  play(() => {
+    league = new_league()
+    league.play_on(1)
+    _ = league.rita.send(Server.scheduling.add(league.herons, league.snipes, march(2)))
+    wait_until(march(2, hour: 18))
+    wait(58m)
+    tab = league.rita.open_tab("/players/{league.eli}/suspend")
+    tab.type("Offence", "High stick")
+    wait(4m)
+    tab.click("Suspend")
+    expect tab.is_visible("Commissioners who belong to Herons or Otters can't decide this case.")
+  })
+}
+
+test "a ruling is refused if its game is removed while it's written" {
+  play(() => {
+    league = new_league()
+    _ = league.schedule(march(1, hour: 1))
+    game = league.rita.send(Server.scheduling.add(league.herons, league.snipes, march(1, hour: 3)))
+    tab = league.rita.open_tab("/players/{league.eli}/suspend")
+    tab.type("Offence", "High stick")
+    league.noah.send(Server.scheduling.remove(Seen.of(league.game(game).version)))
+    wait(15s)
+    tab.click("Suspend")
+    expect league.rita.send(Server.cases.list()).is_empty()
+    expect tab.value("Offence") == "High stick"
   })
 }

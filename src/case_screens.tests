@@ -1,4 +1,4 @@
-import calls { Seen }
+import calls { Edit, Seen }
 import test_tabs { css }
 import server/scenarios { becomes_true, wait }
 import ./account { joined }
@@ -176,5 +176,37 @@ test "a ruling is refused if its game is removed while it's written" {
     tab.click("Suspend")
     expect league.rita.send(Server.cases.list()).is_empty()
     expect tab.value("Offence") == "High stick"
+  })
+}
+
+type Meanwhile = another_begins | another_is_entered | postponed | moved | removed
+
+test "whatever happens to the schedule meanwhile, a ruling has the game that was chosen" {
+  play(() => {
+    league = new_league()
+    [older, latest, _] = [1, 2, 5].map(hour => league.schedule(march(1, hour: hour))) else never
+    wait(55m)
+    tab = league.rita.open_tab("/players/{league.eli}/suspend")
+    chosen = each(latest, older, "")
+    if chosen != latest { tab.type("Where it happened", chosen) }
+    tab.type("Offence", "High stick")
+
+    (meanwhile, game) =
+      (each(Meanwhile.all), league.game(if chosen == older { older } else { latest }))
+    match meanwhile {
+      :another_begins => wait(6m)
+      :another_is_entered => _ = league.schedule(march(1, hour: 3))
+      :postponed => league.mark(game.id, :postponed)
+      :moved => _ = league.noah.send(Server.scheduling.move(game.id, Edit.of(game.slot, march(9))))
+      :removed => league.noah.send(Server.scheduling.remove(Seen.of(game.version)))
+    }
+
+    wait(15s)
+    tab.click("Suspend")
+    if chosen == game.id and meanwhile is :moved | :removed {
+      expect league.rita.send(Server.cases.list()).is_empty()
+    } else {
+      expect (league.rita.send(Server.cases.one(1)).incident?.id else "") == chosen
+    }
   })
 }

@@ -45,11 +45,11 @@ view SuspendScreen(id: Text) at "/players/{id}/suspend" in Shell {
 view RulingForm(charge: Charge) {
   live decision = calls.deciding_on(charge.accused)
 
-  // The latest game is the likeliest, and a ruling that names none would miss a conflict.
-  live likeliest =
+  // The latest game is the likeliest, and a ruling that names none would miss a conflict. It's a
+  // var so that it stays as they saw it, whatever happens to the schedule while they write.
+  var game_id =
     charge.recent_games.first_where(game => game.status is not :postponed)?.id else ""
 
-  // allow(unchecked-edit): This adds a case, and the game is only a suggestion.
   <form
     on.submit={
       number = await Server.rulings.suspend(@decision.seen, form)
@@ -59,7 +59,10 @@ view RulingForm(charge: Charge) {
     <div>
       <label>
         "Where it happened"
-        <select name="game" value={@likeliest}>
+        <select name="game" value={edit @game_id}>
+          if @game_id != "" and charge.recent_games.all(game => game.id != @game_id) {
+            <option value={@game_id}>"That game was moved or removed. Choose again"</option>
+          }
           for game in charge.recent_games {
             <option value={game.id}>"{dates.short_day(game.slot.date)}: {matchup(game)}"</option>
           }

@@ -210,3 +210,17 @@ test "whatever happens to the schedule meanwhile, a ruling has the game that was
     }
   })
 }
+
+test "a ruling can name a game from early in the season" {
+  play(() => {
+    league = new_league()
+    _ = league.rita.send(Server.scheduling.add(league.herons, league.snipes, march(1)))
+    for day in 2..=13 { _ = league.schedule(march(day)) }
+    wait_until(march(13, hour: 22))
+    tab = league.rita.open_tab("/players/{league.eli}/suspend")
+    tab.type("Where it happened", "Mon, Mar 1: Snipes at Herons")
+    tab.type("Offence", "High stick")
+    tab.click("Suspend")
+    expect tab.is_visible("Commissioners who belong to Herons or Snipes can't decide this case.")
+  })
+}

@@ -38,6 +38,17 @@ pub data Charge {
 const games_offered = 12
 
 export query prepare(user: User, db: State, now: Now, player_id: Text) -> Charge {
+  // A game that can't be named would leave the other club's commissioners free to decide the case.
+  claim if succeeds {
+    every id: Text {
+      (any shown in result.recent_games { shown.id == id })
+        == (db.games.row(id) is some(game)
+          and game.starts < now
+          and db.players.row(player_id) is some(player)
+          and player.had_game(game))
+    }
+  }
+
   access.permit(user.role, :decide_cases)
   player = players.saved(db, player_id)
   begun = db.games.all_by(it => it.starts).before(now).reversed().to_list()

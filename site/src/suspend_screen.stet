@@ -47,8 +47,7 @@ view RulingForm(charge: Charge) {
 
   // The latest game is the likeliest, and a ruling that names none would miss a conflict. It's a
   // var so that it stays as they saw it, whatever happens to the schedule while they write.
-  var game_id =
-    charge.recent_games.first_where(game => game.status is not :postponed)?.id else ""
+  var game_id = charge.recent_games.first_where(game => game.status is not :postponed)?.id else ""
 
   <form
     on.submit={

@@ -8,7 +8,7 @@ import ./cases { CaseSummary, CaseVersion }
 import ./discipline { Case, Length, Offence, Remarks, Ruling, Statement }
 import ./games
 import ./games { ShownGame }
-import ./league { Stamp }
+import ./league { Player, Stamp }
 import ./log
 import ./players
 import ./players { ShownPlayer }
@@ -31,17 +31,15 @@ pub data Charge {
   accused: Accused,
   player: ShownPlayer,
   refusal: Text?,
-  recent_games: List<ShownGame>,
+  past_games: List<ShownGame>,
   earlier_cases: List<CaseSummary>,
 }
-
-const games_offered = 12
 
 export query prepare(user: User, db: State, now: Now, player_id: Text) -> Charge {
   // A game that can't be named would leave the other club's commissioners free to decide the case.
   claim if succeeds {
     every id: Text {
-      (any shown in result.recent_games { shown.id == id })
+      (any shown in result.past_games { shown.id == id })
         == (db.games.row(id) is some(game)
           and game.starts < now
           and db.players.row(player_id) is some(player)
@@ -51,17 +49,31 @@ export query prepare(user: User, db: State, now: Now, player_id: Text) -> Charge
 
   access.permit(user.role, :decide_cases)
   player = players.saved(db, player_id)
-  begun = db.games.all_by(it => it.starts).before(now).reversed().to_list()
-  theirs = begun.filter(((_, game)) => player.is_due_at(game))
+  ids = games_before(db, player, now)
+  past_games = ids.map(id => games.shown(db, id, now))
+  prove every i, id in ids { past_games[i].id == id }
+  prove every id: Text {
+    (any shown in past_games { shown.id == id }) == ids.has(id)
+  }
+
   Charge {
     accused: accused(db, player_id),
     player: players.shown(db, player_id),
     earlier_cases: cases.of_player(db, player_id).reversed(),
     refusal: access.conflict(db, user.id, [player.club]),
-    recent_games: theirs[..min(theirs.size, games_offered)].map(
-      ((id, _)) => games.shown(db, id, now)
-    ),
+    past_games,
   }
+}
+
+// By id, newest first.
+fn games_before(db: State, player: Player, now: Moment) -> List<Text> {
+  claim every id: Text {
+    result.has(id)
+      == (db.games.row(id) is some(game) and game.starts < now and player.had_game(game))
+  }
+
+  begun = db.games.all_by(it => it.starts).before(now).reversed().keys()
+  begun.filter(id => db.games.get(id) is some(game) and player.is_due_at(game))
 }
 
 pub data RulingDetails { game: Text?, offence: Offence, length: Length, report: Remarks = "" }

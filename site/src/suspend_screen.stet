@@ -47,7 +47,7 @@ view RulingForm(charge: Charge) {
 
   // The latest game is the likeliest, and a ruling that names none would miss a conflict. It's a
   // var so that it stays as they saw it, whatever happens to the schedule while they write.
-  var game_id = charge.recent_games.first_where(game => game.status is not :postponed)?.id else ""
+  var game_id = charge.past_games.first_where(game => game.status is not :postponed)?.id else ""
 
   <form
     on.submit={
@@ -59,10 +59,10 @@ view RulingForm(charge: Charge) {
       <label>
         "Where it happened"
         <select name="game" value={edit @game_id}>
-          if @game_id != "" and charge.recent_games.all(game => game.id != @game_id) {
+          if @game_id != "" and charge.past_games.all(game => game.id != @game_id) {
             <option value={@game_id}>"That game was moved or removed. Choose again"</option>
           }
-          for game in charge.recent_games {
+          for game in charge.past_games {
             <option value={game.id}>"{dates.short_day(game.slot.date)}: {matchup(game)}"</option>
           }
           <option value="">"Away from a game"</option>

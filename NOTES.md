@@ -47,7 +47,7 @@ A case's *file* is what people wrote: the commissioner's report, the grounds of 
 - No game is marked as played before it begins.
 - No club has two games at the same time, so a game that's entered twice can't count twice.
 - A marked game keeps its time and its clubs, and isn't removed. The same goes for a game that a case arose from.
-- Only a postponed game has a make-up, and it stays postponed while it has one, so the two can't both count.
+- Only a postponed game has a make-up, and it stays postponed while it has one, so the two can't both count. A make-up has the same clubs, and stays tied to its game.
 - No commissioner moves a player to or from their own club. That includes bringing back a player whom it released.
 - Only an admin says who belongs to which club.
 - Every change to a case, a game, a player or someone's clubs is logged.

@@ -101,6 +101,22 @@ pub fn made_up_games_stay_postponed(before: State, after: State) -> Bool {
   })
 }
 
+// If a make-up could lose its link, its game could be made up again or marked as played. If it
+// could have other clubs, their players would be credited with it.
+pub fn make_ups_match_their_games(before: State, after: State) -> Bool {
+  after.games.all_changes(before.games, (_, old_game, new_game) => {
+    game = new_game else return true
+    if old_game is some(was) {
+      return game.makes_up == was.makes_up and (game.makes_up is none or has_same_clubs(was, game))
+    }
+
+    id = game.makes_up else return true
+    after.games.get(id) is some(postponed) and has_same_clubs(postponed, game)
+  })
+}
+
+fn has_same_clubs(a: Game, b: Game) -> Bool { a.home == b.home and a.away == b.away }
+
 // This doesn't use the index of bookings, which is what scheduling.stet and the store go by.
 pub fn clubs_play_one_at_a_time(before: State, after: State) -> Bool {
   after.games.all_changes(before.games, (id, old_game, new_game) => {

@@ -51,6 +51,20 @@ test "a postponed game gets one make-up, and stays postponed while it has it" {
   })
 }
 
+test "a make-up that's moved and played is still its game's make-up" {
+  play(() => {
+    league = new_league()
+    game = league.schedule(march(2))
+    league.mark(game, :postponed)
+    later = league.rita.send(Server.scheduling.add_make_up(game, march(9)))
+    _ = league.rita.send(Server.scheduling.move(later, Edit.of(march(9), march(3))))
+    wait_until(march(3, hour: 22))
+    league.mark(later, :played)
+    expect league.game(game).make_up_id == later
+    expect league.mark(game, :played) fails e and e.message.contains("has a make-up")
+  })
+}
+
 test "a postponement isn't taken back once another game has its time" {
   play(() => {
     league = new_league()

@@ -98,6 +98,12 @@ pub State is saved_state.Stored {
     )
     proved require kept_make_ups
 
+    kept_replays = tx.keeps_rule(
+      "a make-up stays tied to its game, and has the same clubs",
+      rules.make_ups_match_their_games(before, after),
+    )
+    proved require kept_replays
+
     kept_bookings = tx.keeps_rule(
       "no club has two games at the same time",
       rules.clubs_play_one_at_a_time(before, after),

@@ -167,6 +167,19 @@ test "only a postponed game has a make-up" {
   expect not may_save(before, "2", unpostponed)
 }
 
+test "a make-up stays tied to its game, and has the same clubs" {
+  var before = small_league()
+  before.games.put("2", Game { ..friendly, status: :postponed })
+  make_up = Game { ..friendly, starts: now, makes_up: "2" }
+  other_clubs = each(Game { ..make_up, home: "herons" }, Game { ..make_up, away: "herons" })
+  expect not may_save(before, "3", other_clubs)
+
+  before.games.put("3", make_up)
+  expect may_save(before, "3", Game { ..make_up, starts: now + 24h })
+  expect not may_save(before, "3", other_clubs)
+  expect not may_save(before, "3", Game { ..make_up, makes_up: none })
+}
+
 test "no club has two games at the same time" {
   (before, at_once) = (small_league(), Game { ..friendly, starts: opener.starts })
   club = each("herons", "otters")

@@ -2,6 +2,7 @@ import calls { Edit }
 import tasks
 import server/scenarios { TestClient }
 import ./fixture { League, march, new_league, wait_until }
+import ./log { latest }
 import ./main { play }
 import ./people { Invitation, TiesDetails, id_of, invited }
 import ./players { seen_player }
@@ -176,6 +177,23 @@ test "the club that appealed neither hears the appeal nor reads the file, once t
     expect details.events.map(event => event.writing is none) == [true, true]
     expect decide_as(snipe, number, :overturn) fails e and e.message.contains("own club, Snipes")
     expect coach.send(Server.appeals.panel(number)) == ["noah"]
+  })
+}
+
+test "the log says who appealed, and who decided what" {
+  play(() => {
+    league = new_league()
+    (decision, verb) = each(
+      (Decision.uphold, "upheld"),
+      (Decision.reduce(1), "reduced"),
+      (Decision.overturn, "overturned"),
+    )
+    decide_as(league.noah, open_appeal(league), decision)
+    expect latest(league.cora, 3) == [
+      "noah {verb} Eli's suspension (case 1)",
+      "cora appealed Eli's suspension (case 1)",
+      "rita suspended Eli for 3 games (case 1)",
+    ]
   })
 }
 

@@ -55,6 +55,7 @@ test "an unmarked game holds a player out, and the board says why" {
     expect tab.texts(css("h1")) == ["No games tonight. Next up:"]
     expect tab.has_text(css(".alert"), "1 earlier game isn't marked yet")
     expect tab.is_visible("Out until earlier games are marked as played")
+    expect tab.texts(css(".tally")) == ["Nobody out", "1 out"]
     league.mark(first, :played)
     expect becomes_true(15s, () => tab.texts(css(".tally")) == ["Nobody out", "Nobody out"])
     expect tab.count(css(".alert")) == 0

@@ -122,7 +122,7 @@ test "a player is suspended once, whatever the network does, and the ruling can 
     tab.click("Rescind")
     tab.type("Reasons", "Wrong player.")
     tab.click("Rescind ruling")
-    expect tab.is_visible("Rescinded")
+    expect tab.is_visible("Rescinded") and tab.texts(css("blockquote")) == ["Wrong player."]
   })
 }
 

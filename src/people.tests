@@ -116,3 +116,21 @@ test "inviting someone again doesn't drop the clubs that they were given" with s
     expect admin.send(Server.people.list()).last()?.ties == more
   })
 }
+
+// An admin can pick who hears an appeal in these ways, and no rule on saved data sees them.
+test "the log shows each change to someone's role or account" with scenarios {
+  play(() => {
+    (admin, (_, id)) = (signed_in("admin"), invited("ann"))
+    admin.send(Server.people.set_role(id, :commissioner))
+    for is_disabled in [true, false] { admin.send(Server.people.set_disabled(id, is_disabled)) }
+    admin.send(Server.people.invite(Invitation { name: "bo", email: "bo@example.com" }))
+    admin.send(Server.people.withdraw(id_of(admin, "bo")))
+    expect latest(admin, 5) == [
+      "Admin withdrew bo's invitation",
+      "Admin invited bo as a member",
+      "Admin enabled ann's account",
+      "Admin disabled ann's account",
+      "Admin made ann a commissioner",
+    ]
+  })
+}

@@ -88,6 +88,19 @@ test "a played game can't be moved or removed" {
   })
 }
 
+test "a game isn't marked from a screen that still shows its old time" {
+  play(() => {
+    league = new_league()
+    game = league.schedule(march(1, hour: 1))
+    seen = Seen.of(league.game(game).version)
+    _ = league.noah.send(
+      Server.scheduling.move(game, Edit.of(march(1, hour: 1), march(1, hour: 3)))
+    )
+    expect league.rita.send(Server.scheduling.mark(seen, :played)) fails e
+      and e.code == "changed_elsewhere"
+  })
+}
+
 test "of two commissioners who mark a game differently at once, one is told" {
   play(() => {
     league = new_league()

@@ -79,7 +79,9 @@ test "an admin adds players, corrects one, moves them and releases them" {
     tab.click("Change Abe")
     tab.click("Edit name or number")
     tab.type("Name", "Abel")
+    tab.type("Number", "3")
     tab.click("Save")
+    expect tab.texts(css(".masthead .jersey")) == ["3"]
     tab.click("Change Abel")
     tab.click("Move to a club")
     tab.type("New club", "Otters")

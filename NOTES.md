@@ -1,12 +1,19 @@
 # Notes
 
 ## Open questions about the spec
-1. **A player has two suspensions, and only one is under appeal. Does a game count?** The brief says that a game never counts if it was "played during their appeal". We take that to mean the appeal of that suspension. The other one still keeps the player off the floor, so the game counts toward it. Otherwise a player would either sit out for nothing, or get back on the floor by appealing the lesser of two rulings.
-2. **Which clubs does a case involve?** We take the wider reading: the player's club, both clubs in the game where it happened, the club that appealed, and any club that the player now plays for.
-3. **May a commissioner mark their own club's game as played?** We allow it, since a game isn't a case, and a small league may have nobody else at the arena. The log says who marked it, and any commissioner can take the mark back.
+Questions 3, 7 and 8 each let a suspended player take the floor without sitting out, so they need an answer before a release.
+
+1. **A player has two suspensions, and only one is under appeal. Does a game count?** The brief says that a game never counts if it was "played during their appeal". We take that to mean the appeal of that suspension. The other one still keeps the player off the floor, so the game counts toward it. Otherwise a player would either sit out for nothing, or get back on the floor by appealing the lesser of two rulings. Read word for word, the brief says that it counts toward neither.
+2. **Which clubs does a case involve?** We take the wider reading: the player's club, both clubs in the game where it happened, the club that appealed, and any club that the player now plays for. That leaves out the club that they play next. It also relies on the ruling naming its game, so an opponent's commissioner can rule by choosing "Away from a game". The alternative is that another commissioner confirms any ruling that names no game.
+3. **May a commissioner enter, move and mark their own club's games?** We allow it, since a game isn't a case, and a small league may have nobody else at the arena. But one commissioner can then end their own player's suspension alone, by entering games that never happened, or by moving one out of an appeal. The log shows it, and any commissioner can take a mark back. The alternative is that someone else marks a club's games while it has a player suspended.
 4. **What if no commissioner can hear an appeal?** It stays open, and the player may play. The case says so, and asks the admin to appoint someone. Nobody can override the rule.
 5. **Is there a deadline to appeal?** The brief gives none, so a suspension can be appealed for as long as it has games left.
-6. **May a commissioner release their own club's player?** We allow it, and don't call it a move, since it uses up no games and the player's cases still involve that club. Someone else has to bring the player back, or move them on.
+6. **May a commissioner release their own club's player?** We allow it, and don't call it a move, since it uses up no games and the player's cases still involve that club. Someone else has to bring the player back, or move them on, but see question 7.
+7. **How does the league know that two entries are one person?** It doesn't. If a suspended player's new club uses Add players and not Move, they get a clean record and are cleared to play. A commissioner can do that for their own club too, or swap the names and numbers of a suspended player and a teammate. It's all logged. The alternatives are a registration number for each player, or refusing the name of anyone who has games left, and leaving a suspended player's name to an officer from another club.
+8. **Should a corrected mark change games that have since been played?** It does. If the game that ended a suspension turns out to have been postponed, the next one counts as sat out, though its sheet had cleared the player that night. The other way round, a game that they missed only because an earlier one wasn't marked isn't credited. The alternative is to save who was out when a game is marked, and count only those games.
+9. **How close together can a club's games be?** Only the very same time is refused, since tournaments have several in a day. So a game that's entered at both 7:00 and 7:30 counts twice if both are marked. The alternative is a shortest gap, such as an hour.
+10. **May a coach withdraw an appeal?** The brief only says that it lasts until another commissioner rules. We allow it, so a coach can pick a stretch of games for the player to play, by appealing before it and withdrawing after. After a trade, it's the new club's coach who can withdraw. The alternative is that only a decision ends an appeal.
+11. **May an admin name themselves as a club's coach?** We allow it, since the only admin may really be one. So an admin can read any case's file, or use up its one appeal, by doing that first. It's logged. The alternative is that another admin has to set their clubs.
 
 ## Rules that must always hold
 
@@ -45,8 +52,8 @@ A case's *file* is what people wrote: the commissioner's report, the grounds of 
 ### Keeping the league
 - Only a commissioner changes the schedule.
 - No game is marked as played before it begins.
-- No club has two games at the same time, so a game that's entered twice can't count twice.
-- A marked game keeps its time and its clubs, and isn't removed. The same goes for a game that a case arose from.
+- No club has two games that begin at the same time.
+- While a game is marked, it keeps its time and its clubs, and isn't removed. A game that a case arose from always does.
 - Only a postponed game has a make-up, and it stays postponed while it has one, so the two can't both count. A make-up has the same clubs, and stays tied to its game.
 - No commissioner moves a player to or from their own club. That includes bringing back a player whom it released.
 - Only an admin says who belongs to which club.
@@ -63,6 +70,7 @@ A case's *file* is what people wrote: the commissioner's report, the grounds of 
 - A withdrawn appeal uses up the suspension's one appeal.
 - The commissioner who made a ruling can rescind it, as for a mistake, unless it has been appealed.
 - A suspension follows a player to a new club, whose games count from the moment of the move. No games count while a player is released, and their last club still handles their cases.
+- A player who is added counts as having been with that club all along, so they're on its earlier sheets, and a ruling can name one of those games.
 - A postponed game stays in the schedule as postponed. Its make-up is a new game, which counts when it's played.
 - A mark can be taken back, and the counts follow. A postponement can't once its make-up is scheduled.
 - Inviting someone again sends a new link. It's refused if it leaves out a club that's already theirs.

@@ -98,7 +98,7 @@ pub GameIndexes is store.Indexes<Text, Game> {
     if game.status is :scheduled { @unmarked.add(game.starts) }
     if game.makes_up is some(postponed) { @make_up.add_unique(postponed) }
 
-    // A game that's entered twice would otherwise count twice.
+    // A game that's entered twice for the same time would otherwise count twice.
     if game.status is not :postponed {
       @booking.add_unique((game.home, game.starts))
       @booking.add_unique((game.away, game.starts))

@@ -68,7 +68,8 @@ pub fn played_games_have_begun(before: State, after: State, tx: Tx) -> Bool {
   )
 }
 
-// Otherwise a game that has counted could be slid out of an appeal, or given to another club.
+// So a game can't be slid out of an appeal, or given to another club, until its mark has been taken
+// back, which the log shows.
 pub fn marked_games_stay(before: State, after: State) -> Bool {
   after.games.all_changes(before.games, (_, old_game, new_game) => {
     was = old_game else return true

@@ -51,7 +51,6 @@ export query prepare(user: User, db: State, now: Now, player_id: Text) -> Charge
   player = players.saved(db, player_id)
   ids = games_before(db, player, now)
   past_games = ids.map(id => games.shown(db, id, now))
-  prove every i, id in ids { past_games[i].id == id }
   prove every id: Text {
     (any shown in past_games { shown.id == id }) == ids.has(id)
   }

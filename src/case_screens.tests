@@ -218,7 +218,7 @@ test "a ruling can name a game from early in the season" {
     for day in 2..=13 { _ = league.schedule(march(day)) }
     wait_until(march(13, hour: 22))
     tab = league.rita.open_tab("/players/{league.eli}/suspend")
-    tab.type("Where it happened", "Mon, Mar 1: Snipes at Herons")
+    tab.type("Where it happened", "Mar 1, 2027: Snipes at Herons")
     tab.type("Offence", "High stick")
     tab.click("Suspend")
     expect tab.is_visible("Commissioners who belong to Herons or Snipes can't decide this case.")

@@ -5,7 +5,6 @@ import router
 import ../../src/rulings { Charge }
 import ./case_actions { Writing }
 import ./case_parts { StatusBadge, length_text }
-import ./dates
 import ./game_parts { matchup }
 import ./layout { Field, Shell }
 import ./parts { FormButtons, PlayerLabel }
@@ -63,7 +62,7 @@ view RulingForm(charge: Charge) {
             <option value={@game_id}>"That game was moved or removed. Choose again"</option>
           }
           for game in charge.past_games {
-            <option value={game.id}>"{dates.short_day(game.slot.date)}: {matchup(game)}"</option>
+            <option value={game.id}>"{locale.date(game.slot.date)}: {matchup(game)}"</option>
           }
           <option value="">"Away from a game"</option>
         </select>

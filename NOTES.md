@@ -1,19 +1,12 @@
 # Notes
 
 ## Open questions about the spec
-Questions 3, 7 and 8 each let a suspended player take the floor without sitting out, so they need an answer before a release.
+TICKET.md answers these four, which aren't built yet.
 
-1. **A player has two suspensions, and only one is under appeal. Does a game count?** The brief says that a game never counts if it was "played during their appeal". We take that to mean the appeal of that suspension. The other one still keeps the player off the floor, so the game counts toward it. Otherwise a player would either sit out for nothing, or get back on the floor by appealing the lesser of two rulings. Read word for word, the brief says that it counts toward neither.
-2. **Which clubs does a case involve?** We take the wider reading: the player's club, both clubs in the game where it happened, the club that appealed, and any club that the player now plays for. That leaves out the club that they play next. It also relies on the ruling naming its game, so an opponent's commissioner can rule by choosing "Away from a game". The alternative is that another commissioner confirms any ruling that names no game.
-3. **May a commissioner enter, move and mark their own club's games?** We allow it, since a game isn't a case, and a small league may have nobody else at the arena. But one commissioner can then end their own player's suspension alone, by entering games that never happened, or by moving one out of an appeal. The log shows it, and any commissioner can take a mark back. The alternative is that someone else marks a club's games while it has a player suspended.
-4. **What if no commissioner can hear an appeal?** It stays open, and the player may play. The case says so, and asks the admin to appoint someone. Nobody can override the rule.
-5. **Is there a deadline to appeal?** The brief gives none, so a suspension can be appealed for as long as it has games left.
-6. **May a commissioner release their own club's player?** We allow it, and don't call it a move, since it uses up no games and the player's cases still involve that club. Someone else has to bring the player back, or move them on, but see question 7.
-7. **How does the league know that two entries are one person?** It doesn't. If a suspended player's new club uses Add players and not Move, they get a clean record and are cleared to play. A commissioner can do that for their own club too, or swap the names and numbers of a suspended player and a teammate. It's all logged. The alternatives are a registration number for each player, or refusing the name of anyone who has games left, and leaving a suspended player's name to an officer from another club.
-8. **Should a corrected mark change games that have since been played?** It does. If the game that ended a suspension turns out to have been postponed, the next one counts as sat out, though its sheet had cleared the player that night. The other way round, a game that they missed only because an earlier one wasn't marked isn't credited. The alternative is to save who was out when a game is marked, and count only those games.
-9. **How close together can a club's games be?** Only the very same time is refused, since tournaments have several in a day. So a game that's entered at both 7:00 and 7:30 counts twice if both are marked. The alternative is a shortest gap, such as an hour.
-10. **May a coach withdraw an appeal?** The brief only says that it lasts until another commissioner rules. We allow it, so a coach can pick a stretch of games for the player to play, by appealing before it and withdrawing after. After a trade, it's the new club's coach who can withdraw. The alternative is that only a decision ends an appeal.
-11. **May an admin name themselves as a club's coach?** We allow it, since the only admin may really be one. So an admin can read any case's file, or use up its one appeal, by doing that first. It's logged. The alternative is that another admin has to set their clubs.
+- **May a commissioner enter, move and mark their own club's games?** We allow it, since a game isn't a case, and a small league may have nobody else at the arena. But one commissioner can then end their own player's suspension alone, by entering games that never happened, or by moving one out of an appeal. The log shows it, and any commissioner can take a mark back. The alternative is that someone else marks a club's games while it has a player suspended.
+- **How does the league know that two entries are one person?** It doesn't. If a suspended player's new club uses Add players and not Move, they get a clean record and are cleared to play. A commissioner can do that for their own club too, or swap the names and numbers of a suspended player and a teammate. It's all logged. The alternatives are a registration number for each player, or refusing the name of anyone who has games left, and leaving a suspended player's name to an officer from another club.
+- **Should a corrected mark change games that have since been played?** It does. If the game that ended a suspension turns out to have been postponed, the next one counts as sat out, though its sheet had cleared the player that night. The other way round, a game that they missed only because an earlier one wasn't marked isn't credited. The alternative is to save who was out when a game is marked, and count only those games.
+- **How close together can a club's games be?** Only the very same time is refused, since tournaments have several in a day. So a game that's entered at both 7:00 and 7:30 counts twice if both are marked. The alternative is a shortest gap, such as an hour.
 
 ## Rules that must always hold
 
@@ -31,7 +24,7 @@ A case's *file* is what people wrote: the commissioner's report, the grounds of 
 ### Counting games
 - A game serves at most one of a player's suspensions.
 - A game never counts if it was postponed, or hasn't been marked as played.
-- A game never counts toward a suspension that was under appeal when the game began.
+- A game never counts toward a suspension that was under appeal when the game began. The brief's "their appeal" means that suspension's appeal, so the game can still count toward another.
 - A game never counts toward a suspension that was handed down after the game began.
 - A played game counts whenever a suspension was in force for it, and no more games count than were given.
 - A player may play just when none of their suspensions is in force. An appeal pauses one until it's decided or withdrawn.
@@ -39,10 +32,11 @@ A case's *file* is what people wrote: the commissioner's report, the grounds of 
 
 ### Deciding cases
 - Only a commissioner suspends a player, rescinds a suspension or decides an appeal, and does so in their own name.
-- No commissioner decides a case that involves their own club.
+- No commissioner decides a case that involves their own club. A case involves the player's club at the ruling, both clubs in any game that it names, the club that appealed, and the club that the player is with now. One that's "Away from a game" involves no opponent.
 - No commissioner hears an appeal of their own ruling, or withdraws it as the player's coach.
 - Nobody decides an appeal that they made, even once they've left the club.
-- Only a coach of the player's club can appeal, or withdraw the appeal.
+- Nobody can override those rules. If no commissioner can hear an appeal, it stays open and the suspension stays paused. The case says so, and asks the admin to appoint someone.
+- Only a coach of the player's club can appeal, or withdraw the appeal. After a move, that's the new club's coach.
 - An appeal names the club whose coach made it, and the case involves that club from then on.
 - A suspension is appealed at most once, and a decision is final.
 - An appeal never makes a suspension longer.
@@ -67,11 +61,14 @@ A case's *file* is what people wrote: the commissioner's report, the grounds of 
 - A player's suspensions are served one after another, oldest first.
 - A suspension is for 1 to 99 games.
 - Games that were served before a suspension was reduced, overturned or rescinded stay with it, and aren't credited to another.
-- A withdrawn appeal uses up the suspension's one appeal.
+- An appeal has no deadline. A suspension can be appealed for as long as it has games left.
+- A coach may withdraw an appeal at any time before it's decided. That uses up the suspension's one appeal.
 - The commissioner who made a ruling can rescind it, as for a mistake, unless it has been appealed.
 - A suspension follows a player to a new club, whose games count from the moment of the move. No games count while a player is released, and their last club still handles their cases.
+- A commissioner may release their own club's player, which isn't a move. Someone else has to bring the player back, or move them on.
 - A player who is added counts as having been with that club all along, so they're on its earlier sheets, and a ruling can name one of those games.
 - A postponed game stays in the schedule as postponed. Its make-up is a new game, which counts when it's played.
 - A mark can be taken back, and the counts follow. A postponement can't once its make-up is scheduled.
+- An admin may name themselves as a club's coach, and can then appeal and read files as any coach can. It's logged.
 - Inviting someone again sends a new link. It's refused if it leaves out a club that's already theirs.
 - No two clubs share a name, and no two players on a roster share a number.

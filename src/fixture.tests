@@ -1,5 +1,5 @@
 // A small league for scenes to start from. They begin at 4 AM on Monday, March 1, 2027.
-import calls { Seen }
+import calls { Edit, Seen }
 import time
 import server/scenarios { TestClient, wait }
 import ./account { signed_in }
@@ -8,8 +8,9 @@ import ./clubs { add_club }
 import ./games { Period, ShownGame, Slot }
 import ./league { GameStatus }
 import ./league_clock
+import ./log { LogPage }
 import ./people { TiesDetails, invited }
-import ./players { add_player }
+import ./players { PlayerDetails, ShownPlayer, add_player, seen_player }
 import ./record { Progress, Verdict }
 import ./scheduling
 
@@ -43,6 +44,19 @@ pub fn new_league() -> League {
   }
 }
 
+// Sam Hill takes number 9 from Eli, and it's then 10 AM. Returns his id.
+pub fn League.add_sam(self) -> Text {
+  @edit_player(@admin, @eli, "Eli", 4)
+  wait_until(march(1, hour: 10))
+  add_player(@admin, @herons, "Sam Hill", 9)
+}
+
+pub fn League.edit_player(self, officer: TestClient, id: Str, name: Str, number: Int) {
+  player = copy seen_player(@admin, id).value
+  was = PlayerDetails { name: player.name, number: player.number }
+  _ = officer.send(Server.players.update(id, Edit.of(was, PlayerDetails { name, number })))
+}
+
 // A time on a day in March.
 pub fn march(day: Int, hour: Int = 19) -> Slot {
   Slot {
@@ -66,8 +80,26 @@ pub fn League.game(self, id: Str) -> ShownGame {
   all_games.first_where(game => game.id == id) else panic("not listed")
 }
 
-pub fn League.mark(self, id: Str, status: GameStatus) {
-  @rita.send(Server.scheduling.mark(Seen.of(@game(id).version), status))
+pub fn League.mark(self, id: Str, status: GameStatus) { @mark_as(@rita, id, status) }
+
+pub fn League.mark_as(self, commissioner: TestClient, id: Str, status: GameStatus) {
+  commissioner.send(Server.scheduling.mark(Seen.of(@game(id).version), status))
+}
+
+// Returns why a request was refused, having checked that it saved and logged nothing.
+pub fn League.refusal(self, request: fn() fails calls.CallError) -> Text {
+  before = @book()
+  request() catch e {
+    expect @book() == before
+    return e.message
+  }
+
+  panic("it was accepted")
+}
+
+fn League.book(self) -> (List<ShownGame>, List<ShownPlayer>, LogPage) {
+  all_games = Period.all.flat_map(period => @rita.send(Server.games.list(period)))
+  (all_games, @rita.send(Server.players.list()), @rita.send(Server.log.newest(none)))
 }
 
 // Each line of a case's ledger, as the day in March and its verdict.

@@ -172,6 +172,18 @@ pub fn Record.games_to_sit(self) -> Int {
     .sum(it => it.left)
 }
 
+// The games that have counted toward any of their suspensions, by id, in order.
+pub fn Record.counted_games(self) -> List<Text> {
+  claim every id: Text { result.has(id) == @has_counted(id) }
+
+  var ids = List<Text>()
+  for i, id in @game_ids {
+    if @counted[i] is not none { ids.push(id) }
+  }
+
+  ids
+}
+
 // The next game that they'll be free for, if every scheduled game before it is played.
 pub fn Record.first_game_back(self, now: Moment) -> Text? {
   claim result == @first_free_game(now)
@@ -351,6 +363,10 @@ spec fn could_serve(game: Game, case: Case) -> Bool {
   game.status is :played
     and case.ruling.made.at <= game.starts
     and not counting.is_during_appeal(case, game.starts)
+}
+
+spec fn Record.has_counted(self, game_id: Text) -> Bool {
+  any i, id in @game_ids { id == game_id and @counted[i] is not none }
 }
 
 spec fn Record.games_served(self, c: Int) -> Int { @counted.count(it => it == c) }

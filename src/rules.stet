@@ -2,6 +2,7 @@
 // They share no code with access.stet, so that one slip can't change both.
 import server/saved_state { Tx }
 import ./league { Game, Player, Spell, Stamp, Ties }
+import ./record
 import ./roles { Role }
 import ./state { State }
 
@@ -58,6 +59,19 @@ fn is_tied_to(ties: Ties, club: Text) -> Bool { ties.coaches == club or ties.bel
 
 pub fn commissioners_keep_schedule(before: State, after: State, tx: Tx) -> Bool {
   after.games.all_changes(before.games, (_, _, _) => is_commissioner(tx))
+}
+
+// A game only counts while it's marked as played, so a change to any other needs no recount.
+pub fn marks_are_impartial(before: State, after: State, tx: Tx) -> Bool {
+  ties = before.ties.get(tx.user_id) else return true
+  leaves_played_games = after.games.all_changes(before.games, (_, old_game, new_game) => {
+    old_game?.status is not some(:played) and new_game?.status is not some(:played)
+  })
+
+  leaves_played_games or before.players.all().to_list().all(((id, player)) => {
+    not is_tied_to(ties, player.club)
+      or record.of(before, id).counted_games() == record.of(after, id).counted_games()
+  })
 }
 
 pub fn played_games_have_begun(before: State, after: State, tx: Tx) -> Bool {

@@ -80,6 +80,12 @@ pub State is saved_state.Stored {
     )
     proved require kept_schedule
 
+    kept_counts = tx.keeps_rule(
+      "no commissioner changes which games have counted for their own club's player",
+      rules.marks_are_impartial(before, after, tx),
+    )
+    proved require kept_counts
+
     kept_marks = tx.keeps_rule(
       "no game is marked as played before it begins",
       rules.played_games_have_begun(before, after, tx),

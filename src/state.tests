@@ -140,6 +140,28 @@ fn may_save(before: State, id: Str, game: Game) -> Bool {
 
 const friendly = Game { home: "snipes", away: "eels", starts: earlier + 24h, arena: "The rink" }
 
+test "no commissioner changes which games have counted for their own club's player" {
+  var before = small_league()
+  before.ties.put("hank", Ties { belongs_to: ["snipes", "herons"] })
+  if each(false, true) {
+    spell = Spell { club: "herons", until: now - 1h }
+    before.players.put("eli", Player { ..eli, is_released: true, earlier: [spell] })
+  }
+
+  // Only a game of the Herons' that's played after the rulings counts.
+  game = Game { ..friendly, home: each("herons", "snipes"), starts: earlier + each(2h, 24h) }
+  (was, status) = (each(GameStatus.scheduled, :played), each(GameStatus.played, :postponed))
+  before.games.put("2", Game { ..game, status: was })
+  is_recounted =
+    game.home == "herons" and game.starts > earlier + 3h and (was is :played) != (status is :played)
+
+  user_id = each("cora", "hank", "otter", "rita")
+  expect is_allowed_in(before, user_id, :commissioner, db => db.games.put("2", Game {
+    ..game,
+    status,
+  })) == (not is_recounted or user_id == "otter" or user_id == "rita")
+}
+
 test "a marked game keeps its time and its clubs, and isn't removed" {
   var before = small_league()
   game = Game { ..friendly, status: each(GameStatus.scheduled, :played, :postponed) }

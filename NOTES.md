@@ -1,9 +1,8 @@
 # Notes
 
 ## Open questions about the spec
-TICKET.md answers these four, which aren't built yet.
+TICKET.md answers these three, which aren't built yet.
 
-- **May a commissioner enter, move and mark their own club's games?** We allow it, since a game isn't a case, and a small league may have nobody else at the arena. But one commissioner can then end their own player's suspension alone, by entering games that never happened, or by moving one out of an appeal. The log shows it, and any commissioner can take a mark back. The alternative is that someone else marks a club's games while it has a player suspended.
 - **How does the league know that two entries are one person?** It doesn't. If a suspended player's new club uses Add players and not Move, they get a clean record and are cleared to play. A commissioner can do that for their own club too, or swap the names and numbers of a suspended player and a teammate. It's all logged. The alternatives are a registration number for each player, or refusing the name of anyone who has games left, and leaving a suspended player's name to an officer from another club.
 - **Should a corrected mark change games that have since been played?** It does. If the game that ended a suspension turns out to have been postponed, the next one counts as sat out, though its sheet had cleared the player that night. The other way round, a game that they missed only because an earlier one wasn't marked isn't credited. The alternative is to save who was out when a game is marked, and count only those games.
 - **How close together can a club's games be?** Only the very same time is refused, since tournaments have several in a day. So a game that's entered at both 7:00 and 7:30 counts twice if both are marked. The alternative is a shortest gap, such as an hour.
@@ -45,6 +44,7 @@ A case's *file* is what people wrote: the commissioner's report, the grounds of 
 
 ### Keeping the league
 - Only a commissioner changes the schedule.
+- No commissioner's change to the schedule changes which games have counted for their own club's player, whichever clubs were in the game. That's anyone on its roster, or whose last club it was when they were released. Another commissioner has to do it, and if there's none, the game waits. Every other change stays open to them.
 - No game is marked as played before it begins.
 - No club has two games that begin at the same time.
 - While a game is marked, it keeps its time and its clubs, and isn't removed. A game that a case arose from always does.

@@ -5,6 +5,7 @@ import server/backend { Tx, User }
 import server/private_rows
 import ./case_rules { has_stake, is_players_coach, is_privy }
 import ./discipline { Case, Paper, Stage }
+import ./record
 import ./roles
 import ./roles { Role }
 import ./state { State }
@@ -52,6 +53,26 @@ pub fn permit_move(db: State, actor: Actor, from_club: Text, to_club: Text) {
   has_interest = is_own_club(db, actor.id, from_club) or is_own_club(db, actor.id, to_club)
   if actor.decides_cases() and has_interest {
     fail calls.forbidden("Someone else has to move a player to or from your own club.")
+  }
+}
+
+// Otherwise a commissioner could clear their own player with games that never happened. This takes
+// the book as it was and as the change would leave it.
+pub fn permit_recount(before: State, after: State, actor: Actor) {
+  // The rule on saved data would hold if every mark were refused, so this says which are let through.
+  claim succeeds == every (id, player) in before.players.entries() {
+    if is_own_club(before, actor.id, player.club) {
+      record.of(before, id).counted_games() == record.of(after, id).counted_games()
+    }
+  }
+
+  for (id, player) in before.players.all().to_list() {
+    if not is_own_club(before, actor.id, player.club) { continue }
+    if record.of(before, id).counted_games() != record.of(after, id).counted_games() {
+      fail calls.forbidden(
+        "That would change which games have counted for {player.name}, of your own club, so another commissioner has to do it."
+      )
+    }
   }
 }
 

@@ -42,8 +42,8 @@ type Step =
   | decide(Commissioner, Pick, Ruled)
   | move(Commissioner, Who, Team)
   | release(Who)
-  | play(Team)
-  | skip(Team, Unplayed)
+  | play(Commissioner, Team)
+  | skip(Commissioner, Team, Unplayed)
   | off_season
 
 type Steps = List<Step> where it.size <= 24
@@ -83,6 +83,12 @@ fn Clerk.availability(self, who: Who) -> Availability {
 
 fn Clerk.roster(self, team: Team) -> List<Who> {
   Who.all.filter(who => @seats[Int(who)] == Seat { club: team })
+}
+
+// Whether a game tonight would count for a player of this commissioner's club.
+fn Clerk.would_serve_own(self, judge: Commissioner, idle: Team) -> Bool {
+  club = judge.club else return false
+  club != idle and @roster(club).any(who => @availability(who) is :sitting_out)
 }
 
 fn Clerk.hold(edit self, game: Text, idle: Team, is_played: Bool) {
@@ -155,9 +161,9 @@ fn Trial.take_step(edit self, step: Step) {
     :decide(by, pick, ruled) => if @picked(pick) is some(c) { @decide(by, c, ruled) }
     :move(by, who, team) => @move(by, who, team)
     :release(who) => @release(who)
-    :play(idle) => @hold(idle, :played)
-    :skip(idle, :postponed) => @hold(idle, :postponed)
-    :skip(idle, :unmarked) => @hold(idle, :scheduled)
+    :play(by, idle) => @hold(by, idle, :played)
+    :skip(by, idle, :postponed) => @hold(by, idle, :postponed)
+    :skip(by, idle, :unmarked) => @hold(by, idle, :scheduled)
     :off_season => {}
   }
 }
@@ -253,17 +259,23 @@ fn Trial.release(edit self, who: Who) {
   @clerk.seats[Int(who)].is_released = true
 }
 
-fn Trial.hold(edit self, idle: Team, status: GameStatus) {
+fn Trial.hold(edit self, by: Commissioner, idle: Team, status: GameStatus) {
   [home, away] = Team.all.filter(team => team != idle) else never
   slot = @slot()
   var id = ""
-  is_saved = @send("rita", :commissioner, (db, tx) => {
+  expect @send(by.name, :commissioner, (db, tx) => {
     id = scheduling.add(edit db, edit tx, home.name, away.name, slot)
-    scheduling.mark(edit db, edit tx, Seen.of(GameVersion { id, revision: 1 }), status)
   })
 
-  expect is_saved
+  is_saved = @mark(by, id, status)
+  expect is_saved == not (status is :played and @clerk.would_serve_own(by, idle))
+  if not is_saved { expect @mark(:rita, id, status) }
   if status is not :postponed { @clerk.hold(id, idle, is_played: status is :played) }
+}
+
+fn Trial.mark(edit self, by: Commissioner, id: Text, status: GameStatus) -> Bool {
+  seen = Seen.of(GameVersion { id, revision: 1 })
+  @send(by.name, :commissioner, (db, tx) => scheduling.mark(edit db, edit tx, seen, status))
 }
 
 // ## What people read
@@ -333,7 +345,7 @@ test "every count, sheet and refusal agrees with the clerk's" (steps: Steps) {
 test "and they agree once a traded player's new club has appealed" (steps: Steps) {
   set_time_limit(2m)
   start: List<Step> = [
-    :suspend(:rita, :eli, 3), :play(:snipes), :move(:rita, :eli, :snipes), :appeal(0),
+    :suspend(:rita, :eli, 3), :play(:rita, :snipes), :move(:rita, :eli, :snipes), :appeal(0),
   ]
   play_season(start + [:move(:rita, :eli, :otters)] + steps)
 }

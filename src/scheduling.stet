@@ -69,12 +69,17 @@ export mutation mark(edit db: State, edit tx: Tx, seen: Seen<GameVersion>, statu
   }
 
   if game.status is :postponed { check_clubs_are_free(db, id, game) }
+  before = copy db
   db.games.put(id, Game { ..game, status, revision: game.revision + 1 })
   log.record(edit db, edit tx, match status {
     :played => "marked {describe(db, game)} as played"
     :postponed => "postponed {describe(db, game)}"
     :scheduled => "took back the mark on {describe(db, game)}"
   })
+
+  if status is :played or game.status is :played {
+    access.permit_recount(before, db, access.author(tx))
+  }
 }
 
 export mutation remove(edit db: State, edit tx: Tx, seen: Seen<GameVersion>) {

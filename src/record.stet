@@ -147,7 +147,14 @@ pub fn Record.availability(self, now: Moment) -> Availability {
 
   if counting.barring(@cases, @counted, present) is not none { return :sitting_out }
   if @is_missing_a_game(now) { return :sitting_out }
-  if @numbers.any(number => @progress(number).left > 0) { :on_appeal } else { :may_play }
+  if @has_games_left() { :on_appeal } else { :may_play }
+}
+
+// Whether any suspension has games left, even one that's under appeal.
+pub fn Record.has_games_left(self) -> Bool {
+  claim result == any c in 0..@cases.size { @games_left(c) > 0 }
+
+  @numbers.any(number => @progress(number).left > 0)
 }
 
 // A game is taken to be over after this long, even if nobody has marked it.

@@ -1,7 +1,7 @@
 // The rules that every change has to keep, whichever mutation makes it. state.stet names each one.
 // They share no code with access.stet, so that one slip can't change both.
 import server/saved_state { Tx }
-import ./league { Game, Player, Spell, Stamp, Ties }
+import ./league { Game, Player, Spell, Stamp, Ties, is_same_name }
 import ./record
 import ./roles { Role }
 import ./state { State }
@@ -52,6 +52,29 @@ pub fn trades_are_impartial(before: State, after: State, tx: Tx) -> Bool {
     not is_moved
       or not is_commissioner(tx)
       or not (is_tied_to(ties, was.club) or is_tied_to(ties, player.club))
+  })
+}
+
+// A sheet is read by name, so a second entry would be a clean record.
+pub fn suspended_names_are_kept(before: State, after: State) -> Bool {
+  after.players.all_changes(before.players, (id, old_player, new_player) => {
+    player = new_player else return true
+    old_player?.name == player.name or before.players.all().to_list().all(((other_id, other)) => {
+      other_id == id
+        or not is_same_name(other.name, player.name)
+        or not record.of(before, other_id).has_games_left()
+    })
+  })
+}
+
+pub fn renamings_are_impartial(before: State, after: State, tx: Tx) -> Bool {
+  after.players.all_changes(before.players, (id, old_player, new_player) => {
+    (some(was), some(player)) = (old_player, new_player) else return true
+    ties = before.ties.get(tx.user_id) else return true
+    (was.name == player.name and was.number == player.number)
+      or not is_commissioner(tx)
+      or not is_tied_to(ties, was.club)
+      or not record.of(before, id).has_games_left()
   })
 }
 

@@ -74,6 +74,18 @@ pub State is saved_state.Stored {
     )
     proved require kept_trades
 
+    kept_names = tx.keeps_rule(
+      "nobody is added or renamed under the name of another player who has games left",
+      rules.suspended_names_are_kept(before, after),
+    )
+    proved require kept_names
+
+    kept_renamings = tx.keeps_rule(
+      "no commissioner changes the name or number of their own club's player who has games left",
+      rules.renamings_are_impartial(before, after, tx),
+    )
+    proved require kept_renamings
+
     kept_schedule = tx.keeps_rule(
       "only a commissioner changes the schedule",
       rules.commissioners_keep_schedule(before, after, tx),

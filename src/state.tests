@@ -115,8 +115,47 @@ test "no commissioner brings a released player back to their own club" {
     == (user_id == "otter" or user_id == "rita")
   expect is_allowed_in(before, user_id, :admin, db => db.players.put("eli", back))
 
+  // Renaming him isn't a move, so it's open to them all once he has no games left.
+  for number in [1, 2] { before.cases.remove(number) }
   renamed = Player { ..released, name: "Elijah" }
   expect is_allowed_in(before, user_id, :commissioner, db => db.players.put("eli", renamed))
+}
+
+// Eli's first suspension is rescinded, so his only games left are those under appeal, if any.
+fn league_where_eli(has_games_left: Bool) -> State {
+  var db = small_league()
+  review(edit db, :rescinded(stamp("rita", at: earlier + 4h)))
+  if not has_games_left { db.cases.remove(2) }
+  db
+}
+
+test "nobody is added or renamed under the name of another player who has games left" {
+  has_games_left = each(true, false)
+  var before = league_where_eli(has_games_left)
+  before.players.put("joe", Player { name: "Joe", number: 1, club: "otters" })
+  (id, twin) = (each("joe", "new"), Player { name: each("Eli", "e LI"), number: 2, club: "otters" })
+  expect is_allowed_in(before, "ann", :admin, db => db.players.put(id, twin)) != has_games_left
+  expect is_allowed_in(before, "ann", :admin, db => db.players.put("eli", Player {
+    ..eli,
+    name: "ELI",
+  }))
+
+  before.players.put(id, twin)
+  expect is_allowed_in(before, "ann", :admin, db => db.players.put(id, Player {
+    ..twin,
+    number: 3,
+  }))
+}
+
+test "no commissioner changes the name or number of their own club's player who has games left" {
+  has_games_left = each(true, false)
+  var before = league_where_eli(has_games_left)
+  before.ties.put("hank", Ties { belongs_to: ["herons"] })
+  edited = each(Player { ..eli, name: "Elijah" }, Player { ..eli, number: 10 })
+  user_id = each("cora", "hank", "otter", "rita")
+  expect is_allowed_in(before, user_id, :commissioner, db => db.players.put("eli", edited))
+    == (not has_games_left or user_id == "otter" or user_id == "rita")
+  expect is_allowed_in(before, user_id, :admin, db => db.players.put("eli", edited))
 }
 
 test "only a commissioner changes the schedule" {

@@ -1,9 +1,8 @@
 # Notes
 
 ## Open questions about the spec
-TICKET.md answers these three, which aren't built yet.
+TICKET.md answers these two, which aren't built yet.
 
-- **How does the league know that two entries are one person?** It doesn't. If a suspended player's new club uses Add players and not Move, they get a clean record and are cleared to play. A commissioner can do that for their own club too, or swap the names and numbers of a suspended player and a teammate. It's all logged. The alternatives are a registration number for each player, or refusing the name of anyone who has games left, and leaving a suspended player's name to an officer from another club.
 - **Should a corrected mark change games that have since been played?** It does. If the game that ended a suspension turns out to have been postponed, the next one counts as sat out, though its sheet had cleared the player that night. The other way round, a game that they missed only because an earlier one wasn't marked isn't credited. The alternative is to save who was out when a game is marked, and count only those games.
 - **How close together can a club's games be?** Only the very same time is refused, since tournaments have several in a day. So a game that's entered at both 7:00 and 7:30 counts twice if both are marked. The alternative is a shortest gap, such as an hour.
 
@@ -50,6 +49,8 @@ A case's *file* is what people wrote: the commissioner's report, the grounds of 
 - While a game is marked, it keeps its time and its clubs, and isn't removed. A game that a case arose from always does.
 - Only a postponed game has a make-up, and it stays postponed while it has one, so the two can't both count. A make-up has the same clubs, and stays tied to its game.
 - No commissioner moves a player to or from their own club. That includes bringing back a player whom it released.
+- Nobody is added or renamed under the name of another player who has games left, even one who is under appeal or released. Capitals and spaces make no difference.
+- No commissioner changes the name or number of their own club's player while that player has games left.
 - Only an admin says who belongs to which club.
 - Every change to a case, a game, a player or someone's clubs is logged.
 
@@ -71,4 +72,5 @@ A case's *file* is what people wrote: the commissioner's report, the grounds of 
 - A mark can be taken back, and the counts follow. A postponement can't once its make-up is scheduled.
 - An admin may name themselves as a club's coach, and can then appeal and read files as any coach can. It's logged.
 - Inviting someone again sends a new link. It's refused if it leaves out a club that's already theirs.
+- Namesakes who are already in the book stay, and their numbers can be changed. Retyping a name with other capitals or spaces is a renaming, so it waits until the namesake has no games left.
 - No two clubs share a name, and no two players on a roster share a number.

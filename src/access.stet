@@ -5,6 +5,7 @@ import server/backend { Tx, User }
 import server/private_rows
 import ./case_rules { has_stake, is_players_coach, is_privy }
 import ./discipline { Case, Paper, Stage }
+import ./league { Player }
 import ./record
 import ./roles
 import ./roles { Role }
@@ -53,6 +54,16 @@ pub fn permit_move(db: State, actor: Actor, from_club: Text, to_club: Text) {
   has_interest = is_own_club(db, actor.id, from_club) or is_own_club(db, actor.id, to_club)
   if actor.decides_cases() and has_interest {
     fail calls.forbidden("Someone else has to move a player to or from your own club.")
+  }
+}
+
+// Otherwise a commissioner could pass off their own suspended player as a teammate.
+pub fn permit_renaming(db: State, actor: Actor, player_id: Str, player: Player) {
+  has_interest = actor.decides_cases() and is_own_club(db, actor.id, player.club)
+  if has_interest and record.of(db, player_id).has_games_left() {
+    fail calls.forbidden(
+      "{player.name} has games left, so someone else has to change the name or number of your own club's player."
+    )
   }
 }
 

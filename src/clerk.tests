@@ -1,6 +1,6 @@
 // Plays generated seasons through the real mutations and queries, beside a clerk who keeps the book
 // by hand from NOTES.md. The clerk counts down as things happen, and never looks at a date.
-import calls { Seen }
+import calls { Edit, Seen }
 import time
 import server/backend { Tx }
 import server/saved_state
@@ -12,6 +12,7 @@ import ./games { GameVersion, Slot }
 import ./league { Club, GameStatus, Player, Ties }
 import ./league_clock
 import ./players
+import ./players { PlayerDetails }
 import ./record { Availability }
 import ./roles { Role }
 import ./rulings
@@ -42,6 +43,8 @@ type Step =
   | decide(Commissioner, Pick, Ruled)
   | move(Commissioner, Who, Team)
   | release(Who)
+  | enter_again(Who)
+  | renumber(Commissioner, Who)
   | play(Commissioner, Team)
   | skip(Commissioner, Team, Unplayed)
   | off_season
@@ -161,6 +164,8 @@ fn Trial.take_step(edit self, step: Step) {
     :decide(by, pick, ruled) => if @picked(pick) is some(c) { @decide(by, c, ruled) }
     :move(by, who, team) => @move(by, who, team)
     :release(who) => @release(who)
+    :enter_again(who) => @enter_again(who)
+    :renumber(by, who) => @renumber(by, who)
     :play(by, idle) => @hold(by, idle, :played)
     :skip(by, idle, :postponed) => @hold(by, idle, :postponed)
     :skip(by, idle, :unmarked) => @hold(by, idle, :scheduled)
@@ -257,6 +262,29 @@ fn Trial.release(edit self, who: Who) {
   is_saved = @send("admin", :admin, (db, tx) => players.release(edit db, edit tx, seen))
   expect is_saved != @clerk.seats[Int(who)].is_released
   @clerk.seats[Int(who)].is_released = true
+}
+
+// These two are tried on a copy of the book, since the clerk keeps no names or numbers.
+fn Trial.enter_again(self, who: Who) {
+  var trial = copy self
+  details = PlayerDetails { name: who.name.upper_ascii(), number: 50 }
+  is_saved = trial.send("admin", :admin, (db, tx) => {
+    _ = players.add(edit db, edit tx, "otters", details)
+  })
+
+  expect is_saved == (@clerk.availability(who) is :may_play)
+}
+
+fn Trial.renumber(self, by: Commissioner, who: Who) {
+  var trial = copy self
+  was = PlayerDetails { name: who.name, number: Int(who) }
+  change = Edit.of(was, PlayerDetails { ..was, number: 50 })
+  is_saved = trial.send(by.name, :commissioner, (db, tx) => {
+    _ = players.update(edit db, edit tx, who.name, change)
+  })
+
+  expect is_saved
+    == (by.club != @clerk.seats[Int(who)].club or @clerk.availability(who) is :may_play)
 }
 
 fn Trial.hold(edit self, by: Commissioner, idle: Team, status: GameStatus) {

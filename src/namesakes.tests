@@ -1,4 +1,5 @@
 // A player who has games left can't shed them by getting a second entry, or a teammate's.
+import test_tabs { css }
 import server/scenarios
 import ./appeals { appeal_as }
 import ./fixture { League, march, new_league }
@@ -74,5 +75,28 @@ test "a namesake stays, and a commissioner leaves their own suspended player's e
     league.edit_player(admin, sam, "Samuel Hill", 9)
     standing = standing_of(league, sam)
     expect standing.player.name == "Samuel Hill" and standing.games_to_sit == 2
+  })
+}
+
+test "both forms say whose name it is, and take it with an initial" with test_tabs {
+  play(() => {
+    league = new_league()
+    _ = hand_down(league.rita, league.add_sam(), slashing(2))
+    tab = league.rita.open_tab("/clubs/{league.otters}")
+    tab.click("Add players")
+    tab.type("Name", "Sam Hill")
+    tab.type("Number", "9")
+    tab.click("Add to roster")
+    expect tab.has_text(css("dialog"), "Sam Hill, of Herons, has games left.")
+    tab.type("Name", "Sam T. Hill")
+    tab.click("Add to roster")
+    expect tab.is_visible("Added to the roster.")
+
+    tab.visit("/players/{league.eli}")
+    tab.click("Change Eli")
+    tab.click("Edit name or number")
+    tab.type("Name", "Sam Hill")
+    tab.click("Save")
+    expect tab.has_text(css("dialog"), "Sam Hill, of Herons, has games left.")
   })
 }

@@ -4,8 +4,9 @@ import server/backend { Tx, User }
 import ./access
 import ./clubs
 import ./clubs { ShownClub }
-import ./league { JerseyNumber, Name, Player, Spell }
+import ./league { JerseyNumber, Name, Player, Spell, is_same_name }
 import ./log
+import ./record
 import ./state { State }
 
 pub data PlayerDetails { name: Name, number: JerseyNumber }
@@ -65,6 +66,7 @@ export mutation add(edit db: State, edit tx: Tx, club_id: Text, details: PlayerD
   access.permit(tx.role, :keep_rosters)
   club_name = clubs.name_of(db, club_id)
   id = tx.new_id()
+  check_name(db, id, details.name)
   check_number(db, id, club_id, details.number)
   db.players.insert(id, Player { name: details.name, number: details.number, club: club_id })
   log.record(edit db, edit tx, "added {details.name} to {club_name}")
@@ -79,7 +81,10 @@ export mutation update(
 ) -> PlayerDetails {
   access.permit(tx.role, :keep_rosters)
   player = saved(db, id)
-  details = change.over(PlayerDetails { name: player.name, number: player.number })
+  was = PlayerDetails { name: player.name, number: player.number }
+  details = change.over(was)
+  if details != was { access.permit_renaming(db, access.author(tx), id, player) }
+  if details.name != player.name { check_name(db, id, details.name) }
   if not player.is_released { check_number(db, id, player.club, details.number) }
   db.players.put(id, Player { ..player, name: details.name, number: details.number })
   if details.name != player.name {
@@ -127,6 +132,19 @@ export mutation release(edit db: State, edit tx: Tx, seen: Seen<ShownPlayer>) {
 
 fn spells_until(player: Player, now: Moment) -> List<Spell> {
   player.earlier + [Spell { club: player.roster(), until: now }]
+}
+
+// A second entry would give a suspended player a clean record.
+fn check_name(db: State, player_id: Str, name: Str) {
+  for (id, other) in db.players.all().to_list() {
+    if id != player_id and is_same_name(other.name, name) and record.of(db, id).has_games_left() {
+      whose = if other.is_released { "released by" } else { "of" }
+      fail calls.invalid(
+        "{other.name}, {whose} {clubs.name_of(db, other.club)}, has games left. If this is the same person, use Move to a club on their page. If not, add something to the name, such as an initial.",
+        field: "name",
+      )
+    }
+  }
 }
 
 fn check_number(db: State, player_id: Str, club_id: Str, number: Int) {

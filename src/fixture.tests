@@ -58,10 +58,10 @@ pub fn League.edit_player(self, officer: TestClient, id: Str, name: Str, number:
 }
 
 // A time on a day in March.
-pub fn march(day: Int, hour: Int = 19) -> Slot {
+pub fn march(day: Int, hour: Int = 19, minute: Int = 0) -> Slot {
   Slot {
     date: time.Date.of(2027, 3, day) else panic("not a day in March"),
-    time: time.TimeOfDay.of(hour, 0, 0) else panic("not an hour"),
+    time: time.TimeOfDay.of(hour, minute, 0) else panic("not a time of day"),
     arena: "Riverside",
   }
 }

@@ -155,16 +155,18 @@ pub fn make_ups_match_their_games(before: State, after: State) -> Bool {
 
 fn has_same_clubs(a: Game, b: Game) -> Bool { a.home == b.home and a.away == b.away }
 
-// This doesn't use the index of bookings, which is what scheduling.stet and the store go by.
-pub fn clubs_play_one_at_a_time(before: State, after: State) -> Bool {
+// This doesn't use the index of bookings, which is what scheduling.stet and the store go by. A game
+// that keeps its place isn't tested, since an older book may have closer ones.
+pub fn games_are_an_hour_apart(before: State, after: State) -> Bool {
   after.games.all_changes(before.games, (id, old_game, new_game) => {
     game = new_game else return true
     if old_game is some(was) and was.status is not :postponed and is_same_fixture(was, game) {
       return true
     }
 
-    at_once = after.games.all_with_key(it => it.starts, game.starts).to_list()
-    at_once.all(((other_id, other)) => other_id == id or not clash(game, other))
+    (earliest, latest) = (game.starts - 1h, game.starts + 1h)
+    nearby = after.games.all_by(it => it.starts).after(earliest).before(latest).to_list()
+    nearby.all(((other_id, other)) => other_id == id or not clash(game, other))
   })
 }
 

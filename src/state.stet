@@ -123,8 +123,8 @@ pub State is saved_state.Stored {
     proved require kept_replays
 
     kept_bookings = tx.keeps_rule(
-      "no club has two games at the same time",
-      rules.clubs_play_one_at_a_time(before, after),
+      "no change brings two of a club's games within less than an hour of each other",
+      rules.games_are_an_hour_apart(before, after),
     )
     proved require kept_bookings
 

@@ -241,12 +241,19 @@ test "a make-up stays tied to its game, and has the same clubs" {
   expect not may_save(before, "3", Game { ..make_up, makes_up: none })
 }
 
-test "no club has two games at the same time" {
-  (before, at_once) = (small_league(), Game { ..friendly, starts: opener.starts })
+test "no change brings two of a club's games within less than an hour of each other" {
+  var before = small_league()
+  minutes = each(-60, -59, 0, 59, 60)
+  nearby = Game { ..friendly, starts: opener.starts + 1m * minutes }
   club = each("herons", "otters")
-  clashing = each(Game { ..at_once, home: club }, Game { ..at_once, away: club })
-  expect may_save(before, "2", at_once) and not may_save(before, "2", clashing)
+  clashing = each(Game { ..nearby, home: club }, Game { ..nearby, away: club })
+  expect may_save(before, "2", nearby)
   expect may_save(before, "2", Game { ..clashing, status: :postponed })
+
+  // It's new, it's moved, or its postponement is taken back.
+  was: Game? = each(none, Game { ..clashing, starts: now }, Game { ..clashing, status: :postponed })
+  if was is some(game) { before.games.put("2", game) }
+  expect may_save(before, "2", clashing) == (minutes.abs() == 60)
 }
 
 test "only an admin says who belongs to which club" {

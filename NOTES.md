@@ -1,10 +1,9 @@
 # Notes
 
 ## Open questions about the spec
-TICKET.md answers these two, which aren't built yet.
+TICKET.md answers this one, which isn't built yet.
 
 - **Should a corrected mark change games that have since been played?** It does. If the game that ended a suspension turns out to have been postponed, the next one counts as sat out, though its sheet had cleared the player that night. The other way round, a game that they missed only because an earlier one wasn't marked isn't credited. The alternative is to save who was out when a game is marked, and count only those games.
-- **How close together can a club's games be?** Only the very same time is refused, since tournaments have several in a day. So a game that's entered at both 7:00 and 7:30 counts twice if both are marked. The alternative is a shortest gap, such as an hour.
 
 ## Rules that must always hold
 
@@ -45,7 +44,7 @@ A case's *file* is what people wrote: the commissioner's report, the grounds of 
 - Only a commissioner changes the schedule.
 - No commissioner's change to the schedule changes which games have counted for their own club's player, whichever clubs were in the game. That's anyone on its roster, or whose last club it was when they were released. Another commissioner has to do it, and if there's none, the game waits. Every other change stays open to them.
 - No game is marked as played before it begins.
-- No club has two games that begin at the same time.
+- No change brings two of a club's games, neither one postponed, within less than an hour of each other. That goes for a new game, a make-up, a new time, and a postponement that's taken back. Exactly an hour is fine.
 - While a game is marked, it keeps its time and its clubs, and isn't removed. A game that a case arose from always does.
 - Only a postponed game has a make-up, and it stays postponed while it has one, so the two can't both count. A make-up has the same clubs, and stays tied to its game.
 - No commissioner moves a player to or from their own club. That includes bringing back a player whom it released.
@@ -69,6 +68,7 @@ A case's *file* is what people wrote: the commissioner's report, the grounds of 
 - A commissioner may release their own club's player, which isn't a move. Someone else has to bring the player back, or move them on.
 - A player who is added counts as having been with that club all along, so they're on its earlier sheets, and a ruling can name one of those games.
 - A postponed game stays in the schedule as postponed. Its make-up is a new game, which counts when it's played.
+- Games that were saved less than an hour apart stay, and can be marked, removed or given another arena. A new time for one has to leave the full hour.
 - A mark can be taken back, and the counts follow. A postponement can't once its make-up is scheduled.
 - An admin may name themselves as a club's coach, and can then appeal and read files as any coach can. It's logged.
 - Inviting someone again sends a new link. It's refused if it leaves out a club that's already theirs.

@@ -3,11 +3,11 @@
 import calls { Edit, Seen }
 import time
 import server/backend { Tx }
-import server/saved_state
 import ./appeals
 import ./appeals { Decision }
 import ./cases
 import ./discipline { Stage }
+import ./fixture { try_change }
 import ./games { GameVersion, Slot }
 import ./league { Club, GameStatus, Player, Ties }
 import ./league_clock
@@ -139,19 +139,13 @@ fn Trial.slot(self) -> Slot {
 
 fn Trial.now(self) -> Moment { league_clock.moment(@today, @slot().time) + 3h }
 
-// Makes a change as the server would, and returns whether it was accepted.
 fn Trial.send<E>(
   edit self,
   user: Str,
   role: Role,
   change: fn(edit State, edit Tx) fails E,
 ) -> Bool {
-  var after = copy @db, tx = saved_state.fake_tx(user, @now(), role.rank())
-  change(edit after, edit tx) catch _ { return false }
-  saved_state.run_rules(@db, after, edit tx)
-  expect tx.broken_rule is none
-  @db = take after
-  true
+  try_change(edit @db, user, role, @now(), change)
 }
 
 fn Trial.take_step(edit self, step: Step) {
@@ -298,7 +292,19 @@ fn Trial.hold(edit self, by: Commissioner, idle: Team, status: GameStatus) {
   is_saved = @mark(by, id, status)
   expect is_saved == not (status is :played and @clerk.would_serve_own(by, idle))
   if not is_saved { expect @mark(:rita, id, status) }
+  @enter_game_again(home, idle, is_postponed: status is :postponed)
   if status is not :postponed { @clerk.hold(id, idle, is_played: status is :played) }
+}
+
+// On a copy of the book, one of tonight's clubs is given a second game, just under an hour later.
+fn Trial.enter_game_again(self, club: Team, opponent: Team, is_postponed: Bool) {
+  var book = copy @db
+  slot = Slot { ..@slot(), time: time.TimeOfDay.of(19, 59, 0) else never }
+
+  // A fake Tx makes its ids from the time, so this comes a moment after the first game was entered.
+  expect is_postponed == try_change(edit book, "rita", :commissioner, @now() + 1s, (db, tx) => {
+    _ = scheduling.add(edit db, edit tx, opponent.name, club.name, slot)
+  })
 }
 
 fn Trial.mark(edit self, by: Commissioner, id: Text, status: GameStatus) -> Bool {

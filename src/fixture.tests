@@ -1,6 +1,8 @@
 // A small league for scenes to start from. They begin at 4 AM on Monday, March 1, 2027.
 import calls { Edit, Seen }
 import time
+import server/backend { Tx }
+import server/saved_state
 import server/scenarios { TestClient, wait }
 import ./account { signed_in }
 import ./cases
@@ -12,7 +14,9 @@ import ./log { LogPage }
 import ./people { TiesDetails, invited }
 import ./players { PlayerDetails, ShownPlayer, add_player, seen_player }
 import ./record { Progress, Verdict }
+import ./roles { Role }
 import ./scheduling
+import ./state { State }
 
 // Rita and Noah are commissioners with no club, and Hank is one who belongs to the Herons. Cora
 // coaches the Herons, for whom Eli plays.
@@ -117,4 +121,20 @@ pub fn League.play_on(self, day: Int) {
   game = @schedule(march(day))
   wait_until(march(day, hour: 22))
   @mark(game, :played)
+}
+
+// Changes a book in memory as the server would, and returns whether that was accepted.
+pub fn try_change<E>(
+  edit db: State,
+  user: Str,
+  role: Role,
+  now: Moment,
+  change: fn(edit State, edit Tx) fails E,
+) -> Bool {
+  var after = copy db, tx = saved_state.fake_tx(user, now, role.rank())
+  change(edit after, edit tx) catch _ { return false }
+  saved_state.run_rules(db, after, edit tx)
+  expect tx.broken_rule is none
+  db = take after
+  true
 }

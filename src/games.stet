@@ -60,6 +60,18 @@ pub fn unmarked(db: State, now: Moment) -> List<Text> {
   db.games.all_by(it => it.unmarked).through(now).keys()
 }
 
+// The games that begin after one moment and before another, with their ids.
+pub fn between(db: State, earliest: Moment, latest: Moment) -> List<(Text, Game)> {
+  claim every (id, game) in result { db.games.row(id) == game and earliest < game.starts < latest }
+  claim every id: Text {
+    if db.games.row(id) is some(game) and earliest < game.starts < latest {
+      any row in result { row.0 == id }
+    }
+  }
+
+  db.games.all_by(it => it.starts).after(earliest).before(latest).to_list()
+}
+
 pub type Period = upcoming | unmarked | past
 
 // Past games come newest first, and the rest oldest first.

@@ -1,6 +1,7 @@
 // The rules that every change has to keep, whichever mutation makes it. state.stet names each one.
 // They share no code with access.stet, so that one slip can't change both.
 import server/saved_state { Tx }
+import ./games
 import ./league { Game, Player, Spell, Stamp, Ties, is_same_name }
 import ./record
 import ./roles { Role }
@@ -155,8 +156,7 @@ pub fn make_ups_match_their_games(before: State, after: State) -> Bool {
 
 fn has_same_clubs(a: Game, b: Game) -> Bool { a.home == b.home and a.away == b.away }
 
-// This doesn't use the index of bookings, which is what scheduling.stet and the store go by. A game
-// that keeps its place isn't tested, since an older book may have closer ones.
+// A game that keeps its time isn't tested, since an older book may have closer ones.
 pub fn games_are_an_hour_apart(before: State, after: State) -> Bool {
   after.games.all_changes(before.games, (id, old_game, new_game) => {
     game = new_game else return true
@@ -164,8 +164,7 @@ pub fn games_are_an_hour_apart(before: State, after: State) -> Bool {
       return true
     }
 
-    (earliest, latest) = (game.starts - 1h, game.starts + 1h)
-    nearby = after.games.all_by(it => it.starts).after(earliest).before(latest).to_list()
+    nearby = games.between(after, game.starts - 1h, game.starts + 1h)
     nearby.all(((other_id, other)) => other_id == id or not clash(game, other))
   })
 }

@@ -46,7 +46,7 @@ export mutation move(edit db: State, edit tx: Tx, id: Text, change: Edit<Slot>) 
   slot = change.over(games.slot_of(game))
   check_can_alter(db, id, game)
   moved = Game { ..game, starts: start_of(slot), arena: slot.arena, revision: game.revision + 1 }
-  check_clubs_are_free(db, id, moved)
+  if moved.starts != game.starts { check_clubs_are_free(db, id, moved) }
   db.games.put(id, moved)
   place = "{league_clock.in_words(moved.starts)}, at {moved.arena}"
   log.record(edit db, edit tx, "moved {describe(db, game)} to {place}")
@@ -110,10 +110,19 @@ fn check_can_alter(db: State, id: Str, game: Game) {
   }
 }
 
+// Games that are any closer are taken to be one that was entered twice, which would count twice.
+const shortest_gap = 1h
+
 fn check_clubs_are_free(db: State, id: Str, game: Game) {
-  for club in [copy game.home, copy game.away] {
-    if db.games.find(it => it.booking, (club, game.starts)) is some((other, _)) and other != id {
-      fail calls.invalid("{clubs.name_of(db, club)} already have a game at that time.")
+  nearby = games.between(db, game.starts - shortest_gap, game.starts + shortest_gap)
+  for (other_id, other) in nearby {
+    if other_id == id or other.status is :postponed { continue }
+    for club in [copy game.home, copy game.away] {
+      if club == other.home or club == other.away {
+        fail calls.invalid(
+          "{clubs.name_of(db, club)} already have a game on {league_clock.in_words(other.starts)}. A club's games have to begin at least an hour apart."
+        )
+      }
     }
   }
 }

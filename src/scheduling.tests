@@ -26,7 +26,11 @@ test "a game needs two real clubs, both free, and a time that exists" {
     (away, slot, message) = each(
       (league.snipes, march(3), "A club can't play itself."),
       ("eels", march(3), "There's no such club."),
-      (league.otters, march(2), "Otters already have a game at that time."),
+      (
+        league.otters,
+        march(2),
+        "Otters already have a game on Mar 2, 2027 at 7:00 PM. A club's games have to begin at least an hour apart.",
+      ),
       (league.otters, march(14, hour: 2), "The clocks go forward then, and skip that time."),
     )
     expect league.rita.send(Server.scheduling.add(league.snipes, away, slot)) fails e

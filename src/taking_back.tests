@@ -2,10 +2,12 @@
 // question that's asked first has to say so.
 import test_tabs { BrowserTab, css }
 import server/scenarios
-import ./fixture { march, new_league, wait_until }
+import ./fixture { League, march, new_league, wait_until }
 import ./log { latest }
 import ./main { play }
+import ./players { add_player }
 import ./rulings { hand_down, slashing }
+import ./games
 
 with scenarios, test_tabs
 
@@ -41,5 +43,52 @@ test "the question names a game that would now count, and not one that already d
     tab.click("Take it back")
     expect league.verdicts(first).last() == (3, :counted(1))
     expect league.verdicts(second).last() == (4, :counted(1))
+  })
+}
+
+// The days in March whose games were played, and count toward nothing for this case.
+fn free_days(league: League, number: Int) -> List<Int> {
+  played = league.rita.send(Server.games.list(:past)).filter(game => game.status is :played)
+  counted = league.verdicts(number).filter(line => line.1 is :counted(_)).map(line => line.0)
+  played.map(game => Int(game.slot.date.day)).filter(day => not counted.has(day))
+}
+
+type Fourth = played | postponed | marked_meanwhile
+
+test "no game that counted toward nothing comes to count, unless the question named it" {
+  set_time_limit(2m)
+  play(() => {
+    league = new_league()
+    joe = add_player(league.admin, league.otters, "Joe", 7)
+    suspended: List<(Text, Int)> = [
+      ("Sam Hill (#9, Herons)", hand_down(league.rita, league.add_sam(), slashing(each(1, 2)))),
+      ("Joe (#7, Otters)", hand_down(league.rita, joe, slashing(each(1, 3)))),
+    ]
+    ids = [2, 3, 4, 5].map(day => league.schedule(march(day)))
+    wait_until(march(6))
+    for i in [0, 1, 3] { league.mark(ids[i], :played) }
+    fourth = each(Fourth.played, :postponed, :marked_meanwhile)
+    if fourth is :played { league.mark(ids[2], :played) }
+    if fourth is :postponed { league.mark(ids[2], :postponed) }
+
+    (tab, taken_back) = (league.noah.open_tab("/schedule?period=past"), each(2, 3, 5))
+    var question = ask_to_take_back(tab, taken_back)
+    if fourth is :marked_meanwhile { league.mark(ids[2], :played) }
+    were_free = suspended.map(((_, number)) => free_days(league, number))
+    tab.click("Take it back")
+    if fourth is :marked_meanwhile and league.game(ids[taken_back - 2]).status is :played {
+      expect tab.screen().contains("Someone has just changed")
+      question = ask_to_take_back(tab, taken_back)
+      tab.click("Take it back")
+    }
+
+    expect league.game(ids[taken_back - 2]).status is :scheduled
+    for i, (player, number) in suspended {
+      are_free = free_days(league, number)
+      for day in 2..=5 {
+        is_used_up = day != taken_back and were_free[i].has(day) and not are_free.has(day)
+        expect question.contains("{player}: {game_on(day)}") == is_used_up
+      }
+    }
   })
 }

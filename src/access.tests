@@ -139,7 +139,7 @@ fn use_schedule(commissioner: TestClient, home: Str, away: Str) {
 // Leaves one case at each stage that something can be done to.
 fn use_cases(commissioner: TestClient, judge: TestClient, coach: TestClient, home: Str, away: Str) {
   game = commissioner.send(Server.scheduling.add(home, away, march(1, hour: 1)))
-  eli = add_player(commissioner, home, "Eli", 9)
+  eli = add_player(commissioner, home, "Eli of {home}", 9)
   numbers =
     [1, 2, 3, 4, 5].map(length => hand_down(commissioner, eli, slashing(length, game: game)))
   for number in numbers[1..] { appeal_as(coach, number) }

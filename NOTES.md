@@ -1,9 +1,7 @@
 # Notes
 
 ## Open questions about the spec
-TICKET.md answers this one, which isn't built yet.
-
-- **Should a corrected mark change games that have since been played?** It does. If the game that ended a suspension turns out to have been postponed, the next one counts as sat out, though its sheet had cleared the player that night. The other way round, a game that they missed only because an earlier one wasn't marked isn't credited. The alternative is to save who was out when a game is marked, and count only those games.
+None.
 
 ## Rules that must always hold
 
@@ -45,6 +43,7 @@ A case's *file* is what people wrote: the commissioner's report, the grounds of 
 - No commissioner's change to the schedule changes which games have counted for their own club's player, whichever clubs were in the game. That's anyone on its roster, or whose last club it was when they were released. Another commissioner has to do it, and if there's none, the game waits. Every other change stays open to them.
 - No game is marked as played before it begins.
 - No change brings two of a club's games, neither one postponed, within less than an hour of each other. That goes for a new game, a make-up, a new time, and a postponement that's taken back. Exactly an hour is fine.
+- Before a mark is taken back, the commissioner is told of each player for whom a played game that counted toward nothing would now count, and of that game. They can go on or cancel.
 - While a game is marked, it keeps its time and its clubs, and isn't removed. A game that a case arose from always does.
 - Only a postponed game has a make-up, and it stays postponed while it has one, so the two can't both count. A make-up has the same clubs, and stays tied to its game.
 - No commissioner moves a player to or from their own club. That includes bringing back a player whom it released.
@@ -69,7 +68,8 @@ A case's *file* is what people wrote: the commissioner's report, the grounds of 
 - A player who is added counts as having been with that club all along, so they're on its earlier sheets, and a ruling can name one of those games.
 - A postponed game stays in the schedule as postponed. Its make-up is a new game, which counts when it's played.
 - Games that were saved less than an hour apart stay, and can be marked, removed or given another arena. A new time for one has to leave the full hour.
-- A mark can be taken back, and the counts follow. A postponement can't once its make-up is scheduled.
+- A mark can be taken back, and the counts follow, even if that counts a game that the player was cleared for. A postponement can't be taken back once its make-up is scheduled.
+- If the book changes while that question is open, so that a game that it didn't name would count, the mark stays, and the commissioner has to ask again.
 - An admin may name themselves as a club's coach, and can then appeal and read files as any coach can. It's logged.
 - Inviting someone again sends a new link. It's refused if it leaves out a club that's already theirs.
 - Namesakes who are already in the book stay, and their numbers can be changed. Retyping a name with other capitals or spaces is a renaming, so it waits until the namesake has no games left.

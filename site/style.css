@@ -42,6 +42,7 @@ main .alert { max-width: none }
 .account small { display: block; color: var(--muted-foreground); text-transform: capitalize }
 
 /* Forms */
+.confirm p { white-space: pre-line }
 .form-dialog { width: 32rem }
 .form-dialog > h2 { margin-bottom: 1rem; font-size: 1.35rem }
 .short-form { max-width: 28rem }

@@ -70,7 +70,8 @@ pub fn permit_renaming(db: State, actor: Actor, player_id: Str, player: Player) 
 // Otherwise a commissioner could clear their own player with games that never happened. This takes
 // the book as it was and as the change would leave it.
 pub fn permit_recount(before: State, after: State, actor: Actor) {
-  // The rule on saved data would hold if every mark were refused, so this says which are let through.
+  // The rule on saved data would hold if every mark were refused, so this says which are let
+  // through.
   claim succeeds == every (id, player) in before.players.entries() {
     if is_own_club(before, actor.id, player.club) {
       record.of(before, id).counted_games() == record.of(after, id).counted_games()

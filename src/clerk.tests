@@ -68,7 +68,7 @@ data Card {
 }
 
 // Who was on a roster for a game, and which of them were kept out.
-data Night { game: Text, listed: List<Text> = [], out: List<Text> = [] }
+data Night { game: Text, is_played: Bool, listed: List<Text> = [], out: List<Text> = [] }
 
 data Clerk { seats: List<Seat>, cards: List<Card> = [], nights: List<Night> = [] }
 
@@ -95,7 +95,7 @@ fn Clerk.would_serve_own(self, judge: Commissioner, idle: Team) -> Bool {
 }
 
 fn Clerk.hold(edit self, game: Text, idle: Team, is_played: Bool) {
-  var night = Night { game }
+  var night = Night { game, is_played }
   for who in Who.all {
     if @seats[Int(who)].is_released or @seats[Int(who)].club == idle { continue }
     night.listed.push(who.name)
@@ -358,6 +358,45 @@ fn Trial.check_sheet(self, night: Night) {
   expect out.map(it => copy it.player.id).sorted() == night.out
 }
 
+// ## Second thoughts
+// Each is tried on a copy of the book at the season's end.
+
+// Every game that the players' pages show as counted, each with the player's id first.
+fn Trial.shown_as_counted(self, book: State) -> List<(Text, Text)> {
+  Who.all.flat_map(who => {
+    standing = standings.player(backend.fake_user("referee"), book, @now(), who.name).standing
+    lines = standing.ledgers.flat_map(ledger => copy ledger.lines)
+    lines.filter(line => line.verdict is :counted(_)).map(line => ("{who.name}", copy line.game.id))
+  })
+}
+
+fn Trial.check_taking_back(self, id: Text) {
+  warned = scheduling.counted_instead_of(@db, id)
+  (seen, counted) = (Seen.of(GameVersion { id, revision: 2 }), @shown_as_counted(@db))
+  for by in [Commissioner.rita, :hank, :sue] {
+    var book = copy @db
+    is_saved = try_change(edit book, by.name, :commissioner, @now() + 1s, (db, tx) => {
+      scheduling.mark(edit db, edit tx, seen, :scheduled, warned)
+    })
+
+    expect is_saved != @clerk.cards.any(
+      card => card.counted.has(id) and by.club == @clerk.seats[Int(card.who)].club
+    )
+    if is_saved {
+      expect @shown_as_counted(book).filter(it => not counted.has(it)) == warned
+    }
+  }
+}
+
+fn Trial.check_removing(self, id: Text) {
+  var book = copy @db
+  expect try_change(edit book, "hank", :commissioner, @now() + 1s, (db, tx) => {
+    scheduling.remove(edit db, edit tx, Seen.of(GameVersion { id, revision: 1 }))
+  })
+
+  expect @shown_as_counted(book) == @shown_as_counted(@db)
+}
+
 fn play_season(steps: [Step]) {
   var trial = Trial()
   for step in steps {
@@ -367,7 +406,14 @@ fn play_season(steps: [Step]) {
     for who in Who.all { trial.check_player(who) }
   }
 
-  for night in trial.clerk.nights { trial.check_sheet(night) }
+  for night in trial.clerk.nights {
+    trial.check_sheet(night)
+    if night.is_played {
+      trial.check_taking_back(night.game)
+    } else {
+      trial.check_removing(night.game)
+    }
+  }
 }
 
 test "every count, sheet and refusal agrees with the clerk's" (steps: Steps) {
@@ -382,4 +428,10 @@ test "and they agree once a traded player's new club has appealed" (steps: Steps
     :suspend(:rita, :eli, 3), :play(:rita, :snipes), :move(:rita, :eli, :snipes), :appeal(0),
   ]
   play_season(start + [:move(:rita, :eli, :otters)] + steps)
+}
+
+test "and once a suspension has been served, and its player has played again" (steps: Steps) {
+  set_time_limit(2m)
+  start: List<Step> = [:suspend(:rita, :eli, 1), :play(:hank, :otters), :play(:hank, :snipes)]
+  play_season(start + steps)
 }

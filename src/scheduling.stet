@@ -1,13 +1,16 @@
 // What commissioners do to the schedule. No count is saved, so each one follows from these changes.
 import calls { Edit, Seen }
-import server/backend { Tx }
+import server/backend { Now, Tx, User }
 import ./access
 import ./clubs
 import ./games
-import ./games { GameVersion, Slot }
+import ./games { GameVersion, ShownGame, Slot }
 import ./league { Game, GameStatus }
 import ./league_clock
 import ./log
+import ./players
+import ./players { ShownPlayer }
+import ./record
 import ./state { State }
 
 export mutation add(edit db: State, edit tx: Tx, home: Text, away: Text, slot: Slot) -> Text {
@@ -53,9 +56,21 @@ export mutation move(edit db: State, edit tx: Tx, id: Text, change: Edit<Slot>) 
   slot
 }
 
-// Marking a game as scheduled takes back an earlier mark.
-export mutation mark(edit db: State, edit tx: Tx, seen: Seen<GameVersion>, status: GameStatus) {
+// Marking a game as scheduled takes back an earlier mark. `warned` is what the commissioner was
+// told would then count, as the ids of a player and a game.
+export mutation mark(
+  edit db: State,
+  edit tx: Tx,
+  seen: Seen<GameVersion>,
+  status: GameStatus,
+  warned: List<(Text, Text)> = [],
+) {
   claim if succeeds { db.games.row(seen.value.id)?.status == status }
+
+  // Taking back a mark never uses up another of a player's games unless the commissioner was told.
+  claim if succeeds and (old db).games.row(seen.value.id) is some(game) and game.status is :played {
+    names_all_newly_counted(warned, old db, db, game)
+  }
 
   access.permit(tx.role, :keep_schedule)
   (id, game) = (seen.value.id, unchanged(db, seen))
@@ -79,6 +94,72 @@ export mutation mark(edit db: State, edit tx: Tx, seen: Seen<GameVersion>, statu
 
   if status is :played or game.status is :played {
     access.permit_recount(before, db, access.author(tx))
+  }
+
+  if game.status is :played { check_was_warned(warned, before, db, game) }
+}
+
+fn check_was_warned(warned: [(Text, Text)], before: State, after: State, changed: Game) {
+  claim if succeeds { names_all_newly_counted(warned, before, after, changed) }
+
+  if not newly_counted(before, after, changed).all(it => warned.has(it)) {
+    fail calls.invalid(
+      "Someone has just changed what would count in that game's place. Take back the mark again to see."
+    )
+  }
+}
+
+// A played game that counts toward nothing for this player, who may well have played in it.
+pub data UsedUpGame { player: ShownPlayer, game: ShownGame }
+
+// What would count in this game's place if its mark were taken back.
+export query would_use_up(user: User, db: State, now: Now, id: Text) -> List<UsedUpGame> {
+  access.permit(user.role, :keep_schedule)
+  counted_instead_of(db, id).map(((player_id, game_id)) => UsedUpGame {
+    player: players.shown(db, player_id),
+    game: games.shown(db, game_id, now),
+  })
+}
+
+pub fn counted_instead_of(db: State, id: Str) -> List<(Text, Text)> {
+  game = games.saved(db, id)
+  if game.status is not :played { return [] }
+  var after = copy db
+
+  // allow(lost-edit): this is only to see what would count.
+  after.games.put(id, Game { ..game, status: :scheduled })
+  newly_counted(db, after, game)
+}
+
+// The games that count once this one has changed, and didn't before, each with the player's id
+// first.
+fn newly_counted(before: State, after: State, changed: Game) -> List<(Text, Text)> {
+  claim names_all_newly_counted(result, before, after, changed)
+
+  var found = List<(Text, Text)>()
+  for (player_id, player) in before.players.all().to_list() {
+    if not player.is_due_at(changed) { continue }
+    counted = record.of(before, player_id).counted_games()
+    for id in record.of(after, player_id).counted_games() {
+      if not counted.has(id) { found.push((player_id, id)) }
+    }
+  }
+
+  found
+}
+
+spec fn names_all_newly_counted(
+  named: [(Text, Text)],
+  before: State,
+  after: State,
+  changed: Game,
+) -> Bool {
+  every (player_id, player) in before.players.entries() {
+    if player.had_game(changed) {
+      every id in record.of(after, player_id).counted_games() {
+        record.of(before, player_id).counted_games().has(id) or named.has((player_id, id))
+      }
+    }
   }
 }
 
@@ -114,6 +195,10 @@ fn check_can_alter(db: State, id: Str, game: Game) {
 const shortest_gap = 1h
 
 fn check_clubs_are_free(db: State, id: Str, game: Game) {
+  claim succeeds == every other_id: Text {
+    if other_id != id and db.games.row(other_id) is some(other) { not is_in_the_way(other, game) }
+  }
+
   nearby = games.between(db, game.starts - shortest_gap, game.starts + shortest_gap)
   for (other_id, other) in nearby {
     if other_id == id or other.status is :postponed { continue }
@@ -125,6 +210,15 @@ fn check_clubs_are_free(db: State, id: Str, game: Game) {
       }
     }
   }
+}
+
+spec fn is_in_the_way(other: Game, game: Game) -> Bool {
+  other.status is not :postponed
+    and game.starts - 1h < other.starts < game.starts + 1h
+    and (other.home == game.home
+      or other.home == game.away
+      or other.away == game.home
+      or other.away == game.away)
 }
 
 fn start_of(slot: Slot) -> Moment { league_clock.moment(slot.date, slot.time) }

@@ -3,6 +3,7 @@
 import test_tabs { BrowserTab, css }
 import server/scenarios
 import ./fixture { League, march, new_league, wait_until }
+import ./league { GameStatus }
 import ./log { latest }
 import ./main { play }
 import ./players { add_player }
@@ -90,5 +91,16 @@ test "no game that counted toward nothing comes to count, unless the question na
         expect question.contains("{player}: {game_on(day)}") == is_used_up
       }
     }
+  })
+}
+
+test "a caller who wasn't told can't use up a game, even by postponing a played one" {
+  play(() => {
+    league = new_league()
+    _ = hand_down(league.rita, league.eli, slashing(1))
+    for day in [2, 3] { league.play_on(day) }
+    first = copy league.rita.send(Server.games.list(:past))[1].id
+    status = each(GameStatus.scheduled, :postponed)
+    expect league.refusal(() => league.mark(first, status)).contains("count in that game's place")
   })
 }

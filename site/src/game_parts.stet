@@ -6,11 +6,25 @@ import widgets/toasts
 import ../../src/games { ShownGame }
 import ../../src/league { GameStatus }
 import ../../src/scheduling
+import ../../src/scheduling { UsedUpGame }
 import ./dates
 import ./game_forms { MakeUpDialog, MoveGameDialog }
-import ./parts { MoreMenu }
+import ./parts { MoreMenu, club_text }
 
 pub fn matchup(game: ShownGame) -> Text { "{game.away.name} at {game.home.name}" }
+
+fn game_name(game: ShownGame) -> Text { "{matchup(game)}, {dates.day_and_time(game.slot)}" }
+
+fn take_back_warning(used_up: [UsedUpGame]) -> Text {
+  var warning = "It won't count toward any suspension until it's marked as played again."
+  if used_up.is_empty() { return warning }
+  warning.add("\n\nThese would count as sat out in its place, even if the player took the floor:")
+  for UsedUpGame { player, game } in used_up {
+    warning.add("\n• {player.name} (#{player.number}, {club_text(player)}): {game_name(game)}")
+  }
+
+  warning
+}
 
 pub view GameBadge(game: ShownGame) {
   match game.status {
@@ -27,23 +41,23 @@ type Form = move | make_up
 
 pub view GameButtons(game: ShownGame) {
   live decision = calls.deciding_on(game.version)
-  live name = "{matchup(game)}, {dates.day_and_time(game.slot)}"
+  live name = game_name(game)
   var open_form: Form? = none
 
-  fn mark(status: GameStatus) {
+  fn mark(status: GameStatus, warned: List<(Text, Text)> = []) {
     notice = "{matchup(game)} is marked as {status.name}."
-    await Server.scheduling.mark(@decision.seen, status)
+    await Server.scheduling.mark(@decision.seen, status, warned)
     toasts.show(notice, kind: :success)
   }
 
   fn take_back() {
-    detail = "It won't count toward any suspension until it's marked as played again."
+    used_up = await Server.scheduling.would_use_up(game.id)
     if await dialog.confirm(
       "Take back the mark on {@name}?",
-      detail: detail,
+      detail: take_back_warning(used_up),
       accept: "Take it back",
     ) {
-      await mark(:scheduled)
+      await mark(:scheduled, warned: used_up.map(it => (copy it.player.id, copy it.game.id)))
     }
   }
 

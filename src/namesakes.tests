@@ -28,7 +28,7 @@ test "nobody is added or renamed under the name of a player who has games left" 
     }
 
     whose = if situation is :released { "released by" } else { "of" }
-    reason = "Sam Hill, {whose} Herons, has games left. If this is the same person, use Move to a club on their page. If not, add something to the name, such as an initial."
+    reason = "Sam Hill, {whose} Herons, has games left. If it's the same person, move them instead. If not, add something to the name, such as an initial."
     for name in ["sam  HILL", "SamHill", " Sam\u{a0}Hill "] {
       expect league.refusal(() => { _ = add_player(league.admin, league.otters, name, 9) })
         == reason

@@ -140,7 +140,7 @@ fn check_name(db: State, player_id: Str, name: Str) {
     if id != player_id and is_same_name(other.name, name) and record.of(db, id).has_games_left() {
       whose = if other.is_released { "released by" } else { "of" }
       fail calls.invalid(
-        "{other.name}, {whose} {clubs.name_of(db, other.club)}, has games left. If this is the same person, use Move to a club on their page. If not, add something to the name, such as an initial.",
+        "{other.name}, {whose} {clubs.name_of(db, other.club)}, has games left. If it's the same person, move them instead. If not, add something to the name, such as an initial.",
         field: "name",
       )
     }

@@ -1,5 +1,6 @@
 // The rules that every change has to keep, whichever mutation makes it. state.stet names each one.
-// They share no code with access.stet, so that one slip can't change both.
+// They share no code with access.stet, so that one slip can't change both, apart from the count in
+// record.stet, which has claims of its own.
 import server/saved_state { Tx }
 import ./games
 import ./league { Game, Player, Spell, Stamp, Ties, is_same_name }

@@ -1,7 +1,8 @@
 # Notes
 
 ## Open questions about the spec
-None.
+- Can someone who is no longer a referee withdraw a penalty that they reported? For now they can't, since for one who has become a commissioner that would be dismissing it. They can still read their own account.
+- Does "their own account, and nothing else there" still bind a referee who becomes a commissioner, or the player's coach? For now they read the file as any other commissioner or coach does.
 
 ## Rules that must always hold
 
@@ -9,20 +10,24 @@ None.
 | Person | May |
 |-|-|
 | A stranger | See nothing. People join by the admin's invitation |
-| A member, such as a player, a referee or a timekeeper | See the schedule, the rosters, each suspension with its offence and its count, and the log |
-| A coach | Also appeal for a player of the club that they coach, withdraw that appeal, and read the file on that player's cases |
-| A commissioner | Also keep the clubs, the rosters and the schedule, suspend players and hear appeals, and read the file on any case that doesn't involve their own club |
+| A member, such as a player or a timekeeper | See the schedule, the rosters, each suspension with its offence and its count, each match penalty with its offence, its outcome and its games, and the log |
+| A referee | Also report a match penalty, withdraw their own, and read their own account of it |
+| A coach | Also appeal for a player of the club that they coach, withdraw that appeal, and read the file on that player's cases and penalties |
+| A commissioner | Also keep the clubs, the rosters and the schedule, suspend players, dismiss penalties and hear appeals, and read the file on any case or penalty that doesn't involve their own club |
 | An admin | Invite people, give roles, say who belongs to or coaches which club, and keep the clubs and the rosters. An admin decides no cases, since they say who has a conflict |
 
-A case's *file* is what people wrote: the commissioner's report, the grounds of appeal and the reasons for a decision.
+A case's *file* is what people wrote: the commissioner's report, the grounds of appeal and the reasons for a decision. A penalty's is the referee's account, and the reasons for dismissing it. If it becomes a case, the account joins that case's file.
 
 ### Counting games
-- A game serves at most one of a player's suspensions.
+- A game is credited to at most one of a player's suspensions and penalties, and only if they were out for it.
 - A game never counts if it was postponed, or hasn't been marked as played.
 - A game never counts toward a suspension that was under appeal when the game began. The brief's "their appeal" means that suspension's appeal, so the game can still count toward another.
-- A game never counts toward a suspension that was handed down after the game began.
+- A game never counts toward a suspension that was handed down after the game began, unless it went to the penalty that the suspension is for.
 - A played game counts whenever a suspension was in force for it, and no more games count than were given.
-- A player may play just when none of their suspensions is in force. An appeal pauses one until it's decided or withdrawn.
+- A played game for which no suspension was in force goes to the oldest penalty that was open at its face-off.
+- When a penalty becomes a suspension, its games count toward that one, earliest first, up to the length given. The rest are never credited to anything else, and nor are those of a dismissed or withdrawn penalty.
+- A player is out of every game that begins while a penalty of theirs is open, whichever club they're with by then.
+- A player may play just when none of their suspensions is in force, and none of their penalties is open. An appeal pauses a suspension until it's decided or withdrawn. A penalty can't be appealed.
 - A player who is out at a game's face-off is shown as out for as long as that game is under way, whatever is appealed or decided meanwhile.
 
 ### Deciding cases
@@ -38,29 +43,44 @@ A case's *file* is what people wrote: the commissioner's report, the grounds of 
 - A ruling is never erased, reworded or backdated. Nor is a case's file, or the log.
 - Cases are numbered in the order that they're handed down. One that names a game names one of the player's.
 
+### Match penalties
+- Only a referee reports one, with an offence and an account, for a game of the player's that has begun.
+- It's refused if the player already has a penalty or a case from that game, however that ended.
+- Nobody reports or ends a penalty that involves their own club. It involves both clubs in its game, and the club that the player is with now.
+- A penalty ends once. A commissioner suspends the player for it or dismisses it with reasons, or its referee withdraws it.
+- Suspending the player for it makes an ordinary case, which names the penalty's game, and takes its number and its turn from the time of the ruling.
+- While it's open, no other ruling names the same player and game.
+- Whoever reported it never rules on it, dismisses it or hears its appeal, even once they're a commissioner.
+- If no commissioner can rule on it, it stays open. It says so, and asks the admin to appoint someone.
+- No step of a penalty is erased, reworded or backdated, and nor is its file.
+
 ### Keeping the league
+For these rules, a player with an open penalty has games left, and its games have counted.
 - Only a commissioner changes the schedule.
 - No commissioner's change to the schedule changes which games have counted for their own club's player, whichever clubs were in the game. That's anyone on its roster, or whose last club it was when they were released. Another commissioner has to do it, and if there's none, the game waits. Every other change stays open to them.
 - No game is marked as played before it begins.
 - No change brings two of a club's games, neither one postponed, within less than an hour of each other. That goes for a new game, a make-up, a new time, and a postponement that's taken back. Exactly an hour is fine.
 - Before a mark is taken back, the commissioner is told of each player for whom a played game that counted toward nothing would now count, and of that game. They can go on or cancel.
-- While a game is marked, it keeps its time and its clubs, and isn't removed. A game that a case arose from always does.
+- While a game is marked, it keeps its time and its clubs, and isn't removed. A game that a case or a penalty arose from always does.
 - Only a postponed game has a make-up, and it stays postponed while it has one, so the two can't both count. A make-up has the same clubs, and stays tied to its game.
 - No commissioner moves a player to or from their own club. That includes bringing back a player whom it released.
 - Nobody is added or renamed under the name of another player who has games left, even one who is under appeal or released. Capitals and spaces make no difference.
 - No commissioner changes the name or number of their own club's player while that player has games left.
 - Only an admin says who belongs to which club.
-- Every change to a case, a game, a player or someone's clubs is logged.
+- Every change to a case, a penalty, a game, a player or someone's clubs is logged, without anything from a file.
 
 ## Other rules that a user would notice
 - Every date and time is Eastern Time, wherever the reader is.
-- A game goes by the time that it was set to begin, and not by when it was marked. Whatever was ruled, appealed or decided at or before that time applies to it.
+- A game goes by the time that it was set to begin, and not by when it was marked. Whatever was reported, ruled, appealed or decided at or before that time applies to it.
 - A game is under way from its set time until it's marked, or for three hours at most.
 - A player stays out until the games that they sat out are marked as played. The board says when that's all that holds them.
 - A player's suspensions are served one after another, oldest first.
 - A suspension is for 1 to 99 games.
 - Games that were served before a suspension was reduced, overturned or rescinded stay with it, and aren't credited to another.
-- An appeal has no deadline. A suspension can be appealed for as long as it has games left.
+- A penalty can name a game that was postponed, once its set time has passed, as a ruling can. It may have been abandoned part way.
+- Penalties have numbers of their own, in the order that they're reported. The commissioner who rules on one may name the offence differently in its case.
+- While a penalty is open, its games' sheets say "Out until a ruling", even for a game that counts toward a suspension.
+- An appeal has no deadline. A suspension can be appealed for as long as it has games left, so one that a penalty's games serve at once can't be.
 - A coach may withdraw an appeal at any time before it's decided. That uses up the suspension's one appeal.
 - The commissioner who made a ruling can rescind it, as for a mistake, unless it has been appealed.
 - A suspension follows a player to a new club, whose games count from the moment of the move. No games count while a player is released, and their last club still handles their cases.

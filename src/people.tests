@@ -48,6 +48,19 @@ test "an admin invites a commissioner, demotes them, and disables them" with sce
   })
 }
 
+test "an admin makes a member a referee, which gives them no say over accounts"
+    with scenarios, test_tabs {
+  play(() => {
+    (ray, ray_id) = invited("ray")
+    office = signed_in("admin").open_tab("/people")
+    office.click("Change ray@example.com")
+    office.click("Make referee")
+    expect ray.send(Server.account.me()).role is :referee
+    expect latest(ray, 1) == ["Admin made ray a referee"]
+    expect ray.send(Server.people.set_role(ray_id, :commissioner)) fails e and e.kind is :forbidden
+  })
+}
+
 // A commissioner who could disable a coach could stop an appeal of their own ruling.
 test "a commissioner can't invite, promote or disable anyone" with scenarios {
   play(() => {

@@ -41,7 +41,8 @@ pub view InviteDialog(all_clubs: List<ShownClub>, on.close) {
 }
 
 table description(role: Role) -> Str {
-  :member       => "Member: a coach, a player or a referee"
+  :member       => "Member: a coach, a player or a timekeeper"
+  :referee      => "Referee: reports match penalties"
   :commissioner => "Commissioner: keeps the schedule and rules"
   :admin        => "Admin: can change anyone's account, even yours"
 }

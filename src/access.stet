@@ -4,27 +4,30 @@ import calls
 import server/backend { Tx, User }
 import server/private_rows
 import ./case_rules { has_stake, is_players_coach, is_privy }
-import ./discipline { Case, Paper, Stage }
+import ./discipline { Case, Paper, Penalty, Report, Stage }
 import ./league { Player }
+import ./penalty_rules
 import ./record
 import ./roles
 import ./roles { Role }
 import ./state { State }
 
-pub type Duty = keep_rosters | keep_schedule | decide_cases | appoint
+pub type Duty = keep_rosters | keep_schedule | decide_cases | report_penalties | appoint
 
 // An admin says who has a conflict of interest, and so decides no cases.
 table has_duty(role: Role, duty: Duty) -> Bool {
   :commissioner | :keep_rosters or :keep_schedule or :decide_cases => true
+  :referee      | :report_penalties         => true
   :admin        | :keep_rosters or :appoint => true
   _             | _                         => false
 }
 
 table Duty.refusal(self) -> Str {
-  :keep_rosters  => "Only a commissioner or an admin can change the clubs and their rosters."
-  :keep_schedule => "Only a commissioner can change the schedule."
-  :decide_cases  => "Only a commissioner can decide a case."
-  :appoint       => "Only an admin can appoint people."
+  :keep_rosters     => "Only a commissioner or an admin can change the clubs and their rosters."
+  :keep_schedule    => "Only a commissioner can change the schedule."
+  :decide_cases     => "Only a commissioner can decide a case."
+  :report_penalties => "Only a referee can report a match penalty, or withdraw one."
+  :appoint          => "Only an admin can appoint people."
 }
 
 // The page asks for these, so that it offers only what the server would allow.
@@ -196,9 +199,50 @@ pub fn may_rule_on(db: State, user: User, club: Text) -> Bool {
 
 // Says so if one of these clubs is the commissioner's own.
 pub fn conflict(db: State, user_id: Str, involved: [Text]) -> Text? {
-  own = try involved.first_where(club => is_own_club(db, user_id, club))
-  name = db.clubs.get(own)?.name else panic("a club is never erased")
+  name = try own_club_among(db, user_id, involved)
   "This case involves your own club, {name}, so another commissioner has to decide it."
+}
+
+// Returns its name.
+fn own_club_among(db: State, user_id: Str, involved: [Text]) -> Text? {
+  own = try involved.first_where(club => is_own_club(db, user_id, club))
+  db.clubs.get(own)?.name else panic("a club is never erased")
+}
+
+// ## Match penalties
+
+pub type PenaltyAction = | report
+
+pub fn check_penalty(db: State, actor: Actor, penalty: Penalty, action: PenaltyAction) {
+  if penalty_refusal(db, actor, penalty, action) is some(reason) { fail calls.forbidden(reason) }
+}
+
+// Returns why they may not do this, or none if they may.
+pub fn penalty_refusal(db: State, actor: Actor, penalty: Penalty, action: PenaltyAction) -> Text? {
+  claim if action is :report {
+    (result is none)
+      == (actor.rank == Role.referee.rank()
+        and not penalty_rules.has_stake(db, actor.id, penalty.report))
+  }
+
+  if not has_duty(roles.with_rank(actor.rank), :report_penalties) {
+    return Duty.report_penalties.refusal()
+  }
+
+  penalty_conflict(db, actor.id, clubs_in_penalty(db, penalty.report))
+}
+
+// A club may come more than once.
+pub fn clubs_in_penalty(db: State, report: Report) -> List<Text> {
+  var involved = copy report.game_clubs
+  if db.players.get(report.player) is some(player) { involved.push(player.club) }
+  involved
+}
+
+// Says so if one of these clubs is the referee's or the commissioner's own.
+pub fn penalty_conflict(db: State, user_id: Str, involved: [Text]) -> Text? {
+  name = try own_club_among(db, user_id, involved)
+  "This penalty involves your own club, {name}, so you have to leave it to someone else."
 }
 
 // ## A case's file

@@ -10,6 +10,7 @@ import ./games { GameVersion }
 import ./main { play }
 import ./people { Invitation, TiesDetails, invited }
 import ./players { add_player }
+import ./reporting { ReportDetails }
 import ./rulings { RulingDetails, at_stage, hand_down, slashing }
 import ./scheduling
 
@@ -115,14 +116,19 @@ fn set_up_users(name: Str) -> Customer {
   (coach, _) = invited("coach-{name}", ties: TiesDetails { coaches: home })
   (judge, _) = invited("judge-{name}", :commissioner)
   use_cases(commissioner, judge, coach, home, away)
+  (referee, _) = invited("referee-{name}", :referee)
+  use_penalties(referee, commissioner, home, away)
   Customer {
-    people: [copy commissioner, judge, copy coach, copy member],
+    people: [copy commissioner, judge, copy coach, copy member, copy referee],
     staff: [copy admin],
     staff_only: ["/_calls/people/*"],
     refused: [
       (leaver, "/_calls/* except {open_to_all}"),
       (member, "/_calls/* except {open_to_members}"),
       (admin, "/_calls/scheduling/* /_calls/rulings/* /_calls/appeals/* except {appeal_queries}"),
+      (admin, "/_calls/reporting/*"),
+      (commissioner, "/_calls/reporting/*"),
+      (referee, "/_calls/* except {open_to_members} /_calls/reporting/*"),
       (coach, "/_calls/* except {open_to_members} /_calls/appeals/file /_calls/appeals/withdraw"),
     ],
   }
@@ -146,4 +152,12 @@ fn use_cases(commissioner: TestClient, judge: TestClient, coach: TestClient, hom
   coach.send(Server.appeals.withdraw(at_stage(numbers[2], :under_appeal)))
   decide_as(judge, numbers[3], :reduce(1))
   decide_as(judge, numbers[4], :overturn)
+}
+
+// Leaves an open penalty.
+fn use_penalties(referee: TestClient, commissioner: TestClient, home: Str, away: Str) {
+  game = commissioner.send(Server.scheduling.add(home, away, march(1, hour: 2)))
+  details = ReportDetails { game, offence: "Spearing", account: "I saw it." }
+  sam = add_player(commissioner, home, "Sam of {home}", 1)
+  _ = referee.send(Server.reporting.report(sam, details))
 }

@@ -13,6 +13,10 @@ pub fn add(edit db: State, number: Int, paper: Paper, text: Str) {
   db.papers.insert((number, paper.name), Private("{number}", Text(text)))
 }
 
+pub fn add_to_penalty(edit db: State, number: Int, paper: Paper, text: Str) {
+  db.penalty_papers.insert((number, paper.name), Private("penalty {number}", Text(text)))
+}
+
 pub type Step = ruled(Int) | rescinded | appealed | ended(Outcome)
 
 // `writing` is none if there isn't any, or if it's not for this reader.

@@ -1,5 +1,6 @@
-// What's saved about a case. No count of games is saved: counting.stet works it out from these
-// times and the schedule, so it can't drift when a game is marked late or a mark is taken back.
+// What's saved about a case, and about a match penalty. No count of games is saved: counting.stet
+// works it out from these times and the schedule, so it can't drift when a game is marked late or a
+// mark is taken back.
 import server/store
 import ./league { Stamp }
 
@@ -13,7 +14,7 @@ pub type Remarks = Text where it.char_count() <= 5_000, "Keep this to 5,000 char
 pub type Statement = Text
   where not it.is_blank() and it.char_count() <= 5_000, "Explain why, in up to 5,000 characters."
 
-// The papers in a case's file.
+// The papers in a case's file or a penalty's. A referee's account is the penalty's `report`.
 pub type Paper = report | grounds | reasons
 
 // `game` is where it happened, unless that was away from a game. `club` is the player's at the
@@ -60,5 +61,24 @@ pub CaseIndexes is store.Indexes<Int, Case> {
   fn add_keys(edit self, _number: Int, case: Case) {
     @player.add(case.ruling.player)
     if case.ruling.game is some(game) { @game.add(game) }
+  }
+}
+
+// ## Match penalties
+
+pub type Account = Text
+  where not it.is_blank() and it.char_count() <= 5_000,
+    "Say what happened, in up to 5,000 characters."
+
+pub data Report { made: Stamp, player: Text, game: Text, game_clubs: List<Text>, offence: Offence }
+
+pub data Penalty { report: Report }
+
+pub data PenaltyIndexes { player: store.Index<Text>, game: store.Index<Text> }
+
+pub PenaltyIndexes is store.Indexes<Int, Penalty> {
+  fn add_keys(edit self, _number: Int, penalty: Penalty) {
+    @player.add(penalty.report.player)
+    @game.add(penalty.report.game)
   }
 }

@@ -10,6 +10,7 @@ import ./games
 import ./log
 import ./people
 import ./players
+import ./reporting
 import ./reset
 import ./rulings
 import ./scheduling
@@ -34,6 +35,7 @@ pub fn add(edit router: backend.Router) {
   log.add_routes(edit router)
   people.add_routes(edit router)
   players.add_routes(edit router)
+  reporting.add_routes(edit router)
   reset.add_routes(edit router)
   rulings.add_routes(edit router)
   scheduling.add_routes(edit router)

@@ -189,6 +189,7 @@ pub fn log_only_grows(before: State, after: State, tx: Tx) -> Bool {
 // These are what the counts and the conflicts rest on, so the log has to show who changed them.
 pub fn changes_are_logged(before: State, after: State) -> Bool {
   is_unchanged = after.cases.all_changes(before.cases, (_, was, case) => was == case)
+    and after.penalties.all_changes(before.penalties, (_, was, penalty) => was == penalty)
     and after.games.all_changes(before.games, (_, was, game) => was == game)
     and after.players.all_changes(before.players, (_, was, player) => was == player)
     and after.ties.all_changes(before.ties, (_, was, ties) => was == ties)

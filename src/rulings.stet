@@ -121,8 +121,9 @@ export mutation suspend(
   number
 }
 
-// A case can only arise from a game that's under way or over, so that game never counts toward it.
-fn clubs_in(db: State, game_id: Str, player_id: Str, now: Moment) -> List<Text> {
+// A case or a penalty can only arise from a game that's under way or over, so that game never
+// counts toward it.
+pub fn clubs_in(db: State, game_id: Str, player_id: Str, now: Moment) -> List<Text> {
   (game, player) = (games.saved(db, game_id), players.saved(db, player_id))
   if game.starts >= now { fail calls.invalid("That game hasn't begun.", field: "game") }
   if not player.is_due_at(game) {

@@ -189,6 +189,10 @@ fn check_can_alter(db: State, id: Str, game: Game) {
   if db.cases.count_by(it => it.game, id) > 0 {
     fail calls.invalid("A case arose from that game, so it can't be moved or removed.")
   }
+
+  if db.penalties.count_by(it => it.game, id) > 0 {
+    fail calls.invalid("A match penalty arose from that game, so it can't be moved or removed.")
+  }
 }
 
 // Games that are any closer are taken to be one that was entered twice, which would count twice.

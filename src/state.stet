@@ -5,8 +5,9 @@ import server/private_rows { Private }
 import server/saved_state
 import server/store
 import ./case_rules
-import ./discipline { Case, CaseIndexes }
+import ./discipline { Case, CaseIndexes, Penalty, PenaltyIndexes }
 import ./league { Club, ClubIndexes, Entry, Game, GameIndexes, Player, PlayerIndexes, Ties }
+import ./penalty_rules
 import ./roles { Role }
 import ./rules
 
@@ -24,6 +25,10 @@ pub type State {
   pub cases: store.Table<Int, Case, store.InMemory, CaseIndexes> = store.Table(),  // by number
   pub papers: store.Table<(Int, Text), Private<Text>> = store.Table(),  // by case and kind of paper
   pub log: store.Table<Text, Entry> = store.Table(),
+
+  // Match penalties have numbers of their own, and their papers are keyed as a case's are.
+  pub penalties: store.Table<Int, Penalty, store.InMemory, PenaltyIndexes> = store.Table(),
+  pub penalty_papers: store.Table<(Int, Text), Private<Text>> = store.Table(),
 }
 
 pub State is store.Tables
@@ -49,7 +54,18 @@ pub State is saved_state.Stored {
   // nothing is saved. state.tests breaks each one on purpose.
   fn rules(before: State, after: State, edit tx: saved_state.Tx) {
     // A new table won't compile until it's listed here.
-    State { names: _, clubs: _, players: _, games: _, ties: _, cases: _, papers: _, log: _ } = after
+    State {
+      names: _,
+      clubs: _,
+      players: _,
+      games: _,
+      ties: _,
+      cases: _,
+      papers: _,
+      log: _,
+      penalties: _,
+      penalty_papers: _,
+    } = after
 
     tx.guard_rule(
       "only an admin can set someone else's name",
@@ -198,8 +214,50 @@ pub State is saved_state.Stored {
     )
     proved require kept_papers
 
+    kept_reports = tx.keeps_rule(
+      "a penalty's report is never erased, reworded or backdated",
+      penalty_rules.reports_are_permanent(before, after, tx),
+    )
+    proved require kept_reports
+
+    kept_reporters = tx.keeps_rule(
+      "only a referee reports a penalty",
+      penalty_rules.only_referees_report(before, after, tx),
+    )
+    proved require kept_reporters
+
+    kept_penalty_numbers = tx.keeps_rule(
+      "a new penalty takes the next number",
+      penalty_rules.penalties_are_numbered_in_turn(before, after),
+    )
+    proved require kept_penalty_numbers
+
+    kept_incidents = tx.keeps_rule(
+      "nobody is reported for a game that they already have a penalty or a case from",
+      penalty_rules.incidents_are_reported_once(before, after),
+    )
+    proved require kept_incidents
+
+    kept_officials = tx.keeps_rule(
+      "nobody reports or ends a penalty that involves their own club",
+      penalty_rules.officials_are_impartial(before, after, tx),
+    )
+    proved require kept_officials
+
+    kept_penalty_games = tx.keeps_rule(
+      "a game that a penalty arose from isn't moved or removed",
+      penalty_rules.cited_games_stay(before, after),
+    )
+    proved require kept_penalty_games
+
+    kept_penalty_files = tx.keeps_rule(
+      "a penalty's file is only added to, with the step that each paper explains",
+      penalty_rules.papers_come_with_their_step(before, after),
+    )
+    proved require kept_penalty_files
+
     kept_logging = tx.keeps_rule(
-      "every change to a case, a game, a player or someone's clubs is logged",
+      "every change to a case, a penalty, a game, a player or someone's clubs is logged",
       rules.changes_are_logged(before, after),
     )
     proved require kept_logging

@@ -8,14 +8,14 @@ fn is_allowed(user_id: Str, role: Role, make_edit: fn(edit State)) -> Bool {
   is_allowed_in(small_league(), user_id, role, make_edit)
 }
 
-fn is_allowed_in(before: State, user_id: Str, role: Role, make_edit: fn(edit State)) -> Bool {
+pub fn is_allowed_in(before: State, user_id: Str, role: Role, make_edit: fn(edit State)) -> Bool {
   keeps_rules(before, user_id, role, db => {
     make_edit(edit db)
     db.log.insert("new", Entry { made: stamp(user_id), text: "made this edit" })
   })
 }
 
-fn keeps_rules(before: State, user_id: Str, role: Role, make_edit: fn(edit State)) -> Bool {
+pub fn keeps_rules(before: State, user_id: Str, role: Role, make_edit: fn(edit State)) -> Bool {
   var after = copy before, tx = saved_state.fake_tx(user_id, now, role.rank())
   make_edit(edit after)
   saved_state.run_rules(before, after, edit tx)
@@ -23,15 +23,15 @@ fn keeps_rules(before: State, user_id: Str, role: Role, make_edit: fn(edit State
 }
 
 const earlier = Moment.epoch()
-const now = Moment.epoch() + 240h
+pub const now = Moment.epoch() + 240h
 const eli = Player { name: "Eli", number: 9, club: "herons" }
 const opener = Game { home: "herons", away: "otters", starts: earlier, arena: "The rink" }
 const coras_appeal = Appeal { filed: Stamp { by: "cora", at: earlier + 4h }, club: "herons" }
 
-fn stamp(by: Str, at: Moment = now) -> Stamp { Stamp { by, at } }
+pub fn stamp(by: Str, at: Moment = now) -> Stamp { Stamp { by, at } }
 
 // Rita made both rulings, and Cora has appealed the second. "otter" belongs to the opposing club.
-fn small_league() -> State {
+pub fn small_league() -> State {
   var db = State {}
   for id in ["herons", "otters", "snipes"] { db.clubs.insert(id, club_named(id)) }
   db.players.insert("eli", eli)

@@ -1,0 +1,82 @@
+// The rules that every change to a match penalty has to keep. As with case_rules.stet, access.stet
+// has its own code for the same questions, so that one slip can't change both.
+import server/saved_state { Tx }
+import ./discipline { Paper, Report }
+import ./roles { Role }
+import ./rules { is_same_fixture, is_true_stamp }
+import ./state { State }
+
+// A new report tells the truth about who made it, when, and which clubs it's about.
+pub fn reports_are_permanent(before: State, after: State, tx: Tx) -> Bool {
+  after.penalties.all_changes(before.penalties, (_, old_penalty, new_penalty) => {
+    penalty = new_penalty else return false
+    if old_penalty is some(was) { return penalty.report == was.report }
+    is_truthful(before, penalty.report, tx)
+  })
+}
+
+fn is_truthful(db: State, report: Report, tx: Tx) -> Bool {
+  player = db.players.get(report.player) else return false
+  game = db.games.get(report.game) else return false
+  is_true_stamp(report.made, tx)
+    and game.starts < tx.now
+    and player.is_due_at(game)
+    and report.game_clubs.has(game.home)
+    and report.game_clubs.has(game.away)
+}
+
+fn is_referee(tx: Tx) -> Bool { tx.role == Role.referee.rank() }
+
+pub fn only_referees_report(before: State, after: State, tx: Tx) -> Bool {
+  after.penalties.all_changes(before.penalties, (_, was, _) => was is not none or is_referee(tx))
+}
+
+// A game goes to the open penalty with the lowest number, so a new one can't jump the queue.
+pub fn penalties_are_numbered_in_turn(before: State, after: State) -> Bool {
+  after.penalties.all_changes(before.penalties, (number, was, _) => {
+    was is not none or before.penalties.size() < number <= after.penalties.size()
+  })
+}
+
+pub fn incidents_are_reported_once(before: State, after: State) -> Bool {
+  after.penalties.all_changes(before.penalties, (_, old_penalty, new_penalty) => {
+    (none, some(penalty)) = (old_penalty, new_penalty) else return true
+    Report { player, game, .. } = penalty.report
+    penalties = before.penalties.all_with_key(it => it.player, player).to_list()
+    cases = before.cases.all_with_key(it => it.player, player).to_list()
+    penalties.all(((_, other)) => other.report.game != game)
+      and cases.all(((_, case)) => case.ruling.game != game)
+  })
+}
+
+pub fn officials_are_impartial(before: State, after: State, tx: Tx) -> Bool {
+  after.penalties.all_changes(before.penalties, (_, old_penalty, new_penalty) => {
+    penalty = new_penalty else return true
+    old_penalty == penalty or not has_stake(before, tx.user_id, penalty.report)
+  })
+}
+
+pub fn has_stake(db: State, user_id: Str, report: Report) -> Bool {
+  ties = db.ties.get(user_id) else return false
+  (ties.coaches is some(coached) and involves(db, report, coached))
+    or ties.belongs_to.any(club => involves(db, report, club))
+}
+
+fn involves(db: State, report: Report, club: Text) -> Bool {
+  report.game_clubs.has(club) or db.players.get(report.player)?.club == club
+}
+
+// If such a game could be moved past the report, it would be credited as sat out.
+pub fn cited_games_stay(before: State, after: State) -> Bool {
+  after.games.all_changes(before.games, (id, old_game, new_game) => {
+    was = old_game else return true
+    is_same_fixture(was, new_game) or before.penalties.count_by(it => it.game, id) == 0
+  })
+}
+
+pub fn papers_come_with_their_step(before: State, after: State) -> Bool {
+  after.penalty_papers.all_changes(before.penalty_papers, ((number, paper), old_paper, _) => {
+    if old_paper is not none or not after.penalties.has(number) { return false }
+    not before.penalties.has(number) and paper == Paper.report.name
+  })
+}

@@ -1,0 +1,108 @@
+// These break each rule about penalties on purpose, as state.tests does the others.
+import server/private_rows { Private }
+import ./discipline { Penalty }
+import ./league { Game, Player, Spell, Ties }
+import ./state { is_allowed_in, keeps_rules, now, small_league, stamp }
+
+const friday = Game { home: "herons", away: "otters", starts: now - 5h, arena: "The rink" }
+
+// Eli played for the Herons on Friday, and has since moved to Sue's club, the Snipes.
+fn after_friday() -> State {
+  var db = small_league()
+  db.games.put("friday", friday)
+  spell = Spell { club: "herons", until: now - 1h }
+  db.players.put("eli", Player { name: "Eli", number: 9, club: "snipes", earlier: [spell] })
+  db.ties.put("sue", Ties { belongs_to: ["snipes"] })
+  db
+}
+
+fn report_by(referee: Str, at: Moment = now) -> Report {
+  Report {
+    made: stamp(referee, at: at),
+    player: "eli",
+    game: "friday",
+    game_clubs: ["herons", "otters"],
+    offence: "Spearing",
+  }
+}
+
+// Ray has reported him.
+fn with_penalty() -> State {
+  var db = after_friday()
+  db.penalties.put(1, Penalty { report: report_by("ray", at: now - 3h) })
+  file(edit db, :report, "I saw it.")
+  db
+}
+
+fn file(edit db: State, paper: Paper, text: Text) {
+  db.penalty_papers.put((1, paper.name), Private("penalty 1", text))
+}
+
+fn may_report(before: State, user_id: Str, role: Role, report: Report) -> Bool {
+  number = before.penalties.size() + 1
+  is_allowed_in(before, user_id, role, db => db.penalties.put(number, Penalty { report }))
+}
+
+test "only a referee reports a penalty, and never one that involves their own club" {
+  user_id = each("ray", "cora", "otter", "sue")
+  role = each(Role.member, :referee, :commissioner, :admin)
+  expect may_report(after_friday(), user_id, role, report_by(user_id))
+    == (user_id == "ray" and role is :referee)
+}
+
+test "a report is never erased, reworded or backdated" {
+  var before = after_friday()
+  before.games.put("not begun", Game { ..friday, home: "snipes", starts: now })
+  before.games.put("not his", Game { ..friday, starts: now - 30m })
+  untrue = each(
+    report_by("roy"),
+    report_by("ray", at: now - 1ms),
+    Report { ..report_by("ray"), game_clubs: ["herons"] },
+    Report { ..report_by("ray"), game: "not begun", game_clubs: ["snipes", "otters"] },
+    Report { ..report_by("ray"), game: "not his" },
+  )
+  expect not may_report(before, "ray", :referee, untrue)
+  expect not is_allowed_in(with_penalty(), "ray", :referee, db => db.penalties.remove(1))
+  expect not is_allowed_in(with_penalty(), "ray", :referee, db => {
+    _ = db.penalties.update(1, penalty => { penalty.report.offence = "Tripping" })
+  })
+}
+
+test "a new penalty takes the next number, and is logged" {
+  (number, penalty) = (each(0, 1, 2), Penalty { report: report_by("ray") })
+  expect is_allowed_in(after_friday(), "ray", :referee, db => db.penalties.put(number, penalty))
+    == (number == 1)
+  expect not keeps_rules(after_friday(), "ray", :referee, db => db.penalties.put(number, penalty))
+}
+
+test "nobody is reported for a game that they already have a penalty or a case from" {
+  report = Report { ..report_by("roy"), game: each("friday", "opener") }
+  expect not may_report(with_penalty(), "roy", :referee, report)
+}
+
+test "a game that a penalty arose from isn't moved or removed" {
+  has_penalty = each(true, false)
+  before = if has_penalty { with_penalty() } else { after_friday() }
+  moved = each(Game { ..friday, starts: now }, Game { ..friday, away: "snipes" })
+  expect is_allowed_in(before, "rita", :commissioner, db => db.games.put("friday", moved))
+    != has_penalty
+  expect is_allowed_in(before, "rita", :commissioner, db => db.games.remove("friday"))
+    != has_penalty
+}
+
+test "an account is filed with its report, and never changed" {
+  paper = each(Paper.report, :grounds, :reasons)
+  expect (paper is :report) == is_allowed_in(after_friday(), "ray", :referee, db => {
+    db.penalties.put(1, Penalty { report: report_by("ray") })
+    file(edit db, paper, "I saw it.")
+  })
+
+  before = if each(true, false) { with_penalty() } else { after_friday() }
+  expect not is_allowed_in(before, "ray", :referee, db => file(edit db, paper, "I didn't."))
+  expect not is_allowed_in(
+    with_penalty(),
+    "ray",
+    :referee,
+    db => db.penalty_papers.remove((1, "report")),
+  )
+}

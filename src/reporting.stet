@@ -1,0 +1,58 @@
+// What referees do with match penalties.
+import calls
+import server/backend { Tx }
+import ./access
+import ./case_file
+import ./discipline { Account, Offence, Penalty, Report }
+import ./league { Stamp }
+import ./log
+import ./players
+import ./rulings
+import ./state { State }
+
+pub data ReportDetails { game: Text, offence: Offence, account: Account }
+
+// Returns the new penalty's number.
+export mutation report(
+  edit db: State,
+  edit tx: Tx,
+  player_id: Text,
+  details: ReportDetails,
+) -> Int {
+  claim if succeeds {
+    db.penalties.row(result) is some(saved)
+      and saved.report.player == player_id
+      and saved.report.game == details.game
+  }
+
+  access.permit(tx.role, :report_penalties)
+  ReportDetails { game, offence, account } = details
+  game_clubs = rulings.clubs_in(db, game, player_id, tx.now)
+  penalty = Penalty {
+    report: Report { made: Stamp.of(tx), player: player_id, game, game_clubs, offence },
+  }
+
+  access.check_penalty(db, access.author(tx), penalty, :report)
+  check_is_new(db, player_id, game)
+
+  (number, name) = (db.penalties.size() + 1, players.saved(db, player_id).name)
+  db.penalties.insert(number, penalty)
+  case_file.add_to_penalty(edit db, number, :report, account)
+  log.record(edit db, edit tx, "reported a match penalty on {name} (penalty {number})")
+  number
+}
+
+fn check_is_new(db: State, player_id: Str, game_id: Text) {
+  name = players.saved(db, player_id).name
+  for (number, penalty) in db.penalties.all_with_key(it => it.player, player_id).to_list() {
+    if penalty.report.game == game_id {
+      fail calls.invalid("{name} already has penalty {number} from that game.", field: "game")
+    }
+  }
+
+  for (number, case) in db.cases.all_with_key(it => it.player, player_id).to_list() {
+    if case.ruling.game == game_id {
+      fail calls.invalid("{name} already has case {number} from that game.", field: "game")
+    }
+  }
+}

@@ -1,0 +1,87 @@
+import calls { Edit, Seen }
+import tasks
+import server/scenarios
+import ./account { joined }
+import ./fixture { march }
+import ./log { latest }
+import ./main { play }
+import ./people { invited }
+import ./players { add_player }
+import ./rulings { at_stage, hand_down, slashing }
+import ./scheduling
+import ./weekend { friday_night, official_of }
+
+with scenarios
+
+expect Account.of(" \n") is none and Account.of("é".repeat(5_001)) is none
+expect Account.of("é".repeat(5_000)) is not none
+
+test "only a referee reports a penalty, and never one that involves their own club" {
+  play(() => {
+    weekend = friday_night()
+    league = weekend.league
+    for person in [joined("fan"), copy league.cora, copy league.rita, copy league.admin] {
+      expect league
+        .refusal(() => { _ = weekend.report_as(person, 5) })
+        .starts_with("Only a referee")
+    }
+
+    weekend.move_sam(league.snipes)
+    for i, club in [copy league.herons, copy league.otters, copy league.snipes] {
+      referee = official_of(club, "referee{i}", :referee)
+      expect league.refusal(() => { _ = weekend.report_as(referee, 5) }).contains("your own club")
+    }
+
+    expect weekend.report(5) == 1
+    expect latest(league.cora, 1) == ["ray reported a match penalty on Sam Hill (penalty 1)"]
+  })
+}
+
+test "a penalty arises from a game of the player's that has begun, which then stays put" {
+  play(() => {
+    weekend = friday_night()
+    (league, game) = (weekend.league, weekend.game(5))
+    expect league.refusal(() => { _ = weekend.report(6) }) == "That game hasn't begun."
+    kit = add_player(league.admin, league.snipes, "Kit", 4)
+    expect weekend.ray.send(Server.reporting.report(kit, weekend.incident(5))) fails e
+      and e.message == "Kit wasn't with either club for that game."
+
+    _ = weekend.report(5)
+    moving = Server.scheduling.move(game, Edit.of(march(5), march(8)))
+    removing = Server.scheduling.remove(Seen.of(league.game(game).version))
+    reason = "A match penalty arose from that game, so it can't be moved or removed."
+    expect league.refusal(() => { _ = league.rita.send(moving) }) == reason
+    expect league.refusal(() => league.rita.send(removing)) == reason
+  })
+}
+
+test "nobody is reported for a game that they already have a penalty or a case from" {
+  play(() => {
+    weekend = friday_night()
+    league = weekend.league
+    number = hand_down(league.rita, league.eli, slashing(1, game: weekend.game(5)))
+    league.rita.send(Server.rulings.rescind(at_stage(number, :unchallenged), "Wrong player."))
+    reporting_eli = Server.reporting.report(league.eli, weekend.incident(5))
+    expect league.refusal(() => { _ = weekend.ray.send(reporting_eli) })
+      == "Eli already has case 1 from that game."
+
+    _ = weekend.report(5)
+    expect league.refusal(() => { _ = weekend.report(5) })
+      == "Sam Hill already has penalty 1 from that game."
+    joe = add_player(league.admin, league.otters, "Joe", 7)
+    expect weekend.ray.send(Server.reporting.report(joe, weekend.incident(5))) == 2
+  })
+}
+
+test "of two referees who report a player at once, one is told that it's been done" {
+  play(() => {
+    weekend = friday_night()
+    both = [copy weekend.ray, invited("roy", :referee).0]
+    call = Server.reporting.report(weekend.sam, weekend.incident(5))
+    simulate(only: [], () => {
+      replies = tasks.map_index(2, i => both[i].post_call(call))
+      expect replies.count(reply => reply.status() == 200) == 1
+      expect replies.count(reply => reply.contains("already has penalty 1")) == 1
+    })
+  })
+}

@@ -1,0 +1,43 @@
+// Where the scenes about match penalties start: 9 PM on Friday, March 5, during that night's game.
+import server/scenarios { TestClient }
+import ./fixture { League, march, new_league, wait_until }
+import ./people { TiesDetails, invited }
+import ./players { seen_player }
+import ./reporting { ReportDetails }
+import ./roles { Role }
+
+pub const rays_account = "He swung his stick at the goalie's head."
+
+// Ray is a referee with no club, and Sam Hill plays for the Herons. `games` has the ids of the
+// Otters' visits, by their day in March.
+pub data Weekend { league: League, ray: TestClient, ray_id: Text, sam: Text, games: Map<Int, Text> }
+
+pub fn friday_night() -> Weekend {
+  league = new_league()
+  (ray, ray_id) = invited("ray", :referee)
+  sam = league.add_sam()
+  games = Map.of([5, 6, 7, 12, 13], day => (day, league.schedule(march(day))))
+  wait_until(march(5, hour: 21))
+  Weekend { league, ray, ray_id, sam, games }
+}
+
+pub fn Weekend.game(self, day: Int) -> Text { copy @games.get(day) else panic("no game that day") }
+
+pub fn official_of(club: Text, name: Str, role: Role) -> TestClient {
+  invited(name, role, ties: TiesDetails { belongs_to: [club] }).0
+}
+
+pub fn Weekend.incident(self, day: Int) -> ReportDetails {
+  ReportDetails { game: @game(day), offence: "Intent to injure", account: rays_account }
+}
+
+// Ray reports Sam for that day's game. Returns the penalty's number.
+pub fn Weekend.report(self, day: Int) -> Int { @report_as(@ray, day) }
+
+pub fn Weekend.report_as(self, person: TestClient, day: Int) -> Int {
+  person.send(Server.reporting.report(@sam, @incident(day)))
+}
+
+pub fn Weekend.move_sam(self, club: Text) {
+  @league.admin.send(Server.players.move(seen_player(@league.admin, @sam), club, 9))
+}

@@ -211,7 +211,8 @@ fn own_club_among(db: State, user_id: Str, involved: [Text]) -> Text? {
 
 // ## Match penalties
 
-pub type PenaltyAction = | report
+// To decide a penalty is to dismiss it, or to suspend the player for it.
+pub type PenaltyAction = report | withdraw | decide
 
 pub fn check_penalty(db: State, actor: Actor, penalty: Penalty, action: PenaltyAction) {
   if penalty_refusal(db, actor, penalty, action) is some(reason) { fail calls.forbidden(reason) }
@@ -221,15 +222,41 @@ pub fn check_penalty(db: State, actor: Actor, penalty: Penalty, action: PenaltyA
 pub fn penalty_refusal(db: State, actor: Actor, penalty: Penalty, action: PenaltyAction) -> Text? {
   claim if action is :report {
     (result is none)
-      == (actor.rank == Role.referee.rank()
+      == (penalty.closing is none
+        and actor.rank == Role.referee.rank()
         and not penalty_rules.has_stake(db, actor.id, penalty.report))
   }
 
-  if not has_duty(roles.with_rank(actor.rank), :report_penalties) {
-    return Duty.report_penalties.refusal()
+  claim if action is :withdraw {
+    (result is none)
+      == (penalty.closing is none
+        and actor.rank == Role.referee.rank()
+        and actor.id == penalty.report.made.by
+        and not penalty_rules.has_stake(db, actor.id, penalty.report))
   }
 
-  penalty_conflict(db, actor.id, clubs_in_penalty(db, penalty.report))
+  claim if action is :decide {
+    (result is none)
+      == (penalty.closing is none
+        and actor.rank == Role.commissioner.rank()
+        and actor.id != penalty.report.made.by
+        and not penalty_rules.has_stake(db, actor.id, penalty.report))
+  }
+
+  duty: Duty = if action is :decide { :decide_cases } else { :report_penalties }
+  if not has_duty(roles.with_rank(actor.rank), duty) { return duty.refusal() }
+  if not penalty.is_open() { return "This penalty has already ended." }
+  if penalty_conflict(db, actor.id, clubs_in_penalty(db, penalty.report)) is some(reason) {
+    return reason
+  }
+
+  try reporter_refusal(action, is_own_report: penalty.report.made.by == actor.id)
+}
+
+table reporter_refusal(action: PenaltyAction, is_own_report: Bool) -> Str? {
+  :withdraw | false => "Only the referee who reported a penalty can withdraw it."
+  :decide   | true  => "You reported this penalty, so another commissioner has to rule on it."
+  _         | _     => none
 }
 
 // A club may come more than once.

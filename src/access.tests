@@ -13,6 +13,7 @@ import ./players { add_player }
 import ./reporting { ReportDetails }
 import ./rulings { RulingDetails, at_stage, hand_down, slashing }
 import ./scheduling
+import ./weekend { dismiss_as, withdraw_as }
 
 // The whole league shares one book, so this is about roles. It finds each export by itself, and
 // fails if someone can use one that isn't listed for them below.
@@ -154,10 +155,15 @@ fn use_cases(commissioner: TestClient, judge: TestClient, coach: TestClient, hom
   decide_as(judge, numbers[4], :overturn)
 }
 
-// Leaves an open penalty.
+// Leaves an open penalty, and one that has ended in each way.
 fn use_penalties(referee: TestClient, commissioner: TestClient, home: Str, away: Str) {
   game = commissioner.send(Server.scheduling.add(home, away, march(1, hour: 2)))
   details = ReportDetails { game, offence: "Spearing", account: "I saw it." }
-  sam = add_player(commissioner, home, "Sam of {home}", 1)
-  _ = referee.send(Server.reporting.report(sam, details))
+  numbers = [1, 2, 3].map(jersey => {
+    sam = add_player(commissioner, home, "Sam {jersey} of {home}", jersey)
+    referee.send(Server.reporting.report(sam, details))
+  })
+
+  withdraw_as(referee, numbers[1])
+  dismiss_as(commissioner, numbers[2])
 }

@@ -72,7 +72,16 @@ pub type Account = Text
 
 pub data Report { made: Stamp, player: Text, game: Text, game_clubs: List<Text>, offence: Offence }
 
-pub data Penalty { report: Report }
+pub type Disposal = dismissed | withdrawn
+
+pub data Closing { made: Stamp, disposal: Disposal }
+pub data Penalty { report: Report, closing: Closing? = none }
+
+pub fn Penalty.is_open(self) -> Bool { @closing is none }
+
+pub fn Penalty.closed(self, made: Stamp, disposal: Disposal) -> Penalty {
+  Penalty { ..self, closing: Closing { made, disposal } }
+}
 
 pub data PenaltyIndexes { player: store.Index<Text>, game: store.Index<Text> }
 

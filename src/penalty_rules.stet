@@ -3,7 +3,7 @@
 import server/saved_state { Tx }
 import ./discipline { Paper, Report }
 import ./roles { Role }
-import ./rules { is_same_fixture, is_true_stamp }
+import ./rules { is_commissioner, is_same_fixture, is_true_stamp }
 import ./state { State }
 
 // A new report tells the truth about who made it, when, and which clubs it's about.
@@ -11,7 +11,7 @@ pub fn reports_are_permanent(before: State, after: State, tx: Tx) -> Bool {
   after.penalties.all_changes(before.penalties, (_, old_penalty, new_penalty) => {
     penalty = new_penalty else return false
     if old_penalty is some(was) { return penalty.report == was.report }
-    is_truthful(before, penalty.report, tx)
+    penalty.closing is none and is_truthful(before, penalty.report, tx)
   })
 }
 
@@ -49,6 +49,29 @@ pub fn incidents_are_reported_once(before: State, after: State) -> Bool {
   })
 }
 
+pub fn penalties_end_once(before: State, after: State, tx: Tx) -> Bool {
+  after.penalties.all_changes(before.penalties, (_, old_penalty, new_penalty) => {
+    (some(was), some(penalty)) = (old_penalty, new_penalty) else return true
+    was.closing == penalty.closing
+      or (was.closing is none
+        and penalty.closing is some(closing)
+        and is_true_stamp(closing.made, tx))
+  })
+}
+
+pub fn closers_have_the_right(before: State, after: State, tx: Tx) -> Bool {
+  after.penalties.all_changes(before.penalties, (_, old_penalty, new_penalty) => {
+    penalty = new_penalty else return true
+    closing = penalty.closing else return true
+    if old_penalty == penalty { return true }
+    if closing.disposal is :withdrawn {
+      return is_referee(tx) and tx.user_id == penalty.report.made.by
+    }
+
+    is_commissioner(tx) and tx.user_id != penalty.report.made.by
+  })
+}
+
 pub fn officials_are_impartial(before: State, after: State, tx: Tx) -> Bool {
   after.penalties.all_changes(before.penalties, (_, old_penalty, new_penalty) => {
     penalty = new_penalty else return true
@@ -76,7 +99,10 @@ pub fn cited_games_stay(before: State, after: State) -> Bool {
 
 pub fn papers_come_with_their_step(before: State, after: State) -> Bool {
   after.penalty_papers.all_changes(before.penalty_papers, ((number, paper), old_paper, _) => {
-    if old_paper is not none or not after.penalties.has(number) { return false }
-    not before.penalties.has(number) and paper == Paper.report.name
+    (none, some(penalty)) = (old_paper, after.penalties.get(number)) else return false
+    was = before.penalties.get(number) else return paper == Paper.report.name
+    was.closing is none
+      and penalty.closing?.disposal is some(:dismissed)
+      and paper == Paper.reasons.name
   })
 }

@@ -1,7 +1,7 @@
 // These break each rule about penalties on purpose, as state.tests does the others.
 import server/private_rows { Private }
-import ./discipline { Penalty }
-import ./league { Game, Player, Spell, Ties }
+import ./discipline { Closing, Disposal, Penalty }
+import ./league { Game, Player, Spell, Stamp, Ties }
 import ./state { is_allowed_in, keeps_rules, now, small_league, stamp }
 
 const friday = Game { home: "herons", away: "otters", starts: now - 5h, arena: "The rink" }
@@ -104,5 +104,52 @@ test "an account is filed with its report, and never changed" {
     "ray",
     :referee,
     db => db.penalty_papers.remove((1, "report")),
+  )
+}
+
+fn close(edit db: State, made: Stamp, disposal: Disposal) {
+  _ = db.penalties.update(1, penalty => { penalty.closing = Closing { made, disposal } })
+}
+
+test "only its referee withdraws a penalty, and only an impartial commissioner decides it" {
+  user_id = each("ray", "rita", "cora", "otter", "sue")
+  (role, disposal) =
+    (each(Role.member, :referee, :commissioner, :admin), each(Disposal.withdrawn, :dismissed))
+  has_the_right = if disposal is :withdrawn {
+    user_id == "ray" and role is :referee
+  } else {
+    user_id == "rita" and role is :commissioner
+  }
+
+  expect has_the_right == is_allowed_in(with_penalty(), user_id, role, db => {
+    close(edit db, stamp(user_id), disposal)
+  })
+}
+
+test "a penalty ends once, and its ending is signed" {
+  var before = with_penalty()
+  untrue = each(stamp("noah"), stamp("rita", at: now - 1ms))
+  expect not is_allowed_in(before, "rita", :commissioner, db => close(edit db, untrue, :dismissed))
+
+  close(edit before, stamp("ray", at: now - 1h), :withdrawn)
+  closing: Closing? = each(none, Closing { made: stamp("rita"), disposal: :dismissed })
+  expect not is_allowed_in(before, "rita", :commissioner, db => {
+    _ = db.penalties.update(1, penalty => { penalty.closing = closing })
+  })
+}
+
+test "reasons are filed with a dismissal, and not afterward" {
+  var before = with_penalty()
+  expect is_allowed_in(before, "rita", :commissioner, db => {
+    close(edit db, stamp("rita"), :dismissed)
+    file(edit db, :reasons, "He slipped.")
+  })
+
+  close(edit before, stamp("rita"), :dismissed)
+  expect not is_allowed_in(
+    before,
+    "rita",
+    :commissioner,
+    db => file(edit db, :reasons, "He slipped."),
   )
 }

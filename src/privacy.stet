@@ -1,11 +1,14 @@
-// Proves that what people write in a case is saved in its file and nowhere else, such as the log,
-// which every member reads. Nothing calls this code.
+// Proves that what people write in a case or a penalty is saved in its file and nowhere else, such
+// as the log, which every member reads. Nothing calls this code.
 import calls { Seen }
 import server/backend { Tx }
 import ./appeals
 import ./appeals { Decision }
 import ./cases { CaseVersion }
 import ./discipline { Statement }
+import ./penalties { PenaltyVersion }
+import ./reporting
+import ./reporting { ReportDetails }
 import ./rulings
 import ./rulings { Accused, RulingDetails }
 import ./state { State }
@@ -16,6 +19,8 @@ pub type Step =
   | rescind(Seen<CaseVersion>)
   | appeal(Seen<CaseVersion>)
   | decide(Seen<CaseVersion>, Decision)
+  | report(Text, ReportDetails)
+  | dismiss(Seen<PenaltyVersion>)
 
 // Returns whether it was accepted.
 fn take_step(edit db: State, edit tx: Tx, step: Step, text: Statement) -> Bool {
@@ -26,6 +31,10 @@ fn take_step(edit db: State, edit tx: Tx, step: Step, text: Statement) -> Bool {
     :rescind(seen) => rulings.rescind(edit db, edit tx, seen, text)
     :appeal(seen) => appeals.file(edit db, edit tx, seen, text)
     :decide(seen, decision) => appeals.decide(edit db, edit tx, seen, decision, text)
+    :report(player_id, details) => {
+      _ = reporting.report(edit db, edit tx, player_id, ReportDetails { ..details, account: text })
+    }
+    :dismiss(seen) => rulings.dismiss(edit db, edit tx, seen, text)
   } catch _ {
     return false
   }
@@ -33,7 +42,7 @@ fn take_step(edit db: State, edit tx: Tx, step: Step, text: Statement) -> Bool {
   true
 }
 
-// Taking a step with other words makes no difference to any table but `papers`.
+// Taking a step with other words makes no difference to any table but the two that hold papers.
 pub fn writing_stays_in_file(
   edit db: State,
   edit tx: Tx,
@@ -49,5 +58,6 @@ pub fn writing_stays_in_file(
   // allow(lost-edit): this run is only for comparing.
   is_other_accepted = take_step(edit other, edit other_tx, step, other_text)
   other.papers = copy db.papers
+  other.penalty_papers = copy db.penalty_papers
   proof_only(is_accepted == is_other_accepted and identical(db, other))
 }

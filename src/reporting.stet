@@ -1,11 +1,13 @@
 // What referees do with match penalties.
-import calls
+import calls { Seen }
 import server/backend { Tx }
 import ./access
 import ./case_file
 import ./discipline { Account, Offence, Penalty, Report }
 import ./league { Stamp }
 import ./log
+import ./penalties
+import ./penalties { PenaltyVersion }
 import ./players
 import ./rulings
 import ./state { State }
@@ -55,4 +57,14 @@ fn check_is_new(db: State, player_id: Str, game_id: Text) {
       fail calls.invalid("{name} already has case {number} from that game.", field: "game")
     }
   }
+}
+
+export mutation withdraw(edit db: State, edit tx: Tx, seen: Seen<PenaltyVersion>) {
+  claim if succeeds {
+    db.penalties.row(seen.value.number)?.closing?.disposal is some(:withdrawn)
+  }
+
+  (number, penalty) = (seen.value.number, penalties.to_act_on(db, tx, seen, :withdraw))
+  db.penalties.put(number, penalty.closed(Stamp.of(tx), :withdrawn))
+  log.record(edit db, edit tx, "withdrew {penalties.describe(db, number)}")
 }

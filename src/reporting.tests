@@ -1,4 +1,4 @@
-import calls { Edit, Seen }
+import calls { Edit }
 import tasks
 import server/scenarios
 import ./account { joined }
@@ -9,7 +9,7 @@ import ./people { invited }
 import ./players { add_player }
 import ./rulings { at_stage, hand_down, slashing }
 import ./scheduling
-import ./weekend { friday_night, official_of }
+import ./weekend { dismiss_as, friday_night, official_of, withdraw_as }
 
 with scenarios
 
@@ -83,5 +83,53 @@ test "of two referees who report a player at once, one is told that it's been do
       expect replies.count(reply => reply.status() == 200) == 1
       expect replies.count(reply => reply.contains("already has penalty 1")) == 1
     })
+  })
+}
+
+test "only its own referee withdraws a penalty, which ends it for good" {
+  play(() => {
+    weekend = friday_night()
+    (league, number) = (weekend.league, weekend.report(5))
+    for person in [invited("roy", :referee).0, copy league.rita, copy league.cora] {
+      expect league.refusal(() => withdraw_as(person, number)).starts_with("Only")
+    }
+
+    withdraw_as(weekend.ray, number)
+    expect latest(league.cora, 1) == ["ray withdrew Sam Hill's match penalty (penalty 1)"]
+    expect league.refusal(() => withdraw_as(weekend.ray, number))
+      == "This penalty has already ended."
+    expect league.refusal(() => dismiss_as(league.rita, number))
+      == "This penalty has already ended."
+    expect league.refusal(() => { _ = weekend.report(5) }).contains("already has penalty 1")
+    removing = Server.scheduling.remove(Seen.of(league.game(weekend.game(5)).version))
+    expect league.refusal(() => league.rita.send(removing)).starts_with("A match penalty arose")
+  })
+}
+
+test "nobody ends a penalty that involves their own club, even one that the player has just joined" {
+  play(() => {
+    weekend = friday_night()
+    league = weekend.league
+    referee = official_of(league.snipes, "sid", :referee)
+    number = weekend.report_as(referee, 5)
+    weekend.move_sam(league.snipes)
+    expect league.refusal(() => withdraw_as(referee, number)).contains("your own club, Snipes")
+    for i, club in [copy league.herons, copy league.otters, copy league.snipes] {
+      commissioner = official_of(club, "commissioner{i}", :commissioner)
+      expect league.refusal(() => dismiss_as(commissioner, number)).contains("your own club")
+    }
+
+    dismiss_as(league.rita, number)
+    expect latest(league.cora, 1) == ["rita dismissed Sam Hill's match penalty (penalty 1)"]
+  })
+}
+
+test "a referee who has become a commissioner can't dismiss or withdraw their own report" {
+  play(() => {
+    weekend = friday_night()
+    (league, number) = (weekend.league, weekend.report(5))
+    league.admin.send(Server.people.set_role(weekend.ray_id, :commissioner))
+    expect league.refusal(() => dismiss_as(weekend.ray, number)).starts_with("You reported this")
+    expect league.refusal(() => withdraw_as(weekend.ray, number)).starts_with("Only a referee")
   })
 }

@@ -1,4 +1,4 @@
-// Suspending a player, and taking that back.
+// Suspending a player, taking that back, and dismissing a match penalty.
 import calls { Seen }
 import server/backend { Now, Tx, User }
 import ./access
@@ -10,6 +10,8 @@ import ./games
 import ./games { ShownGame }
 import ./league { Player, Stamp }
 import ./log
+import ./penalties
+import ./penalties { PenaltyVersion }
 import ./players
 import ./players { ShownPlayer }
 import ./state { State }
@@ -142,4 +144,20 @@ export mutation rescind(edit db: State, edit tx: Tx, seen: Seen<CaseVersion>, re
   db.cases.put(number, Case { ..case, review: :rescinded(Stamp.of(tx)) })
   case_file.add(edit db, number, :reasons, reasons)
   log.record(edit db, edit tx, "rescinded {cases.describe(db, number)}")
+}
+
+export mutation dismiss(
+  edit db: State,
+  edit tx: Tx,
+  seen: Seen<PenaltyVersion>,
+  reasons: Statement,
+) {
+  claim if succeeds {
+    db.penalties.row(seen.value.number)?.closing?.disposal is some(:dismissed)
+  }
+
+  (number, penalty) = (seen.value.number, penalties.to_act_on(db, tx, seen, :decide))
+  db.penalties.put(number, penalty.closed(Stamp.of(tx), :dismissed))
+  case_file.add_to_penalty(edit db, number, :reasons, reasons)
+  log.record(edit db, edit tx, "dismissed {penalties.describe(db, number)}")
 }

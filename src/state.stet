@@ -256,6 +256,18 @@ pub State is saved_state.Stored {
     )
     proved require kept_penalty_files
 
+    kept_closings = tx.keeps_rule(
+      "a penalty ends once, and its ending is signed",
+      penalty_rules.penalties_end_once(before, after, tx),
+    )
+    proved require kept_closings
+
+    kept_closers = tx.keeps_rule(
+      "only its referee withdraws a penalty, and only a commissioner who didn't report it decides it",
+      penalty_rules.closers_have_the_right(before, after, tx),
+    )
+    proved require kept_closers
+
     kept_logging = tx.keeps_rule(
       "every change to a case, a penalty, a game, a player or someone's clubs is logged",
       rules.changes_are_logged(before, after),

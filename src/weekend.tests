@@ -1,10 +1,13 @@
 // Where the scenes about match penalties start: 9 PM on Friday, March 5, during that night's game.
+import calls { Seen }
 import server/scenarios { TestClient }
 import ./fixture { League, march, new_league, wait_until }
+import ./penalties { PenaltyVersion }
 import ./people { TiesDetails, invited }
 import ./players { seen_player }
 import ./reporting { ReportDetails }
 import ./roles { Role }
+import ./rulings
 
 pub const rays_account = "He swung his stick at the goalie's head."
 
@@ -40,4 +43,16 @@ pub fn Weekend.report_as(self, person: TestClient, day: Int) -> Int {
 
 pub fn Weekend.move_sam(self, club: Text) {
   @league.admin.send(Server.players.move(seen_player(@league.admin, @sam), club, 9))
+}
+
+pub fn while_open(number: Int) -> Seen<PenaltyVersion> {
+  Seen.of(PenaltyVersion { number, is_open: true })
+}
+
+pub fn dismiss_as(commissioner: TestClient, number: Int) {
+  commissioner.send(Server.rulings.dismiss(while_open(number), "The video shows a slip."))
+}
+
+pub fn withdraw_as(referee: TestClient, number: Int) {
+  referee.send(Server.reporting.withdraw(while_open(number)))
 }

@@ -1,6 +1,6 @@
 // Which games serve which suspensions, for one player. Everything here is a pure function of their
 // cases, oldest first, and their club's games, in order. A case is known by its place in that list.
-import ./discipline { Case }
+import ./discipline { Case, Penalty }
 import ./league { Game }
 
 // For each game, the one case that it served, if any. So no game can serve two.
@@ -57,6 +57,21 @@ pub fn barring(cases: [Case], earlier: [Size?], starts: Moment) -> Size? {
   none
 }
 
+// The oldest penalty that was open when a game began. The player is out if there is one.
+pub fn holding(penalties: [Penalty], starts: Moment) -> Size? {
+  claim if result is some(p) { p < penalties.size and was_open(penalties[p], starts) }
+  claim every p in 0..penalties.size {
+    if was_open(penalties[p], starts) { result is some(first) and first <= p }
+  }
+
+  for p, penalty in penalties {
+    has_ended = penalty.closing is some(closing) and closing.made.at <= starts
+    if penalty.report.made.at <= starts and not has_ended { return p }
+  }
+
+  none
+}
+
 pub fn is_paused(case: Case, at: Moment) -> Bool {
   :appealed(appeal) = case.review else return false
   has_ended = appeal.ending is some(ending) and ending.made.at <= at
@@ -83,6 +98,10 @@ pub fn length_at(case: Case, at: Moment) -> Int {
 
 // ## The rules in the league's words
 // The claims above are stated with these, which share nothing with the code that they judge.
+
+pub spec fn was_open(penalty: Penalty, at: Moment) -> Bool {
+  penalty.report.made.at <= at and (if penalty.closing is some(closing) { at < closing.made.at })
+}
 
 pub spec fn is_during_appeal(case: Case, at: Moment) -> Bool {
   case.review is :appealed(appeal)

@@ -1,16 +1,18 @@
-// One player's cases beside their games, and what those add up to. Every screen that says who may
-// play, or how many games are left, gets its answer here.
+// One player's cases and penalties beside their games, and what those add up to. Every screen that
+// says who may play, or how many games are left, gets its answer here.
 import ./counting
 import ./counting { Tally }
-import ./discipline { Case }
+import ./discipline { Case, Penalty }
 import ./league { Game }
 import ./state { State }
 
-// `games` are their club's, from their first ruling on. `counted` is what has really been served,
-// and `forecast` is what will have been if every scheduled game is played.
+// `games` are their club's, from their first ruling or penalty on. `counted` is what has really
+// been served, and `forecast` is what will have been if every scheduled game is played.
 pub type Record {
   pub readonly numbers: List<Int>,
   cases: List<Case>,
+  pub readonly penalty_numbers: List<Int>,
+  penalties: List<Penalty>,
   game_ids: List<Text>,
   games: List<Game>,
   counted: Tally,
@@ -19,6 +21,7 @@ pub type Record {
   claim @counted == counting.tally(@cases, @games)
   claim @forecast == counting.tally(@cases, @games.map(as_if_played))
   claim @numbers.size == @cases.size and @game_ids.size == @games.size
+  claim @penalty_numbers.size == @penalties.size
   claim every c in 0..@numbers.size {
     every earlier in 0..c { @numbers[earlier] < @numbers[c] }
   }
@@ -27,12 +30,15 @@ pub fn of(db: State, player_id: Str) -> Record {
   claim result.is_of(db, player_id)
 
   (numbers, cases) = cases_of(db, player_id)
-  (game_ids, games) = games_since(db, player_id, first_ruling(cases))
+  (penalty_numbers, penalties) = penalties_of(db, player_id)
+  (game_ids, games) = games_since(db, player_id, first_entry(cases, penalties))
   Record {
     counted: counting.tally(cases, games),
     forecast: counting.tally(cases, games.map(as_if_played)),
     numbers,
     cases,
+    penalty_numbers,
+    penalties,
     game_ids,
     games,
   }
@@ -45,13 +51,22 @@ fn cases_of(db: State, player_id: Str) -> (List<Int>, List<Case>) {
   (listed.map(it => it.0), listed.map(it => copy it.1))
 }
 
-fn first_ruling(cases: [Case]) -> Moment? {
+fn penalties_of(db: State, player_id: Str) -> (List<Int>, List<Penalty>) {
+  claim are_penalties_of(db, player_id, result.0, result.1)
+
+  listed = db.penalties.all_with_key(it => it.player, player_id).to_list()
+  (listed.map(it => it.0), listed.map(it => copy it.1))
+}
+
+fn first_entry(cases: [Case], penalties: [Penalty]) -> Moment? {
   claim every case in cases { result is some(first) and first <= case.ruling.made.at }
+  claim every penalty in penalties { result is some(first) and first <= penalty.report.made.at }
   claim if result is some(first) {
-    any case in cases { case.ruling.made.at == first }
+    (any case in cases { case.ruling.made.at == first })
+      or any penalty in penalties { penalty.report.made.at == first }
   }
 
-  cases.map(case => case.ruling.made.at).min()
+  (cases.map(it => it.ruling.made.at) + penalties.map(it => it.report.made.at)).min()
 }
 
 fn games_since(db: State, player_id: Str, first: Moment?) -> (List<Text>, List<Game>) {
@@ -132,7 +147,8 @@ pub fn Record.progress(self, number: Int) -> Progress {
   Progress { status, length, served, left }
 }
 
-pub type Availability = sitting_out | on_appeal | may_play
+// A player who `awaits_ruling` is out too, for as long as a penalty is open.
+pub type Availability = awaits_ruling | sitting_out | on_appeal | may_play
 
 pub fn Record.availability(self, now: Moment) -> Availability {
   claim @has_availability(now, result)
@@ -140,21 +156,25 @@ pub fn Record.availability(self, now: Moment) -> Availability {
   // Nobody is told that they may play while a game whose sheet keeps them out is under way.
   claim every i, game in @games {
     if is_under_way(game, now)
-        and counting.barring(@cases, @counted[..i], game.starts) is not none {
-      result is :sitting_out
+        and (counting.barring(@cases, @counted[..i], game.starts) is not none
+          or counting.holding(@penalties, game.starts) is not none) {
+      result is :sitting_out | :awaits_ruling
     }
   }
 
+  if @awaits_ruling() { return :awaits_ruling }
   if counting.barring(@cases, @counted, present) is not none { return :sitting_out }
   if @is_missing_a_game(now) { return :sitting_out }
   if @has_games_left() { :on_appeal } else { :may_play }
 }
 
-// Whether any suspension has games left, even one that's under appeal.
-pub fn Record.has_games_left(self) -> Bool {
-  claim result == any c in 0..@cases.size { @games_left(c) > 0 }
+fn Record.awaits_ruling(self) -> Bool { @penalties.any(penalty => penalty.is_open()) }
 
-  @numbers.any(number => @progress(number).left > 0)
+// Whether a penalty is open, or any suspension has games left, even one that's under appeal.
+pub fn Record.has_games_left(self) -> Bool {
+  claim result == (@has_open_penalty() or any c in 0..@cases.size { @games_left(c) > 0 })
+
+  @awaits_ruling() or @numbers.any(number => @progress(number).left > 0)
 }
 
 // A game is taken to be over after this long, even if nobody has marked it.
@@ -165,6 +185,7 @@ fn Record.is_missing_a_game(self, now: Moment) -> Bool {
   for i, game in @games {
     is_on = game.status is :scheduled and game.starts <= now < game.starts + longest_game
     if is_on and counting.barring(@cases, @counted[..i], game.starts) is not none { return true }
+    if is_on and counting.holding(@penalties, game.starts) is not none { return true }
   }
 
   false
@@ -191,14 +212,15 @@ pub fn Record.counted_games(self) -> List<Text> {
   ids
 }
 
-// The next game that they'll be free for, if every scheduled game before it is played.
+// The next game that they'll be free for, if every scheduled game before it is played. Nobody can
+// say while a penalty is open.
 pub fn Record.first_game_back(self, now: Moment) -> Text? {
   claim result == @first_free_game(now)
 
+  if @awaits_ruling() { return none }
   for i, game in @games {
-    if game.status is :scheduled and game.starts > now and @forecast[i] is none {
-      return @game_ids[i]
-    }
+    is_free = @forecast[i] is none and counting.holding(@penalties, game.starts) is none
+    if game.status is :scheduled and game.starts > now and is_free { return @game_ids[i] }
   }
 
   none
@@ -250,33 +272,49 @@ fn Record.tally_for(self, i: Size) -> [Size?] {
 
 // ## Who may play a game
 
-// With `awaits_marks`, they may play as soon as the earlier games are marked as played.
-pub type Clearance = sits_out | awaits_marks | plays_on_appeal
+// With `awaits_marks`, they may play as soon as the earlier games are marked as played. The last
+// two are for a penalty that's still open, and one that ended after the game began.
+pub type Clearance = sits_out | awaits_marks | plays_on_appeal | awaits_ruling | awaited_ruling
 
-// Why a player stands out on a game's sheet. If they sit out, it's game `place` of `length`,
-// which `is_forecast` if it relies on earlier games that aren't marked yet.
+// Why a player stands out on a game's sheet, with the number of the case or the penalty. With
+// `sits_out`, it's game `place` of `length`, which `is_forecast` if it relies on earlier games that
+// aren't marked yet.
 pub data Flag {
   clearance: Clearance,
   number: Int,
-  place: Int,
-  length: Int,
+  place: Int = 0,
+  length: Int = 0,
   is_forecast: Bool = false,
 }
 
 // Returns none if nothing is in their way.
 pub fn Record.flag_for(self, game_id: Text) -> Flag? {
-  // A player is kept off the floor just when a suspension is in force, going only by games that
-  // were really played.
+  // A player is kept off the floor just when a penalty is open or a suspension is in force, going
+  // only by games that were really played.
   claim if @game_ids.find(game_id) is some(i) {
     (result is some(flag) and flag.clearance is not :plays_on_appeal)
-      == (counting.barring(@cases, @counted[..i], @games[i].starts) is not none)
+      == (counting.barring(@cases, @counted[..i], @games[i].starts) is not none
+        or counting.holding(@penalties, @games[i].starts) is not none)
   }
 
-  // The sheet names a case that's really behind the flag, and the game's place in it.
+  // The sheet names a case or a penalty that's really behind the flag, and the game's place in it.
   claim if result is some(flag) { @has_flag(game_id, flag) }
 
   i = try @game_ids.find(game_id)
   (earlier, starts) = (@counted[..i], @games[i].starts)
+
+  // This comes first, since "game 1 of 1" would say that they're back for the next.
+  for p, penalty in @penalties {
+    if penalty.is_open() and penalty.report.made.at <= starts {
+      return Flag { clearance: :awaits_ruling, number: @penalty_numbers[p] }
+    }
+  }
+
+  if counting.holding(@penalties, starts) is some(p) {
+    if @tally_for(i)[i] is some(served) { return @flag(:sits_out, served, i) }
+    return Flag { clearance: :awaited_ruling, number: @penalty_numbers[p] }
+  }
+
   if counting.barring(@cases, earlier, starts) is some(c) {
     if @tally_for(i)[i] is some(served) { return @flag(:sits_out, served, i) }
     return @flag(:awaits_marks, c, i)
@@ -309,7 +347,8 @@ fn Record.flag(self, clearance: Clearance, c: Size, i: Size) -> Flag {
 // Whether this is the player's whole record, as it's saved.
 pub spec fn Record.is_of(self, db: State, player_id: Str) -> Bool {
   are_cases_of(db, player_id, @numbers, @cases)
-    and are_games_of(db, player_id, first_ruling(@cases), @game_ids, @games)
+    and are_penalties_of(db, player_id, @penalty_numbers, @penalties)
+    and are_games_of(db, player_id, first_entry(@cases, @penalties), @game_ids, @games)
 }
 
 // Every case of this player's and no other, once each, in the order of their numbers.
@@ -322,6 +361,19 @@ spec fn are_cases_of(db: State, player_id: Str, numbers: [Int], cases: [Case]) -
     and every number: Int {
       numbers.has(number)
         == (db.cases.row(number) is some(case) and case.ruling.player == player_id)
+    }
+}
+
+// The same for their penalties.
+spec fn are_penalties_of(db: State, player_id: Str, numbers: [Int], penalties: [Penalty]) -> Bool {
+  numbers.size == penalties.size
+    and (every p, number in numbers { db.penalties.row(number) == penalties[p] })
+    and (every p in 0..numbers.size {
+      every earlier in 0..p { numbers[earlier] < numbers[p] }
+    })
+    and every number: Int {
+      numbers.has(number)
+        == (db.penalties.row(number) is some(penalty) and penalty.report.player == player_id)
     }
 }
 
@@ -388,19 +440,30 @@ spec fn Record.keeps_out(self, c: Int) -> Bool {
   0 <= c < @cases.size and @games_left(c) > 0 and not has_open_appeal(@cases[c])
 }
 
+spec fn Record.has_open_penalty(self) -> Bool {
+  any penalty in @penalties { penalty.closing is none }
+}
+
+spec fn Record.had_open_penalty(self, at: Moment) -> Bool {
+  any penalty in @penalties { counting.was_open(penalty, at) }
+}
+
 spec fn is_under_way(game: Game, now: Moment) -> Bool {
   game.status is :scheduled and game.starts <= now and now < game.starts + 3h
 }
 
 pub spec fn Record.has_availability(self, now: Moment, availability: Availability) -> Bool {
+  if @has_open_penalty() { return availability is :awaits_ruling }
   is_on_the_bench = any i, game in @games {
-    is_under_way(game, now) and any c, case in @cases {
-      counting.is_in_force(case, @counted[..i].count(it => it == c), game.starts)
-    }
+    is_under_way(game, now)
+      and (@had_open_penalty(game.starts) or any c, case in @cases {
+        counting.is_in_force(case, @counted[..i].count(it => it == c), game.starts)
+      })
   }
 
   is_out = is_on_the_bench or any c in 0..@cases.size { @keeps_out(c) }
-  (availability is :sitting_out) == is_out
+  availability is not :awaits_ruling
+    and (availability is :sitting_out) == is_out
     and (availability is :may_play)
       == (not is_out and every c in 0..@cases.size { @games_left(c) == 0 })
 }
@@ -489,18 +552,36 @@ pub spec fn Record.first_free_game(self, now: Moment) -> Text? {
   range_list(0, @games.size).first_where(i => @is_free_for(i, now)).map(i => @game_ids[i])
 }
 
-// Whether this game is still to come, and no suspension will be in force for it if the schedule
-// holds.
+// Whether this game is still to come, no penalty is open, and no suspension will be in force for it
+// if the schedule holds.
 spec fn Record.is_free_for(self, i: Int, now: Moment) -> Bool {
   0 <= i < @games.size
     and @games[i].status is :scheduled
     and now < @games[i].starts
+    and not (@has_open_penalty() or @had_open_penalty(@games[i].starts))
     and every c, case in @cases {
       not counting.is_in_force(case, @forecast[..i].count(it => it == c), @games[i].starts)
     }
 }
 
 spec fn Record.has_flag(self, game_id: Text, flag: Flag) -> Bool {
+  @has_penalty_flag(game_id, flag) or @has_case_flag(game_id, flag)
+}
+
+spec fn Record.has_penalty_flag(self, game_id: Text, flag: Flag) -> Bool {
+  i = @game_ids.find(game_id) else return false
+  any p, penalty in @penalties {
+    @penalty_numbers[p] == flag.number
+      and counting.was_open(penalty, @games[i].starts)
+      and if penalty.closing is none {
+        flag.clearance is :awaits_ruling
+      } else {
+        flag.clearance is :awaited_ruling
+      }
+  }
+}
+
+spec fn Record.has_case_flag(self, game_id: Text, flag: Flag) -> Bool {
   (some(i), some(c)) = (@game_ids.find(game_id), @numbers.find(flag.number)) else return false
   (case, game) = (@cases[c], @games[i])
   is_whole_length = counting.is_in_force(case, flag.length - 1, game.starts)
@@ -511,11 +592,13 @@ spec fn Record.has_flag(self, game_id: Text, flag: Flag) -> Bool {
     :sits_out => @forecast[i] == c and flag.place == @forecast[..i].count(it => it == c) + 1
     :awaits_marks => game.status is not :played and @forecast[i] is none
     :plays_on_appeal => counting.is_during_appeal(case, game.starts)
+    :awaits_ruling | :awaited_ruling => false
   }
 }
 
-// Whether a sheet may show this for a game. It keeps the player out just when a suspension is in
-// force. If the record lacks the game, nothing counts as served, so that can't clear a player.
+// Whether a sheet may show this for a game. It keeps the player out just when a penalty is open or
+// a suspension is in force. If the record lacks the game, nothing counts as served, so that can't
+// clear a player.
 pub spec fn Record.bears_out(self, game_id: Text, starts: Moment, flag: Flag?) -> Bool {
   earlier = @counted[..(@game_ids.find(game_id) else 0)]
   is_suspended = any c, case in @cases {
@@ -523,5 +606,6 @@ pub spec fn Record.bears_out(self, game_id: Text, starts: Moment, flag: Flag?) -
   }
 
   is_kept_out = flag is some(shown) and shown.clearance is not :plays_on_appeal
-  is_kept_out == is_suspended and if flag is some(shown) { @has_flag(game_id, shown) }
+  is_kept_out == (is_suspended or @had_open_penalty(starts))
+    and if flag is some(shown) { @has_flag(game_id, shown) }
 }

@@ -7,6 +7,7 @@ import ./clubs { ShownClub }
 import ./games
 import ./games { ShownGame }
 import ./league_clock
+import ./penalties
 import ./players
 import ./players { ShownPlayer }
 import ./record
@@ -55,17 +56,20 @@ fn side(db: State, club_id: Text, game_id: Text, starts: Moment) -> Side {
     // They wore this club's colors that night, wherever they've gone since.
     player = ShownPlayer { ..players.shown(db, id), club: found.club }
     if flag_of(db, id, game_id, starts) is some(flag) {
-      found.flagged.push(Flagged {
-        player,
-        flag,
-        offence: cases.saved(db, flag.number).ruling.offence,
-      })
+      found.flagged.push(Flagged { player, flag, offence: offence_behind(db, flag) })
     } else {
       found.cleared.push(player)
     }
   }
 
   found
+}
+
+fn offence_behind(db: State, flag: Flag) -> Text {
+  match flag.clearance {
+    :awaits_ruling | :awaited_ruling => penalties.saved(db, flag.number).report.offence
+    :sits_out | :awaits_marks | :plays_on_appeal => cases.saved(db, flag.number).ruling.offence
+  }
 }
 
 fn flag_of(db: State, player_id: Text, game_id: Text, starts: Moment) -> Flag? {

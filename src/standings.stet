@@ -108,7 +108,7 @@ export query league(user: User, db: State, now: Now) -> List<ClubSummary> {
       club: shown,
       is_mine: access.is_own_club(db, user.id, shown.id),
       players: roster.size,
-      sitting_out: roster.count(it => it is :sitting_out),
+      sitting_out: roster.count(it => it is :sitting_out | :awaits_ruling),
       on_appeal: roster.count(it => it is :on_appeal),
     }
   })

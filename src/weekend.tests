@@ -5,9 +5,12 @@ import ./fixture { League, march, new_league, wait_until }
 import ./penalties { PenaltyVersion }
 import ./people { TiesDetails, invited }
 import ./players { seen_player }
+import ./record { Clearance, Flag }
 import ./reporting { ReportDetails }
 import ./roles { Role }
 import ./rulings
+import ./sheets
+import ./standings { Standing }
 
 pub const rays_account = "He swung his stick at the goalie's head."
 
@@ -56,3 +59,23 @@ pub fn dismiss_as(commissioner: TestClient, number: Int) {
 pub fn withdraw_as(referee: TestClient, number: Int) {
   referee.send(Server.reporting.withdraw(while_open(number)))
 }
+
+// Marks each of these days' games as played, at 10 PM that night.
+pub fn Weekend.play(self, days: [Int]) {
+  for day in days {
+    wait_until(march(day, hour: 22))
+    @league.mark(@game(day), :played)
+  }
+}
+
+pub fn Weekend.standing(self) -> Standing { copy @ray.send(Server.standings.player(@sam)).standing }
+
+// How Sam stands on a game's sheet, or none if he's simply cleared.
+pub fn Weekend.flag(self, game: Str) -> Flag? {
+  sides = @ray.send(Server.sheets.one(game)).sides
+  flag = sides.flat_map(side => copy side.flagged).first_where(it => it.player.id == @sam)?.flag
+  expect (flag is none) == sides.any(side => side.cleared.any(player => player.id == @sam))
+  flag
+}
+
+pub fn Weekend.clearance(self, day: Int) -> Clearance? { @flag(@game(day))?.clearance }

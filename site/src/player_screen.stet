@@ -42,6 +42,7 @@ view PlayerScreen(id: Text) at "/players/{id}" in Shell {
 // Answers the question that brings most people here.
 view Answer(standing: Standing) {
   (tone, heading): (Literal, Str) = match standing.availability {
+    :awaits_ruling => ("danger", "Out until a ruling")
     :sitting_out => ("danger", "Sitting out")
     _ if standing.player.is_released => ("", "Not on a roster")
     :on_appeal => ("warning", "May play on appeal")

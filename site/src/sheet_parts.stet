@@ -43,6 +43,9 @@ fn reason(flag: Flag, is_played: Bool) -> Text {
     :awaits_marks => "Out until earlier games are marked as played"
     :plays_on_appeal if is_played => "Was free to play: under appeal"
     :plays_on_appeal => "May play: under appeal"
+    :awaits_ruling => "Out until a ruling"
+    :awaited_ruling if is_played => "Sat out: a match penalty was open"
+    :awaited_ruling => "Out: a match penalty was open at face-off"
   }
 }
 

@@ -8,6 +8,7 @@ import ./dates
 
 pub view AvailabilityBadge(availability: Availability) {
   match availability {
+    :awaits_ruling => <span class="badge danger">"Out until a ruling"</span>
     :sitting_out => <span class="badge danger">"Sitting out"</span>
     :on_appeal => <span class="badge warning">"May play on appeal"</span>
     :may_play => <span class="status success">"May play"</span>
@@ -17,6 +18,9 @@ pub view AvailabilityBadge(availability: Availability) {
 pub fn outlook(standing: Standing) -> Text {
   to_sit = "{games_text(standing.games_to_sit)} left to sit out."
   match (standing.availability, standing.back_for) {
+    (:awaits_ruling, _) if standing.games_to_sit == 0 =>
+      "A match penalty is waiting for a commissioner."
+    (:awaits_ruling, _) => "{to_sit} A match penalty is also waiting for a commissioner."
     (:may_play, _) => "No suspension is in force."
     (:on_appeal, _) => "Free to play until the appeal is decided."
     (:sitting_out, _) if standing.games_to_sit == 0 =>

@@ -106,6 +106,7 @@ pub fn refusal(db: State, actor: Actor, case: Case, action: CaseAction) -> Text?
         and actor.rank == Role.commissioner.rank()
         and actor.id != case.ruling.made.by
         and (case.review is :appealed(appeal) and actor.id != appeal.filed.by)
+        and not penalty_rules.is_reporter(db, actor.id, case)
         and not has_stake(db, actor.id, case))
   }
 
@@ -146,7 +147,15 @@ fn who_refusal(db: State, actor: Actor, case: Case, action: CaseAction) -> Text?
     return "You made this appeal, so another commissioner has to hear it."
   }
 
+  if action is :decide and reporter_of(db, case) == actor.id {
+    return "You reported the penalty in this case, so another commissioner has to hear the appeal."
+  }
+
   try authorship_refusal(action, is_own_ruling: case.ruling.made.by == actor.id)
+}
+
+fn reporter_of(db: State, case: Case) -> Text? {
+  db.penalties.get(try case.ruling.penalty)?.report.made.by
 }
 
 table authorship_refusal(action: CaseAction, is_own_ruling: Bool) -> Str? {

@@ -13,7 +13,7 @@ import ./players { add_player }
 import ./reporting { ReportDetails }
 import ./rulings { RulingDetails, at_stage, hand_down, slashing }
 import ./scheduling
-import ./weekend { dismiss_as, withdraw_as }
+import ./weekend { dismiss_as, rule_as, withdraw_as }
 
 // The whole league shares one book, so this is about roles. It finds each export by itself, and
 // fails if someone can use one that isn't listed for them below.
@@ -159,11 +159,12 @@ fn use_cases(commissioner: TestClient, judge: TestClient, coach: TestClient, hom
 fn use_penalties(referee: TestClient, commissioner: TestClient, home: Str, away: Str) {
   game = commissioner.send(Server.scheduling.add(home, away, march(1, hour: 2)))
   details = ReportDetails { game, offence: "Spearing", account: "I saw it." }
-  numbers = [1, 2, 3].map(jersey => {
+  numbers = [1, 2, 3, 4].map(jersey => {
     sam = add_player(commissioner, home, "Sam {jersey} of {home}", jersey)
     referee.send(Server.reporting.report(sam, details))
   })
 
   withdraw_as(referee, numbers[1])
   dismiss_as(commissioner, numbers[2])
+  _ = rule_as(commissioner, numbers[3], 2)
 }

@@ -111,7 +111,7 @@ pub fn deciders_are_impartial(before: State, after: State, tx: Tx) -> Bool {
 }
 
 // Whether the latest thing to happen to this case was a commissioner's to do, and not a coach's.
-fn is_decided(case: Case) -> Bool {
+pub fn is_decided(case: Case) -> Bool {
   :appealed(appeal) = case.review else return true
   appeal.ending is some(ending) and ending.outcome is not :withdrawn
 }

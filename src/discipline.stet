@@ -18,7 +18,7 @@ pub type Statement = Text
 pub type Paper = report | grounds | reasons
 
 // `game` is where it happened, unless that was away from a game. `club` is the player's at the
-// time, and `game_clubs` are the two that played.
+// time, and `game_clubs` are the two that played. `penalty` is the match penalty that it's for.
 pub data Ruling {
   made: Stamp,
   player: Text,
@@ -27,6 +27,7 @@ pub data Ruling {
   game_clubs: List<Text> = [],
   offence: Offence,
   length: Length,
+  penalty: Int? = none,
 }
 
 pub type Outcome = withdrawn | upheld | reduced(Length) | overturned
@@ -72,7 +73,8 @@ pub type Account = Text
 
 pub data Report { made: Stamp, player: Text, game: Text, game_clubs: List<Text>, offence: Offence }
 
-pub type Disposal = dismissed | withdrawn
+// `suspended` holds the case's number.
+pub type Disposal = suspended(Int) | dismissed | withdrawn
 
 pub data Closing { made: Stamp, disposal: Disposal }
 pub data Penalty { report: Report, closing: Closing? = none }

@@ -1,7 +1,8 @@
 // The rules that every change to a match penalty has to keep. As with case_rules.stet, access.stet
 // has its own code for the same questions, so that one slip can't change both.
 import server/saved_state { Tx }
-import ./discipline { Paper, Report }
+import ./case_rules { is_decided }
+import ./discipline { Case, Paper, Report }
 import ./roles { Role }
 import ./rules { is_commissioner, is_same_fixture, is_true_stamp }
 import ./state { State }
@@ -70,6 +71,53 @@ pub fn closers_have_the_right(before: State, after: State, tx: Tx) -> Bool {
 
     is_commissioner(tx) and tx.user_id != penalty.report.made.by
   })
+}
+
+// The credit follows a penalty to its case, and the account and the referee's bar go the other way,
+// so the two have to name each other.
+pub fn cases_match_their_penalties(before: State, after: State) -> Bool {
+  have_cases = after.penalties.all_changes(before.penalties, (number, was, penalty) => {
+    some(:suspended(case_number)) = penalty?.closing?.disposal else return true
+    was == penalty
+      or (not before.cases.has(case_number)
+        and after.cases.get(case_number)?.ruling.penalty == number)
+  })
+
+  have_cases and after.cases.all_changes(before.cases, (case_number, old_case, new_case) => {
+    (none, some(case)) = (old_case, new_case) else return true
+    number = case.ruling.penalty else return true
+    (some(was), some(penalty)) =
+      (before.penalties.get(number), after.penalties.get(number)) else return false
+    was.closing is none
+      and penalty.closing?.disposal == some(:suspended(case_number))
+      and case.ruling.player == penalty.report.player
+      and case.ruling.game == penalty.report.game
+  })
+}
+
+// Such a ruling would get no credit, and would leave the player out for the same incident.
+pub fn rulings_leave_open_penalties(before: State, after: State) -> Bool {
+  after.cases.all_changes(before.cases, (_, old_case, new_case) => {
+    (none, some(case)) = (old_case, new_case) else return true
+    if case.ruling.penalty is not none { return true }
+    penalties = before.penalties.all_with_key(it => it.player, case.ruling.player).to_list()
+    penalties.all(
+      ((_, penalty)) => penalty.closing is not none or case.ruling.game != penalty.report.game
+    )
+  })
+}
+
+pub fn nobody_hears_own_report(before: State, after: State, tx: Tx) -> Bool {
+  after.cases.all_changes(before.cases, (_, old_case, new_case) => {
+    case = new_case else return true
+    is_heard = old_case != case and case.review is :appealed(_) and is_decided(case)
+    not is_heard or not is_reporter(before, tx.user_id, case)
+  })
+}
+
+pub fn is_reporter(db: State, user_id: Str, case: Case) -> Bool {
+  number = case.ruling.penalty else return false
+  db.penalties.get(number) is some(penalty) and penalty.report.made.by == user_id
 }
 
 pub fn officials_are_impartial(before: State, after: State, tx: Tx) -> Bool {

@@ -1,6 +1,6 @@
 // These break each rule about penalties on purpose, as state.tests does the others.
 import server/private_rows { Private }
-import ./discipline { Closing, Disposal, Penalty }
+import ./discipline { Appeal, Closing, Disposal, Ending, Penalty, Ruling }
 import ./league { Game, Player, Spell, Stamp, Ties }
 import ./state { is_allowed_in, keeps_rules, now, small_league, stamp }
 
@@ -152,4 +152,40 @@ test "reasons are filed with a dismissal, and not afterward" {
     :commissioner,
     db => file(edit db, :reasons, "He slipped."),
   )
+}
+
+fn ruling_by(commissioner: Str) -> Ruling {
+  Report { made, player, game, game_clubs, offence } = report_by(commissioner)
+  Ruling { made, player, club: "snipes", game, game_clubs, offence, length: 2, penalty: 1 }
+}
+
+// Saves the ruling as case 3, and ends the penalty if there's a disposal.
+fn may_rule(ruling: Ruling, disposal: Disposal?) -> Bool {
+  is_allowed_in(with_penalty(), ruling.made.by, :commissioner, db => {
+    db.cases.put(3, Case { ruling })
+    if disposal is some(ended) { close(edit db, ruling.made, ended) }
+  })
+}
+
+test "a penalty and its case name each other, and no other ruling names its player and game" {
+  ruling = ruling_by("rita")
+  disposal: Disposal? = each(none, Disposal.suspended(3), Disposal.suspended(1), Disposal.dismissed)
+  expect may_rule(ruling, disposal) == (disposal is some(:suspended(3)))
+  expect not may_rule(ruling_by("ray"), disposal)
+  expect not may_rule(Ruling { ..ruling, game: "opener" }, disposal)
+  expect not may_rule(Ruling { ..ruling, penalty: none }, disposal)
+  expect may_rule(Ruling { ..ruling, game: "opener", penalty: none }, disposal)
+    == (disposal is not some(:suspended(_)))
+}
+
+test "whoever reported a penalty never hears its appeal" {
+  var before = with_penalty()
+  (ruling, appeal) = (ruling_by("rita"), Appeal { filed: stamp("sue"), club: "snipes" })
+  close(edit before, ruling.made, :suspended(3))
+  before.cases.put(3, Case { ruling, review: :appealed(appeal) })
+  user_id = each("ray", "noah")
+  ending = Ending { made: stamp(user_id), outcome: :upheld }
+  expect (user_id == "noah") == is_allowed_in(before, user_id, :commissioner, db => {
+    db.cases.put(3, Case { ruling, review: :appealed(Appeal { ..appeal, ending }) })
+  })
 }

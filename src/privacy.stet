@@ -5,7 +5,7 @@ import server/backend { Tx }
 import ./appeals
 import ./appeals { Decision }
 import ./cases { CaseVersion }
-import ./discipline { Statement }
+import ./discipline { Length, Offence, Statement }
 import ./penalties { PenaltyVersion }
 import ./reporting
 import ./reporting { ReportDetails }
@@ -21,6 +21,7 @@ pub type Step =
   | decide(Seen<CaseVersion>, Decision)
   | report(Text, ReportDetails)
   | dismiss(Seen<PenaltyVersion>)
+  | suspend_for_penalty(Seen<PenaltyVersion>, Offence, Length)
 
 // Returns whether it was accepted.
 fn take_step(edit db: State, edit tx: Tx, step: Step, text: Statement) -> Bool {
@@ -35,6 +36,9 @@ fn take_step(edit db: State, edit tx: Tx, step: Step, text: Statement) -> Bool {
       _ = reporting.report(edit db, edit tx, player_id, ReportDetails { ..details, account: text })
     }
     :dismiss(seen) => rulings.dismiss(edit db, edit tx, seen, text)
+    :suspend_for_penalty(seen, offence, length) => {
+      _ = rulings.suspend_for_penalty(edit db, edit tx, seen, offence, length, text)
+    }
   } catch _ {
     return false
   }

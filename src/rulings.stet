@@ -94,12 +94,51 @@ export mutation suspend(
   }
 
   access.permit(tx.role, :decide_cases)
-  (id, RulingDetails { game, offence, length, report }) = (seen.value.id, details)
+  id = seen.value.id
   seen.check_unchanged(
     accused(db, id),
     message: "This player's record has just changed. Look at it before you rule.",
   )
 
+  if details.game is some(game_id) { check_no_open_penalty(db, id, game_id) }
+  open_case(edit db, edit tx, id, details, none)
+}
+
+fn check_no_open_penalty(db: State, player_id: Str, game_id: Str) {
+  for (number, penalty) in db.penalties.all_with_key(it => it.player, player_id).to_list() {
+    if penalty.is_open() and penalty.report.game == game_id {
+      fail calls.invalid(
+        "{players.saved(db, player_id).name} has an open match penalty from that game. Rule on penalty {number} instead.",
+        field: "game",
+      )
+    }
+  }
+}
+
+// Ends a match penalty with a suspension. Returns the new case's number.
+export mutation suspend_for_penalty(
+  edit db: State,
+  edit tx: Tx,
+  seen: Seen<PenaltyVersion>,
+  offence: Offence,
+  length: Length,
+  report: Remarks = "",
+) -> Int {
+  claim if succeeds {
+    db.cases.row(result) is some(case)
+      and case.ruling.penalty == seen.value.number
+      and case.ruling.length == length
+  }
+
+  (number, penalty) = (seen.value.number, penalties.to_act_on(db, tx, seen, :decide))
+  details = RulingDetails { game: penalty.report.game, offence, length, report }
+  case_number = open_case(edit db, edit tx, penalty.report.player, details, number)
+  db.penalties.put(number, penalty.closed(Stamp.of(tx), :suspended(case_number)))
+  case_number
+}
+
+fn open_case(edit db: State, edit tx: Tx, id: Str, details: RulingDetails, penalty: Int?) -> Int {
+  RulingDetails { game, offence, length, report } = details
   player = players.saved(db, id)
   game_clubs = if game is some(game_id) { clubs_in(db, game_id, id, tx.now) } else { [] }
   ruling = Ruling {
@@ -110,6 +149,7 @@ export mutation suspend(
     game_clubs,
     offence,
     length,
+    penalty,
   }
 
   case = Case { ruling }
@@ -119,7 +159,8 @@ export mutation suspend(
   db.cases.insert(number, case)
   case_file.add(edit db, number, :report, report)
   games_given = length.with_noun("game", "games")
-  log.record(edit db, edit tx, "suspended {player.name} for {games_given} (case {number})")
+  source = if penalty is some(reported) { ", from penalty {reported}" } else { "" }
+  log.record(edit db, edit tx, "suspended {player.name} for {games_given} (case {number}{source})")
   number
 }
 

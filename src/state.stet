@@ -268,6 +268,24 @@ pub State is saved_state.Stored {
     )
     proved require kept_closers
 
+    kept_penalty_cases = tx.keeps_rule(
+      "a penalty that ends in a suspension makes one new case, for its player and its game",
+      penalty_rules.cases_match_their_penalties(before, after),
+    )
+    proved require kept_penalty_cases
+
+    kept_separate_rulings = tx.keeps_rule(
+      "no separate ruling names the player and the game of an open penalty",
+      penalty_rules.rulings_leave_open_penalties(before, after),
+    )
+    proved require kept_separate_rulings
+
+    kept_reporters_out = tx.keeps_rule(
+      "whoever reported a penalty never hears its appeal",
+      penalty_rules.nobody_hears_own_report(before, after, tx),
+    )
+    proved require kept_reporters_out
+
     kept_logging = tx.keeps_rule(
       "every change to a case, a penalty, a game, a player or someone's clubs is logged",
       rules.changes_are_logged(before, after),

@@ -52,6 +52,13 @@ pub fn while_open(number: Int) -> Seen<PenaltyVersion> {
   Seen.of(PenaltyVersion { number, is_open: true })
 }
 
+// Returns the new case's number.
+pub fn rule_as(commissioner: TestClient, number: Int, length: Int) -> Int {
+  commissioner.send(
+    Server.rulings.suspend_for_penalty(while_open(number), "Slashing", length, "It was deliberate.")
+  )
+}
+
 pub fn dismiss_as(commissioner: TestClient, number: Int) {
   commissioner.send(Server.rulings.dismiss(while_open(number), "The video shows a slip."))
 }

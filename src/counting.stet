@@ -1,28 +1,33 @@
 // Which games serve which suspensions, for one player. Everything here is a pure function of their
-// cases, oldest first, and their club's games, in order. A case is known by its place in that list.
+// cases and penalties, oldest first, and their club's games, in order. A case or a penalty is known
+// by its place in its list. `numbers` are the cases', by which a penalty names the one it became.
 import ./discipline { Case, Penalty }
 import ./league { Game }
 
 // For each game, the one case that it served, if any. So no game can serve two.
 pub type Tally = List<Size?>
 
-pub fn tally(cases: [Case], games: [Game]) -> Tally {
+pub fn tally(cases: [Case], numbers: [Int], penalties: [Penalty], games: [Game]) -> Tally {
+  require numbers.size == cases.size
   claim result.size == games.size
 
-  // A game only counts if it was played, after the ruling, and outside that case's appeal.
+  // A game only counts if it was played, outside that case's appeal, and either after the ruling or
+  // while the penalty that it's for was open.
   claim every i in 0..games.size {
     if result[i] is some(served) {
       served < cases.size
         and games[i].status is :played
-        and cases[served].ruling.made.at <= games[i].starts
+        and (cases[served].ruling.made.at <= games[i].starts
+          or was_awaited(penalties, numbers[served], games[i].starts))
         and not is_during_appeal(cases[served], games[i].starts)
     }
   }
 
-  // A played game counts just when the player had to sit it out, and toward the case that made
-  // them.
+  // Every played game counts as `serving` says.
   claim every i in 0..games.size {
-    if games[i].status is :played { result[i] == barring(cases, result[..i], games[i].starts) }
+    if games[i].status is :played {
+      result[i] == serving(cases, numbers, penalties, result[..i], games[i].starts)
+    }
   }
 
   // Nobody sits out more games than they were given.
@@ -30,7 +35,13 @@ pub fn tally(cases: [Case], games: [Game]) -> Tally {
 
   var counted = Tally()
   for game in games {
-    counted.push(if game.status is :played { barring(cases, counted, game.starts) } else { none })
+    counted.push(
+      if game.status is :played {
+        serving(cases, numbers, penalties, counted, game.starts)
+      } else {
+        none
+      }
+    )
   }
 
   counted
@@ -38,8 +49,74 @@ pub fn tally(cases: [Case], games: [Game]) -> Tally {
 
 pub fn served(counted: [Size?], case: Int) -> Size { counted.count(it => it == case) }
 
-// The case that keeps the player out of a game, given the tally of those before it. If there's
-// none, they may play.
+// The case that a played game counts toward, given the tally of those before it.
+fn serving(
+  cases: [Case],
+  numbers: [Int],
+  penalties: [Penalty],
+  earlier: [Size?],
+  starts: Moment,
+) -> Size? {
+  require numbers.size == cases.size
+
+  // A suspension that's in force comes first.
+  claim if barring(cases, earlier, starts) is some(c) { result == c }
+
+  // A penalty's games count toward its case until they've made up the length given.
+  claim if barring(cases, earlier, starts) is none {
+    every c in 0..cases.size {
+      (result == c)
+        == (crediting(cases, numbers, penalties, earlier, starts) == c
+          and served(earlier, c) < cases[c].ruling.length)
+    }
+  }
+
+  if barring(cases, earlier, starts) is some(c) { return c }
+  c = try crediting(cases, numbers, penalties, earlier, starts)
+  if served(earlier, c) < cases[c].ruling.length { c } else { none }
+}
+
+// The penalty that a game goes to, given the tally of those before it.
+pub fn receiving(cases: [Case], penalties: [Penalty], earlier: [Size?], starts: Moment) -> Size? {
+  claim if result is some(p) { p < penalties.size }
+  claim every p in 0..penalties.size {
+    (result == p) == goes_to(cases, penalties, earlier, starts, p)
+  }
+
+  p = try holding(penalties, starts)
+  if barring(cases, earlier, starts) is none { p } else { none }
+}
+
+// The case that that penalty has since become.
+pub fn crediting(
+  cases: [Case],
+  numbers: [Int],
+  penalties: [Penalty],
+  earlier: [Size?],
+  starts: Moment,
+) -> Size? {
+  require numbers.size == cases.size
+  claim if result is some(c) {
+    c < cases.size and was_awaited(penalties, numbers[c], starts)
+  }
+
+  claim every c in 0..cases.size {
+    (result == c)
+      == (receiving(cases, penalties, earlier, starts) is some(p)
+        and penalties[p].closing?.disposal is some(:suspended(number))
+        and numbers.find(number) == c
+        and not is_during_appeal(cases[c], starts))
+  }
+
+  p = try receiving(cases, penalties, earlier, starts)
+  some(:suspended(number)) = penalties[p].closing?.disposal else return none
+  c = try numbers.find(number)
+
+  // An appeal can only come this early if the clock was set back.
+  if is_paused(cases[c], starts) { none } else { c }
+}
+
+// The case that keeps the player out of a game, given the tally of those before it.
 pub fn barring(cases: [Case], earlier: [Size?], starts: Moment) -> Size? {
   claim if result is some(c) {
     c < cases.size and is_in_force(cases[c], served(earlier, c), starts)
@@ -101,6 +178,29 @@ pub fn length_at(case: Case, at: Moment) -> Int {
 
 pub spec fn was_open(penalty: Penalty, at: Moment) -> Bool {
   penalty.report.made.at <= at and (if penalty.closing is some(closing) { at < closing.made.at })
+}
+
+// Whether the penalty that became this case was open then.
+pub spec fn was_awaited(penalties: [Penalty], case_number: Int, at: Moment) -> Bool {
+  any penalty in penalties {
+    was_open(penalty, at)
+      and penalty.closing?.disposal is some(:suspended(number))
+      and number == case_number
+  }
+}
+
+// No suspension was in force, and this is the oldest penalty that was open.
+pub spec fn goes_to(
+  cases: [Case],
+  penalties: [Penalty],
+  earlier: [Size?],
+  at: Moment,
+  p: Int,
+) -> Bool {
+  0 <= p < penalties.size
+    and was_open(penalties[p], at)
+    and (every older in 0..p { not was_open(penalties[older], at) })
+    and every c, case in cases { not is_in_force(case, earlier.count(it => it == c), at) }
 }
 
 pub spec fn is_during_appeal(case: Case, at: Moment) -> Bool {

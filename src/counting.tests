@@ -1,4 +1,4 @@
-import ./discipline { Appeal, Ending, Length, Outcome, Ruling }
+import ./discipline { Appeal, Disposal, Ending, Length, Outcome, Report, Ruling }
 import ./league { GameStatus, Stamp }
 
 fn day(number: Int) -> Moment { Moment.epoch() + 24h * number }
@@ -20,9 +20,11 @@ fn game(when: Int, status: GameStatus = :played) -> Game {
   Game { home: "herons", away: "otters", starts: day(when), arena: "The rink", status }
 }
 
+fn numbers_of(cases: [Case]) -> List<Int> { List.filled_by(cases.size, c => 10 + c) }
+
 // Plays a game on each of days 1 to 6, and gives the case that each served, or "-".
-fn six_games(cases: [Case]) -> Text {
-  counted = tally(cases, [1, 2, 3, 4, 5, 6].map(when => game(when)))
+fn six_games(cases: [Case], penalties: [Penalty] = []) -> Text {
+  counted = tally(cases, numbers_of(cases), penalties, [1, 2, 3, 4, 5, 6].map(when => game(when)))
   counted.map(served => served.map(case => "{case}") else "-").join("")
 }
 
@@ -43,9 +45,35 @@ expect six_games([appealed(ruled(0, 3), 2, ending: ended(3, :upheld)), ruled(0, 
 // Games that were served stay with their case, even if it's cut to fewer.
 expect six_games([appealed(ruled(0, 4), 3, ending: ended(3, :reduced(1))), ruled(0, 1)]) == "001---"
 
+fn reported(when: Int) -> Penalty {
+  Penalty {
+    report: Report { made: on(when), player: "eli", game: "0", game_clubs: [], offence: "Slash" },
+  }
+}
+
+fn held(from: Int, until: Int, disposal: Disposal) -> Penalty {
+  reported(from).closed(on(until), disposal)
+}
+
+// A penalty takes a game that begins as it's reported, and not one that begins as it ends.
+expect six_games([ruled(4, 3)], penalties: [held(2, 4, :suspended(10))]) == "-000--"
+expect six_games([ruled(4, 1), ruled(4, 1)], penalties: [held(1, 4, :suspended(10))]) == "0--1--"
+expect six_games([ruled(4, 1)], penalties: [held(1, 3, :dismissed), reported(3)]) == "---0--"
+
+// A suspension that's in force comes first, even one that's newer than the penalty.
+expect six_games([ruled(2, 1), ruled(4, 3)], penalties: [held(1, 4, :suspended(11))]) == "1011--"
+
+// The older penalty keeps its games, even if it's dismissed, or the newer is ruled on first.
+expect six_games([ruled(5, 3)], penalties: [held(1, 4, :dismissed), held(2, 5, :suspended(10))])
+  == "---000"
+
+expect six_games([ruled(3, 1), ruled(5, 4)], penalties: [
+  held(1, 5, :suspended(11)), held(2, 3, :suspended(10)),
+]) == "11011-"
+
 test "a game that's postponed or unmarked doesn't count" {
   games = [game(1, status: :postponed), game(2, status: :scheduled), game(3)]
-  expect tally([ruled(0, 2)], games) == [none, none, some(0)]
+  expect tally([ruled(0, 2)], [1], [], games) == [none, none, some(0)]
 }
 
 // ## Against a clerk who keeps the book by hand, one event at a time
@@ -87,7 +115,7 @@ test "the tally agrees with a clerk who counts down as the season goes" (events:
     }
   }
 
-  expect tally(cases, games) == expected
+  expect tally(cases, numbers_of(cases), [], games) == expected
 }
 
 fn end(edit case: Case, ending: Ending) {

@@ -18,10 +18,10 @@ pub type Record {
   counted: Tally,
   forecast: Tally,
 }
-  claim @counted == counting.tally(@cases, @games)
-  claim @forecast == counting.tally(@cases, @games.map(as_if_played))
   claim @numbers.size == @cases.size and @game_ids.size == @games.size
   claim @penalty_numbers.size == @penalties.size
+  claim @counted == counting.tally(@cases, @numbers, @penalties, @games)
+  claim @forecast == counting.tally(@cases, @numbers, @penalties, @games.map(as_if_played))
   claim every c in 0..@numbers.size {
     every earlier in 0..c { @numbers[earlier] < @numbers[c] }
   }
@@ -33,8 +33,8 @@ pub fn of(db: State, player_id: Str) -> Record {
   (penalty_numbers, penalties) = penalties_of(db, player_id)
   (game_ids, games) = games_since(db, player_id, first_entry(cases, penalties))
   Record {
-    counted: counting.tally(cases, games),
-    forecast: counting.tally(cases, games.map(as_if_played)),
+    counted: counting.tally(cases, numbers, penalties, games),
+    forecast: counting.tally(cases, numbers, penalties, games.map(as_if_played)),
     numbers,
     cases,
     penalty_numbers,
@@ -129,9 +129,10 @@ pub data Progress { status: Status, length: Int, served: Int, left: Int }
 pub fn Record.progress(self, number: Int) -> Progress {
   claim @has_progress(number, result)
 
-  // Nobody is credited with more games than were really played while the suspension ran.
+  // Nobody is credited with more games than were really played while the suspension ran, or its
+  // penalty was open.
   claim @numbers.find(number) is some(c)
-    and result.served <= @games.count(game => could_serve(game, @cases[c]))
+    and result.served <= @games.count(game => could_serve(game, @cases[c], @numbers[c], @penalties))
 
   c = @place_of(number)
   (length, served) = (counting.length_at(@cases[c], present), counting.served(@counted, c))
@@ -200,16 +201,45 @@ pub fn Record.games_to_sit(self) -> Int {
     .sum(it => it.left)
 }
 
-// The games that have counted toward any of their suspensions, by id, in order.
+// The games that have counted toward any of their suspensions or an open penalty, by id, in order.
 pub fn Record.counted_games(self) -> List<Text> {
   claim every id: Text { result.has(id) == @has_counted(id) }
 
   var ids = List<Text>()
   for i, id in @game_ids {
-    if @counted[i] is not none { ids.push(id) }
+    if @counted[i] is not none or (@penalty_of(i) is some(p) and @penalties[p].is_open()) {
+      ids.push(id)
+    }
   }
 
   ids
+}
+
+// The games that went to this penalty, by id, in order. They stay with it, however it ends.
+pub fn Record.games_sat_out(self, penalty_number: Int) -> List<Text> {
+  claim @has_sat_out(penalty_number, result)
+
+  p = @penalty_numbers.find(penalty_number) else panic("that's another player's penalty")
+  var ids = List<Text>()
+  for i, id in @game_ids {
+    if @penalty_of(i) == p { ids.push(id) }
+  }
+
+  ids
+}
+
+fn Record.penalty_of(self, i: Size) -> Size? {
+  proved require i < @games.size
+  claim if result is some(p) { p < @penalties.size }
+  claim every p in 0..@penalties.size { (result == p) == @went_to(i, p) }
+
+  // A penalty's game isn't credited to any suspension but the one that the penalty became.
+  claim if result is some(p) and @counted[i] is some(c) {
+    @penalties[p].closing?.disposal is some(:suspended(number)) and @numbers.get(c) == number
+  }
+
+  if @games[i].status is not :played { return none }
+  counting.receiving(@cases, @penalties, @counted[..i], @games[i].starts)
 }
 
 // The next game that they'll be free for, if every scheduled game before it is played. Nobody can
@@ -228,10 +258,12 @@ pub fn Record.first_game_back(self, now: Moment) -> Text? {
 
 // ## Game by game
 
-// Why a game did or didn't count toward a case. `counted` holds its place, as in game 2 of 3.
-pub type Verdict = counted(Int) | will_count | postponed | during_appeal | other_case(Int)
+// Why a game did or didn't count toward a case. `counted` holds its place, as in game 2 of 3. A
+// `surplus` game was sat out for the case's penalty, and is beyond the length given.
+pub type Verdict = counted(Int) | will_count | postponed | during_appeal | other_case(Int) | surplus
 
-// Each game that fell while this case had games left, by id, and those that it's expected to take.
+// Each game that went to this case's penalty or fell while it had games left, by id, and those that
+// it's expected to take.
 pub fn Record.verdicts(self, number: Int, now: Moment) -> List<(Text, Verdict)> {
   claim @has_verdicts(number, now, result)
 
@@ -253,7 +285,10 @@ fn Record.verdict(self, c: Size, i: Size, now: Moment) -> Verdict? {
   (case, game) = (@cases[c], @games[i])
   tally = @tally_for(i)
   served_before = counting.served(tally[..i], c)
-  if served_before >= counting.length_at(case, game.starts) { return none }
+  if served_before >= @length_for(c, i) {
+    return if game.status is :played and @is_from_penalty(c, i) { Verdict.surplus } else { none }
+  }
+
   is_paused = counting.is_paused(case, game.starts)
 
   // Nobody knows yet whether the appeal will still be open then.
@@ -263,6 +298,17 @@ fn Record.verdict(self, c: Size, i: Size, now: Moment) -> Verdict? {
   served = tally[i] else panic("a case is in force")
   if served != c { return Verdict.other_case(@numbers[served]) }
   if game.status is :played { Verdict.counted(served_before + 1) } else { Verdict.will_count }
+}
+
+// Whether this game goes to the penalty that became this case.
+fn Record.is_from_penalty(self, c: Size, i: Size) -> Bool {
+  counting.crediting(@cases, @numbers, @penalties, @tally_for(i)[..i], @games[i].starts) == c
+}
+
+// How many games this case can take, as of this one.
+fn Record.length_for(self, c: Size, i: Size) -> Int {
+  if @is_from_penalty(c, i) { return @cases[c].ruling.length }
+  counting.length_at(@cases[c], @games[i].starts)
 }
 
 // What's said of a played game rests only on other played games.
@@ -295,6 +341,12 @@ pub fn Record.flag_for(self, game_id: Text) -> Flag? {
     (result is some(flag) and flag.clearance is not :plays_on_appeal)
       == (counting.barring(@cases, @counted[..i], @games[i].starts) is not none
         or counting.holding(@penalties, @games[i].starts) is not none)
+  }
+
+  // Nobody is credited with a game that wasn't played, or whose sheet clears them.
+  claim if @game_ids.find(game_id) is some(i)
+      and (@counted[i] is not none or any p in 0..@penalties.size { @went_to(i, p) }) {
+    @games[i].status is :played and result is some(flag) and flag.clearance is not :plays_on_appeal
   }
 
   // The sheet names a case or a penalty that's really behind the flag, and the game's place in it.
@@ -337,7 +389,7 @@ fn Record.flag(self, clearance: Clearance, c: Size, i: Size) -> Flag {
     number: @numbers[c],
     place: served_before + 1,
     is_forecast: served_before != counting.served(@counted[..i], c),
-    length: counting.length_at(@cases[c], @games[i].starts),
+    length: @length_for(c, i),
   }
 }
 
@@ -418,14 +470,32 @@ spec fn has_open_appeal(case: Case) -> Bool {
   case.review is :appealed(appeal) and appeal.ending is none
 }
 
-spec fn could_serve(game: Game, case: Case) -> Bool {
+spec fn could_serve(game: Game, case: Case, number: Int, penalties: [Penalty]) -> Bool {
   game.status is :played
-    and case.ruling.made.at <= game.starts
+    and (case.ruling.made.at <= game.starts or counting.was_awaited(penalties, number, game.starts))
     and not counting.is_during_appeal(case, game.starts)
 }
 
 spec fn Record.has_counted(self, game_id: Text) -> Bool {
-  any i, id in @game_ids { id == game_id and @counted[i] is not none }
+  any i, id in @game_ids {
+    id == game_id
+      and (@counted[i] is not none
+        or any p, penalty in @penalties { penalty.closing is none and @went_to(i, p) })
+  }
+}
+
+spec fn Record.went_to(self, i: Int, p: Int) -> Bool {
+  0 <= i < @games.size
+    and @games[i].status is :played
+    and counting.goes_to(@cases, @penalties, @counted[..i], @games[i].starts, p)
+}
+
+// These are just the games that went to the penalty, in order.
+pub spec fn Record.has_sat_out(self, penalty_number: Int, ids: [Text]) -> Bool {
+  opaque
+
+  @penalty_numbers.find(penalty_number) is some(p)
+    and ids == range_list(0, @games.size).filter(i => @went_to(i, p)).map(i => @game_ids[i])
 }
 
 spec fn Record.games_served(self, c: Int) -> Int { @counted.count(it => it == c) }
@@ -518,7 +588,16 @@ pub spec fn Record.has_verdicts(self, number: Int, now: Moment, lines: [(Text, V
     }
 }
 
-// Whether the case was in force for this game, or would have been but for its appeal.
+// Whether this game went to the penalty that became this case, or would if it were played.
+spec fn Record.is_owed_to(self, c: Int, i: Int) -> Bool {
+  require 0 <= c < @cases.size and 0 <= i < @games.size
+
+  tally = if @games[i].status is :played { @counted[..i] } else { @forecast[..i] }
+  counting.crediting(@cases, @numbers, @penalties, tally, @games[i].starts) == c
+}
+
+// Whether the case was in force for this game, or would have been but for its appeal, or has it
+// from its penalty.
 spec fn Record.needs_verdict(self, c: Int, i: Int, now: Moment) -> Bool {
   require 0 <= c < @cases.size and 0 <= i < @games.size
 
@@ -529,6 +608,7 @@ spec fn Record.needs_verdict(self, c: Int, i: Int, now: Moment) -> Bool {
     return case.ruling.made.at <= game.starts <= now and served < case.ruling.length
   }
 
+  if @is_owed_to(c, i) { return game.status is :played or served < case.ruling.length }
   counting.is_in_force(case, served, game.starts)
 }
 
@@ -545,6 +625,10 @@ spec fn Record.has_verdict(self, c: Int, i: Int, verdict: Verdict) -> Bool {
         is some(other)
       and other != c
       and @numbers.get(other) == number
+    :surplus => game.status is :played
+      and @is_owed_to(c, i)
+      and @counted[i] is none
+      and @counted[..i].count(it => it == c) >= @cases[c].ruling.length
   }
 }
 
@@ -584,8 +668,13 @@ spec fn Record.has_penalty_flag(self, game_id: Text, flag: Flag) -> Bool {
 spec fn Record.has_case_flag(self, game_id: Text, flag: Flag) -> Bool {
   (some(i), some(c)) = (@game_ids.find(game_id), @numbers.find(flag.number)) else return false
   (case, game) = (@cases[c], @games[i])
-  is_whole_length = counting.is_in_force(case, flag.length - 1, game.starts)
-    and not counting.is_in_force(case, flag.length, game.starts)
+  is_whole_length = if @is_owed_to(c, i) {
+    flag.length == case.ruling.length
+  } else {
+    counting.is_in_force(case, flag.length - 1, game.starts)
+      and not counting.is_in_force(case, flag.length, game.starts)
+  }
+
   match flag.clearance {
     :sits_out if not is_whole_length => false
     :sits_out if game.status is :played => @has_verdict(c, i, :counted(flag.place))

@@ -55,6 +55,7 @@ view VerdictMark(verdict: Verdict) {
     :postponed => <Icon name={icons.calendar_x}/>
     :during_appeal => <Icon name={icons.pause}/>
     :other_case(_) => <Icon name={icons.corner_up_right}/>
+    :surplus => <Icon name={icons.minus}/>
   }
 }
 
@@ -68,6 +69,7 @@ fn explanation(line: LedgerLine) -> Text {
     :during_appeal => "Didn't count: during the appeal"
     :other_case(number) if is_played => "Served case {number} instead"
     :other_case(number) => "Will serve case {number} instead"
+    :surplus => "Sat out but not counted"
   }
 }
 

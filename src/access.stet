@@ -268,6 +268,16 @@ table reporter_refusal(action: PenaltyAction, is_own_report: Bool) -> Str? {
   _         | _     => none
 }
 
+// Tells a commissioner why they have to leave an open penalty to another.
+pub fn penalty_recusal(db: State, actor: Actor, penalty: Penalty) -> Text? {
+  if not actor.decides_cases() or not penalty.is_open() { return none }
+  penalty_refusal(db, actor, penalty, :decide)
+}
+
+pub fn could_decide(db: State, user_id: Str, rank: Int, penalty: Penalty) -> Bool {
+  penalty_refusal(db, Actor { id: user_id, rank }, penalty, :decide) is none
+}
+
 // A club may come more than once.
 pub fn clubs_in_penalty(db: State, report: Report) -> List<Text> {
   var involved = copy report.game_clubs

@@ -101,6 +101,7 @@ const appeal_queries = "/_calls/appeals/panel /_calls/appeals/mine_to_hear"
 const open_to_members = """
   {open_to_all} /_calls/account/* /_calls/clubs/list /_calls/players/list /_calls/log/newest
   /_calls/games/* /_calls/cases/* /_calls/sheets/* /_calls/standings/* {appeal_queries}
+  /_calls/penalties/*
   """
 
 // This is called twice, on one server.

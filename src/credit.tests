@@ -24,6 +24,7 @@ fn monday_morning() -> Weekend {
 test "a weekend on the bench counts toward Monday's suspension" {
   play(() => {
     weekend = monday_morning()
+    expect weekend.sat_out(1) == [6, 7]
     (league, number) = (weekend.league, rule_as(weekend.league.rita, 1, 3))
     expect league.verdicts(number) == [(6, :counted(1)), (7, :counted(2)), (12, :will_count)]
     expect league.progress(number) == Progress { status: :serving, length: 3, served: 2, left: 1 }
@@ -88,11 +89,12 @@ test "a game goes to a suspension that's in force, and otherwise to the penalty"
 
     second = rule_as(league.rita, penalty, 2)
     if is_appealed {
+      expect weekend.sat_out(penalty) == [6, 7]
       expect league.verdicts(second) == [(6, :counted(1)), (7, :counted(2))]
       expect league.progress(second).status is :served and league.progress(first).left == 1
       expect weekend.standing().availability is :on_appeal
     } else {
-      expect league.verdicts(first) == [(6, :counted(1))]
+      expect league.verdicts(first) == [(6, :counted(1))] and weekend.sat_out(penalty) == [7]
       expect league.verdicts(second) == [(7, :counted(1)), (12, :will_count)]
       expect league.progress(second).left == 1
     }
@@ -110,8 +112,10 @@ test "of two open penalties, the older takes every game" {
     wait_until(march(8, hour: 10))
     expect league.verdicts(rule_as(league.rita, first, 1)) == [(6, :counted(1)), (7, :surplus)]
     expect weekend.standing().availability is :awaits_ruling
+    expect weekend.sat_out(first) == [6, 7] and weekend.sat_out(second).is_empty()
 
     weekend.play([12])
+    expect weekend.sat_out(second) == [12]
     wait_until(march(13, hour: 10))
     expect league.verdicts(rule_as(league.rita, second, 1)) == [(12, :counted(1))]
     expect weekend.standing().availability is :may_play and weekend.clearance(13) is none

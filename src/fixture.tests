@@ -11,6 +11,7 @@ import ./games { Period, ShownGame, Slot }
 import ./league { GameStatus }
 import ./league_clock
 import ./log { LogPage }
+import ./penalties { PenaltySummary }
 import ./people { TiesDetails, invited }
 import ./players { PlayerDetails, ShownPlayer, add_player, seen_player }
 import ./record { Progress, Verdict }
@@ -101,9 +102,14 @@ pub fn League.refusal(self, request: fn() fails calls.CallError) -> Text {
   panic("it was accepted")
 }
 
-fn League.book(self) -> (List<ShownGame>, List<ShownPlayer>, LogPage) {
+fn League.book(self) -> (List<ShownGame>, List<ShownPlayer>, List<PenaltySummary>, LogPage) {
   all_games = Period.all.flat_map(period => @rita.send(Server.games.list(period)))
-  (all_games, @rita.send(Server.players.list()), @rita.send(Server.log.newest(none)))
+  (
+    all_games,
+    @rita.send(Server.players.list()),
+    @rita.send(Server.penalties.list()),
+    @rita.send(Server.log.newest(none)),
+  )
 }
 
 // Each line of a case's ledger, as the day in March and its verdict.

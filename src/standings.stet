@@ -8,6 +8,8 @@ import ./clubs
 import ./clubs { ShownClub }
 import ./games
 import ./games { ShownGame }
+import ./penalties
+import ./penalties { PenaltyLedger }
 import ./players
 import ./players { ShownPlayer }
 import ./record
@@ -15,13 +17,15 @@ import ./record { Availability, Record }
 import ./state { State }
 
 // `games_to_sit` leaves out any suspension that's paused. `back_for` is the game that they'll
-// return for if the schedule holds, and `ledgers` has all their cases, oldest first.
+// return for if the schedule holds, and the ledgers have all their cases and penalties, oldest
+// first.
 pub data Standing {
   player: ShownPlayer,
   availability: Availability,
   games_to_sit: Int,
   back_for: ShownGame?,
   ledgers: List<Ledger>,
+  penalty_ledgers: List<PenaltyLedger>,
 }
 
 pub Standing is fields.Fields
@@ -36,6 +40,9 @@ fn standing(db: State, id: Text, now: Moment) -> Standing {
     games_to_sit: history.games_to_sit(),
     back_for: history.first_game_back(now).map(game => games.shown(db, game, now)),
     ledgers: history.numbers.map(number => cases.ledger(db, history, number, now)),
+    penalty_ledgers: history.penalty_numbers.map(
+      number => penalties.ledger(db, history, number, now)
+    ),
   }
 }
 
@@ -53,7 +60,9 @@ spec fn follows_from(history: Record, shown: Standing, now: Moment) -> Bool {
     and shown.games_to_sit == history.games_owed()
     and shown.back_for?.id == history.first_free_game(now)
     and shown.ledgers.map(it => it.case.number) == history.numbers
-    and every ledger in shown.ledgers { cases.is_ledger_of(history, ledger, now) }
+    and (every ledger in shown.ledgers { cases.is_ledger_of(history, ledger, now) })
+    and shown.penalty_ledgers.map(it => it.penalty.number) == history.penalty_numbers
+    and (every ledger in shown.penalty_ledgers { penalties.is_ledger_of(history, ledger) })
 }
 
 pub data PlayerPage { standing: Standing, may_suspend: Bool }

@@ -86,3 +86,8 @@ pub fn Weekend.flag(self, game: Str) -> Flag? {
 }
 
 pub fn Weekend.clearance(self, day: Int) -> Clearance? { @flag(@game(day))?.clearance }
+
+// The days in March whose games went to this penalty.
+pub fn Weekend.sat_out(self, number: Int) -> List<Int> {
+  @ray.send(Server.penalties.one(number)).ledger.sat_out.map(game => Int(game.slot.date.day))
+}

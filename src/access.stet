@@ -135,7 +135,7 @@ pub fn refusal(db: State, actor: Actor, case: Case, action: CaseAction) -> Text?
 
 fn who_refusal(db: State, actor: Actor, case: Case, action: CaseAction) -> Text? {
   if action is :appeal | :withdraw {
-    if not coaches_player(db, actor.id, case) {
+    if not coaches_player(db, actor.id, case.ruling.player) {
       return "Only a coach of the player's club can appeal, or withdraw an appeal."
     }
   } else {
@@ -183,9 +183,8 @@ pub fn could_hear(db: State, user_id: Str, rank: Int, case: Case) -> Bool {
   refusal(db, Actor { id: user_id, rank }, case, :decide) is none
 }
 
-fn coaches_player(db: State, user_id: Str, case: Case) -> Bool {
-  db.players.get(case.ruling.player) is some(player)
-    and db.ties.get(user_id)?.coaches == player.club
+fn coaches_player(db: State, user_id: Str, player_id: Str) -> Bool {
+  db.players.get(player_id) is some(player) and db.ties.get(user_id)?.coaches == player.club
 }
 
 // A club may come more than once.
@@ -291,14 +290,14 @@ pub fn penalty_conflict(db: State, user_id: Str, involved: [Text]) -> Text? {
   "This penalty involves your own club, {name}, so you have to leave it to someone else."
 }
 
-// ## A case's file
+// ## Files
 
 fn may_read_file(db: State, actor: Actor, case: Case) -> Bool {
   is_impartial = actor.decides_cases() and conflict(db, actor.id, clubs_involved(db, case)) is none
-  is_impartial or coaches_player(db, actor.id, case)
+  is_impartial or coaches_player(db, actor.id, case.ruling.player)
 }
 
-// This is the only way into a paper, as main.stet claims.
+// This is the only way into a case's paper, as main.stet claims.
 pub fn read_paper(db: State, actor: Actor, number: Int, paper: Paper) -> Text? {
   claim if result is not none {
     db.cases.row(number) is some(case) and is_privy(db, actor.id, actor.rank, case)
@@ -307,4 +306,30 @@ pub fn read_paper(db: State, actor: Actor, number: Int, paper: Paper) -> Text? {
   if not may_read_file(db, actor, try db.cases.get(number)) { return none }
   stored = try db.papers.get((number, paper.name))
   copy try stored.read(private_rows.read_as("{number}"))
+}
+
+// Once it has become a case, that may involve more clubs than the penalty does.
+fn may_read_penalty_file(db: State, actor: Actor, penalty: Penalty) -> Bool {
+  if penalty.closing?.disposal is some(:suspended(number)) {
+    return db.cases.get(number) is some(case) and may_read_file(db, actor, case)
+  }
+
+  involved = clubs_in_penalty(db, penalty.report)
+  is_impartial = actor.decides_cases() and penalty_conflict(db, actor.id, involved) is none
+  is_impartial or coaches_player(db, actor.id, penalty.report.player)
+}
+
+// And this is the only way into a penalty's.
+pub fn read_penalty_paper(db: State, actor: Actor, number: Int, paper: Paper) -> Text? {
+  claim if result is not none {
+    db.penalties.row(number) is some(saved)
+      and (penalty_rules.is_privy(db, actor.id, actor.rank, saved)
+        or (paper is :report and saved.report.made.by == actor.id))
+  }
+
+  penalty = try db.penalties.get(number)
+  is_own_account = paper is :report and penalty.report.made.by == actor.id
+  if not is_own_account and not may_read_penalty_file(db, actor, penalty) { return none }
+  stored = try db.penalty_papers.get((number, paper.name))
+  copy try stored.read(private_rows.read_as("penalty {number}"))
 }

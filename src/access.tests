@@ -13,7 +13,7 @@ import ./players { add_player }
 import ./reporting { ReportDetails }
 import ./rulings { RulingDetails, at_stage, hand_down, slashing }
 import ./scheduling
-import ./weekend { dismiss_as, rule_as, withdraw_as }
+import ./weekend { dismiss_as, rule_as, while_open, withdraw_as }
 
 // The whole league shares one book, so this is about roles. It finds each export by itself, and
 // fails if someone can use one that isn't listed for them below.
@@ -76,6 +76,32 @@ test "no rival, admin or commissioner with a conflict can tell what's in a case'
       () => league.noah.post_call(
         Server.appeals.decide(under_appeal, :uphold, "The video is unclear.")
       ),
+    )
+    try_scheduling(outsiders, league.herons, league.otters, game)
+  })
+}
+
+test "nor can they or another referee tell what's in a penalty's file" with scenarios {
+  set_time_limit(5m)
+  two_worlds.run(play, worlds => {
+    league = new_league()
+    (ray, game) = (invited("ray", :referee).0, league.schedule(march(1, hour: 1)))
+    outsiders = [invited("roy", :referee).0, copy league.hank, copy league.admin]
+    details = ReportDetails { game, offence: "Spearing", account: "He meant it." }
+    _ = worlds.secretly_either(
+      owner: ray,
+      outsiders: outsiders,
+      () => ray.post_call(Server.reporting.report(league.eli, details)),
+      () => ray.post_call(Server.reporting.report(league.eli, ReportDetails {
+        ..details,
+        account: "He slipped.",
+      })),
+    )
+    _ = worlds.secretly_either(
+      owner: league.rita,
+      outsiders: outsiders,
+      () => league.rita.post_call(Server.rulings.dismiss(while_open(1), "It was another player.")),
+      () => league.rita.post_call(Server.rulings.dismiss(while_open(1), "The video is unclear.")),
     )
     try_scheduling(outsiders, league.herons, league.otters, game)
   })

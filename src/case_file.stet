@@ -1,10 +1,10 @@
-// What has happened in a case, and what people wrote at each step. The writing is private, and only
-// access.read_paper can look inside it.
+// What has happened in a case or a penalty, and what people wrote at each step. The writing is
+// private, and only access.stet can look inside it.
 import server/private_rows { Private }
 import ./access
 import ./access { Actor }
 import ./account
-import ./discipline { Case, Outcome, Paper }
+import ./discipline { Case, Disposal, Outcome, Paper, Penalty }
 import ./league { Stamp }
 import ./state { State }
 
@@ -17,7 +17,7 @@ pub fn add_to_penalty(edit db: State, number: Int, paper: Paper, text: Str) {
   db.penalty_papers.insert((number, paper.name), Private("penalty {number}", Text(text)))
 }
 
-pub type Step = ruled(Int) | rescinded | appealed | ended(Outcome)
+pub type Step = ruled(Int) | rescinded | appealed | ended(Outcome) | reported | closed(Disposal)
 
 // `writing` is none if there isn't any, or if it's not for this reader.
 pub data Event { step: Step, name: Text, at: Moment, writing: Text? }
@@ -46,4 +46,23 @@ fn steps(case: Case) -> List<(Step, Stamp, Paper)> {
   }
 
   found
+}
+
+pub fn report_event(db: State, reader: Actor, number: Int, penalty: Penalty) -> Event {
+  Event {
+    step: :reported,
+    name: account.name_of(db, penalty.report.made.by),
+    at: penalty.report.made.at,
+    writing: access.read_penalty_paper(db, reader, number, :report),
+  }
+}
+
+pub fn closing_event(db: State, reader: Actor, number: Int, penalty: Penalty) -> Event? {
+  closing = try penalty.closing
+  Event {
+    step: :closed(closing.disposal),
+    name: account.name_of(db, closing.made.by),
+    at: closing.made.at,
+    writing: access.read_penalty_paper(db, reader, number, :reasons),
+  }
 }

@@ -13,6 +13,7 @@ import ./discipline { Case, Stage }
 import ./games
 import ./games { ShownGame }
 import ./league_clock
+import ./penalties
 import ./players
 import ./players { ShownPlayer }
 import ./record
@@ -38,11 +39,15 @@ pub data Ledger { case: CaseSummary, lines: List<LedgerLine> }
 // What someone saw when they chose to act on a case. A case never goes back to an earlier stage.
 pub data CaseVersion { key number: Int, stage: Stage }
 
+// The match penalty that a case is for.
+pub data Origin { number: Int, reported: Event }
+
 pub data CaseDetails {
   ledger: Ledger,
   version: CaseVersion,
   incident: ShownGame?,
   clubs_involved: List<Text>,
+  origin: Origin?,
   events: List<Event>,
   allowed: List<CaseAction>,
   recusal: Text?,
@@ -139,8 +144,14 @@ export query one(user: User, db: State, now: Now, number: Int) -> CaseDetails {
     db.cases.row(number) is some(case) and is_privy(db, user.id, user.role, case)
   }
 
+  // A penalty's account also goes to the referee who wrote it.
+  claim if succeeds and result.origin is some(origin) and origin.reported.writing is not none {
+    penalties.may_have_account(db, user, origin.number)
+  }
+
   // It isn't opened in anyone else's name either, so a refusal can't quote it.
   claim before access.read_paper(_, actor, _, _) { actor.is_user(user) }
+  claim before access.read_penalty_paper(_, actor, _, _) { actor.is_user(user) }
 
   (case, reader) = (saved(db, number), access.reader(user))
   involved = Set.of(access.clubs_involved(db, case)).into_list()
@@ -149,6 +160,10 @@ export query one(user: User, db: State, now: Now, number: Int) -> CaseDetails {
     version: CaseVersion { number, stage: case.stage() },
     incident: case.ruling.game.map(id => games.shown(db, id, now)),
     clubs_involved: involved.map(club => clubs.name_of(db, club)),
+    origin: case.ruling.penalty.map(penalty => Origin {
+      number: penalty,
+      reported: case_file.report_event(db, reader, penalty, penalties.saved(db, penalty)),
+    }),
     events: case_file.events(db, reader, number, case),
     allowed: CaseAction.all.filter(action => access.refusal(db, reader, case, action) is none),
     recusal: access.recusal(db, reader, case),

@@ -14,16 +14,18 @@ import server/private_rows
 import server/saved_state
 import ./access
 import ./cases
+import ./penalties
 import ./people
 import ./privacy  // so that it's proved
 import ./routes
 import ./state { database }
 
-// Nothing else can look inside a case's file.
-claim never uses private_rows.read_as except [access.read_paper]
+// Nothing else can look inside a case's file, or a penalty's.
+claim never uses private_rows.read_as except [access.read_paper, access.read_penalty_paper]
 
-// And only a case's own screen asks for one, so no mutation can copy what it read.
+// And only their own screens ask for one, so no mutation can copy what it read.
 claim never uses access.read_paper except [cases.one]
+claim never uses access.read_penalty_paper except [cases.one, penalties.one]
 
 fn main() {
   system.private_file_modes()  // so that this machine's other users can't read what it saves

@@ -6,11 +6,14 @@ import server/backend { Now, Tx, User }
 import ./access
 import ./access { PenaltyAction }
 import ./account
+import ./case_file
+import ./case_file { Event }
 import ./clubs
 import ./discipline { Penalty }
 import ./games
 import ./games { ShownGame }
 import ./league_clock
+import ./penalty_rules { is_privy }
 import ./players
 import ./players { ShownPlayer }
 import ./record
@@ -42,6 +45,8 @@ pub data PenaltyDetails {
   version: PenaltyVersion,
   incident: ShownGame,
   clubs_involved: List<Text>,
+  reported: Event,
+  closed: Event?,
   may_withdraw: Bool,
   may_decide: Bool,
   recusal: Text?,
@@ -131,6 +136,14 @@ export query one(user: User, db: State, now: Now, number: Int) -> PenaltyDetails
       }
   }
 
+  // The file only goes to those who are privy to it, and the account to its referee too.
+  claim if succeeds and result.reported.writing is not none { may_have_account(db, user, number) }
+  claim if succeeds and result.closed?.writing is not none {
+    db.penalties.row(number) is some(penalty) and is_privy(db, user.id, user.role, penalty)
+  }
+
+  claim before access.read_penalty_paper(_, actor, _, _) { actor.is_user(user) }
+
   (penalty, reader) = (saved(db, number), access.reader(user))
   involved = Set.of(access.clubs_in_penalty(db, penalty.report)).into_list()
   PenaltyDetails {
@@ -138,10 +151,17 @@ export query one(user: User, db: State, now: Now, number: Int) -> PenaltyDetails
     version: PenaltyVersion { number, is_open: penalty.is_open() },
     incident: games.shown(db, penalty.report.game, now),
     clubs_involved: involved.map(club => clubs.name_of(db, club)),
+    reported: case_file.report_event(db, reader, number, penalty),
+    closed: case_file.closing_event(db, reader, number, penalty),
     may_withdraw: access.penalty_refusal(db, reader, penalty, :withdraw) is none,
     may_decide: access.penalty_refusal(db, reader, penalty, :decide) is none,
     recusal: access.penalty_recusal(db, reader, penalty),
   }
+}
+
+pub spec fn may_have_account(db: State, user: User, number: Int) -> Bool {
+  db.penalties.row(number) is some(penalty)
+    and (is_privy(db, user.id, user.role, penalty) or user.id == penalty.report.made.by)
 }
 
 // The names of the commissioners who could rule on this penalty.

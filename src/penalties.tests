@@ -1,11 +1,14 @@
 import calls { Edit }
-import server/scenarios
+import server/scenarios { TestClient }
+import ./account { joined }
+import ./cases
 import ./fixture { march, wait_until }
+import ./log { latest }
 import ./main { play }
-import ./people { TiesDetails, id_of }
+import ./people { TiesDetails, id_of, invited }
 import ./reporting
 import ./scheduling
-import ./weekend { friday_night, rule_as }
+import ./weekend { dismiss_as, friday_night, official_of, rays_account, rule_as }
 
 with scenarios
 
@@ -53,5 +56,58 @@ test "after a move, the new club's games go to the penalty, and its commissioner
 
     expect league.cora.send(Server.penalties.panel(number)).is_empty()
     expect weekend.standing().availability is :awaits_ruling
+  })
+}
+
+fn account_for(reader: TestClient) -> Text? {
+  copy reader.send(Server.penalties.one(1)).reported.writing
+}
+
+test "the account is for its referee, the player's coach and commissioners with no conflict" {
+  play(() => {
+    weekend = friday_night()
+    (league, _) = (weekend.league, weekend.report(5))
+    sue = invited("sue", ties: TiesDetails { coaches: league.snipes }).0
+    olive = official_of(league.otters, "olive", :commissioner)
+    for reader in [copy weekend.ray, copy league.cora, copy league.rita] {
+      expect account_for(reader) == rays_account
+    }
+
+    for reader in [invited("roy", :referee).0, joined("fan"), copy league.admin, olive, copy sue] {
+      expect account_for(reader) is none
+    }
+
+    expect not latest(league.admin, 20).join(" ").contains("goalie")
+    weekend.move_sam(league.snipes)
+    expect account_for(sue) == rays_account and account_for(league.cora) is none
+  })
+}
+
+test "its referee can't read why it was dismissed" {
+  play(() => {
+    weekend = friday_night()
+    dismiss_as(weekend.league.rita, weekend.report(5))
+    expect weekend.league.cora.send(Server.penalties.one(1)).closed?.writing
+      == "The video shows a slip."
+    expect weekend.ray.send(Server.penalties.one(1)).closed?.writing is none
+    expect account_for(weekend.ray) == rays_account
+  })
+}
+
+test "the account joins its case's file, where its referee can read nothing else" {
+  play(() => {
+    weekend = friday_night()
+    (league, number) = (weekend.league, weekend.report(5))
+    weekend.move_sam(league.snipes)
+    reading = Server.cases.one(rule_as(league.rita, number, 2))
+    weekend.move_sam(league.herons)
+    (coras, rays) = (league.cora.send(reading), weekend.ray.send(reading))
+    expect coras.origin?.reported.writing == rays_account
+      and coras.events[0].writing == "It was deliberate."
+    expect rays.origin?.reported.writing == rays_account and rays.events[0].writing is none
+
+    // Sam was with the Snipes at the ruling, so the case involves them.
+    sue = official_of(league.snipes, "sue", :commissioner)
+    expect sue.send(reading).origin?.reported.writing is none and account_for(sue) is none
   })
 }

@@ -1,8 +1,9 @@
 // The rules that every change to a match penalty has to keep. As with case_rules.stet, access.stet
 // has its own code for the same questions, so that one slip can't change both.
 import server/saved_state { Tx }
+import ./case_rules
 import ./case_rules { is_decided }
-import ./discipline { Case, Paper, Report }
+import ./discipline { Case, Paper, Penalty, Report }
 import ./roles { Role }
 import ./rules { is_commissioner, is_same_fixture, is_true_stamp }
 import ./state { State }
@@ -143,6 +144,17 @@ pub fn cited_games_stay(before: State, after: State) -> Bool {
     was = old_game else return true
     is_same_fixture(was, new_game) or before.penalties.count_by(it => it.game, id) == 0
   })
+}
+
+// Who may read all of a penalty's file. Its referee may also read their own account.
+pub spec fn is_privy(db: State, user_id: Str, rank: Int, penalty: Penalty) -> Bool {
+  if penalty.closing?.disposal is some(:suspended(number)) {
+    return db.cases.row(number) is some(case) and case_rules.is_privy(db, user_id, rank, case)
+  }
+
+  (db.players.row(penalty.report.player) is some(player)
+      and db.ties.row(user_id)?.coaches == player.club)
+    or (rank == Role.commissioner.rank() and not has_stake(db, user_id, penalty.report))
 }
 
 pub fn papers_come_with_their_step(before: State, after: State) -> Bool {

@@ -76,6 +76,7 @@ view History(details: CaseDetails) {
         "It happened away from a game."
       }
     </li>
+    if details.origin is some(origin) { <EventItem event={origin.reported}/> }
     for i, event in details.events key i { <EventItem event={event}/> }
   </ol>
   <p class="muted fine-print">
@@ -104,5 +105,9 @@ fn deed(step: Step) -> Text {
     :ended(:upheld) => "upheld the suspension"
     :ended(:reduced(length)) => "reduced the suspension to {games_text(length)}"
     :ended(:overturned) => "overturned the suspension"
+    :reported => "reported a match penalty"
+    :closed(:suspended(_)) => "gave a suspension for it"
+    :closed(:dismissed) => "dismissed the penalty"
+    :closed(:withdrawn) => "withdrew the penalty"
   }
 }

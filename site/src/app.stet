@@ -10,6 +10,7 @@ import ./club_screen
 import ./clubs_screen
 import ./game_screen
 import ./log_screen
+import ./penalty_screen
 import ./people_screen
 import ./player_screen
 import ./reset_screens

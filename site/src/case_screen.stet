@@ -24,6 +24,9 @@ view CaseScreen(number: Int) at "/cases/{number}" in Shell {
         <p class="eyebrow">
           <a href="/players/{@case.player.id}">{@case.player.name}</a>
           "{club_text(@case.player)} · Case {number}"
+          if @details.origin is some(origin) {
+            <a href="/penalties/{origin.number}">"From penalty {origin.number}"</a>
+          }
           <StatusBadge status={@case.progress.status}/>
         </p>
       </hgroup>
@@ -85,10 +88,11 @@ view History(details: CaseDetails) {
   <p class="muted fine-print">
     <Icon name={icons.lock}/>
     " What's written in the case is only for the player's coach and the commissioners who have no conflict."
+    if details.origin is not none { " The referee can read their own account." }
   </p>
 }
 
-view EventItem(event: Event) {
+pub view EventItem(event: Event) {
   <li>
     <p><strong>{event.name}</strong>" {deed(event.step)}"</p>
     <small class="muted">{dates.date_and_time(event.at)}</small>

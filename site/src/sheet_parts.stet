@@ -22,7 +22,7 @@ pub view SideSummary(side: Side, game: ShownGame) {
   <ul class="flags">
     for flagged in side.flagged key flagged.player.id {
       <li class.may-play={flagged.flag.clearance is :plays_on_appeal}>
-        <a href="/cases/{flagged.flag.number}">
+        <a href="/{section_for(flagged.flag)}/{flagged.flag.number}">
           <Jersey player={flagged.player}/>
           <div class="two-lines">
             <strong>{flagged.player.name}</strong>
@@ -33,6 +33,10 @@ pub view SideSummary(side: Side, game: ShownGame) {
       </li>
     }
   </ul>
+}
+
+fn section_for(flag: Flag) -> Literal {
+  if flag.clearance is :awaits_ruling | :awaited_ruling { "penalties" } else { "cases" }
 }
 
 fn reason(flag: Flag, is_played: Bool) -> Text {

@@ -1,0 +1,86 @@
+import calls { Edit }
+import test_tabs { css }
+import server/scenarios { becomes_true }
+import ./account { joined }
+import ./fixture { march, wait_until }
+import ./main { play }
+import ./people { TiesDetails, id_of }
+import ./weekend { friday_night, rays_account }
+
+with scenarios, test_tabs
+
+test "a commissioner reads a penalty, suspends the player for it, and sees its games on the case" {
+  play(() => {
+    weekend = friday_night()
+    _ = weekend.report(5)
+    weekend.play([5, 6, 7])
+    wait_until(march(8, hour: 10))
+    tab = weekend.league.rita.open_tab("/games/{weekend.game(12)}")
+    expect tab.texts(css(".reason")) == ["Out until a ruling"]
+    tab.click(css(".flags a"))
+    expect tab.texts(css(".sat-out small")) == ["Sat, Mar 6, 7:00 PM", "Sun, Mar 7, 7:00 PM"]
+    expect tab.texts(css("blockquote")) == [rays_account]
+    expect tab.is_visible("It can be ruled on by noah or rita.")
+    fan = joined("fan").open_tab("/penalties/1")
+    expect fan.count(css("blockquote")) == 0 and fan.count(css("main button")) == 0
+
+    tab.click("Suspend for it")
+    tab.click("Suspend")
+    expect tab.address() == "/cases/1" and tab.texts(css("h1")) == ["Intent to injure"]
+    expect tab.texts(css(".verdict")) == ["Counted", "Sat out but not counted"]
+    expect tab.texts(css(".history p"))
+      == ["ray reported a match penalty", "rita gave a suspension of 1 game"]
+    expect tab.texts(css("blockquote")) == [rays_account]
+    tab.click("From penalty 1")
+    expect tab.is_visible("Suspended")
+      and tab.is_visible("case 1")
+      and tab.count(css("main button")) == 0
+    tab.visit("/games/{weekend.game(7)}")
+    expect tab.texts(css(".reason")) == ["Sat out: a match penalty was open"]
+  })
+}
+
+test "a commissioner dismisses a penalty, with reasons" {
+  play(() => {
+    weekend = friday_night()
+    tab = weekend.league.rita.open_tab("/penalties/{weekend.report(5)}")
+    expect tab.is_visible("No games have gone to this penalty.")
+    tab.click("Dismiss")
+    tab.type("Reasons", "He slipped.")
+    tab.click("Dismiss penalty")
+    expect tab.is_visible("Dismissed")
+      and tab.texts(css("blockquote")) == [rays_account, "He slipped."]
+  })
+}
+
+test "once its referee withdraws it, a ruling from a page that was opened earlier is refused" {
+  play(() => {
+    weekend = friday_night()
+    rita = weekend.league.rita.open_tab("/penalties/{weekend.report(5)}")
+    rita.click("Suspend for it")
+    ray = weekend.ray.open_tab("/penalties/1")
+    ray.click("Withdraw penalty")
+    ray.click("Withdraw")
+    expect ray.is_visible("Withdrawn")
+    rita.click("Suspend")
+    expect rita.screen().contains("This penalty has already ended.")
+    expect weekend.standing().ledgers.is_empty()
+  })
+}
+
+test "a penalty that nobody can rule on says so" {
+  play(() => {
+    weekend = friday_night()
+    league = weekend.league
+    tab = league.hank.open_tab("/penalties/{weekend.report(5)}")
+    expect tab.has_text(css(".notice"), "involves your own club, Herons")
+    for name in ["rita", "noah"] {
+      ties = Edit.of(TiesDetails {}, TiesDetails { belongs_to: [league.otters] })
+      _ = league.admin.send(Server.people.set_ties(id_of(league.admin, name), ties))
+    }
+
+    expect becomes_true(15s, () => tab.has_text(css(".notice"), "Nobody can rule on it. Ask the"))
+    tab.visit("/penalties/7")
+    expect tab.is_visible("There's no such penalty.")
+  })
+}

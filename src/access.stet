@@ -284,6 +284,11 @@ pub fn clubs_in_penalty(db: State, report: Report) -> List<Text> {
   involved
 }
 
+// Whether to offer a report on one of this club's players. The game in question may still bar it.
+pub fn may_report_on(db: State, user: User, club: Text) -> Bool {
+  has_duty(roles.with_rank(user.role), :report_penalties) and not is_own_club(db, user.id, club)
+}
+
 // Says so if one of these clubs is the referee's or the commissioner's own.
 pub fn penalty_conflict(db: State, user_id: Str, involved: [Text]) -> Text? {
   name = try own_club_among(db, user_id, involved)

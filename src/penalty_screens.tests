@@ -5,9 +5,41 @@ import ./account { joined }
 import ./fixture { march, wait_until }
 import ./main { play }
 import ./people { TiesDetails, id_of }
-import ./weekend { friday_night, rays_account }
+import ./weekend { friday_night, official_of, rays_account }
 
 with scenarios, test_tabs
+
+test "a referee finds a player, chooses one of their games that has begun, and reports them" {
+  play(() => {
+    weekend = friday_night()
+    tab = weekend.ray.open_tab("/cases")
+    tab.click("Report a match penalty")
+    tab.type("Name, number or club", "herons 9")
+    tab.press("enter")
+    expect tab.count(css("option")) == 2
+    tab.type("Game", weekend.game(5))
+    tab.type("Offence", "Spearing")
+    tab.type("Account of what happened", " ")
+    tab.click("Report penalty")
+    expect tab.is_visible("Say what happened, in up to 5,000 characters.")
+
+    tab.type("Account of what happened", "He speared the goalie.")
+    tab.click("Report penalty")
+    expect tab.address() == "/penalties/1" and tab.texts(css("h1")) == ["Spearing"]
+    expect tab.texts(css("blockquote")) == ["He speared the goalie."]
+  })
+}
+
+test "a player's page offers a report only to a referee from another club" {
+  play(() => {
+    weekend = friday_night()
+    (page, hal) = ("/players/{weekend.sam}", official_of(weekend.league.herons, "hal", :referee))
+    expect weekend.ray.open_tab(page).is_visible("Report a match penalty")
+    expect not weekend.league.rita.open_tab(page).is_visible("Report a match penalty")
+    expect not hal.open_tab(page).is_visible("Report a match penalty")
+    expect hal.open_tab("{page}/report").has_text(css(".alert"), "involves your own club")
+  })
+}
 
 test "a commissioner reads a penalty, suspends the player for it, and sees its games on the case" {
   play(() => {

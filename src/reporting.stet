@@ -1,16 +1,32 @@
 // What referees do with match penalties.
 import calls { Seen }
-import server/backend { Tx }
+import server/backend { Now, Tx, User }
 import ./access
 import ./case_file
 import ./discipline { Account, Offence, Penalty, Report }
+import ./games
+import ./games { ShownGame }
 import ./league { Stamp }
 import ./log
 import ./penalties
 import ./penalties { PenaltyVersion }
 import ./players
+import ./players { ShownPlayer }
 import ./rulings
 import ./state { State }
+
+// `refusal` says why this referee can't report the player at all.
+pub data ReportForm { player: ShownPlayer, refusal: Text?, past_games: List<ShownGame> }
+
+export query prepare(user: User, db: State, now: Now, player_id: Text) -> ReportForm {
+  access.permit(user.role, :report_penalties)
+  player = players.saved(db, player_id)
+  ReportForm {
+    player: players.shown(db, player_id),
+    refusal: access.penalty_conflict(db, user.id, [player.club]),
+    past_games: rulings.games_before(db, player, now).map(id => games.shown(db, id, now)),
+  }
+}
 
 pub data ReportDetails { game: Text, offence: Offence, account: Account }
 

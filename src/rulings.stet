@@ -67,7 +67,7 @@ export query prepare(user: User, db: State, now: Now, player_id: Text) -> Charge
 }
 
 // By id, newest first.
-fn games_before(db: State, player: Player, now: Moment) -> List<Text> {
+pub fn games_before(db: State, player: Player, now: Moment) -> List<Text> {
   claim every id: Text {
     result.has(id)
       == (db.games.row(id) is some(game) and game.starts < now and player.had_game(game))

@@ -65,7 +65,7 @@ spec fn follows_from(history: Record, shown: Standing, now: Moment) -> Bool {
     and (every ledger in shown.penalty_ledgers { penalties.is_ledger_of(history, ledger) })
 }
 
-pub data PlayerPage { standing: Standing, may_suspend: Bool }
+pub data PlayerPage { standing: Standing, may_suspend: Bool, may_report: Bool }
 
 export query player(user: User, db: State, now: Now, id: Text) -> PlayerPage {
   claim if succeeds {
@@ -73,7 +73,11 @@ export query player(user: User, db: State, now: Now, id: Text) -> PlayerPage {
   }
 
   club_id = players.saved(db, id).club
-  PlayerPage { standing: standing(db, id, now), may_suspend: access.may_rule_on(db, user, club_id) }
+  PlayerPage {
+    standing: standing(db, id, now),
+    may_suspend: access.may_rule_on(db, user, club_id),
+    may_report: access.may_report_on(db, user, club_id),
+  }
 }
 
 pub data ClubPage { club: ShownClub, roster: List<Standing>, next_game: ShownGame? }

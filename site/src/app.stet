@@ -13,6 +13,7 @@ import ./log_screen
 import ./penalty_screen
 import ./people_screen
 import ./player_screen
+import ./report_screen
 import ./reset_screens
 import ./schedule_screen
 import ./sign_in { SignInForm }

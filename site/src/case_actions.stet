@@ -139,11 +139,11 @@ view RescindDialog(seen: Seen<CaseVersion>, on.close) {
 }
 
 // A field for a paper in the case's file.
-pub view Writing(label: Str, ...textarea) {
+pub view Writing(label: Str, readers: Str = "the player's coach", ...textarea) {
   <div>
     <label>{label} <textarea rows="4" ...></textarea></label>
     <small class="muted">
-      "Only the player's coach and the commissioners with no conflict can read this."
+      "Only {readers} and the commissioners with no conflict can read this."
     </small>
   </div>
 }

@@ -12,6 +12,7 @@ import ./player_search { PlayerSearch }
 view CasesScreen() at "/cases" in Shell {
   live me = await Server.account.me()
   live all_cases = await Server.cases.list()
+  live is_referee = @me.duties.has(:report_penalties)
   var is_choosing = false
 
   <title>"Cases"</title>
@@ -20,14 +21,22 @@ view CasesScreen() at "/cases" in Shell {
     if @me.duties.has(:decide_cases) {
       <button class="primary" on.click={@is_choosing = true}>"Suspend a player"</button>
     }
+    if @is_referee {
+      <button class="primary" on.click={@is_choosing = true}>"Report a match penalty"</button>
+    }
   </header>
   <CaseTable listed={@all_cases}/>
   if @is_choosing {
-    <FormDialog title="Who is being suspended?" on.close={@is_choosing = false}>
+    (title, screen): (Str, Literal) = if @is_referee {
+      ("Who got the match penalty?", "report")
+    } else {
+      ("Who is being suspended?", "suspend")
+    }
+    <FormDialog title={title} on.close={@is_choosing = false}>
       <div class="stack">
         <PlayerSearch
           label="Name, number or club"
-          on.pick={router.push("/players/{value.id}/suspend")}
+          on.pick={router.push("/players/{value.id}/{screen}")}
         />
         <button class="end" on.click={@is_choosing = false}>"Cancel"</button>
       </div>

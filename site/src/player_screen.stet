@@ -28,6 +28,9 @@ view PlayerScreen(id: Text) at "/players/{id}" in Shell {
       if @page.may_suspend {
         <a class="button primary" href="/players/{id}/suspend">"Suspend"</a>
       }
+      if @page.may_report {
+        <a class="button primary" href="/players/{id}/report">"Report a match penalty"</a>
+      }
       if @me.duties.has(:keep_rosters) { <RosterMenu player={@player}/> }
     </div>
   </header>

@@ -5,7 +5,7 @@ import ./account { joined }
 import ./fixture { march, wait_until }
 import ./main { play }
 import ./people { TiesDetails, id_of }
-import ./weekend { friday_night, official_of, rays_account }
+import ./weekend { friday_night, official_of, rays_account, rule_as, withdraw_as }
 
 with scenarios, test_tabs
 
@@ -114,5 +114,67 @@ test "a penalty that nobody can rule on says so" {
     expect becomes_true(15s, () => tab.has_text(css(".notice"), "Nobody can rule on it. Ask the"))
     tab.visit("/penalties/7")
     expect tab.is_visible("There's no such penalty.")
+  })
+}
+
+test "the board and the player's and club's pages say who is out until a ruling" {
+  play(() => {
+    weekend = friday_night()
+    (league, number) = (weekend.league, weekend.report(5))
+    tab = joined("fan").open_tab("/")
+    expect tab.is_visible("Out until a ruling") and tab.texts(css(".open-cases a")) == ["Sam Hill"]
+    expect tab.texts(css(".tally")) == ["Nobody out", "Nobody out"]
+      and tab.count(css(".to-decide")) == 0
+    tab.click("Sat, Mar 6")
+    expect tab.texts(css(".reason")) == ["Out until a ruling"]
+    tab.visit("/players/{weekend.sam}")
+    expect tab.texts(css(".answer > *"))
+      == ["Out until a ruling", "A match penalty is waiting for a commissioner."]
+    tab.visit("/clubs/{league.herons}")
+    expect tab.texts(css(".suspended .badge")) == ["Out until a ruling", "Open"]
+    tab.close()
+
+    weekend.play([5, 6, 7])
+    wait_until(march(8, hour: 10))
+    rita = league.rita.open_tab("/")
+    expect rita.has_text(css(".to-decide"), "You can rule on 1 match penalty: penalty 1")
+    expect rita.texts(css(".open-cases .count")) == ["2 games sat out"]
+    _ = rule_as(league.rita, number, 3)
+    rita.visit("/players/{weekend.sam}")
+    expect rita.has_text(css(".answer"), "1 game left to sit out. Back on Sat, Mar 13")
+    expect rita.texts(css(".count")) == ["2 served, 1 left", "2 games sat out"]
+  })
+}
+
+test "everyone can find a penalty from Cases, and the form for a separate ruling points to it" {
+  play(() => {
+    weekend = friday_night()
+    tab = joined("fan").open_tab("/cases")
+    tab.click("Match penalties")
+    expect tab.is_visible("Nobody has been reported.")
+    tab.close()
+
+    _ = weekend.report(5)
+    weekend.play([5, 6])
+    rita = weekend.league.rita.open_tab("/cases?show=penalties")
+    expect rita.is_visible("1 game sat out") and rita.texts(css("td .badge")) == ["Open"]
+    rita.click("Intent to injure")
+    expect rita.address() == "/penalties/1"
+    rita.visit("/players/{weekend.sam}/suspend")
+    rita.click("rule on penalty 1")
+    expect rita.address() == "/penalties/1"
+  })
+}
+
+test "a player whose penalty is withdrawn during a game isn't said to have been suspended" {
+  play(() => {
+    weekend = friday_night()
+    number = weekend.report(5)
+    wait_until(march(6, minute: 30))
+    withdraw_as(weekend.ray, number)
+    tab = weekend.league.cora.open_tab("/players/{weekend.sam}")
+    expect tab.texts(css(".answer > *"))
+      == ["Sitting out", "Out for the rest of this game, which began before they were cleared."]
+    expect tab.is_visible("Withdrawn")
   })
 }

@@ -7,6 +7,7 @@ import ./dates
 import ./game_parts { matchup }
 import ./layout { Shell }
 import ./parts { Crest, Jersey }
+import ./penalty_parts { PenaltyGames }
 import ./player_forms { NewPlayerDialog }
 import ./standing_parts { AvailabilityBadge, CaseLedger, outlook }
 
@@ -74,6 +75,10 @@ view SuspendedPlayer(standing: Standing) {
     </header>
     for ledger in standing.ledgers.filter(it => it.case.progress.left > 0) key ledger.case.number {
       <CaseLedger ledger={ledger}/>
+    }
+    for ledger in standing.penalty_ledgers.filter(it => it.penalty.status is :open)
+        key ledger.penalty.number {
+      <PenaltyGames ledger={ledger}/>
     }
   </article>
 }

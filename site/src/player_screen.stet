@@ -7,6 +7,7 @@ import ../../src/players { ShownPlayer }
 import ../../src/standings { Standing }
 import ./layout { Shell }
 import ./parts { Jersey, MoreMenu, club_text }
+import ./penalty_parts { PenaltyGames }
 import ./player_forms { EditPlayerDialog, MovePlayerDialog }
 import ./standing_parts { CaseLedger, outlook }
 
@@ -39,6 +40,10 @@ view PlayerScreen(id: Text) at "/players/{id}" in Shell {
   if @page.standing.ledgers.is_empty() { <p class="empty">"Never suspended."</p> }
   for ledger in @page.standing.ledgers.reversed() key ledger.case.number {
     <div class="card"><CaseLedger ledger={ledger}/></div>
+  }
+  if not @page.standing.penalty_ledgers.is_empty() { <h2>"Match penalties"</h2> }
+  for ledger in @page.standing.penalty_ledgers.reversed() key ledger.penalty.number {
+    <div class="card"><PenaltyGames ledger={ledger}/></div>
   }
 }
 

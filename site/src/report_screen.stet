@@ -13,7 +13,7 @@ view ReportScreen(id: Text) at "/players/{id}/report" in Shell {
 
   <title>"Report {@prepared.player.name}"</title>
   <header><h1>"Report a match penalty"</h1></header>
-  <div class="card stack report-form">
+  <div class="card stack">
     <PlayerLabel player={@prepared.player}/>
     if @prepared.refusal is some(refusal) {
       <p class="alert warning">{refusal}</p>

@@ -23,6 +23,8 @@ pub fn outlook(standing: Standing) -> Text {
     (:awaits_ruling, _) => "{to_sit} A match penalty is also waiting for a commissioner."
     (:may_play, _) => "No suspension is in force."
     (:on_appeal, _) => "Free to play until the appeal is decided."
+    (:sitting_out, _) if standing.games_to_sit == 0 and not standing.penalty_ledgers.is_empty() =>
+      "Out for the rest of this game, which began before they were cleared."
     (:sitting_out, _) if standing.games_to_sit == 0 =>
       "Out for the rest of this game, which began while they were suspended."
     (:sitting_out, none) => "{to_sit} Their first game back isn't scheduled yet."

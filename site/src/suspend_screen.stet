@@ -2,6 +2,7 @@
 import calls
 import locale
 import router
+import ../../src/penalties
 import ../../src/rulings { Charge }
 import ./case_actions { Writing }
 import ./case_parts { StatusBadge, length_text }
@@ -11,6 +12,7 @@ import ./parts { FormButtons, PlayerLabel }
 
 view SuspendScreen(id: Text) at "/players/{id}/suspend" in Shell {
   live charge = await Server.rulings.prepare(id)
+  live open_penalties = await Server.penalties.open()
 
   <title>"Suspend {@charge.player.name}"</title>
   <header><h1>"Suspend a player"</h1></header>
@@ -20,6 +22,14 @@ view SuspendScreen(id: Text) at "/players/{id}/suspend" in Shell {
       if @charge.refusal is some(refusal) {
         <p class="alert warning">{refusal}</p>
       } else {
+        for penalty in @open_penalties if penalty.player.id == id {
+          <p class="alert warning">
+            <span>
+              "They have an open match penalty: {penalty.offence}. To suspend them for that, with credit for the games they've sat out, "
+              <a href="/penalties/{penalty.number}">"rule on penalty {penalty.number}"</a> "."
+            </span>
+          </p>
+        }
         <RulingForm charge={@charge}/>
       }
     </div>

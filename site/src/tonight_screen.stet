@@ -7,12 +7,14 @@ import ../../src/account
 import ../../src/appeals
 import ../../src/cases { CaseSummary }
 import ../../src/games
+import ../../src/penalties { PenaltySummary }
 import ../../src/sheets { Night, Sheet }
 import ./case_parts { Beads, games_text }
 import ./dates
 import ./game_parts { GameBadge, GameButtons, matchup }
 import ./layout { Shell }
 import ./parts { Jersey, club_text }
+import ./penalty_parts { sat_out_text }
 import ./player_search { PlayerSearch }
 import ./sheet_parts { PostponedNotice, SideSummary }
 
@@ -21,6 +23,8 @@ view TonightScreen(date: time.Date? = none) at "/" in Shell {
   live night = await Server.sheets.night(date)
   live open_cases = await Server.cases.open()
   live to_hear = await Server.appeals.mine_to_hear()
+  live open_penalties = await Server.penalties.open()
+  live to_decide = await Server.penalties.mine_to_decide()
   live unmarked = await Server.games.list(:unmarked)
   live heading = title_of(@night, is_chosen: date is not none)
 
@@ -34,6 +38,7 @@ view TonightScreen(date: time.Date? = none) at "/" in Shell {
       <Reminders
         overdue={@unmarked.count(game => game.slot.date < @night.today)}
         to_hear={@to_hear}
+        to_decide={@to_decide}
       />
       if @night.sheets.is_empty() {
         <p class="empty">
@@ -46,6 +51,7 @@ view TonightScreen(date: time.Date? = none) at "/" in Shell {
     </div>
     <aside class="stack">
       <div><PlayerSearch label="Check a player" on.pick={router.push("/players/{value.id}")}/></div>
+      if not @open_penalties.is_empty() { <OpenPenalties listed={@open_penalties}/> }
       <OpenCases
         title="Suspended now"
         listed={@open_cases.filter(it => it.progress.status is not :under_appeal)}
@@ -87,12 +93,23 @@ view FirstStep(me: account.Me) {
   }
 }
 
-view Reminders(overdue: Int, to_hear: List<Int>) {
+view Reminders(overdue: Int, to_hear: List<Int>, to_decide: List<Int>) {
   if overdue > 0 {
     <p class="alert warning">
       <span>
         "{overdue.with_noun("earlier game isn't", "earlier games aren't")} marked yet, so the counts may be behind. "
         <a href="/schedule?period=unmarked">"See which"</a>
+      </span>
+    </p>
+  }
+  if not to_decide.is_empty() {
+    <p class="alert primary to-decide">
+      <span>
+        "You can rule on {to_decide.size.with_noun("match penalty", "match penalties")}: "
+        for i, number in to_decide key number {
+          if i > 0 { ", " }
+          <a href="/penalties/{number}">"penalty {number}"</a>
+        }
       </span>
     </p>
   }
@@ -129,6 +146,24 @@ view GameCard(sheet: Sheet, may_mark: Bool) {
       }
     </div>
   </article>
+}
+
+view OpenPenalties(listed: List<PenaltySummary>) {
+  <div class="open-cases">
+    <h2>"Out until a ruling"</h2>
+    <ul>
+      for penalty in listed {
+        <li class="player-label">
+          <Jersey player={penalty.player}/>
+          <div class="two-lines">
+            <a href="/penalties/{penalty.number}">{penalty.player.name}</a>
+            <small class="muted">{club_text(penalty.player)}</small>
+          </div>
+          <div class="two-lines count"><small class="muted">{sat_out_text(penalty)}</small></div>
+        </li>
+      }
+    </ul>
+  </div>
 }
 
 view OpenCases(title: Str, listed: List<CaseSummary>) {

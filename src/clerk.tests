@@ -11,9 +11,12 @@ import ./fixture { try_change }
 import ./games { GameVersion, Slot }
 import ./league { Club, GameStatus, Player, Ties }
 import ./league_clock
+import ./penalties
 import ./players
 import ./players { PlayerDetails }
 import ./record { Availability }
+import ./reporting
+import ./reporting { ReportDetails }
 import ./roles { Role }
 import ./rulings
 import ./rulings { Accused, RulingDetails, at_stage }
@@ -21,6 +24,7 @@ import ./scheduling
 import ./sheets
 import ./standings
 import ./state { State }
+import ./weekend { while_open }
 
 type Team = herons | otters | snipes
 type Who = eli | sam
@@ -34,13 +38,16 @@ table Commissioner | club: Team? {
   sue              | :snipes
 }
 
-// A game is named by the club that has the night off. A Pick counts back from the newest case.
+// A game is named by the club that has the night off. A Pick counts back from the newest case,
+// penalty or game. The same four people take turns as referees.
 type Step =
   | suspend(Commissioner, Who, Short)
   | rescind(Commissioner, Pick)
   | appeal(Pick)
   | withdraw(Pick)
   | decide(Commissioner, Pick, Ruled)
+  | report(Commissioner, Who, Pick)
+  | end_penalty(Commissioner, Pick, Ended)
   | move(Commissioner, Who, Team)
   | release(Who)
   | enter_again(Who)
@@ -51,6 +58,7 @@ type Step =
 
 type Steps = List<Step> where it.size <= 24
 type Ruled = uphold | cut_to_one | overturn
+type Ended = suspended(Short) | dismissed | withdrawn
 type Unplayed = postponed | unmarked
 
 // ## The clerk
@@ -65,12 +73,35 @@ data Card {
   clubs: List<Team>,
   stage: Stage = :unchallenged,
   counted: List<Text> = [],
+  surplus: List<Text> = [],
+  reporter: Commissioner? = none,
+}
+
+// A match penalty.
+data Slip {
+  who: Who,
+  by: Commissioner,
+  game: Text,
+  clubs: List<Team>,
+  is_open: Bool = true,
+  sat_out: List<Text> = [],
 }
 
 // Who was on a roster for a game, and which of them were kept out.
-data Night { game: Text, is_played: Bool, listed: List<Text> = [], out: List<Text> = [] }
+data Night {
+  game: Text,
+  idle: Team,
+  is_played: Bool,
+  listed: List<Text> = [],
+  out: List<Text> = [],
+}
 
-data Clerk { seats: List<Seat>, cards: List<Card> = [], nights: List<Night> = [] }
+data Clerk {
+  seats: List<Seat>,
+  cards: List<Card> = [],
+  slips: List<Slip> = [],
+  nights: List<Night> = [],
+}
 
 fn Card.is_in_force(self) -> Bool { @left > 0 and @stage is not :under_appeal }
 
@@ -79,7 +110,13 @@ fn Clerk.is_impartial(self, judge: Commissioner, card: Card) -> Bool {
   not card.clubs.has(club) and @seats[Int(card.who)].club != club
 }
 
+fn Clerk.may_handle(self, official: Commissioner, slip: Slip) -> Bool {
+  club = official.club else return true
+  not slip.clubs.has(club) and @seats[Int(slip.who)].club != club
+}
+
 fn Clerk.availability(self, who: Who) -> Availability {
+  if @slips.any(slip => slip.who == who and slip.is_open) { return :awaits_ruling }
   if @cards.any(card => card.who == who and card.is_in_force()) { return :sitting_out }
   if @cards.any(card => card.who == who and card.left > 0) { :on_appeal } else { :may_play }
 }
@@ -91,15 +128,21 @@ fn Clerk.roster(self, team: Team) -> List<Who> {
 // Whether a game tonight would count for a player of this commissioner's club.
 fn Clerk.would_serve_own(self, judge: Commissioner, idle: Team) -> Bool {
   club = judge.club else return false
-  club != idle and @roster(club).any(who => @availability(who) is :sitting_out)
+  club != idle and @roster(club).any(who => @availability(who) is :sitting_out | :awaits_ruling)
 }
 
 fn Clerk.hold(edit self, game: Text, idle: Team, is_played: Bool) {
-  var night = Night { game, is_played }
+  var night = Night { game, idle, is_played }
   for who in Who.all {
     if @seats[Int(who)].is_released or @seats[Int(who)].club == idle { continue }
     night.listed.push(who.name)
-    c = @cards.find_where(card => card.who == who and card.is_in_force()) else continue
+    c = @cards.find_where(card => card.who == who and card.is_in_force()) else {
+      p = @slips.find_where(slip => slip.who == who and slip.is_open) else continue
+      night.out.push(who.name)
+      if is_played { @slips[p].sat_out.push(game) }
+      continue
+    }
+
     night.out.push(who.name)
     if is_played {
       @cards[c].left -= 1
@@ -156,6 +199,12 @@ fn Trial.take_step(edit self, step: Step) {
     :appeal(pick) => if @picked(pick) is some(c) { @appeal(c) }
     :withdraw(pick) => if @picked(pick) is some(c) { @withdraw(c) }
     :decide(by, pick, ruled) => if @picked(pick) is some(c) { @decide(by, c, ruled) }
+    :report(by, who, pick) => if back_from(@clerk.nights.size, pick) is some(n) {
+      @report(by, who, n)
+    }
+    :end_penalty(by, pick, ended) => if back_from(@clerk.slips.size, pick) is some(p) {
+      @end_penalty(by, p, ended)
+    }
     :move(by, who, team) => @move(by, who, team)
     :release(who) => @release(who)
     :enter_again(who) => @enter_again(who)
@@ -167,8 +216,9 @@ fn Trial.take_step(edit self, step: Step) {
   }
 }
 
-fn Trial.picked(self, pick: Pick) -> Int? {
-  count = @clerk.cards.size
+fn Trial.picked(self, pick: Pick) -> Int? { back_from(@clerk.cards.size, pick) }
+
+fn back_from(count: Int, pick: Pick) -> Int? {
   if count == 0 { none } else { count - 1 - pick % count }
 }
 
@@ -233,11 +283,56 @@ fn Trial.decide(edit self, by: Commissioner, c: Int, ruled: Ruled) {
     :commissioner,
     (db, tx) => appeals.decide(edit db, edit tx, seen, decision, "Seen."),
   )
-  may_hear = card.stage is :under_appeal and by != card.by and @clerk.is_impartial(by, card)
+  may_hear = card.stage is :under_appeal
+    and by != card.by
+    and card.reporter != by
+    and @clerk.is_impartial(by, card)
   expect is_saved == (may_hear and (ruled is not :cut_to_one or card.given > 1))
   if is_saved {
     @clerk.cards[c] = Card { ..card, stage: :appeal_ended, left }
   }
+}
+
+fn Trial.report(edit self, by: Commissioner, who: Who, n: Int) {
+  night = copy @clerk.nights[n]
+  slip = Slip { who, by, game: night.game, clubs: Team.all.filter(team => team != night.idle) }
+  details = ReportDetails { game: night.game, offence: "Spearing", account: "Seen." }
+  is_saved = @send(by.name, :referee, (db, tx) => {
+    _ = reporting.report(edit db, edit tx, who.name, details)
+  })
+
+  is_new = not @clerk.slips.any(other => other.who == who and other.game == night.game)
+  expect is_saved == (is_new and night.listed.has(who.name) and @clerk.may_handle(by, slip))
+  if is_saved { @clerk.slips.push(slip) }
+}
+
+fn Trial.end_penalty(edit self, by: Commissioner, p: Int, ended: Ended) {
+  (slip, seen) = (copy @clerk.slips[p], while_open(p + 1))
+  role: Role = if ended is :withdrawn { :referee } else { :commissioner }
+  is_saved = @send(by.name, role, (db, tx) => match ended {
+    :suspended(length) => {
+      _ = rulings.suspend_for_penalty(edit db, edit tx, seen, "Spearing", length)
+    }
+    :dismissed => rulings.dismiss(edit db, edit tx, seen, "Unseen.")
+    :withdrawn => reporting.withdraw(edit db, edit tx, seen)
+  })
+
+  expect is_saved
+    == (slip.is_open and @clerk.may_handle(by, slip) and (by == slip.by) == (ended is :withdrawn))
+  if not is_saved { return }
+  @clerk.slips[p].is_open = false
+  :suspended(given) = ended else return
+  credit = min(given, slip.sat_out.size)
+  @clerk.cards.push(Card {
+    who: slip.who,
+    by,
+    given,
+    left: given - credit,
+    clubs: slip.clubs + [@clerk.seats[Int(slip.who)].club],
+    counted: slip.sat_out[..credit],
+    surplus: slip.sat_out[credit..],
+    reporter: slip.by,
+  })
 }
 
 fn Trial.move(edit self, by: Commissioner, who: Who, team: Team) {
@@ -319,7 +414,8 @@ fn Trial.check_clubs(self) {
   for team, summary in standings.league(user, @db, now) {
     roster = @clerk.roster(Team.all[team])
     expect summary.players == roster.size
-    expect summary.sitting_out == roster.count(who => @clerk.availability(who) is :sitting_out)
+    expect summary.sitting_out
+      == roster.count(who => @clerk.availability(who) is :sitting_out | :awaits_ruling)
     expect summary.on_appeal == roster.count(who => @clerk.availability(who) is :on_appeal)
     expect standings.club(user, @db, now, summary.club.id).roster
       == roster.map(who => copy standings.player(user, @db, now, who.name).standing)
@@ -337,7 +433,12 @@ fn Trial.check_player(self, who: Who) {
       ledger.lines.filter(line => line.verdict is :counted(_)).map(line => copy line.game.id)
     expect counted == cards[c].counted and ledger.case.progress.served == counted.size
     expect ledger.case.progress.left == cards[c].left
+    expect ledger.lines.filter(line => line.verdict is :surplus).map(line => copy line.game.id)
+      == cards[c].surplus
   }
+
+  expect standing.penalty_ledgers.map(ledger => ledger.sat_out.map(game => copy game.id))
+    == @clerk.slips.filter(slip => slip.who == who).map(slip => copy slip.sat_out)
 }
 
 fn Trial.check_cases(self) {
@@ -346,6 +447,8 @@ fn Trial.check_cases(self) {
   expect cases.list(user, @db).map(case => case.number) == numbers
   expect cases.open(user, @db).map(case => case.number)
     == numbers.filter(number => @clerk.cards[number - 1].left > 0)
+  expect penalties.list(user, @db).reversed().map(it => (it.status is :open, it.games_sat_out))
+    == @clerk.slips.map(slip => (slip.is_open, Int(slip.sat_out.size)))
 }
 
 // Nothing that has happened since changes a night's sheet.
@@ -366,22 +469,26 @@ fn Trial.shown_as_counted(self, book: State) -> List<(Text, Text)> {
   Who.all.flat_map(who => {
     standing = standings.player(backend.fake_user("referee"), book, @now(), who.name).standing
     lines = standing.ledgers.flat_map(ledger => copy ledger.lines)
-    lines.filter(line => line.verdict is :counted(_)).map(line => ("{who.name}", copy line.game.id))
+    served = lines.filter(line => line.verdict is :counted(_)).map(line => copy line.game)
+    held = standing.penalty_ledgers
+      .filter(it => it.penalty.status is :open)
+      .flat_map(it => copy it.sat_out)
+    (served + held).map(game => ("{who.name}", copy game.id))
   })
 }
 
 fn Trial.check_taking_back(self, id: Text) {
   warned = scheduling.counted_instead_of(@db, id)
   (seen, counted) = (Seen.of(GameVersion { id, revision: 2 }), @shown_as_counted(@db))
+  credited = @clerk.cards.filter(card => card.counted.has(id)).map(card => card.who)
+    + @clerk.slips.filter(slip => slip.is_open and slip.sat_out.has(id)).map(slip => slip.who)
   for by in [Commissioner.rita, :hank, :sue] {
     var book = copy @db
     is_saved = try_change(edit book, by.name, :commissioner, @now() + 1s, (db, tx) => {
       scheduling.mark(edit db, edit tx, seen, :scheduled, warned)
     })
 
-    expect is_saved != @clerk.cards.any(
-      card => card.counted.has(id) and by.club == @clerk.seats[Int(card.who)].club
-    )
+    expect is_saved != credited.any(who => by.club == @clerk.seats[Int(who)].club)
     if is_saved {
       expect @shown_as_counted(book).filter(it => not counted.has(it)) == warned
     }
@@ -390,7 +497,8 @@ fn Trial.check_taking_back(self, id: Text) {
 
 fn Trial.check_removing(self, id: Text) {
   var book = copy @db
-  expect try_change(edit book, "hank", :commissioner, @now() + 1s, (db, tx) => {
+  is_cited = @clerk.slips.any(slip => slip.game == id)
+  expect is_cited != try_change(edit book, "hank", :commissioner, @now() + 1s, (db, tx) => {
     scheduling.remove(edit db, edit tx, Seen.of(GameVersion { id, revision: 1 }))
   })
 
@@ -434,4 +542,18 @@ test "and once a suspension has been served, and its player has played again" (s
   set_time_limit(2m)
   start: List<Step> = [:suspend(:rita, :eli, 1), :play(:hank, :otters), :play(:hank, :snipes)]
   play_season(start + steps)
+}
+
+test "and once a player has two penalties open, and has sat out games for one" (steps: Steps) {
+  set_time_limit(2m)
+  (game, report): (Step, Step) = (:play(:rita, :snipes), :report(:noah, :eli, 0))
+  start: List<Step> = [game, report, game, report, game]
+  play_season(start + steps)
+}
+
+test "and once a penalty has become a suspension, behind another" (length: Short, steps: Steps) {
+  set_time_limit(2m)
+  game: Step = :play(:hank, :snipes)
+  start: List<Step> = [game, :report(:noah, :eli, 0), game, game, :suspend(:rita, :eli, 2), game]
+  play_season(start + [:end_penalty(:sue, 0, :suspended(length))] + steps)
 }

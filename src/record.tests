@@ -1,5 +1,5 @@
 // These fill the store directly, to reach moments that a scene can't hit exactly.
-import ./discipline { Length, Ruling }
+import ./discipline { Length, Report, Ruling }
 import ./league { GameStatus, Player, Spell, Stamp }
 
 fn day(number: Int) -> Moment { Moment.epoch() + 24h * number }
@@ -76,4 +76,23 @@ test "a player sits out the whole of a game that began while they were suspended
 
   add_game(edit db, "tonight", "herons", day(1), status: each(GameStatus.played, :postponed))
   expect of(db, "eli").availability(day(1) + 1h) is :may_play
+}
+
+test "a penalty covers a game that begins as it's reported, and not one that begins as it ends" {
+  var db = suspended(day(9), 1)
+  report = Report {
+    made: Stamp { by: "ray", at: day(1) },
+    player: "eli",
+    game: "0",
+    game_clubs: [],
+    offence: "Spearing",
+  }
+
+  db.penalties.put(1, Penalty { report }.closed(Stamp { by: "ray", at: day(3) }, :withdrawn))
+  for i, starts in [day(1) - 1ms, day(1), day(3) - 1ms, day(3)] {
+    add_game(edit db, "{i}", "herons", starts)
+    expect (of(db, "eli").flag_for("{i}") is not none) == (i is 1 | 2)
+  }
+
+  expect of(db, "eli").games_sat_out(1) == ["1", "2"]
 }

@@ -82,10 +82,16 @@ pub fn ledger(db: State, history: Record, number: Int, now: Moment) -> PenaltyLe
   }
 
   ids = history.games_sat_out(number)
-  PenaltyLedger {
-    penalty: summary(db, number, ids.size),
-    sat_out: ids.map(id => games.shown(db, id, now)),
+  var sat_out = List<ShownGame>()
+  for done, id in ids {
+    invariant sat_out.size == done
+    invariant every i in 0..done { sat_out[i].id == ids[i] }
+
+    sat_out.push(games.shown(db, id, now))
   }
+
+  prove identical(sat_out.map(game => game.id), ids)
+  PenaltyLedger { penalty: summary(db, number, ids.size), sat_out }
 }
 
 pub spec fn is_ledger_of(history: Record, shown: PenaltyLedger) -> Bool {

@@ -105,6 +105,12 @@ export mutation suspend(
 }
 
 fn check_no_open_penalty(db: State, player_id: Str, game_id: Str) {
+  claim succeeds == every number: Int {
+    if db.penalties.row(number) is some(penalty) and penalty.closing is none {
+      penalty.report.player != player_id or penalty.report.game != game_id
+    }
+  }
+
   for (number, penalty) in db.penalties.all_with_key(it => it.player, player_id).to_list() {
     if penalty.is_open() and penalty.report.game == game_id {
       fail calls.invalid(

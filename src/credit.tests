@@ -84,6 +84,7 @@ test "a game goes to a suspension that's in force, and otherwise to the penalty"
     wait_until(march(6, hour: 12))
     if is_appealed { appeal_as(league.cora, first) }
     expect weekend.standing().availability is :awaits_ruling and weekend.standing().back_for is none
+    for day in [6, 7] { expect weekend.clearance(day) is some(:awaits_ruling) }
     weekend.play([6, 7])
     wait_until(march(8, hour: 10))
 

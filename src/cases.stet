@@ -78,6 +78,8 @@ pub fn ledger(db: State, history: Record, number: Int, now: Moment) -> Ledger {
   var lines = List<LedgerLine>()
   for done, (id, verdict) in verdicts {
     invariant lines.size == done
+
+    // Each line so far shows its own game and verdict.
     invariant every i in 0..done { identical((lines[i].game.id, lines[i].verdict), verdicts[i]) }
 
     lines.push(LedgerLine { game: games.shown(db, id, now), verdict })

@@ -50,6 +50,8 @@ fn side(db: State, club_id: Text, game_id: Text, starts: Moment) -> Side {
   roster = players.roster_at(db, club_id, starts)
   for done, id in roster {
     invariant every player in found.cleared { is_true_flag(db, player.id, game_id, starts, none) }
+
+    // Those who are flagged are as rightly placed as those who are cleared.
     invariant every it in found.flagged { is_true_flag(db, it.player.id, game_id, starts, it.flag) }
     invariant every other: Text { names(found, other) == roster[..done].has(other) }
 

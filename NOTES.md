@@ -1,8 +1,7 @@
 # Notes
 
 ## Open questions about the spec
-- Can someone who is no longer a referee withdraw a penalty that they reported? For now they can't, since for one who has become a commissioner that would be dismissing it. They can still read their own account.
-- Does "their own account, and nothing else there" still bind a referee who becomes a commissioner, or the player's coach? For now they read the file as any other commissioner or coach does.
+- May a commissioner note "Took the floor" for their own club's player, or take that note back? The ticket says that any commissioner can, but a note is part of marking a game, and no commissioner's change to the schedule may change which games have counted for their own player. Taking a note back could clear that player. For now that rule is kept, so another commissioner has to do either one if it would change those games.
 
 ## Rules that must always hold
 
@@ -13,18 +12,19 @@
 | A member, such as a player or a timekeeper | See the schedule, the rosters, each suspension with its offence and its count, each match penalty with its offence, its outcome and its games, and the log |
 | A referee | Also report a match penalty, withdraw their own, and read their own account of it |
 | A coach | Also appeal for a player of the club that they coach, withdraw that appeal, and read the file on that player's cases and penalties |
-| A commissioner | Also keep the clubs, the rosters and the schedule, suspend players, dismiss penalties and hear appeals, and read the file on any case or penalty that doesn't involve their own club |
+| A commissioner | Also keep the clubs, the rosters and the schedule, note who took the floor, suspend players, dismiss penalties and hear appeals, and read the file on any case or penalty that doesn't involve their own club |
 | An admin | Invite people, give roles, say who belongs to or coaches which club, and keep the clubs and the rosters. An admin decides no cases, since they say who has a conflict |
 
-A case's *file* is what people wrote: the commissioner's report, the grounds of appeal and the reasons for a decision. A penalty's is the referee's account, and the reasons for dismissing it. If it becomes a case, the account joins that case's file.
+A case's *file* is what people wrote: the commissioner's report, the grounds of appeal and the reasons for a decision. A penalty's is the referee's account, and the reasons for dismissing it. If it becomes a case, the account joins that case's file. A referee who takes another role can still read their own account, and reads files as that role allows.
 
 ### Counting games
 - A game is credited to at most one of a player's suspensions and penalties, and only if they were out for it.
 - A game never counts if it was postponed, or hasn't been marked as played.
 - A game never counts toward a suspension that was under appeal when the game began. The brief's "their appeal" means that suspension's appeal, so the game can still count toward another.
 - A game never counts toward a suspension that was handed down after the game began, unless it went to the penalty that the suspension is for.
-- A played game counts whenever a suspension was in force for it, and no more games count than were given.
-- A played game for which no suspension was in force goes to the oldest penalty that was open at its face-off.
+- A game that's noted for a player is credited to none of their suspensions or penalties.
+- Any other played game counts whenever a suspension was in force for it, and no more games count than were given.
+- If no suspension was in force for such a game, it goes to the oldest penalty that was open at its face-off.
 - When a penalty becomes a suspension, its games count toward that one, earliest first, up to the length given. The rest are never credited to anything else, and nor are those of a dismissed or withdrawn penalty.
 - A player is out of every game that begins while a penalty of theirs is open, whichever club they're with by then.
 - A player may play just when none of their suspensions is in force, and none of their penalties is open. An appeal pauses a suspension until it's decided or withdrawn. A penalty can't be appealed.
@@ -47,12 +47,20 @@ A case's *file* is what people wrote: the commissioner's report, the grounds of 
 - Only a referee reports one, with an offence and an account, for a game of the player's that has begun.
 - It's refused if the player already has a penalty or a case from that game, however that ended.
 - Nobody reports or ends a penalty that involves their own club. It involves both clubs in its game, and the club that the player is with now.
-- A penalty ends once. A commissioner suspends the player for it or dismisses it with reasons, or its referee withdraws it.
+- A penalty ends once. A commissioner suspends the player for it or dismisses it with reasons, or its referee withdraws it while they're still a referee.
 - Suspending the player for it makes an ordinary case, which names the penalty's game, and takes its number and its turn from the time of the ruling.
 - While it's open, no other ruling names the same player and game.
 - Whoever reported it never rules on it, dismisses it or hears its appeal, even once they're a commissioner.
 - If no commissioner can rule on it, it stays open. It says so, and asks the admin to appoint someone.
 - No step of a penalty is erased, reworded or backdated, and nor is its file.
+
+### "Took the floor"
+- Only a commissioner makes a note or takes one back. It's part of marking the game, so it's a change to the schedule, and needs no reasons.
+- A note is only made on a game that's marked as played, for a player whom its sheet shows as out, and who has no note for that game.
+- A note changes no other player's count, and adds no punishment of its own.
+- Before a note is made, the commissioner is told of any played game of that player's that counted toward nothing and would now count. They can go on or cancel.
+- A note stays on the sheet until it's taken back, even if the player turns out to have been free to play.
+- While a game has a note, it stays marked as played.
 
 ### Keeping the league
 For these rules, a player with an open penalty has games left, and its games have counted.
@@ -67,7 +75,7 @@ For these rules, a player with an open penalty has games left, and its games hav
 - Nobody is added or renamed under the name of another player who has games left, even one who is under appeal or released. Capitals and spaces make no difference.
 - No commissioner changes the name or number of their own club's player while that player has games left.
 - Only an admin says who belongs to which club.
-- Every change to a case, a penalty, a game, a player or someone's clubs is logged, without anything from a file.
+- Every change to a case, a penalty, a game, a note, a player or someone's clubs is logged, without anything from a file.
 
 ## Other rules that a user would notice
 - Every date and time is Eastern Time, wherever the reader is.
@@ -80,6 +88,8 @@ For these rules, a player with an open penalty has games left, and its games hav
 - A penalty can name a game that was postponed, once its set time has passed, as a ruling can. It may have been abandoned part way.
 - Penalties have numbers of their own, in the order that they're reported. The commissioner who rules on one may name the offence differently in its case.
 - While a penalty is open, its games' sheets say "Out until a ruling", even for a game that counts toward a suspension.
+- A noted game's sheet still shows the player as out, and adds "Took the floor". The case or the penalty that the game would have gone to lists it with those words, and so does the case that the penalty becomes. A case that was waiting its turn says which case the game would have served.
+- Referees find "Report a match penalty" on Tonight, on Cases and on a player's page.
 - An appeal has no deadline. A suspension can be appealed for as long as it has games left, so one that a penalty's games serve at once can't be.
 - A coach may withdraw an appeal at any time before it's decided. That uses up the suspension's one appeal.
 - The commissioner who made a ruling can rescind it, as for a mistake, unless it has been appealed.
@@ -88,8 +98,8 @@ For these rules, a player with an open penalty has games left, and its games hav
 - A player who is added counts as having been with that club all along, so they're on its earlier sheets, and a ruling can name one of those games.
 - A postponed game stays in the schedule as postponed. Its make-up is a new game, which counts when it's played.
 - Games that were saved less than an hour apart stay, and can be marked, removed or given another arena. A new time for one has to leave the full hour.
-- A mark can be taken back, and the counts follow, even if that counts a game that the player was cleared for. A postponement can't be taken back once its make-up is scheduled.
-- If the book changes while that question is open, so that a game that it didn't name would count, the mark stays, and the commissioner has to ask again.
+- A mark can be taken back unless the game has a note, and the counts follow, even if that counts a game that the player was cleared for. A postponement can't be taken back once its make-up is scheduled.
+- If the book changes before a note is made or a mark is taken back, so that a game that the commissioner wasn't told of would count, nothing is saved, and they have to ask again.
 - An admin may name themselves as a club's coach, and can then appeal and read files as any coach can. It's logged.
 - Inviting someone again sends a new link. It's refused if it leaves out a club that's already theirs.
 - Namesakes who are already in the book stay, and their numbers can be changed. Retyping a name with other capitals or spaces is a renaming, so it waits until the namesake has no games left.

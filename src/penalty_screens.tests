@@ -12,7 +12,7 @@ with scenarios, test_tabs
 test "a referee finds a player, chooses one of their games that has begun, and reports them" {
   play(() => {
     weekend = friday_night()
-    tab = weekend.ray.open_tab("/cases")
+    tab = weekend.ray.open_tab(each("/", "/cases"))
     tab.click("Report a match penalty")
     tab.type("Name, number or club", "herons 9")
     tab.press("enter")
@@ -27,6 +27,15 @@ test "a referee finds a player, chooses one of their games that has begun, and r
     tab.click("Report penalty")
     expect tab.address() == "/penalties/1" and tab.texts(css("h1")) == ["Spearing"]
     expect tab.texts(css("blockquote")) == ["He speared the goalie."]
+  })
+}
+
+test "Tonight offers a report only to referees" {
+  play(() => {
+    league = friday_night().league
+    for person in [copy league.rita, copy league.cora, copy league.admin, joined("fan")] {
+      expect not person.open_tab("/").is_visible("Report a match penalty")
+    }
   })
 }
 

@@ -1,6 +1,5 @@
 // Every case in the book.
 import locale
-import router
 import extra/data_table
 import widgets/tabs
 import ../../src/account
@@ -8,9 +7,9 @@ import ../../src/cases { CaseSummary }
 import ../../src/penalties { PenaltySummary }
 import ./case_parts { Beads, StatusBadge, count_text }
 import ./layout { Shell }
-import ./parts { FormDialog, PlayerLabel }
+import ./parts { PlayerLabel }
 import ./penalty_parts { PenaltyBadge, PenaltyLink, sat_out_text }
-import ./player_search { PlayerSearch }
+import ./player_search { ChoosePlayerButton, ReportButton }
 
 table Listing | title: Str {
   suspensions | "Suspensions"
@@ -21,8 +20,6 @@ view CasesScreen(edit show: Listing = :suspensions) at "/cases" in Shell {
   live me = await Server.account.me()
   live all_cases = await Server.cases.list()
   live all_penalties = await Server.penalties.list()
-  live is_referee = @me.duties.has(:report_penalties)
-  var is_choosing = false
 
   <title>"Cases"</title>
   <header>
@@ -30,11 +27,9 @@ view CasesScreen(edit show: Listing = :suspensions) at "/cases" in Shell {
       <h1>"Cases"</h1><p>"Every suspension and match penalty, and the games sat out for it."</p>
     </hgroup>
     if @me.duties.has(:decide_cases) {
-      <button class="primary" on.click={@is_choosing = true}>"Suspend a player"</button>
+      <ChoosePlayerButton label="Suspend a player" question="Who is being suspended?" screen="suspend"/>
     }
-    if @is_referee {
-      <button class="primary" on.click={@is_choosing = true}>"Report a match penalty"</button>
-    }
+    if @me.duties.has(:report_penalties) { <ReportButton/> }
   </header>
   <tabs.Tabs
     id="listing"
@@ -51,22 +46,6 @@ view CasesScreen(edit show: Listing = :suspensions) at "/cases" in Shell {
       :penalties => <PenaltyTable listed={@all_penalties}/>
     }
   </tabs.Panel>
-  if @is_choosing {
-    (title, screen): (Str, Literal) = if @is_referee {
-      ("Who got the match penalty?", "report")
-    } else {
-      ("Who is being suspended?", "suspend")
-    }
-    <FormDialog title={title} on.close={@is_choosing = false}>
-      <div class="stack">
-        <PlayerSearch
-          label="Name, number or club"
-          on.pick={router.push("/players/{value.id}/{screen}")}
-        />
-        <button class="end" on.click={@is_choosing = false}>"Cancel"</button>
-      </div>
-    </FormDialog>
-  }
 }
 
 view CaseTable(listed: List<CaseSummary>) {

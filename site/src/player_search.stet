@@ -1,8 +1,9 @@
 // Finds a player by their name, their number or their club.
+import router
 import text_search
 import widgets/combobox
 import ../../src/players { ShownPlayer }
-import ./parts { Jersey, club_text }
+import ./parts { FormDialog, Jersey, club_text }
 
 const most_offered = 30
 
@@ -38,4 +39,26 @@ fn matching(everyone: [ShownPlayer], typed: Str) -> List<ShownPlayer> {
   found.sort_by(player => (player.is_released, player.name[..]))
   found.truncate(most_offered)
   found
+}
+
+// Asks for a player, and then opens one of their screens.
+pub view ChoosePlayerButton(label: Str, question: Str, screen: Literal) {
+  var is_choosing = false
+
+  <button class="primary" on.click={@is_choosing = true}>{label}</button>
+  if @is_choosing {
+    <FormDialog title={question} on.close={@is_choosing = false}>
+      <div class="stack">
+        <PlayerSearch
+          label="Name, number or club"
+          on.pick={router.push("/players/{value.id}/{screen}")}
+        />
+        <button class="end" on.click={@is_choosing = false}>"Cancel"</button>
+      </div>
+    </FormDialog>
+  }
+}
+
+pub view ReportButton() {
+  <ChoosePlayerButton label="Report a match penalty" question="Who got the match penalty?" screen="report"/>
 }

@@ -15,7 +15,7 @@ import ./game_parts { GameBadge, GameButtons, matchup }
 import ./layout { Shell }
 import ./parts { Jersey, club_text }
 import ./penalty_parts { sat_out_text }
-import ./player_search { PlayerSearch }
+import ./player_search { PlayerSearch, ReportButton }
 import ./sheet_parts { PostponedNotice, SideSummary }
 
 view TonightScreen(date: time.Date? = none) at "/" in Shell {
@@ -31,7 +31,10 @@ view TonightScreen(date: time.Date? = none) at "/" in Shell {
   <title>{@heading}</title>
   <header>
     <hgroup><h1>{@heading}</h1><p>{locale.date(@night.date, :full)}</p></hgroup>
-    <NightLinks night={@night} is_chosen={date is not none}/>
+    <div class="row">
+      if @me.duties.has(:report_penalties) { <ReportButton/> }
+      <NightLinks night={@night} is_chosen={date is not none}/>
+    </div>
   </header>
   <div class="board">
     <div class="stack">

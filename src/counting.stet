@@ -1,31 +1,39 @@
 // Which games serve which suspensions, for one player. Everything here is a pure function of their
 // cases and penalties, oldest first, and their club's games, in order. A case or a penalty is known
 // by its place in its list. `numbers` are the cases', by which a penalty names the one it became.
+// `noted` says, for each game, whether there's a note that the player took the floor.
 import ./discipline { Case, Penalty }
 import ./league { Game }
 
 // For each game, the one case that it served, if any. So no game can serve two.
 pub type Tally = List<Size?>
 
-pub fn tally(cases: [Case], numbers: [Int], penalties: [Penalty], games: [Game]) -> Tally {
-  require numbers.size == cases.size
+pub fn tally(
+  cases: [Case],
+  numbers: [Int],
+  penalties: [Penalty],
+  games: [Game],
+  noted: [Bool],
+) -> Tally {
+  require numbers.size == cases.size and noted.size == games.size
   claim result.size == games.size
 
-  // A game only counts if it was played, outside that case's appeal, and either after the ruling or
-  // while the penalty that it's for was open.
+  // A game only counts if it was played without them, outside that case's appeal, and either after
+  // the ruling or while the penalty that it's for was open.
   claim every i in 0..games.size {
     if result[i] is some(served) {
       served < cases.size
         and games[i].status is :played
+        and not noted[i]
         and (cases[served].ruling.made.at <= games[i].starts
           or was_awaited(penalties, numbers[served], games[i].starts))
         and not is_during_appeal(cases[served], games[i].starts)
     }
   }
 
-  // Every played game counts as `serving` says.
+  // Every played game that has no note counts as `serving` says.
   claim every i in 0..games.size {
-    if games[i].status is :played {
+    if games[i].status is :played and not noted[i] {
       result[i] == serving(cases, numbers, penalties, result[..i], games[i].starts)
     }
   }
@@ -34,9 +42,9 @@ pub fn tally(cases: [Case], numbers: [Int], penalties: [Penalty], games: [Game])
   claim every c in 0..cases.size { served(result, c) <= cases[c].ruling.length }
 
   var counted = Tally()
-  for game in games {
+  for i, game in games {
     counted.push(
-      if game.status is :played {
+      if game.status is :played and not noted[i] {
         serving(cases, numbers, penalties, counted, game.starts)
       } else {
         none
@@ -49,8 +57,8 @@ pub fn tally(cases: [Case], numbers: [Int], penalties: [Penalty], games: [Game])
 
 pub fn served(counted: [Size?], case: Int) -> Size { counted.count(it => it == case) }
 
-// The case that a played game counts toward, given the tally of those before it.
-fn serving(
+// The case that a game counts toward if it's sat out, given the tally of those before it.
+pub fn serving(
   cases: [Case],
   numbers: [Int],
   penalties: [Penalty],

@@ -23,8 +23,10 @@ fn game(when: Int, status: GameStatus = :played) -> Game {
 fn numbers_of(cases: [Case]) -> List<Int> { List.filled_by(cases.size, c => 10 + c) }
 
 // Plays a game on each of days 1 to 6, and gives the case that each served, or "-".
-fn six_games(cases: [Case], penalties: [Penalty] = []) -> Text {
-  counted = tally(cases, numbers_of(cases), penalties, [1, 2, 3, 4, 5, 6].map(when => game(when)))
+fn six_games(cases: [Case], penalties: [Penalty] = [], noted_days: [Int] = []) -> Text {
+  days = [1, 2, 3, 4, 5, 6]
+  (games, noted) = (days.map(when => game(when)), days.map(when => noted_days.has(when)))
+  counted = tally(cases, numbers_of(cases), penalties, games, noted)
   counted.map(served => served.map(case => "{case}") else "-").join("")
 }
 
@@ -71,9 +73,16 @@ expect six_games([ruled(3, 1), ruled(5, 4)], penalties: [
   held(1, 5, :suspended(11)), held(2, 3, :suspended(10)),
 ]) == "11011-"
 
+// A noted game serves nothing, and later games count in its place.
+expect six_games([ruled(0, 2), ruled(0, 1)], noted_days: [1, 4]) == "-00-1-"
+expect six_games([ruled(0, 2)], noted_days: [3]) == "00----"
+
+expect six_games([ruled(4, 1)], penalties: [held(1, 4, :suspended(10))], noted_days: [1])
+  == "-0----"
+
 test "a game that's postponed or unmarked doesn't count" {
   games = [game(1, status: :postponed), game(2, status: :scheduled), game(3)]
-  expect tally([ruled(0, 2)], [1], [], games) == [none, none, some(0)]
+  expect tally([ruled(0, 2)], [1], [], games, [false; 3]) == [none, none, some(0)]
 }
 
 // ## Against a clerk who keeps the book by hand, one event at a time
@@ -115,7 +124,7 @@ test "the tally agrees with a clerk who counts down as the season goes" (events:
     }
   }
 
-  expect tally(cases, numbers_of(cases), [], games) == expected
+  expect tally(cases, numbers_of(cases), [], games, games.map(_ => false)) == expected
 }
 
 fn end(edit case: Case, ending: Ending) {

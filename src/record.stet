@@ -6,8 +6,9 @@ import ./discipline { Case, Penalty }
 import ./league { Game }
 import ./state { State }
 
-// `games` are their club's, from their first ruling or penalty on. `counted` is what has really
-// been served, and `forecast` is what will have been if every scheduled game is played.
+// `games` are their club's, from their first ruling or penalty on, and `noted` says in which of
+// them they took the floor. `counted` is what has really been served, and `forecast` is what will
+// have been if every scheduled game is played.
 pub type Record {
   pub readonly numbers: List<Int>,
   cases: List<Case>,
@@ -15,13 +16,17 @@ pub type Record {
   penalties: List<Penalty>,
   game_ids: List<Text>,
   games: List<Game>,
+  noted: List<Bool>,
   counted: Tally,
   forecast: Tally,
 }
   claim @numbers.size == @cases.size and @game_ids.size == @games.size
   claim @penalty_numbers.size == @penalties.size
-  claim @counted == counting.tally(@cases, @numbers, @penalties, @games)
-  claim @forecast == counting.tally(@cases, @numbers, @penalties, @games.map(as_if_played))
+  claim @noted.size == @games.size and every i, game in @games {
+    if @noted[i] { game.status is :played }
+  }
+  claim @counted == counting.tally(@cases, @numbers, @penalties, @games, @noted)
+  claim @forecast == counting.tally(@cases, @numbers, @penalties, @games.map(as_if_played), @noted)
   claim every c in 0..@numbers.size {
     every earlier in 0..c { @numbers[earlier] < @numbers[c] }
   }
@@ -32,15 +37,17 @@ pub fn of(db: State, player_id: Str) -> Record {
   (numbers, cases) = cases_of(db, player_id)
   (penalty_numbers, penalties) = penalties_of(db, player_id)
   (game_ids, games) = games_since(db, player_id, first_entry(cases, penalties))
+  noted = notes_on(db, player_id, game_ids, games)
   Record {
-    counted: counting.tally(cases, numbers, penalties, games),
-    forecast: counting.tally(cases, numbers, penalties, games.map(as_if_played)),
+    counted: counting.tally(cases, numbers, penalties, games, noted),
+    forecast: counting.tally(cases, numbers, penalties, games.map(as_if_played), noted),
     numbers,
     cases,
     penalty_numbers,
     penalties,
     game_ids,
     games,
+    noted,
   }
 }
 
@@ -101,6 +108,13 @@ fn schedule_from(db: State, since: Moment) -> List<(Text, Game)> {
   }
 
   db.games.all_by(it => it.starts).from(since).to_list()
+}
+
+fn notes_on(db: State, player_id: Str, ids: [Text], games: [Game]) -> List<Bool> {
+  proved require ids.size == games.size
+  claim are_notes_of(db, player_id, ids, games, result)
+
+  List.filled_by(ids.size, i => games[i].status is :played and db.notes.has((ids[i], player_id)))
 }
 
 fn as_if_played(game: Game) -> Game {
@@ -238,7 +252,7 @@ fn Record.penalty_of(self, i: Size) -> Size? {
     @penalties[p].closing?.disposal is some(:suspended(number)) and @numbers.get(c) == number
   }
 
-  if @games[i].status is not :played { return none }
+  if @games[i].status is not :played or @noted[i] { return none }
   counting.receiving(@cases, @penalties, @counted[..i], @games[i].starts)
 }
 
@@ -259,8 +273,17 @@ pub fn Record.first_game_back(self, now: Moment) -> Text? {
 // ## Game by game
 
 // Why a game did or didn't count toward a case. `counted` holds its place, as in game 2 of 3. A
-// `surplus` game was sat out for the case's penalty, and is beyond the length given.
-pub type Verdict = counted(Int) | will_count | postponed | during_appeal | other_case(Int) | surplus
+// `surplus` game was sat out for the case's penalty, and is beyond the length given. The last two
+// are for a noted game, which would have gone to this case or its penalty, or else to another case.
+pub type Verdict =
+  | counted(Int)
+  | will_count
+  | postponed
+  | during_appeal
+  | other_case(Int)
+  | surplus
+  | took_floor
+  | noted_on(Int)
 
 // Each game that went to this case's penalty or fell while it had games left, by id, and those that
 // it's expected to take.
@@ -286,7 +309,8 @@ fn Record.verdict(self, c: Size, i: Size, now: Moment) -> Verdict? {
   tally = @tally_for(i)
   served_before = counting.served(tally[..i], c)
   if served_before >= @length_for(c, i) {
-    return if game.status is :played and @is_from_penalty(c, i) { Verdict.surplus } else { none }
+    if game.status is not :played or not @is_from_penalty(c, i) { return none }
+    return if @noted[i] { Verdict.took_floor } else { Verdict.surplus }
   }
 
   is_paused = counting.is_paused(case, game.starts)
@@ -295,9 +319,19 @@ fn Record.verdict(self, c: Size, i: Size, now: Moment) -> Verdict? {
   if is_paused and game.starts > now { return none }
   if game.status is :postponed { return Verdict.postponed }
   if is_paused { return Verdict.during_appeal }
+  if @case_missing(i) is some(missing) {
+    return if missing == c { Verdict.took_floor } else { Verdict.noted_on(@numbers[missing]) }
+  }
+
   served = tally[i] else panic("a case is in force")
   if served != c { return Verdict.other_case(@numbers[served]) }
   if game.status is :played { Verdict.counted(served_before + 1) } else { Verdict.will_count }
+}
+
+// The case that this game would have served but for its note.
+fn Record.case_missing(self, i: Size) -> Size? {
+  if not @noted[i] { return none }
+  counting.serving(@cases, @numbers, @penalties, @counted[..i], @games[i].starts)
 }
 
 // Whether this game goes to the penalty that became this case.
@@ -318,9 +352,16 @@ fn Record.tally_for(self, i: Size) -> [Size?] {
 
 // ## Who may play a game
 
-// With `awaits_marks`, they may play as soon as the earlier games are marked as played. The last
-// two are for a penalty that's still open, and one that ended after the game began.
-pub type Clearance = sits_out | awaits_marks | plays_on_appeal | awaits_ruling | awaited_ruling
+// With `played_anyway`, a note keeps the game from counting toward a case. With `awaits_marks`,
+// they may play as soon as the earlier games are marked as played. The last two are for a penalty
+// that's still open, and one that ended after the game began.
+pub type Clearance =
+  | sits_out
+  | played_anyway
+  | awaits_marks
+  | plays_on_appeal
+  | awaits_ruling
+  | awaited_ruling
 
 // Why a player stands out on a game's sheet, with the number of the case or the penalty. With
 // `sits_out`, it's game `place` of `length`, which `is_forecast` if it relies on earlier games that
@@ -362,6 +403,7 @@ pub fn Record.flag_for(self, game_id: Text) -> Flag? {
     }
   }
 
+  if @case_missing(i) is some(c) { return @flag(:played_anyway, c, i) }
   if counting.holding(@penalties, starts) is some(p) {
     if @tally_for(i)[i] is some(served) { return @flag(:sits_out, served, i) }
     return Flag { clearance: :awaited_ruling, number: @penalty_numbers[p] }
@@ -401,6 +443,7 @@ pub spec fn Record.is_of(self, db: State, player_id: Str) -> Bool {
   are_cases_of(db, player_id, @numbers, @cases)
     and are_penalties_of(db, player_id, @penalty_numbers, @penalties)
     and are_games_of(db, player_id, first_entry(@cases, @penalties), @game_ids, @games)
+    and are_notes_of(db, player_id, @game_ids, @games, @noted)
 }
 
 // Every case of this player's and no other, once each, in the order of their numbers.
@@ -455,6 +498,13 @@ spec fn are_games_of(
     }
 }
 
+// Just the played games that have a note for this player.
+spec fn are_notes_of(db: State, player_id: Str, ids: [Text], games: [Game], noted: [Bool]) -> Bool {
+  ids.size == games.size and noted.size == ids.size and every i, id in ids {
+    noted[i] == (games[i].status is :played and db.notes.row((id, player_id)) is not none)
+  }
+}
+
 // How many games a suspension is for, after all that has been decided.
 spec fn standing_length(case: Case) -> Int {
   if case.review is :rescinded(_) { return 0 }
@@ -487,6 +537,7 @@ spec fn Record.has_counted(self, game_id: Text) -> Bool {
 spec fn Record.went_to(self, i: Int, p: Int) -> Bool {
   0 <= i < @games.size
     and @games[i].status is :played
+    and not @noted[i]
     and counting.goes_to(@cases, @penalties, @counted[..i], @games[i].starts, p)
 }
 
@@ -626,9 +677,26 @@ spec fn Record.has_verdict(self, c: Int, i: Int, verdict: Verdict) -> Bool {
       and other != c
       and @numbers.get(other) == number
     :surplus => game.status is :played
+      and not @noted[i]
       and @is_owed_to(c, i)
       and @counted[i] is none
       and @counted[..i].count(it => it == c) >= @cases[c].ruling.length
+    :took_floor => @noted[i] and (@is_first_in_line(c, i) or @is_owed_to(c, i))
+    :noted_on(number) => @noted[i] and any other in 0..@cases.size {
+      other != c
+        and @numbers[other] == number
+        and (@is_first_in_line(other, i) or @is_owed_to(other, i))
+    }
+  }
+}
+
+// Whether this is the oldest case that was in force for this game.
+spec fn Record.is_first_in_line(self, c: Int, i: Int) -> Bool {
+  require 0 <= c < @cases.size and 0 <= i < @games.size
+
+  (earlier, starts) = (@counted[..i], @games[i].starts)
+  every older in 0..=c {
+    counting.is_in_force(@cases[older], earlier.count(it => it == older), starts) == (older == c)
   }
 }
 
@@ -679,6 +747,9 @@ spec fn Record.has_case_flag(self, game_id: Text, flag: Flag) -> Bool {
     :sits_out if not is_whole_length => false
     :sits_out if game.status is :played => @has_verdict(c, i, :counted(flag.place))
     :sits_out => @forecast[i] == c and flag.place == @forecast[..i].count(it => it == c) + 1
+    :played_anyway => is_whole_length
+      and @has_verdict(c, i, :took_floor)
+      and flag.place == @counted[..i].count(it => it == c) + 1
     :awaits_marks => game.status is not :played and @forecast[i] is none
     :plays_on_appeal => counting.is_during_appeal(case, game.starts)
     :awaits_ruling | :awaited_ruling => false

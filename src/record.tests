@@ -96,3 +96,22 @@ test "a penalty covers a game that begins as it's reported, and not one that beg
 
   expect of(db, "eli").games_sat_out(1) == ["1", "2"]
 }
+
+fn note(edit db: State, game: Str, player: Str) {
+  db.notes.put((game, player), Stamp { by: "rita", at: day(9) })
+}
+
+test "a noted game is listed on the case that it would have served, and the next case says which" {
+  var db = suspended(day(0), 1)
+  db.cases.put(2, db.cases.get(1) else never)
+  for when in 1..=4 { add_game(edit db, "{when}", "herons", day(when)) }
+  note(edit db, "1", "eli")
+  note(edit db, "2", "a teammate")
+  note(edit db, "4", "eli")
+  history = of(db, "eli")
+  expect history.verdicts(1, day(9)) == [("1", :took_floor), ("2", :counted(1))]
+  expect history.verdicts(2, day(9))
+    == [("1", :noted_on(1)), ("2", :other_case(1)), ("3", :counted(1))]
+  expect history.flag_for("1") == Flag { clearance: :played_anyway, number: 1, place: 1, length: 1 }
+  expect history.flag_for("4") is none
+}

@@ -70,7 +70,7 @@ fn side(db: State, club_id: Text, game_id: Text, starts: Moment) -> Side {
 fn offence_behind(db: State, flag: Flag) -> Text {
   match flag.clearance {
     :awaits_ruling | :awaited_ruling => penalties.saved(db, flag.number).report.offence
-    :sits_out | :awaits_marks | :plays_on_appeal => cases.saved(db, flag.number).ruling.offence
+    :sits_out | :played_anyway | :awaits_marks | :plays_on_appeal => cases.saved(db, flag.number).ruling.offence
   }
 }
 

@@ -6,7 +6,7 @@ import server/saved_state
 import server/store
 import ./case_rules
 import ./discipline { Case, CaseIndexes, Penalty, PenaltyIndexes }
-import ./league { Club, ClubIndexes, Entry, Game, GameIndexes, Player, PlayerIndexes, Ties }
+import ./league { Club, ClubIndexes, Entry, Game, GameIndexes, Player, PlayerIndexes, Stamp, Ties }
 import ./penalty_rules
 import ./roles { Role }
 import ./rules
@@ -29,6 +29,9 @@ pub type State {
   // Match penalties have numbers of their own, and their papers are keyed as a case's are.
   pub penalties: store.Table<Int, Penalty, store.InMemory, PenaltyIndexes> = store.Table(),
   pub penalty_papers: store.Table<(Int, Text), Private<Text>> = store.Table(),
+
+  // Each says that a player took the floor while they were out. By game, and then by player.
+  pub notes: store.Table<(Text, Text), Stamp> = store.Table(),
 }
 
 pub State is store.Tables
@@ -65,6 +68,7 @@ pub State is saved_state.Stored {
       log: _,
       penalties: _,
       penalty_papers: _,
+      notes: _,
     } = after
 
     tx.guard_rule(

@@ -56,6 +56,7 @@ view VerdictMark(verdict: Verdict) {
     :during_appeal => <Icon name={icons.pause}/>
     :other_case(_) => <Icon name={icons.corner_up_right}/>
     :surplus => <Icon name={icons.minus}/>
+    :took_floor | :noted_on(_) => <Icon name={icons.x}/>
   }
 }
 
@@ -70,6 +71,8 @@ fn explanation(line: LedgerLine) -> Text {
     :other_case(number) if is_played => "Served case {number} instead"
     :other_case(number) => "Will serve case {number} instead"
     :surplus => "Sat out but not counted"
+    :took_floor => "Took the floor"
+    :noted_on(number) => "Didn't count: would have served case {number}"
   }
 }
 

@@ -44,6 +44,7 @@ fn reason(flag: Flag, is_played: Bool) -> Text {
     :sits_out if is_played => "Sat out: game {flag.place} of {flag.length}"
     :sits_out if flag.is_forecast => "Sits out: likely game {flag.place} of {flag.length}"
     :sits_out => "Sits out: game {flag.place} of {flag.length}"
+    :played_anyway => "Out: would have been game {flag.place} of {flag.length}"
     :awaits_marks => "Out until earlier games are marked as played"
     :plays_on_appeal if is_played => "Was free to play: under appeal"
     :plays_on_appeal => "May play: under appeal"

@@ -154,7 +154,7 @@ fn set_up_users(name: Str) -> Customer {
       (leaver, "/_calls/* except {open_to_all}"),
       (member, "/_calls/* except {open_to_members}"),
       (admin, "/_calls/scheduling/* /_calls/rulings/* /_calls/appeals/* except {appeal_queries}"),
-      (admin, "/_calls/reporting/*"),
+      (admin, "/_calls/reporting/* /_calls/notes/*"),
       (commissioner, "/_calls/reporting/*"),
       (referee, "/_calls/* except {open_to_members} /_calls/reporting/*"),
       (coach, "/_calls/* except {open_to_members} /_calls/appeals/file /_calls/appeals/withdraw"),

@@ -8,6 +8,7 @@ import ./cases
 import ./clubs
 import ./games
 import ./log
+import ./notes
 import ./penalties
 import ./people
 import ./players
@@ -34,6 +35,7 @@ pub fn add(edit router: backend.Router) {
   clubs.add_routes(edit router)
   games.add_routes(edit router)
   log.add_routes(edit router)
+  notes.add_routes(edit router)
   penalties.add_routes(edit router)
   people.add_routes(edit router)
   players.add_routes(edit router)

@@ -83,6 +83,7 @@ export mutation mark(
     fail calls.invalid("That game has a make-up. Remove the make-up first.")
   }
 
+  check_has_no_note(db, id)
   if game.status is :postponed { check_clubs_are_free(db, id, game) }
   before = copy db
   db.games.put(id, Game { ..game, status, revision: game.revision + 1 })
@@ -97,6 +98,12 @@ export mutation mark(
   }
 
   if game.status is :played { check_was_warned(warned, before, db, game) }
+}
+
+fn check_has_no_note(db: State, id: Str) {
+  if not games.noted_players(db, id).is_empty() {
+    fail calls.invalid("A player is noted as having taken the floor in that game. Take back the note first.")
+  }
 }
 
 fn check_was_warned(warned: [(Text, Text)], before: State, after: State, changed: Game) {
@@ -115,6 +122,7 @@ pub data UsedUpGame { player: ShownPlayer, game: ShownGame }
 // What would count in this game's place if its mark were taken back.
 export query would_use_up(user: User, db: State, now: Now, id: Text) -> List<UsedUpGame> {
   access.permit(user.role, :keep_schedule)
+  check_has_no_note(db, id)
   counted_instead_of(db, id).map(((player_id, game_id)) => UsedUpGame {
     player: players.shown(db, player_id),
     game: games.shown(db, game_id, now),
@@ -171,7 +179,7 @@ export mutation remove(edit db: State, edit tx: Tx, seen: Seen<GameVersion>) {
   log.record(edit db, edit tx, "removed {describe(db, game)}")
 }
 
-fn unchanged(db: State, seen: Seen<GameVersion>) -> Game {
+pub fn unchanged(db: State, seen: Seen<GameVersion>) -> Game {
   game = games.saved(db, seen.value.id)
   seen.check_unchanged(
     GameVersion { id: seen.value.id, revision: game.revision },
@@ -228,7 +236,7 @@ spec fn is_in_the_way(other: Game, game: Game) -> Bool {
 fn start_of(slot: Slot) -> Moment { league_clock.moment(slot.date, slot.time) }
 
 // This fails if either club doesn't exist.
-fn describe(db: State, game: Game) -> Text {
+pub fn describe(db: State, game: Game) -> Text {
   (away, home) = (clubs.name_of(db, game.away), clubs.name_of(db, game.home))
   "{away} at {home} ({league_clock.in_words(game.starts)})"
 }

@@ -1,7 +1,10 @@
 // Where the scenes about match penalties start: 9 PM on Friday, March 5, during that night's game.
+// Those about notes may start the day before.
 import calls { Seen }
 import server/scenarios { TestClient }
 import ./fixture { League, march, new_league, wait_until }
+import ./games { GameVersion }
+import ./notes
 import ./penalties { PenaltyVersion }
 import ./people { TiesDetails, invited }
 import ./players { seen_player }
@@ -18,13 +21,19 @@ pub const rays_account = "He swung his stick at the goalie's head."
 // Otters' visits, by their day in March.
 pub data Weekend { league: League, ray: TestClient, ray_id: Text, sam: Text, games: Map<Int, Text> }
 
-pub fn friday_night() -> Weekend {
+pub fn thursday_noon() -> Weekend {
   league = new_league()
   (ray, ray_id) = invited("ray", :referee)
   sam = league.add_sam()
   games = Map.of([5, 6, 7, 12, 13], day => (day, league.schedule(march(day))))
-  wait_until(march(5, hour: 21))
+  wait_until(march(4, hour: 12))
   Weekend { league, ray, ray_id, sam, games }
+}
+
+pub fn friday_night() -> Weekend {
+  weekend = thursday_noon()
+  wait_until(march(5, hour: 21))
+  weekend
 }
 
 pub fn Weekend.game(self, day: Int) -> Text { copy @games.get(day) else panic("no game that day") }
@@ -73,6 +82,22 @@ pub fn Weekend.play(self, days: [Int]) {
     wait_until(march(day, hour: 22))
     @league.mark(@game(day), :played)
   }
+}
+
+pub fn Weekend.seen(self, day: Int) -> Seen<GameVersion> { Seen.of(@league.game(@game(day)).version) }
+
+// Notes that Sam took the floor in that day's game.
+pub fn Weekend.note(self, person: TestClient, day: Int) {
+  person.send(Server.notes.add(@seen(day), @sam))
+}
+
+pub fn Weekend.note_that_night(self, day: Int) {
+  wait_until(march(day, hour: 23))
+  @note(@league.rita, day)
+}
+
+pub fn Weekend.take_back_note(self, person: TestClient, day: Int) {
+  person.send(Server.notes.take_back(@seen(day), @sam))
 }
 
 pub fn Weekend.standing(self) -> Standing { copy @ray.send(Server.standings.player(@sam)).standing }

@@ -84,16 +84,19 @@ fn is_tied_to(ties: Ties, club: Text) -> Bool { ties.coaches == club or ties.bel
 
 pub fn commissioners_keep_schedule(before: State, after: State, tx: Tx) -> Bool {
   after.games.all_changes(before.games, (_, _, _) => is_commissioner(tx))
+    and after.notes.all_changes(before.notes, (_, _, _) => is_commissioner(tx))
 }
 
-// A game only counts while it's marked as played, so a change to any other needs no recount.
+// A game only counts while it's marked as played, so a change to any other needs no recount. A
+// note is part of the mark.
 pub fn marks_are_impartial(before: State, after: State, tx: Tx) -> Bool {
   ties = before.ties.get(tx.user_id) else return true
   leaves_played_games = after.games.all_changes(before.games, (_, old_game, new_game) => {
     old_game?.status is not some(:played) and new_game?.status is not some(:played)
   })
 
-  leaves_played_games or before.players.all().to_list().all(((id, player)) => {
+  leaves_notes = after.notes.all_changes(before.notes, (_, _, _) => false)
+  (leaves_played_games and leaves_notes) or before.players.all().to_list().all(((id, player)) => {
     not is_tied_to(ties, player.club)
       or record.of(before, id).counted_games() == record.of(after, id).counted_games()
   })
@@ -113,6 +116,27 @@ pub fn marked_games_stay(before: State, after: State) -> Bool {
   after.games.all_changes(before.games, (_, old_game, new_game) => {
     was = old_game else return true
     was.status is :scheduled or is_same_fixture(was, new_game)
+  })
+}
+
+pub fn notes_name_players_who_were_out(before: State, after: State, tx: Tx) -> Bool {
+  after.notes.all_changes(before.notes, (key, old_note, new_note) => {
+    made = new_note else return true
+    (game_id, player_id) = key
+    old_note is none
+      and is_true_stamp(made, tx)
+      and before.games.get(game_id)?.status is some(:played)
+      and after.games.get(game_id)?.status is some(:played)
+      and record.of(before, player_id).flag_for(game_id) is some(flag)
+      and flag.clearance is not :plays_on_appeal
+  })
+}
+
+pub fn noted_games_stay_played(before: State, after: State) -> Bool {
+  after.games.all_changes(before.games, (id, old_game, new_game) => {
+    old_game?.status is not some(:played)
+      or new_game?.status is some(:played)
+      or games.noted_players(before, id).is_empty()
   })
 }
 
@@ -191,6 +215,7 @@ pub fn changes_are_logged(before: State, after: State) -> Bool {
   is_unchanged = after.cases.all_changes(before.cases, (_, was, case) => was == case)
     and after.penalties.all_changes(before.penalties, (_, was, penalty) => was == penalty)
     and after.games.all_changes(before.games, (_, was, game) => was == game)
+    and after.notes.all_changes(before.notes, (_, was, note) => was == note)
     and after.players.all_changes(before.players, (_, was, player) => was == player)
     and after.ties.all_changes(before.ties, (_, was, ties) => was == ties)
 

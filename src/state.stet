@@ -130,6 +130,18 @@ pub State is saved_state.Stored {
     )
     proved require kept_marked_games
 
+    kept_notes = tx.keeps_rule(
+      "a note is signed, and made once, on a played game that the player was out for",
+      rules.notes_name_players_who_were_out(before, after, tx),
+    )
+    proved require kept_notes
+
+    kept_noted_games = tx.keeps_rule(
+      "a game stays marked as played while it has a note",
+      rules.noted_games_stay_played(before, after),
+    )
+    proved require kept_noted_games
+
     kept_make_ups = tx.keeps_rule(
       "only a postponed game has a make-up",
       rules.made_up_games_stay_postponed(before, after),
@@ -291,7 +303,7 @@ pub State is saved_state.Stored {
     proved require kept_reporters_out
 
     kept_logging = tx.keeps_rule(
-      "every change to a case, a penalty, a game, a player or someone's clubs is logged",
+      "every change to a case, a penalty, a game, a note, a player or someone's clubs is logged",
       rules.changes_are_logged(before, after),
     )
     proved require kept_logging

@@ -433,3 +433,73 @@ test "nobody withdraws an appeal of their own ruling, even as the player's coach
   before.ties.put(user_id, Ties { coaches: "herons" })
   expect may_end_appeal_in(before, user_id, role, :withdrawn) == (user_id == "noah")
 }
+
+// Eli was out for Saturday's game, and free for the opener. Both were played, and Sunday's wasn't.
+fn after_saturday(is_noted: Bool = false) -> State {
+  var db = small_league()
+  db.games.put("opener", Game { ..opener, status: :played })
+  db.games.put("saturday", Game { ..opener, starts: now - 48h, status: :played })
+  db.games.put("sunday", Game { ..opener, starts: now - 24h })
+  if is_noted {
+    db.notes.put(("saturday", "eli"), stamp("noah", at: now - 1h))
+  }
+
+  db
+}
+
+test "only a commissioner makes a note or takes one back, and not to change their own player's count" {
+  (user_id, role) =
+    (each("rita", "otter", "cora"), each(Role.member, :referee, :commissioner, :admin))
+  has_the_right = role is :commissioner and user_id != "cora"
+  expect has_the_right == is_allowed_in(
+    after_saturday(),
+    user_id,
+    role,
+    db => db.notes.put(("saturday", "eli"), stamp(user_id)),
+  )
+  expect has_the_right == is_allowed_in(
+    after_saturday(is_noted: true),
+    user_id,
+    role,
+    db => db.notes.remove(("saturday", "eli")),
+  )
+}
+
+fn may_note(before: State, game: Str, player: Str, made: Stamp = stamp("rita")) -> Bool {
+  is_allowed_in(before, "rita", :commissioner, db => db.notes.put((game, player), made))
+}
+
+test "a note is signed and logged, and made once, on a played game that the player was out for" {
+  expect not may_note(after_saturday(), each("opener", "sunday", "no game"), "eli")
+  expect not may_note(after_saturday(), "saturday", "nobody")
+  expect not may_note(
+    after_saturday(),
+    "saturday",
+    "eli",
+    made: each(stamp("noah"), stamp("rita", at: now - 1ms)),
+  )
+  expect not may_note(after_saturday(is_noted: true), "saturday", "eli")
+  expect not keeps_rules(
+    after_saturday(),
+    "rita",
+    :commissioner,
+    db => db.notes.put(("saturday", "eli"), stamp("rita")),
+  )
+
+  var on_appeal = after_saturday()
+  review(edit on_appeal, :appealed(coras_appeal))
+  expect not may_note(on_appeal, "saturday", "eli")
+}
+
+test "a game stays marked as played while it has a note" {
+  (is_noted, status) = (each(true, false), each(GameStatus.scheduled, :postponed))
+  expect is_noted
+    != is_allowed_in(after_saturday(is_noted: is_noted), "rita", :commissioner, db => {
+      _ = db.games.update("saturday", game => { game.status = status })
+    })
+
+  expect not is_allowed_in(after_saturday(), "rita", :commissioner, db => {
+    db.notes.put(("saturday", "eli"), stamp("rita"))
+    _ = db.games.update("saturday", game => { game.status = status })
+  })
+}

@@ -34,8 +34,8 @@ pub data PenaltySummary {
 
 pub PenaltySummary is fields.Fields
 
-// A penalty, with exactly which games went to it.
-pub data PenaltyLedger { penalty: PenaltySummary, sat_out: List<ShownGame> }
+// A penalty, with exactly which games went to it, and which would have if the player had sat out.
+pub data PenaltyLedger { penalty: PenaltySummary, sat_out: List<ShownGame>, noted: List<ShownGame> }
 
 // What someone saw when they chose to end a penalty.
 pub data PenaltyVersion { key number: Int, is_open: Bool }
@@ -81,23 +81,30 @@ pub fn ledger(db: State, history: Record, number: Int, now: Moment) -> PenaltyLe
     result.penalty.number == number and is_ledger_of(history, result)
   }
 
-  ids = history.games_sat_out(number)
-  var sat_out = List<ShownGame>()
-  for done, id in ids {
-    invariant sat_out.size == done
-    invariant every i in 0..done { sat_out[i].id == ids[i] }
+  sat_out = shown_games(db, history.games_sat_out(number), now)
+  noted = shown_games(db, history.games_noted(number), now)
+  PenaltyLedger { penalty: summary(db, number, sat_out.size), sat_out, noted }
+}
 
-    sat_out.push(games.shown(db, id, now))
+fn shown_games(db: State, ids: List<Text>, now: Moment) -> List<ShownGame> {
+  claim if succeeds { identical(result.map(game => game.id), ids) }
+
+  var shown = List<ShownGame>()
+  for done, id in ids {
+    invariant shown.size == done
+    invariant every i in 0..done { shown[i].id == ids[i] }
+
+    shown.push(games.shown(db, id, now))
   }
 
-  prove identical(sat_out.map(game => game.id), ids)
-  PenaltyLedger { penalty: summary(db, number, ids.size), sat_out }
+  shown
 }
 
 pub spec fn is_ledger_of(history: Record, shown: PenaltyLedger) -> Bool {
   opaque
 
   history.has_sat_out(shown.penalty.number, shown.sat_out.map(game => game.id))
+    and history.has_noted(shown.penalty.number, shown.noted.map(game => game.id))
     and shown.penalty.games_sat_out == shown.sat_out.size
 }
 

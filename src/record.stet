@@ -242,6 +242,27 @@ pub fn Record.games_sat_out(self, penalty_number: Int) -> List<Text> {
   ids
 }
 
+// The games that would have gone to this penalty but for their notes, by id, in order.
+pub fn Record.games_noted(self, penalty_number: Int) -> List<Text> {
+  claim @has_noted(penalty_number, result)
+
+  p = @penalty_numbers.find(penalty_number) else panic("that's another player's penalty")
+  var ids = List<Text>()
+  for i, id in @game_ids {
+    if @penalty_missing(i) == p { ids.push(id) }
+  }
+
+  ids
+}
+
+fn Record.penalty_missing(self, i: Size) -> Size? {
+  proved require i < @games.size
+  claim every p in 0..@penalties.size { (result == p) == @would_have_gone_to(i, p) }
+
+  if not @noted[i] { return none }
+  counting.receiving(@cases, @penalties, @counted[..i], @games[i].starts)
+}
+
 fn Record.penalty_of(self, i: Size) -> Size? {
   proved require i < @games.size
   claim if result is some(p) { p < @penalties.size }
@@ -547,6 +568,20 @@ pub spec fn Record.has_sat_out(self, penalty_number: Int, ids: [Text]) -> Bool {
 
   @penalty_numbers.find(penalty_number) is some(p)
     and ids == range_list(0, @games.size).filter(i => @went_to(i, p)).map(i => @game_ids[i])
+}
+
+spec fn Record.would_have_gone_to(self, i: Int, p: Int) -> Bool {
+  0 <= i < @games.size
+    and @noted[i]
+    and counting.goes_to(@cases, @penalties, @counted[..i], @games[i].starts, p)
+}
+
+// These are just the noted games that would have gone to the penalty, in order.
+pub spec fn Record.has_noted(self, penalty_number: Int, ids: [Text]) -> Bool {
+  opaque
+
+  @penalty_numbers.find(penalty_number) is some(p)
+    and ids == range_list(0, @games.size).filter(i => @would_have_gone_to(i, p)).map(i => @game_ids[i])
 }
 
 spec fn Record.games_served(self, c: Int) -> Int { @counted.count(it => it == c) }

@@ -1,4 +1,5 @@
 // What has become of a match penalty, and which games were sat out for it.
+import icons { Icon }
 import locale
 import ../../src/games { ShownGame }
 import ../../src/penalties { PenaltyLedger, PenaltyStatus, PenaltySummary }
@@ -38,21 +39,32 @@ pub view PenaltyGames(ledger: PenaltyLedger) {
         <PenaltyBadge status={ledger.penalty.status}/>
       </div>
     </header>
-    <SatOutList sat_out={ledger.sat_out}/>
+    <SatOutList ledger={ledger}/>
   </div>
 }
 
-pub view SatOutList(sat_out: List<ShownGame>) {
-  if sat_out.is_empty() { <p class="muted">"No games have gone to this penalty."</p> }
+// `place` is the game's among those that were sat out, and a noted game has none.
+data Line { game: ShownGame, place: Int? }
+
+fn lines_of(ledger: PenaltyLedger) -> List<Line> {
+  var lines = ledger.noted.map(game => Line { game, place: none })
+  for i, game in ledger.sat_out { lines.push(Line { game, place: i + 1 }) }
+  lines.sorted_by(line => (line.game.slot.date, line.game.slot.time))
+}
+
+pub view SatOutList(ledger: PenaltyLedger) {
+  if ledger.sat_out.is_empty() { <p class="muted">"No games have gone to this penalty."</p> }
   <ol class="ledger sat-out">
-    for i, game in sat_out {
+    for line in lines_of(ledger) key line.game.id {
       <li>
-        <span class="mark" aria-hidden="true">"{i + 1}"</span>
+        <span class="mark" aria-hidden="true">
+          if line.place is some(place) { "{place}" } else { <Icon name={icons.x}/> }
+        </span>
         <div class="two-lines">
-          <a href="/games/{game.id}">{matchup(game)}</a>
-          <small class="muted">{dates.day_and_time(game.slot)}</small>
+          <a href="/games/{line.game.id}">{matchup(line.game)}</a>
+          <small class="muted">{dates.day_and_time(line.game.slot)}</small>
         </div>
-        <span class="verdict">"Sat out"</span>
+        <span class="verdict">if line.place is none { "Took the floor" } else { "Sat out" }</span>
       </li>
     }
   </ol>

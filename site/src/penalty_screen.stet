@@ -46,7 +46,7 @@ view PenaltyScreen(number: Int) at "/penalties/{number}" in Shell {
   <div class="columns">
     <section class="wide">
       <h2>"Games sat out"</h2>
-      <SatOutList sat_out={@details.ledger.sat_out}/>
+      <SatOutList ledger={@details.ledger}/>
     </section>
     <section>
       <h2>"History"</h2>

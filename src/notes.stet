@@ -1,10 +1,10 @@
 // Notes that a player took the floor in a game that they were out for, which then doesn't count for
 // them. A note is part of marking the game.
 import calls { Seen }
-import server/backend { Tx }
+import server/backend { Now, Tx, User }
 import ./access
 import ./games
-import ./games { GameVersion }
+import ./games { GameVersion, ShownGame }
 import ./league { Game, Stamp }
 import ./log
 import ./players
@@ -13,7 +13,14 @@ import ./scheduling
 import ./state { State }
 
 // A note leaves the game's revision alone, so two commissioners can each note a player at once.
-export mutation add(edit db: State, edit tx: Tx, seen: Seen<GameVersion>, player_id: Text) {
+// `warned` has the ids of the games that the commissioner was told would then count.
+export mutation add(
+  edit db: State,
+  edit tx: Tx,
+  seen: Seen<GameVersion>,
+  player_id: Text,
+  warned: List<Text> = [],
+) {
   access.permit(tx.role, :keep_schedule)
   (game_id, game) = (seen.value.id, scheduling.unchanged(db, seen))
   check_can_note(db, game_id, player_id)
@@ -21,6 +28,35 @@ export mutation add(edit db: State, edit tx: Tx, seen: Seen<GameVersion>, player
   db.notes.insert((game_id, player_id), Stamp.of(tx))
   log.record(edit db, edit tx, "noted that {describe(db, game, player_id)}")
   access.permit_recount(before, db, access.author(tx))
+  if not newly_counted(before, db, player_id).all(id => warned.has(id)) {
+    fail calls.invalid(
+      "Someone has just changed what would count in that game's place. Make the note again to see."
+    )
+  }
+}
+
+// The played games that count toward nothing for this player, and would count in this one's place.
+// It's refused whenever the note would be, so that nobody is asked a question for nothing.
+export query would_use_up(
+  user: User,
+  db: State,
+  now: Now,
+  game_id: Text,
+  player_id: Text,
+) -> List<ShownGame> {
+  access.permit(user.role, :keep_schedule)
+  check_can_note(db, game_id, player_id)
+  var after = copy db
+
+  // allow(lost-edit): this is only to see what would count.
+  after.notes.insert((game_id, player_id), Stamp { by: user.id, at: now })
+  access.permit_recount(db, after, access.reader(user))
+  newly_counted(db, after, player_id).map(id => games.shown(db, id, now))
+}
+
+fn newly_counted(before: State, after: State, player_id: Str) -> List<Text> {
+  counted = record.of(before, player_id).counted_games()
+  record.of(after, player_id).counted_games().filter(id => not counted.has(id))
 }
 
 fn check_can_note(db: State, game_id: Text, player_id: Text) {

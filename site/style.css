@@ -95,6 +95,9 @@ header > .masthead { --crest-size: 1.3rem; flex: 1 1 18rem }
 .flags a { display: flex; align-items: center; gap: 0.75rem; padding: 0.6rem 0.75rem; color: inherit; line-height: 1.35; text-decoration: none }
 .flags .reason { color: var(--tone); font-size: 0.9rem; font-weight: 600 }
 .flags small { color: var(--muted-foreground) }
+.flags .note { --gap: 0.5rem; padding: 0 0.75rem 0.6rem }
+.note .badge { background: var(--tone); color: var(--background); font-weight: 600; print-color-adjust: exact }
+.note button:not(:hover) { background: var(--background) }
 .sides h4 { margin-block: 1.25rem 0.5rem; color: var(--muted-foreground); font: 600 0.85rem var(--font-sans) }
 .cleared { columns: 12rem; margin: 0; padding: 0; list-style: none }
 .cleared > li { display: flex; gap: 0.75rem; margin: 0; padding-block: 0.25rem; break-inside: avoid }

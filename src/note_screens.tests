@@ -1,10 +1,13 @@
 // What the pages say about notes. The ticket's cases keep their numbers.
 import test_tabs { BrowserTab, css }
 import server/scenarios
+import ./appeals { appeal_as }
 import ./fixture { march, wait_until }
+import ./log { latest }
 import ./main { play }
+import ./notes { sam_given }
 import ./rulings { hand_down, slashing }
-import ./weekend { friday_night, rule_as }
+import ./weekend { Weekend, dismiss_as, friday_night, rule_as }
 
 with scenarios, test_tabs
 
@@ -12,6 +15,151 @@ with scenarios, test_tabs
 fn games_listed(tab: BrowserTab) -> List<Text> {
   (times, verdicts) = (tab.texts(css(".ledger small")), tab.texts(css(".verdict")))
   List.filled_by(times.size, i => "{times[i].replace(", 7:00 PM", "")}: {verdicts[i]}")
+}
+
+const note_sam = "Note “Took the floor”: Sam Hill"
+const take_back_sams = "Take back the note: Sam Hill"
+
+fn sheet_for(weekend: Weekend, day: Int) -> Text { "/games/{weekend.game(day)}" }
+
+test "1. and 2. a noted player is still shown as out, and the sheet and the case say why" {
+  play(() => {
+    weekend = sam_given(2)
+    wait_until(march(5, hour: 22))
+    page = each("/", sheet_for(weekend, 5))
+    tab = weekend.league.rita.open_tab(page)
+    expect tab.count(css(".note")) == 0
+    tab.click("Mark played: Otters at Herons, Fri, Mar 5, 7:00 PM")
+    expect weekend.ray.open_tab(page).count(css(".note")) == 0
+    expect tab.count(css(".note button")) == 1 and tab.count(css(".note .badge")) == 0
+
+    tab.click(note_sam)
+    fan = weekend.league.cora.open_tab(page)
+    for shown in [copy tab, copy fan] {
+      expect shown.texts(css(".tally")) == ["Nobody out", "1 out"]
+      expect shown.texts(css(".reason")) == ["Out: would have been game 1 of 2"]
+      expect shown.texts(css(".note .badge")) == ["Took the floor"]
+    }
+
+    expect fan.count(css(".note button")) == 0
+    fan.click(css(".flags a"))
+    expect games_listed(fan)[0] == "Fri, Mar 5: Took the floor"
+
+    tab.click("More: Otters at Herons, Fri, Mar 5, 7:00 PM")
+    tab.click("Take back the mark")
+    expect tab.screen().contains("Take back the note first") and not tab.is_visible("Take it back")
+    tab.click(take_back_sams)
+    expect tab.texts(css(".reason")) == ["Sat out: game 1 of 2"]
+      and tab.count(css(".note .badge")) == 0
+  })
+}
+
+test "4. a late note names the game that would count in its place, which can be noted in turn" {
+  play(() => {
+    weekend = sam_given(1)
+    league = weekend.league
+    weekend.play([5, 6, 7])
+    wait_until(march(8, hour: 10))
+    (tab, logged) = (league.rita.open_tab(sheet_for(weekend, 5)), latest(league.rita, 1))
+    tab.click(note_sam)
+    question = tab.texts(css("dialog")).join("")
+    expect question.contains("• Otters at Herons, Sat, Mar 6, 7:00 PM")
+      and not question.contains("Mar 7")
+    tab.click("Cancel")
+    expect league.verdicts(1) == [(5, :counted(1))] and latest(league.rita, 1) == logged
+
+    tab.click(note_sam)
+    tab.click("Note it")
+    expect league.verdicts(1) == [(5, :took_floor), (6, :counted(1))]
+    tab.visit(sheet_for(weekend, 6))
+    tab.click(note_sam)
+    expect tab.has_text(css("dialog"), "• Otters at Herons, Sun, Mar 7, 7:00 PM")
+    tab.click("Note it")
+    tab.visit(sheet_for(weekend, 7))
+    tab.click(note_sam)
+    expect tab.count(css("dialog")) == 0 and tab.is_visible("Took the floor")
+    tab.visit("/players/{weekend.sam}")
+    expect tab.is_visible("1 game left to sit out. Back on Sat, Mar 13, if the schedule holds.")
+  })
+}
+
+test "if another game would count by the time that the question is answered, it has to be asked again" {
+  play(() => {
+    weekend = sam_given(1)
+    weekend.play([5, 7])
+    tab = weekend.league.rita.open_tab(sheet_for(weekend, 5))
+    tab.click(note_sam)
+    expect tab.has_text(css("dialog"), "Mar 7")
+    weekend.league.mark_as(weekend.league.noah, weekend.game(6), :played)
+    tab.click("Note it")
+    expect tab.screen().contains("Someone has just changed") and tab.count(css(".note .badge")) == 0
+    tab.click(note_sam)
+    expect tab.has_text(css("dialog"), "Mar 6")
+  })
+}
+
+test "8. a note stays on the sheet of a player who turns out to have been free, until it's taken back" {
+  play(() => {
+    weekend = sam_given(1)
+    weekend.play([6])
+    weekend.note_that_night(6)
+    wait_until(march(7, hour: 10))
+    weekend.league.mark(weekend.game(5), :played)
+    expect weekend.league.verdicts(1) == [(5, :counted(1))]
+    expect weekend.standing().availability is :may_play and weekend.clearance(6) is none
+
+    tab = weekend.league.rita.open_tab(sheet_for(weekend, 6))
+    expect tab.texts(css(".tally")) == ["Nobody out", "Nobody out"]
+    expect tab.texts(css(".cleared a")) == ["Eli", "Sam Hill"]
+    expect tab.texts(css(".reason")) == ["Was free to play"] and tab.is_visible("Took the floor")
+    tab.click(take_back_sams)
+    expect tab.count(css(".flags li")) == 0
+  })
+}
+
+test "a note also stays if all that's left is a suspension that was under appeal" {
+  play(() => {
+    weekend = sam_given(1)
+    league = weekend.league
+    appeal_as(league.cora, hand_down(league.rita, weekend.sam, slashing(1)))
+    weekend.play([6])
+    weekend.note_that_night(6)
+    league.mark(weekend.game(5), :played)
+    tab = league.rita.open_tab(sheet_for(weekend, 6))
+    expect tab.texts(css(".reason")) == ["Was free to play: under appeal"]
+      and tab.is_visible("Took the floor")
+    tab.click(take_back_sams)
+    expect tab.count(css(".note")) == 0
+  })
+}
+
+test "a sheet never says that a noted player sat out for a penalty" {
+  play(() => {
+    weekend = friday_night()
+    _ = weekend.report(5)
+    weekend.play([6])
+    tab = weekend.league.rita.open_tab(sheet_for(weekend, 6))
+    tab.click(note_sam)
+    expect tab.texts(css(".reason")) == ["Out until a ruling"] and tab.is_visible("Took the floor")
+    dismiss_as(weekend.league.rita, 1)
+    tab.reload()
+    expect tab.texts(css(".reason")) == ["Out: a match penalty was open at face-off"]
+    expect tab.is_visible("Took the floor")
+  })
+}
+
+test "a case that was waiting its turn says which one a noted game would have served" {
+  play(() => {
+    weekend = sam_given(1)
+    _ = hand_down(weekend.league.rita, weekend.sam, slashing(1))
+    weekend.play([5])
+    weekend.note_that_night(5)
+    expect games_listed(weekend.ray.open_tab("/cases/2")) == [
+      "Fri, Mar 5: Didn't count: would have served case 1",
+      "Sat, Mar 6: Will serve case 1 instead",
+      "Sun, Mar 7: Will count if it's played",
+    ]
+  })
 }
 
 test "5. a penalty lists a noted game, which isn't credited to it or to its suspension" {

@@ -19,8 +19,9 @@ pub data Flagged { player: ShownPlayer, flag: Flag, offence: Text }
 // One club's players for a game, by number. Each is either `flagged` or `cleared`.
 pub data Side { club: ShownClub, flagged: List<Flagged> = [], cleared: List<ShownPlayer> = [] }
 
-// A postponed game has no sides, since nobody plays it or sits it out.
-pub data Sheet { game: ShownGame, sides: List<Side> }
+// A postponed game has no sides, since nobody plays it or sits it out. `noted` has the ids of those
+// who are noted as having taken the floor, whether they're flagged or have since been cleared.
+pub data Sheet { game: ShownGame, sides: List<Side>, noted: List<Text> }
 
 export query one(_user: User, db: State, now: Now, id: Text) -> Sheet {
   claim if succeeds { result.game.id == id and is_true_sheet(db, result) }
@@ -32,10 +33,10 @@ fn sheet(db: State, id: Text, now: Moment) -> Sheet {
   claim if succeeds { result.game.id == id and is_true_sheet(db, result) }
 
   game = games.saved(db, id)
-  shown = games.shown(db, id, now)
-  if game.status is :postponed { return Sheet { game: shown, sides: [] } }
+  (shown, noted) = (games.shown(db, id, now), games.noted_players(db, id))
+  if game.status is :postponed { return Sheet { game: shown, sides: [], noted } }
   (away, home) = (side(db, game.away, id, game.starts), side(db, game.home, id, game.starts))
-  Sheet { game: shown, sides: [away, home] }
+  Sheet { game: shown, sides: [away, home], noted }
 }
 
 fn side(db: State, club_id: Text, game_id: Text, starts: Moment) -> Side {
@@ -70,7 +71,8 @@ fn side(db: State, club_id: Text, game_id: Text, starts: Moment) -> Side {
 fn offence_behind(db: State, flag: Flag) -> Text {
   match flag.clearance {
     :awaits_ruling | :awaited_ruling => penalties.saved(db, flag.number).report.offence
-    :sits_out | :played_anyway | :awaits_marks | :plays_on_appeal => cases.saved(db, flag.number).ruling.offence
+    :sits_out | :played_anyway | :awaits_marks | :plays_on_appeal =>
+      cases.saved(db, flag.number).ruling.offence
   }
 }
 
@@ -154,8 +156,13 @@ spec fn is_true_sheet(db: State, shown: Sheet) -> Bool {
   opaque
 
   game = db.games.row(shown.game.id) else return false
-  if game.status is :postponed { return shown.sides.is_empty() }
-  shown.sides.size == 2
+  has_its_notes = every id: Text {
+    shown.noted.has(id) == (db.notes.row((shown.game.id, id)) is not none)
+  }
+
+  if game.status is :postponed { return has_its_notes and shown.sides.is_empty() }
+  has_its_notes
+    and shown.sides.size == 2
     and shown.sides[0].club.id == game.away
     and shown.sides[1].club.id == game.home
     and every listed in shown.sides { is_true_side(db, listed, shown.game.id, game.starts) }

@@ -13,7 +13,7 @@ import ./parts { MoreMenu, club_text }
 
 pub fn matchup(game: ShownGame) -> Text { "{game.away.name} at {game.home.name}" }
 
-fn game_name(game: ShownGame) -> Text { "{matchup(game)}, {dates.day_and_time(game.slot)}" }
+pub fn game_name(game: ShownGame) -> Text { "{matchup(game)}, {dates.day_and_time(game.slot)}" }
 
 fn take_back_warning(used_up: [UsedUpGame]) -> Text {
   var warning = "It won't count toward any suspension until it's marked as played again."

@@ -30,7 +30,7 @@ view GameScreen(id: Text) at "/games/{id}" in Shell {
   <div class="sides">
     for side in @sheet.sides key side.club.id {
       <div class="card">
-        <SideSummary side={side} game={@game}/>
+        <SideSummary side={side} sheet={@sheet} may_mark={@me.duties.has(:keep_schedule)}/>
         <h4>
           if side.flagged.is_empty() {
             "Cleared to play"

@@ -145,7 +145,7 @@ view GameCard(sheet: Sheet, may_mark: Bool) {
     if @game.status is :postponed { <PostponedNotice game={@game}/> }
     <div class="sides">
       for side in sheet.sides key side.club.id {
-        <div><SideSummary side={side} game={@game}/></div>
+        <div><SideSummary side={side} sheet={sheet} may_mark={may_mark}/></div>
       }
     </div>
   </article>

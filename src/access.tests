@@ -14,6 +14,7 @@ import ./reporting { ReportDetails }
 import ./rulings { RulingDetails, at_stage, hand_down, slashing }
 import ./scheduling
 import ./weekend { dismiss_as, rule_as, while_open, withdraw_as }
+import ./notes
 
 // The whole league shares one book, so this is about roles. It finds each export by itself, and
 // fails if someone can use one that isn't listed for them below.
@@ -78,6 +79,7 @@ test "no rival, admin or commissioner with a conflict can tell what's in a case'
       ),
     )
     try_scheduling(outsiders, league.herons, league.otters, game)
+    try_noting(outsiders, game, league.eli)
   })
 }
 
@@ -104,6 +106,7 @@ test "nor can they or another referee tell what's in a penalty's file" with scen
       () => league.rita.post_call(Server.rulings.dismiss(while_open(1), "The video is unclear.")),
     )
     try_scheduling(outsiders, league.herons, league.otters, game)
+    try_noting(outsiders, game, league.eli)
   })
 }
 
@@ -113,6 +116,13 @@ fn try_scheduling(outsiders: [TestClient], home: Str, away: Str, game: Str) {
     _ = outsider.post_call(Server.scheduling.add(home, away, march(2)))
     _ = outsider.post_call(Server.scheduling.move(game, Edit.of(march(9), march(3))))
     _ = outsider.post_call(Server.scheduling.add_make_up(game, march(4)))
+  }
+}
+
+// Nor does it try every game with every player.
+fn try_noting(outsiders: [TestClient], game: Str, player: Str) {
+  for outsider in outsiders {
+    _ = outsider.post_call(Server.notes.would_use_up(game, player))
   }
 }
 

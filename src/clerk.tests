@@ -9,8 +9,9 @@ import ./cases
 import ./discipline { Stage }
 import ./fixture { try_change }
 import ./games { GameVersion, Slot }
-import ./league { Club, GameStatus, Player, Ties }
+import ./league { Club, GameStatus, Player, Stamp, Ties }
 import ./league_clock
+import ./notes
 import ./penalties
 import ./players
 import ./players { PlayerDetails }
@@ -22,6 +23,7 @@ import ./rulings
 import ./rulings { Accused, RulingDetails, at_stage }
 import ./scheduling
 import ./sheets
+import ./sheets { Sheet }
 import ./standings
 import ./state { State }
 import ./weekend { while_open }
@@ -53,6 +55,7 @@ type Step =
   | enter_again(Who)
   | renumber(Commissioner, Who)
   | play(Commissioner, Team)
+  | play_anyway(Commissioner, Team, Who)
   | skip(Commissioner, Team, Unplayed)
   | off_season
 
@@ -74,6 +77,7 @@ data Card {
   stage: Stage = :unchallenged,
   counted: List<Text> = [],
   surplus: List<Text> = [],
+  took_floor: List<Text> = [],
   reporter: Commissioner? = none,
 }
 
@@ -85,15 +89,17 @@ data Slip {
   clubs: List<Team>,
   is_open: Bool = true,
   sat_out: List<Text> = [],
+  took_floor: List<Text> = [],
 }
 
-// Who was on a roster for a game, and which of them were kept out.
+// Who was on a roster for a game, which of them were kept out, and who played anyway.
 data Night {
   game: Text,
   idle: Team,
   is_played: Bool,
   listed: List<Text> = [],
   out: List<Text> = [],
+  noted: List<Text> = [],
 }
 
 data Clerk {
@@ -131,7 +137,7 @@ fn Clerk.would_serve_own(self, judge: Commissioner, idle: Team) -> Bool {
   club != idle and @roster(club).any(who => @availability(who) is :sitting_out | :awaits_ruling)
 }
 
-fn Clerk.hold(edit self, game: Text, idle: Team, is_played: Bool) {
+fn Clerk.hold(edit self, game: Text, idle: Team, is_played: Bool, dressed: Who?) {
   var night = Night { game, idle, is_played }
   for who in Who.all {
     if @seats[Int(who)].is_released or @seats[Int(who)].club == idle { continue }
@@ -139,12 +145,21 @@ fn Clerk.hold(edit self, game: Text, idle: Team, is_played: Bool) {
     c = @cards.find_where(card => card.who == who and card.is_in_force()) else {
       p = @slips.find_where(slip => slip.who == who and slip.is_open) else continue
       night.out.push(who.name)
-      if is_played { @slips[p].sat_out.push(game) }
+      if dressed == who {
+        night.noted.push(who.name)
+        @slips[p].took_floor.push(game)
+      } else if is_played {
+        @slips[p].sat_out.push(game)
+      }
+
       continue
     }
 
     night.out.push(who.name)
-    if is_played {
+    if dressed == who {
+      night.noted.push(who.name)
+      @cards[c].took_floor.push(game)
+    } else if is_played {
       @cards[c].left -= 1
       @cards[c].counted.push(game)
     }
@@ -210,6 +225,10 @@ fn Trial.take_step(edit self, step: Step) {
     :enter_again(who) => @enter_again(who)
     :renumber(by, who) => @renumber(by, who)
     :play(by, idle) => @hold(by, idle, :played)
+    :play_anyway(by, idle, who) => {
+      @hold(:rita, idle, :played, dressed: who)
+      @note_tonight(by, who)
+    }
     :skip(by, idle, :postponed) => @hold(by, idle, :postponed)
     :skip(by, idle, :unmarked) => @hold(by, idle, :scheduled)
     :off_season => {}
@@ -331,6 +350,7 @@ fn Trial.end_penalty(edit self, by: Commissioner, p: Int, ended: Ended) {
     clubs: slip.clubs + [@clerk.seats[Int(slip.who)].club],
     counted: slip.sat_out[..credit],
     surplus: slip.sat_out[credit..],
+    took_floor: slip.took_floor,
     reporter: slip.by,
   })
 }
@@ -376,7 +396,7 @@ fn Trial.renumber(self, by: Commissioner, who: Who) {
     == (by.club != @clerk.seats[Int(who)].club or @clerk.availability(who) is :may_play)
 }
 
-fn Trial.hold(edit self, by: Commissioner, idle: Team, status: GameStatus) {
+fn Trial.hold(edit self, by: Commissioner, idle: Team, status: GameStatus, dressed: Who? = none) {
   [home, away] = Team.all.filter(team => team != idle) else never
   slot = @slot()
   var id = ""
@@ -388,7 +408,34 @@ fn Trial.hold(edit self, by: Commissioner, idle: Team, status: GameStatus) {
   expect is_saved == not (status is :played and @clerk.would_serve_own(by, idle))
   if not is_saved { expect @mark(:rita, id, status) }
   @enter_game_again(home, idle, is_postponed: status is :postponed)
-  if status is not :postponed { @clerk.hold(id, idle, is_played: status is :played) }
+  if status is not :postponed {
+    @clerk.hold(id, idle, is_played: status is :played, dressed: dressed)
+  }
+}
+
+fn Trial.note_tonight(edit self, by: Commissioner, who: Who) {
+  night = copy @clerk.nights.last() else never
+  is_saved = try_note(edit @db, by, @now() + 1s, night.game, who)
+  was_out = night.out.has(who.name)
+  expect is_saved == (was_out and by.club != @clerk.seats[Int(who)].club)
+  if was_out and not is_saved {
+    expect try_note(edit @db, :rita, @now() + 1s, night.game, who)
+  }
+}
+
+fn once_marked(id: Text) -> Seen<GameVersion> { Seen.of(GameVersion { id, revision: 2 }) }
+
+fn try_note(
+  edit book: State,
+  by: Commissioner,
+  now: Moment,
+  id: Text,
+  who: Who,
+  warned: List<Text> = [],
+) -> Bool {
+  try_change(edit book, by.name, :commissioner, now, (db, tx) => {
+    notes.add(edit db, edit tx, once_marked(id), who.name, warned)
+  })
 }
 
 // On a copy of the book, one of tonight's clubs is given a second game, just under an hour later.
@@ -435,10 +482,14 @@ fn Trial.check_player(self, who: Who) {
     expect ledger.case.progress.left == cards[c].left
     expect ledger.lines.filter(line => line.verdict is :surplus).map(line => copy line.game.id)
       == cards[c].surplus
+    expect ledger.lines.filter(line => line.verdict is :took_floor).map(line => copy line.game.id)
+      == cards[c].took_floor
   }
 
   expect standing.penalty_ledgers.map(ledger => ledger.sat_out.map(game => copy game.id))
     == @clerk.slips.filter(slip => slip.who == who).map(slip => copy slip.sat_out)
+  expect standing.penalty_ledgers.map(ledger => ledger.noted.map(game => copy game.id))
+    == @clerk.slips.filter(slip => slip.who == who).map(slip => copy slip.took_floor)
 }
 
 fn Trial.check_cases(self) {
@@ -453,16 +504,17 @@ fn Trial.check_cases(self) {
 
 // Nothing that has happened since changes a night's sheet.
 fn Trial.check_sheet(self, night: Night) {
-  sides = sheets.one(backend.fake_user("referee"), @db, @now(), night.game).sides
+  Sheet { sides, noted, .. } = sheets.one(backend.fake_user("referee"), @db, @now(), night.game)
   flagged = sides.flat_map(side => copy side.flagged)
   listed = sides.flat_map(side => copy side.cleared) + flagged.map(it => copy it.player)
   out = flagged.filter(it => it.flag.clearance is not :plays_on_appeal)
   expect listed.map(player => copy player.id).sorted() == night.listed
   expect out.map(it => copy it.player.id).sorted() == night.out
+  expect noted == night.noted
 }
 
 // ## Second thoughts
-// Each is tried on a copy of the book at the season's end.
+// Each is tried on a copy of the book at the season's end, a moment after the last night's note.
 
 // Every game that the players' pages show as counted, each with the player's id first.
 fn Trial.shown_as_counted(self, book: State) -> List<(Text, Text)> {
@@ -477,28 +529,72 @@ fn Trial.shown_as_counted(self, book: State) -> List<(Text, Text)> {
   })
 }
 
-fn Trial.check_taking_back(self, id: Text) {
+fn Trial.check_taking_back(self, id: Text, has_note: Bool) {
   warned = scheduling.counted_instead_of(@db, id)
-  (seen, counted) = (Seen.of(GameVersion { id, revision: 2 }), @shown_as_counted(@db))
+  (seen, counted) = (once_marked(id), @shown_as_counted(@db))
   credited = @clerk.cards.filter(card => card.counted.has(id)).map(card => card.who)
     + @clerk.slips.filter(slip => slip.is_open and slip.sat_out.has(id)).map(slip => slip.who)
   for by in [Commissioner.rita, :hank, :sue] {
     var book = copy @db
-    is_saved = try_change(edit book, by.name, :commissioner, @now() + 1s, (db, tx) => {
+    is_saved = try_change(edit book, by.name, :commissioner, @now() + 2s, (db, tx) => {
       scheduling.mark(edit db, edit tx, seen, :scheduled, warned)
     })
 
-    expect is_saved != credited.any(who => by.club == @clerk.seats[Int(who)].club)
+    expect is_saved != (has_note or credited.any(who => by.club == @clerk.seats[Int(who)].club))
     if is_saved {
       expect @shown_as_counted(book).filter(it => not counted.has(it)) == warned
     }
   }
 }
 
+// A late note uses up just the games that were named, changes nothing for anyone else, and can be
+// undone.
+fn Trial.check_noting(self, night: Night, who: Who) {
+  (id, user, now) = (night.game, backend.fake_user("referee"), @now())
+  var book = copy @db
+  if not night.is_played or not night.out.has(who.name) or night.noted.has(who.name) {
+    expect not try_note(
+      edit book,
+      :rita,
+      now + 2s,
+      id,
+      who,
+      warned: @clerk.nights.map(it => copy it.game),
+    )
+    return
+  }
+
+  var trial_book = copy @db
+  trial_book.notes.put((id, who.name), Stamp { by: "rita", at: now })
+  (counted, recounted) = (@shown_as_counted(@db), @shown_as_counted(trial_book))
+  noted = ("{who.name}", copy id)
+  warned = recounted.filter(it => not counted.has(it)).map(it => copy it.1)
+  expect not recounted.has(noted) and warned.size <= 1
+
+  if not warned.is_empty() { expect not try_note(edit book, :rita, now + 2s, id, who) }
+  is_saved = try_note(edit book, :hank, now + 2s, id, who, warned: warned)
+  expect is_saved != (counted.has(noted) and @clerk.seats[Int(who)].club is :herons)
+  if not is_saved {
+    expect try_note(edit book, :rita, now + 2s, id, who, warned: warned)
+  }
+
+  expect @shown_as_counted(book) == recounted
+  for other in Who.all.filter(it => it != who) {
+    expect standings.player(user, book, now, other.name)
+      == standings.player(user, @db, now, other.name)
+  }
+
+  expect try_change(edit book, "noah", :commissioner, now + 3s, (db, tx) => {
+    notes.take_back(edit db, edit tx, once_marked(id), who.name)
+  })
+
+  expect standings.player(user, book, now, who.name) == standings.player(user, @db, now, who.name)
+}
+
 fn Trial.check_removing(self, id: Text) {
   var book = copy @db
   is_cited = @clerk.slips.any(slip => slip.game == id)
-  expect is_cited != try_change(edit book, "hank", :commissioner, @now() + 1s, (db, tx) => {
+  expect is_cited != try_change(edit book, "hank", :commissioner, @now() + 2s, (db, tx) => {
     scheduling.remove(edit db, edit tx, Seen.of(GameVersion { id, revision: 1 }))
   })
 
@@ -516,8 +612,9 @@ fn play_season(steps: [Step]) {
 
   for night in trial.clerk.nights {
     trial.check_sheet(night)
+    for who in Who.all { trial.check_noting(night, who) }
     if night.is_played {
-      trial.check_taking_back(night.game)
+      trial.check_taking_back(night.game, has_note: not night.noted.is_empty())
     } else {
       trial.check_removing(night.game)
     }
@@ -556,4 +653,18 @@ test "and once a penalty has become a suspension, behind another" (length: Short
   game: Step = :play(:hank, :snipes)
   start: List<Step> = [game, :report(:noah, :eli, 0), game, game, :suspend(:rita, :eli, 2), game]
   play_season(start + [:end_penalty(:sue, 0, :suspended(length))] + steps)
+}
+
+test "and once a player has taken the floor during a suspension, and then a penalty" (
+  steps: Steps,
+) {
+  set_time_limit(2m)
+  (game, anyway): (Step, Step) = (:play(:rita, :snipes), :play_anyway(:hank, :snipes, :eli))
+  start: List<Step> = [
+    :suspend(:rita, :eli, 1),
+    :suspend(:rita, :sam, 2),
+    anyway,
+    :report(:noah, :eli, 0),
+  ]
+  play_season(start + [game, anyway, game] + steps)
 }

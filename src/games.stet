@@ -42,7 +42,9 @@ pub fn make_up_of(db: State, id: Str) -> Text? { db.games.find(it => it.make_up,
 
 // The ids of the players who are noted as having taken the floor in this game.
 pub fn noted_players(db: State, id: Str) -> List<Text> {
-  claim every player_id: Text { result.has(player_id) == (db.notes.row((id, player_id)) is not none) }
+  claim every player_id: Text {
+    result.has(player_id) == (db.notes.row((id, player_id)) is not none)
+  }
 
   db.notes.all().under(id).keys().map(key => copy key.1)
 }

@@ -102,7 +102,9 @@ export mutation mark(
 
 fn check_has_no_note(db: State, id: Str) {
   if not games.noted_players(db, id).is_empty() {
-    fail calls.invalid("A player is noted as having taken the floor in that game. Take back the note first.")
+    fail calls.invalid(
+      "A player is noted as having taken the floor in that game. Take back the note first."
+    )
   }
 }
 

@@ -84,7 +84,9 @@ pub fn Weekend.play(self, days: [Int]) {
   }
 }
 
-pub fn Weekend.seen(self, day: Int) -> Seen<GameVersion> { Seen.of(@league.game(@game(day)).version) }
+pub fn Weekend.seen(self, day: Int) -> Seen<GameVersion> {
+  Seen.of(@league.game(@game(day)).version)
+}
 
 // Notes that Sam took the floor in that day's game.
 pub fn Weekend.note(self, person: TestClient, day: Int) {

@@ -27,7 +27,11 @@ view CasesScreen(edit show: Listing = :suspensions) at "/cases" in Shell {
       <h1>"Cases"</h1><p>"Every suspension and match penalty, and the games sat out for it."</p>
     </hgroup>
     if @me.duties.has(:decide_cases) {
-      <ChoosePlayerButton label="Suspend a player" question="Who is being suspended?" screen="suspend"/>
+      <ChoosePlayerButton
+        label="Suspend a player"
+        question="Who is being suspended?"
+        screen="suspend"
+      />
     }
     if @me.duties.has(:report_penalties) { <ReportButton/> }
   </header>

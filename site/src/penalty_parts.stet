@@ -64,7 +64,9 @@ pub view SatOutList(ledger: PenaltyLedger) {
           <a href="/games/{line.game.id}">{matchup(line.game)}</a>
           <small class="muted">{dates.day_and_time(line.game.slot)}</small>
         </div>
-        <span class="verdict">if line.place is none { "Took the floor" } else { "Sat out" }</span>
+        <span class="verdict">
+          if line.place is none { "Took the floor" } else { "Sat out" }
+        </span>
       </li>
     }
   </ol>

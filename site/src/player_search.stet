@@ -60,5 +60,9 @@ pub view ChoosePlayerButton(label: Str, question: Str, screen: Literal) {
 }
 
 pub view ReportButton() {
-  <ChoosePlayerButton label="Report a match penalty" question="Who got the match penalty?" screen="report"/>
+  <ChoosePlayerButton
+    label="Report a match penalty"
+    question="Who got the match penalty?"
+    screen="report"
+  />
 }

@@ -65,11 +65,12 @@ view Note(game: ShownGame, player: ShownPlayer, is_noted: Bool, may_mark: Bool) 
 
   fn add() {
     used_up = await Server.notes.would_use_up(game.id, player.id)
-    if used_up.is_empty() or await dialog.confirm(
-      "Note that {player.name} took the floor in {game_name(game)}?",
-      detail: note_warning(used_up),
-      accept: "Note it",
-    ) {
+    if used_up.is_empty()
+        or await dialog.confirm(
+          "Note that {player.name} took the floor in {game_name(game)}?",
+          detail: note_warning(used_up),
+          accept: "Note it",
+        ) {
       await Server.notes.add(@decision.seen, player.id, used_up.map(it => copy it.id))
     }
   }
@@ -85,7 +86,11 @@ view Note(game: ShownGame, player: ShownPlayer, is_noted: Bool, may_mark: Bool) 
         "Take back the note"
       </button>
     } else if may_mark {
-      <button class="small not-on-paper" aria-label="Note “Took the floor”: {player.name}" on.click={await add()}>
+      <button
+        class="small not-on-paper"
+        aria-label="Note “Took the floor”: {player.name}"
+        on.click={await add()}
+      >
         "Note “Took the floor”"
       </button>
     }

@@ -21,6 +21,16 @@ export mutation add(
   player_id: Text,
   warned: List<Text> = [],
 ) {
+  claim if succeeds { db.notes.row((seen.value.id, player_id)) is not none }
+  claim if succeeds { leaves_others(old db, db, player_id) }
+
+  // It never uses up another of the player's games unless the commissioner was told.
+  claim if succeeds {
+    every id in record.of(db, player_id).counted_games() {
+      record.of(old db, player_id).counted_games().has(id) or warned.has(id)
+    }
+  }
+
   access.permit(tx.role, :keep_schedule)
   (game_id, game) = (seen.value.id, scheduling.unchanged(db, seen))
   check_can_note(db, game_id, player_id)
@@ -28,6 +38,7 @@ export mutation add(
   db.notes.insert((game_id, player_id), Stamp.of(tx))
   log.record(edit db, edit tx, "noted that {describe(db, game, player_id)}")
   access.permit_recount(before, db, access.author(tx))
+  proof keeps_other_records(before, db, game_id, player_id)
   if not newly_counted(before, db, player_id).all(id => warned.has(id)) {
     fail calls.invalid(
       "Someone has just changed what would count in that game's place. Make the note again to see."
@@ -55,6 +66,12 @@ export query would_use_up(
 }
 
 fn newly_counted(before: State, after: State, player_id: Str) -> List<Text> {
+  claim every id: Text {
+    result.has(id)
+      == (record.of(after, player_id).counted_games().has(id)
+        and not record.of(before, player_id).counted_games().has(id))
+  }
+
   counted = record.of(before, player_id).counted_games()
   record.of(after, player_id).counted_games().filter(id => not counted.has(id))
 }
@@ -75,6 +92,9 @@ fn check_can_note(db: State, game_id: Text, player_id: Text) {
 }
 
 export mutation take_back(edit db: State, edit tx: Tx, seen: Seen<GameVersion>, player_id: Text) {
+  claim if succeeds { db.notes.row((seen.value.id, player_id)) is none }
+  claim if succeeds { leaves_others(old db, db, player_id) }
+
   access.permit(tx.role, :keep_schedule)
   (game_id, game) = (seen.value.id, scheduling.unchanged(db, seen))
   if not db.notes.has((game_id, player_id)) {
@@ -85,8 +105,36 @@ export mutation take_back(edit db: State, edit tx: Tx, seen: Seen<GameVersion>, 
   db.notes.remove((game_id, player_id))
   log.record(edit db, edit tx, "took back the note that {describe(db, game, player_id)}")
   access.permit_recount(before, db, access.author(tx))
+  proof keeps_other_records(before, db, game_id, player_id)
 }
 
 fn describe(db: State, game: Game, player_id: Str) -> Text {
   "{players.saved(db, player_id).name} took the floor in {scheduling.describe(db, game)}"
+}
+
+// Everyone else's whole record is as it was, and so is each of their counts.
+spec fn leaves_others(before: State, after: State, player_id: Text) -> Bool {
+  opaque
+
+  every other: Text { other == player_id or has_same_record(before, after, other) }
+}
+
+spec fn has_same_record(before: State, after: State, player_id: Text) -> Bool {
+  if record.of(before, player_id) returns was {
+    if record.of(after, player_id) returns history { identical(history, was) }
+  }
+}
+
+proof fn keeps_other_records(before: State, after: State, game_id: Text, player_id: Text) {
+  require identical(before.cases, after.cases) and identical(before.penalties, after.penalties)
+  require identical(before.games, after.games) and identical(before.players, after.players)
+  require every key: (Text, Text) {
+    key == (game_id, player_id) or before.notes.row(key) == after.notes.row(key)
+  }
+
+  claim leaves_others(before, after, player_id)
+
+  prove every other: Text { other == player_id or has_same_record(before, after, other) } by {
+    if other != player_id { record.ignores_others_notes(before, after, other) }
+  }
 }

@@ -89,15 +89,7 @@ pub fn ledger(db: State, history: Record, number: Int, now: Moment) -> PenaltyLe
 fn shown_games(db: State, ids: List<Text>, now: Moment) -> List<ShownGame> {
   claim if succeeds { identical(result.map(game => game.id), ids) }
 
-  var shown = List<ShownGame>()
-  for done, id in ids {
-    invariant shown.size == done
-    invariant every i in 0..done { shown[i].id == ids[i] }
-
-    shown.push(games.shown(db, id, now))
-  }
-
-  shown
+  ids.map(id => games.shown(db, id, now))
 }
 
 pub spec fn is_ledger_of(history: Record, shown: PenaltyLedger) -> Bool {

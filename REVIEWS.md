@@ -1,0 +1,52 @@
+# Reviews
+
+## January 9, 2027, at c00db84
+
+I found three bugs, in names and in what the board and the sheets show. I found no miscount of games, lost data, panic or leak of a file.
+
+**What I tried**
+- In scenes: notes against penalties, appeals, moves and late marks, midnight, dates from year 0 to 9999, odd names and addresses, double clicks, lost replies, a power cut, and rows or roles that change under an open page.
+- On the built server: a stranger and each role on the files, a repeated request, several callers at once on a mark, a note, a report, its ending and a new game, and a restart after a kill. With 430 players, 1,032 cases and 1,800 games, nearly all still to be played, the seven main queries each took under 0.2 seconds.
+- In Chromium, set to Tokyo time: scheduling, marking, noting, reporting, ruling, appealing and reducing.
+
+The examples are in March 2027. Sam Hill is number 9 for the Herons and Eli is number 4. Otters at Herons is set for 7 PM on March 5, 6, 7, 12 and 13, as in `thursday_noon()`.
+
+### Bugs, worst first
+
+**1. An invisible character gives a suspended player a clean record under the same name.**
+- *Input:* Sam gets one game on March 4. A Herons commissioner releases him. In Add players, they paste "Sam Hill" followed by a zero-width space (U+200B), with number 9.
+- *Right answer:* It's refused. NOTES.md says that nobody is added under the name of a player who has games left, and that spaces make no difference. This isn't another spelling, since no reader can tell the two apart.
+- *What it did:* It was accepted. The sheet for March 5 says "Nobody out" and clears "9 Sam Hill", and the Herons' page says "Nobody is sitting out". The log reads "added Sam Hill to Herons". U+200E, U+2060, U+00AD and U+202A with U+202C get through too, and pasted text can bring those by accident. Clubs have the same fault: "Herons" with U+200B is accepted beside "Herons", and so is "Grand River" with two spaces beside the one with one.
+
+**2. At midnight, Tonight drops a game that's under way, and can say that a player who is out of it may play.**
+- *Input:* Sam gets two games on March 4 at noon, and the Herons also have a game at 10 PM that night. His coach appeals at 11 PM. At 12:05 AM the game is still unmarked, and a referee looks at Tonight, either left open or opened afresh.
+- *Right answer:* Sam is shown as out. NOTES.md says that a player who is out at face-off is shown as out for as long as that game is under way, whatever is appealed meanwhile. That's until 1 AM.
+- *What it did:* At 11:58 PM the board said "1 out" and "Sits out: game 1 of 2". At 12:05 AM, still headed "Tonight", it had only March 5's game, with "Nobody out", "May play: under appeal" and "Suspended now: Nobody". The game under way was only counted in "1 earlier game isn't marked yet". His own page and that game's sheet still kept him out.
+
+**3. After a move, an earlier sheet gives a player a number that they never wore for that club.**
+- *Input:* Sam gets two games on March 4, and March 5 is marked as played. The admin then moves him to the Snipes, as number 4. Open the sheet for March 5.
+- *Right answer:* The Herons' number 9 was out. The sheet is the record of that night's roster, on which no two players shared a number, and it's where a commissioner notes who took the floor.
+- *What it did:* On the Herons' side, it shows "4 Sam Hill" as out and "4 Eli" as cleared.
+
+### For the owner to decide
+I saw each of these. They follow the rules as they're written, and README.md or NOTES.md names most of them, but each could hurt someone.
+
+**A player is credited with a game that they didn't sit out**
+1. Sam has one game, and plays on both March 5 and 6. March 5 is noted at 9 PM on March 6, before that night's game is marked. Nobody is asked, then or at the mark, and March 6 counts as sat out although its sheet had cleared him at face-off. Should the mark ask?
+2. Sam is suspended for March 5, and a referee reports him for a match penalty in that very game. It still counts as sat out, with no hint to note it.
+3. Sam has one game, and March 5 has counted. A Herons commissioner enters a game that never happened for 9 PM that night, and may mark it as played, since it counts toward nothing. When another commissioner notes March 5, the question names that game, but not who marked it. If they go on, it counts, and Sam may play.
+4. A game that's entered for both 7 and 8 PM serves two games. So do a 7 PM game and another club's 7:30 game, if the player is moved at 7:10.
+5. A game can be marked as played five minutes after face-off. If it's Sam's last, his page says "May play" for the rest of it.
+
+**A player sits out more than they were given**
+
+6. A commissioner gives 30 games for a penalty in place of 3, rescinds that, and rules again. The two games that Sam sat out for the penalty stay with the rescinded case, so he has three left.
+7. Sam has two games, and March 5 is left unmarked, so he's kept out of March 6 and 7. Once it's marked, March 7 earns him nothing, and its sheet says that he was cleared. Games that he missed before a late report, or for a dismissed penalty, aren't credited either.
+
+**Someone with a stake can act**
+
+8. An Otters commissioner can note Sam in each game against the Otters, with no reasons. Three notes kept a one-game suspension running through three games.
+9. A Herons commissioner is refused when they note their own player, though that only goes against their club. But they can take back his note on a game whose penalty was dismissed, and the sheet then says that he "Sat out". This bears on the open question in NOTES.md.
+10. An Otters commissioner can suspend Sam just after a game against the Otters, by choosing "Away from a game". That form also gives no times, so the two games of a doubleheader look the same.
+11. "Sam Hill." with a period has a clean record. So does a new "Sam Hill", once a commissioner with no club has renamed the old one.
+12. An admin who names themselves as the Herons' coach can read the Herons' files.

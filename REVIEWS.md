@@ -50,3 +50,43 @@ I saw each of these. They follow the rules as they're written, and README.md or 
 10. An Otters commissioner can suspend Sam just after a game against the Otters, by choosing "Away from a game". That form also gives no times, so the two games of a doubleheader look the same.
 11. "Sam Hill." with a period has a clean record. So does a new "Sam Hill", once a commissioner with no club has renamed the old one.
 12. An admin who names themselves as the Herons' coach can read the Herons' files.
+
+## January 9, 2027, second review, at 9de4461
+
+I found no new bug. The code hasn't changed since the review above, so its three bugs still stand.
+
+**What I tried,** going where that review didn't
+- Accounts: inviting an address that's taken or oddly written, links after a disabling or a withdrawal, two admins setting one person's clubs at once, and a restart with another ADMIN_EMAIL.
+- The page: a board that's offline, a report that's half written while the server is down, a shared device after a sign-out, odd addresses, the player search, and Tonight and Schedule at a phone's width. I also ran 24 walks of up to 150 random steps, as commissioners, a coach and the admin. In Chromium, a double click or tap on "Mark played" didn't mark the next row's game.
+- The data: a book saved at 3a26115, before penalties and notes, opened with its case, its file and its sessions intact. A damaged journal and a second server on the same folder were both refused.
+- Ten seasons that were really played, with 600 players, 850 cases and 1,495 marked games, whose rulings a throwaway build had backdated. On the committed build, each of the seven queries that I timed took under 0.2 seconds. The log's pages gave all 4,458 lines once, in order.
+
+I couldn't try `stet deploy docker` or its backups, since the toolchain here lacks that tool.
+
+### For the owner to decide
+I saw each of these, in the same league as above, and the numbers go on from that list. None breaks a written rule, but each could hurt someone.
+
+**A referee can be misled about who is out**
+
+13. Sam gets two games at noon on March 5. At 6 PM, a Herons commissioner changes that night's game to 7 AM. Its card on Tonight then says "Nobody out", though he's still listed under "Suspended now". No count changes, so it isn't refused.
+14. A Herons commissioner releases the suspended Sam an hour before the game, and its card says "Nobody out". If he plays, he can't be noted or reported for it, since he "wasn't with either club". Nor can a player be reported whose move to the Herons is only entered after face-off.
+15. The Herons have a suspended Dan Hill and a Brendan Hill. Typing "Dan Hill" in "Check a player" and pressing Enter opens Brendan's page, which says "May play". Should an exact name come first?
+16. Sam is suspended at 7:01 PM. His page says "Sitting out", while the sheet of the game under way lists him under "Cleared to play". They also disagree if an appeal is filed at 6:59 and withdrawn at 7:01. That game doesn't count, and neither screen says which to obey.
+17. Sam has one game, and the Herons play at 2 and 7 PM on March 5. At noon his page says "Back on Fri, Mar 5", with no time, although he's out of the first.
+18. Sam sits out March 5 and is released, and Joe is then added as number 9. That night's sheet shows "9 Sam Hill" as out and "9 Joe" as cleared. This looks like bug 3, but needs no change of number.
+
+**A decision can be got round**
+
+19. A commissioner's two games for March 5 are overturned on appeal. She can then give Sam five for the same game and offence, with no question asked. Likewise, a referee whose penalty was dismissed can suspend him for that game once they're a commissioner.
+20. An admin invites a second address of their own as a commissioner, under the name of a real one, "noah", and overturns a case. The log says "noah overturned", and nothing in it tells the two apart.
+21. If nobody can hear an appeal, only the case's own page says so. Sam was free for four games on a two-game suspension, and the admin's Tonight and Cases never asked them to appoint anyone. A league with two commissioners gets there whenever one rules and the other has a conflict.
+
+**A player sits out more than they were given**
+
+22. Sam gets a match penalty in each game of a doubleheader, and sits out three games while both are open. He's given one for the first and two for the second, and still has two left. All three went to the first, where two are "Sat out but not counted".
+23. An Otters commissioner can release the Herons' suspended Sam just before they meet. He's off that sheet, so the game earns him nothing, even if the admin brings him back that night.
+
+**Work is lost without a question**
+
+24. Pressing Escape in the appeal's dialog throws away the grounds that were typed.
+25. The only way to send an invitation again is to fill in a blank form, whose role starts as Member. If that's left alone, an invited commissioner becomes a member.

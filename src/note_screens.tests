@@ -17,10 +17,10 @@ fn games_listed(tab: BrowserTab) -> List<Text> {
   List.filled_by(times.size, i => "{times[i].replace(", 7:00 PM", "")}: {verdicts[i]}")
 }
 
-const note_sam = "Note “Took the floor”: Sam Hill"
+pub const note_sam = "Note “Took the floor”: Sam Hill"
 const take_back_sams = "Take back the note: Sam Hill"
 
-fn sheet_for(weekend: Weekend, day: Int) -> Text { "/games/{weekend.game(day)}" }
+pub fn sheet_for(weekend: Weekend, day: Int) -> Text { "/games/{weekend.game(day)}" }
 
 test "1. and 2. a noted player is still shown as out, and the sheet and the case say why" {
   play(() => {

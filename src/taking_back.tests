@@ -17,7 +17,7 @@ const weekdays = ["Sun", "Mon", "Tue", "Wed", "Thu", "Fri", "Sat"]
 fn game_on(day: Int) -> Text { "Otters at Herons, {weekdays[day]}, Mar {day}, 7:00 PM" }
 
 // Returns the question.
-fn ask_to_take_back(tab: BrowserTab, day: Int) -> Text {
+pub fn ask_to_take_back(tab: BrowserTab, day: Int) -> Text {
   tab.click("More: {game_on(day)}")
   tab.click("Take back the mark")
   tab.texts(css("dialog")).join("")

@@ -502,14 +502,20 @@ fn Trial.check_cases(self) {
     == @clerk.slips.map(slip => (slip.is_open, Int(slip.sat_out.size)))
 }
 
+fn Trial.shown_as_out(self, book: State, game: Text) -> List<Text> {
+  sides = sheets.one(backend.fake_user("referee"), book, @now(), game).sides
+  flagged = sides.flat_map(side => copy side.flagged)
+  out = flagged.filter(it => it.flag.clearance is not :plays_on_appeal)
+  out.map(it => copy it.player.id).sorted()
+}
+
 // Nothing that has happened since changes a night's sheet.
 fn Trial.check_sheet(self, night: Night) {
   Sheet { sides, noted, .. } = sheets.one(backend.fake_user("referee"), @db, @now(), night.game)
   flagged = sides.flat_map(side => copy side.flagged)
   listed = sides.flat_map(side => copy side.cleared) + flagged.map(it => copy it.player)
-  out = flagged.filter(it => it.flag.clearance is not :plays_on_appeal)
   expect listed.map(player => copy player.id).sorted() == night.listed
-  expect out.map(it => copy it.player.id).sorted() == night.out
+  expect @shown_as_out(@db, night.game) == night.out
   expect noted == night.noted
 }
 
@@ -529,9 +535,36 @@ fn Trial.shown_as_counted(self, book: State) -> List<(Text, Text)> {
   })
 }
 
+// What a question has to name before the book is changed to this one.
+fn Trial.used_up_in(self, book: State) -> List<(Text, Text)> {
+  counted = @shown_as_counted(@db)
+  var named = @shown_as_counted(book).filter(it => not counted.has(it))
+  for night in @clerk.nights.filter(it => not it.is_played) {
+    for id in @shown_as_out(book, night.game) {
+      if not night.out.has(id) { named.push((id, night.game)) }
+    }
+  }
+
+  named.sorted()
+}
+
+// Once every game is marked, nobody is credited with one that they were cleared for, unless the
+// question named it.
+fn Trial.check_late_marks(self, book: State, warned: [(Text, Text)]) {
+  var marked = copy book
+  for id in games.unmarked(book, @now()) {
+    _ = marked.games.update(id, game => { game.status = :played })
+  }
+
+  for (player_id, id) in @shown_as_counted(marked) {
+    was_out = @clerk.nights.any(night => night.game == id and night.out.has(player_id))
+    expect was_out or warned.has((player_id, id))
+  }
+}
+
 fn Trial.check_taking_back(self, id: Text, has_note: Bool) {
   warned = scheduling.counted_instead_of(@db, id)
-  (seen, counted) = (once_marked(id), @shown_as_counted(@db))
+  seen = once_marked(id)
   credited = @clerk.cards.filter(card => card.counted.has(id)).map(card => card.who)
     + @clerk.slips.filter(slip => slip.is_open and slip.sat_out.has(id)).map(slip => slip.who)
   for by in [Commissioner.rita, :hank, :sue] {
@@ -542,7 +575,8 @@ fn Trial.check_taking_back(self, id: Text, has_note: Bool) {
 
     expect is_saved != (has_note or credited.any(who => by.club == @clerk.seats[Int(who)].club))
     if is_saved {
-      expect @shown_as_counted(book).filter(it => not counted.has(it)) == warned
+      @check_late_marks(book, warned)
+      expect warned.sorted() == @used_up_in(book)
     }
   }
 }
@@ -568,10 +602,22 @@ fn Trial.check_noting(self, night: Night, who: Who) {
   trial_book.notes.put((id, who.name), Stamp { by: "rita", at: now })
   (counted, recounted) = (@shown_as_counted(@db), @shown_as_counted(trial_book))
   noted = ("{who.name}", copy id)
-  warned = recounted.filter(it => not counted.has(it)).map(it => copy it.1)
-  expect not recounted.has(noted) and warned.size <= 1
+  expect not recounted.has(noted) and recounted.count(it => not counted.has(it)) <= 1
 
-  if not warned.is_empty() { expect not try_note(edit book, :rita, now + 2s, id, who) }
+  named = @used_up_in(trial_book)
+  @check_late_marks(trial_book, named)
+  warned = named.map(it => copy it.1)
+  for untold in warned {
+    expect not try_note(
+      edit book,
+      :rita,
+      now + 2s,
+      id,
+      who,
+      warned: warned.filter(it => it != untold),
+    )
+  }
+
   is_saved = try_note(edit book, :hank, now + 2s, id, who, warned: warned)
   expect is_saved != (counted.has(noted) and @clerk.seats[Int(who)].club is :herons)
   if not is_saved {
@@ -638,6 +684,14 @@ test "and they agree once a traded player's new club has appealed" (steps: Steps
 test "and once a suspension has been served, and its player has played again" (steps: Steps) {
   set_time_limit(2m)
   start: List<Step> = [:suspend(:rita, :eli, 1), :play(:hank, :otters), :play(:hank, :snipes)]
+  play_season(start + steps)
+}
+
+test "and once a suspension has been served, and the next game isn't marked" (steps: Steps) {
+  set_time_limit(2m)
+  start: List<Step> = [
+    :suspend(:rita, :eli, 1), :play(:rita, :otters), :skip(:rita, :snipes, :unmarked),
+  ]
   play_season(start + steps)
 }
 

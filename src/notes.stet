@@ -11,6 +11,7 @@ import ./players
 import ./record
 import ./scheduling
 import ./state { State }
+import ./used_up { is_used_up }
 
 // A note leaves the game's revision alone, so two commissioners can each note a player at once.
 // `warned` has the ids of the games that the commissioner was told would then count.
@@ -26,9 +27,7 @@ export mutation add(
 
   // It never uses up another of the player's games unless the commissioner was told.
   claim if succeeds {
-    every id in record.of(db, player_id).counted_games() {
-      record.of(old db, player_id).counted_games().has(id) or warned.has(id)
-    }
+    every id: Text { if is_used_up(old db, db, player_id, id, tx.now) { warned.has(id) } }
   }
 
   access.permit(tx.role, :keep_schedule)

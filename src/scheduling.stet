@@ -12,6 +12,7 @@ import ./players
 import ./players { ShownPlayer }
 import ./record
 import ./state { State }
+import ./used_up { is_used_up }
 
 export mutation add(edit db: State, edit tx: Tx, home: Text, away: Text, slot: Slot) -> Text {
   access.permit(tx.role, :keep_schedule)
@@ -69,7 +70,7 @@ export mutation mark(
 
   // Taking back a mark never uses up another of a player's games unless the commissioner was told.
   claim if succeeds and (old db).games.row(seen.value.id) is some(game) and game.status is :played {
-    names_all_newly_counted(warned, old db, db, game)
+    names_all_used_up(warned, old db, db, game, tx.now)
   }
 
   access.permit(tx.role, :keep_schedule)
@@ -168,6 +169,22 @@ spec fn names_all_newly_counted(
     if player.had_game(changed) {
       every id in record.of(after, player_id).counted_games() {
         record.of(before, player_id).counted_games().has(id) or named.has((player_id, id))
+      }
+    }
+  }
+}
+
+spec fn names_all_used_up(
+  named: [(Text, Text)],
+  before: State,
+  after: State,
+  changed: Game,
+  now: Moment,
+) -> Bool {
+  every (player_id, player) in before.players.entries() {
+    if player.had_game(changed) {
+      every id: Text {
+        if is_used_up(before, after, player_id, id, now) { named.has((player_id, id)) }
       }
     }
   }

@@ -58,7 +58,7 @@ A case's *file* is what people wrote: the commissioner's report, the grounds of 
 - Only a commissioner makes a note or takes one back. It's part of marking the game, so it's a change to the schedule, and needs no reasons.
 - A note is only made on a game that's marked as played, for a player whom its sheet shows as out, and who has no note for that game.
 - A note changes no other player's count, and adds no punishment of its own.
-- Before a note is made, the commissioner is told of any played game of that player's that counted toward nothing and would now count. They can go on or cancel.
+- Nobody makes a note without being told of each game of that player's that it would *use up*. That's a played game that counted toward nothing and would now count, or one that has begun and isn't marked yet, whose sheet lets them play and would now keep them out. The question says which are unmarked, and they can go on or cancel.
 - A note stays on the sheet until it's taken back, even if the player turns out to have been free to play.
 - While a game has a note, it stays marked as played.
 
@@ -68,7 +68,7 @@ For these rules, a player with an open penalty has games left, and its games hav
 - No commissioner's change to the schedule changes which games have counted for their own club's player, whichever clubs were in the game. That's anyone on its roster, or whose last club it was when they were released. Another commissioner has to do it, and if there's none, the game waits. Every other change stays open to them.
 - No game is marked as played before it begins.
 - No change brings two of a club's games, neither one postponed, within less than an hour of each other. That goes for a new game, a make-up, a new time, and a postponement that's taken back. Exactly an hour is fine.
-- Before a mark is taken back, the commissioner is told of each player for whom a played game that counted toward nothing would now count, and of that game. They can go on or cancel.
+- Nobody takes back a mark without being told of each game that it would use up, in the same sense as a note, and of the player. They can go on or cancel.
 - While a game is marked, it keeps its time and its clubs, and isn't removed. A game that a case or a penalty arose from always does.
 - Only a postponed game has a make-up, and it stays postponed while it has one, so the two can't both count. A make-up has the same clubs, and stays tied to its game.
 - No commissioner moves a player to or from their own club. That includes bringing back a player whom it released.
@@ -99,7 +99,8 @@ For these rules, a player with an open penalty has games left, and its games hav
 - A postponed game stays in the schedule as postponed. Its make-up is a new game, which counts when it's played.
 - Games that were saved less than an hour apart stay, and can be marked, removed or given another arena. A new time for one has to leave the full hour.
 - A mark can be taken back unless the game has a note, and the counts follow, even if that counts a game that the player was cleared for. A postponement can't be taken back once its make-up is scheduled.
-- If the book changes before a note is made or a mark is taken back, so that a game that the commissioner wasn't told of would count, nothing is saved, and they have to ask again.
+- Taking back a mark is always confirmed, even if it uses up no game. A note that uses up none is made at once.
+- If the book changes or a game begins before a note is made or a mark is taken back, so that it would use up a game that the commissioner wasn't told of, nothing is saved, and they have to ask again.
 - An admin may name themselves as a club's coach, and can then appeal and read files as any coach can. It's logged.
 - Inviting someone again sends a new link. It's refused if it leaves out a club that's already theirs.
 - Namesakes who are already in the book stay, and their numbers can be changed. Retyping a name with other capitals or spaces is a renaming, so it waits until the namesake has no games left.

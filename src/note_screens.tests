@@ -87,6 +87,7 @@ test "if another game would count by the time that the question is answered, it 
   play(() => {
     weekend = sam_given(1)
     weekend.play([5, 7])
+    weekend.league.mark(weekend.game(6), :postponed)
     tab = weekend.league.rita.open_tab(sheet_for(weekend, 5))
     tab.click(note_sam)
     expect tab.has_text(css("dialog"), "Mar 7")

@@ -11,10 +11,11 @@ import ./players
 import ./record
 import ./scheduling
 import ./state { State }
+import ./used_up
 import ./used_up { is_used_up }
 
 // A note leaves the game's revision alone, so two commissioners can each note a player at once.
-// `warned` has the ids of the games that the commissioner was told would then count.
+// `warned` has the ids of the games that the commissioner was told it would use up.
 export mutation add(
   edit db: State,
   edit tx: Tx,
@@ -27,7 +28,9 @@ export mutation add(
 
   // It never uses up another of the player's games unless the commissioner was told.
   claim if succeeds {
-    every id: Text { if is_used_up(old db, db, player_id, id, tx.now) { warned.has(id) } }
+    every id: Text {
+      if is_used_up(old db, db, player_id, id, tx.now) { warned.has(id) }
+    }
   }
 
   access.permit(tx.role, :keep_schedule)
@@ -38,15 +41,15 @@ export mutation add(
   log.record(edit db, edit tx, "noted that {describe(db, game, player_id)}")
   access.permit_recount(before, db, access.author(tx))
   proof keeps_other_records(before, db, game_id, player_id)
-  if not newly_counted(before, db, player_id).all(id => warned.has(id)) {
+  if not used_up.games_of(before, db, player_id, tx.now).all(id => warned.has(id)) {
     fail calls.invalid(
-      "Someone has just changed what would count in that game's place. Make the note again to see."
+      "Someone has just changed what would count in that game's place, or a game has just begun. Make the note again to see."
     )
   }
 }
 
-// The played games that count toward nothing for this player, and would count in this one's place.
-// It's refused whenever the note would be, so that nobody is asked a question for nothing.
+// The games that this note would use up. It's refused whenever the note would be, so that nobody is
+// asked a question for nothing.
 export query would_use_up(
   user: User,
   db: State,
@@ -61,18 +64,7 @@ export query would_use_up(
   // allow(lost-edit): this is only to see what would count.
   after.notes.insert((game_id, player_id), Stamp { by: user.id, at: now })
   access.permit_recount(db, after, access.reader(user))
-  newly_counted(db, after, player_id).map(id => games.shown(db, id, now))
-}
-
-fn newly_counted(before: State, after: State, player_id: Str) -> List<Text> {
-  claim every id: Text {
-    result.has(id)
-      == (record.of(after, player_id).counted_games().has(id)
-        and not record.of(before, player_id).counted_games().has(id))
-  }
-
-  counted = record.of(before, player_id).counted_games()
-  record.of(after, player_id).counted_games().filter(id => not counted.has(id))
+  used_up.games_of(db, after, player_id, now).map(id => games.shown(db, id, now))
 }
 
 fn check_can_note(db: State, game_id: Text, player_id: Text) {

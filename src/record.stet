@@ -14,7 +14,7 @@ pub type Record {
   cases: List<Case>,
   pub readonly penalty_numbers: List<Int>,
   penalties: List<Penalty>,
-  game_ids: List<Text>,
+  pub readonly game_ids: List<Text>,
   games: List<Game>,
   noted: List<Bool>,
   counted: Tally,

@@ -10,8 +10,8 @@ import ./league_clock
 import ./log
 import ./players
 import ./players { ShownPlayer }
-import ./record
 import ./state { State }
+import ./used_up
 import ./used_up { is_used_up }
 
 export mutation add(edit db: State, edit tx: Tx, home: Text, away: Text, slot: Slot) -> Text {
@@ -58,7 +58,7 @@ export mutation move(edit db: State, edit tx: Tx, id: Text, change: Edit<Slot>) 
 }
 
 // Marking a game as scheduled takes back an earlier mark. `warned` is what the commissioner was
-// told would then count, as the ids of a player and a game.
+// told it would use up, as the ids of a player and a game.
 export mutation mark(
   edit db: State,
   edit tx: Tx,
@@ -98,7 +98,7 @@ export mutation mark(
     access.permit_recount(before, db, access.author(tx))
   }
 
-  if game.status is :played { check_was_warned(warned, before, db, game) }
+  if game.status is :played { check_was_warned(warned, before, db, game, tx.now) }
 }
 
 fn check_has_no_note(db: State, id: Str) {
@@ -109,69 +109,65 @@ fn check_has_no_note(db: State, id: Str) {
   }
 }
 
-fn check_was_warned(warned: [(Text, Text)], before: State, after: State, changed: Game) {
-  claim if succeeds { names_all_newly_counted(warned, before, after, changed) }
+fn check_was_warned(
+  warned: [(Text, Text)],
+  before: State,
+  after: State,
+  changed: Game,
+  now: Moment,
+) {
+  claim if succeeds { names_all_used_up(warned, before, after, changed, now) }
 
-  if not newly_counted(before, after, changed).all(it => warned.has(it)) {
+  if not all_used_up(before, after, changed, now).all(it => warned.has(it)) {
     fail calls.invalid(
-      "Someone has just changed what would count in that game's place. Take back the mark again to see."
+      "Someone has just changed what would count in that game's place, or a game has just begun. Take back the mark again to see."
     )
   }
 }
 
-// A played game that counts toward nothing for this player, who may well have played in it.
+// A game that counts toward nothing for this player, who may well have played in it.
 pub data UsedUpGame { player: ShownPlayer, game: ShownGame }
 
-// What would count in this game's place if its mark were taken back.
+// What taking back this game's mark would use up.
 export query would_use_up(user: User, db: State, now: Now, id: Text) -> List<UsedUpGame> {
   access.permit(user.role, :keep_schedule)
   check_has_no_note(db, id)
-  counted_instead_of(db, id).map(((player_id, game_id)) => UsedUpGame {
+  used_up_without(db, id, now).map(((player_id, game_id)) => UsedUpGame {
     player: players.shown(db, player_id),
     game: games.shown(db, game_id, now),
   })
 }
 
-pub fn counted_instead_of(db: State, id: Str) -> List<(Text, Text)> {
+pub fn used_up_without(db: State, id: Str, now: Moment) -> List<(Text, Text)> {
   game = games.saved(db, id)
   if game.status is not :played { return [] }
   var after = copy db
 
   // allow(lost-edit): this is only to see what would count.
   after.games.put(id, Game { ..game, status: :scheduled })
-  newly_counted(db, after, game)
+  all_used_up(db, after, game, now)
 }
 
-// The games that count once this one has changed, and didn't before, each with the player's id
-// first.
-fn newly_counted(before: State, after: State, changed: Game) -> List<(Text, Text)> {
-  claim names_all_newly_counted(result, before, after, changed)
+// The games that are used up once this one has changed, each with the player's id first.
+fn all_used_up(before: State, after: State, changed: Game, now: Moment) -> List<(Text, Text)> {
+  claim names_all_used_up(result, before, after, changed, now)
 
   var found = List<(Text, Text)>()
-  for (player_id, player) in before.players.all().to_list() {
-    if not player.is_due_at(changed) { continue }
-    counted = record.of(before, player_id).counted_games()
-    for id in record.of(after, player_id).counted_games() {
-      if not counted.has(id) { found.push((player_id, id)) }
+  everyone = before.players.all().to_list()
+  for done, (player_id, player) in everyone {
+    invariant every (other_id, other) in everyone[..done] {
+      every id: Text {
+        if other.had_game(changed) and is_used_up(before, after, other_id, id, now) {
+          found.has((other_id, id))
+        }
+      }
     }
+
+    if not player.is_due_at(changed) { continue }
+    for id in used_up.games_of(before, after, player_id, now) { found.push((player_id, id)) }
   }
 
   found
-}
-
-spec fn names_all_newly_counted(
-  named: [(Text, Text)],
-  before: State,
-  after: State,
-  changed: Game,
-) -> Bool {
-  every (player_id, player) in before.players.entries() {
-    if player.had_game(changed) {
-      every id in record.of(after, player_id).counted_games() {
-        record.of(before, player_id).counted_games().has(id) or named.has((player_id, id))
-      }
-    }
-  }
 }
 
 spec fn names_all_used_up(

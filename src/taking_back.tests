@@ -88,7 +88,10 @@ test "no game that counted toward nothing comes to count, unless the question na
       are_free = free_days(league, number)
       for day in 2..=5 {
         is_used_up = day != taken_back and were_free[i].has(day) and not are_free.has(day)
-        expect question.contains("{player}: {game_on(day)}") == is_used_up
+
+        // A question that was asked before March 4 was marked also names the game behind it.
+        was_next = question.contains("{player}: {game_on(4)} (not marked yet)") and day == 5
+        expect question.contains("{player}: {game_on(day)}") == (is_used_up or was_next)
       }
     }
   })

@@ -7,7 +7,7 @@ import ../../src/notes
 import ../../src/players { ShownPlayer }
 import ../../src/record { Flag }
 import ../../src/sheets { Sheet, Side }
-import ./game_parts { game_name }
+import ./game_parts { game_name, used_up_name }
 import ./parts { Crest, Jersey }
 
 pub view SideSummary(side: Side, sheet: Sheet, may_mark: Bool) {
@@ -98,8 +98,14 @@ view Note(game: ShownGame, player: ShownPlayer, is_noted: Bool, may_mark: Bool) 
 }
 
 fn note_warning(used_up: [ShownGame]) -> Text {
-  listed = used_up.map(game => "\n• {game_name(game)}").join("")
-  "This would count as sat out in its place:{listed}\n\nIf they took the floor then too, you can note that game next."
+  listed = used_up.map(game => "\n• {used_up_name(game)}").join("")
+  (verb, when) = if used_up.all(game => game.status is :played) {
+    ("would", "next")
+  } else {
+    ("could", "once it's marked as played")
+  }
+
+  "This {verb} count as sat out in its place:{listed}\n\nIf they took the floor then too, you can note that game {when}."
 }
 
 fn section_for(flag: Flag) -> Literal {

@@ -1,7 +1,7 @@
 # Notes
 
 ## Open questions about the spec
-- May a commissioner note "Took the floor" for their own club's player, or take that note back? The ticket says that any commissioner can, but a note is part of marking a game, and no commissioner's change to the schedule may change which games have counted for their own player. Taking a note back could clear that player. For now that rule is kept, so another commissioner has to do either one if it would change those games.
+None.
 
 ## Rules that must always hold
 
@@ -56,6 +56,7 @@ A case's *file* is what people wrote: the commissioner's report, the grounds of 
 
 ### "Took the floor"
 - Only a commissioner makes a note or takes one back. It's part of marking the game, so it's a change to the schedule, and needs no reasons.
+- A commissioner can't make or take back a note that changes which games have counted for their own club's player. Another commissioner has to.
 - A note is only made on a game that's marked as played, for a player whom its sheet shows as out, and who has no note for that game.
 - A note changes no other player's count, and adds no punishment of its own.
 - Nobody makes a note without being told of each game of that player's that it would *use up*. That's a played game that counted toward nothing and would now count, or one that has begun and isn't marked yet, whose sheet lets them play and would now keep them out. The question says which are unmarked, and they can go on or cancel.

@@ -91,6 +91,7 @@ For these rules, a player with an open penalty has games left, and its games hav
 - While a penalty is open, its games' sheets say "Out until a ruling", even for a game that counts toward a suspension.
 - A noted game's sheet still shows the player as out, and adds "Took the floor". The case or the penalty that the game would have gone to lists it with those words, and so does the case that the penalty becomes. A case that was waiting its turn says which case the game would have served.
 - Referees find "Report a match penalty" on Tonight, on Cases and on a player's page.
+- A player search first offers anyone whose whole name is the same as what was typed, even if they're released. Next come those for whom each typed word is their number, or begins a word of their name or club, and then the other matches. Only a space begins a new word. Each group goes by name, with released players last.
 - An appeal has no deadline. A suspension can be appealed for as long as it has games left, so one that a penalty's games serve at once can't be.
 - A coach may withdraw an appeal at any time before it's decided. That uses up the suspension's one appeal.
 - The commissioner who made a ruling can rescind it, as for a mistake, unless it has been appealed.

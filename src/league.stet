@@ -29,11 +29,6 @@ pub data Player {
   earlier: List<Spell> = [],
 }
 
-// Capitals and spaces make no difference.
-pub fn is_same_name(a: Str, b: Str) -> Bool {
-  unicode.name_key(unicode.words(a).join("")) == unicode.name_key(unicode.words(b).join(""))
-}
-
 // The club that they're playing for now.
 pub fn Player.roster(self) -> Text? {
   if @is_released { none } else { @club }

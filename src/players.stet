@@ -1,10 +1,11 @@
 // The clubs' rosters.
 import calls { Edit, Seen }
 import server/backend { Tx, User }
+import ../share/names { is_same_name }
 import ./access
 import ./clubs
 import ./clubs { ShownClub }
-import ./league { JerseyNumber, Name, Player, Spell, is_same_name }
+import ./league { JerseyNumber, Name, Player, Spell }
 import ./log
 import ./record
 import ./state { State }

@@ -2,8 +2,9 @@
 // They share no code with access.stet, so that one slip can't change both, apart from the count in
 // record.stet, which has claims of its own.
 import server/saved_state { Tx }
+import ../share/names { is_same_name }
 import ./games
-import ./league { Game, Player, Spell, Stamp, Ties, is_same_name }
+import ./league { Game, Player, Spell, Stamp, Ties }
 import ./record
 import ./roles { Role }
 import ./state { State }

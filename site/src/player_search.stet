@@ -1,7 +1,9 @@
 // Finds a player by their name, their number or their club.
 import router
 import text_search
+import unicode
 import widgets/combobox
+import ../../share/names { is_same_name }
 import ../../src/players { ShownPlayer }
 import ./parts { FormDialog, Jersey, club_text }
 
@@ -30,15 +32,25 @@ pub view PlayerSearch(label: Str, on.pick: ShownPlayer) {
   </combobox.Combobox>
 }
 
+// Enter opens the first, so the best matches come first.
 fn matching(everyone: [ShownPlayer], typed: Str) -> List<ShownPlayer> {
-  words = typed.words().list()
-  var found = everyone.filter(player => words.all(word => {
-    word == "{player.number}" or text_search.contains("{player.name} {player.club.name}", word)
-  }))
-
-  found.sort_by(player => (player.is_released, player.name[..]))
+  var found = everyone.filter_map(player => fit_of(player, typed).map(fit => (fit, copy player)))
+  found.sort_by(((fit, player)) => (Int(fit), player.is_released, player.name[..]))
   found.truncate(most_offered)
-  found
+  found.map(((_, player)) => copy player)
+}
+
+type Fit = whole_name | starts_of_words | anywhere
+
+fn fit_of(player: ShownPlayer, typed: Str) -> Fit? {
+  if is_same_name(player.name, typed) { return Fit.whole_name }
+  text = text_search.fold("{player.name} {player.club.name}")
+  wanted = unicode.words(typed).filter(word => word != "{player.number}").map(text_search.fold)
+  if wanted.all(start => unicode.words(text).any(word => word.starts_with(start))) {
+    return Fit.starts_of_words
+  }
+
+  if wanted.all(part => text.contains(part)) { Fit.anywhere } else { none }
 }
 
 // Asks for a player, and then opens one of their screens.

@@ -639,7 +639,7 @@ spec fn Record.had_open_penalty(self, at: Moment) -> Bool {
   any penalty in @penalties { counting.was_open(penalty, at) }
 }
 
-spec fn is_under_way(game: Game, now: Moment) -> Bool {
+pub spec fn is_under_way(game: Game, now: Moment) -> Bool {
   game.status is :scheduled and game.starts <= now and now < game.starts + 3h
 }
 

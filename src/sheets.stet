@@ -109,6 +109,15 @@ export query night(_user: User, db: State, now: Now, date: time.Date?) -> Night 
     has_every_game(db, result.sheets, start, end)
   }
 
+  // Tonight shows every game that's under way, whatever its date.
+  claim if succeeds and date is none {
+    every id: Text {
+      if db.games.row(id) is some(game) and record.is_under_way(game, now) {
+        any shown in result.sheets { shown.game.id == id }
+      }
+    }
+  }
+
   today = league_clock.local(now).date
   chosen = date else game_day_from(db, league_clock.day_of(today).0) else today
   (start, end) = league_clock.day_of(chosen)

@@ -23,6 +23,7 @@ pub data ShownGame {
   slot: Slot,
   status: GameStatus,
   has_begun: Bool,
+  is_under_way: Bool,
   is_make_up: Bool,
   make_up_id: Text?,
 }
@@ -59,6 +60,7 @@ pub fn shown(db: State, id: Str, now: Moment) -> ShownGame {
     slot: slot_of(game),
     status: game.status,
     has_begun: game.starts <= now,
+    is_under_way: game.is_under_way(now),
     is_make_up: game.makes_up is not none,
     make_up_id: make_up_of(db, id),
   }
@@ -67,6 +69,12 @@ pub fn shown(db: State, id: Str, now: Moment) -> ShownGame {
 // A game that has begun holds up the counts until someone marks it.
 pub fn unmarked(db: State, now: Moment) -> List<Text> {
   db.games.all_by(it => it.unmarked).through(now).keys()
+}
+
+pub fn under_way(db: State, now: Moment) -> List<Text> {
+  claim every id: Text { result.has(id) == (db.games.row(id) is some(game) and game.is_under_way(now)) }
+
+  unmarked(db, now).filter(id => db.games.get(id) is some(game) and game.is_under_way(now))
 }
 
 // The games that begin after one moment and before another, with their ids.

@@ -73,6 +73,13 @@ pub data Game {
   revision: Int = 1,
 } where home != away
 
+// A game is taken to be over after this long, even if nobody has marked it.
+const longest_game = 3h
+
+pub fn Game.is_under_way(self, now: Moment) -> Bool {
+  @status is :scheduled and @starts <= now < @starts + longest_game
+}
+
 // Whether this is a game of the club that the player was with at the time.
 pub fn Player.is_due_at(self, game: Game) -> Bool {
   claim result == @had_game(game)

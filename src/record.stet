@@ -192,13 +192,10 @@ pub fn Record.has_games_left(self) -> Bool {
   @awaits_ruling() or @numbers.any(number => @progress(number).left > 0)
 }
 
-// A game is taken to be over after this long, even if nobody has marked it.
-const longest_game = 3h
-
 // A game goes by its face-off, so an appeal or a decision during it doesn't let them back on.
 fn Record.is_missing_a_game(self, now: Moment) -> Bool {
   for i, game in @games {
-    is_on = game.status is :scheduled and game.starts <= now < game.starts + longest_game
+    is_on = game.is_under_way(now)
     if is_on and counting.barring(@cases, @counted[..i], game.starts) is not none { return true }
     if is_on and counting.holding(@penalties, game.starts) is not none { return true }
   }

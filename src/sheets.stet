@@ -98,7 +98,8 @@ pub data Night {
   later: time.Date?,
 }
 
-// With no date, this gives the first day from today on that has games, or else today.
+// With no date, this gives the first day from today on that has games, or else today, and its
+// sheets begin with any game from the day before that's still under way.
 export query night(_user: User, db: State, now: Now, date: time.Date?) -> Night {
   claim if succeeds {
     every shown in result.sheets { is_true_sheet(db, shown) }
@@ -118,32 +119,36 @@ export query night(_user: User, db: State, now: Now, date: time.Date?) -> Night 
     }
   }
 
+  // No board has any other game.
+  claim if succeeds {
+    (start, end) = league_clock.day_of(result.date)
+    every shown in result.sheets {
+      db.games.row(shown.game.id) is some(game)
+        and (start <= game.starts < end or (date is none and record.is_under_way(game, now)))
+    }
+  }
+
   today = league_clock.local(now).date
   chosen = date else game_day_from(db, league_clock.day_of(today).0) else today
   (start, end) = league_clock.day_of(chosen)
+  ids = games_from(db, start, end)
+  late = games.under_way(db, now).filter(id => date is none and not ids.has(id))
   previous = db.games.all_by(it => it.starts).before(start).reversed().limit(1).values()
   Night {
     date: chosen,
     today,
-    sheets: sheets_between(db, start, end, now),
+    sheets: (late + ids).map(id => sheet(db, id, now)),
     earlier: previous.first().map(game => games.slot_of(game).date),
     later: game_day_from(db, end),
   }
 }
 
-fn sheets_between(db: State, start: Moment, end: Moment, now: Moment) -> List<Sheet> {
-  claim if succeeds {
-    every shown in result { is_true_sheet(db, shown) }
+fn games_from(db: State, start: Moment, end: Moment) -> List<Text> {
+  claim every id: Text {
+    result.has(id) == (db.games.row(id) is some(game) and start <= game.starts < end)
   }
 
-  claim if succeeds { has_every_game(db, result, start, end) }
-
-  ids = db.games.all_by(it => it.starts).from(start).before(end).keys()
-  prove every id: Text {
-    if db.games.row(id) is some(game) and start <= game.starts < end { ids.has(id) }
-  }
-
-  ids.map(id => sheet(db, id, now))
+  db.games.all_by(it => it.starts).from(start).before(end).keys()
 }
 
 fn game_day_from(db: State, start: Moment) -> time.Date? {

@@ -26,20 +26,26 @@ view TonightScreen(date: time.Date? = none) at "/" in Shell {
   live open_penalties = await Server.penalties.open()
   live to_decide = await Server.penalties.mine_to_decide()
   live unmarked = await Server.games.list(:unmarked)
-  live heading = title_of(@night, is_chosen: date is not none)
+  live earlier = @unmarked.filter(game => game.slot.date < @night.today)
+
+  // While one of yesterday's games is under way, only the board that shows it is Tonight.
+  live is_tonight =
+    if @earlier.any(game => game.is_under_way) { date is none } else { @night.date == @night.today }
+  live day = if @is_tonight { @night.today } else { @night.date }
+  live heading = title_of(@is_tonight, is_chosen: date is not none)
 
   <title>{@heading}</title>
   <header>
-    <hgroup><h1>{@heading}</h1><p>{locale.date(@night.date, :full)}</p></hgroup>
+    <hgroup><h1>{@heading}</h1><p>{locale.date(@day, :full)}</p></hgroup>
     <div class="row">
       if @me.duties.has(:report_penalties) { <ReportButton/> }
-      <NightLinks night={@night} is_chosen={date is not none}/>
+      <NightLinks night={@night} offers_now={date is not none and not @is_tonight}/>
     </div>
   </header>
   <div class="board">
     <div class="stack">
       <Reminders
-        overdue={@unmarked.count(game => game.slot.date < @night.today)}
+        overdue={@earlier.count(game => not game.is_under_way)}
         to_hear={@to_hear}
         to_decide={@to_decide}
       />
@@ -49,7 +55,7 @@ view TonightScreen(date: time.Date? = none) at "/" in Shell {
         </p>
       }
       for sheet in @night.sheets key sheet.game.id {
-        <GameCard sheet={sheet} may_mark={@me.duties.has(:keep_schedule)}/>
+        <GameCard sheet={sheet} day={@day} may_mark={@me.duties.has(:keep_schedule)}/>
       }
     </div>
     <aside class="stack">
@@ -67,19 +73,19 @@ view TonightScreen(date: time.Date? = none) at "/" in Shell {
   </div>
 }
 
-fn title_of(night: Night, is_chosen: Bool) -> Str {
-  if night.date == night.today { return "Tonight" }
+fn title_of(is_tonight: Bool, is_chosen: Bool) -> Str {
+  if is_tonight { return "Tonight" }
   if is_chosen { "Game night" } else { "No games tonight. Next up:" }
 }
 
-view NightLinks(night: Night, is_chosen: Bool) {
+view NightLinks(night: Night, offers_now: Bool) {
   <nav class="row" aria-label="Game nights">
     if night.earlier is some(day) {
       <a class="button" href="/?date={day}">
         <Icon name={icons.chevron_left}/>{dates.short_day(day)}
       </a>
     }
-    if is_chosen and night.date != night.today { <a class="button" href="/">"Now"</a> }
+    if offers_now { <a class="button" href="/">"Now"</a> }
     if night.later is some(day) {
       <a class="button" href="/?date={day}">
         {dates.short_day(day)}<Icon name={icons.chevron_right}/>
@@ -129,15 +135,23 @@ view Reminders(overdue: Int, to_hear: List<Int>, to_decide: List<Int>) {
   }
 }
 
-view GameCard(sheet: Sheet, may_mark: Bool) {
+// `day` is the date that heads the board.
+view GameCard(sheet: Sheet, day: time.Date, may_mark: Bool) {
   live game = sheet.game
+  live starts =
+    if @game.slot.date == day { locale.time(@game.slot.time) } else { dates.day_and_time(@game.slot) }
 
   <article class="card game-card">
     <header>
       <div class="two-lines">
         <h2><a href="/games/{@game.id}">{matchup(@game)}</a></h2>
         <span class="eyebrow">
-          "{locale.time(@game.slot.time)} · {@game.slot.arena}" <GameBadge game={@game}/>
+          <span class="when">"{@starts} · {@game.slot.arena}"</span>
+          if @game.slot.date < day {
+            <span class="badge warning">"Still under way"</span>
+          } else {
+            <GameBadge game={@game}/>
+          }
         </span>
       </div>
       if may_mark { <GameButtons game={@game}/> }

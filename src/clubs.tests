@@ -1,6 +1,7 @@
 import test_tabs { css }
 import server/scenarios { TestClient, anonymous }
 import ./account { joined, signed_in }
+import ./fixture { new_league }
 import ./main { play }
 
 pub fn add_club(officer: TestClient, name: Str) -> Text {
@@ -38,5 +39,19 @@ test "a member sees the clubs but can't add one, and a stranger sees none" with 
     expect ann.send(Server.clubs.list()).size == 1
     expect add_club(ann, "Herons") fails e and e.message.starts_with("Only a commissioner")
     expect anonymous().send(Server.clubs.list()) fails e and e.kind is :signed_out
+  })
+}
+
+test "a space or an invisible character doesn't make a club's name a new one" with scenarios {
+  play(() => {
+    league = new_league()
+    _ = add_club(league.admin, "Grand River")
+    name = each("Herons\u{200b}", "Grand  River")
+    otters = ClubDetails { name: "Otters", arena: "Otters Arena" }
+    renaming = Server.clubs.update(league.otters, Edit.of(otters, ClubDetails { ..otters, name }))
+    expect league.refusal(() => { _ = add_club(league.admin, name) })
+      == "Another club has that name."
+    expect league.refusal(() => { _ = league.admin.send(renaming) })
+      == "Another club has that name."
   })
 }

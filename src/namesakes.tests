@@ -5,7 +5,7 @@ import ./appeals { appeal_as }
 import ./fixture { League, march, new_league }
 import ./main { play }
 import ./players { add_player, seen_player }
-import ./rulings { hand_down, slashing }
+import ./rulings { at_stage, hand_down, slashing }
 import ./standings { Standing }
 
 with scenarios
@@ -98,5 +98,33 @@ test "both forms say whose name it is, and take it with an initial" with test_ta
     tab.type("Name", "Sam Hill")
     tab.click("Save")
     expect tab.has_text(css("dialog"), "Sam Hill, of Herons, has games left.")
+  })
+}
+
+test "an invisible character doesn't give a released player a clean record" {
+  play(() => {
+    league = new_league()
+    (admin, sam) = (copy league.admin, league.add_sam())
+    number = hand_down(league.rita, sam, slashing(1))
+    admin.send(Server.players.release(seen_player(admin, sam)))
+    hidden = each("\u{200b}", "\u{200e}", "\u{2060}", "\u{ad}")
+    for name in [
+      "{hidden}Sam Hill",
+      "Sam Hi{hidden}ll",
+      "Sam Hill{hidden}",
+      "\u{202a}Sam Hill\u{202c}",
+    ] {
+      expect league
+        .refusal(() => { _ = add_player(admin, league.herons, name, 9) })
+        .contains("has games left")
+      expect league
+        .refusal(() => league.edit_player(admin, league.eli, name, 4))
+        .contains("has games left")
+    }
+
+    league.rita.send(
+      Server.rulings.rescind(at_stage(number, :unchallenged), "It was another player.")
+    )
+    _ = add_player(admin, league.herons, "Sam Hill", 9)
   })
 }

@@ -1,6 +1,7 @@
 // The rules that every change has to keep, whichever mutation makes it. state.stet names each one.
 // They share no code with access.stet, so that one slip can't change both, apart from the count in
 // record.stet, which has claims of its own.
+import unicode
 import server/saved_state { Tx }
 import ../share/names { is_same_name }
 import ./games
@@ -22,6 +23,17 @@ pub fn admins_name_others(before: State, after: State, tx: Tx) -> Bool {
 pub fn officers_keep_clubs(before: State, after: State, tx: Tx) -> Bool {
   after.clubs.all_changes(before.clubs, (_, _, club) => {
     club is not none and (is_commissioner(tx) or is_admin(tx))
+  })
+}
+
+// A club that keeps its name, capitals aside, isn't tested, since an older book may have it twice.
+pub fn clubs_have_their_own_names(before: State, after: State) -> Bool {
+  after.clubs.all_changes(before.clubs, (id, old_club, new_club) => {
+    club = new_club else return true
+    (old_club is some(was) and unicode.name_key(was.name) == unicode.name_key(club.name))
+      or after.clubs.all().to_list().all(((other_id, other)) => {
+        other_id == id or not is_same_name(other.name, club.name)
+      })
   })
 }
 

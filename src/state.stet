@@ -82,6 +82,12 @@ pub State is saved_state.Stored {
     )
     proved require kept_clubs
 
+    kept_club_names = tx.keeps_rule(
+      "no club is added or renamed under the name of another",
+      rules.clubs_have_their_own_names(before, after),
+    )
+    proved require kept_club_names
+
     kept_rosters = tx.keeps_rule(
       "only a commissioner or an admin keeps the rosters, and no move is backdated",
       rules.officers_keep_rosters(before, after, tx),

@@ -80,6 +80,16 @@ test "only a commissioner or an admin keeps the clubs, and none is erased" {
   expect not is_allowed("ann", officer, db => db.clubs.remove("snipes"))
 }
 
+test "no club is added or renamed under the name of another" {
+  var before = small_league()
+  (id, twin) = (each("otters", "new"), club_named(each("her ons", "herons\u{200b}")))
+  expect not is_allowed_in(before, "ann", :admin, db => db.clubs.put(id, twin))
+
+  before.clubs.put(id, twin)
+  edited = each(Club { ..twin, arena: "The box" }, Club { ..twin, name: twin.name.upper_ascii() })
+  expect is_allowed_in(before, "ann", :admin, db => db.clubs.put(id, edited))
+}
+
 test "only a commissioner or an admin keeps the rosters, and no move is backdated" {
   moved = Player { ..eli, club: "otters", earlier: [Spell { club: "herons", until: now }] }
   backdated = Player { ..moved, earlier: [Spell { club: "herons", until: earlier }] }

@@ -74,7 +74,9 @@ For these rules, a player with an open penalty has games left, and its games hav
 - While a game is marked, it keeps its time and its clubs, and isn't removed. A game that a case or a penalty arose from always does.
 - Only a postponed game has a make-up, and it stays postponed while it has one, so the two can't both count. A make-up has the same clubs, and stays tied to its game.
 - No commissioner moves a player to or from their own club. That includes bringing back a player whom it released.
-- Nobody is added or renamed under the name of another player who has games left, even one who is under appeal or released. Capitals and spaces make no difference.
+- Nobody is added or renamed under the name of another player who has games left, even one who is under appeal or released.
+- No club is added or renamed under the name of another.
+- Capitals, spaces and characters that don't show make no difference to whether two names are the same.
 - No commissioner changes the name or number of their own club's player while that player has games left.
 - Only an admin says who belongs to which club.
 - Every change to a case, a penalty, a game, a note, a player or someone's clubs is logged, without anything from a file.
@@ -108,5 +110,6 @@ For these rules, a player with an open penalty has games left, and its games hav
 - If the book changes or a game begins before a note is made or a mark is taken back, so that it would use up a game that the commissioner wasn't told of, nothing is saved, and they have to ask again.
 - An admin may name themselves as a club's coach, and can then appeal and read files as any coach can. It's logged.
 - Inviting someone again sends a new link. It's refused if it leaves out a club that's already theirs.
-- Namesakes who are already in the book stay, and their numbers can be changed. Retyping a name with other capitals or spaces is a renaming, so it waits until the namesake has no games left.
-- No two clubs share a name, and no two players on a roster share a number.
+- Namesakes who are already in the book stay, and their numbers can be changed. Retyping a name with other capitals, spaces or invisible characters is a renaming, so it waits until the namesake has no games left.
+- Two clubs that are already in the book under the same name stay, and can be edited. Either can change its capitals, but any other new name has to be its own.
+- No two players on a roster share a number.

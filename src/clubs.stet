@@ -3,6 +3,7 @@ import calls { Edit }
 import unicode
 import server/backend { Tx, User }
 import ../share/colors { Color }
+import ../share/names { is_same_name }
 import ./access
 import ./league { Club, Name }
 import ./log
@@ -56,9 +57,29 @@ export mutation update(
 
 fn save(edit db: State, id: Str, details: ClubDetails) {
   ClubDetails { name, arena, color } = details
-  if db.clubs.find(it => it.name, unicode.name_key(name)) is some((other, _)) and other != id {
-    fail calls.invalid("Another club has that name.", field: "name")
-  }
-
+  check_name(db, id, name)
+  spec before = db
   db.clubs.put(id, Club { name, arena, color })
+  prove every (other_id, other) in db.clubs.entries() {
+    other_id == id or before.clubs.entries().has((other_id, other))
+  }
+}
+
+fn check_name(db: State, id: Text, name: Text) {
+  claim succeeds
+    == (keeps_name(db, id, name) or every (other_id, other) in db.clubs.entries() {
+      other_id == id or not is_same_name(other.name, name)
+    })
+
+  if keeps_name(db, id, name) { return }
+  for (other_id, other) in db.clubs.all().to_list() {
+    if other_id != id and is_same_name(other.name, name) {
+      fail calls.invalid("Another club has that name.", field: "name")
+    }
+  }
+}
+
+// An older book may have two clubs under the same name, and each can keep it, capitals aside.
+fn keeps_name(db: State, id: Text, name: Text) -> Bool {
+  db.clubs.get(id) is some(club) and unicode.name_key(club.name) == unicode.name_key(name)
 }

@@ -1,7 +1,7 @@
 import test_tabs { css }
 import server/scenarios { TestClient, anonymous }
 import ./account { joined, signed_in }
-import ./fixture { new_league }
+import ./fixture { new_league, try_change }
 import ./main { play }
 
 pub fn add_club(officer: TestClient, name: Str) -> Text {
@@ -54,4 +54,23 @@ test "a space or an invisible character doesn't make a club's name a new one" wi
     expect league.refusal(() => { _ = league.admin.send(renaming) })
       == "Another club has that name."
   })
+}
+
+test "two clubs that an older book has under the same name stay, and can still be edited" {
+  var book = State {}
+  for name in ["Grand River", "Grand  River"] {
+    book.clubs.insert(name, Club { name, arena: "The rink", color: :purple })
+  }
+
+  id = each("Grand River", "Grand  River")
+  was = ClubDetails { name: id, arena: "The rink" }
+  name = each(copy id, id.upper_ascii(), "Grand River East", "Grand   River")
+  is_saved = try_change(edit book, "ann", :admin, Moment.epoch(), (db, tx) => {
+    _ = update(edit db, edit tx, id, Edit.of(was, ClubDetails { name, arena: "The box" }))
+  })
+
+  expect is_saved == (name != "Grand   River")
+  listed = list(backend.fake_user("ann"), book)
+  expect listed.size == 2
+    and listed.any(club => club.name == name and club.arena == "The box") == is_saved
 }

@@ -11,6 +11,8 @@ pub data Club { name: Name, arena: Name, color: Color }
 
 pub data ClubIndexes { name: store.Index<Text> }
 
+// This tells apart some names that `is_same_name` doesn't. A stricter key would keep an older book
+// that has two of those from opening.
 pub ClubIndexes is store.Indexes<Text, Club> {
   fn add_keys(edit self, _id: Text, club: Club) { @name.add_unique(unicode.name_key(club.name)) }
 }

@@ -137,6 +137,12 @@ fn spells_until(player: Player, now: Moment) -> List<Spell> {
 
 // A second entry would give a suspended player a clean record.
 fn check_name(db: State, player_id: Str, name: Str) {
+  claim if succeeds {
+    every (id, other) in db.players.entries() {
+      id == player_id or not is_same_name(other.name, name) or not record.of(db, id).has_games_left()
+    }
+  }
+
   for (id, other) in db.players.all().to_list() {
     if id != player_id and is_same_name(other.name, name) and record.of(db, id).has_games_left() {
       whose = if other.is_released { "released by" } else { "of" }

@@ -92,18 +92,24 @@ data Slip {
   took_floor: List<Text> = [],
 }
 
-// Who was on a roster for a game, which of them were kept out, and who played anyway.
+// A player's time with one club, and the last number that they had in it.
+data Stay { who: Who, number: Int }
+
+// Who was on a roster for a game and in which stay, which of them were kept out, and who played
+// anyway.
 data Night {
   game: Text,
   idle: Team,
   is_played: Bool,
   listed: List<Text> = [],
+  stays: List<Int> = [],
   out: List<Text> = [],
   noted: List<Text> = [],
 }
 
 data Clerk {
   seats: List<Seat>,
+  stays: List<Stay>,
   cards: List<Card> = [],
   slips: List<Slip> = [],
   nights: List<Night> = [],
@@ -128,8 +134,16 @@ fn Clerk.availability(self, who: Who) -> Availability {
 }
 
 fn Clerk.roster(self, team: Team) -> List<Who> {
-  Who.all.filter(who => @seats[Int(who)] == Seat { club: team })
+  listed = Who.all.filter(who => @seats[Int(who)] == Seat { club: team })
+  listed.sorted_by(who => @stays[@latest_stay(who)].number)
 }
+
+fn Clerk.latest_stay(self, who: Who) -> Int {
+  @stays.find_last_where(stay => stay.who == who) else never
+}
+
+// It's lower than any that has been worn, so it changes the order of a roster too.
+fn Clerk.unworn_number(self) -> Int { (@stays.map(stay => stay.number).min() else never) - 1 }
 
 // Whether a game tonight would count for a player of this commissioner's club.
 fn Clerk.would_serve_own(self, judge: Commissioner, idle: Team) -> Bool {
@@ -142,6 +156,7 @@ fn Clerk.hold(edit self, game: Text, idle: Team, is_played: Bool, dressed: Who?)
   for who in Who.all {
     if @seats[Int(who)].is_released or @seats[Int(who)].club == idle { continue }
     night.listed.push(who.name)
+    night.stays.push(@latest_stay(who))
     c = @cards.find_where(card => card.who == who and card.is_in_force()) else {
       p = @slips.find_where(slip => slip.who == who and slip.is_open) else continue
       night.out.push(who.name)
@@ -183,11 +198,12 @@ fn Trial.new() -> Trial {
     if judge.club is some(club) { db.ties.put(judge.name, Ties { belongs_to: [club.name] }) }
   }
 
-  for who in Who.all {
-    db.players.put(who.name, Player { name: who.name, number: Int(who), club: "herons" })
+  stays = Who.all.map(who => Stay { who, number: 90 + Int(who) })
+  for Stay { who, number } in stays {
+    db.players.put(who.name, Player { name: who.name, number, club: "herons" })
   }
 
-  clerk = Clerk { seats: Who.all.map(_ => Seat { club: :herons }) }
+  clerk = Clerk { seats: Who.all.map(_ => Seat { club: :herons }), stays }
   Trial { db, clerk, today: time.Date.of(2027, 3, 1) else never }
 }
 
@@ -357,13 +373,16 @@ fn Trial.end_penalty(edit self, by: Commissioner, p: Int, ended: Ended) {
 
 fn Trial.move(edit self, by: Commissioner, who: Who, team: Team) {
   (seat, seen) = (@clerk.seats[Int(who)], Seen.of(players.shown(@db, who.name)))
+  number = @clerk.unworn_number()
   is_saved = @send(
     by.name,
     :commissioner,
-    (db, tx) => players.move(edit db, edit tx, seen, team.name, Int(who)),
+    (db, tx) => players.move(edit db, edit tx, seen, team.name, number),
   )
   expect is_saved == (seat != Seat { club: team } and by.club != team and by.club != seat.club)
-  if is_saved { @clerk.seats[Int(who)] = Seat { club: team } }
+  if not is_saved { return }
+  @clerk.seats[Int(who)] = Seat { club: team }
+  @clerk.stays.push(Stay { who, number })
 }
 
 fn Trial.release(edit self, who: Who) {
@@ -373,10 +392,10 @@ fn Trial.release(edit self, who: Who) {
   @clerk.seats[Int(who)].is_released = true
 }
 
-// These two are tried on a copy of the book, since the clerk keeps no names or numbers.
+// This is tried on a copy of the book, since the clerk keeps no names.
 fn Trial.enter_again(self, who: Who) {
   var trial = copy self
-  details = PlayerDetails { name: who.name.upper_ascii(), number: 50 }
+  details = PlayerDetails { name: who.name.upper_ascii(), number: 0 }
   is_saved = trial.send("admin", :admin, (db, tx) => {
     _ = players.add(edit db, edit tx, "otters", details)
   })
@@ -384,16 +403,24 @@ fn Trial.enter_again(self, who: Who) {
   expect is_saved == (@clerk.availability(who) is :may_play)
 }
 
-fn Trial.renumber(self, by: Commissioner, who: Who) {
-  var trial = copy self
-  was = PlayerDetails { name: who.name, number: Int(who) }
-  change = Edit.of(was, PlayerDetails { ..was, number: 50 })
-  is_saved = trial.send(by.name, :commissioner, (db, tx) => {
+fn Trial.renumber(edit self, by: Commissioner, who: Who) {
+  (stay, number) = (@clerk.latest_stay(who), @clerk.unworn_number())
+  was = PlayerDetails { name: who.name, number: players.saved(@db, who.name).number }
+  change = Edit.of(was, PlayerDetails { ..was, number })
+  is_saved = @send(by.name, :commissioner, (db, tx) => {
     _ = players.update(edit db, edit tx, who.name, change)
   })
 
   expect is_saved
     == (by.club != @clerk.seats[Int(who)].club or @clerk.availability(who) is :may_play)
+  if not is_saved { return }
+
+  // A released player's last stay is over.
+  if @clerk.seats[Int(who)].is_released {
+    @clerk.stays.push(Stay { who, number })
+  } else {
+    @clerk.stays[stay].number = number
+  }
 }
 
 fn Trial.hold(edit self, by: Commissioner, idle: Team, status: GameStatus, dressed: Who? = none) {
@@ -509,12 +536,20 @@ fn Trial.shown_as_out(self, book: State, game: Text) -> List<Text> {
   out.map(it => copy it.player.id).sorted()
 }
 
-// Nothing that has happened since changes a night's sheet.
+// Nothing that has happened since changes a night's sheet, but a new number in the same stay.
 fn Trial.check_sheet(self, night: Night) {
   Sheet { sides, noted, .. } = sheets.one(backend.fake_user("referee"), @db, @now(), night.game)
   flagged = sides.flat_map(side => copy side.flagged)
   listed = sides.flat_map(side => copy side.cleared) + flagged.map(it => copy it.player)
   expect listed.map(player => copy player.id).sorted() == night.listed
+  expect listed.sorted_by(player => copy player.id).map(player => player.number)
+    == night.stays.map(stay => @clerk.stays[stay].number)
+  for side in sides {
+    for numbers in [side.cleared.map(it => it.number), side.flagged.map(it => it.player.number)] {
+      expect numbers == numbers.sorted()
+    }
+  }
+
   expect @shown_as_out(@db, night.game) == night.out
   expect noted == night.noted
 }

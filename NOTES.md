@@ -78,6 +78,7 @@ For these rules, a player with an open penalty has games left, and its games hav
 - No club is added or renamed under the name of another.
 - Capitals, spaces and characters that don't show make no difference to whether two names are the same.
 - No commissioner changes the name or number of their own club's player while that player has games left.
+- A move never changes a number on an earlier sheet.
 - Only an admin says who belongs to which club.
 - Every change to a case, a penalty, a game, a note, a player or someone's clubs is logged, without anything from a file.
 
@@ -101,6 +102,7 @@ For these rules, a player with an open penalty has games left, and its games hav
 - A coach may withdraw an appeal at any time before it's decided. That uses up the suspension's one appeal.
 - The commissioner who made a ruling can rescind it, as for a mistake, unless it has been appealed.
 - A suspension follows a player to a new club, whose games count from the moment of the move. No games count while a player is released, and their last club still handles their cases.
+- A sheet gives the last number that the player had in that stay with the club, so a correction reaches back to the stay's earlier sheets. A move or a release ends a stay.
 - A commissioner may release their own club's player, which isn't a move. Someone else has to bring the player back, or move them on.
 - A player who is added counts as having been with that club all along, so they're on its earlier sheets, and a ruling can name one of those games.
 - A postponed game stays in the schedule as postponed. Its make-up is a new game, which counts when it's played.

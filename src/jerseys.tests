@@ -1,11 +1,18 @@
 // A sheet is the record of that night's roster, so it keeps the numbers that were worn.
+import calls { Seen }
 import test_tabs { BrowserTab, css }
+import server/backend
 import server/scenarios
-import ./fixture { march, wait_until }
+import ./fixture { march, try_change, wait_until }
+import ./league { Game, Player, Spell }
 import ./main { play }
 import ./note_screens { sheet_for }
 import ./notes { sam_given }
+import ./players
 import ./players { seen_player }
+import ./sheets
+import ./standings
+import ./state { State, now, small_league }
 import ./weekend { Weekend }
 
 with scenarios, test_tabs
@@ -55,4 +62,38 @@ test "a release ends a stay too, and the sheet stays in the order of the numbers
     expect tab.texts(css(".cleared span")) == ["4", "9"]
     expect tab.texts(css(".cleared a")) == ["Eli", "Sam Hill"]
   })
+}
+
+// Eli's number on that game's sheet, and how many games each of his cases has served.
+fn number_and_counts(book: State, game: Text) -> (Int, List<Int>) {
+  user = backend.fake_user("ray")
+  herons = copy sheets.one(user, book, now, game).sides[1]
+  ledgers = copy standings.player(user, book, now, "eli").standing.ledgers
+  (herons.flagged[0].player.number, ledgers.map(ledger => ledger.case.progress.served))
+}
+
+test "where an older book didn't save the number, the current one does, and the next move leaves it" {
+  var book = small_league()
+  friday = Game {
+    home: "herons",
+    away: "otters",
+    starts: now - 48h,
+    arena: "The rink",
+    status: :played,
+  }
+
+  book.games.put("friday", friday)
+  spell = Spell { club: "herons", until: now - 24h }
+  book.players.put("eli", Player { name: "Eli", number: 4, club: "snipes", earlier: [spell] })
+  expect number_and_counts(book, "friday") == (4, [1, 0])
+
+  seen = Seen.of(players.shown(book, "eli"))
+  expect try_change(
+    edit book,
+    "ann",
+    :admin,
+    now,
+    (db, tx) => players.move(edit db, edit tx, seen, "otters", 12),
+  )
+  expect number_and_counts(book, "friday") == (4, [1, 0])
 }

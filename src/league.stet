@@ -20,7 +20,8 @@ pub ClubIndexes is store.Indexes<Text, Club> {
 pub type JerseyNumber = Int where 0 <= it <= 99, "Choose a number from 0 to 99."
 
 // A time that a player spent on one roster, or on none. It began when the one before it ended.
-pub data Spell { club: Text?, until: Moment }
+// `number` is the one that they had at its end, which an older book didn't save.
+pub data Spell { club: Text?, until: Moment, number: JerseyNumber? = none }
 
 // A released player keeps their last club, which still handles their cases.
 pub data Player {
@@ -44,6 +45,12 @@ pub fn Player.roster_at(self, at: Moment) -> Text? {
   } else {
     @roster()
   }
+}
+
+// The last number that they had in that spell. If that wasn't saved, the next one that was stands
+// in, so that a move doesn't change it.
+pub fn Player.number_at(self, at: Moment) -> JerseyNumber {
+  @earlier.first_where(spell => at < spell.until and spell.number is not none)?.number else @number
 }
 
 // What the claims go by. A spell covers the moment that it began, and not the one that it ended.

@@ -49,7 +49,7 @@ pub fn roster_at(db: State, club_id: Text, at: Moment) -> List<Text> {
     if row.1.was_with(club_id, at) { listed.has(row) }
   }
 
-  sorted = listed.sorted_by(((_, player)) => player.number)
+  sorted = listed.sorted_by(((_, player)) => player.number_at(at))
   ids = sorted.map(((id, _)) => copy id)
   prove every row in db.players.entries() {
     if row.1.was_with(club_id, at) { ids.has(row.0) }
@@ -132,7 +132,7 @@ export mutation release(edit db: State, edit tx: Tx, seen: Seen<ShownPlayer>) {
 }
 
 fn spells_until(player: Player, now: Moment) -> List<Spell> {
-  player.earlier + [Spell { club: player.roster(), until: now }]
+  player.earlier + [Spell { club: player.roster(), until: now, number: player.number }]
 }
 
 // A second entry would give a suspended player a clean record.

@@ -44,17 +44,25 @@ pub fn officers_keep_rosters(before: State, after: State, tx: Tx) -> Bool {
   })
 }
 
-// Which games counted depends on where a player was, so a move can't change that.
+// The counts and the sheets depend on where a player was and what they wore, so a move can't change
+// either.
 fn keeps_past(old_player: Player?, player: Player, now: Moment) -> Bool {
   was = old_player else return true
   if player.roster() == was.roster() { return player.earlier == was.earlier }
-  player.earlier == was.earlier + [Spell { club: was.roster(), until: now }]
+  player.earlier == was.earlier + [Spell { club: was.roster(), until: now, number: was.number }]
 }
 
 // Whatever that rule lets through, a player's earlier games are still theirs, and no others.
 pub proof fn moves_leave_earlier_games(was: Player, player: Player, now: Moment, game: Game) {
   claim if keeps_past(was, player, now) and game.starts < now {
     player.had_game(game) == was.had_game(game)
+  }
+}
+
+// And no move or release changes their number on an earlier sheet.
+pub proof fn moves_leave_earlier_numbers(was: Player, player: Player, now: Moment, game: Game) {
+  claim if keeps_past(was, player, now) and player.roster() != was.roster() and game.starts < now {
+    player.number_at(game.starts) == was.number_at(game.starts)
   }
 }
 

@@ -54,10 +54,12 @@ fn side(db: State, club_id: Text, game_id: Text, starts: Moment) -> Side {
 
     // Those who are flagged are as rightly placed as those who are cleared.
     invariant every it in found.flagged { is_true_flag(db, it.player.id, game_id, starts, it.flag) }
+    invariant has_true_numbers(db, found, starts)
     invariant every other: Text { names(found, other) == roster[..done].has(other) }
 
-    // They wore this club's colors that night, wherever they've gone since.
-    player = ShownPlayer { ..players.shown(db, id), club: found.club }
+    // They wore this club's colors and that number, wherever they've gone since.
+    number = players.saved(db, id).number_at(starts)
+    player = ShownPlayer { ..players.shown(db, id), club: found.club, number }
     if flag_of(db, id, game_id, starts) is some(flag) {
       found.flagged.push(Flagged { player, flag, offence: offence_behind(db, flag) })
     } else {
@@ -182,16 +184,27 @@ spec fn is_true_sheet(db: State, shown: Sheet) -> Bool {
     and every listed in shown.sides { is_true_side(db, listed, shown.game.id, game.starts) }
 }
 
-// It lists just those who were with the club then, each with the right flag or with none.
+// It lists just those who were with the club then, each with their number, and the right flag or
+// none.
 spec fn is_true_side(db: State, listed: Side, game_id: Text, starts: Moment) -> Bool {
   opaque
 
   (every player in listed.cleared { is_true_flag(db, player.id, game_id, starts, none) })
     and (every it in listed.flagged { is_true_flag(db, it.player.id, game_id, starts, it.flag) })
+    and has_true_numbers(db, listed, starts)
     and every id: Text {
       names(listed, id)
         == (db.players.row(id) is some(player) and player.was_with(listed.club.id, starts))
     }
+}
+
+spec fn has_true_numbers(db: State, listed: Side, starts: Moment) -> Bool {
+  (every player in listed.cleared { is_numbered_as_of(db, player, starts) })
+    and every it in listed.flagged { is_numbered_as_of(db, it.player, starts) }
+}
+
+spec fn is_numbered_as_of(db: State, shown: ShownPlayer, starts: Moment) -> Bool {
+  db.players.row(shown.id) is some(player) and shown.number == player.number_at(starts)
 }
 
 spec fn names(listed: Side, id: Text) -> Bool {

@@ -91,8 +91,13 @@ test "no club is added or renamed under the name of another" {
 }
 
 test "only a commissioner or an admin keeps the rosters, and no move is backdated" {
-  moved = Player { ..eli, club: "otters", earlier: [Spell { club: "herons", until: now }] }
-  backdated = Player { ..moved, earlier: [Spell { club: "herons", until: earlier }] }
+  moved = Player {
+    ..eli,
+    club: "otters",
+    earlier: [Spell { club: "herons", until: now, number: 9 }],
+  }
+
+  backdated = Player { ..moved, earlier: [Spell { club: "herons", until: earlier, number: 9 }] }
   expect is_allowed("ann", each(Role.commissioner, :admin), db => db.players.put("eli", moved))
   expect not is_allowed("ann", :member, db => db.players.put("eli", moved))
   expect not is_allowed("ann", :admin, db => db.players.put("eli", backdated))
@@ -104,8 +109,19 @@ test "only a commissioner or an admin keeps the rosters, and no move is backdate
   expect not is_allowed("ann", :admin, db => db.players.remove("eli"))
 }
 
+test "a move saves the number that the player had until then" {
+  spell = Spell { club: "herons", until: now, number: each(some(9), some(4), none) }
+  moved = Player { ..eli, club: "otters", number: 4, earlier: [spell] }
+  expect is_allowed("ann", :admin, db => db.players.put("eli", moved)) == (spell.number == 9)
+}
+
 test "no commissioner moves a player to or from their own club" {
-  moved = Player { ..eli, club: "otters", earlier: [Spell { club: "herons", until: now }] }
+  moved = Player {
+    ..eli,
+    club: "otters",
+    earlier: [Spell { club: "herons", until: now, number: 9 }],
+  }
+
   expect not is_allowed(each("cora", "otter"), :commissioner, db => db.players.put("eli", moved))
 }
 
@@ -117,7 +133,7 @@ test "no commissioner brings a released player back to their own club" {
     earlier: [Spell { club: "herons", until: earlier }],
   }
 
-  back = Player { ..eli, earlier: released.earlier + [Spell { club: none, until: now }] }
+  back = Player { ..eli, earlier: released.earlier + [Spell { club: none, until: now, number: 9 }] }
   before.players.put("eli", released)
   before.ties.put("hank", Ties { belongs_to: ["herons"] })
   user_id = each("cora", "hank", "otter", "rita")

@@ -105,7 +105,8 @@ fn note_warning(used_up: [ShownGame]) -> Text {
     ("could", "once it's marked as played")
   }
 
-  "This {verb} count as sat out in its place:{listed}\n\nIf they took the floor then too, you can note that game {when}."
+  subject = if used_up.size == 1 { "This" } else { "Any of these" }
+  "{subject} {verb} count as sat out in its place:{listed}\n\nIf they took the floor then too, you can note that game {when}."
 }
 
 fn section_for(flag: Flag) -> Literal {

@@ -72,7 +72,9 @@ pub fn unmarked(db: State, now: Moment) -> List<Text> {
 }
 
 pub fn under_way(db: State, now: Moment) -> List<Text> {
-  claim every id: Text { result.has(id) == (db.games.row(id) is some(game) and game.is_under_way(now)) }
+  claim every id: Text {
+    result.has(id) == (db.games.row(id) is some(game) and game.is_under_way(now))
+  }
 
   unmarked(db, now).filter(id => db.games.get(id) is some(game) and game.is_under_way(now))
 }

@@ -139,7 +139,9 @@ fn spells_until(player: Player, now: Moment) -> List<Spell> {
 fn check_name(db: State, player_id: Str, name: Str) {
   claim if succeeds {
     every (id, other) in db.players.entries() {
-      id == player_id or not is_same_name(other.name, name) or not record.of(db, id).has_games_left()
+      id == player_id
+        or not is_same_name(other.name, name)
+        or not record.of(db, id).has_games_left()
     }
   }
 

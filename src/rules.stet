@@ -31,9 +31,9 @@ pub fn clubs_have_their_own_names(before: State, after: State) -> Bool {
   after.clubs.all_changes(before.clubs, (id, old_club, new_club) => {
     club = new_club else return true
     (old_club is some(was) and unicode.name_key(was.name) == unicode.name_key(club.name))
-      or after.clubs.all().to_list().all(((other_id, other)) => {
-        other_id == id or not is_same_name(other.name, club.name)
-      })
+      or after.clubs.all()
+        .to_list()
+        .all(((other_id, other)) => { other_id == id or not is_same_name(other.name, club.name) })
   })
 }
 

@@ -29,8 +29,12 @@ view TonightScreen(date: time.Date? = none) at "/" in Shell {
   live earlier = @unmarked.filter(game => game.slot.date < @night.today)
 
   // While one of yesterday's games is under way, only the board that shows it is Tonight.
-  live is_tonight =
-    if @earlier.any(game => game.is_under_way) { date is none } else { @night.date == @night.today }
+  live is_tonight = if @earlier.any(game => game.is_under_way) {
+    date is none
+  } else {
+    @night.date == @night.today
+  }
+
   live day = if @is_tonight { @night.today } else { @night.date }
   live heading = title_of(@is_tonight, is_chosen: date is not none)
 
@@ -138,8 +142,11 @@ view Reminders(overdue: Int, to_hear: List<Int>, to_decide: List<Int>) {
 // `day` is the date that heads the board.
 view GameCard(sheet: Sheet, day: time.Date, may_mark: Bool) {
   live game = sheet.game
-  live starts =
-    if @game.slot.date == day { locale.time(@game.slot.time) } else { dates.day_and_time(@game.slot) }
+  live starts = if @game.slot.date == day {
+    locale.time(@game.slot.time)
+  } else {
+    dates.day_and_time(@game.slot)
+  }
 
   <article class="card game-card">
     <header>

@@ -86,7 +86,7 @@ For these rules, a player with an open penalty has games left, and its games hav
 - Every date and time is Eastern Time, wherever the reader is.
 - A game goes by the time that it was set to begin, and not by when it was marked. Whatever was reported, ruled, appealed or decided at or before that time applies to it.
 - A game is under way from its set time until it's marked, or for three hours at most.
-- A game from the day before that's still under way comes first on Tonight, with its date and the words "Still under way". Until it's over, no board counts it among the earlier games that aren't marked yet. If today has no games, the next game night's follow it, each with its date.
+- A game from the day before that's still under way comes first on Tonight, with its date and the words "Still under way". Until it's over, no board counts it among the earlier games that aren't marked yet. If today has no games, those of the next game night follow it, each with its date.
 - The board for a chosen date has just that date's games. While a game from the day before is under way, today's is headed "Game night", and "Now" leads to Tonight.
 - A player stays out until the games that they sat out are marked as played. The board says when that's all that holds them.
 - A player's suspensions are served one after another, oldest first.

@@ -1,5 +1,7 @@
 # Reviews
 
+Each review describes the book as it was then. The three bugs below have since been fixed, and so have gaps 1 and 15.
+
 ## January 9, 2027, at c00db84
 
 I found three bugs, in names and in what the board and the sheets show. I found no miscount of games, lost data, panic or leak of a file.

@@ -60,6 +60,8 @@ fn save(edit db: State, id: Str, details: ClubDetails) {
   check_name(db, id, name)
   spec before = db
   db.clubs.put(id, Club { name, arena, color })
+
+  // The rule on clubs' names needs this: the others are still as `check_name` saw them.
   prove every (other_id, other) in db.clubs.entries() {
     other_id == id or before.clubs.entries().has((other_id, other))
   }

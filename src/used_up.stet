@@ -12,6 +12,10 @@ pub fn games_of(before: State, after: State, player_id: Text, now: Moment) -> Li
 
   (was, history) = (record.of(before, player_id), record.of(after, player_id))
   (counted, recounted) = (was.counted_games(), history.counted_games())
+  prove every id: Text {
+    if is_used_up(before, after, player_id, id, now) { history.game_ids.has(id) }
+  }
+
   history.game_ids.filter(id => {
     (recounted.has(id) and not counted.has(id))
       or (awaits_mark(after, id, now) and is_out(history, id) and not is_out(was, id))

@@ -10,10 +10,9 @@ import ./games { GameVersion }
 import ./main { play }
 import ./people { Invitation, TiesDetails, invited }
 import ./players { add_player }
-import ./reporting { ReportDetails }
-import ./rulings { RulingDetails, at_stage, hand_down, slashing }
+import ./reporting { ReportDetails, withdraw_as }
+import ./rulings { RulingDetails, at_stage, dismiss_as, hand_down, rule_as, slashing, while_open }
 import ./scheduling
-import ./weekend { dismiss_as, rule_as, while_open, withdraw_as }
 import ./notes
 
 // The whole league shares one book, so this is about roles. It finds each export by itself, and

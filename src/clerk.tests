@@ -20,13 +20,12 @@ import ./reporting
 import ./reporting { ReportDetails }
 import ./roles { Role }
 import ./rulings
-import ./rulings { Accused, RulingDetails, at_stage }
+import ./rulings { Accused, RulingDetails, at_stage, while_open }
 import ./scheduling
 import ./sheets
 import ./sheets { Sheet }
 import ./standings
 import ./state { State }
-import ./weekend { while_open }
 
 type Team = herons | otters | snipes
 type Who = eli | sam

@@ -6,9 +6,9 @@ import ./fixture { march, wait_until }
 import ./league { GameStatus }
 import ./main { play }
 import ./record { Flag, Progress }
-import ./rulings { hand_down, slashing }
+import ./rulings { dismiss_as, hand_down, rule_as, slashing }
 import ./scheduling
-import ./weekend { Weekend, dismiss_as, friday_night, rule_as }
+import ./weekend { Weekend, friday_night }
 
 with scenarios
 
@@ -29,7 +29,7 @@ test "a weekend on the bench counts toward Monday's suspension" {
     expect league.verdicts(number) == [(6, :counted(1)), (7, :counted(2)), (12, :will_count)]
     expect league.progress(number) == Progress { status: :serving, length: 3, served: 2, left: 1 }
     expect weekend.standing().back_for?.id == weekend.game(13)
-    expect weekend.flag(weekend.game(7))
+    expect league.flag(weekend.sam, weekend.game(7))
       == Flag { clearance: :sits_out, number, place: 2, length: 3 }
 
     // As with any case, games that were served stay with it.

@@ -14,9 +14,10 @@ import ./log { LogPage }
 import ./penalties { PenaltySummary }
 import ./people { TiesDetails, invited }
 import ./players { PlayerDetails, ShownPlayer, add_player, seen_player }
-import ./record { Progress, Verdict }
+import ./record { Flag, Progress, Verdict }
 import ./roles { Role }
 import ./scheduling
+import ./sheets
 import ./state { State }
 
 // Rita and Noah are commissioners with no club, and Hank is one who belongs to the Herons. Cora
@@ -120,6 +121,22 @@ pub fn League.verdicts(self, number: Int) -> List<(Int, Verdict)> {
 
 pub fn League.progress(self, number: Int) -> Progress {
   copy @cora.send(Server.cases.one(number)).ledger.case.progress
+}
+
+// How a player stands on a game's sheet, or none if they're simply cleared. Each side has to list
+// just its club's roster, so this isn't for a game from before a move.
+pub fn League.flag(self, player_id: Str, game: Str) -> Flag? {
+  (sides, everyone) = (@cora.send(Server.sheets.one(game)).sides, @cora.send(Server.players.list()))
+  for side in sides {
+    listed = side.cleared.map(it => copy it.id) + side.flagged.map(it => copy it.player.id)
+    roster = everyone.filter(it => it.club.id == side.club.id and not it.is_released)
+    expect listed.sorted() == roster.map(it => copy it.id).sorted()
+  }
+
+  flag =
+    sides.flat_map(side => copy side.flagged).first_where(it => it.player.id == player_id)?.flag
+  expect (flag is none) == sides.any(side => side.cleared.any(player => player.id == player_id))
+  flag
 }
 
 // Schedules a game, waits until it's over and marks it as played.

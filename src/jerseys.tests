@@ -6,22 +6,14 @@ import server/scenarios
 import ./fixture { march, try_change, wait_until }
 import ./league { Game, Player, Spell }
 import ./main { play }
-import ./note_screens { sheet_for }
-import ./notes { sam_given }
 import ./players
 import ./players { seen_player }
 import ./sheets
 import ./standings
 import ./state { State, now, small_league }
-import ./weekend { Weekend }
+import ./weekend { sam_given }
 
 with scenarios, test_tabs
-
-fn move_sam(weekend: Weekend, day: Int, club: Text, number: Int) {
-  wait_until(march(day, hour: 10))
-  admin = copy weekend.league.admin
-  admin.send(Server.players.move(seen_player(admin, weekend.sam), club, number))
-}
 
 // The numbers of those who are out.
 fn out_on(tab: BrowserTab, page: Str) -> List<Text> {
@@ -32,15 +24,17 @@ fn out_on(tab: BrowserTab, page: Str) -> List<Text> {
 test "a sheet gives the last number that the player had in that stay with the club" {
   play(() => {
     weekend = sam_given(2)
-    (league, friday, sunday) = (weekend.league, sheet_for(weekend, 5), sheet_for(weekend, 7))
+    (league, friday, sunday) = (weekend.league, weekend.sheet_page(5), weekend.sheet_page(7))
     weekend.play([5])
-    move_sam(weekend, 6, league.snipes, 4)
+    wait_until(march(6, hour: 10))
+    weekend.move_sam(league.snipes, number: 4)
     tab = weekend.ray.open_tab("/players/{weekend.sam}")
     expect tab.texts(css(".masthead .jersey")) == ["4"]
     expect out_on(tab, friday) == ["9"] and tab.texts(css(".cleared span")) == ["4"]
     expect out_on(tab, "/?date=2027-03-05") == ["9"]
 
-    move_sam(weekend, 7, league.herons, 12)
+    wait_until(march(7, hour: 10))
+    weekend.move_sam(league.herons, number: 12)
     expect out_on(tab, friday) == ["9"] and out_on(tab, sunday) == ["12"]
     tab.close()
     wait_until(march(8))
@@ -57,8 +51,12 @@ test "a release ends a stay too, and the sheet stays in the order of the numbers
     weekend.play([5, 6])
     admin.send(Server.players.release(seen_player(admin, weekend.sam)))
     league.edit_player(admin, weekend.sam, "Sam Hill", 1)
-    if each(false, true) { move_sam(weekend, 7, league.herons, 2) }
-    tab = weekend.ray.open_tab(sheet_for(weekend, 6))
+    if each(false, true) {
+      wait_until(march(7, hour: 10))
+      weekend.move_sam(league.herons, number: 2)
+    }
+
+    tab = weekend.ray.open_tab(weekend.sheet_page(6))
     expect tab.texts(css(".cleared span")) == ["4", "9"]
     expect tab.texts(css(".cleared a")) == ["Eli", "Sam Hill"]
   })

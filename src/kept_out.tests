@@ -4,10 +4,11 @@ import ./appeals { appeal_as }
 import ./fixture { march, wait_until }
 import ./main { play }
 import ./players { add_player }
-import ./rulings { hand_down, slashing }
+import ./reporting { withdraw_as }
+import ./rulings { dismiss_as, hand_down, slashing }
 import ./scheduling
 import ./standings
-import ./weekend { dismiss_as, friday_night, withdraw_as }
+import ./weekend { friday_night }
 
 with scenarios
 
@@ -32,7 +33,7 @@ test "a move doesn't lift a penalty, and nor does appealing a suspension" {
 
     weekend.move_sam(league.snipes)
     game = league.rita.send(Server.scheduling.add(league.otters, league.snipes, march(6, hour: 14)))
-    expect weekend.flag(game)?.clearance is some(:awaits_ruling)
+    expect league.flag(weekend.sam, game)?.clearance is some(:awaits_ruling)
     expect weekend.standing().availability is :awaits_ruling
   })
 }

@@ -4,8 +4,7 @@ import server/scenarios { becomes_true }
 import ./appeals { appeal_as }
 import ./fixture { march, new_league, wait_until }
 import ./main { play }
-import ./notes { sam_given }
-import ./weekend { Weekend }
+import ./weekend { Weekend, sam_given }
 
 with scenarios, test_tabs
 

@@ -1,32 +1,21 @@
-// What the pages say about notes. The ticket's cases keep their numbers.
-import test_tabs { BrowserTab, css }
+// What the pages say about notes.
+import test_tabs { css }
 import server/scenarios
 import ./appeals { appeal_as }
 import ./fixture { march, wait_until }
 import ./log { latest }
 import ./main { play }
-import ./notes { sam_given }
-import ./rulings { hand_down, slashing }
-import ./weekend { Weekend, dismiss_as, friday_night, rule_as }
+import ./pages { games_listed, note_sam, question_in, take_back_sams_note }
+import ./rulings { dismiss_as, hand_down, rule_as, slashing }
+import ./weekend { friday_night, sam_given }
 
 with scenarios, test_tabs
 
-// Each line of the page's lists of games, as in "Sat, Mar 6: Counted".
-fn games_listed(tab: BrowserTab) -> List<Text> {
-  (times, verdicts) = (tab.texts(css(".ledger small")), tab.texts(css(".verdict")))
-  List.filled_by(times.size, i => "{times[i].replace(", 7:00 PM", "")}: {verdicts[i]}")
-}
-
-pub const note_sam = "Note “Took the floor”: Sam Hill"
-const take_back_sams = "Take back the note: Sam Hill"
-
-pub fn sheet_for(weekend: Weekend, day: Int) -> Text { "/games/{weekend.game(day)}" }
-
-test "1. and 2. a noted player is still shown as out, and the sheet and the case say why" {
+test "a noted player is still shown as out, and the sheet and the case say why" {
   play(() => {
     weekend = sam_given(2)
     wait_until(march(5, hour: 22))
-    page = each("/", sheet_for(weekend, 5))
+    page = each("/", weekend.sheet_page(5))
     tab = weekend.league.rita.open_tab(page)
     expect tab.count(css(".note")) == 0
     tab.click("Mark played: Otters at Herons, Fri, Mar 5, 7:00 PM")
@@ -48,21 +37,21 @@ test "1. and 2. a noted player is still shown as out, and the sheet and the case
     tab.click("More: Otters at Herons, Fri, Mar 5, 7:00 PM")
     tab.click("Take back the mark")
     expect tab.screen().contains("Take back the note first") and not tab.is_visible("Take it back")
-    tab.click(take_back_sams)
+    tab.click(take_back_sams_note)
     expect tab.texts(css(".reason")) == ["Sat out: game 1 of 2"]
       and tab.count(css(".note .badge")) == 0
   })
 }
 
-test "4. a late note names the game that would count in its place, which can be noted in turn" {
+test "a late note names the game that would count in its place, which can be noted in turn" {
   play(() => {
     weekend = sam_given(1)
     league = weekend.league
     weekend.play([5, 6, 7])
     wait_until(march(8, hour: 10))
-    (tab, logged) = (league.rita.open_tab(sheet_for(weekend, 5)), latest(league.rita, 1))
+    (tab, logged) = (league.rita.open_tab(weekend.sheet_page(5)), latest(league.rita, 1))
     tab.click(note_sam)
-    question = tab.texts(css("dialog")).join("")
+    question = question_in(tab)
     expect question.contains("• Otters at Herons, Sat, Mar 6, 7:00 PM")
       and not question.contains("Mar 7")
     tab.click("Cancel")
@@ -71,11 +60,11 @@ test "4. a late note names the game that would count in its place, which can be 
     tab.click(note_sam)
     tab.click("Note it")
     expect league.verdicts(1) == [(5, :took_floor), (6, :counted(1))]
-    tab.visit(sheet_for(weekend, 6))
+    tab.visit(weekend.sheet_page(6))
     tab.click(note_sam)
     expect tab.has_text(css("dialog"), "• Otters at Herons, Sun, Mar 7, 7:00 PM")
     tab.click("Note it")
-    tab.visit(sheet_for(weekend, 7))
+    tab.visit(weekend.sheet_page(7))
     tab.click(note_sam)
     expect tab.count(css("dialog")) == 0 and tab.is_visible("Took the floor")
     tab.visit("/players/{weekend.sam}")
@@ -88,7 +77,7 @@ test "if another game would count by the time that the question is answered, it 
     weekend = sam_given(1)
     weekend.play([5, 7])
     weekend.league.mark(weekend.game(6), :postponed)
-    tab = weekend.league.rita.open_tab(sheet_for(weekend, 5))
+    tab = weekend.league.rita.open_tab(weekend.sheet_page(5))
     tab.click(note_sam)
     expect tab.has_text(css("dialog"), "Mar 7")
     weekend.league.mark_as(weekend.league.noah, weekend.game(6), :played)
@@ -99,7 +88,7 @@ test "if another game would count by the time that the question is answered, it 
   })
 }
 
-test "8. a note stays on the sheet of a player who turns out to have been free, until it's taken back" {
+test "a note stays on the sheet of a player who turns out to have been free, until it's taken back" {
   play(() => {
     weekend = sam_given(1)
     weekend.play([6])
@@ -109,11 +98,11 @@ test "8. a note stays on the sheet of a player who turns out to have been free, 
     expect weekend.league.verdicts(1) == [(5, :counted(1))]
     expect weekend.standing().availability is :may_play and weekend.clearance(6) is none
 
-    tab = weekend.league.rita.open_tab(sheet_for(weekend, 6))
+    tab = weekend.league.rita.open_tab(weekend.sheet_page(6))
     expect tab.texts(css(".tally")) == ["Nobody out", "Nobody out"]
     expect tab.texts(css(".cleared a")) == ["Eli", "Sam Hill"]
     expect tab.texts(css(".reason")) == ["Was free to play"] and tab.is_visible("Took the floor")
-    tab.click(take_back_sams)
+    tab.click(take_back_sams_note)
     expect tab.count(css(".flags li")) == 0
   })
 }
@@ -126,10 +115,10 @@ test "a note also stays if all that's left is a suspension that was under appeal
     weekend.play([6])
     weekend.note_that_night(6)
     league.mark(weekend.game(5), :played)
-    tab = league.rita.open_tab(sheet_for(weekend, 6))
+    tab = league.rita.open_tab(weekend.sheet_page(6))
     expect tab.texts(css(".reason")) == ["Was free to play: under appeal"]
       and tab.is_visible("Took the floor")
-    tab.click(take_back_sams)
+    tab.click(take_back_sams_note)
     expect tab.count(css(".note")) == 0
   })
 }
@@ -139,7 +128,7 @@ test "a sheet never says that a noted player sat out for a penalty" {
     weekend = friday_night()
     _ = weekend.report(5)
     weekend.play([6])
-    tab = weekend.league.rita.open_tab(sheet_for(weekend, 6))
+    tab = weekend.league.rita.open_tab(weekend.sheet_page(6))
     tab.click(note_sam)
     expect tab.texts(css(".reason")) == ["Out until a ruling"] and tab.is_visible("Took the floor")
     dismiss_as(weekend.league.rita, 1)
@@ -163,7 +152,7 @@ test "a case that was waiting its turn says which one a noted game would have se
   })
 }
 
-test "5. a penalty lists a noted game, which isn't credited to it or to its suspension" {
+test "a penalty lists a noted game, which isn't credited to it or to its suspension" {
   play(() => {
     weekend = friday_night()
     phone = weekend.ray.open_tab("/")
@@ -199,7 +188,7 @@ test "5. a penalty lists a noted game, which isn't credited to it or to its susp
   })
 }
 
-test "6. a noted game doesn't pass from a suspension to the penalty behind it" {
+test "a noted game doesn't pass from a suspension to the penalty behind it" {
   play(() => {
     weekend = friday_night()
     _ = weekend.report(5)

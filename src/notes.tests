@@ -1,4 +1,3 @@
-// The ticket's cases keep their numbers.
 import tasks
 import server/scenarios { TestClient }
 import ./account { joined }
@@ -6,26 +5,20 @@ import ./appeals { appeal_as }
 import ./fixture { march, wait_until }
 import ./log { latest }
 import ./main { play }
+import ./people { official_of }
 import ./players { add_player }
-import ./rulings { hand_down, slashing }
-import ./weekend { Weekend, friday_night, official_of, rule_as, thursday_noon }
+import ./rulings { hand_down, rule_as, slashing }
+import ./weekend { Weekend, friday_night, sam_given }
 import ./sheets
 
 with scenarios
-
-// Sam gets this many games on March 4, as case 1.
-pub fn sam_given(length: Int) -> Weekend {
-  weekend = thursday_noon()
-  _ = hand_down(weekend.league.rita, weekend.sam, slashing(length))
-  weekend
-}
 
 fn left_and_day_back(weekend: Weekend) -> (Int, Int?) {
   standing = weekend.standing()
   (standing.games_to_sit, standing.back_for.map(game => Int(game.slot.date.day)))
 }
 
-test "1. a noted game doesn't count, and later games count in its place" {
+test "a noted game doesn't count, and later games count in its place" {
   play(() => {
     weekend = sam_given(2)
     weekend.play([5])
@@ -40,7 +33,7 @@ test "1. a noted game doesn't count, and later games count in its place" {
   })
 }
 
-test "2. the game counts again once its note is taken back, and the log has both steps" {
+test "the game counts again once its note is taken back, and the log has both steps" {
   play(() => {
     weekend = sam_given(2)
     weekend.play([5])
@@ -55,7 +48,7 @@ test "2. the game counts again once its note is taken back, and the log has both
   })
 }
 
-test "3. a note changes no teammate's count" {
+test "a note changes no teammate's count" {
   play(() => {
     weekend = sam_given(1)
     league = weekend.league
@@ -70,7 +63,7 @@ test "3. a note changes no teammate's count" {
   })
 }
 
-test "7. only a commissioner notes a played game, once, for a player who was out, and its mark then stays" {
+test "only a commissioner notes a played game, once, for a player who was out, and its mark then stays" {
   play(() => {
     weekend = sam_given(1)
     (league, rita, game) = (weekend.league, copy weekend.league.rita, weekend.game(5))

@@ -1,19 +1,15 @@
 // A commissioner keeps the whole schedule, apart from what would count for their own club's player.
 import calls { Edit }
-import server/scenarios { TestClient }
+import server/scenarios
 import ./appeals { appeal_as, decide_as }
 import ./fixture { march, new_league, wait_until }
 import ./main { play }
-import ./people { TiesDetails, invited }
+import ./people { official_of }
 import ./players { add_player, seen_player }
 import ./rulings { hand_down, slashing }
 import ./scheduling
 
 with scenarios
-
-fn commissioner_of(club: Text) -> TestClient {
-  invited("olive", :commissioner, ties: TiesDetails { belongs_to: [club] }).0
-}
 
 fn left_to_another(player: Str) -> Text {
   "That would change which games have counted for {player}, of your own club, so another commissioner has to do it."
@@ -22,7 +18,7 @@ fn left_to_another(player: Str) -> Text {
 test "a commissioner can enter their own player's games, and not make them count or stop counting" {
   play(() => {
     league = new_league()
-    (hank, olive) = (copy league.hank, commissioner_of(league.otters))
+    (hank, olive) = (copy league.hank, official_of(league.otters, "olive", :commissioner))
     number = hand_down(league.rita, league.add_sam(), slashing(2))
     wait_until(march(4, hour: 12))
     [second, third] = [2, 3].map(
@@ -84,7 +80,7 @@ test "nor can they mark a former club's game for a player who has joined them, o
     expect league.refusal(() => league.mark_as(league.hank, game, :played))
       == left_to_another("Joe")
 
-    league.mark_as(commissioner_of(league.snipes), game, :played)
+    league.mark_as(official_of(league.snipes, "olive", :commissioner), game, :played)
     expect league.verdicts(number) == [(2, :counted(1))]
   })
 }

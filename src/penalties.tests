@@ -5,10 +5,11 @@ import ./cases
 import ./fixture { march, wait_until }
 import ./log { latest }
 import ./main { play }
-import ./people { TiesDetails, id_of, invited }
+import ./people { TiesDetails, id_of, invited, official_of }
 import ./reporting
+import ./rulings { dismiss_as, rule_as }
 import ./scheduling
-import ./weekend { dismiss_as, friday_night, official_of, rays_account, rule_as }
+import ./weekend { friday_night, rays_account }
 
 with scenarios
 

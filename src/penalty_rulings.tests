@@ -6,9 +6,11 @@ import ./cases
 import ./log { latest }
 import ./main { play }
 import ./people
+import ./people { official_of }
 import ./reporting
-import ./rulings { at_stage, hand_down, slashing }
-import ./weekend { dismiss_as, friday_night, official_of, rule_as, while_open, withdraw_as }
+import ./reporting { withdraw_as }
+import ./rulings { at_stage, dismiss_as, hand_down, rule_as, slashing, while_open }
+import ./weekend { friday_night }
 
 with scenarios
 

@@ -4,8 +4,10 @@ import server/scenarios { becomes_true }
 import ./account { joined }
 import ./fixture { march, wait_until }
 import ./main { play }
-import ./people { TiesDetails, id_of }
-import ./weekend { friday_night, official_of, rays_account, rule_as, withdraw_as }
+import ./people { TiesDetails, id_of, official_of }
+import ./reporting { withdraw_as }
+import ./rulings { rule_as }
+import ./weekend { friday_night, rays_account }
 
 with scenarios, test_tabs
 

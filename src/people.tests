@@ -21,6 +21,11 @@ pub fn invited(
   (signed_in(login), id_of(admin, login))
 }
 
+// Someone who belongs to this club.
+pub fn official_of(club: Text, name: Str, role: Role) -> TestClient {
+  invited(name, role, ties: TiesDetails { belongs_to: [club] }).0
+}
+
 pub fn id_of(staff: TestClient, name: Str) -> Text {
   everyone = staff.send(Server.people.list())
   copy (everyone.first_where(it => it.email == "{name}@example.com") else panic("not listed")).id

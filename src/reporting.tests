@@ -1,17 +1,21 @@
 import calls { Edit }
 import tasks
-import server/scenarios
+import server/scenarios { TestClient }
 import ./account { joined }
 import ./fixture { march }
 import ./log { latest }
 import ./main { play }
-import ./people { invited }
+import ./people { invited, official_of }
 import ./players { add_player }
-import ./rulings { at_stage, hand_down, slashing }
+import ./rulings { at_stage, dismiss_as, hand_down, slashing, while_open }
 import ./scheduling
-import ./weekend { dismiss_as, friday_night, official_of, withdraw_as }
+import ./weekend { friday_night }
 
 with scenarios
+
+pub fn withdraw_as(referee: TestClient, number: Int) {
+  referee.send(Server.reporting.withdraw(while_open(number)))
+}
 
 expect Account.of(" \n") is none and Account.of("é".repeat(5_001)) is none
 expect Account.of("é".repeat(5_000)) is not none

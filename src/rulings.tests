@@ -23,6 +23,21 @@ pub fn at_stage(number: Int, stage: discipline.Stage) -> Seen<CaseVersion> {
   Seen.of(CaseVersion { number, stage })
 }
 
+pub fn while_open(number: Int) -> Seen<PenaltyVersion> {
+  Seen.of(PenaltyVersion { number, is_open: true })
+}
+
+// Suspends the player for a penalty, and returns the new case's number.
+pub fn rule_as(commissioner: TestClient, number: Int, length: Int) -> Int {
+  commissioner.send(
+    Server.rulings.suspend_for_penalty(while_open(number), "Slashing", length, "It was deliberate.")
+  )
+}
+
+pub fn dismiss_as(commissioner: TestClient, number: Int) {
+  commissioner.send(Server.rulings.dismiss(while_open(number), "The video shows a slip."))
+}
+
 test "a commissioner can't suspend their own club's player, or its opponent in a game" {
   play(() => {
     league = new_league()

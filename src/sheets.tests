@@ -1,36 +1,28 @@
 import server/scenarios
 import ./appeals { appeal_as, decide_as }
-import ./fixture { League, march, new_league, wait_until }
+import ./fixture { march, new_league, wait_until }
 import ./main { play }
 import ./players { seen_player }
-import ./record { Clearance }
 import ./rulings { hand_down, slashing }
 
 with scenarios
-
-// How Eli stands for a game that the Herons host, or none if he's simply cleared.
-fn elis_flag(league: League, game: Str) -> Flag? {
-  herons = copy league.cora.send(Server.sheets.one(game)).sides[1]
-  expect herons.flagged.size + herons.cleared.size == 1
-  herons.flagged.first()?.flag
-}
-
-fn clearance(league: League, game: Str) -> Clearance? { elis_flag(league, game)?.clearance }
 
 test "a player isn't cleared until the games that they sat out are marked as played" {
   play(() => {
     league = new_league()
     number = hand_down(league.rita, league.eli, slashing(2))
     [first, second, third] = [1, 2, 3].map(day => league.schedule(march(day))) else never
-    expect elis_flag(league, second)
+    expect league.flag(league.eli, second)
       == Flag { clearance: :sits_out, number, place: 2, length: 2, is_forecast: true }
     wait_until(march(3, hour: 12))
     league.mark(first, :played)
-    expect clearance(league, third) is some(:awaits_marks)
+    expect league.flag(league.eli, third)?.clearance is some(:awaits_marks)
     league.mark(second, :postponed)
-    expect elis_flag(league, third) == Flag { clearance: :sits_out, number, place: 2, length: 2 }
+    expect league.flag(league.eli, third)
+      == Flag { clearance: :sits_out, number, place: 2, length: 2 }
     league.mark(second, :played)
-    expect clearance(league, third) is none and clearance(league, second) is some(:sits_out)
+    expect league.flag(league.eli, third)?.clearance is none
+      and league.flag(league.eli, second)?.clearance is some(:sits_out)
   })
 }
 
@@ -40,12 +32,13 @@ test "a player may play during an appeal, and that night's sheet stays as it was
     number = hand_down(league.rita, league.eli, slashing(2))
     (first, second) = (league.schedule(march(1)), league.schedule(march(2)))
     appeal_as(league.cora, number)
-    expect clearance(league, second) is some(:plays_on_appeal)
+    expect league.flag(league.eli, second)?.clearance is some(:plays_on_appeal)
     wait_until(march(1, hour: 22))
     league.mark(first, :played)
     decide_as(league.noah, number, :uphold)
-    expect clearance(league, first) is some(:plays_on_appeal)
-    expect elis_flag(league, second) == Flag { clearance: :sits_out, number, place: 1, length: 2 }
+    expect league.flag(league.eli, first)?.clearance is some(:plays_on_appeal)
+    expect league.flag(league.eli, second)
+      == Flag { clearance: :sits_out, number, place: 1, length: 2 }
   })
 }
 
@@ -55,7 +48,7 @@ test "appealing one suspension doesn't lift another" {
     first = hand_down(league.rita, league.eli, slashing(2))
     number = hand_down(league.rita, league.eli, slashing(1))
     appeal_as(league.cora, first)
-    expect elis_flag(league, league.schedule(march(1)))
+    expect league.flag(league.eli, league.schedule(march(1)))
       == Flag { clearance: :sits_out, number, place: 1, length: 1 }
   })
 }

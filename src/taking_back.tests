@@ -1,27 +1,17 @@
 // Taking back a mark can make a later game count, though the player was cleared for it. The
 // question that's asked first has to say so.
-import test_tabs { BrowserTab, css }
+import test_tabs
 import server/scenarios
 import ./fixture { League, march, new_league, wait_until }
 import ./league { GameStatus }
 import ./log { latest }
 import ./main { play }
+import ./pages { ask_to_take_back, game_on }
 import ./players { add_player }
 import ./rulings { hand_down, slashing }
 import ./games
 
 with scenarios, test_tabs
-
-const weekdays = ["Sun", "Mon", "Tue", "Wed", "Thu", "Fri", "Sat"]
-
-fn game_on(day: Int) -> Text { "Otters at Herons, {weekdays[day]}, Mar {day}, 7:00 PM" }
-
-// Returns the question.
-pub fn ask_to_take_back(tab: BrowserTab, day: Int) -> Text {
-  tab.click("More: {game_on(day)}")
-  tab.click("Take back the mark")
-  tab.texts(css("dialog")).join("")
-}
 
 test "the question names a game that would now count, and not one that already did" {
   play(() => {

@@ -4,10 +4,8 @@ import server/scenarios
 import ./fixture { march, wait_until }
 import ./log { latest }
 import ./main { play }
-import ./note_screens { note_sam, sheet_for }
-import ./notes { sam_given }
-import ./taking_back { ask_to_take_back }
-import ./weekend { Weekend }
+import ./pages { ask_to_take_back, note_sam, question_in }
+import ./weekend { Weekend, sam_given }
 
 with scenarios, test_tabs
 
@@ -18,12 +16,12 @@ const sunday = "Otters at Herons, Sun, Mar 7, 7:00 PM"
 fn fridays_sheet(weekend: Weekend, day: Int, hour: Int, minute: Int = 0) -> BrowserTab {
   weekend.play([5])
   wait_until(march(day, hour: hour, minute: minute))
-  weekend.league.rita.open_tab(sheet_for(weekend, 5))
+  weekend.league.rita.open_tab(weekend.sheet_page(5))
 }
 
 // What the open question lists.
 fn named(tab: BrowserTab) -> List<Text> {
-  items = tab.texts(css("dialog")).join("").split_text("• ").list()
+  items = question_in(tab).split_text("• ").list()
   items[1..].map(item => {
     game = "{item.cut_text(" PM").0} PM"
     if item.starts_with("{game} (not marked yet)") { "{game} (not marked yet)" } else { game }
@@ -42,7 +40,7 @@ test "a note names tonight's unmarked game, which can be noted in turn once it's
 
     tab.click(note_sam)
     tab.click("Note it")
-    tab.visit(sheet_for(weekend, 6))
+    tab.visit(weekend.sheet_page(6))
     expect tab.texts(css(".reason")) == ["Sits out: game 1 of 1"]
     weekend.play([6])
     tab.click(note_sam)

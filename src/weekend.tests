@@ -1,19 +1,17 @@
-// Where the scenes about match penalties start: 9 PM on Friday, March 5, during that night's game.
-// Those about notes may start the day before.
+// The league of fixture.tests, with a referee, Sam Hill and five games on the schedule. It's for
+// any scene that needs those, and starts at `thursday_noon()`, `sam_given(n)` or `friday_night()`.
 import calls { Seen }
 import server/scenarios { TestClient }
 import ./fixture { League, march, new_league, wait_until }
 import ./games { GameVersion }
 import ./notes
-import ./penalties { PenaltyVersion }
-import ./people { TiesDetails, invited }
+import ./people { invited }
 import ./players { seen_player }
-import ./record { Clearance, Flag }
+import ./record { Clearance }
 import ./reporting { ReportDetails }
-import ./roles { Role }
-import ./rulings
-import ./sheets
+import ./rulings { hand_down, slashing }
 import ./standings { Standing }
+import ./penalties
 
 pub const rays_account = "He swung his stick at the goalie's head."
 
@@ -21,6 +19,7 @@ pub const rays_account = "He swung his stick at the goalie's head."
 // Otters' visits, by their day in March.
 pub data Weekend { league: League, ray: TestClient, ray_id: Text, sam: Text, games: Map<Int, Text> }
 
+// Noon on March 4, the day before the first game.
 pub fn thursday_noon() -> Weekend {
   league = new_league()
   (ray, ray_id) = invited("ray", :referee)
@@ -30,17 +29,24 @@ pub fn thursday_noon() -> Weekend {
   Weekend { league, ray, ray_id, sam, games }
 }
 
+// 9 PM on March 5, during that night's game.
 pub fn friday_night() -> Weekend {
   weekend = thursday_noon()
   wait_until(march(5, hour: 21))
   weekend
 }
 
+// Noon on March 4, when Sam has just been given this many games, as case 1.
+pub fn sam_given(length: Int) -> Weekend {
+  weekend = thursday_noon()
+  _ = hand_down(weekend.league.rita, weekend.sam, slashing(length))
+  weekend
+}
+
 pub fn Weekend.game(self, day: Int) -> Text { copy @games.get(day) else panic("no game that day") }
 
-pub fn official_of(club: Text, name: Str, role: Role) -> TestClient {
-  invited(name, role, ties: TiesDetails { belongs_to: [club] }).0
-}
+// The address of that day's sheet.
+pub fn Weekend.sheet_page(self, day: Int) -> Text { "/games/{@game(day)}" }
 
 pub fn Weekend.incident(self, day: Int) -> ReportDetails {
   ReportDetails { game: @game(day), offence: "Intent to injure", account: rays_account }
@@ -53,27 +59,8 @@ pub fn Weekend.report_as(self, person: TestClient, day: Int) -> Int {
   person.send(Server.reporting.report(@sam, @incident(day)))
 }
 
-pub fn Weekend.move_sam(self, club: Text) {
-  @league.admin.send(Server.players.move(seen_player(@league.admin, @sam), club, 9))
-}
-
-pub fn while_open(number: Int) -> Seen<PenaltyVersion> {
-  Seen.of(PenaltyVersion { number, is_open: true })
-}
-
-// Returns the new case's number.
-pub fn rule_as(commissioner: TestClient, number: Int, length: Int) -> Int {
-  commissioner.send(
-    Server.rulings.suspend_for_penalty(while_open(number), "Slashing", length, "It was deliberate.")
-  )
-}
-
-pub fn dismiss_as(commissioner: TestClient, number: Int) {
-  commissioner.send(Server.rulings.dismiss(while_open(number), "The video shows a slip."))
-}
-
-pub fn withdraw_as(referee: TestClient, number: Int) {
-  referee.send(Server.reporting.withdraw(while_open(number)))
+pub fn Weekend.move_sam(self, club: Text, number: Int = 9) {
+  @league.admin.send(Server.players.move(seen_player(@league.admin, @sam), club, number))
 }
 
 // Marks each of these days' games as played, at 10 PM that night.
@@ -104,15 +91,8 @@ pub fn Weekend.take_back_note(self, person: TestClient, day: Int) {
 
 pub fn Weekend.standing(self) -> Standing { copy @ray.send(Server.standings.player(@sam)).standing }
 
-// How Sam stands on a game's sheet, or none if he's simply cleared.
-pub fn Weekend.flag(self, game: Str) -> Flag? {
-  sides = @ray.send(Server.sheets.one(game)).sides
-  flag = sides.flat_map(side => copy side.flagged).first_where(it => it.player.id == @sam)?.flag
-  expect (flag is none) == sides.any(side => side.cleared.any(player => player.id == @sam))
-  flag
-}
-
-pub fn Weekend.clearance(self, day: Int) -> Clearance? { @flag(@game(day))?.clearance }
+// How Sam stands on that day's sheet, or none if he's simply cleared.
+pub fn Weekend.clearance(self, day: Int) -> Clearance? { @league.flag(@sam, @game(day))?.clearance }
 
 // The days in March whose games went to this penalty.
 pub fn Weekend.sat_out(self, number: Int) -> List<Int> {

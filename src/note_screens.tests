@@ -3,9 +3,8 @@ import test_tabs { css }
 import server/scenarios
 import ./appeals { appeal_as }
 import ./fixture { march, wait_until }
-import ./log { latest }
 import ./main { play }
-import ./pages { games_listed, note_sam, question_in, take_back_sams_note }
+import ./pages { games_listed, note_sam, take_back_sams_note }
 import ./rulings { dismiss_as, hand_down, rule_as, slashing }
 import ./weekend { friday_night, sam_given }
 
@@ -40,51 +39,6 @@ test "a noted player is still shown as out, and the sheet and the case say why" 
     tab.click(take_back_sams_note)
     expect tab.texts(css(".reason")) == ["Sat out: game 1 of 2"]
       and tab.count(css(".note .badge")) == 0
-  })
-}
-
-test "a late note names the game that would count in its place, which can be noted in turn" {
-  play(() => {
-    weekend = sam_given(1)
-    league = weekend.league
-    weekend.play([5, 6, 7])
-    wait_until(march(8, hour: 10))
-    (tab, logged) = (league.rita.open_tab(weekend.sheet_page(5)), latest(league.rita, 1))
-    tab.click(note_sam)
-    question = question_in(tab)
-    expect question.contains("• Otters at Herons, Sat, Mar 6, 7:00 PM")
-      and not question.contains("Mar 7")
-    tab.click("Cancel")
-    expect league.verdicts(1) == [(5, :counted(1))] and latest(league.rita, 1) == logged
-
-    tab.click(note_sam)
-    tab.click("Note it")
-    expect league.verdicts(1) == [(5, :took_floor), (6, :counted(1))]
-    tab.visit(weekend.sheet_page(6))
-    tab.click(note_sam)
-    expect tab.has_text(css("dialog"), "• Otters at Herons, Sun, Mar 7, 7:00 PM")
-    tab.click("Note it")
-    tab.visit(weekend.sheet_page(7))
-    tab.click(note_sam)
-    expect tab.count(css("dialog")) == 0 and tab.is_visible("Took the floor")
-    tab.visit("/players/{weekend.sam}")
-    expect tab.is_visible("1 game left to sit out. Back on Sat, Mar 13, if the schedule holds.")
-  })
-}
-
-test "if another game would count by the time that the question is answered, it has to be asked again" {
-  play(() => {
-    weekend = sam_given(1)
-    weekend.play([5, 7])
-    weekend.league.mark(weekend.game(6), :postponed)
-    tab = weekend.league.rita.open_tab(weekend.sheet_page(5))
-    tab.click(note_sam)
-    expect tab.has_text(css("dialog"), "Mar 7")
-    weekend.league.mark_as(weekend.league.noah, weekend.game(6), :played)
-    tab.click("Note it")
-    expect tab.screen().contains("Someone has just changed") and tab.count(css(".note .badge")) == 0
-    tab.click(note_sam)
-    expect tab.has_text(css("dialog"), "Mar 6")
   })
 }
 

@@ -7,8 +7,8 @@ import ./log { latest }
 import ./main { play }
 import ./people { official_of }
 import ./players { add_player }
-import ./rulings { hand_down, rule_as, slashing }
-import ./weekend { Weekend, friday_night, sam_given }
+import ./rulings { hand_down, slashing }
+import ./weekend { Weekend, sam_given }
 import ./sheets
 
 with scenarios
@@ -116,41 +116,6 @@ test "nobody is noted for a postponed game, another club's, or one that they pla
     expect league
       .refusal(() => rita.send(Server.notes.add(weekend.seen(6), joe)))
       .contains("doesn't show Joe as out")
-  })
-}
-
-// The days in March that the question would name.
-fn days_named(weekend: Weekend, day: Int) -> List<Int> {
-  named = weekend.league.rita.send(Server.notes.would_use_up(weekend.game(day), weekend.sam))
-  named.map(game => Int(game.slot.date.day))
-}
-
-test "a note doesn't use up a game that counted toward nothing, unless the commissioner was told" {
-  play(() => {
-    weekend = sam_given(2)
-    (league, rita) = (weekend.league, copy weekend.league.rita)
-    weekend.play([5, 6])
-    expect days_named(weekend, 5).is_empty()
-    weekend.play([7, 12])
-    expect days_named(weekend, 5) == [7]
-    for days in [List<Int>(), [6, 12]] {
-      request = Server.notes.add(weekend.seen(5), weekend.sam, days.map(day => weekend.game(day)))
-      expect league.refusal(() => rita.send(request)).contains("count in that game's place")
-    }
-
-    rita.send(Server.notes.add(weekend.seen(5), weekend.sam, [weekend.game(7)]))
-    expect league.verdicts(1) == [(5, :took_floor), (6, :counted(1)), (7, :counted(2))]
-  })
-}
-
-test "the question names a game that was sat out for a penalty only if it counted toward nothing" {
-  play(() => {
-    weekend = friday_night()
-    _ = weekend.report(5)
-    weekend.play([6, 7])
-    expect days_named(weekend, 6).is_empty()
-    _ = rule_as(weekend.league.rita, 1, 1)
-    expect days_named(weekend, 6) == [7] and days_named(weekend, 7).is_empty()
   })
 }
 

@@ -5,7 +5,10 @@ import ./appeals { appeal_as, decide_as }
 import ./fixture { march, new_league, wait_until }
 import ./main { play }
 import ./players { add_player }
+import ./reporting
 import ./rulings { hand_down, slashing }
+import ./scheduling
+import ./weekend { sam_given, thursday_noon }
 
 with scenarios, test_tabs
 
@@ -74,5 +77,62 @@ test "a board that's left open offers Mark played once the game begins" {
     expect tab.count(css(".alert")) == 0  // Tonight's game isn't overdue.
     tab.click("Mark played: Otters at Herons, Mon, Mar 1, 7:00 PM")
     expect tab.is_visible("Played")
+  })
+}
+
+test "Tonight lists what's waiting, and tells each commissioner which of it is theirs to decide" {
+  play(() => {
+    weekend = thursday_noon()
+    league = weekend.league
+    both = [copy weekend.sam, copy league.eli]
+    numbers = both.map(player => hand_down(league.rita, player, slashing(2)))
+    for number in numbers { appeal_as(league.cora, number) }
+    wait_until(march(5, hour: 21))
+    for player in both {
+      _ = weekend.ray.send(Server.reporting.report(player, weekend.incident(5)))
+    }
+
+    to_decide = "You can rule on 2 match penalties: penalty 1, penalty 2"
+    tab = league.noah.open_tab("/")
+    expect tab.texts(css(".alert")) == [to_decide, "You can hear 2 open appeals: case 1, case 2"]
+    expect league.rita.open_tab("/").texts(css(".alert")) == [to_decide]
+    expect league.hank.open_tab("/").count(css(".alert")) == 0
+
+    expect tab.texts(css(".open-cases :is(h2, p, a, .count)")) == [
+      "Out until a ruling", "Sam Hill", "0 games sat out", "Eli", "0 games sat out",
+      "Suspended now", "Nobody.",
+      "Under appeal", "Eli", "2 games left", "Sam Hill", "2 games left",
+    ]
+    (link, page) = each(
+      (css(".alert a", text: "penalty 2"), "/penalties/2"),
+      (css(".alert a", text: "case 2"), "/cases/2"),
+      (css(".open-cases:nth-child(2) li:first-child a"), "/penalties/1"),
+      (css(".open-cases:last-child li:first-child a"), "/cases/2"),
+    )
+    tab.click(link)
+    expect tab.address() == page
+  })
+}
+
+test "a postponed game's sheet leads to its make-up, which takes its place on the board" {
+  play(() => {
+    weekend = sam_given(1)
+    (league, friday) = (weekend.league, weekend.game(5))
+    league.mark(friday, :postponed)
+    make_up = league.rita.send(Server.scheduling.add_make_up(friday, march(6, hour: 14)))
+    tab = weekend.ray.open_tab(weekend.sheet_page(5))
+    expect tab.has_text(css("main"), "This game was postponed, so it counts toward no suspension.")
+    tab.click("See its make-up")
+    expect tab.address() == "/games/{make_up}"
+
+    tab.visit("/?date=2027-03-06")
+    expect tab.texts(css(".game-card :is(.eyebrow > *, .reason)")) == [
+      "2:00 PM · Riverside",
+      "Make-up",
+      "Sits out: game 1 of 1",
+      "7:00 PM · Riverside",
+      "Scheduled",
+      "Out until earlier games are marked as played",
+    ]
   })
 }

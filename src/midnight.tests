@@ -38,6 +38,21 @@ test "Tonight keeps a game that's under way, first and with its date, for three 
   })
 }
 
+test "its card says so on Tonight, and is an ordinary card on its own date's board" {
+  play(() => {
+    weekend = sam_given(2)
+    _ = weekend.league.schedule(march(4, hour: 22))
+    wait_until(march(5, hour: 0, minute: each(5, 59)))
+    tab = weekend.league.rita.open_tab("/")
+    expect tab.texts(css(".game-card .badge")) == ["Still under way", "Scheduled"]
+    expect tab.is_visible("Mark played: Otters at Herons, Thu, Mar 4, 10:00 PM")
+
+    tab.visit("/?date=2027-03-04")
+    expect tab.texts(css("hgroup > *")) == ["Game night", "Thursday, March 4, 2027"]
+    expect tab.texts(css(".game-card .eyebrow > *")) == ["10:00 PM · Riverside", "Not marked yet"]
+  })
+}
+
 test "it goes as soon as it's marked" {
   play(() => {
     (weekend, game) = late_game()

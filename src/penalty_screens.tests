@@ -2,12 +2,14 @@ import calls { Edit }
 import test_tabs { css }
 import server/scenarios { becomes_true }
 import ./account { joined }
+import ./appeals { appeal_as }
 import ./fixture { march, wait_until }
 import ./main { play }
-import ./people { TiesDetails, id_of, official_of }
+import ./pages { games_listed }
+import ./people { Invitation, TiesDetails, id_of, invited, official_of }
 import ./reporting { withdraw_as }
-import ./rulings { rule_as }
-import ./weekend { friday_night, rays_account }
+import ./rulings { hand_down, rule_as, slashing }
+import ./weekend { friday_night, rays_account, thursday_noon }
 
 with scenarios, test_tabs
 
@@ -111,6 +113,28 @@ test "once its referee withdraws it, a ruling from a page that was opened earlie
   })
 }
 
+test "a penalty and an appeal each name the commissioners who can decide them, and can sign in" {
+  play(() => {
+    weekend = thursday_noon()
+    league = weekend.league
+    ((_, olives_id), _) = (invited("olive", :commissioner), invited("abe", :commissioner))
+    zed = Invitation { name: "zed", email: "zed@example.com", role: :commissioner }
+    league.admin.send(Server.people.invite(zed))
+    wait_until(march(5, hour: 21))
+    _ = weekend.report(5)
+    appeal_as(league.cora, hand_down(league.rita, league.eli, slashing(2, game: weekend.game(5))))
+
+    (case, penalty) = (league.cora.open_tab("/cases/1"), weekend.ray.open_tab("/penalties/1"))
+    expect case.is_visible("It can be heard by abe, noah, or olive.")
+    expect penalty.is_visible("It can be ruled on by abe, noah, olive, or rita.")
+    expect penalty.is_visible("Nobody who belongs to Herons or Otters can end this penalty.")
+
+    league.admin.send(Server.people.set_disabled(olives_id, true))
+    expect becomes_true(15s, () => case.is_visible("It can be heard by abe or noah."))
+    expect becomes_true(15s, () => penalty.is_visible("It can be ruled on by abe, noah, or rita."))
+  })
+}
+
 test "a penalty that nobody can rule on says so" {
   play(() => {
     weekend = friday_night()
@@ -187,5 +211,35 @@ test "a player whose penalty is withdrawn during a game isn't said to have been 
     expect tab.texts(css(".answer > *"))
       == ["Sitting out", "Out for the rest of this game, which began before they were cleared."]
     expect tab.is_visible("Withdrawn")
+  })
+}
+
+test "the pages follow a penalty that waits behind a suspension, and then becomes a case" {
+  play(() => {
+    weekend = friday_night()
+    (league, page) = (weekend.league, "/players/{weekend.sam}")
+    _ = weekend.report(5)
+    _ = hand_down(league.rita, weekend.sam, slashing(2))
+    earlier = weekend.ray.open_tab(page)
+    expect earlier.texts(css(".answer p"))
+      == ["2 games left to sit out. A match penalty is also waiting for a commissioner."]
+    earlier.close()
+
+    weekend.play([5, 6, 7, 12])
+    wait_until(march(13, hour: 10))
+    _ = rule_as(league.noah, 1, 3)
+    tab = weekend.ray.open_tab(page)
+    expect tab.texts(css(".answer p"))
+      == ["2 games left to sit out. Their first game back isn't scheduled yet."]
+    expect tab.is_visible("Penalty 1 · Mar 5, 2027 · Now case 2")
+
+    tab.visit("/penalties/1")
+    expect games_listed(tab) == ["Fri, Mar 12: Sat out"]
+    expect tab.texts(css(".history li"))[0].starts_with("It happened in Otters at Herons")
+    tab.visit("/cases/2")
+    expect games_listed(tab).filter(line => line.ends_with("Counted")) == ["Fri, Mar 12: Counted"]
+    expect tab.texts(css(".history li"))[0].starts_with("It happened in Otters at Herons")
+    tab.visit("/cases/1")
+    expect tab.texts(css(".history li"))[0] == "It happened away from a game."
   })
 }

@@ -9,7 +9,7 @@ import ./log { latest }
 import ./main { play }
 import ./notes
 import ./pages { ask_to_take_back, game_on, note_sam, question_in }
-import ./players { add_player }
+import ./players { add_player, seen_player }
 import ./rulings { hand_down, rule_as, slashing }
 import ./weekend { Weekend, friday_night, sam_given }
 
@@ -301,6 +301,75 @@ test "a caller who wasn't told can't use up a game, even by postponing a played 
 }
 
 // ## Before either
+
+// Sam and Joe each have one game, which March 5 has served. It's 9 PM on March 7, and neither of
+// the games since is marked.
+fn sunday_night() -> Weekend {
+  weekend = sam_given(1)
+  league = weekend.league
+  _ = hand_down(league.rita, add_player(league.admin, league.otters, "Joe", 7), slashing(1))
+  weekend.play([5])
+  wait_until(march(7, hour: 21))
+  weekend
+}
+
+// What the question before Sam's note says below its heading, and then the one before the mark is
+// taken back.
+fn warnings_on_friday(weekend: Weekend) -> (Text, Text) {
+  tab = weekend.league.rita.open_tab(weekend.sheet_page(5))
+  tab.click(note_sam)
+  before_note = tab.texts(css("dialog p")).join("")
+  tab.click("Cancel")
+  _ = ask_to_take_back(tab, 5)
+  (before_note, tab.texts(css("dialog p")).join(""))
+}
+
+const until_marked = "It won't count toward any suspension until it's marked as played again."
+
+test "both questions say that unmarked games could count, and list each player's in order" {
+  play(() => {
+    (before_note, before_mark) = warnings_on_friday(sunday_night())
+    expect before_note
+      == [
+        "Any of these could count as sat out in its place:",
+        "• {saturday} (not marked yet)",
+        "• {sunday} (not marked yet)",
+        "If they took the floor then too, you can note that game once it's marked as played.",
+      ].join(" ")
+    expect before_mark
+      == [
+        until_marked,
+        "These could count as sat out in its place, even if the player took the floor:",
+        "• Sam Hill (#9, Herons): {saturday} (not marked yet)",
+        "• Sam Hill (#9, Herons): {sunday} (not marked yet)",
+        "• Joe (#7, Otters): {saturday} (not marked yet)",
+        "• Joe (#7, Otters): {sunday} (not marked yet)",
+      ].join(" ")
+  })
+}
+
+test "both say that a played game would count, even for a player who has since been released" {
+  play(() => {
+    weekend = sunday_night()
+    league = weekend.league
+    league.mark(weekend.game(6), :played)
+    league.admin.send(Server.players.release(seen_player(league.admin, weekend.sam)))
+    (before_note, before_mark) = warnings_on_friday(weekend)
+    expect before_note
+      == [
+        "This would count as sat out in its place:",
+        "• {saturday}",
+        "If they took the floor then too, you can note that game next.",
+      ].join(" ")
+    expect before_mark
+      == [
+        until_marked,
+        "These would count as sat out in its place, even if the player took the floor:",
+        "• Sam Hill (#9, Released by Herons): {saturday}",
+        "• Joe (#7, Otters): {saturday}",
+      ].join(" ")
+  })
+}
 
 type Harmless = not_begun | postponed | out_anyway
 

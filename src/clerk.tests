@@ -26,6 +26,7 @@ import ./sheets
 import ./sheets { Sheet }
 import ./standings
 import ./state { State }
+import ./used_up
 
 type Team = herons | otters | snipes
 type Who = eli | sam
@@ -597,7 +598,7 @@ fn Trial.check_late_marks(self, book: State, warned: [(Text, Text)]) {
 }
 
 fn Trial.check_taking_back(self, id: Text, has_note: Bool) {
-  warned = scheduling.used_up_without(@db, id, @now())
+  warned = used_up.by_taking_back(@db, id, @now())
   seen = once_marked(id)
   credited = @clerk.cards.filter(card => card.counted.has(id)).map(card => card.who)
     + @clerk.slips.filter(slip => slip.is_open and slip.sat_out.has(id)).map(slip => slip.who)

@@ -41,11 +41,7 @@ export mutation add(
   log.record(edit db, edit tx, "noted that {describe(db, game, player_id)}")
   access.permit_recount(before, db, access.author(tx))
   proof keeps_other_records(before, db, game_id, player_id)
-  if not used_up.games_of(before, db, player_id, tx.now).all(id => warned.has(id)) {
-    fail calls.invalid(
-      "Someone has just changed what would count in that game's place, or a game has just begun. Make the note again to see."
-    )
-  }
+  used_up.check_note(warned, before, db, player_id, tx.now)
 }
 
 // The games that this note would use up. It's refused whenever the note would be, so that nobody is

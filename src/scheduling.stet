@@ -12,7 +12,6 @@ import ./players
 import ./players { ShownPlayer }
 import ./state { State }
 import ./used_up
-import ./used_up { is_used_up }
 
 export mutation add(edit db: State, edit tx: Tx, home: Text, away: Text, slot: Slot) -> Text {
   access.permit(tx.role, :keep_schedule)
@@ -70,7 +69,7 @@ export mutation mark(
 
   // Taking back a mark never uses up another of a player's games unless the commissioner was told.
   claim if succeeds and (old db).games.row(seen.value.id) is some(game) and game.status is :played {
-    names_all_used_up(warned, old db, db, game, tx.now)
+    used_up.names_all(warned, old db, db, game, tx.now)
   }
 
   access.permit(tx.role, :keep_schedule)
@@ -98,29 +97,13 @@ export mutation mark(
     access.permit_recount(before, db, access.author(tx))
   }
 
-  if game.status is :played { check_was_warned(warned, before, db, game, tx.now) }
+  if game.status is :played { used_up.check_taking_back(warned, before, db, game, tx.now) }
 }
 
 fn check_has_no_note(db: State, id: Str) {
   if not games.noted_players(db, id).is_empty() {
     fail calls.invalid(
       "A player is noted as having taken the floor in that game. Take back the note first."
-    )
-  }
-}
-
-fn check_was_warned(
-  warned: [(Text, Text)],
-  before: State,
-  after: State,
-  changed: Game,
-  now: Moment,
-) {
-  claim if succeeds { names_all_used_up(warned, before, after, changed, now) }
-
-  if not all_used_up(before, after, changed, now).all(it => warned.has(it)) {
-    fail calls.invalid(
-      "Someone has just changed what would count in that game's place, or a game has just begun. Take back the mark again to see."
     )
   }
 }
@@ -132,58 +115,10 @@ pub data UsedUpGame { player: ShownPlayer, game: ShownGame }
 export query would_use_up(user: User, db: State, now: Now, id: Text) -> List<UsedUpGame> {
   access.permit(user.role, :keep_schedule)
   check_has_no_note(db, id)
-  used_up_without(db, id, now).map(((player_id, game_id)) => UsedUpGame {
+  used_up.by_taking_back(db, id, now).map(((player_id, game_id)) => UsedUpGame {
     player: players.shown(db, player_id),
     game: games.shown(db, game_id, now),
   })
-}
-
-pub fn used_up_without(db: State, id: Str, now: Moment) -> List<(Text, Text)> {
-  game = games.saved(db, id)
-  if game.status is not :played { return [] }
-  var after = copy db
-
-  // allow(lost-edit): this is only to see what would count.
-  after.games.put(id, Game { ..game, status: :scheduled })
-  all_used_up(db, after, game, now)
-}
-
-// The games that are used up once this one has changed, each with the player's id first.
-fn all_used_up(before: State, after: State, changed: Game, now: Moment) -> List<(Text, Text)> {
-  claim names_all_used_up(result, before, after, changed, now)
-
-  var found = List<(Text, Text)>()
-  everyone = before.players.all().to_list()
-  for done, (player_id, player) in everyone {
-    invariant every (other_id, other) in everyone[..done] {
-      every id: Text {
-        if other.had_game(changed) and is_used_up(before, after, other_id, id, now) {
-          found.has((other_id, id))
-        }
-      }
-    }
-
-    if not player.is_due_at(changed) { continue }
-    for id in used_up.games_of(before, after, player_id, now) { found.push((player_id, id)) }
-  }
-
-  found
-}
-
-spec fn names_all_used_up(
-  named: [(Text, Text)],
-  before: State,
-  after: State,
-  changed: Game,
-  now: Moment,
-) -> Bool {
-  every (player_id, player) in before.players.entries() {
-    if player.had_game(changed) {
-      every id: Text {
-        if is_used_up(before, after, player_id, id, now) { named.has((player_id, id)) }
-      }
-    }
-  }
 }
 
 export mutation remove(edit db: State, edit tx: Tx, seen: Seen<GameVersion>) {

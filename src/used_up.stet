@@ -1,8 +1,35 @@
 // A note, or taking back a mark, gives a player a game back to serve. That can use up a later game
 // that they were cleared for and may well have played, so the commissioner has to be told first.
+//
+// The page asks `would_use_up`, in notes.stet or scheduling.stet, and puts the question. The change
+// then comes with the games that were named, as `warned`, and is refused if it uses up any other.
+import calls
+import ./games
+import ./league { Game }
 import ./record
 import ./record { Record }
 import ./state { State }
+
+fn check_was_warned<T: Equal>(warned: [T], used_up: [T], what_to_redo: Str) {
+  if not used_up.all(it => warned.has(it)) {
+    fail calls.invalid(
+      "Someone has just changed what would count in that game's place, or a game has just begun. {what_to_redo} again to see."
+    )
+  }
+}
+
+// ## One player's games, which is all that a note can use up
+
+// This takes the book as it was and as the note would leave it.
+pub fn check_note(warned: [Text], before: State, after: State, player_id: Text, now: Moment) {
+  claim if succeeds {
+    every id: Text {
+      if is_used_up(before, after, player_id, id, now) { warned.has(id) }
+    }
+  }
+
+  check_was_warned(warned, games_of(before, after, player_id, now), "Make the note")
+}
 
 // The ids of this player's games that a change uses up, in order.
 pub fn games_of(before: State, after: State, player_id: Text, now: Moment) -> List<Text> {
@@ -50,4 +77,69 @@ pub spec fn is_used_up(
       and (if was.flag_for(game_id) is some(flag) { flag.clearance is :plays_on_appeal })
       and history.flag_for(game_id) is some(new_flag)
       and new_flag.clearance is not :plays_on_appeal)
+}
+
+// ## Everyone's games, for a mark of "played" that's taken back
+// Each is a pair of ids, with the player's first.
+
+// `changed` is the game that was marked as played.
+pub fn check_taking_back(
+  warned: [(Text, Text)],
+  before: State,
+  after: State,
+  changed: Game,
+  now: Moment,
+) {
+  claim if succeeds { names_all(warned, before, after, changed, now) }
+
+  check_was_warned(warned, everyones_games(before, after, changed, now), "Take back the mark")
+}
+
+// What taking back this game's mark would use up.
+pub fn by_taking_back(db: State, id: Str, now: Moment) -> List<(Text, Text)> {
+  game = games.saved(db, id)
+  if game.status is not :played { return [] }
+  var after = copy db
+
+  // allow(lost-edit): this is only to see what would count.
+  after.games.put(id, Game { ..game, status: :scheduled })
+  everyones_games(db, after, game, now)
+}
+
+fn everyones_games(before: State, after: State, changed: Game, now: Moment) -> List<(Text, Text)> {
+  claim names_all(result, before, after, changed, now)
+
+  var found = List<(Text, Text)>()
+  everyone = before.players.all().to_list()
+  for done, (player_id, player) in everyone {
+    invariant every (other_id, other) in everyone[..done] {
+      every id: Text {
+        if other.had_game(changed) and is_used_up(before, after, other_id, id, now) {
+          found.has((other_id, id))
+        }
+      }
+    }
+
+    if not player.is_due_at(changed) { continue }
+    for id in games_of(before, after, player_id, now) { found.push((player_id, id)) }
+  }
+
+  found
+}
+
+// The list has every game that's used up, for everyone who was with either club in the changed one.
+pub spec fn names_all(
+  named: [(Text, Text)],
+  before: State,
+  after: State,
+  changed: Game,
+  now: Moment,
+) -> Bool {
+  every (player_id, player) in before.players.entries() {
+    if player.had_game(changed) {
+      every id: Text {
+        if is_used_up(before, after, player_id, id, now) { named.has((player_id, id)) }
+      }
+    }
+  }
 }

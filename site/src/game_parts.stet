@@ -6,31 +6,14 @@ import widgets/toasts
 import ../../src/games { ShownGame }
 import ../../src/league { GameStatus }
 import ../../src/scheduling
-import ../../src/scheduling { UsedUpGame }
 import ./dates
 import ./game_forms { MakeUpDialog, MoveGameDialog }
-import ./parts { MoreMenu, club_text }
+import ./parts { MoreMenu }
+import ./used_up_warnings { take_back_warning }
 
 pub fn matchup(game: ShownGame) -> Text { "{game.away.name} at {game.home.name}" }
 
 pub fn game_name(game: ShownGame) -> Text { "{matchup(game)}, {dates.day_and_time(game.slot)}" }
-
-// A game that a question says would be used up.
-pub fn used_up_name(game: ShownGame) -> Text {
-  if game.status is :played { game_name(game) } else { "{game_name(game)} (not marked yet)" }
-}
-
-fn take_back_warning(used_up: [UsedUpGame]) -> Text {
-  var warning = "It won't count toward any suspension until it's marked as played again."
-  if used_up.is_empty() { return warning }
-  verb = if used_up.all(it => it.game.status is :played) { "would" } else { "could" }
-  warning.add("\n\nThese {verb} count as sat out in its place, even if the player took the floor:")
-  for UsedUpGame { player, game } in used_up {
-    warning.add("\n• {player.name} (#{player.number}, {club_text(player)}): {used_up_name(game)}")
-  }
-
-  warning
-}
 
 pub view GameBadge(game: ShownGame) {
   match game.status {

@@ -7,8 +7,9 @@ import ../../src/notes
 import ../../src/players { ShownPlayer }
 import ../../src/record { Flag }
 import ../../src/sheets { Sheet, Side }
-import ./game_parts { game_name, used_up_name }
+import ./game_parts { game_name }
 import ./parts { Crest, Jersey }
+import ./used_up_warnings { note_warning }
 
 pub view SideSummary(side: Side, sheet: Sheet, may_mark: Bool) {
   live is_played = sheet.game.status is :played
@@ -95,18 +96,6 @@ view Note(game: ShownGame, player: ShownPlayer, is_noted: Bool, may_mark: Bool) 
       </button>
     }
   </div>
-}
-
-fn note_warning(used_up: [ShownGame]) -> Text {
-  listed = used_up.map(game => "\n• {used_up_name(game)}").join("")
-  (verb, when) = if used_up.all(game => game.status is :played) {
-    ("would", "next")
-  } else {
-    ("could", "once it's marked as played")
-  }
-
-  subject = if used_up.size == 1 { "This" } else { "Any of these" }
-  "{subject} {verb} count as sat out in its place:{listed}\n\nIf they took the floor then too, you can note that game {when}."
 }
 
 fn section_for(flag: Flag) -> Literal {

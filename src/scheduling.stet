@@ -56,8 +56,9 @@ export mutation move(edit db: State, edit tx: Tx, id: Text, change: Edit<Slot>) 
   slot
 }
 
-// Marking a game as scheduled takes back an earlier mark. `warned` is what the commissioner was
-// told it would use up, as the ids of a player and a game.
+// Marks a game as played or postponed, or with `:scheduled` as neither. Any mark that it had is
+// taken back. `warned` is what the commissioner was told that would use up, as the ids of a player
+// and a game.
 export mutation mark(
   edit db: State,
   edit tx: Tx,
@@ -75,16 +76,9 @@ export mutation mark(
   access.permit(tx.role, :keep_schedule)
   (id, game) = (seen.value.id, unchanged(db, seen))
   if status == game.status { return }
-  if status is :played and tx.now < game.starts {
-    fail calls.invalid("That game hasn't begun, so it can't be marked as played.")
-  }
+  if status is :played { check_has_begun(game, tx.now) }
+  check_can_lose_mark(db, id, game)
 
-  if games.make_up_of(db, id) is not none {
-    fail calls.invalid("That game has a make-up. Remove the make-up first.")
-  }
-
-  check_has_no_note(db, id)
-  if game.status is :postponed { check_clubs_are_free(db, id, game) }
   before = copy db
   db.games.put(id, Game { ..game, status, revision: game.revision + 1 })
   log.record(edit db, edit tx, match status {
@@ -93,11 +87,39 @@ export mutation mark(
     :scheduled => "took back the mark on {describe(db, game)}"
   })
 
-  if status is :played or game.status is :played {
-    access.permit_recount(before, db, access.author(tx))
+  // Only a played game counts, so the counts only change when one gains that mark or loses it.
+  match (game.status, status) {
+    (_, :played) => access.permit_recount(before, db, access.author(tx))
+    (:played, _) => {
+      access.permit_recount(before, db, access.author(tx))
+      used_up.check_taking_back(warned, before, db, game, tx.now)
+    }
+    else => {}
   }
+}
 
-  if game.status is :played { used_up.check_taking_back(warned, before, db, game, tx.now) }
+fn check_has_begun(game: Game, now: Moment) {
+  if now < game.starts {
+    fail calls.invalid("That game hasn't begun, so it can't be marked as played.")
+  }
+}
+
+// What can hold a game to the mark that it has now, whichever status is to replace it.
+fn check_can_lose_mark(db: State, id: Str, game: Game) {
+  match game.status {
+    :scheduled => {}
+    :played => check_has_no_note(db, id)
+    :postponed => {
+      check_has_no_make_up(db, id)
+      check_clubs_are_free(db, id, game)
+    }
+  }
+}
+
+fn check_has_no_make_up(db: State, id: Str) {
+  if games.make_up_of(db, id) is not none {
+    fail calls.invalid("That game has a make-up. Remove the make-up first.")
+  }
 }
 
 fn check_has_no_note(db: State, id: Str) {

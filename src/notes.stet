@@ -73,7 +73,7 @@ fn check_can_note(db: State, game_id: Text, player_id: Text) {
     fail calls.invalid("{name} is already noted for that game.")
   }
 
-  if record.of(db, player_id).flag_for(game_id)?.clearance is none | some(:plays_on_appeal) {
+  if not record.of(db, player_id).is_out_for(game_id) {
     fail calls.invalid("That game's sheet doesn't show {name} as out.")
   }
 }

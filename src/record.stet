@@ -179,7 +179,7 @@ pub fn Record.availability(self, now: Moment) -> Availability {
 
   if @awaits_ruling() { return :awaits_ruling }
   if counting.barring(@cases, @counted, present) is not none { return :sitting_out }
-  if @is_missing_a_game(now) { return :sitting_out }
+  if @is_on_the_bench(now) { return :sitting_out }
   if @has_games_left() { :on_appeal } else { :may_play }
 }
 
@@ -193,7 +193,7 @@ pub fn Record.has_games_left(self) -> Bool {
 }
 
 // A game goes by its face-off, so an appeal or a decision during it doesn't let them back on.
-fn Record.is_missing_a_game(self, now: Moment) -> Bool {
+fn Record.is_on_the_bench(self, now: Moment) -> Bool {
   for i, game in @games {
     is_on = game.is_under_way(now)
     if is_on and counting.barring(@cases, @counted[..i], game.starts) is not none { return true }
@@ -230,29 +230,29 @@ pub fn Record.counted_games(self) -> List<Text> {
 pub fn Record.games_sat_out(self, penalty_number: Int) -> List<Text> {
   claim @has_sat_out(penalty_number, result)
 
-  p = @penalty_numbers.find(penalty_number) else panic("that's another player's penalty")
-  var ids = List<Text>()
-  for i, id in @game_ids {
-    if @penalty_of(i) == p { ids.push(id) }
-  }
-
-  ids
+  @games_of_penalty(penalty_number, are_noted: false)
 }
 
 // The games that would have gone to this penalty but for their notes, by id, in order.
 pub fn Record.games_noted(self, penalty_number: Int) -> List<Text> {
   claim @has_noted(penalty_number, result)
 
+  @games_of_penalty(penalty_number, are_noted: true)
+}
+
+fn Record.games_of_penalty(self, penalty_number: Int, are_noted: Bool) -> List<Text> {
   p = @penalty_numbers.find(penalty_number) else panic("that's another player's penalty")
   var ids = List<Text>()
   for i, id in @game_ids {
-    if @penalty_missing(i) == p { ids.push(id) }
+    penalty = if are_noted { @penalty_but_for_note(i) } else { @penalty_of(i) }
+    if penalty == p { ids.push(id) }
   }
 
   ids
 }
 
-fn Record.penalty_missing(self, i: Size) -> Size? {
+// The penalty that this game would have gone to but for its note.
+fn Record.penalty_but_for_note(self, i: Size) -> Size? {
   proved require i < @games.size
   claim every p in 0..@penalties.size { (result == p) == @would_have_gone_to(i, p) }
 
@@ -260,6 +260,7 @@ fn Record.penalty_missing(self, i: Size) -> Size? {
   counting.receiving(@cases, @penalties, @counted[..i], @games[i].starts)
 }
 
+// The penalty that this game went to.
 fn Record.penalty_of(self, i: Size) -> Size? {
   proved require i < @games.size
   claim if result is some(p) { p < @penalties.size }
@@ -337,8 +338,8 @@ fn Record.verdict(self, c: Size, i: Size, now: Moment) -> Verdict? {
   if is_paused and game.starts > now { return none }
   if game.status is :postponed { return Verdict.postponed }
   if is_paused { return Verdict.during_appeal }
-  if @case_missing(i) is some(missing) {
-    return if missing == c { Verdict.took_floor } else { Verdict.noted_on(@numbers[missing]) }
+  if @case_but_for_note(i) is some(noted_case) {
+    return if noted_case == c { Verdict.took_floor } else { Verdict.noted_on(@numbers[noted_case]) }
   }
 
   served = tally[i] else panic("a case is in force")
@@ -347,7 +348,7 @@ fn Record.verdict(self, c: Size, i: Size, now: Moment) -> Verdict? {
 }
 
 // The case that this game would have served but for its note.
-fn Record.case_missing(self, i: Size) -> Size? {
+fn Record.case_but_for_note(self, i: Size) -> Size? {
   if not @noted[i] { return none }
   counting.serving(@cases, @numbers, @penalties, @counted[..i], @games[i].starts)
 }
@@ -373,13 +374,14 @@ fn Record.tally_for(self, i: Size) -> [Size?] {
 // With `played_anyway`, a note keeps the game from counting toward a case. With `awaits_marks`,
 // they may play as soon as the earlier games are marked as played. The last two are for a penalty
 // that's still open, and one that ended after the game began.
-pub type Clearance =
-  | sits_out
-  | played_anyway
-  | awaits_marks
-  | plays_on_appeal
-  | awaits_ruling
-  | awaited_ruling
+pub table Clearance | keeps_out: Bool {
+  sits_out          | true
+  played_anyway     | true
+  awaits_marks      | true
+  plays_on_appeal   | false
+  awaits_ruling     | true
+  awaited_ruling    | true
+}
 
 // Why a player stands out on a game's sheet, with the number of the case or the penalty. With
 // `sits_out`, it's game `place` of `length`, which `is_forecast` if it relies on earlier games that
@@ -390,6 +392,11 @@ pub data Flag {
   place: Int = 0,
   length: Int = 0,
   is_forecast: Bool = false,
+}
+
+// Whether this game's sheet shows the player as out.
+pub fn Record.is_out_for(self, game_id: Text) -> Bool {
+  @flag_for(game_id) is some(flag) and flag.clearance.keeps_out
 }
 
 // Returns none if nothing is in their way.
@@ -421,7 +428,7 @@ pub fn Record.flag_for(self, game_id: Text) -> Flag? {
     }
   }
 
-  if @case_missing(i) is some(c) { return @flag(:played_anyway, c, i) }
+  if @case_but_for_note(i) is some(c) { return @flag(:played_anyway, c, i) }
   if counting.holding(@penalties, starts) is some(p) {
     if @tally_for(i)[i] is some(served) { return @flag(:sits_out, served, i) }
     return Flag { clearance: :awaited_ruling, number: @penalty_numbers[p] }

@@ -7,7 +7,6 @@ import calls
 import ./games
 import ./league { Game }
 import ./record
-import ./record { Record }
 import ./state { State }
 
 fn check_was_warned<T: Equal>(warned: [T], used_up: [T], what_to_redo: Str) {
@@ -45,16 +44,12 @@ pub fn games_of(before: State, after: State, player_id: Text, now: Moment) -> Li
 
   history.game_ids.filter(id => {
     (recounted.has(id) and not counted.has(id))
-      or (awaits_mark(after, id, now) and is_out(history, id) and not is_out(was, id))
+      or (awaits_mark(after, id, now) and history.is_out_for(id) and not was.is_out_for(id))
   })
 }
 
 fn awaits_mark(db: State, game_id: Text, now: Moment) -> Bool {
   db.games.get(game_id) is some(game) and game.status is :scheduled and game.starts <= now
-}
-
-fn is_out(history: Record, game_id: Text) -> Bool {
-  history.flag_for(game_id) is some(flag) and flag.clearance is not :plays_on_appeal
 }
 
 // The game counts for this player and didn't before. Or else it has begun and isn't marked yet, and

@@ -13,7 +13,7 @@ import ./used_up_warnings { note_warning }
 
 pub view SideSummary(side: Side, sheet: Sheet, may_mark: Bool) {
   live is_played = sheet.game.status is :played
-  live out_count = side.flagged.count(it => it.flag.clearance is not :plays_on_appeal)
+  live out_count = side.flagged.count(it => it.flag.clearance.keeps_out)
 
   <div class="side-heading">
     <Crest club={side.club}/>
@@ -30,8 +30,8 @@ pub view SideSummary(side: Side, sheet: Sheet, may_mark: Bool) {
     for flagged in side.flagged key flagged.player.id {
       (player, flag) = (flagged.player, flagged.flag)
       is_noted = sheet.noted.has(player.id)
-      may_note = may_mark and @is_played and flag.clearance is not :plays_on_appeal
-      <li class.may-play={flag.clearance is :plays_on_appeal}>
+      may_note = may_mark and @is_played and flag.clearance.keeps_out
+      <li class.may-play={not flag.clearance.keeps_out}>
         <a href="/{section_for(flag)}/{flag.number}">
           <Jersey player={player}/>
           <div class="two-lines">

@@ -12,6 +12,8 @@ import ./roles
 import ./roles { Role }
 import ./state { State }
 
+// ## What each role may do
+
 pub type Duty = keep_rosters | keep_schedule | decide_cases | report_penalties | appoint
 
 // An admin says who has a conflict of interest, and so decides no cases.
@@ -39,7 +41,7 @@ pub fn permit(rank: Int, duty: Duty) {
   if not has_duty(roles.with_rank(rank), duty) { fail calls.forbidden(duty.refusal()) }
 }
 
-// ## Cases
+// ## Who is asking, and which clubs are theirs
 
 // Whoever is asking. Only this module can make one, so nothing can ask as someone else.
 pub type Actor { id: Text, rank: Int }
@@ -50,6 +52,22 @@ pub fn author(tx: Tx) -> Actor { Actor { id: tx.user_id, rank: tx.role } }
 pub spec fn Actor.is_user(self, user: User) -> Bool { @id == user.id and @rank == user.role }
 
 fn Actor.decides_cases(self) -> Bool { has_duty(roles.with_rank(@rank), :decide_cases) }
+
+pub fn is_own_club(db: State, user_id: Str, club: Text) -> Bool {
+  db.ties.get(user_id) is some(ties) and (ties.coaches == club or ties.belongs_to.has(club))
+}
+
+// Returns its name.
+fn own_club_among(db: State, user_id: Str, involved: [Text]) -> Text? {
+  own = try involved.first_where(club => is_own_club(db, user_id, club))
+  db.clubs.get(own)?.name else panic("a club is never erased")
+}
+
+fn coaches_player(db: State, user_id: Str, player_id: Str) -> Bool {
+  db.players.get(player_id) is some(player) and db.ties.get(user_id)?.coaches == player.club
+}
+
+// ## A commissioner's own players
 
 // Otherwise a commissioner could lend out their own player to decide the case, or to use up games.
 pub fn permit_move(db: State, actor: Actor, from_club: Text, to_club: Text) {
@@ -91,14 +109,16 @@ pub fn permit_recount(before: State, after: State, actor: Actor) {
   }
 }
 
+// ## Cases
+
 pub type CaseAction = rule | rescind | appeal | withdraw | decide
 
-pub fn check(db: State, actor: Actor, case: Case, action: CaseAction) {
-  if refusal(db, actor, case, action) is some(reason) { fail calls.forbidden(reason) }
+pub fn check_case(db: State, actor: Actor, case: Case, action: CaseAction) {
+  if case_refusal(db, actor, case, action) is some(reason) { fail calls.forbidden(reason) }
 }
 
 // Returns why they may not do this, or none if they may. The case's screen asks this too.
-pub fn refusal(db: State, actor: Actor, case: Case, action: CaseAction) -> Text? {
+pub fn case_refusal(db: State, actor: Actor, case: Case, action: CaseAction) -> Text? {
   // The rules on saved data would hold if everyone were refused, so these say who is let through.
   claim if action is :decide {
     (result is none)
@@ -129,18 +149,18 @@ pub fn refusal(db: State, actor: Actor, case: Case, action: CaseAction) -> Text?
         and not has_stake(db, actor.id, case))
   }
 
-  if who_refusal(db, actor, case, action) is some(reason) { return reason }
+  if case_actor_refusal(db, actor, case, action) is some(reason) { return reason }
   try stage_refusal(action, case.stage())
 }
 
-fn who_refusal(db: State, actor: Actor, case: Case, action: CaseAction) -> Text? {
+fn case_actor_refusal(db: State, actor: Actor, case: Case, action: CaseAction) -> Text? {
   if action is :appeal | :withdraw {
     if not coaches_player(db, actor.id, case.ruling.player) {
       return "Only a coach of the player's club can appeal, or withdraw an appeal."
     }
   } else {
     if not actor.decides_cases() { return Duty.decide_cases.refusal() }
-    if conflict(db, actor.id, clubs_involved(db, case)) is some(reason) { return reason }
+    if case_conflict(db, actor.id, clubs_in_case(db, case)) is some(reason) { return reason }
   }
 
   if action is :decide and case.review is :appealed(appeal) and appeal.filed.by == actor.id {
@@ -174,30 +194,22 @@ table stage_refusal(action: CaseAction, stage: Stage) -> Str? {
 }
 
 // Tells a commissioner why they have to leave an open appeal to another.
-pub fn recusal(db: State, actor: Actor, case: Case) -> Text? {
+pub fn case_recusal(db: State, actor: Actor, case: Case) -> Text? {
   if not actor.decides_cases() or case.stage() is not :under_appeal { return none }
-  refusal(db, actor, case, :decide)
+  case_refusal(db, actor, case, :decide)
 }
 
 pub fn could_hear(db: State, user_id: Str, rank: Int, case: Case) -> Bool {
-  refusal(db, Actor { id: user_id, rank }, case, :decide) is none
-}
-
-fn coaches_player(db: State, user_id: Str, player_id: Str) -> Bool {
-  db.players.get(player_id) is some(player) and db.ties.get(user_id)?.coaches == player.club
+  case_refusal(db, Actor { id: user_id, rank }, case, :decide) is none
 }
 
 // A club may come more than once.
-pub fn clubs_involved(db: State, case: Case) -> List<Text> {
+pub fn clubs_in_case(db: State, case: Case) -> List<Text> {
   var involved = copy case.ruling.game_clubs
   involved.push(case.ruling.club)
   if db.players.get(case.ruling.player) is some(player) { involved.push(player.club) }
   if case.review is :appealed(appeal) { involved.push(appeal.club) }
   involved
-}
-
-pub fn is_own_club(db: State, user_id: Str, club: Text) -> Bool {
-  db.ties.get(user_id) is some(ties) and (ties.coaches == club or ties.belongs_to.has(club))
 }
 
 // Whether to offer a ruling on one of this club's players. The game in question may still bar it.
@@ -206,15 +218,9 @@ pub fn may_rule_on(db: State, user: User, club: Text) -> Bool {
 }
 
 // Says so if one of these clubs is the commissioner's own.
-pub fn conflict(db: State, user_id: Str, involved: [Text]) -> Text? {
+pub fn case_conflict(db: State, user_id: Str, involved: [Text]) -> Text? {
   name = try own_club_among(db, user_id, involved)
   "This case involves your own club, {name}, so another commissioner has to decide it."
-}
-
-// Returns its name.
-fn own_club_among(db: State, user_id: Str, involved: [Text]) -> Text? {
-  own = try involved.first_where(club => is_own_club(db, user_id, club))
-  db.clubs.get(own)?.name else panic("a club is never erased")
 }
 
 // ## Match penalties
@@ -297,18 +303,19 @@ pub fn penalty_conflict(db: State, user_id: Str, involved: [Text]) -> Text? {
 
 // ## Files
 
-fn may_read_file(db: State, actor: Actor, case: Case) -> Bool {
-  is_impartial = actor.decides_cases() and conflict(db, actor.id, clubs_involved(db, case)) is none
+fn may_read_case_file(db: State, actor: Actor, case: Case) -> Bool {
+  is_impartial =
+    actor.decides_cases() and case_conflict(db, actor.id, clubs_in_case(db, case)) is none
   is_impartial or coaches_player(db, actor.id, case.ruling.player)
 }
 
 // This is the only way into a case's paper, as main.stet claims.
-pub fn read_paper(db: State, actor: Actor, number: Int, paper: Paper) -> Text? {
+pub fn read_case_paper(db: State, actor: Actor, number: Int, paper: Paper) -> Text? {
   claim if result is not none {
     db.cases.row(number) is some(case) and is_privy(db, actor.id, actor.rank, case)
   }
 
-  if not may_read_file(db, actor, try db.cases.get(number)) { return none }
+  if not may_read_case_file(db, actor, try db.cases.get(number)) { return none }
   stored = try db.papers.get((number, paper.name))
   copy try stored.read(private_rows.read_as("{number}"))
 }
@@ -316,7 +323,7 @@ pub fn read_paper(db: State, actor: Actor, number: Int, paper: Paper) -> Text? {
 // Once it has become a case, that may involve more clubs than the penalty does.
 fn may_read_penalty_file(db: State, actor: Actor, penalty: Penalty) -> Bool {
   if penalty.closing?.disposal is some(:suspended(number)) {
-    return db.cases.get(number) is some(case) and may_read_file(db, actor, case)
+    return db.cases.get(number) is some(case) and may_read_case_file(db, actor, case)
   }
 
   involved = clubs_in_penalty(db, penalty.report)

@@ -13,6 +13,17 @@ pub type UserName = state.UserName
 
 pub fn name_of(db: State, user_id: Str) -> Text { db.names.get(user_id) else "" }
 
+// The names of those who can sign in and are chosen by their id and rank, in alphabetical order.
+pub fn names_of_active(db: State, is_chosen: fn(Str, Int) -> Bool) -> List<Text> {
+  database.members()
+    .list().items
+    .filter(
+      member => not member.disabled and not member.invited and is_chosen(member.id, member.role)
+    )
+    .map(member => name_of(db, member.id))
+    .sorted()
+}
+
 pub data Me { name: Text, role: Role, is_coach: Bool, duties: List<Duty> }
 
 export query me(user: User, db: State) -> Me {

@@ -86,12 +86,7 @@ spec fn outcome_of(db: State, number: Int) -> Outcome? {
 export query panel(_user: User, number: Int) -> List<Text> {
   db = database.state()
   case = cases.saved(db, number)
-  database.members()
-    .list().items
-    .filter(member => not member.disabled and not member.invited)
-    .filter(member => access.could_hear(db, member.id, member.role, case))
-    .map(member => account.name_of(db, member.id))
-    .sorted()
+  account.names_of_active(db, (id, rank) => access.could_hear(db, id, rank, case))
 }
 
 // The numbers of the cases whose appeals this user could decide.

@@ -28,7 +28,7 @@ pub fn events(db: State, reader: Actor, number: Int, case: Case) -> List<Event> 
     step,
     name: account.name_of(db, stamp.by),
     at: stamp.at,
-    writing: access.read_paper(db, reader, number, paper),
+    writing: access.read_case_paper(db, reader, number, paper),
   })
 }
 

@@ -152,11 +152,11 @@ export query one(user: User, db: State, now: Now, number: Int) -> CaseDetails {
   }
 
   // It isn't opened in anyone else's name either, so a refusal can't quote it.
-  claim before access.read_paper(_, actor, _, _) { actor.is_user(user) }
+  claim before access.read_case_paper(_, actor, _, _) { actor.is_user(user) }
   claim before access.read_penalty_paper(_, actor, _, _) { actor.is_user(user) }
 
   (case, reader) = (saved(db, number), access.reader(user))
-  involved = Set.of(access.clubs_involved(db, case)).into_list()
+  involved = Set.of(access.clubs_in_case(db, case)).into_list()
   CaseDetails {
     ledger: ledger(db, record.of(db, case.ruling.player), number, now),
     version: CaseVersion { number, stage: case.stage() },
@@ -167,15 +167,15 @@ export query one(user: User, db: State, now: Now, number: Int) -> CaseDetails {
       reported: case_file.report_event(db, reader, penalty, penalties.saved(db, penalty)),
     }),
     events: case_file.events(db, reader, number, case),
-    allowed: CaseAction.all.filter(action => access.refusal(db, reader, case, action) is none),
-    recusal: access.recusal(db, reader, case),
+    allowed: CaseAction.all.filter(action => access.case_refusal(db, reader, case, action) is none),
+    recusal: access.case_recusal(db, reader, case),
   }
 }
 
 // Returns the case if it's as its reader saw it, and they may do this to it.
 pub fn to_act_on(db: State, tx: Tx, seen: Seen<CaseVersion>, action: CaseAction) -> Case {
   (number, case) = (seen.value.number, saved(db, seen.value.number))
-  access.check(db, access.author(tx), case, action)
+  access.check_case(db, access.author(tx), case, action)
   seen.check_unchanged(CaseVersion { number, stage: case.stage() })
   case
 }

@@ -21,10 +21,10 @@ import ./routes
 import ./state { database }
 
 // Nothing else can look inside a case's file, or a penalty's.
-claim never uses private_rows.read_as except [access.read_paper, access.read_penalty_paper]
+claim never uses private_rows.read_as except [access.read_case_paper, access.read_penalty_paper]
 
 // And only their own screens ask for one, so no mutation can copy what it read.
-claim never uses access.read_paper except [cases.one]
+claim never uses access.read_case_paper except [cases.one]
 claim never uses access.read_penalty_paper except [cases.one, penalties.one]
 
 fn main() {

@@ -173,12 +173,7 @@ pub spec fn may_have_account(db: State, user: User, number: Int) -> Bool {
 export query panel(_user: User, number: Int) -> List<Text> {
   db = database.state()
   penalty = saved(db, number)
-  database.members()
-    .list().items
-    .filter(member => not member.disabled and not member.invited)
-    .filter(member => access.could_decide(db, member.id, member.role, penalty))
-    .map(member => account.name_of(db, member.id))
-    .sorted()
+  account.names_of_active(db, (id, rank) => access.could_decide(db, id, rank, penalty))
 }
 
 // The numbers of the penalties that this user could rule on.

@@ -6,13 +6,13 @@ import ./case_file
 import ./discipline { Account, Offence, Penalty, Report }
 import ./games
 import ./games { ShownGame }
+import ./incidents
 import ./league { Stamp }
 import ./log
 import ./penalties
 import ./penalties { PenaltyVersion }
 import ./players
 import ./players { ShownPlayer }
-import ./rulings
 import ./state { State }
 
 // `refusal` says why this referee can't report the player at all.
@@ -24,7 +24,7 @@ export query prepare(user: User, db: State, now: Now, player_id: Text) -> Report
   ReportForm {
     player: players.shown(db, player_id),
     refusal: access.penalty_conflict(db, user.id, [player.club]),
-    past_games: rulings.games_before(db, player, now).map(id => games.shown(db, id, now)),
+    past_games: incidents.games_before(db, player, now).map(id => games.shown(db, id, now)),
   }
 }
 
@@ -45,7 +45,7 @@ export mutation report(
 
   access.permit(tx.role, :report_penalties)
   ReportDetails { game, offence, account } = details
-  game_clubs = rulings.clubs_in(db, game, player_id, tx.now)
+  game_clubs = incidents.clubs_in(db, game, player_id, tx.now)
   penalty = Penalty {
     report: Report { made: Stamp.of(tx), player: player_id, game, game_clubs, offence },
   }

@@ -8,7 +8,8 @@ import ./cases { CaseSummary, CaseVersion }
 import ./discipline { Case, Length, Offence, Remarks, Ruling, Statement }
 import ./games
 import ./games { ShownGame }
-import ./league { Player, Stamp }
+import ./incidents
+import ./league { Stamp }
 import ./log
 import ./penalties
 import ./penalties { PenaltyVersion }
@@ -51,7 +52,7 @@ export query prepare(user: User, db: State, now: Now, player_id: Text) -> Charge
 
   access.permit(user.role, :decide_cases)
   player = players.saved(db, player_id)
-  ids = games_before(db, player, now)
+  ids = incidents.games_before(db, player, now)
   past_games = ids.map(id => games.shown(db, id, now))
   prove every id: Text {
     (any shown in past_games { shown.id == id }) == ids.has(id)
@@ -61,20 +62,9 @@ export query prepare(user: User, db: State, now: Now, player_id: Text) -> Charge
     accused: accused(db, player_id),
     player: players.shown(db, player_id),
     earlier_cases: cases.of_player(db, player_id).reversed(),
-    refusal: access.conflict(db, user.id, [player.club]),
+    refusal: access.case_conflict(db, user.id, [player.club]),
     past_games,
   }
-}
-
-// By id, newest first.
-pub fn games_before(db: State, player: Player, now: Moment) -> List<Text> {
-  claim every id: Text {
-    result.has(id)
-      == (db.games.row(id) is some(game) and game.starts < now and player.had_game(game))
-  }
-
-  begun = db.games.all_by(it => it.starts).before(now).reversed().keys()
-  begun.filter(id => db.games.get(id) is some(game) and player.is_due_at(game))
 }
 
 pub data RulingDetails { game: Text?, offence: Offence, length: Length, report: Remarks = "" }
@@ -146,7 +136,7 @@ export mutation suspend_for_penalty(
 fn open_case(edit db: State, edit tx: Tx, id: Str, details: RulingDetails, penalty: Int?) -> Int {
   RulingDetails { game, offence, length, report } = details
   player = players.saved(db, id)
-  game_clubs = if game is some(game_id) { clubs_in(db, game_id, id, tx.now) } else { [] }
+  game_clubs = if game is some(game_id) { incidents.clubs_in(db, game_id, id, tx.now) } else { [] }
   ruling = Ruling {
     made: Stamp.of(tx),
     player: id,
@@ -159,7 +149,7 @@ fn open_case(edit db: State, edit tx: Tx, id: Str, details: RulingDetails, penal
   }
 
   case = Case { ruling }
-  access.check(db, access.author(tx), case, :rule)
+  access.check_case(db, access.author(tx), case, :rule)
 
   number = db.cases.size() + 1
   db.cases.insert(number, case)
@@ -168,18 +158,6 @@ fn open_case(edit db: State, edit tx: Tx, id: Str, details: RulingDetails, penal
   source = if penalty is some(reported) { ", from penalty {reported}" } else { "" }
   log.record(edit db, edit tx, "suspended {player.name} for {games_given} (case {number}{source})")
   number
-}
-
-// A case or a penalty can only arise from a game that's under way or over, so that game never
-// counts toward it.
-pub fn clubs_in(db: State, game_id: Str, player_id: Str, now: Moment) -> List<Text> {
-  (game, player) = (games.saved(db, game_id), players.saved(db, player_id))
-  if game.starts >= now { fail calls.invalid("That game hasn't begun.", field: "game") }
-  if not player.is_due_at(game) {
-    fail calls.invalid("{player.name} wasn't with either club for that game.", field: "game")
-  }
-
-  [game.home, game.away]
 }
 
 export mutation rescind(edit db: State, edit tx: Tx, seen: Seen<CaseVersion>, reasons: Statement) {

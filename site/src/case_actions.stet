@@ -6,7 +6,7 @@ import ../../src/access { CaseAction }
 import ../../src/appeals
 import ../../src/cases { CaseDetails, CaseSummary, CaseVersion }
 import ../../src/rulings
-import ./case_parts { games_text }
+import ./discipline_parts { Writing, games_text }
 import ./parts { FormButtons, FormDialog }
 
 // A dialog stays open if the case changes under it, so that the person is told and keeps what they
@@ -136,14 +136,4 @@ view RescindDialog(seen: Seen<CaseVersion>, on.close) {
       <FormButtons label="Rescind ruling" on.cancel={on.close()}/>
     </form>
   </FormDialog>
-}
-
-// A field for a paper in the case's file.
-pub view Writing(label: Str, readers: Str = "the player's coach", ...textarea) {
-  <div>
-    <label>{label} <textarea rows="4" ...></textarea></label>
-    <small class="muted">
-      "Only {readers} and the commissioners with no conflict can read this."
-    </small>
-  </div>
 }

@@ -2,10 +2,7 @@
 import icons { Icon }
 import ../../src/cases { CaseSummary, LedgerLine }
 import ../../src/record { Progress, Status, Verdict }
-import ./dates
-import ./game_parts { matchup }
-
-pub fn games_text(count: Int) -> Text { count.with_noun("game", "games") }
+import ./discipline_parts { LedgerRow, games_text }
 
 pub view StatusBadge(status: Status) {
   match status {
@@ -36,14 +33,13 @@ pub view LedgerList(lines: List<LedgerLine>) {
   if lines.is_empty() { <p class="muted">"No games have counted."</p> }
   <ol class="ledger">
     for line in lines key line.game.id {
-      <li class.counted={line.verdict is :counted(_)}>
-        <span class="mark" aria-hidden="true"><VerdictMark verdict={line.verdict}/></span>
-        <div class="two-lines">
-          <a href="/games/{line.game.id}">{matchup(line.game)}</a>
-          <small class="muted">{dates.day_and_time(line.game.slot)}</small>
-        </div>
-        <span class="verdict">{explanation(line)}</span>
-      </li>
+      <LedgerRow
+        game={line.game}
+        verdict={explanation(line)}
+        is_counted={line.verdict is :counted(_)}
+      >
+        <VerdictMark verdict={line.verdict}/>
+      </LedgerRow>
     }
   </ol>
 }

@@ -2,12 +2,10 @@
 import icons { Icon }
 import locale
 import ../../src/appeals
-import ../../src/case_file { Event, Step }
 import ../../src/cases { CaseDetails }
 import ./case_actions { CaseButtons }
-import ./case_parts { Beads, LedgerList, StatusBadge, games_text, length_text }
-import ./dates
-import ./game_parts { matchup }
+import ./case_parts { Beads, LedgerList, StatusBadge, length_text }
+import ./discipline_parts { EventItem, IncidentItem, PanelNotice }
 import ./layout { Shell }
 import ./parts { Jersey, club_text }
 
@@ -56,29 +54,19 @@ view CaseScreen(number: Int) at "/cases/{number}" in Shell {
 view AppealNotice(number: Int, recusal: Text?) {
   live panel = Server.appeals.panel(number)
 
-  <div class="alert warning notice">
-    <p><strong>"This suspension is paused until the appeal is decided."</strong></p>
-    if recusal is some(reason) { <p>{reason}</p> }
-    if @panel is some(names) {
-      if names.is_empty() {
-        <p>"No commissioner is free to hear it. Ask the league's admin to appoint one."</p>
-      } else {
-        <p>"It can be heard by {locale.list(names, :disjunction)}."</p>
-      }
-    }
-  </div>
+  <PanelNotice
+    tone="warning"
+    heading="This suspension is paused until the appeal is decided."
+    recusal={recusal}
+    panel={@panel}
+    lead_in="It can be heard by"
+    if_nobody="No commissioner is free to hear it. Ask the league's admin to appoint one."
+  />
 }
 
 view History(details: CaseDetails) {
   <ol class="history">
-    <li>
-      if details.incident is some(game) {
-        <span>"It happened in " <a href="/games/{game.id}">{matchup(game)}</a></span>
-        <small class="muted">{dates.day_and_time(game.slot)}</small>
-      } else {
-        "It happened away from a game."
-      }
-    </li>
+    <IncidentItem incident={details.incident}/>
     if details.origin is some(origin) { <EventItem event={origin.reported}/> }
     for i, event in details.events key i { <EventItem event={event}/> }
   </ol>
@@ -90,28 +78,4 @@ view History(details: CaseDetails) {
     " What's written in the case is only for the player's coach and the commissioners who have no conflict."
     if details.origin is not none { " The referee can read their own account." }
   </p>
-}
-
-pub view EventItem(event: Event) {
-  <li>
-    <p><strong>{event.name}</strong>" {deed(event.step)}"</p>
-    <small class="muted">{dates.date_and_time(event.at)}</small>
-    if event.writing is some(writing) { <blockquote>{writing}</blockquote> }
-  </li>
-}
-
-fn deed(step: Step) -> Text {
-  match step {
-    :ruled(length) => "gave a suspension of {games_text(length)}"
-    :rescinded => "rescinded the suspension"
-    :appealed => "appealed, which paused the suspension"
-    :ended(:withdrawn) => "withdrew the appeal"
-    :ended(:upheld) => "upheld the suspension"
-    :ended(:reduced(length)) => "reduced the suspension to {games_text(length)}"
-    :ended(:overturned) => "overturned the suspension"
-    :reported => "reported a match penalty"
-    :closed(:suspended(_)) => "gave a suspension for it"
-    :closed(:dismissed) => "dismissed the penalty"
-    :closed(:withdrawn) => "withdrew the penalty"
-  }
 }

@@ -6,8 +6,7 @@ import widgets/dialog
 import ../../src/penalties { PenaltyDetails, PenaltySummary, PenaltyVersion }
 import ../../src/reporting
 import ../../src/rulings
-import ./case_actions { Writing }
-import ./case_parts { games_text }
+import ./discipline_parts { Writing, games_text }
 import ./layout { Field }
 import ./parts { FormButtons, FormDialog }
 

@@ -3,9 +3,7 @@ import icons { Icon }
 import locale
 import ../../src/games { ShownGame }
 import ../../src/penalties { PenaltyLedger, PenaltyStatus, PenaltySummary }
-import ./case_parts { games_text }
-import ./dates
-import ./game_parts { matchup }
+import ./discipline_parts { LedgerRow, games_text }
 
 pub view PenaltyBadge(status: PenaltyStatus) {
   match status {
@@ -56,18 +54,12 @@ pub view SatOutList(ledger: PenaltyLedger) {
   if ledger.sat_out.is_empty() { <p class="muted">"No games have gone to this penalty."</p> }
   <ol class="ledger sat-out">
     for line in lines_of(ledger) key line.game.id {
-      <li>
-        <span class="mark" aria-hidden="true">
-          if line.place is some(place) { "{place}" } else { <Icon name={icons.x}/> }
-        </span>
-        <div class="two-lines">
-          <a href="/games/{line.game.id}">{matchup(line.game)}</a>
-          <small class="muted">{dates.day_and_time(line.game.slot)}</small>
-        </div>
-        <span class="verdict">
-          if line.place is none { "Took the floor" } else { "Sat out" }
-        </span>
-      </li>
+      <LedgerRow
+        game={line.game}
+        verdict={if line.place is none { "Took the floor" } else { "Sat out" }}
+      >
+        if line.place is some(place) { "{place}" } else { <Icon name={icons.x}/> }
+      </LedgerRow>
     }
   </ol>
 }

@@ -2,9 +2,7 @@
 import icons { Icon }
 import locale
 import ../../src/penalties { PenaltyDetails }
-import ./case_screen { EventItem }
-import ./dates
-import ./game_parts { matchup }
+import ./discipline_parts { EventItem, IncidentItem, PanelNotice }
 import ./layout { Shell }
 import ./parts { Jersey, club_text }
 import ./penalty_actions { PenaltyButtons }
@@ -58,27 +56,19 @@ view PenaltyScreen(number: Int) at "/penalties/{number}" in Shell {
 view OpenNotice(number: Int, recusal: Text?) {
   live panel = Server.penalties.panel(number)
 
-  <div class="alert danger notice">
-    <p><strong>"Out until a ruling"</strong></p>
-    if recusal is some(reason) { <p>{reason}</p> }
-    if @panel is some(names) {
-      if names.is_empty() {
-        <p>"Nobody can rule on it. Ask the league's admin to appoint a commissioner who can."</p>
-      } else {
-        <p>"It can be ruled on by {locale.list(names, :disjunction)}."</p>
-      }
-    }
-  </div>
+  <PanelNotice
+    tone="danger"
+    heading="Out until a ruling"
+    recusal={recusal}
+    panel={@panel}
+    lead_in="It can be ruled on by"
+    if_nobody="Nobody can rule on it. Ask the league's admin to appoint a commissioner who can."
+  />
 }
 
 view History(details: PenaltyDetails) {
   <ol class="history">
-    <li>
-      <span>
-        "It happened in " <a href="/games/{details.incident.id}">{matchup(details.incident)}</a>
-      </span>
-      <small class="muted">{dates.day_and_time(details.incident.slot)}</small>
-    </li>
+    <IncidentItem incident={details.incident}/>
     <EventItem event={details.reported}/>
     if details.closed is some(event) { <EventItem event={event}/> }
   </ol>

@@ -3,7 +3,7 @@ import locale
 import router
 import ../../src/games { ShownGame }
 import ../../src/reporting
-import ./case_actions { Writing }
+import ./discipline_parts { Writing }
 import ./game_parts { matchup }
 import ./layout { Field, Shell }
 import ./parts { FormButtons, PlayerLabel }

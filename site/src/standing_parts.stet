@@ -3,8 +3,9 @@ import locale
 import ../../src/cases { Ledger }
 import ../../src/record { Availability }
 import ../../src/standings { Standing }
-import ./case_parts { Beads, LedgerList, StatusBadge, count_text, games_text, length_text }
+import ./case_parts { Beads, LedgerList, StatusBadge, count_text, length_text }
 import ./dates
+import ./discipline_parts { games_text }
 
 pub view AvailabilityBadge(availability: Availability) {
   match availability {

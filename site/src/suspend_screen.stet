@@ -4,8 +4,8 @@ import locale
 import router
 import ../../src/penalties
 import ../../src/rulings { Charge }
-import ./case_actions { Writing }
 import ./case_parts { StatusBadge, length_text }
+import ./discipline_parts { Writing }
 import ./game_parts { matchup }
 import ./layout { Field, Shell }
 import ./parts { FormButtons, PlayerLabel }

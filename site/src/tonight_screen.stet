@@ -8,9 +8,11 @@ import ../../src/appeals
 import ../../src/cases { CaseSummary }
 import ../../src/games
 import ../../src/penalties { PenaltySummary }
+import ../../src/players { ShownPlayer }
 import ../../src/sheets { Night, Sheet }
-import ./case_parts { Beads, games_text }
+import ./case_parts { Beads }
 import ./dates
+import ./discipline_parts { games_text }
 import ./game_parts { GameBadge, GameButtons, matchup }
 import ./layout { Shell }
 import ./parts { Jersey, club_text }
@@ -115,24 +117,31 @@ view Reminders(overdue: Int, to_hear: List<Int>, to_decide: List<Int>) {
       </span>
     </p>
   }
-  if not to_decide.is_empty() {
-    <p class="alert primary to-decide">
+  <Waiting
+    class="to-decide"
+    lead_in="You can rule on {to_decide.size.with_noun("match penalty", "match penalties")}"
+    noun="penalty"
+    section="penalties"
+    numbers={to_decide}
+  />
+  <Waiting
+    class="to-hear"
+    lead_in="You can hear {to_hear.size.with_noun("open appeal", "open appeals")}"
+    noun="case"
+    section="cases"
+    numbers={to_hear}
+  />
+}
+
+// Links to the cases or the penalties that are waiting for this commissioner, if there are any.
+view Waiting(class: Literal, lead_in: Str, noun: Str, section: Literal, numbers: List<Int>) {
+  if not numbers.is_empty() {
+    <p class="alert primary {class}">
       <span>
-        "You can rule on {to_decide.size.with_noun("match penalty", "match penalties")}: "
-        for i, number in to_decide key number {
+        "{lead_in}: "
+        for i, number in numbers key number {
           if i > 0 { ", " }
-          <a href="/penalties/{number}">"penalty {number}"</a>
-        }
-      </span>
-    </p>
-  }
-  if not to_hear.is_empty() {
-    <p class="alert primary to-hear">
-      <span>
-        "You can hear {to_hear.size.with_noun("open appeal", "open appeals")}: "
-        for i, number in to_hear key number {
-          if i > 0 { ", " }
-          <a href="/cases/{number}">"case {number}"</a>
+          <a href="/{section}/{number}">"{noun} {number}"</a>
         }
       </span>
     </p>
@@ -177,14 +186,9 @@ view OpenPenalties(listed: List<PenaltySummary>) {
     <h2>"Out until a ruling"</h2>
     <ul>
       for penalty in listed {
-        <li class="player-label">
-          <Jersey player={penalty.player}/>
-          <div class="two-lines">
-            <a href="/penalties/{penalty.number}">{penalty.player.name}</a>
-            <small class="muted">{club_text(penalty.player)}</small>
-          </div>
-          <div class="two-lines count"><small class="muted">{sat_out_text(penalty)}</small></div>
-        </li>
+        <OpenRow player={penalty.player} href="/penalties/{penalty.number}">
+          <small class="muted">{sat_out_text(penalty)}</small>
+        </OpenRow>
       }
     </ul>
   </div>
@@ -196,18 +200,23 @@ view OpenCases(title: Str, listed: List<CaseSummary>) {
     if listed.is_empty() { <p class="muted">"Nobody."</p> }
     <ul>
       for case in listed {
-        <li class="player-label">
-          <Jersey player={case.player}/>
-          <div class="two-lines">
-            <a href="/cases/{case.number}">{case.player.name}</a>
-            <small class="muted">{club_text(case.player)}</small>
-          </div>
-          <div class="two-lines count">
-            <Beads progress={case.progress}/>
-            <small class="muted">"{games_text(case.progress.left)} left"</small>
-          </div>
-        </li>
+        <OpenRow player={case.player} href="/cases/{case.number}">
+          <Beads progress={case.progress}/>
+          <small class="muted">"{games_text(case.progress.left)} left"</small>
+        </OpenRow>
       }
     </ul>
   </div>
+}
+
+// A player, with a link to their case or their penalty. The children give its count of games.
+view OpenRow(player: ShownPlayer, children: view(), ...a) {
+  <li class="player-label">
+    <Jersey player={player}/>
+    <div class="two-lines">
+      <a ...>{player.name}</a>
+      <small class="muted">{club_text(player)}</small>
+    </div>
+    <div class="two-lines count">children()</div>
+  </li>
 }

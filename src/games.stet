@@ -79,6 +79,15 @@ pub fn under_way(db: State, now: Moment) -> List<Text> {
   unmarked(db, now).filter(id => db.games.get(id) is some(game) and game.is_under_way(now))
 }
 
+// How many of the games that began before midnight are over, and still aren't marked.
+pub fn count_overdue(db: State, midnight: Moment, now: Moment) -> Int {
+  db.games
+    .all_by(it => it.unmarked)
+    .before(midnight)
+    .values()
+    .count(game => not game.is_under_way(now))
+}
+
 // The games that begin after one moment and before another, with their ids.
 pub fn between(db: State, earliest: Moment, latest: Moment) -> List<(Text, Game)> {
   claim every (id, game) in result { db.games.row(id) == game and earliest < game.starts < latest }

@@ -91,17 +91,41 @@ fn flag_of(db: State, player_id: Text, game_id: Text, starts: Moment) -> Flag? {
   flag
 }
 
-// `earlier` and `later` are the nearest other days that have games.
+// ## The board for a night
+
+// - `tonight` has today's games, and every other that's under way. With only a game from the day
+//   before, it goes on to those of the next game night.
+// - `next_up` has the next game night's, since there's nothing tonight.
+// - `game_night` has a chosen date's. Even today's is one, if it lacks a game that's under way.
+pub type BoardKind = tonight | next_up | game_night
+
+table kind_of(is_chosen: Bool, is_today: Bool, is_another_under_way: Bool) -> BoardKind {
+  _     | true  | false => :tonight
+  false | _     | true  => :tonight
+  false | false | false => :next_up
+  true  | _     | _     => :game_night
+}
+
 pub data Night {
+  kind: BoardKind,
+
+  // The day whose games are listed. Tonight is headed with `today`, which can be earlier.
   date: time.Date,
   today: time.Date,
   sheets: List<Sheet>,
+
+  // The ids of the games from the day before that are still under way, whose sheets come first.
+  carried_over: List<Text>,
+
+  // How many games from before today are over, and aren't marked yet.
+  overdue: Int,
+
+  // The nearest other days that have games.
   earlier: time.Date?,
   later: time.Date?,
 }
 
-// With no date, this gives the first day from today on that has games, or else today, and its
-// sheets begin with any game from the day before that's still under way.
+// With no date, this gives the first day from today on that has games, or else today.
 export query night(_user: User, db: State, now: Now, date: time.Date?) -> Night {
   claim if succeeds {
     every shown in result.sheets { is_true_sheet(db, shown) }
@@ -113,7 +137,7 @@ export query night(_user: User, db: State, now: Now, date: time.Date?) -> Night 
   }
 
   // Tonight shows every game that's under way, whatever its date.
-  claim if succeeds and date is none {
+  claim if succeeds and (date is none or result.kind is :tonight) {
     every id: Text {
       if db.games.row(id) is some(game) and record.is_under_way(game, now) {
         any shown in result.sheets { shown.game.id == id }
@@ -131,15 +155,24 @@ export query night(_user: User, db: State, now: Now, date: time.Date?) -> Night 
   }
 
   today = league_clock.local(now).date
-  chosen = date else game_day_from(db, league_clock.day_of(today).0) else today
-  (start, end) = league_clock.day_of(chosen)
+  midnight = league_clock.day_of(today).0
+  day = date else game_day_from(db, midnight) else today
+  (start, end) = league_clock.day_of(day)
   ids = games_from(db, start, end)
-  late = games.under_way(db, now).filter(id => date is none and not ids.has(id))
+  others_under_way = games.under_way(db, now).filter(id => not ids.has(id))
+  carried_over = if date is none { copy others_under_way } else { List<Text>() }
   previous = db.games.all_by(it => it.starts).before(start).reversed().limit(1).values()
   Night {
-    date: chosen,
+    kind: kind_of(
+      is_chosen: date is not none,
+      is_today: day == today,
+      is_another_under_way: not others_under_way.is_empty(),
+    ),
+    date: day,
     today,
-    sheets: (late + ids).map(id => sheet(db, id, now)),
+    sheets: (carried_over + ids).map(id => sheet(db, id, now)),
+    carried_over,
+    overdue: games.count_overdue(db, midnight, now),
     earlier: previous.first().map(game => games.slot_of(game).date),
     later: game_day_from(db, end),
   }

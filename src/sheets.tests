@@ -84,3 +84,23 @@ test "tonight lasts until midnight Eastern, and then the next game night is show
     }
   })
 }
+
+test "each board says which kind it is, and what it carries over from the day before" {
+  play(() => {
+    league = new_league()
+    (_, late) = (league.schedule(march(1)), league.schedule(march(1, hour: 23)))
+    (next_day, is_under_way) = (each(2, 4), each(true, false))
+    _ = league.schedule(march(next_day))
+    wait_until(march(2, hour: if is_under_way { 1 } else { 2 }))
+
+    first = league.cora.send(Server.sheets.night(none))
+    expect first.kind == (if is_under_way or next_day == 2 { :tonight } else { :next_up })
+    expect first.carried_over == [late].filter(_ => is_under_way)
+    expect first.overdue == (if is_under_way { 1 } else { 2 })
+    for day in [1, 2, 4] {
+      chosen = league.cora.send(Server.sheets.night(march(day).date))
+      expect chosen.kind == (if day == 2 and not is_under_way { :tonight } else { :game_night })
+      expect chosen.carried_over.is_empty() and chosen.overdue == first.overdue
+    }
+  })
+}

@@ -6,7 +6,6 @@ import time
 import ../../src/account
 import ../../src/appeals
 import ../../src/cases { CaseSummary }
-import ../../src/games
 import ../../src/penalties { PenaltySummary }
 import ../../src/players { ShownPlayer }
 import ../../src/sheets { Night, Sheet }
@@ -27,41 +26,31 @@ view TonightScreen(date: time.Date? = none) at "/" in Shell {
   live to_hear = await Server.appeals.mine_to_hear()
   live open_penalties = await Server.penalties.open()
   live to_decide = await Server.penalties.mine_to_decide()
-  live unmarked = await Server.games.list(:unmarked)
-  live earlier = @unmarked.filter(game => game.slot.date < @night.today)
+  live heading = heading_of(@night)
 
-  // While one of yesterday's games is under way, only the board that shows it is Tonight.
-  live is_tonight = if @earlier.any(game => game.is_under_way) {
-    date is none
-  } else {
-    @night.date == @night.today
-  }
-
-  live day = if @is_tonight { @night.today } else { @night.date }
-  live heading = title_of(@is_tonight, is_chosen: date is not none)
-
-  <title>{@heading}</title>
+  <title>{@heading.title}</title>
   <header>
-    <hgroup><h1>{@heading}</h1><p>{locale.date(@day, :full)}</p></hgroup>
+    <hgroup><h1>{@heading.title}</h1><p>{locale.date(@heading.day, :full)}</p></hgroup>
     <div class="row">
       if @me.duties.has(:report_penalties) { <ReportButton/> }
-      <NightLinks night={@night} offers_now={date is not none and not @is_tonight}/>
+      <NightLinks night={@night}/>
     </div>
   </header>
   <div class="board">
     <div class="stack">
-      <Reminders
-        overdue={@earlier.count(game => not game.is_under_way)}
-        to_hear={@to_hear}
-        to_decide={@to_decide}
-      />
+      <Reminders overdue={@night.overdue} to_hear={@to_hear} to_decide={@to_decide}/>
       if @night.sheets.is_empty() {
         <p class="empty">
           <span>"No games are scheduled. " <FirstStep me={@me}/></span>
         </p>
       }
       for sheet in @night.sheets key sheet.game.id {
-        <GameCard sheet={sheet} day={@day} may_mark={@me.duties.has(:keep_schedule)}/>
+        <GameCard
+          sheet={sheet}
+          day={@heading.day}
+          is_carried_over={@night.carried_over.has(sheet.game.id)}
+          may_mark={@me.duties.has(:keep_schedule)}
+        />
       }
     </div>
     <aside class="stack">
@@ -79,19 +68,24 @@ view TonightScreen(date: time.Date? = none) at "/" in Shell {
   </div>
 }
 
-fn title_of(is_tonight: Bool, is_chosen: Bool) -> Str {
-  if is_tonight { return "Tonight" }
-  if is_chosen { "Game night" } else { "No games tonight. Next up:" }
+data Heading { title: Text, day: time.Date }
+
+fn heading_of(night: Night) -> Heading {
+  match night.kind {
+    :tonight => Heading { title: "Tonight", day: night.today }
+    :next_up => Heading { title: "No games tonight. Next up:", day: night.date }
+    :game_night => Heading { title: "Game night", day: night.date }
+  }
 }
 
-view NightLinks(night: Night, offers_now: Bool) {
+view NightLinks(night: Night) {
   <nav class="row" aria-label="Game nights">
     if night.earlier is some(day) {
       <a class="button" href="/?date={day}">
         <Icon name={icons.chevron_left}/>{dates.short_day(day)}
       </a>
     }
-    if offers_now { <a class="button" href="/">"Now"</a> }
+    if night.kind is :game_night { <a class="button" href="/">"Now"</a> }
     if night.later is some(day) {
       <a class="button" href="/?date={day}">
         {dates.short_day(day)}<Icon name={icons.chevron_right}/>
@@ -148,8 +142,8 @@ view Waiting(class: Literal, lead_in: Str, noun: Str, section: Literal, numbers:
   }
 }
 
-// `day` is the date that heads the board.
-view GameCard(sheet: Sheet, day: time.Date, may_mark: Bool) {
+// `day` is the date that heads the board, and a game on any other gives its own.
+view GameCard(sheet: Sheet, day: time.Date, is_carried_over: Bool, may_mark: Bool) {
   live game = sheet.game
   live starts = if @game.slot.date == day {
     locale.time(@game.slot.time)
@@ -163,7 +157,7 @@ view GameCard(sheet: Sheet, day: time.Date, may_mark: Bool) {
         <h2><a href="/games/{@game.id}">{matchup(@game)}</a></h2>
         <span class="eyebrow">
           <span class="when">"{@starts} · {@game.slot.arena}"</span>
-          if @game.slot.date < day {
+          if is_carried_over {
             <span class="badge warning">"Still under way"</span>
           } else {
             <GameBadge game={@game}/>

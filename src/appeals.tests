@@ -149,7 +149,7 @@ test "a commissioner who comes to coach the player can't withdraw the appeal of 
   })
 }
 
-test "after a trade, neither the player's old club nor their new one hears the appeal" {
+test "after a move, neither the player's old club nor their new one hears the appeal" {
   play(() => {
     league = new_league()
     number = open_appeal(league)

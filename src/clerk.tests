@@ -708,7 +708,7 @@ test "every count, sheet and refusal agrees with the clerk's" (steps: Steps) {
 }
 
 // Few generated seasons get this far by themselves.
-test "and they agree once a traded player's new club has appealed" (steps: Steps) {
+test "and they agree once a moved player's new club has appealed" (steps: Steps) {
   set_time_limit(2m)
   start: List<Step> = [
     :suspend(:rita, :eli, 3), :play(:rita, :snipes), :move(:rita, :eli, :snipes), :appeal(0),

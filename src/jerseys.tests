@@ -4,7 +4,7 @@ import test_tabs { BrowserTab, css }
 import server/backend
 import server/scenarios
 import ./fixture { march, try_change, wait_until }
-import ./league { Game, Player, Spell }
+import ./league { Game, Player, Stay }
 import ./main { play }
 import ./players
 import ./players { seen_player }
@@ -81,8 +81,8 @@ test "where an older book didn't save the number, the current one does, and the 
   }
 
   book.games.put("friday", friday)
-  spell = Spell { club: "herons", until: now - 24h }
-  book.players.put("eli", Player { name: "Eli", number: 4, club: "snipes", earlier: [spell] })
+  stay = Stay { club: "herons", until: now - 24h }
+  book.players.put("eli", Player { name: "Eli", number: 4, club: "snipes", earlier: [stay] })
   expect number_and_counts(book, "friday") == (4, [1, 0])
 
   seen = Seen.of(players.shown(book, "eli"))

@@ -21,7 +21,7 @@ pub type JerseyNumber = Int where 0 <= it <= 99, "Choose a number from 0 to 99."
 
 // A time that a player spent on one roster, or on none. It began when the one before it ended.
 // `number` is the one that they had at its end, which an older book didn't save.
-pub data Spell { club: Text?, until: Moment, number: JerseyNumber? = none }
+pub data Stay { club: Text?, until: Moment, number: JerseyNumber? = none }
 
 // A released player keeps their last club, which still handles their cases.
 pub data Player {
@@ -29,7 +29,7 @@ pub data Player {
   number: JerseyNumber,
   club: Text,
   is_released: Bool = false,
-  earlier: List<Spell> = [],
+  earlier: List<Stay> = [],
 }
 
 // The club that they're playing for now.
@@ -40,24 +40,20 @@ pub fn Player.roster(self) -> Text? {
 pub fn Player.roster_at(self, at: Moment) -> Text? {
   claim every club: Text { (result == club) == @was_with(club, at) }
 
-  if @earlier.first_where(spell => at < spell.until) is some(spell) {
-    spell.club
-  } else {
-    @roster()
-  }
+  if @earlier.first_where(stay => at < stay.until) is some(stay) { stay.club } else { @roster() }
 }
 
-// The last number that they had in that spell. If that wasn't saved, the next one that was stands
+// The last number that they had in that stay. If that wasn't saved, the next one that was stands
 // in, so that a move doesn't change it.
 pub fn Player.number_at(self, at: Moment) -> JerseyNumber {
-  @earlier.first_where(spell => at < spell.until and spell.number is not none)?.number else @number
+  @earlier.first_where(stay => at < stay.until and stay.number is not none)?.number else @number
 }
 
-// What the claims go by. A spell covers the moment that it began, and not the one that it ended.
+// What the claims go by. A stay covers the moment that it began, and not the one that it ended.
 pub spec fn Player.was_with(self, club: Text, at: Moment) -> Bool {
-  if every spell in @earlier { spell.until <= at } { return not @is_released and @club == club }
-  any i, spell in @earlier {
-    spell.club == club and at < spell.until and every j in 0..i { @earlier[j].until <= at }
+  if every stay in @earlier { stay.until <= at } { return not @is_released and @club == club }
+  any i, stay in @earlier {
+    stay.club == club and at < stay.until and every j in 0..i { @earlier[j].until <= at }
   }
 }
 

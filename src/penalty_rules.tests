@@ -1,7 +1,7 @@
 // These break each rule about penalties on purpose, as state.tests does the others.
 import server/private_rows { Private }
 import ./discipline { Appeal, Closing, Disposal, Ending, Penalty, Ruling }
-import ./league { Game, Player, Spell, Stamp, Ties }
+import ./league { Game, Player, Stay, Stamp, Ties }
 import ./state { is_allowed_in, keeps_rules, now, small_league, stamp }
 
 const friday = Game { home: "herons", away: "otters", starts: now - 5h, arena: "The rink" }
@@ -10,8 +10,8 @@ const friday = Game { home: "herons", away: "otters", starts: now - 5h, arena: "
 fn after_friday() -> State {
   var db = small_league()
   db.games.put("friday", friday)
-  spell = Spell { club: "herons", until: now - 1h }
-  db.players.put("eli", Player { name: "Eli", number: 9, club: "snipes", earlier: [spell] })
+  stay = Stay { club: "herons", until: now - 1h }
+  db.players.put("eli", Player { name: "Eli", number: 9, club: "snipes", earlier: [stay] })
   db.ties.put("sue", Ties { belongs_to: ["snipes"] })
   db
 }

@@ -5,7 +5,7 @@ import ../share/names { is_same_name }
 import ./access
 import ./clubs
 import ./clubs { ShownClub }
-import ./league { JerseyNumber, Name, Player, Spell }
+import ./league { JerseyNumber, Name, Player, Stay }
 import ./log
 import ./record
 import ./state { State }
@@ -111,7 +111,7 @@ export mutation move(
   access.permit_move(db, access.author(tx), player.club, club_id)
   seen.check_unchanged(shown(db, id))
   if player.roster() == club_id { fail calls.invalid("{player.name} already plays for them.") }
-  earlier = spells_until(player, tx.now)
+  earlier = stays_until(player, tx.now)
   check_number(db, id, club_id, number)
   db.players.put(id, Player { name: player.name, number, club: club_id, earlier })
   log.record(edit db, edit tx, "moved {player.name} to {clubs.name_of(db, club_id)}")
@@ -127,12 +127,12 @@ export mutation release(edit db: State, edit tx: Tx, seen: Seen<ShownPlayer>) {
     fail calls.invalid("{player.name} has already been released.")
   }
 
-  db.players.put(id, Player { ..player, is_released: true, earlier: spells_until(player, tx.now) })
+  db.players.put(id, Player { ..player, is_released: true, earlier: stays_until(player, tx.now) })
   log.record(edit db, edit tx, "released {player.name} from {clubs.name_of(db, player.club)}")
 }
 
-fn spells_until(player: Player, now: Moment) -> List<Spell> {
-  player.earlier + [Spell { club: player.roster(), until: now, number: player.number }]
+fn stays_until(player: Player, now: Moment) -> List<Stay> {
+  player.earlier + [Stay { club: player.roster(), until: now, number: player.number }]
 }
 
 // A second entry would give a suspended player a clean record.

@@ -1,6 +1,6 @@
 // These fill the store directly, to reach moments that a scene can't hit exactly.
 import ./discipline { Length, Report, Ruling }
-import ./league { GameStatus, Player, Spell, Stamp }
+import ./league { GameStatus, Player, Stay, Stamp }
 
 fn day(number: Int) -> Moment { Moment.epoch() + 24h * number }
 
@@ -44,12 +44,12 @@ test "a suspension is still served however long the next game takes to come" {
     == Flag { clearance: :sits_out, number: 1, place: 2, length: 2 }
 }
 
-test "games count in the order that they began, across a trade, a release and a return" {
+test "games count in the order that they began, across a move, a release and a return" {
   var db = suspended(day(0), 9)
-  earlier: List<Spell> = [
-    Spell { club: "herons", until: day(2) },
-    Spell { club: "snipes", until: day(4) },
-    Spell { club: none, until: day(6) },
+  earlier: List<Stay> = [
+    Stay { club: "herons", until: day(2) },
+    Stay { club: "snipes", until: day(4) },
+    Stay { club: none, until: day(6) },
   ]
   db.players.put("eli", Player { name: "Eli", number: 9, club: "herons", earlier })
   for when in 1..=6 {

@@ -5,7 +5,7 @@ import unicode
 import server/saved_state { Tx }
 import ../share/names { is_same_name }
 import ./games
-import ./league { Game, Player, Spell, Stamp, Ties }
+import ./league { Game, Player, Stay, Stamp, Ties }
 import ./record
 import ./roles { Role }
 import ./state { State }
@@ -49,7 +49,7 @@ pub fn officers_keep_rosters(before: State, after: State, tx: Tx) -> Bool {
 fn keeps_past(old_player: Player?, player: Player, now: Moment) -> Bool {
   was = old_player else return true
   if player.roster() == was.roster() { return player.earlier == was.earlier }
-  player.earlier == was.earlier + [Spell { club: was.roster(), until: now, number: was.number }]
+  player.earlier == was.earlier + [Stay { club: was.roster(), until: now, number: was.number }]
 }
 
 // Whatever that rule lets through, a player's earlier games are still theirs, and no others.
@@ -67,7 +67,7 @@ pub proof fn moves_leave_earlier_numbers(was: Player, player: Player, now: Momen
 }
 
 // Bringing back a released player is a move, even to their last club. Releasing one isn't.
-pub fn trades_are_impartial(before: State, after: State, tx: Tx) -> Bool {
+pub fn moves_are_impartial(before: State, after: State, tx: Tx) -> Bool {
   after.players.all_changes(before.players, (_, old_player, new_player) => {
     (some(was), some(player)) = (old_player, new_player) else return true
     ties = before.ties.get(tx.user_id) else return true
@@ -79,7 +79,7 @@ pub fn trades_are_impartial(before: State, after: State, tx: Tx) -> Bool {
 }
 
 // A sheet is read by name, so a second entry would be a clean record.
-pub fn suspended_names_are_kept(before: State, after: State) -> Bool {
+pub fn names_with_games_left_are_kept(before: State, after: State) -> Bool {
   after.players.all_changes(before.players, (id, old_player, new_player) => {
     player = new_player else return true
     old_player?.name == player.name or before.players.all().to_list().all(((other_id, other)) => {
@@ -110,7 +110,7 @@ pub fn commissioners_keep_schedule(before: State, after: State, tx: Tx) -> Bool 
 
 // A game only counts while it's marked as played, so a change to any other needs no recount. A
 // note is part of the mark.
-pub fn marks_are_impartial(before: State, after: State, tx: Tx) -> Bool {
+pub fn recounts_are_impartial(before: State, after: State, tx: Tx) -> Bool {
   ties = before.ties.get(tx.user_id) else return true
   leaves_played_games = after.games.all_changes(before.games, (_, old_game, new_game) => {
     old_game?.status is not some(:played) and new_game?.status is not some(:played)

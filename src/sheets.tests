@@ -53,7 +53,7 @@ test "appealing one suspension doesn't lift another" {
   })
 }
 
-test "a traded player is on their old club's past sheets, and their new club's future ones" {
+test "a moved player is on their old club's past sheets, and their new club's future ones" {
   play(() => {
     league = new_league()
     (past, future) = (league.schedule(march(1, hour: 1)), league.schedule(march(2)))

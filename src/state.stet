@@ -94,15 +94,15 @@ pub State is saved_state.Stored {
     )
     proved require kept_rosters
 
-    kept_trades = tx.keeps_rule(
+    kept_moves = tx.keeps_rule(
       "no commissioner moves a player to or from their own club",
-      rules.trades_are_impartial(before, after, tx),
+      rules.moves_are_impartial(before, after, tx),
     )
-    proved require kept_trades
+    proved require kept_moves
 
     kept_names = tx.keeps_rule(
       "nobody is added or renamed under the name of another player who has games left",
-      rules.suspended_names_are_kept(before, after),
+      rules.names_with_games_left_are_kept(before, after),
     )
     proved require kept_names
 
@@ -120,7 +120,7 @@ pub State is saved_state.Stored {
 
     kept_counts = tx.keeps_rule(
       "no commissioner changes which games have counted for their own club's player",
-      rules.marks_are_impartial(before, after, tx),
+      rules.recounts_are_impartial(before, after, tx),
     )
     proved require kept_counts
 

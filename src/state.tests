@@ -1,7 +1,7 @@
 // These tests break each rule in `State.rules` on purpose. The mutations never do, so nothing else
 // would notice if a rule were weakened or removed.
 import ./discipline { Appeal, Ending, Outcome, Paper, Review, Ruling }
-import ./league { GameStatus, Spell, Stamp }
+import ./league { GameStatus, Stay, Stamp }
 
 // Returns whether the rules let someone make this edit to a small league, if they log it.
 fn is_allowed(user_id: Str, role: Role, make_edit: fn(edit State)) -> Bool {
@@ -94,10 +94,10 @@ test "only a commissioner or an admin keeps the rosters, and no move is backdate
   moved = Player {
     ..eli,
     club: "otters",
-    earlier: [Spell { club: "herons", until: now, number: 9 }],
+    earlier: [Stay { club: "herons", until: now, number: 9 }],
   }
 
-  backdated = Player { ..moved, earlier: [Spell { club: "herons", until: earlier, number: 9 }] }
+  backdated = Player { ..moved, earlier: [Stay { club: "herons", until: earlier, number: 9 }] }
   expect is_allowed("ann", each(Role.commissioner, :admin), db => db.players.put("eli", moved))
   expect not is_allowed("ann", :member, db => db.players.put("eli", moved))
   expect not is_allowed("ann", :admin, db => db.players.put("eli", backdated))
@@ -110,16 +110,16 @@ test "only a commissioner or an admin keeps the rosters, and no move is backdate
 }
 
 test "a move saves the number that the player had until then" {
-  spell = Spell { club: "herons", until: now, number: each(some(9), some(4), none) }
-  moved = Player { ..eli, club: "otters", number: 4, earlier: [spell] }
-  expect is_allowed("ann", :admin, db => db.players.put("eli", moved)) == (spell.number == 9)
+  stay = Stay { club: "herons", until: now, number: each(some(9), some(4), none) }
+  moved = Player { ..eli, club: "otters", number: 4, earlier: [stay] }
+  expect is_allowed("ann", :admin, db => db.players.put("eli", moved)) == (stay.number == 9)
 }
 
 test "no commissioner moves a player to or from their own club" {
   moved = Player {
     ..eli,
     club: "otters",
-    earlier: [Spell { club: "herons", until: now, number: 9 }],
+    earlier: [Stay { club: "herons", until: now, number: 9 }],
   }
 
   expect not is_allowed(each("cora", "otter"), :commissioner, db => db.players.put("eli", moved))
@@ -127,13 +127,9 @@ test "no commissioner moves a player to or from their own club" {
 
 test "no commissioner brings a released player back to their own club" {
   var before = small_league()
-  released = Player {
-    ..eli,
-    is_released: true,
-    earlier: [Spell { club: "herons", until: earlier }],
-  }
+  released = Player { ..eli, is_released: true, earlier: [Stay { club: "herons", until: earlier }] }
 
-  back = Player { ..eli, earlier: released.earlier + [Spell { club: none, until: now, number: 9 }] }
+  back = Player { ..eli, earlier: released.earlier + [Stay { club: none, until: now, number: 9 }] }
   before.players.put("eli", released)
   before.ties.put("hank", Ties { belongs_to: ["herons"] })
   user_id = each("cora", "hank", "otter", "rita")
@@ -209,8 +205,8 @@ test "no commissioner changes which games have counted for their own club's play
   var before = small_league()
   before.ties.put("hank", Ties { belongs_to: ["snipes", "herons"] })
   if each(false, true) {
-    spell = Spell { club: "herons", until: now - 1h }
-    before.players.put("eli", Player { ..eli, is_released: true, earlier: [spell] })
+    stay = Stay { club: "herons", until: now - 1h }
+    before.players.put("eli", Player { ..eli, is_released: true, earlier: [stay] })
   }
 
   // Only a game of the Herons' that's played after the rulings counts.
@@ -417,12 +413,12 @@ test "only a coach of the player's club appeals, or withdraws the appeal" {
 }
 
 test "an appeal names the club whose coach made it, and goes on naming it" {
-  var traded = small_league()
-  traded.players.put("eli", Player { ..eli, club: "snipes" })
-  traded.ties.put("sue", Ties { coaches: "snipes", belongs_to: ["otters"] })
+  var moved = small_league()
+  moved.players.put("eli", Player { ..eli, club: "snipes" })
+  moved.ties.put("sue", Ties { coaches: "snipes", belongs_to: ["otters"] })
   club = each("snipes", "herons", "otters")
   appeal = Appeal { filed: stamp("sue"), club }
-  expect is_allowed_in(traded, "sue", :member, db => review(edit db, :appealed(appeal)))
+  expect is_allowed_in(moved, "sue", :member, db => review(edit db, :appealed(appeal)))
     == (club == "snipes")
 
   ending = Ending { made: stamp("noah"), outcome: :upheld }

@@ -1,5 +1,5 @@
-// The rules that every change to a match penalty has to keep. As with case_rules.stet, access.stet
-// has its own code for the same questions, so that one slip can't change both.
+// The rules that every change to a match penalty has to keep. penalty_rules.tests breaks each.
+// access.stet has its own code for the same questions, and only its claims use these functions.
 import server/saved_state { Tx }
 import ./case_rules
 import ./case_rules { is_decided }
@@ -8,8 +8,80 @@ import ./roles { Role }
 import ./rules { is_commissioner, is_same_fixture, is_true_stamp }
 import ./state { State }
 
+pub fn keep_all(before: State, after: State, edit tx: Tx) {
+  kept_reports = tx.keeps_rule(
+    "a penalty's report is never erased, reworded or backdated",
+    reports_are_permanent(before, after, tx),
+  )
+  proved require kept_reports
+
+  kept_reporters =
+    tx.keeps_rule("only a referee reports a penalty", only_referees_report(before, after, tx))
+  proved require kept_reporters
+
+  kept_penalty_numbers = tx.keeps_rule(
+    "a new penalty takes the next number",
+    penalties_are_numbered_in_turn(before, after),
+  )
+  proved require kept_penalty_numbers
+
+  kept_incidents = tx.keeps_rule(
+    "nobody is reported for a game that they already have a penalty or a case from",
+    incidents_are_reported_once(before, after),
+  )
+  proved require kept_incidents
+
+  kept_officials = tx.keeps_rule(
+    "nobody reports or ends a penalty that involves their own club",
+    officials_are_impartial(before, after, tx),
+  )
+  proved require kept_officials
+
+  kept_penalty_games = tx.keeps_rule(
+    "a game that a penalty arose from isn't moved or removed",
+    cited_games_stay(before, after),
+  )
+  proved require kept_penalty_games
+
+  kept_penalty_files = tx.keeps_rule(
+    "a penalty's file is only added to, with the step that each paper explains",
+    papers_come_with_their_step(before, after),
+  )
+  proved require kept_penalty_files
+
+  kept_closings = tx.keeps_rule(
+    "a penalty ends once, and its ending is signed",
+    penalties_end_once(before, after, tx),
+  )
+  proved require kept_closings
+
+  kept_closers = tx.keeps_rule(
+    "only its referee withdraws a penalty, and only a commissioner who didn't report it decides it",
+    closers_have_the_right(before, after, tx),
+  )
+  proved require kept_closers
+
+  kept_penalty_cases = tx.keeps_rule(
+    "a penalty that ends in a suspension makes one new case, for its player and its game",
+    cases_match_their_penalties(before, after),
+  )
+  proved require kept_penalty_cases
+
+  kept_separate_rulings = tx.keeps_rule(
+    "no separate ruling names the player and the game of an open penalty",
+    rulings_leave_open_penalties(before, after),
+  )
+  proved require kept_separate_rulings
+
+  kept_reporters_out = tx.keeps_rule(
+    "whoever reported a penalty never hears its appeal",
+    nobody_hears_own_report(before, after, tx),
+  )
+  proved require kept_reporters_out
+}
+
 // A new report tells the truth about who made it, when, and which clubs it's about.
-pub fn reports_are_permanent(before: State, after: State, tx: Tx) -> Bool {
+fn reports_are_permanent(before: State, after: State, tx: Tx) -> Bool {
   after.penalties.all_changes(before.penalties, (_, old_penalty, new_penalty) => {
     penalty = new_penalty else return false
     if old_penalty is some(was) { return penalty.report == was.report }
@@ -29,18 +101,18 @@ fn is_truthful(db: State, report: Report, tx: Tx) -> Bool {
 
 fn is_referee(tx: Tx) -> Bool { tx.role == Role.referee.rank() }
 
-pub fn only_referees_report(before: State, after: State, tx: Tx) -> Bool {
+fn only_referees_report(before: State, after: State, tx: Tx) -> Bool {
   after.penalties.all_changes(before.penalties, (_, was, _) => was is not none or is_referee(tx))
 }
 
 // A game goes to the open penalty with the lowest number, so a new one can't jump the queue.
-pub fn penalties_are_numbered_in_turn(before: State, after: State) -> Bool {
+fn penalties_are_numbered_in_turn(before: State, after: State) -> Bool {
   after.penalties.all_changes(before.penalties, (number, was, _) => {
     was is not none or before.penalties.size() < number <= after.penalties.size()
   })
 }
 
-pub fn incidents_are_reported_once(before: State, after: State) -> Bool {
+fn incidents_are_reported_once(before: State, after: State) -> Bool {
   after.penalties.all_changes(before.penalties, (_, old_penalty, new_penalty) => {
     (none, some(penalty)) = (old_penalty, new_penalty) else return true
     Report { player, game, .. } = penalty.report
@@ -51,7 +123,7 @@ pub fn incidents_are_reported_once(before: State, after: State) -> Bool {
   })
 }
 
-pub fn penalties_end_once(before: State, after: State, tx: Tx) -> Bool {
+fn penalties_end_once(before: State, after: State, tx: Tx) -> Bool {
   after.penalties.all_changes(before.penalties, (_, old_penalty, new_penalty) => {
     (some(was), some(penalty)) = (old_penalty, new_penalty) else return true
     was.closing == penalty.closing
@@ -61,7 +133,7 @@ pub fn penalties_end_once(before: State, after: State, tx: Tx) -> Bool {
   })
 }
 
-pub fn closers_have_the_right(before: State, after: State, tx: Tx) -> Bool {
+fn closers_have_the_right(before: State, after: State, tx: Tx) -> Bool {
   after.penalties.all_changes(before.penalties, (_, old_penalty, new_penalty) => {
     penalty = new_penalty else return true
     closing = penalty.closing else return true
@@ -76,7 +148,7 @@ pub fn closers_have_the_right(before: State, after: State, tx: Tx) -> Bool {
 
 // The credit follows a penalty to its case, and the account and the referee's bar go the other way,
 // so the two have to name each other.
-pub fn cases_match_their_penalties(before: State, after: State) -> Bool {
+fn cases_match_their_penalties(before: State, after: State) -> Bool {
   have_cases = after.penalties.all_changes(before.penalties, (number, was, penalty) => {
     some(:suspended(case_number)) = penalty?.closing?.disposal else return true
     was == penalty
@@ -97,7 +169,7 @@ pub fn cases_match_their_penalties(before: State, after: State) -> Bool {
 }
 
 // Such a ruling would get no credit, and would leave the player out for the same incident.
-pub fn rulings_leave_open_penalties(before: State, after: State) -> Bool {
+fn rulings_leave_open_penalties(before: State, after: State) -> Bool {
   after.cases.all_changes(before.cases, (_, old_case, new_case) => {
     (none, some(case)) = (old_case, new_case) else return true
     if case.ruling.penalty is not none { return true }
@@ -108,7 +180,7 @@ pub fn rulings_leave_open_penalties(before: State, after: State) -> Bool {
   })
 }
 
-pub fn nobody_hears_own_report(before: State, after: State, tx: Tx) -> Bool {
+fn nobody_hears_own_report(before: State, after: State, tx: Tx) -> Bool {
   after.cases.all_changes(before.cases, (_, old_case, new_case) => {
     case = new_case else return true
     is_heard = old_case != case and case.review is :appealed(_) and is_decided(case)
@@ -121,7 +193,7 @@ pub fn is_reporter(db: State, user_id: Str, case: Case) -> Bool {
   db.penalties.get(number) is some(penalty) and penalty.report.made.by == user_id
 }
 
-pub fn officials_are_impartial(before: State, after: State, tx: Tx) -> Bool {
+fn officials_are_impartial(before: State, after: State, tx: Tx) -> Bool {
   after.penalties.all_changes(before.penalties, (_, old_penalty, new_penalty) => {
     penalty = new_penalty else return true
     old_penalty == penalty or not has_stake(before, tx.user_id, penalty.report)
@@ -139,7 +211,7 @@ fn involves(db: State, report: Report, club: Text) -> Bool {
 }
 
 // If such a game could be moved past the report, it would be credited as sat out.
-pub fn cited_games_stay(before: State, after: State) -> Bool {
+fn cited_games_stay(before: State, after: State) -> Bool {
   after.games.all_changes(before.games, (id, old_game, new_game) => {
     was = old_game else return true
     is_same_fixture(was, new_game) or before.penalties.count_by(it => it.game, id) == 0
@@ -157,7 +229,7 @@ pub spec fn is_privy(db: State, user_id: Str, rank: Int, penalty: Penalty) -> Bo
     or (rank == Role.commissioner.rank() and not has_stake(db, user_id, penalty.report))
 }
 
-pub fn papers_come_with_their_step(before: State, after: State) -> Bool {
+fn papers_come_with_their_step(before: State, after: State) -> Bool {
   after.penalty_papers.all_changes(before.penalty_papers, ((number, paper), old_paper, _) => {
     (none, some(penalty)) = (old_paper, after.penalties.get(number)) else return false
     was = before.penalties.get(number) else return paper == Paper.report.name

@@ -1,4 +1,4 @@
-// These break each rule about penalties on purpose, as state.tests does the others.
+// These break each rule about a match penalty on purpose.
 import server/private_rows { Private }
 import ./discipline { Appeal, Closing, Disposal, Ending, Penalty, Ruling }
 import ./league { Game, Player, Stay, Stamp, Ties }

@@ -57,6 +57,7 @@ A note that a player took the floor is part of marking the game, so it's a chang
 
 ### Clubs and rosters
 For these rules, a player with an open penalty has games left.
+- No two players on a roster share a number.
 - No commissioner moves a player to or from their own club. That includes bringing back a player whom it released, but not releasing one.
 - No commissioner changes the name or number of their own club's player while that player has games left.
 - Nobody is added or renamed under the name of another player who has games left, even one who is under appeal or released. No club is added or renamed under the name of another. Capitals, spaces and characters that don't show make no difference to whether two names are the same.
@@ -84,7 +85,6 @@ For these rules, a player with an open penalty has games left.
 - Referees find "Report a match penalty" on Tonight, on Cases and on a player's page.
 
 ### Players and people
-- No two players on a roster share a number.
 - A new club's games count for a player from the moment of the move. No games count while they're released, and their last club still handles their cases.
 - A player who is added counts as having been with that club all along, so they're on its earlier sheets, and a ruling can name one of those games.
 - Retyping a player's name with other capitals, spaces or invisible characters is a renaming, so it waits until any namesake has no games left. Changing their number doesn't.
@@ -92,4 +92,3 @@ For these rules, a player with an open penalty has games left.
 - A player search first offers anyone whose whole name is the same as what was typed, even if they're released. Next come those for whom each typed word is their number, or begins a word of their name or club, and then the other matches. Only a space begins a new word. Each group goes by name, with released players last.
 - An admin may name themselves as a club's coach, and can then appeal and read files as any coach can.
 - Inviting someone again sends a new link. It's refused if it leaves out a club that's already theirs.
-- Every date and time is Eastern Time, wherever the reader is.
